@@ -1,0 +1,89 @@
+// The tide gauge's record, and the height of the water between its readings.
+import ./units { Meters, Time, minute }
+
+// No tide comes near this limit, but the codes that gauges log for "no reading", such as -99, pass
+// it.
+pub type Height = Meters where -50 <= it <= 50
+pub type GapMinutes = Int where 1 <= it <= 360, "Give a whole number of minutes from 1 to 360."
+
+// The water's height above the gauge's zero, at a time on the gauge's clock.
+pub data Reading { time: Time, height: Height }
+
+pub data Gap { from: Time, to: Time }
+pub type Tide = known(Height) | in_gap(Gap) | outside_record
+
+pub type TideRecord { pub readonly readings: List<Reading> }
+  claim every later in 0..@readings.size {
+    every earlier in 0..later { @readings[earlier].time < @readings[later].time }
+  }
+
+pub fn TideRecord.new() -> TideRecord { TideRecord { readings: [] } }
+
+pub fn TideRecord.add(edit self, reading: Reading) {
+  require @readings.is_empty() or @readings[@readings.size - 1].time < reading.time
+  claim @readings == old @readings + [reading]
+
+  @readings.push(reading)
+}
+
+// Whether the gauge was read at this time, or on both sides of it with no long gap between.
+pub spec fn is_covered(record: TideRecord, time: Int, longest_gap: GapMinutes) -> Bool {
+  any before in record.readings {
+    any after in record.readings {
+      before.time <= time <= after.time and after.time - before.time <= longest_gap * minute
+    }
+  }
+}
+
+pub fn TideRecord.at(self, time: Int, longest_gap: GapMinutes) -> Tide {
+  claim (result is :known(_)) == is_covered(self, time, longest_gap)
+  claim every reading in @readings {
+    if reading.time == time { result == :known(reading.height) }
+  }
+
+  claim every i in 1..@readings.size {
+    if result is :known(height) and @readings[i - 1].time < time < @readings[i].time {
+      lies_between(@readings[i - 1], @readings[i], time, height)
+    }
+  }
+
+  next = @readings.partition_point(reading => reading.time < time)
+  after = @readings.get(next) else return :outside_record
+  if after.time == time { return :known(after.height) }
+  if next == 0 { return :outside_record }
+
+  before = @readings[next - 1]
+  gap = Gap { from: before.time, to: after.time }
+  if gap.is_longer_than(longest_gap) { return :in_gap(gap) }
+  :known(interpolate(before, after, time))
+}
+
+pub fn TideRecord.long_gaps(self, longest_gap: GapMinutes) -> List<Gap> {
+  var gaps = List<Gap>()
+  for i in 1..@readings.size {
+    gap = Gap { from: @readings[i - 1].time, to: @readings[i].time }
+    if gap.is_longer_than(longest_gap) { gaps.push(gap) }
+  }
+
+  gaps
+}
+
+fn Gap.is_longer_than(self, minutes: GapMinutes) -> Bool { @to - @from > minutes * minute }
+
+// The height is within a millimeter of the straight line between two readings, and is never higher
+// or lower than both.
+spec fn lies_between(before: Reading, after: Reading, time: Int, height: Height) -> Bool {
+  span = after.time - before.time
+  rise = after.height.units - before.height.units
+  error = (height.units - before.height.units) * span - rise * (time - before.time)
+  -span < error < span
+    and (before.height <= height <= after.height or after.height <= height <= before.height)
+}
+
+fn interpolate(before: Reading, after: Reading, time: Int) -> Height {
+  require before.time < time < after.time
+  claim lies_between(before, after, time, result)
+
+  rise = after.height.units - before.height.units
+  Meters.units(before.height.units + rise * (time - before.time) / (after.time - before.time))
+}
