@@ -1,0 +1,25 @@
+// The boat's raw readings. Nothing ever corrects one in place.
+import ./geometry { Point }
+import ./settings { PauseSeconds }
+import ./units { Meters, Time, second }
+
+// No sea is deeper than this.
+pub type Depth = Meters where -12_000 <= it <= 12_000
+
+// `row` is where it stands in the pasted text. The time is by the boat's clock, and the depth is
+// measured down from the sensor.
+pub data Sounding { row: Size, time: Time, position: Point, depth: Depth }
+
+// Splits soundings that are in order of time wherever the logging paused for too long. The boat
+// could have gone anywhere meanwhile, so the soundings on either side aren't neighbors.
+pub fn runs(track: [Sounding], longest_pause: PauseSeconds) -> List<[Sounding]> {
+  var found = List<[Sounding]>(), start = 0
+  for end in 1..=track.size {
+    if end == track.size or track[end].time - track[end - 1].time > longest_pause * second {
+      found.push(track[start..end])
+      start = end
+    }
+  }
+
+  found
+}
