@@ -10,6 +10,9 @@ pub type Depth = Meters where -12_000 <= it <= 12_000
 // measured down from the sensor.
 pub data Sounding { row: Size, time: Time, position: Point, depth: Depth }
 
+// A row of pasted text that couldn't be used, and a sentence that says why.
+pub data BadRow { row: Size, text: Text, problem: Text }
+
 // Splits soundings that are in order of time wherever the logging paused for too long. The boat
 // could have gone anywhere meanwhile, so the soundings on either side aren't neighbors.
 pub fn runs(track: [Sounding], longest_pause: PauseSeconds) -> List<[Sounding]> {

@@ -1,0 +1,105 @@
+// What becomes of one sounding: a bed level on a line, or a reason for having none.
+import ./echoes { Echo }
+import ./lines { Line, is_nearest, nearest }
+import ./settings { Settings }
+import ./soundings { Depth, Sounding }
+import ./tide { Gap, Height, TideRecord, is_covered }
+import ./units { Meters, to_meters }
+
+// A corrected sounding. Only this file can make one, and only from a raw Sounding, so there's no
+// way to correct one again.
+pub type Level {
+  pub readonly sounding: Sounding,
+  pub readonly line: Size,
+  pub readonly chainage: Meters,
+  pub readonly offset: Meters,
+  pub readonly tide: Height,
+  pub readonly bed: Meters,
+}
+
+pub type Reason =
+  | no_bottom
+  | spike(expected: Meters)
+  | tide_gap(Gap)
+  | outside_tide_record
+  | off_line(nearest: Text, distance: Meters)
+  | no_lines
+
+pub type Outcome = placed(Level) | rejected(Reason)
+
+// The bed's height above the reference. All three vertical corrections are made here alone.
+pub fn bed_level(depth: Depth, tide: Height, settings: Settings) -> Meters {
+  water = settings.gauge_zero + tide
+  sensor = water - settings.sensor_depth
+  sensor - depth
+}
+
+pub fn outcome_of(echo: Echo, gauge: TideRecord, plan: [Line], settings: Settings) -> Outcome {
+  claim (result is :placed(_)) == is_usable(echo, gauge, plan, settings)
+  claim if result is :placed(level) {
+    identical(level.sounding, echo.sounding)
+      and is_corrected_once(level, gauge, settings)
+      and is_on_its_line(level, plan, settings)
+  }
+
+  sounding = echo.sounding
+  if echo.verdict is :no_bottom { return :rejected(:no_bottom) }
+  if echo.verdict is :spike(expected) { return :rejected(:spike(expected)) }
+
+  height = match gauge.at(settings.gauge_time(sounding.time), settings.longest_gap) {
+    :known(height) => height
+    :in_gap(gap) => return :rejected(:tide_gap(gap))
+    :outside_record => return :rejected(:outside_tide_record)
+  }
+
+  found = nearest(plan, sounding.position) else return :rejected(:no_lines)
+  line = plan[found.line]
+  if found.distance > settings.corridor { return :rejected(:off_line(line.name, found.distance)) }
+
+  :placed(Level {
+    sounding,
+    line: found.line,
+    chainage: to_meters(line.chainage(sounding.position)),
+    offset: to_meters(line.offset(sounding.position)),
+    tide: height,
+    bed: bed_level(sounding.depth, height, settings),
+  })
+}
+
+// It's a true echo, the gauge was being read when it was taken, and some line is near enough.
+pub spec fn is_usable(echo: Echo, gauge: TideRecord, plan: [Line], settings: Settings) -> Bool {
+  echo.verdict is :good
+    and is_covered(gauge, echo.sounding.time + settings.clock_offset * 1000, settings.longest_gap)
+    and any line in plan {
+      line.distance_to(echo.sounding.position) <= settings.corridor
+    }
+}
+
+// The clock offset, the tide, the gauge's zero and the sensor's depth each count exactly once.
+pub spec fn is_corrected_once(level: Level, gauge: TideRecord, settings: Settings) -> Bool {
+  raw = level.sounding
+  gauge.at(raw.time + settings.clock_offset * 1000, settings.longest_gap) is :known(height)
+    and level.tide == height
+    and level.bed == height + settings.gauge_zero - settings.sensor_depth - raw.depth
+}
+
+pub spec fn is_on_its_line(level: Level, plan: [Line], settings: Settings) -> Bool {
+  position = level.sounding.position
+  is_nearest(plan, level.line, position)
+    and plan[level.line].distance_to(position) <= settings.corridor
+}
+
+// This is worded from the sea's side, so that it would catch a wrong sign. Wherever the water and
+// the bed really are, what the gauge and the sounder would read leads back to that bed.
+pub proof fn finds_the_true_bed(
+  water: Meters,
+  bed: Meters,
+  depth: Depth,
+  tide: Height,
+  settings: Settings,
+) {
+  require tide == water - settings.gauge_zero
+  require bed + depth + settings.sensor_depth == water
+
+  claim bed_level(depth, tide, settings) == bed
+}
