@@ -1,0 +1,57 @@
+// One row of pasted text, and the times and numbers in it.
+import csv
+import time
+import ../rules/units { Time }
+
+// Splits a row from a spreadsheet, a CSV file or a logger. Tabs and semicolons come before commas,
+// which beside them are decimal marks.
+pub fn split_cells(row: Str) -> List<Text> {
+  var cells = if row.has('\t') {
+    split_by(row, '\t')
+  } else if row.has(';') {
+    split_by(row, ';')
+  } else if row.has(',') {
+    split_by(row, ',')
+  } else {
+    row.words().list().map(word => Text(word))
+  }
+
+  join_date_to_time(edit cells)
+  cells
+}
+
+fn split_by(row: Str, separator: csv.Separator) -> List<Text> {
+  // A row with a stray quote stays in one piece, and so is reported as having too few columns.
+  rows = csv.rows(row, separator) catch _ { return [row] }
+  rows.flat_map(cells => cells.map(cell => Text(cell.trim())))
+}
+
+// Many loggers give the date and the time a column each.
+fn join_date_to_time(edit cells: List<Text>) {
+  for i in 1..cells.size {
+    is_heading =
+      cells[i - 1].equals_no_case_ascii("date") and cells[i].lower_ascii().starts_with("time")
+    if is_heading or (cells[i].has(':') and read_date(cells[i - 1]) is not none) {
+      clock = cells.remove(i)
+      cells[i - 1].add(" {clock}")
+      return
+    }
+  }
+}
+
+// The year has to come first, since nobody can tell whether 03/04/2026 is in March or April.
+fn read_date(text: Str) -> time.Date? { time.Date.parse(text.replace("/", "-")) }
+
+// A time that names its offset is converted to UTC, and any other is taken as it's written.
+pub fn read_time(text: Str) -> Time? {
+  (day, rest) = if text.has('T') { text.cut('T') } else { text.cut(' ') }
+  date = try read_date(day)
+  clock = (try rest).trim()
+  if time.TimeOfDay.parse(clock.trim_suffix("Z")) is some(plain) { return date.at(plain).ms() }
+  (try time.parse("{date}T{clock}")).ms()
+}
+
+pub fn read_number(text: Str) -> F64? {
+  number = try text.replace(",", ".").replace("−", "-").to_float()
+  if number.is_finite() { number } else { none }
+}

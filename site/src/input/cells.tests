@@ -1,0 +1,31 @@
+test "cells may be split by commas, tabs, semicolons or spaces" {
+  expect split_cells("a, 1.5,2") == ["a", "1.5", "2"]
+  expect split_cells("a b\t1,5\t2") == ["a b", "1,5", "2"]
+  expect split_cells("a;1,5;2") == ["a", "1,5", "2"]
+  expect split_cells("  a   1.5 2") == ["a", "1.5", "2"]
+  expect split_cells(`"a, b",1.5`) == ["a, b", "1.5"]
+  expect split_cells(`"a,1.5`) == [`"a,1.5`]
+}
+
+test "a date and a time in two columns become one cell" {
+  expect split_cells("2026-09-14 08:30 1.5") == ["2026-09-14 08:30", "1.5"]
+  expect split_cells("Date,Time,Height") == ["Date Time", "Height"]
+}
+
+test "times are read to the millisecond" {
+  expect read_time("1970-01-02 00:01") == 86_460_000
+  expect read_time("1970/01/01 00:00:01.25") == 1250
+  expect read_time("1970-01-01T00:01Z") == 60_000
+  expect read_time("1970-01-01 01:00:05+01:00") == 5000
+}
+
+test "a time that would take a guess is refused" {
+  expect read_time(each("08:30:00", "2026-09-14", "03/04/2026 08:30", "2026-02-30 08:30", ""))
+    is none
+}
+
+test "a number may have a decimal comma, but has to be finite" {
+  expect read_number("-1,5") == -1.5
+  expect read_number("−2.25") == -2.25
+  expect read_number(each("NaN", "inf", "1e999", "1,234.5", "5 m", "")) is none
+}

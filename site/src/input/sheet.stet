@@ -1,0 +1,106 @@
+// Pasted text as a table. Each row that isn't blank, a comment or a heading is either read, or
+// listed with its problem.
+import ../rules/soundings { BadRow }
+import ./cells { split_cells }
+
+// `names` is what a heading may call the column, in lower case with no spaces or punctuation.
+pub data Column { label: Text, names: List<Text> }
+pub data Problem { sentence: Text }
+
+// The notes tell of rows that were passed over, and of anything that had to be assumed.
+pub data Sheet<T> { items: List<T> = [], bad_rows: List<BadRow> = [], notes: List<Text> = [] }
+
+// How many cells a row has, and where each wanted column is among them.
+type Layout { width: Int, positions: List<Int?> }
+
+// `read_row` gets a row's number, and its cells in the order of `columns`.
+pub fn read_sheet<T: Owned>(
+  text: Str,
+  columns: [Column],
+  read_row: fn(Size, [Text]) -> T fails Problem,
+) -> Sheet<T> {
+  var sheet = Sheet<T> {}, comments = 0, is_first = true
+  var layout = Layout { width: columns.size, positions: List.filled_by(columns.size, i => some(i)) }
+  for index, row in text.trim_prefix("\u{feff}").lines() {
+    if row.is_blank() { continue }
+    if is_comment(row) {
+      comments += 1
+      continue
+    }
+
+    cells = split_cells(row)
+    if is_heading(cells, columns, is_first) {
+      layout = layout_of(cells, columns)
+      sheet.notes.append(assumptions(cells, columns, layout))
+    } else {
+      sheet.items.push(read_row(index + 1, layout.pick(cells, columns))) catch problem {
+        sheet.bad_rows.push(BadRow { row: index + 1, text: row, problem: problem.sentence })
+      }
+    }
+
+    is_first = false
+  }
+
+  if comments > 0 {
+    sheet.notes.push("Passed over {comments.with_noun("row")} starting with #.")
+  }
+
+  sheet
+}
+
+fn is_comment(row: Str) -> Bool { row.trim_start().trim_prefix("\"").starts_with("#") }
+
+// Where files were pasted end to end, a heading may come again, but then it has to be unmistakable.
+fn is_heading(cells: [Text], columns: [Column], is_first: Bool) -> Bool {
+  if cells.size < columns.size or cells.any(cell => cell.get(0) is some('0'..='9')) { return false }
+  is_first or columns.all(column => column.find_in(cells) is not none)
+}
+
+// "Depth (m)" and "depth_m" both name the column "depth".
+fn Column.find_in(self, heading: [Text]) -> Int? {
+  heading.find_where(cell => {
+    name = cell.lower_ascii().bytes.filter(c => c is 'a'..='z' | '0'..='9').utf8_lossy()
+    @names.any(known => name == known or name == "{known}m" or name == "{known}utc")
+  })
+}
+
+// If there are no columns to spare, those with unknown names are taken to be in the usual order.
+fn layout_of(heading: [Text], columns: [Column]) -> Layout {
+  var positions = columns.map(column => column.find_in(heading))
+  if heading.size == columns.size {
+    for spare in 0..heading.size {
+      if not positions.has(some(spare)) and positions.find(none) is some(unnamed) {
+        positions[unnamed] = spare
+      }
+    }
+  }
+
+  Layout { width: heading.size, positions }
+}
+
+fn assumptions(heading: [Text], columns: [Column], layout: Layout) -> List<Text> {
+  var notes = List<Text>()
+  for i, column in columns {
+    if column.find_in(heading) is none and layout.positions[i] is some(position) {
+      notes.push("The column “{heading[position]}” is taken to be the {column.label}.")
+    }
+  }
+
+  notes
+}
+
+// A row with a cell too many is refused, since that's what a decimal comma does to a CSV file.
+fn Layout.pick(self, cells: [Text], columns: [Column]) -> List<Text> {
+  if cells.size < @width or cells[@width..].any(cell => not cell.is_empty()) {
+    fail Problem { sentence: "Expected {@width} columns, but found {cells.size}." }
+  }
+
+  var picked = List<Text>()
+  for i, column in columns {
+    position = @positions[i]
+      else fail Problem { sentence: "The heading has no column called “{column.label}”." }
+    picked.push(cells[position])
+  }
+
+  picked
+}
