@@ -1,7 +1,7 @@
 // Pasted text as a table. Each row that isn't blank, a comment or a heading is either read, or
 // listed with its problem.
 import ../rules/soundings { BadRow }
-import ./cells { split_cells }
+import ./cells { read_number, split_cells }
 
 // `names` is what a heading may call the column, in lower case with no spaces or punctuation.
 pub data Column { label: Text, names: List<Text> }
@@ -52,8 +52,12 @@ fn is_comment(row: Str) -> Bool { row.trim_start().trim_prefix("\"").starts_with
 
 // Where files were pasted end to end, a heading may come again, but then it has to be unmistakable.
 fn is_heading(cells: [Text], columns: [Column], is_first: Bool) -> Bool {
-  if cells.size < columns.size or cells.any(cell => cell.get(0) is some('0'..='9')) { return false }
+  if cells.size < columns.size or cells.any(is_data) { return false }
   is_first or columns.all(column => column.find_in(cells) is not none)
+}
+
+fn is_data(cell: Text) -> Bool {
+  cell.get(0) is some('0'..='9') or read_number(cell) is not none
 }
 
 // "Depth (m)" and "depth_m" both name the column "depth".

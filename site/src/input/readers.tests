@@ -1,0 +1,65 @@
+fn problems(bad_rows: [BadRow]) -> List<Text> { bad_rows.map(bad => "{bad.row}: {bad.problem}") }
+
+test "soundings are put in order of time, and keep their rows" {
+  sheet = read_soundings("1970-01-01 00:00:02,10,20,5.0006\n1970-01-01 00:00:01,11,21,6")
+  expect sheet.items == [
+    Sounding { row: 2, time: 1000, position: Point { east: 11.0, north: 21.0 }, depth: 6.0 },
+    Sounding { row: 1, time: 2000, position: Point { east: 10.0, north: 20.0 }, depth: 5.001 },
+  ]
+}
+
+test "a sounding that can't be read says why" {
+  text = """
+    08:30,1,2,3
+    2026-09-14 08:30,east,2,3
+    2026-09-14 08:30,1,1e30,3
+    2026-09-14 08:30,1,2,
+    2026-09-14 08:30,1,2,1e300
+    """
+  expect problems(read_soundings(text).bad_rows) == [
+    "1: “08:30” isn't a time like 2026-09-14 08:30:00.",
+    "2: The easting “east” isn't a number.",
+    "3: The northing 1e30 is off any grid.",
+    "4: The depth is missing.",
+    "5: No sea has a depth of 1e300 m.",
+  ]
+}
+
+test "tide readings may be unsorted or repeated, but not at odds" {
+  text = """
+    1970-01-01 00:02,3
+    1970-01-01 00:01,2
+    1970-01-01 00:00,1
+    1970-01-01 00:03,-99
+    1970-01-01 00:01,2.5
+    1970-01-01 00:02,3.0
+    """
+  sheet = read_tide(text)
+  expect tide_record(sheet).readings
+    == [Reading { time: 0, height: 1.0 }, Reading { time: 120_000, height: 3.0 }]
+  expect problems(sheet.bad_rows) == [
+    "2: Another row has a different height for this time.",
+    "4: A height of -99 m is more than 50 m from the gauge's zero.",
+    "5: Another row has a different height for this time.",
+  ]
+}
+
+test "a line needs a length and a name of its own" {
+  sheet = read_lines("A,1,2,3,4\nA,0,0,5,5\n,0,0,5,5\nB,7,7,7,7")
+  expect sheet.items == [
+    Line {
+      name: "A",
+      start: Point { east: 1.0, north: 2.0 },
+      end: Point { east: 3.0, north: 4.0 },
+    },
+  ]
+  expect problems(sheet.bad_rows) == [
+    "2: There's already a line called “A”.",
+    "3: The line has no name.",
+    "4: The line ends where it starts.",
+  ]
+}
+
+test "a first line with only negative numbers isn't taken for a heading" {
+  expect read_lines("A,-1,-2,-3,-4").items.size == 1
+}
