@@ -18,3 +18,21 @@ pub fn Vector.dot(self, other: Vector) -> F64 { @east * other.east + @north * ot
 
 // This is positive if `other` points to the left of this vector.
 pub fn Vector.cross(self, other: Vector) -> F64 { @east * other.north - @north * other.east }
+
+// The smallest box that holds some points.
+pub data Bounds { west: F64, east: F64, south: F64, north: F64 }
+
+pub fn Bounds.around(points: [Point]) -> Bounds? {
+  eastings = points.map(point => F64(point.east))
+  northings = points.map(point => F64(point.north))
+  Bounds {
+    west: try eastings.min(),
+    east: try eastings.max(),
+    south: try northings.min(),
+    north: try northings.max(),
+  }
+}
+
+pub fn Bounds.overlaps(self, other: Bounds) -> Bool {
+  @west <= other.east and other.west <= @east and @south <= other.north and other.south <= @north
+}

@@ -1,0 +1,99 @@
+// Finds where the boat crossed its own path. That depends on no correction.
+import ./geometry { Bounds, Point }
+import ./settings { PauseSeconds }
+import ./soundings { Depth, Sounding, runs }
+import ./units { Time, to_float, to_meters }
+
+// When the boat went over a crossing, and the raw depth there, from the soundings on either side.
+pub data Pass { time: Time, depth: Depth }
+pub data Crossing { position: Point, first: Pass, second: Pass }
+
+// The track is cut into stretches of about this many meters, and two that don't adjoin can cross
+// once. Otherwise a boat lying still, with its position jittering, would cross itself thousands of
+// times, and always agree.
+const stretch_length = 10.0
+
+type Stretch { soundings: [Sounding], bounds: Bounds }
+
+// The track has to be in order of time. The crossings come back in the order that they were made.
+pub fn find_crossings(track: [Sounding], longest_pause: PauseSeconds) -> List<Crossing> {
+  var stretches = List<Stretch>()
+  for run in runs(track, longest_pause) { stretches.append(stretches_of(run)) }
+  stretches.sort_by(stretch => stretch.bounds.west)
+
+  var found = List<Crossing>()
+  for i, one in stretches {
+    for other in stretches[i + 1..] {
+      if other.bounds.west > one.bounds.east { break }
+      if one.crossing_with(other) is some(crossing) { found.push(crossing) }
+    }
+  }
+
+  found.sorted_by(crossing => (crossing.second.time, crossing.first.time))
+}
+
+// Each stretch begins with the sounding that ended the one before.
+fn stretches_of(run: [Sounding]) -> List<Stretch> {
+  var stretches = List<Stretch>(), start = 0
+  for end in 1..run.size {
+    if end == run.size - 1 or run[start].position.distance_to(run[end].position) >= stretch_length {
+      part = run[start..end + 1]
+      bounds =
+        Bounds.around(part.map(sounding => sounding.position)) else panic("a stretch has two ends")
+      stretches.push(Stretch { soundings: part, bounds })
+      start = end
+    }
+  }
+
+  stretches
+}
+
+fn Stretch.crossing_with(self, other: Stretch) -> Crossing? {
+  if not @bounds.overlaps(other.bounds) or @leads_into(other) or other.leads_into(self) {
+    return none
+  }
+
+  for i in 1..@soundings.size {
+    for j in 1..other.soundings.size {
+      crossing =
+        intersect(@soundings[i - 1], @soundings[i], other.soundings[j - 1], other.soundings[j])
+      if crossing is not none { return crossing }
+    }
+  }
+
+  none
+}
+
+fn Stretch.leads_into(self, next: Stretch) -> Bool {
+  @soundings[@soundings.size - 1].row == next.soundings[0].row
+}
+
+// Where the step from a to b crosses the one from c to d.
+fn intersect(a: Sounding, b: Sounding, c: Sounding, d: Sounding) -> Crossing? {
+  along_ab = try share_before_line(a.position, b.position, c.position, d.position)
+  along_cd = try share_before_line(c.position, d.position, a.position, b.position)
+  position = Point {
+    east: mix(a.position.east, b.position.east, along_ab),
+    north: mix(a.position.north, b.position.north, along_ab),
+  }
+
+  (one, other) = (pass_between(a, b, along_ab), pass_between(c, d, along_cd))
+  (first, second) = if one.time <= other.time { (one, other) } else { (other, one) }
+  Crossing { position, first, second }
+}
+
+// How much of a step comes before it crosses the endless line through p and q. A point that's right
+// on the line counts as being to one side, so that only one of its two steps crosses.
+fn share_before_line(from: Point, to: Point, p: Point, q: Point) -> F64? {
+  (before, after) = (p.to(q).cross(p.to(from)), p.to(q).cross(p.to(to)))
+  if (before > 0.0) == (after > 0.0) { none } else { before / (before - after) }
+}
+
+fn pass_between(from: Sounding, to: Sounding, share: F64) -> Pass {
+  Pass {
+    time: mix(F64(from.time), F64(to.time), share).round().to_int_clamped(),
+    depth: to_meters(mix(to_float(from.depth), to_float(to.depth), share)),
+  }
+}
+
+fn mix(from: F64, to: F64, share: F64) -> F64 { from + (to - from) * share }

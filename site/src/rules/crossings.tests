@@ -1,0 +1,66 @@
+import random
+
+// A sounding every ten seconds, each a meter deeper than the last.
+fn track_through(points: [(F64, F64)]) -> List<Sounding> {
+  List.filled_by(points.size, i => Sounding {
+    row: i + 1,
+    time: i * 10_000,
+    position: Point { east: points[i].0, north: points[i].1 },
+    depth: to_meters(F64(i + 1)),
+  })
+}
+
+fn one_loop() -> List<Sounding> {
+  track_through([(0.0, 0.0), (100.0, 0.0), (25.0, 40.0), (25.0, -10.0)])
+}
+
+test "a crossing has each pass's time and depth at that very spot" {
+  expect find_crossings(one_loop(), 10) == [
+    Crossing {
+      position: Point { east: 25.0, north: 0.0 },
+      first: Pass { time: 2500, depth: 1.25 },
+      second: Pass { time: 28_000, depth: 3.8 },
+    },
+  ]
+}
+
+test "no path is assumed across a pause" { expect find_crossings(one_loop(), 9).is_empty() }
+
+test "a crossing right on a sounding of each pass counts once" {
+  track =
+    track_through([(0.0, 0.0), (50.0, 0.0), (100.0, 0.0), (50.0, 50.0), (50.0, 0.0), (50.0, -50.0)])
+  expect find_crossings(track, 30).map(found => (found.first.time, found.second.time))
+    == [(10_000, 40_000)]
+}
+
+test "a boat lying still makes no crossings" {
+  var rng = random.new(1)
+  expect find_crossings(
+    track_through(List.filled_by(500, _ => (rng.float() * 4.0, rng.float() * 4.0))),
+    30,
+  ).is_empty()
+  expect find_crossings([], 30).is_empty()
+}
+
+test "the sweep finds what trying every pair of steps would" (seed: u16) {
+  // Each step is longer than a stretch, so no two crossings are merged.
+  var rng = random.new(seed), east = 0.0, north = 0.0
+  track = track_through(List.filled_by(40, _ => {
+    (heading, length) = (rng.float() * 6.28, 11.0 + rng.float() * 50.0)
+    east += length * heading.sin()
+    north += length * heading.cos()
+    (east, north)
+  }))
+
+  var expected = 0
+  for i in 1..track.size {
+    for j in i + 2..track.size {
+      (p, q) = (track[i - 1].position, track[j - 1].position)
+      (r, s) = (p.to(track[i].position), q.to(track[j].position))
+      (t, u) = (p.to(q).cross(s) / r.cross(s), p.to(q).cross(r) / r.cross(s))
+      if 0.0 < t < 1.0 and 0.0 < u < 1.0 { expected += 1 }
+    }
+  }
+
+  expect find_crossings(track, 30).size == expected
+}
