@@ -1,0 +1,68 @@
+// Whether the two passes over each crossing give the same bed level.
+import ./crossings { Crossing, Pass }
+import ./outcome { bed_level }
+import ./settings { SensorDepth, Settings }
+import ./tide { TideRecord, is_covered }
+import ./units { Meters, to_float, to_meters }
+
+// Crossings are numbered from 1. A pass has no bed level if its tide isn't known.
+pub data Check { key number: Int, crossing: Crossing, first_bed: Meters?, second_bed: Meters? }
+
+pub table Standing | label: Str {
+  agrees           | "Agrees"
+  disagrees        | "Disagrees"
+  no_tide          | "No tide"
+}
+
+// `typical` is the root mean square of the differences.
+pub data Agreement { compared: Int, agreeing: Int, typical: Meters, worst: Meters }
+
+pub fn check_all(crossings: [Crossing], gauge: TideRecord, settings: Settings) -> List<Check> {
+  List.filled_by(crossings.size, i => Check {
+    number: i + 1,
+    crossing: crossings[i],
+    first_bed: bed_under(crossings[i].first, gauge, settings),
+    second_bed: bed_under(crossings[i].second, gauge, settings),
+  })
+}
+
+fn bed_under(pass: Pass, gauge: TideRecord, settings: Settings) -> Meters? {
+  claim (result is not none)
+    == is_covered(gauge, pass.time + settings.clock_offset * 1000, settings.longest_gap)
+
+  :known(height) = gauge.at(settings.gauge_time(pass.time), settings.longest_gap) else return none
+  bed_level(pass.depth, height, settings)
+}
+
+// How much higher the second pass found the bed.
+pub fn Check.difference(self) -> Meters? { (try @second_bed) - (try @first_bed) }
+
+pub fn Check.standing(self, tolerance: Meters) -> Standing {
+  difference = @difference() else return :no_tide
+  if difference.abs() <= tolerance { :agrees } else { :disagrees }
+}
+
+// This is none if no crossing has a tide for both of its passes.
+pub fn summarize(checks: [Check], tolerance: Meters) -> Agreement? {
+  sizes = checks.filter_map(check => check.difference()?.abs())
+  worst = try sizes.max()
+  mean_square = sizes.sum(size => to_float(size) * to_float(size)) / F64(sizes.size)
+  agreeing = checks.count(check => check.standing(tolerance) is :agrees)
+  Agreement { compared: sizes.size, agreeing, typical: to_meters(mean_square.sqrt()), worst }
+}
+
+// The page tells the engineer that crossings can't reveal a wrong sensor depth. This is why.
+pub proof fn sensor_depth_cancels(
+  crossing: Crossing,
+  gauge: TideRecord,
+  settings: Settings,
+  other_depth: SensorDepth,
+) {
+  spec changed = Settings { ..settings, sensor_depth: other_depth }
+  claim if bed_under(crossing.first, gauge, settings) is some(first)
+      and bed_under(crossing.second, gauge, settings) is some(second) {
+    bed_under(crossing.first, gauge, changed) is some(new_first)
+      and bed_under(crossing.second, gauge, changed) is some(new_second)
+      and new_second - new_first == second - first
+  }
+}

@@ -1,0 +1,67 @@
+// Tries many clock offsets, to find the one at which the crossings agree best.
+import ./agreement { Agreement, check_all, summarize }
+import ./crossings { Crossing }
+import ./settings { ClockOffset, Settings, longest_clock_offset }
+import ./tide { GapMinutes, TideRecord }
+
+const hour = 3600
+const reach = 2 * hour
+pub const trial_step = 30
+
+// With fewer crossings than this, some offset would fit them by chance.
+const fewest_crossings = 3
+
+// The four hours of offsets that the slider covers and that are tried.
+pub data OffsetRange { low: ClockOffset = -reach, high: ClockOffset = reach }
+pub data Trial { offset: ClockOffset, agreement: Agreement? }
+
+// The range moves only for an offset outside it, so it never shifts under a dragged slider.
+pub fn OffsetRange.holding(self, offset: ClockOffset) -> OffsetRange {
+  claim result.low <= offset <= result.high
+
+  if @low <= offset <= @high { return self }
+  middle = (offset / hour * hour).clamp(reach - longest_clock_offset, longest_clock_offset - reach)
+  OffsetRange { low: middle - reach, high: middle + reach }
+}
+
+// An offset could look good just by pushing most crossings out of the tide record. So a trial has
+// no agreement unless it compares at least half as many as the fullest trial does.
+pub fn try_offsets(
+  crossings: [Crossing],
+  gauge: TideRecord,
+  longest_gap: GapMinutes,
+  range: OffsetRange,
+) -> List<Trial> {
+  var trials = List<Trial>()
+  for offset in range.low..=range.high by trial_step {
+    settings = Settings { clock_offset: offset, longest_gap }
+    trials.push(Trial {
+      offset,
+      agreement: summarize(check_all(crossings, gauge, settings), settings.tolerance),
+    })
+  }
+
+  most = trials.map(trial => trial.compared()).max() else 0
+  for edit trial in trials {
+    if trial.compared() < max(fewest_crossings, most.ceil_div(2)) { trial.agreement = none }
+  }
+
+  trials
+}
+
+fn Trial.compared(self) -> Int { @agreement?.compared else 0 }
+
+// Only the bottom of a clear dip is offered. If the tide rose steadily throughout, every offset
+// fits equally well, and if the curve is still falling where it ends, the answer may lie beyond.
+pub fn best_offset(trials: [Trial]) -> ClockOffset? {
+  curve = trials.filter_map(trial => trial.agreement.map(found => (trial.offset, found.typical)))
+  bottom = try curve.find_min_by(((offset, typical)) => (typical, offset.abs()))
+  lowest = curve[bottom].1
+  rim = lowest + lowest.div(4, :up) + 0.005
+  if not curve[..bottom].any(point => point.1 > rim)
+      or not curve[bottom..].any(point => point.1 > rim) {
+    return none
+  }
+
+  curve[bottom].0
+}

@@ -1,0 +1,59 @@
+import ./crossings { Pass }
+import ./geometry { Point }
+import ./tide { Reading }
+import ./units { minute, to_meters }
+
+fn gauge_of(height_at: fn(Int) -> F64, from: Int = -400, to: Int = 400) -> TideRecord {
+  var gauge = TideRecord()
+  for minutes in from..=to {
+    gauge.add(Reading { time: minutes * minute, height: to_meters(height_at(minutes)) })
+  }
+
+  gauge
+}
+
+// Crossings over a bed at -5 m, logged by a clock that's `slow` minutes behind the gauge's.
+fn crossings_under(height_at: fn(Int) -> F64, slow: Int) -> List<Crossing> {
+  [(-60, 20), (-40, 60), (-10, 50), (0, 70)].map(((first, second)) => Crossing {
+    position: Point { east: 0.0, north: 0.0 },
+    first: Pass { time: (first - slow) * minute, depth: to_meters(5.0 + height_at(first)) },
+    second: Pass { time: (second - slow) * minute, depth: to_meters(5.0 + height_at(second)) },
+  })
+}
+
+fn turning(minutes: Int) -> F64 { 2.0 * (F64(minutes) / 118.0).cos() }
+
+fn rising(minutes: Int) -> F64 { F64(minutes) / 100.0 }
+
+fn best(crossings: [Crossing], gauge: TideRecord) -> ClockOffset? {
+  best_offset(try_offsets(crossings, gauge, 20, OffsetRange {}))
+}
+
+test "a slow clock needs a positive offset, and a fast one a negative" {
+  expect best(crossings_under(turning, 17), gauge_of(turning)) == 1020
+  expect best(crossings_under(turning, -60), gauge_of(turning)) == -3600
+}
+
+test "nothing is offered where the crossings can't tell" {
+  expect best(crossings_under(rising, 17), gauge_of(rising)) is none
+  expect best(crossings_under(turning, 150), gauge_of(turning)) is none
+  expect best(crossings_under(turning, 17)[..2], gauge_of(turning)) is none
+  expect best([], TideRecord()) is none
+}
+
+test "an offset that loses too many crossings isn't scored" {
+  trials = try_offsets(
+    crossings_under(turning, 0),
+    gauge_of(turning, from: -60, to: 70),
+    20,
+    OffsetRange {},
+  )
+  scored = trials.filter(trial => trial.agreement is not none).map(trial => Int(trial.offset))
+  expect (scored.min(), scored.max()) == (some(-1200), some(600))
+}
+
+test "the range follows an offset that leaves it" {
+  expect OffsetRange {}.holding(7200) == OffsetRange {}
+  expect OffsetRange {}.holding(-18_010) == OffsetRange { low: -25_200, high: -10_800 }
+  expect OffsetRange {}.holding(86_400) == OffsetRange { low: 72_000, high: 86_400 }
+}
