@@ -1,4 +1,5 @@
 // Everything that the engineer can adjust.
+import json { Json }
 import ./tide { GapMinutes }
 import ./units { Meters, second }
 
@@ -27,6 +28,8 @@ pub data Settings {
   corridor: Limit = 10,    // How far a sounding may be from its line.
   tolerance: Limit = 0.1,  // How far two passes may differ at a crossing and still agree.
 }
+
+pub Settings is Json
 
 // What the gauge's clock showed when the boat's showed this time.
 pub fn Settings.gauge_time(self, boat_time: Int) -> Int { boat_time + @clock_offset * second }

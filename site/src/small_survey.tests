@@ -1,0 +1,45 @@
+// A survey that's small enough to work out by hand, for the page tests.
+import json
+import test_tabs { BrowserTab, open_blank_tab }
+import ./input/pasted { Pasted }
+
+// The tide rises a millimeter a second until 10:20, and then the gauge is silent for 40 minutes.
+pub const tide = """
+  2026-09-14 10:00,1.0
+  2026-09-14 10:20,2.2
+  2026-09-14 11:00,3.4
+  """
+
+// A runs east, and B runs north across it.
+pub const lines = """
+  A,0,0,100,0
+  B,30,-50,30,50
+  """
+
+// Rows 1 to 6 run along A, where the bed is at -4, -5, -6, a spike, -6 and -6.
+// Rows 7 and 8 run along B, and find -5.2 where the first pass found -5.5.
+// The rest are off line, without an echo, unreadable, in the gap, and after the tide record.
+pub const soundings = """
+  2026-09-14 10:00:00,0,0,5.00
+  2026-09-14 10:00:10,20,-2,6.01
+  2026-09-14 10:00:20,40,2,7.02
+  2026-09-14 10:00:30,60,0,9.03
+  2026-09-14 10:00:40,80,0,7.04
+  2026-09-14 10:00:50,100,0,7.05
+  2026-09-14 10:10:00,30,-20,6.80
+  2026-09-14 10:10:20,30,20,6.82
+  2026-09-14 10:15:00,70,25,7.00
+  2026-09-14 10:16:00,70,0,0
+  2026-09-14 10:17:00,70,0,deep
+  2026-09-14 10:30:00,30,40,7.50
+  2026-09-14 11:30:00,30,45,7.50
+  """
+
+pub fn open_with(pasted: Pasted) -> BrowserTab {
+  tab = open_blank_tab()
+  tab.store(:local, "pasted", json.encode(pasted))
+  tab.visit("/")
+  tab
+}
+
+pub fn open_small_survey() -> BrowserTab { open_with(Pasted { soundings, tide, lines }) }

@@ -1,0 +1,39 @@
+// The page's state. Only the pasted text and the settings are stored. All else is worked out afresh
+// from them, so moving a slider twice can't correct anything twice.
+import storage
+import ./example
+import ./input/readers { read_lines, read_soundings, read_tide, tide_record }
+import ./rules/echoes { Echo, screen }
+import ./rules/outcome { outcome_of }
+import ./rules/reduction { Profile, reduce }
+import ./rules/settings { Settings }
+
+live saved_text = storage.slot("pasted", example.survey())
+live saved_settings = storage.slot("settings", Settings {})
+
+pub live pasted = @saved_text.value
+pub live settings = @saved_settings.value
+
+pub live log = read_soundings(@pasted.soundings)
+pub live tide_sheet = read_tide(@pasted.tide)
+pub live plan = read_lines(@pasted.lines)
+pub live gauge = tide_record(@tide_sheet)
+
+live echoes = screen(@log.items, @settings)
+pub live reduction = reduce(@echoes, @log.bad_rows, @gauge, @plan.items, @settings)
+
+// The choice is kept by name, so that it stays with its line when the plan is edited.
+var chosen_name = ""
+
+pub live chosen_line = @plan.items.find_where(line => line.name == @chosen_name) else 0
+pub live chosen_profile: Profile? = @reduction.profiles.get(@chosen_line)
+
+// Where each spike on the chosen line would have put the bed, had it been kept.
+pub live chosen_spikes = @echoes.filter_map(echo => {
+  if echo.verdict is not :spike(_) { return none }
+  :placed(level) =
+    outcome_of(Echo { ..echo, verdict: :good }, @gauge, @plan.items, @settings) else return none
+  if level.line == @chosen_line { some(level) } else { none }
+})
+
+pub fn choose_line(name: Str) { @chosen_name = name }

@@ -1,0 +1,39 @@
+import test_tabs { css }
+import ../input/pasted { Pasted }
+import ../small_survey { lines, open_small_survey, open_with, soundings, tide }
+
+with test_tabs
+
+test "the profile draws the corrected bed, the raw depths and the spike" {
+  tab = open_small_survey()
+  expect tab.texts(css(".section .up span"))
+    == ["-7.5", "-7.0", "-6.5", "-6.0", "-5.5", "-5.0", "-4.5", "-4.0", "-3.5"]
+  expect tab.texts(css(".section .across span")) == ["0", "20", "40", "60", "80", "100"]
+  expect tab.attribute(css(".section .bed"), "d")
+    == "M0.0,125.0L200.0,375.0L400.0,625.0L800.0,625.0L1000.0,625.0h0"
+  expect tab.attribute(css(".section .raw"), "d")
+    == "M0.0,375.0L200.0,627.5L400.0,880.0L800.0,885.0L1000.0,887.5h0"
+  expect tab.attribute(css(".section .spikes"), "d") == "M600.0,1000.0h0"
+  expect tab.is_visible("5 bed levels") and tab.is_visible("1 spike removed")
+
+  tab.click("Raw depths")
+  expect tab.attribute(css(".section .raw"), "d") == ""
+}
+
+test "another line has its own levels and spikes" {
+  tab = open_small_survey()
+  tab.click("B")
+  expect tab.is_visible("Seabed along B")
+  expect tab.is_visible("2 bed levels") and tab.is_visible("0 spikes removed")
+}
+
+test "no seabed is drawn across a hole in the soundings" {
+  rows = [0, 1, 2, 90, 91].map(east => "2026-09-14 10:00,{east},0,5").join("\n")
+  tab = open_with(Pasted { soundings: rows, tide, lines })
+  expect tab.attribute(css(".section .bed"), "d")?.count("M") == 2
+}
+
+test "an empty profile says what's missing" {
+  expect open_with(Pasted { soundings, tide }).has_text(css(".profile"), "Paste the planned lines")
+  expect open_with(Pasted { soundings, lines }).has_text(css(".profile"), "No sounding was placed")
+}
