@@ -1,11 +1,15 @@
 import icons { Icon }
+import ./views/corrections { Corrections }
 import ./views/profile { ProfilePanel }
 
 view Page() {
   <header class="masthead">
     <h1><Icon name={icons.ship}/>"Soundings to Seabed Profiles"</h1>
   </header>
-  <main>
-    <ProfilePanel/>
-  </main>
+  <div class="workbench">
+    <aside aria-label="Corrections"><Corrections/></aside>
+    <main>
+      <ProfilePanel/>
+    </main>
+  </div>
 }

@@ -43,3 +43,8 @@ pub fn open_with(pasted: Pasted) -> BrowserTab {
 }
 
 pub fn open_small_survey() -> BrowserTab { open_with(Pasted { soundings, tide, lines }) }
+
+pub fn enter(tab: BrowserTab, field: Str, value: Str) {
+  tab.type(field, value)
+  tab.press("enter")
+}

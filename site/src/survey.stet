@@ -37,3 +37,5 @@ pub live chosen_spikes = @echoes.filter_map(echo => {
 })
 
 pub fn choose_line(name: Str) { @chosen_name = name }
+
+pub fn adjust(change: pure fn(edit Settings)) { @saved_settings.change(change) }
