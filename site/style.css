@@ -17,7 +17,7 @@
   --faint: light-dark(#76858e, #80919b);
 }
 
-body { background: var(--paper) }
+html, body { background: var(--paper) }
 h2 { font-size: 1rem; margin: 0 }
 
 .panel {

@@ -1,4 +1,5 @@
 import icons { Icon }
+import ./views/agreement { AgreementScore, CrossingsPanel }
 import ./views/corrections { Corrections }
 import ./views/profile { ProfilePanel }
 
@@ -7,8 +8,9 @@ view Page() {
     <h1><Icon name={icons.ship}/>"Soundings to Seabed Profiles"</h1>
   </header>
   <div class="workbench">
-    <aside aria-label="Corrections"><Corrections/></aside>
+    <aside aria-label="Corrections"><AgreementScore/><Corrections/></aside>
     <main>
+      <CrossingsPanel/>
       <ProfilePanel/>
     </main>
   </div>

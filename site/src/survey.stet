@@ -3,7 +3,9 @@
 import storage
 import ./example
 import ./input/readers { read_lines, read_soundings, read_tide, tide_record }
-import ./rules/echoes { Echo, screen }
+import ./rules/agreement { check_all, summarize }
+import ./rules/crossings { find_crossings }
+import ./rules/echoes { Echo, good_soundings, screen }
 import ./rules/outcome { outcome_of }
 import ./rules/reduction { Profile, reduce }
 import ./rules/settings { Settings }
@@ -21,6 +23,10 @@ pub live gauge = tide_record(@tide_sheet)
 
 live echoes = screen(@log.items, @settings)
 pub live reduction = reduce(@echoes, @log.bad_rows, @gauge, @plan.items, @settings)
+
+pub live crossings = find_crossings(good_soundings(@echoes), @settings.longest_pause)
+pub live checks = check_all(@crossings, @gauge, @settings)
+pub live agreement = summarize(@checks, @settings.tolerance)
 
 // The choice is kept by name, so that it stays with its line when the plan is edited.
 var chosen_name = ""

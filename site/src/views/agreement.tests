@@ -1,0 +1,33 @@
+import test_tabs { css }
+import ../input/pasted { Pasted }
+import ../small_survey { enter, lines, open_small_survey, open_with, soundings, tide }
+
+with test_tabs
+
+test "a crossing's mismatch is scored and drawn against the tolerance" {
+  tab = open_small_survey()
+  expect tab.texts(css(".score p")) == ["0.300 m RMS", "0 of 1 agree within 0.1 m. Worst: 0.300 m."]
+  expect tab.texts(css(".differences .key"))
+    == ["0 within tolerance", "1 outside", "0 without tide"]
+  expect tab.texts(css(".differences .up span")) == ["-0.4", "-0.2", "0.0", "0.2", "0.4"]
+  expect tab.attribute(css(".standing-disagrees .tips"), "d") == "M500.0,125.0h0"
+
+  tab.click("Limits")
+  enter(tab, "Crossing tolerance", "0.3")
+  expect tab.is_visible("1 of 1 agree within 0.3 m. Worst: 0.300 m.")
+  expect tab.attribute(css(".standing-disagrees .tips"), "d") == ""
+}
+
+test "the path breaks at a pause that's longer than the limit" {
+  tab = open_small_survey()
+  tab.click("Limits")
+  enter(tab, "Longest pause", "19")
+  expect tab.is_visible("The boat never crossed its own path.")
+}
+
+test "with nothing to compare, the score says why" {
+  expect open_with(Pasted { tide, lines }).is_visible("There are no soundings yet.")
+  tab = open_with(Pasted { soundings, lines })
+  expect tab.is_visible("No crossing has a known tide for both passes.")
+  expect tab.is_visible("1 without tide")
+}
