@@ -41,8 +41,8 @@ pub fn signed(length: Meters) -> Text {
 pub fn brief(length: Meters) -> Text { "{length}".without_trailing_zeros() }
 
 pub fn clock_error(offset: Int) -> Text {
-  if offset == 0 { return "The boat's clock is taken to match the gauge's." }
-  "The boat's clock is taken to be {duration(offset.abs())} {if offset > 0 { "slow" } else { "fast" }}."
+  if offset == 0 { return "Boat's clock taken as right." }
+  "Boat's clock taken as {duration(offset.abs())} {if offset > 0 { "slow" } else { "fast" }}."
 }
 
 expect full_time(86_461_250) == "1970-01-02 00:01:01.250"
@@ -52,4 +52,4 @@ expect duration(3605) == "1 h 5 s"
 expect [signed(0.5), signed(0), signed(-0.5), brief(10), brief(0.25)]
   == ["+0.500", "0.000", "-0.500", "10", "0.25"]
 
-expect clock_error(-90) == "The boat's clock is taken to be 1 min 30 s fast."
+expect clock_error(-90) == "Boat's clock taken as 1 min 30 s fast."

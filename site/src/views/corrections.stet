@@ -1,6 +1,7 @@
 // The controls for every setting. A slider acts as it moves, and a typed value when it's entered.
 import ../output/wording { clock_error }
 import ../survey { adjust }
+import ./clock { ClockSlider }
 
 pub view Corrections() {
   <ClockOffset/>
@@ -24,6 +25,7 @@ view ClockOffset() {
     <Field label="Clock offset" unit="s">
       <input value={@offset} on.change={adjust(it => it.clock_offset = value)}/>
     </Field>
+    <ClockSlider/>
     <p class="hint">{clock_error(@offset)}</p>
   </section>
 }

@@ -1,0 +1,35 @@
+import test_tabs { css, open_tab }
+import ../small_survey { enter, open_small_survey }
+
+with test_tabs
+
+test "the best fit makes the example's crossings agree, and using it twice changes nothing" {
+  set_time_limit(120s)
+  tab = open_tab("/")
+  expect not tab.is_visible(css(".figure.agrees"))
+  tab.click(css("aside button.primary"))
+  fitted = tab.value("Clock offset")
+  expect fitted.to_int() is some(-1440..=-1320)
+  expect tab.is_visible(css(".figure.agrees"))
+
+  tab.click("At the best fit")
+  expect tab.value("Clock offset") == fitted
+
+  tab.type("Clock offset slider", "3600")
+  expect tab.attribute(css(".chosen-offset"), "d") == "M750,0V1000"
+  expect tab.is_visible("Boat's clock taken as 1 h slow.")
+}
+
+test "the slider follows a typed time zone, and then holds still while it's dragged" {
+  tab = open_small_survey()
+  enter(tab, "Clock offset", "-10800")
+  expect tab.value("Clock offset slider") == "-10800"
+  tab.type("Clock offset slider", "-3600")
+  expect tab.attribute("Clock offset slider", "min") == "-18000"
+  expect tab.value("Clock offset") == "-3600"
+}
+
+test "one crossing isn't enough for a fit" {
+  expect open_small_survey()
+    .is_visible("The crossings don't single out an offset in this slider's range.")
+}
