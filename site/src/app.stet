@@ -1,6 +1,7 @@
 import icons { Icon }
 import ./views/agreement { AgreementScore, CrossingsPanel }
 import ./views/corrections { Corrections }
+import ./views/map { MapPanel }
 import ./views/profile { ProfilePanel }
 
 view Page() {
@@ -10,7 +11,10 @@ view Page() {
   <div class="workbench">
     <aside aria-label="Corrections"><AgreementScore/><Corrections/></aside>
     <main>
-      <CrossingsPanel/>
+      <div class="charts">
+        <MapPanel/>
+        <div class="beside-map"><CrossingsPanel/></div>
+      </div>
       <ProfilePanel/>
     </main>
   </div>

@@ -1,4 +1,4 @@
-import test_tabs { css }
+import test_tabs { css, role }
 import ../input/pasted { Pasted }
 import ../small_survey { lines, open_small_survey, open_with, soundings, tide }
 
@@ -22,7 +22,7 @@ test "the profile draws the corrected bed, the raw depths and the spike" {
 
 test "another line has its own levels and spikes" {
   tab = open_small_survey()
-  tab.click("B")
+  tab.click(role(:button, "B"))
   expect tab.is_visible("Seabed along B")
   expect tab.is_visible("2 bed levels") and tab.is_visible("0 spikes removed")
 }
