@@ -3,6 +3,7 @@ import ./views/agreement { AgreementScore, CrossingsPanel }
 import ./views/corrections { Corrections }
 import ./views/map { MapPanel }
 import ./views/profile { ProfilePanel }
+import ./views/tide { TidePanel }
 
 view Page() {
   <header class="masthead">
@@ -13,7 +14,7 @@ view Page() {
     <main>
       <div class="charts">
         <MapPanel/>
-        <div class="beside-map"><CrossingsPanel/></div>
+        <div class="beside-map"><CrossingsPanel/><TidePanel/></div>
       </div>
       <ProfilePanel/>
     </main>

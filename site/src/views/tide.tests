@@ -1,0 +1,29 @@
+import test_tabs { css }
+import ../small_survey { enter, open_small_survey }
+
+with test_tabs
+
+// The chart runs from 09:50 to 11:10, and from 0 to 4 m.
+test "the tide's line stops at a gap, and the sounding in it has no height" {
+  tab = open_small_survey()
+  expect tab.attribute(css(".tide .water"), "d") == "M125.0,750.0L375.0,450.0h0M875.0,150.0h0"
+  expect tab.attribute(css(".tide .gaps"), "d") == "M375,0H875V1000H375Z"
+  expect tab.attribute(css(".tide .tideless"), "d") == "M500.0,950.0h0M1250.0,950.0h0"
+  expect tab.is_visible("The gauge was silent for 40 min from 10:20 on 2026-09-14.")
+
+  tab.click("Limits")
+  enter(tab, "Longest tide gap", "40")
+  expect tab.is_visible("No gap here is longer than 40 min.")
+  expect tab.attribute(css(".tide .corrected"), "d")?.ends_with("M500.0,375.0h0") == true
+}
+
+test "the clock offset slides the soundings along the record" {
+  tab = open_small_survey()
+  enter(tab, "Clock offset", "600")
+  expect tab.attribute(css(".tide .corrected"), "d")?.starts_with("M250.0,600.0h0") == true
+
+  enter(tab, "Clock offset", "86400")
+  expect tab.texts(css(".tide .alert")) == [
+    "The record misses the survey. It starts at 2026-09-14 10:00:00, and the soundings at 2026-09-15 10:00:00.",
+  ]
+}
