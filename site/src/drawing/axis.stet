@@ -46,7 +46,7 @@ fn stepped(low: F64, high: F64, step: F64) -> Axis {
   first = (low / step - 0.001).ceil().to_int_clamped()
   last = (high / step + 0.001).floor().to_int_clamped()
   ticks = List.filled_by(last - first + 1, i => {
-    value = F64(first + i) * step
+    value = (F64(first + i) * step).round_to(places)
     Tick { value, label: value.to_fixed(places) }
   })
 

@@ -39,7 +39,7 @@ pub fn Projection.bands(self, reduction: Reduction) -> List<Band> {
   beds = reduction.profiles.flat_map(profile => profile.levels.map(level => to_float(level.bed)))
   if beds.is_empty() { return [] }
 
-  range = Axis.around(beds, 10)
+  range = Axis.around(beds, 12)
   count = range.ticks.size - 1
   var spots = List.filled(count, List<Spot>())
   for profile in reduction.profiles {

@@ -1,5 +1,5 @@
 // How well the readings agree where the boat crossed its own path.
-import ../drawing/axis { Axis, extent }
+import ../drawing/axis { Axis, extent, round_step }
 import ../drawing/paths { Spot, dots_path, line_path }
 import ../output/wording { brief }
 import ../rules/agreement { Standing }
@@ -58,8 +58,8 @@ pub view CrossingsPanel() {
 
 view Differences(worst: F64) {
   live tolerance = to_float(survey.settings.tolerance)
-  live reach = max(worst, 3.0 * @tolerance)
-  live up = Axis.around([-@reach, @reach], 5)
+  live reach = round_step(max(worst, 2.0 * @tolerance))
+  live up = Axis.spanning(-@reach, @reach, 4)
   live across = Axis.spanning(0.5, F64(survey.checks.size) + 0.5, min(survey.checks.size, 8))
 
   fn spots(standing: Standing) -> List<Spot> {

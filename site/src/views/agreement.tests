@@ -9,8 +9,8 @@ test "a crossing's mismatch is scored and drawn against the tolerance" {
   expect tab.texts(css(".score p")) == ["0.300 m RMS", "0 of 1 agree within 0.1 m. Worst: 0.300 m."]
   expect tab.texts(css(".differences .key"))
     == ["0 within tolerance", "1 outside", "0 without tide"]
-  expect tab.texts(css(".differences .up span")) == ["-0.4", "-0.2", "0.0", "0.2", "0.4"]
-  expect tab.attribute(css(".standing-disagrees .tips"), "d") == "M500.0,125.0h0"
+  expect tab.texts(css(".differences .up span")) == ["-0.5", "0.0", "0.5"]
+  expect tab.attribute(css(".standing-disagrees .tips"), "d") == "M500.0,200.0h0"
 
   tab.click("Limits")
   enter(tab, "Crossing tolerance", "0.3")

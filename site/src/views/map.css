@@ -1,10 +1,11 @@
 .sea { border-radius: 8px; overflow: hidden; background: var(--water) }
+.sea :global(.zoomable-buttons) { inset: 4px 4px auto auto; flex-direction: column }
 svg { display: block; width: 100%; background: var(--water) }
 path { fill: none; stroke-linecap: round }
 text { font-size: 11px; fill: var(--muted-foreground); dominant-baseline: central }
 
 /* The shades run from sand, through green, to deep blue. */
-.shaded { --color: oklch(calc(0.84 - 0.44 * var(--shade)) 0.13 calc(85 + 190 * var(--shade))) }
+.shaded { --color: oklch(calc(0.84 - 0.44 * var(--shade)) 0.13 calc(62 + 215 * var(--shade))) }
 .dots { stroke: var(--color); stroke-width: calc(5.5px / var(--zoom)); pointer-events: none }
 .rejected { stroke: var(--faint); stroke-width: calc(1.6px / var(--zoom)) }
 

@@ -82,7 +82,13 @@ view PlannedLine(line: Line, projection: Projection, is_chosen: Bool) {
   // The name stands a little before the start, which shows which way the profile runs.
   lead = 15.0 / (line.length() * projection.scale)
 
-  <g class="planned" class.chosen={is_chosen} on.click={survey.choose_line(line.name)}>
+  // The keyboard chooses a line by the buttons over the profile.
+  <g
+    role="presentation"
+    class="planned"
+    class.chosen={is_chosen}
+    on.click={survey.choose_line(line.name)}
+  >
     <path class="halo" d={line_path([start, end])}/>
     <path class="course" d={line_path([start, end])}/>
     <text x={start.x - (end.x - start.x) * lead} y={start.y - (end.y - start.y) * lead}>
@@ -113,6 +119,6 @@ view ScaleBar(scale: F64) {
   <g class="scale">
     <path d="M12,9v5h{meters * scale}v-5"/>
     <text x={18.0 + meters * scale} y="12">"{meters.round_to(3)} m"</text>
-    <text x={width - 32.0} y="14">"N ↑"</text>
+    <text x="12" y="34">"N ↑"</text>
   </g>
 }
