@@ -2,11 +2,16 @@
 .lines button { padding-inline: 7px }
 .lines [aria-pressed="true"] { background: var(--primary); color: var(--primary-foreground) }
 
-.section { --chart-height: 220px; background: var(--water) }
+.beside { display: flex; flex: 1; flex-wrap: wrap; gap: 14px 20px }
+.drawing { display: flex; flex: 1 1 380px; flex-direction: column; gap: 8px; min-width: 0 }
+
+.section { cursor: crosshair; --chart-height: 190px; background: var(--water) }
 .ground { fill: var(--sand) }
 .bed { fill: none; stroke: var(--seabed); stroke-width: 2 }
 .raw { fill: none; stroke: var(--faint); stroke-width: 1 }
 .spikes { stroke: var(--attention); stroke-width: 7 }
+.lead-line { stroke: var(--foreground); stroke-dasharray: 2 4 }
+.picked { stroke: var(--foreground); stroke-width: 8 }
 
 .legend label { font: inherit; color: inherit }
 .units { margin-left: auto }

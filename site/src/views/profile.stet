@@ -1,8 +1,10 @@
 // The cross section along the chosen line.
 import ../drawing/section { draw_section }
 import ../rules/reduction { Profile }
+import ../rules/units { to_float }
 import ../survey
 import ./chart { Chart }
+import ./working { Working }
 
 pub view ProfilePanel() {
   <section class="panel profile">
@@ -41,28 +43,66 @@ view LinePicker() {
 
 view CrossSection(profile: Profile) {
   var shows_raw = true
+  var picked_row: Size? = none
   live section = draw_section(profile, survey.chosen_spikes, @shows_raw)
 
-  <Chart
-    class="section"
-    label="Bed level along {profile.line.name}"
-    across={@section.along}
-    up={@section.height}
-  >
-    <path class="ground" d={@section.ground}/>
-    <path class="raw" d={@section.raw}/>
-    <path class="bed" d={@section.bed}/>
-    <path class="spikes" d={@section.spikes}/>
-  </Chart>
+  // Until a sounding on this line is picked, the deepest one stands in.
+  live picked = profile.levels.find_where(level => level.sounding.row == @picked_row)
+    else profile.levels.find_min_by(level => level.bed)
+    else 0
+
+  fn pick_near(chainage: F64) {
+    @picked_row =
+      profile.levels.min_by(level => (to_float(level.chainage) - chainage).abs())?.sounding.row
+  }
+
+  fn pick_at(index: Int) {
+    if profile.levels.get(index) is some(level) { @picked_row = level.sounding.row }
+  }
+
+  level = profile.levels.get(@picked) else return
+  marker = @section.spot(level.chainage, level.bed)
+
+  <div class="beside">
+    <div class="drawing">
+      <Chart
+        class="section"
+        label="Bed level along {profile.line.name}"
+        across={@section.along}
+        up={@section.height}
+        role="slider"
+        tabindex="0"
+        aria-label="Sounding to inspect"
+        aria-valuemin="1"
+        aria-valuemax={profile.levels.size}
+        aria-valuenow={@picked + 1}
+        aria-valuetext="Bed level {level.bed} m, {level.chainage} m along"
+        on.point={pick_near(value)}
+        on.keydown.left.prevent={pick_at(@picked - 1)}
+        on.keydown.right.prevent={pick_at(@picked + 1)}
+      >
+        <path class="ground" d={@section.ground}/>
+        <path class="raw" d={@section.raw}/>
+        <path class="bed" d={@section.bed}/>
+        <path class="spikes" d={@section.spikes}/>
+        <path class="lead-line" d="M{marker.x},0V{marker.y}"/>
+        <path class="picked" d="M{marker.x},{marker.y}h0"/>
+      </Chart>
+      <Legend count={profile.levels.size} shows_raw={edit @shows_raw}/>
+    </div>
+    <Working level={level} settings={survey.settings}/>
+  </div>
+}
+
+view Legend(count: Int, edit shows_raw: Bool) {
   <div class="legend">
-    <span class="key stroke tone-seabed">{profile.levels.size.with_noun("bed level")}</span>
+    <span class="key stroke tone-seabed">{count.with_noun("bed level")}</span>
     <span class="key tone-attention">"{survey.chosen_spikes.size.with_noun("spike")} removed"</span>
     <label>
       <input type="checkbox" checked={edit @shows_raw}/>
       <span class="key stroke tone-faint">"Raw depths"</span>
     </label>
-    <span class="units">
-      "Meters above {survey.settings.reference_name()}, by meters along the line"
-    </span>
+    <span class="units">"↑ m above {survey.settings.reference_name()}"</span>
+    <span>"→ m along the line"</span>
   </div>
 }

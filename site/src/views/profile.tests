@@ -1,6 +1,6 @@
 import test_tabs { css, role }
 import ../input/pasted { Pasted }
-import ../small_survey { lines, open_small_survey, open_with, soundings, tide }
+import ../small_survey { enter, lines, open_small_survey, open_with, soundings, tide }
 
 with test_tabs
 
@@ -36,4 +36,29 @@ test "no seabed is drawn across a hole in the soundings" {
 test "an empty profile says what's missing" {
   expect open_with(Pasted { soundings, tide }).has_text(css(".profile"), "Paste the planned lines")
   expect open_with(Pasted { soundings, lines }).has_text(css(".profile"), "No sounding was placed")
+}
+
+test "pointing at the profile shows that sounding's working, and the arrow keys move on" {
+  tab = open_small_survey()
+  enter(tab, "Clock offset", "100")
+  enter(tab, "Sensor depth", "0.4")
+  tab.click("Reference height")
+  enter(tab, "Gauge zero above it", "-2")
+  tab.point_at(css(".section svg"), 1, 50)
+  expect tab.is_visible("Row 1, 0.0 m along")
+
+  tab.press_in("Sounding to inspect", "left")
+  tab.press("right")
+  expect tab.is_visible("Row 2, 20.0 m along")
+  expect tab.is_visible("Boat 10:00:10 → gauge 10:01:50")
+  expect tab.texts(css(".working dd")) == ["-2.000", "+1.110", "-0.400", "-6.010", "-7.300"]
+}
+
+test "if the picked sounding is rejected, the deepest takes its place" {
+  tab = open_small_survey()
+  tab.press_in("Sounding to inspect", "left")
+  expect tab.is_visible("Row 2, 20.0 m along")
+  tab.click("Limits")
+  enter(tab, "Furthest off line", "1.5")
+  expect tab.is_visible("Row 5, 80.0 m along")
 }
