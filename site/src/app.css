@@ -3,6 +3,11 @@ h1 { display: flex; align-items: center; gap: 10px; margin: 0; padding: 14px 0; 
 
 .workbench { display: grid; grid-template-columns: 300px minmax(0, 1fr); align-items: start; gap: 12px; max-width: 1900px; margin: auto; padding: 12px }
 aside { border: 1px solid var(--border); border-radius: 12px; background: var(--card) }
-main { display: flex; flex-direction: column; gap: 12px }
-.charts { display: grid; grid-template-columns: repeat(auto-fit, minmax(min(420px, 100%), 1fr)); gap: 12px }
-.beside-map { display: grid; gap: 12px }
+.screen { display: flex; flex-direction: column; gap: 12px; margin: 0; padding: 0 }
+
+.screens { align-self: stretch; border: 0; box-shadow: none }
+.screens :global([role="tab"]) { min-height: 44px; height: auto; color: #b4cbd8 }
+.screens :global([role="tab"]:is(:hover, [aria-selected="true"])) { --primary: #f0d79e; color: #fff }
+
+.example { display: flex; flex-wrap: wrap; align-items: center; gap: 6px 16px; padding: 8px 16px; border-radius: 12px; background: var(--sand) }
+.example p { flex: 1 1 300px; margin: 0 }

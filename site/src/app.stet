@@ -1,22 +1,69 @@
+// The page's frame: the corrections down the side, and one screen beside them.
 import icons { Icon }
-import ./views/agreement { AgreementScore, CrossingsPanel }
+import widgets/dialog
+import widgets/tabs
+import widgets/toasts
+import ./example
+import ./input/pasted { Pasted }
+import ./survey
+import ./views/agreement { AgreementScore }
 import ./views/corrections { Corrections }
-import ./views/map { MapPanel }
-import ./views/profile { ProfilePanel }
-import ./views/tide { TidePanel }
+import ./views/data { DataScreen }
+import ./views/overview { Overview }
+
+table Screen | title: Str {
+  sources    | "Data"
+  overview   | "Survey"
+}
+
+var screen = Screen.overview
 
 view Page() {
   <header class="masthead">
     <h1><Icon name={icons.ship}/>"Soundings to Seabed Profiles"</h1>
+    <tabs.Tabs
+      id="screens"
+      class="screens"
+      aria-label="Screens"
+      items={Screen.all}
+      selected={@screen}
+      on.select={@screen = value}
+    >
+      view label(choice) { {choice.title} }
+    </tabs.Tabs>
   </header>
   <div class="workbench">
     <aside aria-label="Corrections"><AgreementScore/><Corrections/></aside>
     <main>
-      <div class="charts">
-        <MapPanel/>
-        <div class="beside-map"><CrossingsPanel/><TidePanel/></div>
-      </div>
-      <ProfilePanel/>
+      <tabs.Panel id="screens" class="screen">
+        if survey.is_unsaved {
+          <p class="alert warning" role="alert">
+            "This browser has no room to keep the survey. You can work and export, but a reload will lose it."
+          </p>
+        }
+        if survey.is_example { <ExampleNotice/> }
+        match @screen {
+          :sources => <DataScreen/>
+          :overview => <Overview/>
+        }
+      </tabs.Panel>
     </main>
+  </div>
+  <dialog.ConfirmDialog/>
+  <toasts.ToastList/>
+}
+
+view ExampleNotice() {
+  fn begin_own_survey() {
+    survey.start_over(Pasted {})
+    @screen = :sources
+  }
+
+  <div class="example">
+    <p>
+      <strong>"This is an example. "</strong>
+      "Its sensor hung {example.sensor_depth} m under water, and its clock was wrong. Slide the clock offset until the crossings agree."
+    </p>
+    <button class="small" on.click={begin_own_survey()}>"Use my own data"</button>
   </div>
 }

@@ -2,6 +2,7 @@
 // from them, so moving a slider twice can't correct anything twice.
 import storage
 import ./example
+import ./input/pasted { Pasted, Source }
 import ./input/readers { read_lines, read_soundings, read_tide, tide_record }
 import ./rules/agreement { check_all, summarize }
 import ./rules/crossings { find_crossings }
@@ -10,11 +11,15 @@ import ./rules/outcome { outcome_of }
 import ./rules/reduction { Profile, reduce }
 import ./rules/settings { Settings }
 
-live saved_text = storage.slot("pasted", example.survey())
-live saved_settings = storage.slot("settings", Settings {})
+pub live example_texts = example.survey()
+
+live saved_text = storage.slot("pasted", @example_texts, shows_notice: false)
+live saved_settings = storage.slot("settings", Settings {}, shows_notice: false)
 
 pub live pasted = @saved_text.value
 pub live settings = @saved_settings.value
+pub live is_example = @pasted == @example_texts
+pub live is_unsaved = @saved_text.has_failed or @saved_settings.has_failed
 
 pub live log = read_soundings(@pasted.soundings)
 pub live tide_sheet = read_tide(@pasted.tide)
@@ -45,3 +50,11 @@ pub live chosen_spikes = @echoes.filter_map(echo => {
 pub fn choose_line(name: Str) { @chosen_name = name }
 
 pub fn adjust(change: pure fn(edit Settings)) { @saved_settings.change(change) }
+
+pub fn paste(source: Source, text: Str) { @saved_text.change(it => it.set(source, text)) }
+
+// The settings go too, so that one survey's corrections are never carried into the next.
+pub fn start_over(texts: Pasted) {
+  @saved_text.set(texts)
+  @saved_settings.set(Settings {})
+}

@@ -1,0 +1,117 @@
+// Where the three texts are pasted, and what was made of each.
+import icons { Icon }
+import uploads
+import extra/code_view { CodeField, Mark }
+import widgets/dialog
+import widgets/toasts
+import ../input/pasted { Pasted, Source }
+import ../input/sheet { Sheet }
+import ../survey
+
+const most_problems_listed = 5
+
+pub view DataScreen() {
+  <section class="panel">
+    <header>
+      <h2>"Paste your survey"</h2>
+      <div class="row">
+        <button class="small" on.click={replace_survey(survey.example_texts)}>
+          "Load the example"
+        </button>
+        <button class="small" on.click={replace_survey(Pasted {})}>"Clear everything"</button>
+      </div>
+    </header>
+    <p class="muted">
+      "Copy from a spreadsheet, or drop in a text file. Lengths are in meters, on a grid such as UTM, and dates put the year first. "
+      "With a heading row, columns can come in any order. Nothing leaves this browser."
+    </p>
+  </section>
+  <div class="sources">
+    <SourcePanel source={:soundings} sheet={survey.log} noun="sounding"/>
+    <SourcePanel source={:tide} sheet={survey.tide_sheet} noun="reading"/>
+    <SourcePanel source={:lines} sheet={survey.plan} noun="line"/>
+  </div>
+}
+
+action replace_survey(texts: Pasted) {
+  skip if running
+
+  has_own_work = not survey.is_example and survey.pasted != Pasted {}
+  if has_own_work {
+    is_sure = await dialog.confirm(
+      "Discard this survey?",
+      detail: "The pasted text goes, and the corrections are reset.",
+      accept: "Discard",
+      is_destructive: true,
+    )
+    if not is_sure { return }
+  }
+
+  survey.start_over(texts)
+}
+
+action open_file(source: Source, files: List<File>) {
+  queue if running
+
+  [file] = files else return toasts.show("Open one file at a time.", kind: :error)
+  text =
+    await Files.read_text(file) else return toasts.show("That file isn't UTF-8 text.", kind: :error)
+  survey.paste(source, text)
+}
+
+view SourcePanel<T: Owned + Copy>(source: Source, sheet: Sheet<T>, noun: Str) {
+  live marks = sheet.bad_rows.map(bad => Mark { line: bad.row, start: 0, end: bad.text.size })
+
+  <uploads.DropZone class="panel source source-{source.name}" on.files={open_file(source, value)}>
+    <header>
+      <div><h2>{source.title}</h2><p class="hint">{source.columns}</p></div>
+      <uploads.FileButton
+        class="small"
+        aria-label="Open a file: {source.title}"
+        multiple={false}
+        on.files={open_file(source, value)}
+      >
+        <Icon name={icons.folder_open}/>"Open a file"
+      </uploads.FileButton>
+    </header>
+    <TextField source={source} marks={@marks}/>
+    <ul class="findings" aria-live="polite">
+      <li class="count">
+        "{sheet.items.size.with_noun(noun)} read"
+        if not sheet.bad_rows.is_empty() { ", {sheet.bad_rows.size.with_noun("row")} not used" }
+      </li>
+      for i, note in sheet.notes key i { <li class="muted">{note}</li> }
+      for bad in sheet.bad_rows.first_items(most_problems_listed) key bad.row {
+        <li class="problem">"Row {bad.row}: {bad.problem}"</li>
+      }
+      if sheet.bad_rows.size > most_problems_listed {
+        <li class="muted">"The others are marked in the text."</li>
+      }
+    </ul>
+  </uploads.DropZone>
+}
+
+// A CodeField edits a var, which is kept in step with the saved text in both directions.
+view TextField(source: Source, marks: [Mark]) {
+  live saved: Text = survey.pasted.text_of(source)
+  var draft = @saved
+
+  task follow_saved_text {
+    restart on @saved
+
+    @draft = @saved
+  }
+
+  task save_draft {
+    restart on @draft
+
+    if @draft != @saved { survey.paste(source, @draft) }
+  }
+
+  <CodeField
+    aria-label="{source.title} text"
+    placeholder={source.sample}
+    marks={marks}
+    value={edit @draft}
+  />
+}

@@ -1,0 +1,2 @@
+.charts { display: grid; grid-template-columns: repeat(auto-fit, minmax(min(420px, 100%), 1fr)); gap: 12px }
+.beside-map { display: grid; gap: 12px }
