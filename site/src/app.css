@@ -8,6 +8,8 @@ aside { border: 1px solid var(--border); border-radius: 12px; background: var(--
 .screens { align-self: stretch; border: 0; box-shadow: none }
 .screens :global([role="tab"]) { min-height: 44px; height: auto; color: #b4cbd8 }
 .screens :global([role="tab"]:is(:hover, [aria-selected="true"])) { --primary: #f0d79e; color: #fff }
+.pill { padding: 0 7px; border-radius: 9px; background: #ffffff26; font-size: 11px }
+.urgent { background: #c2187a; color: #fff }
 
 .example { display: flex; flex-wrap: wrap; align-items: center; gap: 6px 16px; padding: 8px 16px; border-radius: 12px; background: var(--sand) }
 .example p { flex: 1 1 300px; margin: 0 }

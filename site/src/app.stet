@@ -10,10 +10,12 @@ import ./views/agreement { AgreementScore }
 import ./views/corrections { Corrections }
 import ./views/data { DataScreen }
 import ./views/overview { Overview }
+import ./views/rejects { RejectsScreen }
 
 table Screen | title: Str {
   sources    | "Data"
   overview   | "Survey"
+  rejects    | "Rejects"
 }
 
 var screen = Screen.overview
@@ -29,7 +31,7 @@ view Page() {
       selected={@screen}
       on.select={@screen = value}
     >
-      view label(choice) { {choice.title} }
+      view label(choice) { <TabLabel choice={choice}/> }
     </tabs.Tabs>
   </header>
   <div class="workbench">
@@ -45,12 +47,26 @@ view Page() {
         match @screen {
           :sources => <DataScreen/>
           :overview => <Overview/>
+          :rejects => <RejectsScreen/>
         }
       </tabs.Panel>
     </main>
   </div>
   <dialog.ConfirmDialog/>
   <toasts.ToastList/>
+}
+
+// A tide reading or a line that wasn't used is in no list of rejects, so its tab points it out.
+view TabLabel(choice: Screen) {
+  unused_rows = survey.tide_sheet.bad_rows.size + survey.plan.bad_rows.size
+
+  {choice.title}
+  if choice is :rejects {
+    " " <span class="pill">{survey.reduction.rejects.size.with_commas()}</span>
+  }
+  if choice is :sources and unused_rows > 0 {
+    " " <span class="pill urgent">{unused_rows.with_noun("problem")}</span>
+  }
 }
 
 view ExampleNotice() {

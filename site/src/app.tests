@@ -1,5 +1,12 @@
-import test_tabs { open_tab }
+import test_tabs { open_tab, role }
+import ./input/pasted { Pasted }
+import ./small_survey { open_with }
 
 with test_tabs
 
 test "a first visit shows the example" { expect open_tab("/").is_visible("Seabed along S1") }
+
+test "a tide reading or a line that wasn't used is pointed out from every screen" {
+  tab = open_with(Pasted { tide: "2026-09-14 10:00,-99", lines: "A,1,1,1,1" })
+  expect tab.is_visible(role(:tab, "Data 2 problems"))
+}

@@ -1,6 +1,6 @@
 // A survey that's small enough to work out by hand, for the page tests.
 import json
-import test_tabs { BrowserTab, open_blank_tab }
+import test_tabs { BrowserTab, css, open_blank_tab }
 import ./input/pasted { Pasted }
 
 // The tide rises a millimeter a second until 10:20, and then the gauge is silent for 40 minutes.
@@ -47,4 +47,10 @@ pub fn open_small_survey() -> BrowserTab { open_with(Pasted { soundings, tide, l
 pub fn enter(tab: BrowserTab, field: Str, value: Str) {
   tab.type(field, value)
   tab.press("enter")
+}
+
+// Each row of the table on the screen, with bars between its cells.
+pub fn table_rows(tab: BrowserTab) -> List<Text> {
+  cells = tab.texts(css("tbody :is(td, th)"))
+  cells.chunks(tab.count(css("thead th"))).list().map(row => row.join("|"))
 }

@@ -1,0 +1,57 @@
+// The rejects in words, for their table and their file.
+import fields
+import ../rules/outcome { Reason }
+import ../rules/reduction { Reject }
+import ../rules/soundings { Sounding }
+import ../rules/units { Meters, second }
+import ./wording { duration, full_time }
+
+pub table Cause | label: Str {
+  unreadable    | "Unreadable"
+  no_bottom     | "No bottom"
+  spike         | "Spike"
+  tide_gap      | "Tide gap"
+  outside_tide  | "Outside tide record"
+  off_line      | "Off line"
+}
+
+pub data RejectRow { row: Int, time: Text = "", depth: Meters? = none, reason: Text, detail: Text }
+pub RejectRow is fields.Fields
+
+pub fn cause_of(reject: Reject) -> Cause {
+  match reject {
+    :unreadable(_) => :unreadable
+    :refused(_, :no_bottom) => :no_bottom
+    :refused(_, :spike(_)) => :spike
+    :refused(_, :tide_gap(_)) => :tide_gap
+    :refused(_, :outside_tide_record) => :outside_tide
+    :refused(_, :off_line(_, _) | :no_lines) => :off_line
+  }
+}
+
+pub fn reject_row(reject: Reject) -> RejectRow {
+  reason = cause_of(reject).label
+  match reject {
+    :unreadable(bad) => RejectRow { row: bad.row, reason, detail: bad.problem }
+    :refused(sounding, why) => RejectRow {
+      row: sounding.row,
+      time: full_time(sounding.time),
+      depth: sounding.depth,
+      reason,
+      detail: explain(sounding, why),
+    }
+  }
+}
+
+fn explain(sounding: Sounding, reason: Reason) -> Text {
+  match reason {
+    :no_bottom => "A depth has to be more than zero."
+    :spike(expected) if sounding.depth < expected =>
+      "{expected - sounding.depth} m shallower than its neighbors."
+    :spike(expected) => "{sounding.depth - expected} m deeper than its neighbors."
+    :tide_gap(gap) => "The gauge was silent for {duration((gap.to - gap.from) / second)} from {full_time(gap.from)}."
+    :outside_tide_record => "The gauge wasn't read both before and after it."
+    :off_line(nearest, distance) => "{distance} m from the nearest line, {nearest}."
+    :no_lines => "There are no planned lines."
+  }
+}

@@ -1,0 +1,37 @@
+import test_tabs { css, role }
+import ../input/pasted { Pasted }
+import ../small_survey { enter, open_small_survey, open_with, table_rows }
+
+with test_tabs
+
+test "every sounding is counted, and each reject has its reason" {
+  tab = open_small_survey()
+  tab.click(role(:tab, "Rejects 6"))
+  expect tab.is_visible("13 soundings: 7 on a line, and 6 rejected")
+  expect table_rows(tab) == [
+    "4|2026-09-14 10:00:30|9.030|Spike|1.990 m deeper than its neighbors.",
+    "9|2026-09-14 10:15:00|7.000|Off line|25.000 m from the nearest line, A.",
+    "10|2026-09-14 10:16:00|0.000|No bottom|A depth has to be more than zero.",
+    "11|||Unreadable|The depth “deep” isn't a number.",
+    "12|2026-09-14 10:30:00|7.500|Tide gap|The gauge was silent for 40 min from 2026-09-14 10:20:00.",
+    "13|2026-09-14 11:30:00|7.500|Outside tide record|The gauge wasn't read both before and after it.",
+  ]
+}
+
+test "the tally follows the settings" {
+  tab = open_small_survey()
+  tab.click(role(:tab, "Rejects 6"))
+  expect tab.texts(css(".tally dd")) == ["7", "1", "1", "1", "1", "1", "1"]
+  tab.click("Limits")
+  enter(tab, "Longest tide gap", "40")
+  expect tab.texts(css(".tally dd")) == ["8", "1", "1", "1", "0", "1", "1"]
+  enter(tab, "Furthest off line", "25")
+  enter(tab, "Clock offset", "-15")
+  expect tab.texts(css(".tally dd")) == ["7", "1", "1", "1", "0", "3", "0"]
+}
+
+test "an empty survey has no rejects" {
+  tab = open_with(Pasted {})
+  tab.click(role(:tab, "Rejects 0"))
+  expect tab.is_visible("No sounding was rejected.")
+}
