@@ -6,8 +6,9 @@ import widgets/toasts
 import ./example
 import ./input/pasted { Pasted }
 import ./survey
-import ./views/agreement { AgreementScore }
+import ./views/agreement { AgreementScore, CrossingsPanel }
 import ./views/corrections { Corrections }
+import ./views/crossing_table { CrossingTable }
 import ./views/data { DataScreen }
 import ./views/overview { Overview }
 import ./views/rejects { RejectsScreen }
@@ -15,6 +16,7 @@ import ./views/rejects { RejectsScreen }
 table Screen | title: Str {
   sources    | "Data"
   overview   | "Survey"
+  crossings  | "Crossings"
   rejects    | "Rejects"
 }
 
@@ -47,6 +49,7 @@ view Page() {
         match @screen {
           :sources => <DataScreen/>
           :overview => <Overview/>
+          :crossings => { <CrossingsPanel/> <CrossingTable/> }
           :rejects => <RejectsScreen/>
         }
       </tabs.Panel>
