@@ -10,6 +10,7 @@ import ./views/agreement { AgreementScore, CrossingsPanel }
 import ./views/corrections { Corrections }
 import ./views/crossing_table { CrossingTable }
 import ./views/data { DataScreen }
+import ./views/export { ExportScreen }
 import ./views/overview { Overview }
 import ./views/rejects { RejectsScreen }
 
@@ -18,6 +19,7 @@ table Screen | title: Str {
   overview   | "Survey"
   crossings  | "Crossings"
   rejects    | "Rejects"
+  results    | "Export"
 }
 
 var screen = Screen.overview
@@ -51,6 +53,7 @@ view Page() {
           :overview => <Overview/>
           :crossings => { <CrossingsPanel/> <CrossingTable/> }
           :rejects => <RejectsScreen/>
+          :results => <ExportScreen/>
         }
       </tabs.Panel>
     </main>

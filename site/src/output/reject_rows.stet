@@ -1,4 +1,5 @@
 // The rejects in words, for their table and their file.
+import csv
 import fields
 import ../rules/outcome { Reason }
 import ../rules/reduction { Reject }
@@ -17,6 +18,10 @@ pub table Cause | label: Str {
 
 pub data RejectRow { row: Int, time: Text = "", depth: Meters? = none, reason: Text, detail: Text }
 pub RejectRow is fields.Fields
+
+pub RejectRow is csv.Csv {
+  row as "source_row", time as "boat_time", depth as "raw_depth_m"
+}
 
 pub fn cause_of(reject: Reject) -> Cause {
   match reject {

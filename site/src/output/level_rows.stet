@@ -1,0 +1,72 @@
+// The bed levels with their working, for their table and their file.
+import csv
+import fields
+import ../rules/outcome { Level, is_corrected_once }
+import ../rules/reduction { Reduction }
+import ../rules/settings { Settings }
+import ../rules/tide { TideRecord }
+import ../rules/units { Meters, to_meters }
+import ./wording { full_time }
+
+// These names are the file's headings.
+pub data LevelRow {
+  line: Text,
+  chainage_m: Meters,
+  bed_level_m: Meters,
+  offset_m: Meters,
+  easting: Meters,
+  northing: Meters,
+  source_row: Int,
+  boat_time: Text,
+  clock_offset_s: Int,
+  gauge_time: Text,
+  gauge_zero_m: Meters,
+  tide_m: Meters,
+  sensor_depth_m: Meters,
+  raw_depth_m: Meters,
+}
+
+pub LevelRow is fields.Fields, csv.Csv
+
+pub fn level_rows(reduction: Reduction, settings: Settings) -> List<LevelRow> {
+  reduction.profiles.flat_map(
+    profile => profile.levels.map(level => level_row(profile.line.name, level, settings))
+  )
+}
+
+fn level_row(line: Str, level: Level, settings: Settings) -> LevelRow {
+  // Whoever checks a row by hand gets its bed level, to the millimeter.
+  claim every gauge: TideRecord {
+    if is_corrected_once(level, gauge, settings) {
+      result.bed_level_m
+        == result.gauge_zero_m + result.tide_m - result.sensor_depth_m - result.raw_depth_m
+    }
+  }
+
+  raw = level.sounding
+  LevelRow {
+    line: inert(line),
+    chainage_m: level.chainage,
+    bed_level_m: level.bed,
+    offset_m: level.offset,
+    easting: to_meters(raw.position.east),
+    northing: to_meters(raw.position.north),
+    source_row: raw.row,
+    boat_time: full_time(raw.time),
+    clock_offset_s: settings.clock_offset,
+    gauge_time: full_time(settings.gauge_time(raw.time)),
+    gauge_zero_m: settings.gauge_zero,
+    tide_m: level.tide,
+    sensor_depth_m: settings.sensor_depth,
+    raw_depth_m: raw.depth,
+  }
+}
+
+// A line's name begins its row, where it mustn't pass for a spreadsheet's formula or for a comment.
+fn inert(name: Str) -> Text {
+  is_risky = name.get(0) is some('=' | '+' | '-' | '@' | '#') and name.to_float() is none
+  if is_risky { "'{name}" } else { name }
+}
+
+expect [inert("=A1()"), inert("#3"), inert("-50"), inert("0+100")]
+  == ["'=A1()", "'#3", "-50", "0+100"]

@@ -1,0 +1,57 @@
+// The exported files. Each begins with every correction that was made, so that it stands by itself.
+import csv
+import ../rules/agreement { Agreement }
+import ../rules/reduction { Reduction }
+import ../rules/settings { Settings }
+import ./wording { brief }
+
+pub data Entry { key label: Text, text: Text }
+
+pub fn corrections_made(
+  settings: Settings,
+  reduction: Reduction,
+  agreement: Agreement?,
+) -> List<Entry> {
+  [
+    Entry { label: "Bed level", text: "gauge zero + tide - sensor depth - raw depth" },
+    Entry { label: "Reference", text: "meters above {settings.reference_name()}" },
+    Entry { label: "Gauge zero", text: "{brief(settings.gauge_zero)} m above the reference" },
+    Entry { label: "Clock offset", text: "{settings.clock_offset} s added to the boat's times" },
+    Entry { label: "Tide", text: "linear between readings up to {settings.longest_gap} min apart" },
+    Entry { label: "Sensor depth", text: "{brief(settings.sensor_depth)} m below the waterline" },
+    Entry { label: "Spikes", text: spike_rule(settings) },
+    Entry { label: "Track", text: "broken at pauses of over {settings.longest_pause} s" },
+    Entry {
+      label: "Lines",
+      text: "each sounding goes to the nearest within {brief(settings.corridor)} m",
+    },
+    Entry { label: "Crossings", text: crossing_result(agreement, settings) },
+    Entry {
+      label: "Soundings",
+      text: "{reduction.placed_count()} on a line and {reduction.rejects.size} rejected",
+    },
+  ]
+}
+
+fn spike_rule(settings: Settings) -> Text {
+  if not settings.removes_spikes { return "not removed" }
+  "rejected if over {brief(settings.spike_limit)} m from a running median of {2 * settings.spike_neighbors + 1}"
+}
+
+fn crossing_result(agreement: Agreement?, settings: Settings) -> Text {
+  found = agreement else return "none could be compared"
+  "{found.agreeing} of {found.compared} agree within {brief(settings.tolerance)} m (RMS {found.typical} m)"
+}
+
+// Cells are written plainly, so that CAD and GIS programs can read the times and numbers. Excel
+// needs the byte order mark to read the file as UTF-8.
+pub fn csv_file<T: csv.Csv>(corrections: [Entry], rows: [T]) -> Text {
+  var writer = csv.Writer.for_programs(',')
+  for entry in corrections { writer.write_row(["# {entry.label}: {entry.text}"]) }
+  writer.write_header<T>()
+  for row in rows {
+    writer.write_record(row) catch _ { panic("every field fits in a cell") }
+  }
+
+  "\u{feff}{writer.take_text()}"
+}

@@ -1,0 +1,94 @@
+import test_tabs { BrowserTab, css }
+import ../input/pasted { Pasted }
+import ../small_survey { enter, lines, open_small_survey, open_with, soundings, table_rows, tide }
+
+with test_tabs
+
+fn download(tab: BrowserTab, button: Str) -> Text {
+  tab.click("Export")
+  tab.click(button)
+  file = tab.downloads().last() else panic("nothing was downloaded")
+  file.body.utf8_lossy().trim_prefix("\u{feff}")
+}
+
+test "the file has every bed level, in order along its line, with every correction" {
+  tab = open_small_survey()
+  enter(tab, "Clock offset", "100")
+  enter(tab, "Sensor depth", "0.4")
+  enter(tab, "Neighbors each side", "2")
+  tab.click("Reference height")
+  tab.type("Name", "ODN")
+  enter(tab, "Gauge zero above it", "-2")
+  expect download(tab, "Download bed levels").lines()
+    == """
+      # Bed level: gauge zero + tide - sensor depth - raw depth
+      # Reference: meters above ODN
+      # Gauge zero: -2 m above the reference
+      # Clock offset: 100 s added to the boat's times
+      # Tide: linear between readings up to 20 min apart
+      # Sensor depth: 0.4 m below the waterline
+      # Spikes: rejected if over 0.5 m from a running median of 5
+      # Track: broken at pauses of over 30 s
+      # Lines: each sounding goes to the nearest within 10 m
+      # Crossings: 0 of 1 agree within 0.1 m (RMS 0.300 m)
+      # Soundings: 7 on a line and 6 rejected
+      line,chainage_m,bed_level_m,offset_m,easting,northing,source_row,boat_time,clock_offset_s,gauge_time,gauge_zero_m,tide_m,sensor_depth_m,raw_depth_m
+      A,0.000,-6.300,0.000,0.000,0.000,1,2026-09-14 10:00:00,100,2026-09-14 10:01:40,-2.000,1.100,0.400,5.000
+      A,20.000,-7.300,2.000,20.000,-2.000,2,2026-09-14 10:00:10,100,2026-09-14 10:01:50,-2.000,1.110,0.400,6.010
+      A,40.000,-8.300,-2.000,40.000,2.000,3,2026-09-14 10:00:20,100,2026-09-14 10:02:00,-2.000,1.120,0.400,7.020
+      A,80.000,-8.300,0.000,80.000,0.000,5,2026-09-14 10:00:40,100,2026-09-14 10:02:20,-2.000,1.140,0.400,7.040
+      A,100.000,-8.300,0.000,100.000,0.000,6,2026-09-14 10:00:50,100,2026-09-14 10:02:30,-2.000,1.150,0.400,7.050
+      B,30.000,-7.500,0.000,30.000,-20.000,7,2026-09-14 10:10:00,100,2026-09-14 10:11:40,-2.000,1.700,0.400,6.800
+      B,70.000,-7.500,0.000,30.000,20.000,8,2026-09-14 10:10:20,100,2026-09-14 10:12:00,-2.000,1.720,0.400,6.820
+      """.lines()
+  expect table_rows(tab).size == 7
+  expect table_rows(tab)[1] == "A|20.000|-7.300|-2.000|1.110|0.400|6.010|2026-09-14 10:01:50|2"
+}
+
+test "the rejects' file has all the other rows" {
+  rows = download(open_small_survey(), "Download rejects").lines().map(row => Text(row))
+  expect rows[11] == "source_row,boat_time,raw_depth_m,reason,detail"
+  expect rows[12] == "4,2026-09-14 10:00:30,9.030,Spike,1.990 m deeper than its neighbors."
+  expect rows[12..].map(row => Text(row.cut(',').0)) == ["4", "9", "10", "11", "12", "13"]
+}
+
+test "an export that's pasted back in isn't corrected a second time" {
+  set_time_limit(120s)
+  tab = open_small_survey()
+  enter(tab, "Clock offset", "100")
+  enter(tab, "Sensor depth", "0.4")
+  exported = download(tab, "Download bed levels")
+  tab.click("Data")
+  tab.type("Soundings text", "")
+  tab.paste("Soundings text", exported)
+  tab.click("Export")
+  expect tab.texts(css("td.answer"))
+    == ["-4.300", "-5.300", "-6.300", "-6.300", "-6.300", "-5.500", "-5.500"]
+}
+
+test "a value that's typed but not entered still reaches the file" {
+  tab = open_small_survey()
+  tab.type("Sensor depth", "0.4")
+  expect download(tab, "Download bed levels").contains("A,0.000,-4.400,")
+}
+
+test "a line's name can't run as a formula" {
+  tab = open_with(Pasted { soundings, tide, lines: "=A1(),0,0,100,0" })
+  expect download(tab, "Download bed levels").contains("\n'=A1(),0.000,")
+}
+
+test "the export warns of what was left undone, until it's done" {
+  tab = open_small_survey()
+  tab.click("Export")
+  expect tab.texts(css(".alert")) == ["The sensor depth is still 0. Not all crossings agree."]
+  enter(tab, "Sensor depth", "0.4")
+  tab.click("Limits")
+  enter(tab, "Crossing tolerance", "0.3")
+  expect tab.count(css(".alert")) == 0
+}
+
+test "with no tide, there are only rejects to download" {
+  tab = open_with(Pasted { soundings, lines })
+  tab.click("Export")
+  expect tab.is_disabled("Download bed levels") and not tab.is_disabled("Download rejects")
+}
