@@ -14,6 +14,7 @@
   --seabed: light-dark(#7a5a1e, #e3c584);
   --agrees: light-dark(#13795b, #52d1a4);
   --attention: light-dark(#c2187a, #ff79c0);
+  --tideless: light-dark(#dd7014, #f59e4b);
   --faint: light-dark(#76858e, #80919b);
 }
 
@@ -42,5 +43,6 @@ h2 { font-size: 1rem; margin: 0 }
 .tone-seabed { --key: var(--seabed) }
 .tone-sea { --key: var(--sea) }
 .tone-faint { --key: var(--faint) }
+.tone-tideless { --key: var(--tideless) }
 .tone-agrees { --key: var(--agrees) }
 .tone-attention { --key: var(--attention) }

@@ -6,8 +6,8 @@ import ./input/pasted { Pasted, Source }
 import ./input/readers { read_lines, read_soundings, read_tide, tide_record }
 import ./rules/agreement { check_all, summarize }
 import ./rules/crossings { find_crossings }
-import ./rules/echoes { Echo, good_soundings, screen }
-import ./rules/outcome { outcome_of }
+import ./rules/echoes { good_soundings, screen }
+import ./rules/omissions { omitted_from }
 import ./rules/reduction { Profile, reduce }
 import ./rules/settings { Settings }
 
@@ -38,14 +38,7 @@ var chosen_name = ""
 
 pub live chosen_line = @plan.items.find_where(line => line.name == @chosen_name) else 0
 pub live chosen_profile: Profile? = @reduction.profiles.get(@chosen_line)
-
-// Where each spike on the chosen line would have put the bed, had it been kept.
-pub live chosen_spikes = @echoes.filter_map(echo => {
-  if echo.verdict is not :spike(_) { return none }
-  :placed(level) =
-    outcome_of(Echo { ..echo, verdict: :good }, @gauge, @plan.items, @settings) else return none
-  if level.line == @chosen_line { some(level) } else { none }
-})
+pub live omissions = omitted_from(@chosen_line, @reduction.rejects, @gauge, @plan.items, @settings)
 
 pub fn choose_line(name: Str) { @chosen_name = name }
 

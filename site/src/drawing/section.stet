@@ -1,13 +1,22 @@
 // The drawing of one line's cross section.
+import ../rules/omissions { Omissions }
 import ../rules/outcome { Level }
 import ../rules/reduction { Profile }
 import ../rules/units { Meters, to_float }
 import ./axis { Axis, extent }
 import ./paths { Spot, area_path, dots_path, line_path }
 
-pub data Section { along: Axis, height: Axis, ground: Text, bed: Text, raw: Text, spikes: Text }
+pub data Section {
+  along: Axis,
+  height: Axis,
+  ground: Text = "",
+  bed: Text = "",
+  raw: Text = "",
+  spikes: Text = "",
+  tideless: Text = "",
+}
 
-pub fn draw_section(profile: Profile, spikes: [Level], shows_raw: Bool) -> Section {
+pub fn draw_section(profile: Profile, omissions: Omissions, shows_raw: Bool) -> Section {
   ends = profile.levels.map(level => to_float(level.chainage)) + [0.0, profile.line.length()]
   along = Axis.spanning(ends.min() else 0.0, ends.max() else 0.0, 8)
 
@@ -18,7 +27,7 @@ pub fn draw_section(profile: Profile, spikes: [Level], shows_raw: Bool) -> Secti
 
   height = Axis.around(heights, 7)
 
-  var section = Section { along, height, ground: "", bed: "", raw: "", spikes: "" }
+  var section = Section { along, height }
   for piece in surveyed_pieces(profile.levels) {
     bed = piece.map(level => section.spot(level.chainage, level.bed))
     raw = piece.map(level => section.spot(level.chainage, -level.sounding.depth))
@@ -27,7 +36,12 @@ pub fn draw_section(profile: Profile, spikes: [Level], shows_raw: Bool) -> Secti
     if shows_raw { section.raw.add(line_path(raw)) }
   }
 
-  section.spikes = dots_path(spikes.map(level => section.spot(level.chainage, level.bed)))
+  section.spikes = dots_path(omissions.spikes.map(level => section.spot(level.chainage, level.bed)))
+  section.tideless = dots_path(omissions.tideless.map(at => Spot {
+    x: along.x(at).clamp(0.0, extent),
+    y: 0.98 * extent,
+  }))
+
   section
 }
 

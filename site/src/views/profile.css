@@ -10,6 +10,7 @@
 .bed { fill: none; stroke: var(--seabed); stroke-width: 2 }
 .raw { fill: none; stroke: var(--faint); stroke-width: 1 }
 .spikes { stroke: var(--attention); stroke-width: 7 }
+.tideless { stroke: var(--tideless); stroke-width: 6 }
 .lead-line { stroke: var(--foreground); stroke-dasharray: 2 4 }
 .picked { stroke: var(--foreground); stroke-width: 8 }
 

@@ -44,7 +44,7 @@ view LinePicker() {
 view CrossSection(profile: Profile) {
   var shows_raw = true
   var picked_row: Size? = none
-  live section = draw_section(profile, survey.chosen_spikes, @shows_raw)
+  live section = draw_section(profile, survey.omissions, @shows_raw)
 
   // Until a sounding on this line is picked, the deepest one stands in.
   live picked = profile.levels.find_where(level => level.sounding.row == @picked_row)
@@ -85,6 +85,7 @@ view CrossSection(profile: Profile) {
         <path class="raw" d={@section.raw}/>
         <path class="bed" d={@section.bed}/>
         <path class="spikes" d={@section.spikes}/>
+        <path class="tideless" d={@section.tideless}/>
         <path class="lead-line" d="M{marker.x},0V{marker.y}"/>
         <path class="picked" d="M{marker.x},{marker.y}h0"/>
       </Chart>
@@ -97,7 +98,14 @@ view CrossSection(profile: Profile) {
 view Legend(count: Int, edit shows_raw: Bool) {
   <div class="legend">
     <span class="key stroke tone-seabed">{count.with_noun("bed level")}</span>
-    <span class="key tone-attention">"{survey.chosen_spikes.size.with_noun("spike")} removed"</span>
+    <span class="key tone-attention">
+      "{survey.omissions.spikes.size.with_noun("spike")} removed"
+    </span>
+    if not survey.omissions.tideless.is_empty() {
+      <span class="key tone-tideless">
+        "{survey.omissions.tideless.size.with_commas()} with no tide"
+      </span>
+    }
     <label>
       <input type="checkbox" checked={edit @shows_raw}/>
       <span class="key stroke tone-faint">"Raw depths"</span>

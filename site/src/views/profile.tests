@@ -15,6 +15,7 @@ test "the profile draws the corrected bed, the raw depths and the spike" {
     == "M0.0,375.0L200.0,627.5L400.0,880.0L800.0,885.0L1000.0,887.5h0"
   expect tab.attribute(css(".section .spikes"), "d") == "M600.0,1000.0h0"
   expect tab.is_visible("5 bed levels") and tab.is_visible("1 spike removed")
+  expect tab.attribute(css(".section .tideless"), "d") == ""
 
   tab.click("Raw depths")
   expect tab.attribute(css(".section .raw"), "d") == ""
@@ -25,6 +26,8 @@ test "another line has its own levels and spikes" {
   tab.click(role(:button, "B"))
   expect tab.is_visible("Seabed along B")
   expect tab.is_visible("2 bed levels") and tab.is_visible("0 spikes removed")
+  expect tab.is_visible("2 with no tide")
+  expect tab.attribute(css(".section .tideless"), "d") == "M900.0,980.0h0M950.0,980.0h0"
 }
 
 test "no seabed is drawn across a hole in the soundings" {

@@ -9,6 +9,6 @@ dd { margin: 0; font-size: 20px; font-weight: 600; font-variant-numeric: tabular
 .cause-unreadable { --key: var(--foreground) }
 .cause-no_bottom { --key: #2fa37c }
 .cause-spike { --key: var(--attention) }
-.cause-tide_gap { --key: #e0a030 }
+.cause-tide_gap { --key: var(--tideless) }
 .cause-outside_tide { --key: #8a63d2 }
 .cause-off_line { --key: var(--faint) }

@@ -26,7 +26,7 @@ pub view TidePanel() {
       <div class="legend">
         <span class="key stroke tone-faint">"Gauge, m"</span>
         <span class="key tone-sea">"Soundings corrected"</span>
-        <span class="key tone-attention">"No tide"</span>
+        <span class="key tone-tideless">"No tide"</span>
       </div>
     </header>
     if record_period() is some(record) {
