@@ -39,7 +39,7 @@ view Page() {
     </tabs.Tabs>
   </header>
   <div class="workbench">
-    <aside aria-label="Corrections"><AgreementScore/><Corrections/></aside>
+    <Sidebar/>
     <main>
       <tabs.Panel id="screens" class="screen">
         if survey.is_unsaved {
@@ -60,6 +60,22 @@ view Page() {
   </div>
   <dialog.ConfirmDialog/>
   <toasts.ToastList/>
+}
+
+// On a phone this is docked at the bottom, and folds down to the score. It isn't a modal sheet,
+// since the charts have to stay in use behind it.
+view Sidebar() {
+  var is_unfolded = false
+
+  <aside aria-label="Corrections" class.unfolded={@is_unfolded}>
+    <div class="score-bar">
+      <AgreementScore/>
+      <button class="fold" aria-expanded={@is_unfolded} on.click={@is_unfolded = not @is_unfolded}>
+        if @is_unfolded { "Hide" } else { "Adjust" }
+      </button>
+    </div>
+    <div class="controls"><Corrections/></div>
+  </aside>
 }
 
 // A tide reading or a line that wasn't used is in no list of rejects, so its tab points it out.

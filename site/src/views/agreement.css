@@ -1,5 +1,5 @@
 /* Its height is fixed, so that the sliders below stay put when its words change. */
-.score { position: sticky; top: 0; z-index: 2; min-height: 7rem; padding: 12px 16px; border-radius: 12px 12px 0 0; background: var(--card); box-shadow: 0 1px var(--border) }
+.score { min-height: 84px }
 .figure { margin: 0; color: var(--muted-foreground) }
 .figure strong { font-size: 32px; line-height: 1.25; font-variant-numeric: tabular-nums; color: var(--attention) }
 .figure.agrees strong { color: var(--agrees) }
