@@ -1,6 +1,5 @@
 .sea { border-radius: 8px; overflow: hidden; background: var(--water) }
 .sea :global(.zoomable-buttons) { inset: 4px 4px auto auto; flex-direction: column }
-@media (max-width: 480px) { .sea :global(.zoomable-buttons) { position: static; flex-direction: row; justify-content: end; padding: 4px } }
 svg { display: block; width: 100%; background: var(--water) }
 path { fill: none; stroke-linecap: round }
 text { font-size: 11px; fill: var(--muted-foreground); dominant-baseline: central }
@@ -27,3 +26,8 @@ text { font-size: 11px; fill: var(--muted-foreground); dominant-baseline: centra
 .ramp { display: flex; font-size: 10px; line-height: 1.3 }
 .ramp > span { min-width: 20px; border-top: 7px solid var(--color) }
 .ramp span span { display: inline-block; transform: translateX(-50%) }
+
+@media (max-width: 480px) {
+  text { font-size: 16px }
+  .sea :global(.zoomable-buttons) { position: static; flex-direction: row; justify-content: end; padding: 4px }
+}
