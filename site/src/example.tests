@@ -13,7 +13,7 @@ test "the right corrections recover the true seabed, and nearly all of its sound
   settings = Settings { clock_offset: -23 * 60, sensor_depth: 0.6 }
   gauge = tide_record(read_tide(pasted.tide))
   reduction = reduce(
-    screen(log.items, settings),
+    screen(log.items, settings.spike_filter()),
     log.bad_rows,
     gauge,
     read_lines(pasted.lines).items,
@@ -31,8 +31,10 @@ test "the right corrections recover the true seabed, and nearly all of its sound
 
 test "the crossings give away the boat's clock error, to within a minute" {
   pasted = survey()
-  crossings =
-    find_crossings(good_soundings(screen(read_soundings(pasted.soundings).items, Settings {})), 30)
+  crossings = find_crossings(
+    good_soundings(screen(read_soundings(pasted.soundings).items, Settings {}.spike_filter())),
+    30,
+  )
   expect crossings.size == 30
 
   trials = try_offsets(crossings, tide_record(read_tide(pasted.tide)), 20, OffsetRange {})

@@ -26,10 +26,12 @@ pub live tide_sheet = read_tide(@pasted.tide)
 pub live plan = read_lines(@pasted.lines)
 pub live gauge = tide_record(@tide_sheet)
 
-live echoes = screen(@log.items, @settings)
+// The echoes and the crossings read only this, so they aren't found again when a correction moves.
+live spike_filter = @settings.spike_filter()
+live echoes = screen(@log.items, @spike_filter)
 pub live reduction = reduce(@echoes, @log.bad_rows, @gauge, @plan.items, @settings)
 
-pub live crossings = find_crossings(good_soundings(@echoes), @settings.longest_pause)
+pub live crossings = find_crossings(good_soundings(@echoes), @spike_filter.longest_pause)
 pub live checks = check_all(@crossings, @gauge, @settings)
 pub live agreement = summarize(@checks, @settings.tolerance)
 

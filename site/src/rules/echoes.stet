@@ -1,5 +1,5 @@
 // Tells the seabed's echoes from false ones, such as those off fish, weed and bubbles.
-import ./settings { Neighbors, Settings }
+import ./settings { Neighbors, SpikeFilter }
 import ./soundings { Sounding, runs }
 import ./units { Meters }
 
@@ -9,28 +9,24 @@ pub data Echo { sounding: Sounding, verdict: Verdict }
 
 // Judges soundings that are in order of time. It goes by their raw depths, so no correction can
 // change a verdict.
-pub fn screen(track: [Sounding], settings: Settings) -> List<Echo> {
+pub fn screen(track: [Sounding], filter: SpikeFilter) -> List<Echo> {
   claim result.map(echo => echo.sounding) == track
   claim every echo in result { (echo.verdict is :no_bottom) == (echo.sounding.depth <= 0) }
   claim every echo in result {
     if echo.verdict is :spike(depth) {
-      settings.removes_spikes and (echo.sounding.depth - depth).abs() > settings.spike_limit
+      filter.is_on and (echo.sounding.depth - depth).abs() > filter.limit
     }
   }
 
   // A sounder logs zero when it hears nothing, and those zeros mustn't sway their neighbors.
   heard = track.filter(sounding => sounding.depth > 0)
-  expected = runs(heard, settings.longest_pause).flat_map(
-    run => expected_depths(run.map(sounding => Meters(sounding.depth)), settings.spike_neighbors)
-  )
+  expected = runs(heard, filter.longest_pause)
+    .flat_map(run => expected_depths(run.map(sounding => Meters(sounding.depth)), filter.neighbors))
 
   var echoes = List<Echo>(), heard_so_far = 0
   for sounding in track {
     if sounding.depth > 0 {
-      echoes.push(Echo {
-        sounding,
-        verdict: judge(sounding.depth, expected[heard_so_far], settings),
-      })
+      echoes.push(Echo { sounding, verdict: judge(sounding.depth, expected[heard_so_far], filter) })
 
       heard_so_far += 1
     } else {
@@ -45,8 +41,8 @@ pub fn good_soundings(echoes: [Echo]) -> List<Sounding> {
   echoes.filter_map(echo => if echo.verdict is :good { some(echo.sounding) } else { none })
 }
 
-fn judge(depth: Meters, expected: Meters, settings: Settings) -> Verdict {
-  is_spike = settings.removes_spikes and (depth - expected).abs() > settings.spike_limit
+fn judge(depth: Meters, expected: Meters, filter: SpikeFilter) -> Verdict {
+  is_spike = filter.is_on and (depth - expected).abs() > filter.limit
   if is_spike { :spike(expected) } else { :good }
 }
 

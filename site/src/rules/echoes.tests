@@ -1,4 +1,5 @@
 import ./geometry { Point }
+import ./settings { Settings }
 import ./units { second }
 
 // One sounding a second.
@@ -13,7 +14,7 @@ fn track_of(depths: [Meters], start: Int = 0) -> List<Sounding> {
 }
 
 fn verdicts(depths: [Meters], settings: Settings = Settings {}) -> List<Verdict> {
-  screen(track_of(depths), settings).map(echo => echo.verdict)
+  screen(track_of(depths), settings.spike_filter()).map(echo => echo.verdict)
 }
 
 test "a spike is found whether it's shallow or deep" {
@@ -63,6 +64,7 @@ test "with spike removal off, only zeros are rejected" {
 
 test "soundings aren't compared across a pause" {
   before = track_of([5.0, 5.0, 5.0, 5.0])
-  expect screen(before + track_of([9.0], start: 34), Settings {})[4].verdict == :good
-  expect screen(before + track_of([9.0], start: 33), Settings {})[4].verdict == :spike(5.0)
+  expect screen(before + track_of([9.0], start: 34), Settings {}.spike_filter())[4].verdict == :good
+  expect screen(before + track_of([9.0], start: 33), Settings {}.spike_filter())[4].verdict
+    == :spike(5.0)
 }

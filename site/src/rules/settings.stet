@@ -31,6 +31,23 @@ pub data Settings {
 
 pub Settings is Json
 
+// The settings that spike removal depends on. No correction is among them.
+pub data SpikeFilter {
+  is_on: Bool,
+  limit: Limit,
+  neighbors: Neighbors,
+  longest_pause: PauseSeconds,
+}
+
+pub fn Settings.spike_filter(self) -> SpikeFilter {
+  SpikeFilter {
+    is_on: @removes_spikes,
+    limit: @spike_limit,
+    neighbors: @spike_neighbors,
+    longest_pause: @longest_pause,
+  }
+}
+
 // What the gauge's clock showed when the boat's showed this time.
 pub fn Settings.gauge_time(self, boat_time: Int) -> Int { boat_time + @clock_offset * second }
 

@@ -10,6 +10,9 @@ import ../survey
 
 const most_problems_listed = 5
 
+// A field lays out all of its text, which takes seconds for much more than this many bytes.
+const longest_quick_text = 400_000
+
 pub view DataScreen() {
   <section class="panel">
     <header>
@@ -60,6 +63,7 @@ action open_file(source: Source, files: List<File>) {
 }
 
 view SourcePanel<T: Owned + Copy>(source: Source, sheet: Sheet<T>, noun: Str) {
+  var edits_anyway = false
   live marks = sheet.bad_rows.map(bad => Mark { line: bad.row, start: 0, end: bad.text.size })
 
   <uploads.DropZone class="panel source source-{source.name}" on.files={open_file(source, value)}>
@@ -74,7 +78,11 @@ view SourcePanel<T: Owned + Copy>(source: Source, sheet: Sheet<T>, noun: Str) {
         <Icon name={icons.folder_open}/>"Open a file"
       </uploads.FileButton>
     </header>
-    <TextField source={source} marks={@marks}/>
+    if survey.pasted.text_of(source).size > longest_quick_text and not @edits_anyway {
+      <LongText source={source} on.unlock={@edits_anyway = true}/>
+    } else {
+      <TextField source={source} marks={@marks}/>
+    }
     <ul class="findings" aria-live="polite">
       <li class="count">
         "{sheet.items.size.with_noun(noun)} read"
@@ -85,10 +93,21 @@ view SourcePanel<T: Owned + Copy>(source: Source, sheet: Sheet<T>, noun: Str) {
         <li class="problem">"Row {bad.row}: {bad.problem}"</li>
       }
       if sheet.bad_rows.size > most_problems_listed {
-        <li class="muted">"The others are marked in the text."</li>
+        <li class="muted">
+          "And {(sheet.bad_rows.size - most_problems_listed).with_commas()} more."
+        </li>
       }
     </ul>
   </uploads.DropZone>
+}
+
+view LongText(source: Source, on.unlock) {
+  <code_view.Code title={source.title} text={survey.pasted.text_of(source)}/>
+  <div class="row">
+    <p class="hint">"This much text is slow to edit."</p>
+    <button class="small end" on.click={on.unlock()}>"Edit anyway"</button>
+    <button class="small" on.click={survey.paste(source, "")}>"Clear this text"</button>
+  </div>
 }
 
 // A CodeField edits a var, which is kept in step with the saved text in both directions.
