@@ -86,7 +86,10 @@ pub fn read_lines(text: Str) -> Sheet<Line> {
     }
 
     if line.name.is_empty() { fail Problem { sentence: "The line has no name." } }
-    if line.length() < 0.001 { fail Problem { sentence: "The line ends where it starts." } }
+    if line.length() < 1.0 {
+      fail Problem { sentence: "The line is under 1 m long. Are its ends in degrees?" }
+    }
+
     if names.has(line.name) {
       fail Problem { sentence: "There's already a line called “{line.name}”." }
     }

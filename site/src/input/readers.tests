@@ -45,7 +45,7 @@ test "tide readings may be unsorted or repeated, but not at odds" {
 }
 
 test "a line needs a length and a name of its own" {
-  sheet = read_lines("A,1,2,3,4\nA,0,0,5,5\n,0,0,5,5\nB,7,7,7,7")
+  sheet = read_lines("A,1,2,3,4\nA,0,0,5,5\n,0,0,5,5\nB,7,7,7,7\nC,-1.83,50.71,-1.82,50.72")
   expect sheet.items == [
     Line {
       name: "A",
@@ -56,7 +56,8 @@ test "a line needs a length and a name of its own" {
   expect problems(sheet.bad_rows) == [
     "2: There's already a line called “A”.",
     "3: The line has no name.",
-    "4: The line ends where it starts.",
+    "4: The line is under 1 m long. Are its ends in degrees?",
+    "5: The line is under 1 m long. Are its ends in degrees?",
   ]
 }
 

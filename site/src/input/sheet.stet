@@ -3,6 +3,8 @@
 import ../rules/soundings { BadRow }
 import ./cells { read_number, split_cells }
 
+const word_breaks = ascii_set(" _-/.()[]")
+
 // `names` is what a heading may call the column, in lower case with no spaces or punctuation.
 pub data Column { label: Text, names: List<Text> }
 pub data Problem { sentence: Text }
@@ -11,7 +13,7 @@ pub data Problem { sentence: Text }
 pub data Sheet<T> { items: List<T> = [], bad_rows: List<BadRow> = [], notes: List<Text> = [] }
 
 // How many cells a row has, and where each wanted column is among them.
-type Layout { width: Int, positions: List<Int?> }
+type Layout { width: Int, positions: List<Int?>, is_in_feet: Bool = false }
 
 // `read_row` gets a row's number, and its cells in the order of `columns`.
 pub fn read_sheet<T: Owned>(
@@ -79,7 +81,13 @@ fn layout_of(heading: [Text], columns: [Column]) -> Layout {
     }
   }
 
-  Layout { width: heading.size, positions }
+  is_in_feet = positions.any(position => position is some(at) and mentions_feet(heading[at]))
+  Layout { width: heading.size, positions, is_in_feet }
+}
+
+fn mentions_feet(name: Str) -> Bool {
+  lower = name.lower_ascii()
+  lower.split_in(word_breaks).any(word => word == "ft" or word == "feet")
 }
 
 fn assumptions(heading: [Text], columns: [Column], layout: Layout) -> List<Text> {
@@ -95,6 +103,10 @@ fn assumptions(heading: [Text], columns: [Column], layout: Layout) -> List<Text>
 
 // A row with a cell too many is refused, since that's what a decimal comma does to a CSV file.
 fn Layout.pick(self, cells: [Text], columns: [Column]) -> List<Text> {
+  if @is_in_feet {
+    fail Problem { sentence: "The heading says feet, but lengths have to be in meters." }
+  }
+
   if cells.size < @width or cells[@width..].any(cell => not cell.is_empty()) {
     fail Problem { sentence: "Expected {@width} columns, but found {cells.size}." }
   }

@@ -38,3 +38,9 @@ test "no row of data goes missing, whatever is in it" (rows: List<Text>) {
   numbers = sheet.items + sheet.bad_rows.map(bad => Int(bad.row))
   expect numbers.sorted() == List.filled_by(rows.size, i => i + 1)
 }
+
+test "feet are never taken for meters" {
+  expect problems("x,Depth (ft)\n1,2")
+    == ["2: The heading says feet, but lengths have to be in meters."]
+  expect read("x,depth,draft_ft\n1,2,3").items == ["2: 1|2"]
+}
