@@ -54,12 +54,25 @@ action replace_survey(texts: Pasted) {
 }
 
 action open_file(source: Source, files: List<File>) {
-  queue if running
+  overlap if running
 
   [file] = files else return toasts.show("Open one file at a time.", kind: :error)
   text =
     await Files.read_text(file) else return toasts.show("That file isn't UTF-8 text.", kind: :error)
+  replace_text(source, text, "Opened the file.")
+}
+
+action replace_text(source: Source, text: Text, notice: Text) {
+  overlap if running
+
+  before = Text(survey.pasted.text_of(source))
   survey.paste(source, text)
+  if before.is_empty() or not await toasts.show_with_button(notice, "Undo") { return }
+  if survey.pasted.text_of(source) == text {
+    survey.paste(source, before)
+  } else {
+    toasts.show("The text has changed since, so it was left alone.")
+  }
 }
 
 view SourcePanel<T: Owned + Copy>(source: Source, sheet: Sheet<T>, noun: Str) {
@@ -106,7 +119,9 @@ view LongText(source: Source, on.unlock) {
   <div class="row">
     <p class="hint">"This much text is slow to edit."</p>
     <button class="small end" on.click={on.unlock()}>"Edit anyway"</button>
-    <button class="small" on.click={survey.paste(source, "")}>"Clear this text"</button>
+    <button class="small" on.click={replace_text(source, "", "Cleared the text.")}>
+      "Clear this text"
+    </button>
   </div>
 }
 

@@ -48,6 +48,18 @@ test "a dropped file replaces one text, unless it isn't text" {
   tab.add_file("plan.csv", "text/csv", "C,0,0,9,9".bytes)
   tab.drop_files(css(".source-lines"), ["plan.csv"])
   expect tab.value("Planned lines text") == "C,0,0,9,9" and tab.value("Tide gauge text") == tide
+  tab.click("Undo")
+  expect tab.value("Planned lines text") == lines
+}
+
+test "Undo never erases what was typed after a file was opened" {
+  tab = open_small_survey()
+  tab.click("Data")
+  tab.add_file("plan.csv", "text/csv", "C,0,0,9,9".bytes)
+  tab.drop_files(css(".source-lines"), ["plan.csv"])
+  tab.type("Planned lines text", "D")
+  tab.click("Undo")
+  expect tab.value("Planned lines text") == "D"
 }
 
 test "a survey that's too large to keep can still be worked on" {
