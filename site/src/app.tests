@@ -1,7 +1,7 @@
 import test_tabs { css, open_tab, role }
 import ./input/pasted { Pasted }
 import ./output/wording { full_time }
-import ./small_survey { open_small_survey, open_with }
+import ./small_survey { enter, open_small_survey, open_with }
 
 with test_tabs
 
@@ -59,4 +59,30 @@ test "a long day's survey of 50,000 soundings is all accounted for" {
   tab.click("Survey")
   tab.type("Sensor depth slider", "0.5")
   expect tab.texts(css(".total dd")) == ["-5.500"]
+}
+
+test "no sequence of clicks and keys breaks the page" {
+  set_time_limit(300s)
+  open_small_survey().run_random_steps(80)
+}
+
+test "the extremes of time and place are drawn and listed like anything else" {
+  set_time_limit(120s)
+  (first, last) = ("0000-01-01 00:00", "9999-12-31 23:59:59.999")
+  tab = open_with(Pasted {
+    soundings: "{last},1e9,1e9,12000\n{first},-1e9,-1e9,0.001\n{first},-1e9,-1e9,0.001",
+    tide: each("{first},50\n{last},-50", "{first},0", "{last},0"),
+    lines: each("A,-1e9,-1e9,1e9,1e9", "A,0,0,1,0", ""),
+  })
+
+  for offset in ["0", "86400", "-86400"] {
+    enter(tab, "Clock offset", offset)
+    tab.click("Survey")
+    expect tab.is_visible(css(".tide svg")) and tab.count(css(".map .scale")) == 1
+    expect tab.count(css(".profile :is(.empty, .working)")) == 1
+    tab.click(css("[role=tab]:nth-child(4)"))
+    expect tab.has_text(css(".tally h2"), "3 soundings")
+    tab.click("Export")
+    expect tab.count(css(".corrections dt")) == 11
+  }
 }
