@@ -42,6 +42,8 @@ pub fn outcome_of(echo: Echo, gauge: TideRecord, plan: [Line], settings: Setting
       and is_on_its_line(level, plan, settings)
   }
 
+  claim if result is :rejected(reason) { is_true_of(reason, echo, gauge, plan, settings) }
+
   sounding = echo.sounding
   if echo.verdict is :no_bottom { return :rejected(:no_bottom) }
   if echo.verdict is :spike(expected) { return :rejected(:spike(expected)) }
@@ -87,6 +89,24 @@ pub spec fn is_on_its_line(level: Level, plan: [Line], settings: Settings) -> Bo
   position = level.sounding.position
   is_nearest(plan, level.line, position)
     and plan[level.line].distance_to(position) <= settings.corridor
+}
+
+spec fn is_true_of(
+  reason: Reason,
+  echo: Echo,
+  gauge: TideRecord,
+  plan: [Line],
+  settings: Settings,
+) -> Bool {
+  raw = echo.sounding
+  match reason {
+    :no_bottom => echo.verdict is :no_bottom
+    :spike(expected) => echo.verdict == :spike(expected)
+    :tide_gap(_) | :outside_tide_record =>
+      not is_covered(gauge, raw.time + settings.clock_offset * 1000, settings.longest_gap)
+    :off_line(_, _) => every line in plan { line.distance_to(raw.position) > settings.corridor }
+    :no_lines => plan.is_empty()
+  }
 }
 
 // This is worded from the sea's side, so that it would catch a wrong sign. Wherever the water and

@@ -38,6 +38,14 @@ pub fn reduce(
       == echoes.count(echo => echo.sounding.row == row and is_usable(echo, gauge, plan, settings))
   }
 
+  // A level's raw sounding is just as it came in, so nothing was corrected along the way.
+  claim every profile in result.profiles {
+    every level in profile.levels {
+      any echo in echoes { identical(level.sounding, echo.sounding) }
+    }
+  }
+
+  claim every profile in result.profiles { runs_along_its_line(profile) }
   claim result.profiles.size == plan.size
   claim every index, profile in result.profiles {
     identical(profile.line, plan[index]) and every level in profile.levels {
@@ -79,6 +87,10 @@ fn sort_along_lines(edit profiles: List<Profile>) {
 
     profiles[index].levels.sort_by(level => level.chainage)
   }
+}
+
+spec fn runs_along_its_line(profile: Profile) -> Bool {
+  every i in 1..profile.levels.size { profile.levels[i - 1].chainage <= profile.levels[i].chainage }
 }
 
 spec fn times_placed(profiles: [Profile], row: Size) -> Int {
