@@ -2,7 +2,8 @@
 import ../rules/omissions { Omissions }
 import ../rules/outcome { Level }
 import ../rules/reduction { Profile }
-import ../rules/units { Meters, to_float }
+import ../rules/settings { PauseSeconds }
+import ../rules/units { Meters, second, to_float }
 import ./axis { Axis, extent }
 import ./paths { Spot, area_path, dots_path, line_path }
 
@@ -16,7 +17,12 @@ pub data Section {
   tideless: Text = "",
 }
 
-pub fn draw_section(profile: Profile, omissions: Omissions, shows_raw: Bool) -> Section {
+pub fn draw_section(
+  profile: Profile,
+  omissions: Omissions,
+  longest_pause: PauseSeconds,
+  shows_raw: Bool,
+) -> Section {
   ends = profile.levels.map(level => to_float(level.chainage)) + [0.0, profile.line.length()]
   along = Axis.spanning(ends.min() else 0.0, ends.max() else 0.0, 8)
 
@@ -28,7 +34,7 @@ pub fn draw_section(profile: Profile, omissions: Omissions, shows_raw: Bool) -> 
   height = Axis.around(heights, 7)
 
   var section = Section { along, height }
-  for piece in surveyed_pieces(profile.levels) {
+  for piece in surveyed_pieces(profile.levels, longest_pause) {
     bed = piece.map(level => section.spot(level.chainage, level.bed))
     raw = piece.map(level => section.spot(level.chainage, -level.sounding.depth))
     section.ground.add(area_path(bed, extent))
@@ -53,15 +59,16 @@ pub fn Section.spot(self, chainage: Meters, height: Meters) -> Spot {
   }
 }
 
-// No seabed is drawn across a hole in the soundings. That's a step of over five meters that's also
-// over five times the usual one.
-fn surveyed_pieces(levels: [Level]) -> List<[Level]> {
+// No seabed is drawn across a hole in the soundings. That's a step of over ten meters that's either
+// five times the usual one, or between separate passes, as where only tie lines crossed this one.
+fn surveyed_pieces(levels: [Level], longest_pause: PauseSeconds) -> List<[Level]> {
   if levels.is_empty() { return [] }
   steps = List.filled_by(levels.size - 1, i => levels[i + 1].chainage - levels[i].chainage)
   usual = steps.sorted().get(steps.size / 2) else 0
   var pieces = List<[Level]>(), start = 0
   for i, step in steps {
-    if step > 5 and step > usual * 5 {
+    pause = (levels[i + 1].sounding.time - levels[i].sounding.time).abs()
+    if step > 10 and (step > usual * 5 or pause > longest_pause * second) {
       pieces.push(levels[start..i + 1])
       start = i + 1
     }

@@ -44,7 +44,7 @@ view LinePicker() {
 view CrossSection(profile: Profile) {
   var shows_raw = true
   var picked_row: Size? = none
-  live section = draw_section(profile, survey.omissions, @shows_raw)
+  live section = draw_section(profile, survey.omissions, survey.settings.longest_pause, @shows_raw)
 
   // Until a sounding on this line is picked, the deepest one stands in.
   live picked = profile.levels.find_where(level => level.sounding.row == @picked_row)

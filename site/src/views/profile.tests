@@ -36,6 +36,12 @@ test "no seabed is drawn across a hole in the soundings" {
   expect tab.attribute(css(".section .bed"), "d")?.count("M") == 2
 }
 
+test "a line that the boat only crossed isn't joined up into a seabed" {
+  rows = "2026-09-14 10:00,10,0,5\n2026-09-14 10:05,50,0,6\n2026-09-14 10:10,90,0,5"
+  tab = open_with(Pasted { soundings: rows, tide, lines })
+  expect tab.attribute(css(".section .bed"), "d")?.count("M") == 3
+}
+
 test "an empty profile says what's missing" {
   expect open_with(Pasted { soundings, tide }).has_text(css(".profile"), "Paste the planned lines")
   expect open_with(Pasted { soundings, lines }).has_text(css(".profile"), "No sounding was placed")
