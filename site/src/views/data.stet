@@ -142,10 +142,12 @@ view TextField(source: Source, marks: [Mark]) {
     if @draft != @saved { survey.paste(source, @draft) }
   }
 
+  // Excel copies a picture along with its cells, which the drop zone mustn't take for a file.
   <CodeField
     aria-label="{source.title} text"
     placeholder={source.sample}
     marks={marks}
     value={edit @draft}
+    on.paste={event.stop_propagation()}
   />
 }
