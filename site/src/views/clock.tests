@@ -20,6 +20,18 @@ test "the best fit makes the example's crossings agree, and using it twice chang
   expect tab.is_visible("Boat's clock taken as 1 h slow.")
 }
 
+test "the curve dips at the example's true offset" {
+  set_time_limit(120s)
+  path = open_tab("/").attribute(css(".curve"), "d") else ""
+  spots = path.split_in(ascii_set("MLh")).filter_map(pair => {
+    (x, y) = pair.cut(',')
+    some((try x.to_float(), try y?.to_float()))
+  })
+
+  // An offset of -23 minutes is 97 of the slider's 240 from its left end.
+  expect spots.max_by(spot => spot.1) is some((x, _)) and x.is_near(404.0, 5.0)
+}
+
 test "the slider follows a typed time zone, and then holds still while it's dragged" {
   tab = open_small_survey()
   enter(tab, "Clock offset", "-10800")

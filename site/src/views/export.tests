@@ -85,6 +85,11 @@ test "the export warns of what was left undone, until it's done" {
   tab.click("Limits")
   enter(tab, "Crossing tolerance", "0.3")
   expect tab.count(css(".alert")) == 0
+
+  tab.click("Remove spikes")
+  enter(tab, "Longest pause", "1")
+  expect tab.texts(css(".alert"))
+    == ["Spikes aren't being removed. No crossing has checked these levels."]
 }
 
 test "with no tide, there are only rejects to download" {

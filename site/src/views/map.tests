@@ -9,6 +9,7 @@ test "the map has each sounding and crossing in its place, with north at the top
   tab = open_small_survey()
   expect tab.attribute(css(".dots[data-lowest='-5.0']"), "d") == "M218.0,206.8h0"
   expect tab.attribute(css(".dots[data-lowest='-5.2']"), "d") == "M252.0,268.0h0M252.0,132.0h0"
+  expect tab.attribute(css(".dots[data-lowest='-6.2']"), "style")?.contains("--shade: 1") == true
   expect tab.attribute(css(".dots.rejected"), "d")?.count("M") == 5
   expect tab.attribute(css(".ring-disagrees"), "cx") == "252"
   expect tab.attribute(css(".ring-disagrees"), "cy") == "200"

@@ -30,6 +30,13 @@ test "the tally follows the settings" {
   expect tab.texts(css(".tally dd")) == ["7", "1", "1", "1", "0", "3", "0"]
 }
 
+test "a shallow spike says how much shallower it is" {
+  rows = [5, 5, 2, 5, 5].map(depth => "2026-09-14 10:00,0,0,{depth}").join("\n")
+  tab = open_with(Pasted { soundings: rows })
+  tab.click(role(:tab, "Rejects 5"))
+  expect tab.is_visible("3.000 m shallower than its neighbors.")
+}
+
 test "an empty survey has no rejects" {
   tab = open_with(Pasted {})
   tab.click(role(:tab, "Rejects 0"))
