@@ -47,9 +47,7 @@ pub view CrossingsPanel() {
     </header>
     if survey.agreement is some(found) {
       <Differences worst={to_float(found.worst)}/>
-      <p class="hint">
-        "How much higher the second pass found the bed, in meters, at each crossing in turn."
-      </p>
+      <p class="hint">"Second pass minus first, in meters, at each crossing in turn."</p>
     } else {
       <p class="empty">"There's nothing to compare."</p>
     }

@@ -3,13 +3,13 @@ import fields
 import extra/data_table { DataTable, FilterOption, column }
 import ../output/wording { clock_time, signed }
 import ../rules/agreement { Check, Standing }
-import ../rules/units { Meters, to_meters }
+import ../rules/units { Meters, second }
 import ../survey
 
 data CrossingRow {
   number: Int,
-  easting: Meters,
-  northing: Meters,
+  easting: Text,
+  northing: Text,
   first_time: Text,
   first_bed: Meters?,
   second_time: Text,
@@ -23,11 +23,11 @@ CrossingRow is fields.Fields
 fn row_of(check: Check, tolerance: Meters) -> CrossingRow {
   CrossingRow {
     number: check.number,
-    easting: to_meters(check.crossing.position.east),
-    northing: to_meters(check.crossing.position.north),
-    first_time: clock_time(check.crossing.first.time),
+    easting: check.crossing.position.east.to_fixed(1),
+    northing: check.crossing.position.north.to_fixed(1),
+    first_time: clock_time(check.crossing.first.time.round_down(second)),
     first_bed: check.first_bed,
-    second_time: clock_time(check.crossing.second.time),
+    second_time: clock_time(check.crossing.second.time.round_down(second)),
     second_bed: check.second_bed,
     difference: check.difference(),
     standing: check.standing(tolerance),

@@ -145,7 +145,7 @@ view TextField(source: Source, marks: [Mark]) {
   // Excel copies a picture along with its cells, which the drop zone mustn't take for a file.
   <CodeField
     aria-label="{source.title} text"
-    placeholder={source.sample}
+    placeholder="Paste rows like this one:\n{source.sample}"
     marks={marks}
     value={edit @draft}
     on.paste={event.stop_propagation()}

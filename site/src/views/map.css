@@ -23,9 +23,10 @@ text { font-size: 11px; fill: var(--muted-foreground); dominant-baseline: centra
 .ring-no_tide { color: var(--faint); stroke-dasharray: 2 2 }
 .scale path { stroke: var(--muted-foreground) }
 
-.ramp { display: flex; font-size: 10px; line-height: 1.3 }
-.ramp > span { min-width: 20px; border-top: 7px solid var(--color) }
+.ramp { display: flex; width: 200px; font-size: 10px; line-height: 1.3 }
+.ramp > span { flex: 1; min-width: 0; white-space: nowrap; border-top: 7px solid var(--color) }
 .ramp span span { display: inline-block; transform: translateX(-50%) }
+.ramp:has(> :nth-child(9)) > :nth-child(even) span { visibility: hidden }
 
 @media (max-width: 480px) {
   text { font-size: 16px }

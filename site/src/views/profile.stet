@@ -110,7 +110,6 @@ view Legend(count: Int, edit shows_raw: Bool) {
       <input type="checkbox" checked={edit @shows_raw}/>
       <span class="key stroke tone-faint">"Raw depths"</span>
     </label>
-    <span class="units">"↑ m above {survey.settings.reference_name()}"</span>
-    <span>"→ m along the line"</span>
+    <span class="units">"↑ m above {survey.settings.reference_name()}, → m along the line"</span>
   </div>
 }
