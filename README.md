@@ -57,6 +57,7 @@ The proofs don't rule out a panic. These are only tested:
 
 - reading the pasted text, including that no row goes missing there
 - measuring distances to and along a line, and the median that decides what's a spike
+- the figures in a reason, and telling a gap in the tide record from its ends
 - finding the crossings, scoring them, and fitting the clock offset
 - all that the page shows, saves and downloads, and that its controls reach the right settings
 

@@ -18,6 +18,11 @@ pub table Standing | label: Str {
 pub data Agreement { compared: Int, agreeing: Int, typical: Meters, worst: Meters }
 
 pub fn check_all(crossings: [Crossing], gauge: TideRecord, settings: Settings) -> List<Check> {
+  claim every check in result {
+    check.first_bed == bed_under(check.crossing.first, gauge, settings)
+      and check.second_bed == bed_under(check.crossing.second, gauge, settings)
+  }
+
   List.filled_by(crossings.size, i => Check {
     number: i + 1,
     crossing: crossings[i],

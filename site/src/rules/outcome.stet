@@ -91,7 +91,7 @@ pub spec fn is_on_its_line(level: Level, plan: [Line], settings: Settings) -> Bo
     and plan[level.line].distance_to(position) <= settings.corridor
 }
 
-spec fn is_true_of(
+pub spec fn is_true_of(
   reason: Reason,
   echo: Echo,
   gauge: TideRecord,

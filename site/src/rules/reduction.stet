@@ -1,7 +1,9 @@
 // The whole survey, reduced to a profile for each line and a list of rejects.
 import ./echoes { Echo }
 import ./lines { Line }
-import ./outcome { Level, Reason, is_corrected_once, is_on_its_line, is_usable, outcome_of }
+import ./outcome {
+  Level, Reason, is_corrected_once, is_on_its_line, is_true_of, is_usable, outcome_of,
+}
 import ./settings { Settings }
 import ./soundings { BadRow, Sounding }
 import ./tide { TideRecord, is_covered }
@@ -42,6 +44,14 @@ pub fn reduce(
   claim every profile in result.profiles {
     every level in profile.levels {
       any echo in echoes { identical(level.sounding, echo.sounding) }
+    }
+  }
+
+  claim every reject in result.rejects {
+    if reject is :refused(sounding, reason) {
+      any echo in echoes {
+        identical(sounding, echo.sounding) and is_true_of(reason, echo, gauge, plan, settings)
+      }
     }
   }
 
