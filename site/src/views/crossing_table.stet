@@ -38,11 +38,11 @@ pub view CrossingTable() {
   live rows = survey.checks.map(check => row_of(check, survey.settings.tolerance))
   live columns = [
     column("number", "No."),
-    column("easting", "Easting"),
-    column("northing", "Northing"),
-    column("first_time", "First pass"),
+    column("easting", "Easting", numeric: true),
+    column("northing", "Northing", numeric: true),
+    column("first_time", "First pass", numeric: true),
     column("first_bed", "First bed"),
-    column("second_time", "Second pass"),
+    column("second_time", "Second pass", numeric: true),
     column("second_bed", "Second bed"),
     column("difference", "Difference"),
     column("standing", "Result", options: Standing.all.map(each => FilterOption {
