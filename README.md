@@ -67,8 +67,13 @@ example's known seabed to 0.1 m, and another opens 50,000 soundings.
 ## What else you'd notice
 
 - Lengths are meters on a flat grid, and dates put the year first. A time with a UTC offset is
-  converted to UTC, and any other is taken as written. Blank rows and those starting with `#` are
-  passed over.
+  converted to UTC, and any other is taken as written. Blank rows, comments and headings are passed
+  over, and nothing else is.
+- A row that starts with `#` is never used. It's a comment if a space follows the `#`, or if nothing
+  in it could be data. Otherwise it's listed as unreadable, as `#VALUE!,12,0,5` is.
+- A heading has no number, `NaN` or spreadsheet error in it, and names every column. At the top, it's
+  enough to name one. One that names none is listed as unreadable, and the columns are taken in the
+  usual order, unless it says feet.
 - Tide rows that disagree about one time are all left out, as is a height beyond 50 m. So are a
   line under 1 m long, a second line with the same name, and rows whose heading says feet.
 - A sounding with several faults gets the first of: unreadable, no bottom, spike, no tide, off line.

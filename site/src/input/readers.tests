@@ -64,3 +64,16 @@ test "a line needs a length and a name of its own" {
 test "a first line with only negative numbers isn't taken for a heading" {
   expect read_lines("A,-1,-2,-3,-4").items.size == 1
 }
+
+test "a sounding that looks like a comment or a heading is still listed" {
+  sheet = read_soundings("NaN,NaN,NaN,NaN\n2026-09-14 08:30,1,2,3\n#VALUE!,12,0,5")
+  expect sheet.items.map(sounding => sounding.row) == [2]
+  expect problems(sheet.bad_rows) == [
+    "1: “NaN” isn't a time like 2026-09-14 08:30:00.",
+    "3: It starts with #, but looks like data. For a comment, put a space after the #.",
+  ]
+}
+
+test "a line that was struck out with a # stays out of the plan" {
+  expect read_lines("#A,0,0,9,9\n# B,0,0,9,9").items.is_empty()
+}

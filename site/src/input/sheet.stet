@@ -5,6 +5,9 @@ import ./cells { read_number, split_cells }
 
 const word_breaks = ascii_set(" _-/.()[]")
 
+const not_a_comment =
+  "It starts with #, but looks like data. For a comment, put a space after the #."
+
 // `names` is what a heading may call the column, in lower case with no spaces or punctuation.
 pub data Column { label: Text, names: List<Text> }
 pub data Problem { sentence: Text }
@@ -21,17 +24,18 @@ pub fn read_sheet<T: Owned>(
   columns: [Column],
   read_row: fn(Size, [Text]) -> T fails Problem,
 ) -> Sheet<T> {
-  var sheet = Sheet<T> {}, comments = 0, is_first = true
+  rows = text.trim_prefix("\u{feff}").lines()
+  top = top_row(rows)
+  var sheet = Sheet<T> {}, comments = 0
   var layout = Layout { width: columns.size, positions: List.filled_by(columns.size, i => some(i)) }
-  for index, row in text.trim_prefix("\u{feff}").lines() {
+  for index, row in rows {
     if row.is_blank() { continue }
-    if is_comment(row) {
-      comments += 1
-      continue
-    }
-
     cells = split_cells(row)
-    if is_heading(cells, columns, is_first) {
+    if is_comment(row, cells, columns) {
+      comments += 1
+    } else if starts_with_hash(row) {
+      sheet.bad_rows.push(BadRow { row: index + 1, text: row, problem: not_a_comment })
+    } else if is_heading(cells, columns, top == index) {
       layout = layout_of(cells, columns)
       sheet.notes.append(assumptions(cells, columns, layout))
     } else {
@@ -39,8 +43,6 @@ pub fn read_sheet<T: Owned>(
         sheet.bad_rows.push(BadRow { row: index + 1, text: row, problem: problem.sentence })
       }
     }
-
-    is_first = false
   }
 
   if comments > 0 {
@@ -50,16 +52,44 @@ pub fn read_sheet<T: Owned>(
   sheet
 }
 
-fn is_comment(row: Str) -> Bool { row.trim_start().trim_prefix("\"").starts_with("#") }
+// Where a heading would be expected.
+fn top_row(rows: [Str]) -> Int? {
+  rows.find_where(row => not row.is_blank() and not starts_with_hash(row))
+}
 
-// Where files were pasted end to end, a heading may come again, but then it has to be unmistakable.
-fn is_heading(cells: [Text], columns: [Column], is_first: Bool) -> Bool {
+fn opening(row: Str) -> Str { row.trim_start().trim_prefix("\"") }
+
+fn starts_with_hash(row: Str) -> Bool { opening(row).starts_with("#") }
+
+// A spreadsheet writes #VALUE! or ##### for a cell that it can't show. So unless a space follows
+// the #, a row is only a comment if nothing in it could be data.
+fn is_comment(row: Str, cells: [Text], columns: [Column]) -> Bool {
+  // In a file whose rows end in a bare CR, the first row would otherwise take the rest with it.
+  if not starts_with_hash(row) or row.trim().has('\r') { return false }
+  if opening(row).starts_with("# ") { return true }
+  is_hashed_out =
+    cells.any(cell => cell.starts_with("###")) or cells.all(cell => cell.starts_with("#"))
+  not cells.any(is_data) and not (is_hashed_out and cells.size >= columns.size)
+}
+
+// A heading has no data in it, and names every column. Failing that, it takes two lesser signs.
+fn is_heading(cells: [Text], columns: [Column], is_at_top: Bool) -> Bool {
   if cells.size < columns.size or cells.any(is_data) { return false }
-  is_first or columns.all(column => column.find_in(cells) is not none)
+  named = columns.count(column => column.find_in(cells) is not none)
+  names_some = named > 0 and cells.any(cell => cell != cells[0])
+  says_feet = cells.any(cell => mentions_feet(cell))
+  named == columns.size or [is_at_top, names_some, says_feet].count(sign => sign) >= 2
 }
 
 fn is_data(cell: Text) -> Bool {
-  cell.get(0) is some('0'..='9') or read_number(cell) is not none
+  cell.get(0) is some('0'..='9') or read_number(cell) is not none or is_failed_value(cell)
+}
+
+// What loggers and spreadsheets write in place of a number.
+fn is_failed_value(cell: Str) -> Bool {
+  cell.equals_no_case_ascii("NaN")
+    or cell == "#N/A"
+    or (cell.starts_with("#") and (cell.ends_with("!") or cell.ends_with("?")))
 }
 
 // "Depth (m)" and "depth_m" both name the column "depth".

@@ -44,3 +44,75 @@ test "feet are never taken for meters" {
     == ["2: The heading says feet, but lengths have to be in meters."]
   expect read("x,depth,draft_ft\n1,2,3").items == ["2: 1|2"]
 }
+
+test "a spreadsheet's error isn't a comment, and a row that starts with # is never used" {
+  row = each(
+    "#VALUE!,5",
+    `"#REF!",5`,
+    " #N/A\t5",
+    "########;5",
+    "#WERT! 5",
+    "#NAME?",
+    "#N/A,",
+    "#NV;#NV",
+    "####,####",
+    "\t#####",
+    "#,5",
+    "#1,5",
+    "# Tuesday\r1,5",
+  )
+
+  expect problems("{row}\n1,2\n{row}") == ["1: {not_a_comment}", "3: {not_a_comment}"]
+  expect read("{row}\n1,2\n{row}").items == ["2: 1|2"]
+}
+
+test "a comment is passed over, and leaves room for a heading" {
+  comment = each("#", "#Tuesday", "#Calm, then windy", "########", "# 1,5", `"# Zero: 2 m, ODN"`)
+  sheet = read("{comment}\ndpt,x\n5,7")
+  expect sheet.items == ["3: 7|5"] and sheet.bad_rows.is_empty()
+}
+
+test "a first row that names no column isn't a heading" {
+  row = each("NaN,NaN", "nan,x", "x,#N/A", "x,x", "null,null", "no fix,no echo", "-,-", ",")
+  expect read("{row}\n1,2").items == ["1: {row.replace(",", "|")}", "2: 1|2"]
+}
+
+test "further down, a heading has to name every column" {
+  expect read("1,2\ndpt,x\n3,4").items == ["1: 1|2", "2: dpt|x", "3: 3|4"]
+}
+
+test "a heading that says feet counts even if its names aren't known" {
+  refusal = "The heading says feet, but lengths have to be in meters."
+  expect problems("Ost,Tiefe (ft)\n1,2") == ["2: {refusal}"]
+  expect problems("1,2\nx,dpt_ft\n3,4") == ["3: {refusal}"]
+}
+
+type Cell = number | nan | excel_error | hashes | word | empty
+type Separator = comma | tab | semicolon
+
+table spelling(cell: Cell) -> Str {
+  :number      => "12"
+  :nan         => "NaN"
+  :excel_error => "#VALUE!"
+  :hashes      => "#####"
+  :word        => "lost"
+  :empty       => ""
+}
+
+table mark(separator: Separator) -> Str {
+  :comma     => ","
+  :tab       => "\t"
+  :semicolon => ";"
+}
+
+test "no row goes missing, whichever of its cells have failed" (
+  rows: List<(Cell, Cell)>,
+  separator: Separator,
+) {
+  text = rows.map(((a, b)) => "{spelling(a)}{mark(separator)}{spelling(b)}").join("\n")
+  sheet = read_sheet(text, columns, (row, _) => Int(row))
+  numbers = sheet.items + sheet.bad_rows.map(bad => Int(bad.row))
+  is_blank = rows.map(cells => cells is (:empty, :empty) and separator is :tab)
+  expect numbers.sorted()
+    == List.filled_by(rows.size, i => i + 1).filter(row => not is_blank[row - 1])
+}
