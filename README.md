@@ -81,6 +81,8 @@ example's known seabed to 0.1 m, and another opens 50,000 soundings.
   whichever the boat was running, so a mismatch there shows as a notch in the profile.
 - A spike is judged on raw depths, so a real obstruction that's only a few soundings wide is taken
   for one. Spikes are drawn on the profile, pinned to its edge if they're off its scale.
+- At the ends of a run a steady slope is kept, but a sudden step in the last few soundings is taken
+  for false echoes. A run of three can only lose its middle sounding, and a shorter one none.
 - Crossings use soundings that are off line too. Two stretches of track, each about 10 m long,
   cross at most once, so that a boat lying still doesn't flatter the score.
 - A best fit is offered to the nearest 30 s, and only where three or more crossings show a clear dip.

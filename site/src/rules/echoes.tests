@@ -1,5 +1,6 @@
+import random
 import ./geometry { Point }
-import ./settings { Settings }
+import ./settings { Neighbors, Settings }
 import ./units { second }
 
 // One sounding a second.
@@ -67,4 +68,69 @@ test "soundings aren't compared across a pause" {
   expect screen(before + track_of([9.0], start: 34), Settings {}.spike_filter())[4].verdict == :good
   expect screen(before + track_of([9.0], start: 33), Settings {}.spike_filter())[4].verdict
     == :spike(5.0)
+}
+
+fn spikes_among(depths: [Meters], settings: Settings = Settings {}) -> List<Int> {
+  found = verdicts(depths, settings)
+  List.filled_by(depths.size, i => i).filter(i => found[i] is :spike(_))
+}
+
+test "two false echoes near an end are both found, and the bed beyond them is kept" {
+  depths: List<Meters> = [5.0, 1.0, 1.0, 5.0, 5.0, 5.0, 5.0, 5.0, 5.0]
+  expected: List<Verdict> = [
+    :good, :spike(5.0), :spike(5.0), :good, :good, :good, :good, :good, :good,
+  ]
+  expect verdicts(depths) == expected
+  expect verdicts(depths.reversed()) == expected.reversed()
+}
+
+test "as many false echoes as there are neighbors are found wherever they fall" {
+  // Each of a run's soundings is the bed, a fish or a second bounce.
+  kinds: List<Meters> = [5.0, 1.0, 10.0]
+  size = each(4..=9)
+  for pattern in 0..3.pow(size) {
+    picks = List.filled_by(size, i => pattern / 3.pow(i) % 3)
+    false_ones = List.filled_by(size, i => i).filter(i => picks[i] > 0)
+    if false_ones.size > min(3, (size - 1) / 2) { continue }
+    expect spikes_among(picks.map(pick => kinds[pick])) == false_ones
+  }
+}
+
+type Burst = Int where 1 <= it <= 5
+
+test "a burst is found anywhere on a bed that's rough and slopes" (
+  seed: u16,
+  burst: Burst,
+  is_shallow: Bool,
+) {
+  // The bed changes by up to 4 cm from one sounding to the next, and is 2 cm rough.
+  var rng = random.new(seed)
+  (slope, first) = (rng.below(81) - 40, rng.below(21 - burst))
+  depths = List.filled_by(20, i => {
+    error = if not first <= i < first + burst { 0 } else if is_shallow { -4000 } else { 8000 }
+    Meters.units(8000 + slope * i + rng.below(21) + error)
+  })
+
+  expect spikes_among(depths, Settings { spike_neighbors: 5 })
+    == List.filled_by(burst, i => first + i)
+}
+
+test "the expected depth doesn't drift towards a long burst" {
+  depths: List<Meters> = [5.0, 9.0, 9.0, 9.0, 5.3, 5.1, 5.0, 5.0, 5.0, 5.0]
+  expect spikes_among(depths) == [1, 2, 3]
+}
+
+test "a bank that rises at the end of a run is kept" {
+  expect spikes_among([2.0, 3.0, 4.0, 5.0, 5.0, 5.0, 5.0, 5.0, 4.0, 3.0]).is_empty()
+  expect spikes_among([0.5, 2.5, 3.8, 4.6, 5.0, 5.1, 5.1, 5.1]) == [0]
+  expect spikes_among([1.1, 2.5, 3.8, 4.6, 5.0, 5.1, 5.1, 5.1]).is_empty()
+}
+
+test "false echoes that look like the foot of a bank are found if the bed comes back" {
+  expect spikes_among([5.0, 3.0, 4.0, 5.0, 5.0, 5.0, 5.0, 5.0]) == [1, 2]
+}
+
+test "a run of three can only lose its middle, and a shorter one nothing" {
+  expect spikes_among([5.0, 1.0, 5.0]) == [1]
+  expect spikes_among([1.0, 5.0, 5.0]).is_empty() and spikes_among([1.0, 5.0]).is_empty()
 }
