@@ -1,5 +1,6 @@
 // Tells the seabed's echoes from false ones, such as those off fish, weed and bubbles.
-import ./settings { Limit, SpikeFilter }
+import ./running_median { LevelBed, expected_depths, is_median_of }
+import ./settings { SpikeFilter }
 import ./soundings { Sounding, runs }
 import ./units { Meters }
 
@@ -10,24 +11,35 @@ pub data Echo { sounding: Sounding, verdict: Verdict }
 // Judges soundings that are in order of time. It goes by their raw depths, so no correction can
 // change a verdict.
 pub fn screen(track: [Sounding], filter: SpikeFilter) -> List<Echo> {
-  claim result.map(echo => echo.sounding) == track
+  claim identical(result.map(echo => echo.sounding), track)
   claim every echo in result { (echo.verdict is :no_bottom) == (echo.sounding.depth <= 0) }
   claim every echo in result {
     if echo.verdict is :spike(depth) {
-      filter.is_on and (echo.sounding.depth - depth).abs() > filter.limit
+      filter.is_on and (echo.sounding.depth.units - depth.units).abs() > filter.limit.units
     }
   }
 
+  // The rest are judged run by run, as if those with no bottom weren't there.
+  claim identical(
+    result.filter(echo => echo.sounding.depth > 0),
+    runs(track.filter(sounding => sounding.depth > 0), filter.longest_pause)
+      .flat_map(run => screen_run(run, filter)),
+  )
+
   // A sounder logs zero when it hears nothing, and those zeros mustn't sway their neighbors.
   heard = track.filter(sounding => sounding.depth > 0)
-  expected = runs(heard, filter.longest_pause)
-    .flat_map(run => expected_depths(run.map(sounding => Meters(sounding.depth)), filter))
+  judged = screen_runs(runs(heard, filter.longest_pause), filter)
+  prove identical(judged.map(echo => echo.sounding), heard)
 
   var echoes = List<Echo>(), heard_so_far = 0
-  for sounding in track {
-    if sounding.depth > 0 {
-      echoes.push(Echo { sounding, verdict: judge(sounding.depth, expected[heard_so_far], filter) })
+  for done, sounding in track {
+    invariant heard_so_far == track[..done].count(each => each.depth > 0)
+    invariant identical(echoes.filter(echo => echo.sounding.depth > 0), judged[..heard_so_far])
 
+    if sounding.depth > 0 {
+      proof filter_join(track[..done], track[done..], each => each.depth > 0)
+      prove identical(heard[heard_so_far], sounding)
+      echoes.push(judged[heard_so_far])
       heard_so_far += 1
     } else {
       echoes.push(Echo { sounding, verdict: :no_bottom })
@@ -35,6 +47,100 @@ pub fn screen(track: [Sounding], filter: SpikeFilter) -> List<Echo> {
   }
 
   echoes
+}
+
+fn screen_runs(all: [[Sounding]], filter: SpikeFilter) -> List<Echo> {
+  claim identical(result, all.flat_map(run => screen_run(run, filter)))
+  claim identical(result.map(echo => echo.sounding), all.flat_map(run => run))
+  claim every echo in result { is_fair(echo, filter) }
+
+  var echoes = List<Echo>()
+  for done, run in all {
+    invariant identical(echoes, all[..done].flat_map(each => screen_run(each, filter)))
+    invariant identical(echoes.map(echo => echo.sounding), all[..done].flat_map(each => each))
+
+    echoes.append(screen_run(run, filter))
+  }
+
+  echoes
+}
+
+fn screen_run(run: [Sounding], filter: SpikeFilter) -> List<Echo> {
+  spec n = filter.neighbors
+  spec depths = run.map(sounding => Meters(sounding.depth))
+  claim identical(result.map(echo => echo.sounding), run)
+  claim every echo in result { is_fair(echo, filter) }
+
+  // With all its neighbors in the run, a sounding is a spike just when they outvote it.
+  claim every i in n..run.size - n {
+    (result[i].verdict is :spike(_))
+      == (filter.is_on and is_outvoted(depths[i], depths[i - n..i + n + 1], filter))
+  }
+
+  // Over a level bed, right to the ends of the run, no false echo is kept and no true one is lost.
+  claim every bed: LevelBed {
+    if filter.is_on and bed.is_under(depths, filter) {
+      every echo in result { (echo.verdict is :good) == bed.has(echo.sounding.depth) }
+    }
+  }
+
+  expected = expected_depths(run.map(sounding => Meters(sounding.depth)), filter)
+  prove every i in n..run.size - n {
+    is_outvoted(depths[i], depths[i - n..i + n + 1], filter)
+      == ((depths[i].units - expected[i].units).abs() > filter.limit.units)
+  } by {
+    median_has_the_casting_vote(depths[i], depths[i - n..i + n + 1], expected[i], filter)
+  }
+
+  List.filled_by(run.size, i => Echo {
+    sounding: run[i],
+    verdict: judge(run[i].depth, expected[i], filter),
+  })
+}
+
+spec fn is_fair(echo: Echo, filter: SpikeFilter) -> Bool {
+  match echo.verdict {
+    :good => true
+    :no_bottom => false
+    :spike(expected) =>
+      filter.is_on and (echo.sounding.depth.units - expected.units).abs() > filter.limit.units
+  }
+}
+
+// Most of the window is deeper by more than the limit, or most of it is shallower.
+spec fn is_outvoted(depth: Meters, window: [Meters], filter: SpikeFilter) -> Bool {
+  window.count(other => other.units > depth.units + filter.limit.units) > filter.neighbors
+    or window.count(other => other.units < depth.units - filter.limit.units) > filter.neighbors
+}
+
+proof fn median_has_the_casting_vote(
+  depth: Meters,
+  window: [Meters],
+  median: Meters,
+  filter: SpikeFilter,
+) {
+  require window.size == 2 * filter.neighbors + 1, is_median_of(window, median)
+  claim is_outvoted(depth, window, filter)
+    == ((depth.units - median.units).abs() > filter.limit.units)
+
+  spec deep = depth.units + filter.limit.units
+  spec shallow = depth.units - filter.limit.units
+  prove if median.units > deep {
+    window.count(other => other.units > deep) + window.count(other => other < median) >= window.size
+  }
+
+  prove if median.units <= deep {
+    window.count(other => other.units > deep) <= window.count(other => other > median)
+  }
+
+  prove if median.units < shallow {
+    window.count(other => other.units < shallow) + window.count(other => other > median)
+      >= window.size
+  }
+
+  prove if median.units >= shallow {
+    window.count(other => other.units < shallow) <= window.count(other => other < median)
+  }
 }
 
 pub fn good_soundings(echoes: [Echo]) -> List<Sounding> {
@@ -45,52 +151,3 @@ fn judge(depth: Meters, expected: Meters, filter: SpikeFilter) -> Verdict {
   is_spike = filter.is_on and (depth - expected).abs() > filter.limit
   if is_spike { :spike(expected) } else { :good }
 }
-
-// A running median follows a slope or a step exactly, where a mean would round it off.
-fn expected_depths(depths: [Meters], filter: SpikeFilter) -> List<Meters> {
-  // Three soundings can't show that one at an end is wrong, since they may be on a slope.
-  if depths.size < 3 { return depths }
-  if depths.size == 3 { return [depths[0], median(depths), depths[2]] }
-
-  reach = min(filter.neighbors, (depths.size - 1) / 2)
-  middle = List.filled_by(depths.size - 2 * reach, i => median(depths[i..i + 2 * reach + 1]))
-  start = expected_near_start(depths, middle, reach, filter.limit)
-  end = expected_near_start(depths.reversed(), middle.reversed(), reach, filter.limit).reversed()
-  start + middle + end
-}
-
-// Near an end the window shrinks to stay centered, since a lopsided one takes a slope for a spike.
-// But a few false echoes can outvote the bed in so small a window, so the bed is followed out from
-// the middle, and only a steady slope may lead away from it.
-fn expected_near_start(
-  depths: [Meters],
-  middle: [Meters],
-  reach: Size,
-  limit: Limit,
-) -> List<Meters> {
-  var expected = List<Meters>.filled(reach, 0)
-  var next = middle[0], next_but_one = middle.get(1) else middle[0]
-  for i in reverse 0..reach {
-    nearby = median(depths[..2 * i + 1])
-    carries_on = (nearby - carried_on(nearby, next, next_but_one)).abs() <= limit
-    starts_slope = i > 0
-      and is_halfway(depths[i], depths[i - 1], next, limit)
-      and (depths[i] - nearby).abs() <= limit
-    expected[i] = if carries_on or starts_slope { nearby } else { next }
-    next_but_one = next
-    next = expected[i]
-  }
-
-  expected
-}
-
-fn is_halfway(depth: Meters, one: Meters, other: Meters, limit: Limit) -> Bool {
-  (depth * 2 - one - other).abs() <= limit * 2
-}
-
-// The nearest depth to this one at which the bed levels off, keeps its slope, or is in between.
-fn carried_on(depth: Meters, next: Meters, next_but_one: Meters) -> Meters {
-  median([depth, next, next * 2 - next_but_one])
-}
-
-fn median(depths: [Meters]) -> Meters { depths.sorted()[depths.size / 2] }

@@ -16,8 +16,21 @@ pub data BadRow { row: Size, text: Text, problem: Text }
 // Splits soundings that are in order of time wherever the logging paused for too long. The boat
 // could have gone anywhere meanwhile, so the soundings on either side aren't neighbors.
 pub fn runs(track: [Sounding], longest_pause: PauseSeconds) -> List<[Sounding]> {
+  spec pause = longest_pause * 1000
+  claim identical(result.flat_map(run => run), track)
+  claim every run in result {
+    run.size > 0 and every i in 1..run.size { run[i].time - run[i - 1].time <= pause }
+  }
+
+  claim every i in 1..result.size {
+    result[i][0].time - result[i - 1][result[i - 1].size - 1].time > pause
+  }
+
   var found = List<[Sounding]>(), start = 0
-  for end in 1..=track.size {
+  for end in 1..track.size + 1 {
+    invariant identical(found.flat_map(run => run), track[..start])
+    invariant start < end and (end <= track.size or start == track.size)
+
     if end == track.size or track[end].time - track[end - 1].time > longest_pause * second {
       found.push(track[start..end])
       start = end
