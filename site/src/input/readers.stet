@@ -5,7 +5,7 @@ import ../rules/soundings { BadRow, Depth, Sounding }
 import ../rules/tide { Height, Reading, TideRecord }
 import ../rules/units { Time, to_meters }
 import ./cells { read_number, read_time }
-import ./sheet { Column, Problem, Sheet, read_sheet }
+import ./sheet { Column, Problem, Row, Sheet, is_entry, read_sheet }
 
 const time_column = Column { label: "time", names: ["time", "datetime", "timestamp", "boattime"] }
 
@@ -29,27 +29,66 @@ const line_columns: List<Column> = [
   Column { label: "end northing", names: ["endnorthing", "endy", "n2", "y2"] },
 ]
 
-// The soundings come back in order of time.
 pub fn read_soundings(text: Str) -> Sheet<Sounding> {
-  var sheet = read_sheet(text, sounding_columns, (row, cells) => {
-    time = time_in(cells[0])
-    position = point_in(cells[1], cells[2])
-    depth = Depth.of(to_meters(number_in(cells[3], "depth")))
-      else fail Problem { sentence: "No sea has a depth of {cells[3]} m." }
-    Sounding { row, time, position, depth }
-  })
+  spec rows = read_sheet(text, sounding_columns).items
+  claim every number: Size {
+    result.items.count(sounding => sounding.row == number)
+        + result.bad_rows.count(bad => bad.row == number)
+      == Int(is_pasted_sounding(text, number))
+  }
+
+  // The soundings are just those that the rows spell, in order of time.
+  claim every sounding in result.items {
+    any row in rows {
+      sounding_in(row) returns spelled and identical(spelled, sounding)
+    }
+  }
+
+  claim every bad in result.bad_rows {
+    read_sheet(text, sounding_columns).bad_rows.has(bad)
+      or any row in rows { row.number == bad.row and sounding_in(row) fails _ }
+  }
+
+  claim every i in 1..result.items.size { result.items[i - 1].time <= result.items[i].time }
+
+  table = read_sheet(text, sounding_columns)
+  var sheet = Sheet<Sounding> { bad_rows: copy table.bad_rows, notes: copy table.notes }
+  for done, row in table.items {
+    invariant every number: Size {
+      sheet.items.count(sounding => sounding.row == number)
+          + sheet.bad_rows.count(bad => bad.row == number)
+          + table.items[done..].count(each => each.number == number)
+        == Int(is_pasted_sounding(text, number))
+    }
+
+    sheet.items.push(sounding_in(row)) catch problem {
+      sheet.bad_rows.push(row.refused(problem.sentence))
+    }
+  }
 
   sheet.items.sort_by(sounding => sounding.time)
+  sheet.bad_rows.sort_by(bad => bad.row)
   sheet
+}
+
+// The text has a row with this number, which isn't blank, a comment or a heading.
+pub spec fn is_pasted_sounding(text: Str, number: Int) -> Bool {
+  is_entry(text.lines(), number, sounding_columns)
 }
 
 // The readings come back in order, with one for each time. Where rows disagree about a time, none
 // of them is used, since choosing one would be a guess.
 pub fn read_tide(text: Str) -> Sheet<Reading> {
-  numbered = read_sheet(text, tide_columns, (row, cells) => (row, reading_in(cells)))
-  rows = text.lines()
-  var sheet = Sheet<Reading> { bad_rows: numbered.bad_rows, notes: numbered.notes }
-  for _, rivals in numbered.items.group_by(((_, reading)) => reading.time) {
+  table = read_sheet(text, tide_columns)
+  var sheet = Sheet<Reading> { bad_rows: table.bad_rows, notes: table.notes }
+  var numbered = List<(Row, Reading)>()
+  for row in table.items {
+    numbered.push((row, reading_in(row.cells))) catch problem {
+      sheet.bad_rows.push(row.refused(problem.sentence))
+    }
+  }
+
+  for _, rivals in numbered.group_by(((_, reading)) => reading.time) {
     (_, first) = rivals[0]
     if rivals.all(((_, reading)) => reading == first) {
       sheet.items.push(first)
@@ -57,11 +96,7 @@ pub fn read_tide(text: Str) -> Sheet<Reading> {
     }
 
     for (row, _) in rivals {
-      sheet.bad_rows.push(BadRow {
-        row,
-        text: rows[row - 1],
-        problem: "Another row has a different height for this time.",
-      })
+      sheet.bad_rows.push(row.refused("Another row has a different height for this time."))
     }
   }
 
@@ -77,26 +112,51 @@ pub fn tide_record(sheet: Sheet<Reading>) -> TideRecord {
 }
 
 pub fn read_lines(text: Str) -> Sheet<Line> {
-  var names = Set<Text>()
-  read_sheet(text, line_columns, (_, cells) => {
-    line = Line {
-      name: cells[0],
-      start: point_in(cells[1], cells[2]),
-      end: point_in(cells[3], cells[4]),
-    }
-
-    if line.name.is_empty() { fail Problem { sentence: "The line has no name." } }
-    if line.length() < 1.0 {
-      fail Problem { sentence: "The line is under 1 m long. Are its ends in degrees?" }
+  table = read_sheet(text, line_columns)
+  var sheet = Sheet<Line> { bad_rows: table.bad_rows, notes: table.notes }, names = Set<Text>()
+  for row in table.items {
+    line = line_in(row.cells) catch problem {
+      sheet.bad_rows.push(row.refused(problem.sentence))
+      continue
     }
 
     if names.has(line.name) {
-      fail Problem { sentence: "There's already a line called “{line.name}”." }
+      sheet.bad_rows.push(row.refused("There's already a line called “{line.name}”."))
+      continue
     }
 
     names.add(line.name)
-    line
-  })
+    sheet.items.push(line)
+  }
+
+  sheet.bad_rows.sort_by(bad => bad.row)
+  sheet
+}
+
+fn sounding_in(row: Row) -> Sounding {
+  claim if succeeds { result.row == row.number }
+
+  cells = row.cells
+  time = time_in(cells[0])
+  position = point_in(cells[1], cells[2])
+  depth = Depth.of(to_meters(number_in(cells[3], "depth")))
+    else fail Problem { sentence: "No sea has a depth of {cells[3]} m." }
+  Sounding { row: row.number, time, position, depth }
+}
+
+fn line_in(cells: [Text]) -> Line {
+  line = Line {
+    name: cells[0],
+    start: point_in(cells[1], cells[2]),
+    end: point_in(cells[3], cells[4]),
+  }
+
+  if line.name.is_empty() { fail Problem { sentence: "The line has no name." } }
+  if line.length() < 1.0 {
+    fail Problem { sentence: "The line is under 1 m long. Are its ends in degrees?" }
+  }
+
+  line
 }
 
 fn reading_in(cells: [Text]) -> Reading {

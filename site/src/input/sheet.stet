@@ -15,20 +15,39 @@ pub data Problem { sentence: Text }
 // The notes tell of rows that were passed over, and of anything that had to be assumed.
 pub data Sheet<T> { items: List<T> = [], bad_rows: List<BadRow> = [], notes: List<Text> = [] }
 
+// A row that has a cell for each wanted column, in their order. Rows are numbered from 1.
+pub data Row { number: Size, text: Text, cells: List<Text> }
+
 // How many cells a row has, and where each wanted column is among them.
 type Layout { width: Int, positions: List<Int?>, is_in_feet: Bool = false }
 
-// `read_row` gets a row's number, and its cells in the order of `columns`.
-pub fn read_sheet<T: Owned>(
-  text: Str,
-  columns: [Column],
-  read_row: fn(Size, [Text]) -> T fails Problem,
-) -> Sheet<T> {
-  rows = text.trim_prefix("\u{feff}").lines()
+pub fn read_sheet(text: Str, columns: [Column]) -> Sheet<Row> {
+  spec pasted = text.lines()
+  claim every number: Size {
+    result.items.count(row => row.number == number)
+        + result.bad_rows.count(bad => bad.row == number)
+      == Int(is_entry(pasted, number, columns))
+  }
+
+  // A row's cells come from the row that has its number.
+  claim every row in result.items {
+    1 <= row.number <= pasted.size
+      and row.text == pasted[row.number - 1]
+      and row.cells.size == columns.size
+      and every cell in row.cells { split_cells(row.text).has(cell) }
+  }
+
+  rows = text.lines()
   top = top_row(rows)
-  var sheet = Sheet<T> {}, comments = 0
+  var sheet = Sheet<Row> {}, comments = 0
   var layout = Layout { width: columns.size, positions: List.filled_by(columns.size, i => some(i)) }
   for index, row in rows {
+    invariant every number: Size {
+      sheet.items.count(each => each.number == number)
+          + sheet.bad_rows.count(bad => bad.row == number)
+        == Int(number <= index and is_entry(pasted, number, columns))
+    }
+
     if row.is_blank() { continue }
     cells = split_cells(row)
     if is_comment(row, cells, columns) {
@@ -39,7 +58,11 @@ pub fn read_sheet<T: Owned>(
       layout = layout_of(cells, columns)
       sheet.notes.append(assumptions(cells, columns, layout))
     } else {
-      sheet.items.push(read_row(index + 1, layout.pick(cells, columns))) catch problem {
+      sheet.items.push(Row {
+        number: index + 1,
+        text: row,
+        cells: layout.pick(cells, columns),
+      }) catch problem {
         sheet.bad_rows.push(BadRow { row: index + 1, text: row, problem: problem.sentence })
       }
     }
@@ -50,6 +73,33 @@ pub fn read_sheet<T: Owned>(
   }
 
   sheet
+}
+
+pub fn Row.refused(self, problem: Str) -> BadRow { BadRow { row: @number, text: @text, problem } }
+
+// There's a row with this number, and it isn't blank, a comment or a heading.
+pub spec fn is_entry(rows: [Str], number: Int, columns: [Column]) -> Bool {
+  if not 1 <= number <= rows.size { return false }
+  row = rows[number - 1]
+  if row.is_blank() { return false }
+  if starts_with_hash(row) { return not is_comment(row, split_cells(row), columns) }
+  not is_heading(split_cells(row), columns, top_row(rows) == number - 1)
+}
+
+// This is worded from the engineer's side, and doesn't ask what a comment or a heading is. Unless
+// she put "# " before it, a row with a figure in it is never passed over, and nor is one of NaNs or
+// a spreadsheet's errors.
+pub proof fn data_is_never_passed_over(rows: [Str], number: Int, columns: [Column], cell: Text) {
+  require 1 <= number <= rows.size, not rows[number - 1].is_blank()
+  require not opening(rows[number - 1]).starts_with("# ")
+  require split_cells(rows[number - 1]).has(cell)
+  require read_number(cell) is not none
+    or (cell.size > 0 and '0' <= cell[0] <= '9')
+    or cell == "NaN"
+    or cell == "#VALUE!"
+    or cell == "#N/A"
+
+  claim is_entry(rows, number, columns)
 }
 
 // Where a heading would be expected.
@@ -133,6 +183,10 @@ fn assumptions(heading: [Text], columns: [Column], layout: Layout) -> List<Text>
 
 // A row with a cell too many is refused, since that's what a decimal comma does to a CSV file.
 fn Layout.pick(self, cells: [Text], columns: [Column]) -> List<Text> {
+  claim if succeeds {
+    result.size == columns.size and every cell in result { cells.has(cell) }
+  }
+
   if @is_in_feet {
     fail Problem { sentence: "The heading says feet, but lengths have to be in meters." }
   }

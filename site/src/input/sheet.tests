@@ -4,7 +4,9 @@ const columns: List<Column> = [
 ]
 
 fn read(text: Str) -> Sheet<Text> {
-  read_sheet(text, columns, (row, cells) => "{row}: {cells.join("|")}")
+  sheet = read_sheet(text, columns)
+  items = sheet.items.map(row => "{row.number}: {row.cells.join("|")}")
+  Sheet { items, bad_rows: sheet.bad_rows, notes: sheet.notes }
 }
 
 fn problems(text: Str) -> List<Text> { read(text).bad_rows.map(bad => "{bad.row}: {bad.problem}") }
@@ -34,8 +36,8 @@ test "a row with too few or too many cells is a problem" {
 
 test "no row of data goes missing, whatever is in it" (rows: List<Text>) {
   text = rows.map(row => "1" + row.replace("\n", "").replace("\r", "")).join("\n")
-  sheet = read_sheet(text, columns, (row, _) => Int(row))
-  numbers = sheet.items + sheet.bad_rows.map(bad => Int(bad.row))
+  sheet = read_sheet(text, columns)
+  numbers = sheet.items.map(row => Int(row.number)) + sheet.bad_rows.map(bad => Int(bad.row))
   expect numbers.sorted() == List.filled_by(rows.size, i => i + 1)
 }
 
@@ -110,8 +112,8 @@ test "no row goes missing, whichever of its cells have failed" (
   separator: Separator,
 ) {
   text = rows.map(((a, b)) => "{spelling(a)}{mark(separator)}{spelling(b)}").join("\n")
-  sheet = read_sheet(text, columns, (row, _) => Int(row))
-  numbers = sheet.items + sheet.bad_rows.map(bad => Int(bad.row))
+  sheet = read_sheet(text, columns)
+  numbers = sheet.items.map(row => Int(row.number)) + sheet.bad_rows.map(bad => Int(bad.row))
   is_blank = rows.map(cells => cells is (:empty, :empty) and separator is :tab)
   expect numbers.sorted()
     == List.filled_by(rows.size, i => i + 1).filter(row => not is_blank[row - 1])
