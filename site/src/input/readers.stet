@@ -2,7 +2,7 @@
 import ../rules/geometry { Coordinate, Point }
 import ../rules/lines { Line }
 import ../rules/soundings { BadRow, Depth, Sounding }
-import ../rules/tide { Height, Reading, TideRecord }
+import ../rules/tide { Height, Reading, TideRecord, undisputed }
 import ../rules/units { Time, to_meters }
 import ./cells { read_number, read_time }
 import ./sheet { Column, Problem, Row, Sheet, is_entry, read_sheet }
@@ -76,45 +76,102 @@ pub spec fn is_pasted_sounding(text: Str, number: Int) -> Bool {
   is_entry(text.lines(), number, sounding_columns)
 }
 
-// The readings come back in order, with one for each time. Where rows disagree about a time, none
-// of them is used, since choosing one would be a guess.
+// The readings come back in order, with one for each time.
 pub fn read_tide(text: Str) -> Sheet<Reading> {
-  table = read_sheet(text, tide_columns)
-  var sheet = Sheet<Reading> { bad_rows: table.bad_rows, notes: table.notes }
-  var numbered = List<(Row, Reading)>()
-  for row in table.items {
-    numbered.push((row, reading_in(row.cells))) catch problem {
-      sheet.bad_rows.push(row.refused(problem.sentence))
-    }
+  claim every reading: Reading {
+    result.items.has(reading) == is_pasted_reading(text, reading)
   }
 
-  for _, rivals in numbered.group_by(((_, reading)) => reading.time) {
-    (_, first) = rivals[0]
-    if rivals.all(((_, reading)) => reading == first) {
-      sheet.items.push(first)
+  claim every later in 1..result.items.size {
+    result.items[later - 1].time < result.items[later].time
+  }
+
+  // A row that was left out is listed.
+  claim every bad in read_sheet(text, tide_columns).bad_rows { result.bad_rows.has(bad) }
+  claim every row in read_sheet(text, tide_columns).items {
+    (reading_in(row.cells) returns reading and result.items.has(reading))
+      or any bad in result.bad_rows { bad.row == row.number }
+  }
+
+  table = read_sheet(text, tide_columns)
+  readings = readings_in(table.items)
+  items = undisputed(readings)
+  kept = Set.of(items)
+  var bad_rows = copy table.bad_rows
+  for done, row in table.items {
+    invariant every earlier in table.items[..done] {
+      (reading_in(earlier.cells) returns reading and items.has(reading))
+        or any bad in bad_rows { bad.row == earlier.number }
+    }
+
+    reading = reading_in(row.cells) catch problem {
+      bad_rows.push(row.refused(problem.sentence))
       continue
     }
 
-    for (row, _) in rivals {
-      sheet.bad_rows.push(row.refused("Another row has a different height for this time."))
+    if not kept.has(reading) {
+      bad_rows.push(row.refused("Another row has a different height for this time."))
     }
   }
 
-  sheet.items.sort_by(reading => reading.time)
-  sheet.bad_rows.sort_by(bad => bad.row)
-  sheet
+  bad_rows.sort_by(bad => bad.row)
+  Sheet { items, bad_rows, notes: table.notes }
+}
+
+fn readings_in(rows: [Row]) -> List<Reading> {
+  claim every reading: Reading { result.has(reading) == spells(rows, reading) }
+
+  var readings = List<Reading>()
+  for row in rows {
+    readings.push(reading_in(row.cells)) catch _ { continue }
+  }
+
+  readings
+}
+
+// Some row spells this reading, and none gives another height for its time.
+pub spec fn is_pasted_reading(text: Str, reading: Reading) -> Bool {
+  rows = read_sheet(text, tide_columns).items
+  spells(rows, reading) and every rival: Reading {
+    if spells(rows, rival) and rival.time == reading.time { rival.height == reading.height }
+  }
+}
+
+spec fn spells(rows: [Row], reading: Reading) -> Bool {
+  any row in rows { reading_in(row.cells) returns spelled and spelled == reading }
 }
 
 pub fn tide_record(sheet: Sheet<Reading>) -> TideRecord {
+  claim result.readings == sheet.items
+
   var record = TideRecord()
   for reading in sheet.items { record.add(reading) }
   record
 }
 
 pub fn read_lines(text: Str) -> Sheet<Line> {
+  spec rows = read_sheet(text, line_columns).items
+  claim every line in result.items {
+    line.length() >= 1.0 and any row in rows {
+      line_in(row.cells) returns spelled and identical(spelled, line)
+    }
+  }
+
+  claim every later in 0..result.items.size {
+    every earlier in 0..later { result.items[earlier].name != result.items[later].name }
+  }
+
+  claim result.items.size + result.bad_rows.size
+    == rows.size + read_sheet(text, line_columns).bad_rows.size
+
   table = read_sheet(text, line_columns)
   var sheet = Sheet<Line> { bad_rows: table.bad_rows, notes: table.notes }, names = Set<Text>()
   for row in table.items {
+    invariant every earlier in sheet.items { names.has(earlier.name) }
+    invariant every later in 0..sheet.items.size {
+      every earlier in 0..later { sheet.items[earlier].name != sheet.items[later].name }
+    }
+
     line = line_in(row.cells) catch problem {
       sheet.bad_rows.push(row.refused(problem.sentence))
       continue

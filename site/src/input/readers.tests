@@ -1,3 +1,5 @@
+import ../rules/units { Meters }
+
 fn problems(bad_rows: [BadRow]) -> List<Text> { bad_rows.map(bad => "{bad.row}: {bad.problem}") }
 
 test "soundings are put in order of time, and keep their rows" {
@@ -76,4 +78,27 @@ test "a sounding that looks like a comment or a heading is still listed" {
 
 test "a line that was struck out with a # stays out of the plan" {
   expect read_lines("#A,0,0,9,9\n# B,0,0,9,9").items.is_empty()
+}
+
+type Few = Int where 0 <= it <= 3
+
+test "the record holds just the readings that no row disputes, and the rest are listed" (
+  rows: List<(Few, Few)>,
+) {
+  sheet =
+    read_tide(rows.map(((minutes, height)) => "1970-01-01 00:0{minutes},{height}.25").join("\n"))
+  var expected = List<Reading>()
+  for minutes in 0..=3 {
+    heights = Set.of(rows.filter(row => row.0 == minutes).map(row => Int(row.1)))
+    for height in heights {
+      if heights.size == 1 {
+        expected.push(Reading { time: minutes * 60_000, height: Meters.units(height * 1000 + 250) })
+      }
+    }
+  }
+
+  expect tide_record(sheet).readings == expected
+  expect sheet.bad_rows.map(bad => Int(bad.row)) == List
+    .filled_by(rows.size, i => i + 1)
+    .filter(row => not expected.any(reading => reading.time == rows[row - 1].0 * 60_000))
 }

@@ -26,6 +26,44 @@ pub fn TideRecord.add(edit self, reading: Reading) {
   @readings.push(reading)
 }
 
+// Puts readings in order, with one for each time. Where they disagree about a time, none of them
+// is used, since choosing one would be a guess.
+pub fn undisputed(readings: [Reading]) -> List<Reading> {
+  claim every reading: Reading {
+    result.has(reading)
+      == (readings.has(reading)
+        and every rival in readings { rival.time != reading.time or rival == reading })
+  }
+
+  claim every i in 1..result.size { result[i - 1].time < result[i].time }
+
+  sorted = readings.sorted_by(reading => (reading.time, reading.height))
+  var kept = List<Reading>(), first = 0
+  for i, reading in sorted {
+    invariant 0 <= first <= i
+    invariant every j in first..i { i < sorted.size and sorted[j].time == sorted[i].time }
+    invariant every j in 0..first {
+      every k in first..sorted.size { sorted[j].time < sorted[k].time }
+    }
+
+    invariant every each in kept {
+      sorted[..first].has(each)
+        and every rival in sorted { rival.time != each.time or rival == each }
+    }
+
+    invariant every j in 0..first {
+      kept.has(sorted[j])
+        or any rival in sorted { rival.time == sorted[j].time and rival != sorted[j] }
+    }
+
+    if sorted.get(i + 1)?.time == reading.time { continue }
+    if sorted[first] == reading { kept.push(reading) }
+    first = i + 1
+  }
+
+  kept
+}
+
 // Whether the gauge was read at this time, or on both sides of it with no long gap between.
 pub spec fn is_covered(record: TideRecord, time: Int, longest_gap: GapMinutes) -> Bool {
   any before in record.readings {
