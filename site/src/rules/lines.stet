@@ -1,6 +1,6 @@
 // The planned survey lines, and which of them a position belongs to.
-import ./geometry { Point }
-import ./units { Meters, to_meters }
+import ./geometry { Point, Vector }
+import ./units { Meters, to_float, to_meters }
 
 pub data Line { name: Text, start: Point, end: Point }
 
@@ -49,4 +49,84 @@ pub spec fn is_nearest(lines: [Line], chosen: Size, position: Point) -> Bool {
   chosen < lines.size and every other in 0..lines.size {
     (lines[chosen].distance_to(position), chosen) <= (lines[other].distance_to(position), other)
   }
+}
+
+// This is worded as a surveyor would set a point out. Walk the chainage from the start towards the
+// end, turn right and walk the offset, and you're within 2 mm of the position on each axis.
+pub spec fn leads_to(line: Line, chainage: Meters, offset: Meters, position: Point) -> Bool {
+  opaque
+  (east, north) = (line.end.east - line.start.east, line.end.north - line.start.north)
+  length = (east * east + north * north).sqrt()
+  (along, across) = (F64(chainage.units) / 1000.0, F64(offset.units) / 1000.0)
+  (along * (east / length) + across * (north / length) - (position.east - line.start.east)).abs()
+      <= 0.002
+    and (
+      along * (north / length) - across * (east / length) - (position.north - line.start.north)
+    ).abs() <= 0.002
+}
+
+// A line under a meter long is never read into the plan.
+pub proof fn can_be_set_out(line: Line, position: Point) {
+  spec (along, across) = (line.chainage(position), line.offset(position))
+  claim if line.length() >= 1.0 {
+    leads_to(line, to_meters(along), to_meters(across), position)
+  }
+
+  if line.length() >= 1.0 {
+    (heading, step) = (line.start.to(line.end), line.start.to(position))
+    prove heading.east.abs() <= 2.1e9 and heading.north.abs() <= 2.1e9
+    prove step.east.abs() <= 2.1e9 and step.north.abs() <= 2.1e9
+    turns_back(heading, step)
+    unit = Vector { east: heading.east / line.length(), north: heading.north / line.length() }
+    survives_rounding(
+      unit,
+      step,
+      along,
+      across,
+      to_float(to_meters(along)),
+      to_float(to_meters(across)),
+    )
+  }
+}
+
+// Turning a step into the line's frame and back again loses under half a millimeter.
+proof fn turns_back(heading: Vector, step: Vector) {
+  spec unit = Vector {
+    east: heading.east / heading.length(),
+    north: heading.north / heading.length(),
+  }
+
+  spec along = heading.dot(step) / heading.length()
+  spec across = step.cross(heading) / heading.length()
+
+  require is_within(heading, 2.1e9), is_within(step, 2.1e9), heading.length() >= 1.0
+
+  claim is_within(unit, 1.01) and along.abs() <= 5.0e9 and across.abs() <= 5.0e9
+  claim is_within(miss(unit, along, across, step), 0.0005)
+}
+
+proof fn survives_rounding(
+  unit: Vector,
+  step: Vector,
+  along: F64,
+  across: F64,
+  rounded_along: F64,
+  rounded_across: F64,
+) {
+  require is_within(unit, 1.01), is_within(step, 2.1e9), along.abs() <= 5.0e9, across.abs() <= 5.0e9
+  require (rounded_along - along).abs() <= 0.00051, (rounded_across - across).abs() <= 0.00051
+  require is_within(miss(unit, along, across, step), 0.0005)
+
+  claim is_within(miss(unit, rounded_along, rounded_across, step), 0.002)
+}
+
+spec fn miss(unit: Vector, along: F64, across: F64, step: Vector) -> Vector {
+  Vector {
+    east: along * unit.east + across * unit.north - step.east,
+    north: along * unit.north - across * unit.east - step.north,
+  }
+}
+
+spec fn is_within(vector: Vector, limit: F64) -> Bool {
+  vector.east.abs() <= limit and vector.north.abs() <= limit
 }

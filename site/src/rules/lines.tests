@@ -26,3 +26,29 @@ test "a position belongs to the nearest line, or the first of two that tie" {
   expect nearest(plan, at(52.0, 2.0)) == Nearest { line: 0, distance: 2.0 }
   expect nearest([], at(0.0, 0.0)) is none
 }
+
+test "a point that was set out from a line is measured as it was set out" (
+  degrees: u16,
+  length: u8,
+  along: i16,
+  across: i8,
+) {
+  // The line has any bearing, far from the grid's origin. Lengths are in decimeters.
+  (east, north) = (F64(degrees).to_radians().sin(), F64(degrees).to_radians().cos())
+  end = Int(length) * 10 + 10
+  line = Line { name: "A", start: set_out(east, north, 0, 0), end: set_out(east, north, end, 0) }
+  position = set_out(east, north, along, across)
+  expect to_meters(line.chainage(position)).units == Int(along) * 100
+  expect to_meters(line.offset(position)).units == Int(across) * 100
+
+  beyond = max(0, max(-Int(along), along - end))
+  distance = F64(beyond * beyond + Int(across) * across).sqrt() * 100.0
+  expect (F64(line.distance_to(position).units) - distance).abs() <= 0.501
+}
+
+fn set_out(east: F64, north: F64, along: Int, across: Int) -> Point {
+  at(
+    412_000.0 + (F64(along) * east + F64(across) * north) / 10.0,
+    5_621_000.0 + (F64(along) * north - F64(across) * east) / 10.0,
+  )
+}

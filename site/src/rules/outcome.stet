@@ -1,6 +1,6 @@
 // What becomes of one sounding: a bed level on a line, or a reason for having none.
 import ./echoes { Echo }
-import ./lines { Line, is_nearest, nearest }
+import ./lines { Line, can_be_set_out, is_nearest, leads_to, nearest }
 import ./settings { Settings }
 import ./soundings { Depth, Sounding }
 import ./tide { Gap, Height, TideRecord, is_covered }
@@ -58,6 +58,7 @@ pub fn outcome_of(echo: Echo, gauge: TideRecord, plan: [Line], settings: Setting
   line = plan[found.line]
   if found.distance > settings.corridor { return :rejected(:off_line(line.name, found.distance)) }
 
+  proof can_be_set_out(line, sounding.position)
   :placed(Level {
     sounding,
     line: found.line,
@@ -89,6 +90,9 @@ pub spec fn is_on_its_line(level: Level, plan: [Line], settings: Settings) -> Bo
   position = level.sounding.position
   is_nearest(plan, level.line, position)
     and plan[level.line].distance_to(position) <= settings.corridor
+    and level.chainage == to_meters(plan[level.line].chainage(position))
+    and level.offset == to_meters(plan[level.line].offset(position))
+    and if plan[level.line].length() >= 1.0 { leads_to(plan[level.line], level.chainage, level.offset, position) }
 }
 
 pub spec fn is_true_of(
