@@ -2,6 +2,7 @@
 import json
 import test_tabs { BrowserTab, css, open_blank_tab }
 import ./input/pasted { Pasted }
+import ./rules/settings { Settings }
 
 // The tide rises a millimeter a second until 10:20, and then the gauge is silent for 40 minutes.
 pub const tide = """
@@ -35,9 +36,10 @@ pub const soundings = """
   2026-09-14 11:30:00,30,45,7.50
   """
 
-pub fn open_with(pasted: Pasted) -> BrowserTab {
+pub fn open_with(pasted: Pasted, settings: Settings? = none) -> BrowserTab {
   tab = open_blank_tab()
   tab.store(:local, "pasted", json.encode(pasted))
+  if settings is some(chosen) { tab.store(:local, "settings", json.encode(chosen)) }
   tab.visit("/")
   tab
 }
@@ -47,6 +49,13 @@ pub fn open_small_survey() -> BrowserTab { open_with(Pasted { soundings, tide, l
 pub fn enter(tab: BrowserTab, field: Str, value: Str) {
   tab.type(field, value)
   tab.press("enter")
+}
+
+pub fn download(tab: BrowserTab, button: Str) -> Text {
+  tab.click("Export")
+  tab.click(button)
+  file = tab.downloads().last() else panic("nothing was downloaded")
+  file.body.utf8_lossy().trim_prefix("\u{feff}")
 }
 
 // Each row of the table on the screen, with bars between its cells.

@@ -2,7 +2,7 @@
 import csv
 import fields
 import ../rules/outcome { Level, is_corrected_once }
-import ../rules/reduction { Reduction }
+import ../rules/reduction { Profile, Reduction, times_placed }
 import ../rules/settings { Settings }
 import ../rules/tide { TideRecord }
 import ../rules/units { Meters, to_meters }
@@ -29,12 +29,57 @@ pub data LevelRow {
 pub LevelRow is fields.Fields, csv.Csv
 
 pub fn level_rows(reduction: Reduction, settings: Settings) -> List<LevelRow> {
-  reduction.profiles.flat_map(
-    profile => profile.levels.map(level => level_row(profile.line.name, level, settings))
-  )
+  claim every number: Size {
+    result.count(row => row.source_row == number) == times_placed(reduction.profiles, number)
+  }
+
+  claim every row in result {
+    any profile in reduction.profiles {
+      any level in profile.levels { describes(row, profile.line.name, level, settings) }
+    }
+  }
+
+  var rows = List<LevelRow>()
+  for done, profile in reduction.profiles {
+    invariant every number: Size {
+      rows.count(row => row.source_row == number)
+        == times_placed(reduction.profiles[..done], number)
+    }
+
+    rows.append(rows_along(profile, settings))
+  }
+
+  rows
+}
+
+fn rows_along(profile: Profile, settings: Settings) -> List<LevelRow> {
+  claim every number: Size {
+    result.count(row => row.source_row == number)
+      == profile.levels.count(level => level.sounding.row == number)
+  }
+
+  claim result.size == profile.levels.size and every i, row in result {
+    describes(row, profile.line.name, profile.levels[i], settings)
+  }
+
+  profile.levels.map(level => level_row(profile.line.name, level, settings))
+}
+
+// The row is under the line's name, and has the level's own figures and the corrections in force.
+pub spec fn describes(row: LevelRow, line: Str, level: Level, settings: Settings) -> Bool {
+  raw = level.sounding
+  (row.line == line or row.line == "'{line}")
+    and (row.source_row, row.raw_depth_m) == (raw.row, raw.depth)
+    and (row.easting, row.northing) == (to_meters(raw.position.east), to_meters(raw.position.north))
+    and (row.chainage_m, row.offset_m) == (level.chainage, level.offset)
+    and (row.tide_m, row.bed_level_m) == (level.tide, level.bed)
+    and (row.gauge_zero_m, row.sensor_depth_m) == (settings.gauge_zero, settings.sensor_depth)
+    and row.clock_offset_s == settings.clock_offset
 }
 
 fn level_row(line: Str, level: Level, settings: Settings) -> LevelRow {
+  claim describes(result, line, level, settings)
+
   // Whoever checks a row by hand gets its bed level, to the millimeter.
   claim every gauge: TideRecord {
     if is_corrected_once(level, gauge, settings) {

@@ -2,7 +2,7 @@
 import csv
 import fields
 import ../rules/outcome { Reason }
-import ../rules/reduction { Reject }
+import ../rules/reduction { Reduction, Reject }
 import ../rules/soundings { Sounding }
 import ../rules/units { Meters, second }
 import ./wording { duration, full_time }
@@ -34,7 +34,20 @@ pub fn cause_of(reject: Reject) -> Cause {
   }
 }
 
-pub fn reject_row(reject: Reject) -> RejectRow {
+pub fn reject_rows(reduction: Reduction) -> List<RejectRow> {
+  claim every number: Size {
+    result.count(each => each.row == number)
+      == reduction.rejects.count(reject => reject.row() == number)
+  }
+
+  claim every each in result { not each.reason.is_empty() }
+
+  reduction.rejects.map(reject_row)
+}
+
+fn reject_row(reject: Reject) -> RejectRow {
+  claim result.row == reject.row() and not result.reason.is_empty()
+
   reason = cause_of(reject).label
   match reject {
     :unreadable(bad) => RejectRow { row: bad.row, reason, detail: bad.problem }

@@ -46,6 +46,8 @@ fn crossing_result(agreement: Agreement?, settings: Settings) -> Text {
 // Cells are written plainly, so that CAD and GIS programs can read the times and numbers. Excel
 // needs the byte order mark to read the file as UTF-8.
 pub fn csv_file<T: csv.Csv>(corrections: [Entry], rows: [T]) -> Text {
+  claim csv.Writer.write_record.calls.size == rows.size
+
   var writer = csv.Writer.for_programs(',')
   for entry in corrections { writer.write_row(["# {entry.label}: {entry.text}"]) }
   writer.write_header<T>()

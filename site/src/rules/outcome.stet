@@ -92,7 +92,9 @@ pub spec fn is_on_its_line(level: Level, plan: [Line], settings: Settings) -> Bo
     and plan[level.line].distance_to(position) <= settings.corridor
     and level.chainage == to_meters(plan[level.line].chainage(position))
     and level.offset == to_meters(plan[level.line].offset(position))
-    and if plan[level.line].length() >= 1.0 { leads_to(plan[level.line], level.chainage, level.offset, position) }
+    and if plan[level.line].length() >= 1.0 {
+      leads_to(plan[level.line], level.chainage, level.offset, position)
+    }
 }
 
 pub spec fn is_true_of(

@@ -103,11 +103,11 @@ spec fn runs_along_its_line(profile: Profile) -> Bool {
   every i in 1..profile.levels.size { profile.levels[i - 1].chainage <= profile.levels[i].chainage }
 }
 
-spec fn times_placed(profiles: [Profile], row: Size) -> Int {
+pub spec fn times_placed(profiles: [Profile], row: Size) -> Int {
   profiles.sum(profile => profile.levels.count(level => level.sounding.row == row))
 }
 
-spec fn is_sound(level: Level, gauge: TideRecord, plan: [Line], settings: Settings) -> Bool {
+pub spec fn is_sound(level: Level, gauge: TideRecord, plan: [Line], settings: Settings) -> Bool {
   is_covered(gauge, level.sounding.time + settings.clock_offset * 1000, settings.longest_gap)
     and is_corrected_once(level, gauge, settings)
     and is_on_its_line(level, plan, settings)

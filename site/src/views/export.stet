@@ -3,7 +3,7 @@ import browser
 import icons { Icon }
 import extra/data_table { DataTable, column }
 import ../output/level_rows { LevelRow, level_rows }
-import ../output/reject_rows { reject_row }
+import ../output/reject_rows { reject_rows }
 import ../output/report { corrections_made, csv_file }
 import ../survey
 
@@ -16,9 +16,7 @@ pub view ExportScreen() {
   }
 
   fn download_rejects() {
-    Files.download(
-      File([csv_file(@corrections, survey.reduction.rejects.map(reject_row))], "rejects.csv")
-    )
+    Files.download(File([csv_file(@corrections, reject_rows(survey.reduction))], "rejects.csv"))
   }
 
   <section class="panel">

@@ -1,15 +1,10 @@
-import test_tabs { BrowserTab, css }
+import test_tabs { css }
 import ../input/pasted { Pasted }
-import ../small_survey { enter, lines, open_small_survey, open_with, soundings, table_rows, tide }
+import ../small_survey {
+  download, enter, lines, open_small_survey, open_with, soundings, table_rows, tide,
+}
 
 with test_tabs
-
-fn download(tab: BrowserTab, button: Str) -> Text {
-  tab.click("Export")
-  tab.click(button)
-  file = tab.downloads().last() else panic("nothing was downloaded")
-  file.body.utf8_lossy().trim_prefix("\u{feff}")
-}
 
 test "the file has every bed level, in order along its line, with every correction" {
   tab = open_small_survey()

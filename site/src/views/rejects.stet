@@ -1,12 +1,12 @@
 // The account of where every sounding went, and the list of those that were rejected.
 import extra/data_table { DataTable, column }
-import ../output/reject_rows { Cause, cause_of, reject_row }
+import ../output/reject_rows { Cause, cause_of, reject_rows }
 import ../survey
 
 live total = survey.log.items.size + survey.log.bad_rows.size
 
 pub view RejectsScreen() {
-  live rows = survey.reduction.rejects.map(reject_row)
+  live rows = reject_rows(survey.reduction)
   live columns = [
     column("row", "Row"),
     column("time", "Boat time"),

@@ -1,0 +1,60 @@
+// The rules, proved from the pasted text to the rows of the two files. The page takes these same
+// steps one live value at a time, so that a slider only redoes the last few. end_to_end.tests
+// checks that it downloads these rows.
+import ./input/pasted { Pasted }
+import ./input/readers { is_pasted_sounding, read_lines, read_soundings, read_tide, tide_record }
+import ./output/level_rows { LevelRow, level_rows }
+import ./output/reject_rows { RejectRow, reject_rows }
+import ./rules/echoes { screen }
+import ./rules/lines { Line, leads_to }
+import ./rules/reduction { reduce }
+import ./rules/settings { Settings }
+import ./rules/soundings { Sounding }
+import ./rules/tide { TideRecord, is_covered }
+
+pub data Exported { levels: List<LevelRow>, rejects: List<RejectRow> }
+
+pub fn exported(pasted: Pasted, settings: Settings) -> Exported {
+  // The two files together hold each pasted sounding exactly once, and nothing else.
+  claim every number: Size {
+    result.levels.count(level => level.source_row == number)
+        + result.rejects.count(reject => reject.row == number)
+      == Int(is_pasted_sounding(pasted.soundings, number))
+  }
+
+  spec soundings = read_soundings(pasted.soundings).items
+  claim every level in result.levels {
+    any raw in soundings {
+      raw.row == level.source_row
+        and is_worked_from(level, raw, tide_record(read_tide(pasted.tide)), settings)
+        and is_measured_from(level, raw, read_lines(pasted.lines).items)
+    }
+  }
+
+  log = read_soundings(pasted.soundings)
+  echoes = screen(log.items, settings.spike_filter())
+  gauge = tide_record(read_tide(pasted.tide))
+  reduction = reduce(echoes, log.bad_rows, gauge, read_lines(pasted.lines).items, settings)
+  Exported { levels: level_rows(reduction, settings), rejects: reject_rows(reduction) }
+}
+
+// The tide isn't guessed, and each correction is made to the pasted depth exactly once.
+spec fn is_worked_from(
+  level: LevelRow,
+  raw: Sounding,
+  gauge: TideRecord,
+  settings: Settings,
+) -> Bool {
+  time = raw.time + settings.clock_offset * 1000
+  is_covered(gauge, time, settings.longest_gap)
+    and gauge.at(time, settings.longest_gap) is :known(tide)
+    and level.bed_level_m == settings.gauge_zero + tide - settings.sensor_depth - raw.depth
+}
+
+// The chainage and the offset lead from the line that the row names to the pasted position.
+spec fn is_measured_from(level: LevelRow, raw: Sounding, plan: [Line]) -> Bool {
+  any line in plan {
+    (level.line == line.name or level.line == "'{line.name}")
+      and leads_to(line, level.chainage_m, level.offset_m, raw.position)
+  }
+}

@@ -1,0 +1,119 @@
+// The claims stop at the rows. These tests read the files' text, and download it from the page.
+import csv
+import random
+import test_tabs
+import ./example
+import ./output/report { Entry, csv_file }
+import ./small_survey { download, open_with }
+
+// The tide rises a millimeter a second until 10:10, and then the gauge is silent for an hour.
+const gauge_text =
+  "2026-09-14 11:10,3\n2026-09-14 10:00,1\n2026-09-14 10:40,-99\n2026-09-14 10:10,1.6"
+
+// The first runs east, and the second runs south. Both names need care in a CSV file.
+const plan_text = "x1,y1,name,x2,y2\n0,0,#1,100,0\n200,50,\"B, \"\"old\"\"\",200,-50"
+
+const adjusted = Settings {
+  clock_offset: 60,
+  sensor_depth: 0.4,
+  gauge_zero: -2.0,
+  removes_spikes: false,
+}
+
+// Each kind of pasted row, and how it has to turn up: on a line, with its chainage, bed level and
+// offset, or as a reject.
+table Kind     | text: Str                      | fate: Str? {
+  on_first     | "2026-09-14 10:01,20,-2,5"     | "'#1|20.000|-6.280|2.000"
+  on_second    | "2026-09-14 10:09,203,40,7.25" | `B, "old"|10.000|-8.050|-3.000`
+  in_gap       | "2026-09-14 10:09:01,20,0,5"   | "Tide gap"
+  too_early    | "2026-09-14 09:58:59,20,0,5"   | "Outside tide record"
+  off_line     | "2026-09-14 10:01,150,0,5"     | "Off line"
+  no_bottom    | "2026-09-14 10:01,20,0,0"      | "No bottom"
+  excel_error  | "#VALUE!,12,0,5"               | "Unreadable"
+  not_numbers  | "NaN,NaN,NaN,NaN"              | "Unreadable"
+  cut_short    | "2026-09-14 10:01,2"           | "Unreadable"
+  stray_quote  | `"2026-09-14 10:01,20,0,5`     | "Unreadable"
+  quoted_comma | `"a, ""b""",20,0,5`            | "Unreadable"
+  blank        | " "                            | none
+  comment      | "# Tuesday, 14 September"      | none
+  heading      | "time,easting,northing,depth"  | none
+}
+
+fn survey_of(kinds: [Kind]) -> Pasted {
+  Pasted {
+    soundings: kinds.map(kind => kind.text).join("\r\n"),
+    tide: gauge_text,
+    lines: plan_text,
+  }
+}
+
+fn expected_fates(kinds: [Kind]) -> List<(Int, Text)> {
+  var fates = List<(Int, Text)>()
+  for i, kind in kinds {
+    if kind.fate is some(fate) { fates.push((i + 1, fate)) }
+  }
+
+  fates
+}
+
+// What someone finds who opens both files, and looks under their headings.
+fn fates_in(levels_file: Str, rejects_file: Str) -> List<(Int, Text)> {
+  levels = rows_under(levels_file, ["line", "chainage_m", "bed_level_m", "offset_m"])
+  (levels + rows_under(rejects_file, ["reason"])).sorted()
+}
+
+fn rows_under(file: Str, columns: [Str]) -> List<(Int, Text)> {
+  table = file.lines().filter(row => not row.starts_with("#")).join("\n")
+  var reader = csv.named_reader(table, ','), rows = List<(Int, Text)>()
+  while reader.next() {
+    number = reader.get("source_row")?.to_int() else panic("a row has its number")
+    rows.push((number, columns.map(name => Text(reader.get(name) else "?")).join("|")))
+  }
+
+  rows
+}
+
+test "the two files hold each pasted sounding once, with its figures or its reason" (
+  kinds: List<Kind>,
+) {
+  rows = exported(survey_of(kinds), adjusted)
+  corrections = [Entry { label: "Clock offset", text: "60 s" }]
+  expect fates_in(csv_file(corrections, rows.levels), csv_file(corrections, rows.rejects))
+    == expected_fates(kinds)
+}
+
+test "the page's downloads hold each pasted sounding once" with test_tabs {
+  set_time_limit(120s)
+
+  // There are more rows than a table shows at once.
+  var rng = random.new(1)
+  kinds = [Kind.not_numbers] + List.filled_by(600, _ => Kind.all[rng.below(Kind.all.size)])
+  tab = open_with(survey_of(kinds), settings: adjusted)
+  expect fates_in(download(tab, "Download bed levels"), download(tab, "Download rejects"))
+    == expected_fates(kinds)
+}
+
+test "the page downloads the very rows that the claims are about" with test_tabs {
+  set_time_limit(120s)
+
+  // No setting that affects a row is left at its default.
+  chosen = Settings {
+    clock_offset: -1380,
+    sensor_depth: 0.6,
+    gauge_zero: 1.25,
+    longest_gap: 30,
+    spike_limit: 0.1,
+    spike_neighbors: 5,
+    longest_pause: 3600,
+    corridor: 3.5,
+  }
+
+  tab = open_with(example.survey(), settings: chosen)
+  rows = exported(example.survey(), chosen)
+  for (button, expected) in [
+    ("Download bed levels", csv_file([], rows.levels)),
+    ("Download rejects", csv_file([], rows.rejects)),
+  ] {
+    expect download(tab, button).lines().filter(row => not row.starts_with("#")) == expected.lines()
+  }
+}
