@@ -18,6 +18,7 @@ pub table Standing | label: Str {
 pub data Agreement { compared: Int, agreeing: Int, typical: Meters, worst: Meters }
 
 pub fn check_all(crossings: [Crossing], gauge: TideRecord, settings: Settings) -> List<Check> {
+  claim identical(result.map(check => check.crossing), crossings)
   claim every check in result {
     check.first_bed == bed_under(check.crossing.first, gauge, settings)
       and check.second_bed == bed_under(check.crossing.second, gauge, settings)
@@ -34,6 +35,10 @@ pub fn check_all(crossings: [Crossing], gauge: TideRecord, settings: Settings) -
 fn bed_under(pass: Pass, gauge: TideRecord, settings: Settings) -> Meters? {
   claim (result is not none)
     == is_covered(gauge, pass.time + settings.clock_offset * 1000, settings.longest_gap)
+  claim if result is some(bed) {
+    gauge.at(pass.time + settings.clock_offset * 1000, settings.longest_gap) is :known(height)
+      and bed == height + settings.gauge_zero - settings.sensor_depth - pass.depth
+  }
 
   :known(height) = gauge.at(settings.gauge_time(pass.time), settings.longest_gap) else return none
   bed_level(pass.depth, height, settings)

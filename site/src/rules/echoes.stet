@@ -144,6 +144,8 @@ proof fn median_has_the_casting_vote(
 }
 
 pub fn good_soundings(echoes: [Echo]) -> List<Sounding> {
+  claim identical(result, echoes.filter(echo => echo.verdict is :good).map(echo => echo.sounding))
+
   echoes.filter_map(echo => if echo.verdict is :good { some(echo.sounding) } else { none })
 }
 

@@ -3,7 +3,7 @@ import ./echoes { Echo }
 import ./lines { Line, can_be_set_out, is_nearest, leads_to, nearest }
 import ./settings { Settings }
 import ./soundings { Depth, Sounding }
-import ./tide { Gap, Height, TideRecord, is_covered }
+import ./tide { Gap, Height, TideRecord, is_covered, is_gap_around, is_outside }
 import ./units { Meters, to_meters }
 
 // A corrected sounding. Only this file can make one, and only from a raw Sounding, so there's no
@@ -97,6 +97,7 @@ pub spec fn is_on_its_line(level: Level, plan: [Line], settings: Settings) -> Bo
     }
 }
 
+// The reason and its figures are right, and no earlier reason applies.
 pub spec fn is_true_of(
   reason: Reason,
   echo: Echo,
@@ -105,13 +106,23 @@ pub spec fn is_true_of(
   settings: Settings,
 ) -> Bool {
   raw = echo.sounding
+  time = raw.time + settings.clock_offset * 1000
+  has_tide = is_covered(gauge, time, settings.longest_gap)
   match reason {
     :no_bottom => echo.verdict is :no_bottom
     :spike(expected) => echo.verdict == :spike(expected)
-    :tide_gap(_) | :outside_tide_record =>
-      not is_covered(gauge, raw.time + settings.clock_offset * 1000, settings.longest_gap)
-    :off_line(_, _) => every line in plan { line.distance_to(raw.position) > settings.corridor }
-    :no_lines => plan.is_empty()
+    :tide_gap(gap) => echo.verdict is :good
+      and not has_tide
+      and is_gap_around(gauge, gap, time, settings.longest_gap)
+    :outside_tide_record => echo.verdict is :good and not has_tide and is_outside(gauge, time)
+    :off_line(name, distance) => echo.verdict is :good
+      and has_tide
+      and distance > settings.corridor
+      and (every line in plan { line.distance_to(raw.position) >= distance })
+      and any line in plan {
+        line.name == name and line.distance_to(raw.position) == distance
+      }
+    :no_lines => echo.verdict is :good and has_tide and plan.is_empty()
   }
 }
 

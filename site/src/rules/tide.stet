@@ -68,9 +68,28 @@ pub fn undisputed(readings: [Reading]) -> List<Reading> {
 pub spec fn is_covered(record: TideRecord, time: Int, longest_gap: GapMinutes) -> Bool {
   any before in record.readings {
     any after in record.readings {
-      before.time <= time <= after.time and after.time - before.time <= longest_gap * minute
+      before.time <= time <= after.time and after.time - before.time <= longest_gap * 60_000
     }
   }
+}
+
+// The gap runs from the last reading before this time to the first one after it, and is long.
+pub spec fn is_gap_around(
+  record: TideRecord,
+  gap: Gap,
+  time: Int,
+  longest_gap: GapMinutes,
+) -> Bool {
+  gap.from < time < gap.to
+    and gap.to - gap.from > longest_gap * 60_000
+    and any i in 1..record.readings.size {
+      record.readings[i - 1].time == gap.from and record.readings[i].time == gap.to
+    }
+}
+
+pub spec fn is_outside(record: TideRecord, time: Int) -> Bool {
+  (every reading in record.readings { reading.time < time })
+    or every reading in record.readings { reading.time > time }
 }
 
 pub fn TideRecord.at(self, time: Int, longest_gap: GapMinutes) -> Tide {
@@ -84,6 +103,9 @@ pub fn TideRecord.at(self, time: Int, longest_gap: GapMinutes) -> Tide {
       lies_between(@readings[i - 1], @readings[i], time, height)
     }
   }
+
+  claim if result is :in_gap(gap) { is_gap_around(self, gap, time, longest_gap) }
+  claim (result is :outside_record) == is_outside(self, time)
 
   next = @readings.partition_point(reading => reading.time < time)
   after = @readings.get(next) else return :outside_record
