@@ -1,3 +1,5 @@
+import random
+import ../output/wording { full_time }
 import ../rules/units { Meters }
 
 fn problems(bad_rows: [BadRow]) -> List<Text> { bad_rows.map(bad => "{bad.row}: {bad.problem}") }
@@ -101,4 +103,31 @@ test "the record holds just the readings that no row disputes, and the rest are 
   expect sheet.bad_rows.map(bad => Int(bad.row)) == List
     .filled_by(rows.size, i => i + 1)
     .filter(row => not expected.any(reading => reading.time == rows[row - 1].0 * 60_000))
+}
+
+// The claims take a row's cells as they're read, so this checks that they're read as written.
+test "a sounding reads back as it was written, whatever the separator and the order of columns" (
+  seconds: u32,
+  east: i32,
+  north: i32,
+  depth: i16,
+  seed: u16,
+) {
+  time = Int(seconds) * 1000 + seed % 1000
+  var columns: List<(Text, Text)> = [
+    ("Time", full_time(time).replace(" ", "T")),
+    ("Easting", "{Meters.units(east)}"),
+    ("Northing", "{Meters.units(north)}"),
+    ("Depth", "{Meters.units(depth)}"),
+    ("Speed", "4.5"),
+  ]
+
+  var rng = random.new(seed)
+  rng.shuffle(edit columns)
+  separator = each(",", "\t", ";", " ")
+  heading = columns.map(column => column.0).join(separator)
+  row = columns.map(column => column.1).join(separator)
+  position = Point { east: F64(east) / 1000.0, north: F64(north) / 1000.0 }
+  expect read_soundings("{heading}\n{row}").items
+    == [Sounding { row: 2, time, position, depth: Meters.units(depth) }]
 }
