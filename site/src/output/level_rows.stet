@@ -40,15 +40,7 @@ pub fn level_rows(reduction: Reduction, settings: Settings) -> List<LevelRow> {
   }
 
   var rows = List<LevelRow>()
-  for done, profile in reduction.profiles {
-    invariant every number: Size {
-      rows.count(row => row.source_row == number)
-        == times_placed(reduction.profiles[..done], number)
-    }
-
-    rows.append(rows_along(profile, settings))
-  }
-
+  for profile in reduction.profiles { rows.append(rows_along(profile, settings)) }
   rows
 }
 

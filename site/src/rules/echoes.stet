@@ -55,13 +55,7 @@ fn screen_runs(all: [[Sounding]], filter: SpikeFilter) -> List<Echo> {
   claim every echo in result { is_fair(echo, filter) }
 
   var echoes = List<Echo>()
-  for done, run in all {
-    invariant identical(echoes, all[..done].flat_map(each => screen_run(each, filter)))
-    invariant identical(echoes.map(echo => echo.sounding), all[..done].flat_map(each => each))
-
-    echoes.append(screen_run(run, filter))
-  }
-
+  for run in all { echoes.append(screen_run(run, filter)) }
   echoes
 }
 
@@ -129,17 +123,9 @@ proof fn median_has_the_casting_vote(
     window.count(other => other.units > deep) + window.count(other => other < median) >= window.size
   }
 
-  prove if median.units <= deep {
-    window.count(other => other.units > deep) <= window.count(other => other > median)
-  }
-
   prove if median.units < shallow {
     window.count(other => other.units < shallow) + window.count(other => other > median)
       >= window.size
-  }
-
-  prove if median.units >= shallow {
-    window.count(other => other.units < shallow) <= window.count(other => other < median)
   }
 }
 

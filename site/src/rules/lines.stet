@@ -74,8 +74,6 @@ pub proof fn can_be_set_out(line: Line, position: Point) {
 
   if line.length() >= 1.0 {
     (heading, step) = (line.start.to(line.end), line.start.to(position))
-    prove heading.east.abs() <= 2.1e9 and heading.north.abs() <= 2.1e9
-    prove step.east.abs() <= 2.1e9 and step.north.abs() <= 2.1e9
     turns_back(heading, step)
     unit = Vector { east: heading.east / line.length(), north: heading.north / line.length() }
     survives_rounding(

@@ -137,10 +137,13 @@ proof fn majority_holds_the_median(bed: LevelBed, window: [Meters], middle: Mete
   claim bed.has(middle)
 
   spec on_bed = window.count(depth => bed.has(depth))
+
+  // A median below the bed would have the whole majority above it.
   prove if middle.units > bed.depth + bed.roughness {
     on_bed <= window.count(depth => depth < middle)
   }
 
+  // And one above the bed would have it below.
   prove if middle.units < bed.depth - bed.roughness {
     on_bed <= window.count(depth => depth > middle)
   }

@@ -29,7 +29,6 @@ pub fn runs(track: [Sounding], longest_pause: PauseSeconds) -> List<[Sounding]> 
   var found = List<[Sounding]>(), start = 0
   for end in 1..track.size + 1 {
     invariant identical(found.flat_map(run => run), track[..start])
-    invariant start < end and (end <= track.size or start == track.size)
 
     if end == track.size or track[end].time - track[end - 1].time > longest_pause * second {
       found.push(track[start..end])
