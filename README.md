@@ -69,8 +69,8 @@ example's known seabed to 0.1 m, and another opens 50,000 soundings.
 - Lengths are meters on a flat grid, and dates put the year first. A time with a UTC offset is
   converted to UTC, and any other is taken as written. Blank rows, comments and headings are passed
   over, and nothing else is.
-- A row that starts with `#` is never used. It's a comment if a space follows the `#`, or if nothing
-  in it could be data. Otherwise it's listed as unreadable, as `#VALUE!,12,0,5` is.
+- A row that starts with `#` is never used. It's a comment if a space follows the `#`, or if it has
+  no digit and no spreadsheet error. Otherwise it's listed as unreadable, as `#VALUE!,12,0,5` is.
 - A heading has no number, `NaN` or spreadsheet error in it, and names every column. At the top, it's
   enough to name one. One that names none is listed as unreadable, and the columns are taken in the
   usual order, unless it says feet.

@@ -87,8 +87,8 @@ pub spec fn is_entry(rows: [Str], number: Int, columns: [Column]) -> Bool {
 }
 
 // This is worded from the engineer's side, and doesn't ask what a comment or a heading is. Unless
-// she put "# " before it, a row with a figure in it is never passed over, and nor is one of NaNs or
-// a spreadsheet's errors.
+// she put "# " before it, a row is never passed over if one of its cells is a number, starts with a
+// digit, or is NaN, #VALUE! or #N/A.
 pub proof fn data_is_never_passed_over(rows: [Str], number: Int, columns: [Column], cell: Text) {
   require 1 <= number <= rows.size, not rows[number - 1].is_blank()
   require not opening(rows[number - 1]).starts_with("# ")
@@ -117,6 +117,7 @@ fn is_comment(row: Str, cells: [Text], columns: [Column]) -> Bool {
   // In a file whose rows end in a bare CR, the first row would otherwise take the rest with it.
   if not starts_with_hash(row) or row.trim().has('\r') { return false }
   if opening(row).starts_with("# ") { return true }
+  if row.bytes.any(c => c.is_digit()) { return false }
   is_hashed_out =
     cells.any(cell => cell.starts_with("###")) or cells.all(cell => cell.starts_with("#"))
   not cells.any(is_data) and not (is_hashed_out and cells.size >= columns.size)

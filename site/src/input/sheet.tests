@@ -41,6 +41,18 @@ test "no row of data goes missing, whatever is in it" (rows: List<Text>) {
   expect numbers.sorted() == List.filled_by(rows.size, i => i + 1)
 }
 
+test "a row with a figure in it never goes missing, however it starts" (rest: Text) {
+  start = each("", "#", "\"#", "#VALUE!,", "NaN,", "x,depth,", "#\t")
+  front = "{start}{rest.replace("\n", "").replace("\r", "")}"
+
+  // The figure has to be a cell of its own, since "x;a,5" is a heading with a column called "a,5".
+  separator = ["\t", ";"].first_where(sign => front.contains(sign)) else ","
+  row = "{front}{separator}5"
+  is_marked_as_comment = row.trim_prefix("\u{feff}").trim().trim_prefix("\"").starts_with("# ")
+  sheet = read_sheet(row, columns)
+  expect sheet.items.size + sheet.bad_rows.size == if is_marked_as_comment { 0 } else { 1 }
+}
+
 test "feet are never taken for meters" {
   expect problems("x,Depth (ft)\n1,2")
     == ["2: The heading says feet, but lengths have to be in meters."]
@@ -61,6 +73,7 @@ test "a spreadsheet's error isn't a comment, and a row that starts with # is nev
     "\t#####",
     "#,5",
     "#1,5",
+    `#VALUE!,5"`,
     "# Tuesday\r1,5",
   )
 
