@@ -16,6 +16,10 @@ It's written in Stet, whose pages are experimental, and has only been tried in C
   Limits. It can be from 1 minute to 6 hours, and is listed in the export.
 - **Which clock is offset?** The boat's, against the gauge's. A lag between the sounder and the
   positions isn't corrected, and nor are heave, squat or the speed of sound.
+- **Is a step at the very end of a run real?** Depths of 1, 1, 5, 5, 5 could be a quay wall or two
+  fish. They're taken for fish, since a reject is seen and a wrong bed level isn't.
+- **Is a first row of unknown words a heading?** It could be a logger's error, so it's listed among
+  the rejects. The rows below it are still read, in the usual order of columns.
 
 ## Using it
 
@@ -40,29 +44,50 @@ Every bed level is `gauge zero + tide - sensor depth - raw depth`, in meters abo
 
 ## The rules that it keeps
 
-These are proved, for any soundings, readings, lines and settings once they've been read:
+These are proved for any pasted text and any settings, as far as the rows of the two files:
 
-- **No tide is guessed.** A sounding only gets a bed level if the gauge was read at its corrected
+- **Every sounding ends up on one line or in the rejects.** Each pasted row that isn't blank, a
+  comment or a heading is in the two files exactly once, and nothing else is. Unless it starts with
+  `# `, a row is never passed over if one of its cells is a number, `NaN`, `#VALUE!` or `#N/A`.
+- **No tide is guessed.** The tide record holds just the pasted readings that can be read and that
+  no other row disputes. A sounding only gets a bed level if the gauge was read at its corrected
   time, or on both sides of it no further apart than the limit. The tide is then within a
-  millimeter of the straight line between the two readings. Crossings keep to the same limit.
+  millimeter of the straight line between the two readings.
 - **Each correction applies exactly once.** A bed level is the sum above, from the untouched raw
   depth, with the tide at the boat's time plus one clock offset.
-- **Every sounding ends up on one line or in the rejects,** and never in both. It's placed if it
-  wasn't judged a false echo, has a tide, and is near enough to a line. It then goes to the nearest
-  line, whose levels are in order along it. The reason that's given for a rejection does apply.
-- A depth of zero or less is always rejected, and nothing is a spike while spike removal is off.
-- The sensor depth makes no difference at a crossing.
+- **A level is where it says it is.** Walk its chainage along the line that it names, and its offset
+  to the right, and you're within 2 mm of its pasted easting and northing.
+
+These are proved of the steps on the way:
+
+- A sounding is placed just if it wasn't judged a false echo, has a tide, and is near enough to a
+  line. It then goes to the nearest line, whose levels are in order along it. A reject gets the
+  first reason that applies, with the right gap or the right nearest line.
+- A depth of zero or less is always rejected, and nothing is a spike while spike removal is off. The
+  other soundings are judged in runs, which break just where the logging paused for too long.
+- With spike removal on, a sounding that has all its neighbors is a spike just when most of that
+  window is deeper than it by more than the limit, or most of it is shallower.
+- Over a level bed, every false echo is found and every true one is kept, right to the ends of a run
+  of four or more. That's if the bed varies by no more than the limit, the false echoes are under
+  half of each window and well clear of the bed, and those at an end don't line up like a slope.
+  `LevelBed` in rules/running_median.stet has the exact terms.
+- The passes at a crossing keep to the same gap limit, and are corrected once in the same way. The
+  sensor depth makes no difference between them.
 
 The proofs don't rule out a panic. These are only tested:
 
-- reading the pasted text, including that no row goes missing there
-- measuring distances to and along a line, and the median that decides what's a spike
-- the figures in a reason, and telling a gap in the tide record from its ends
+- splitting a row into cells, choosing its columns, and reading a time or a number from a cell
+- telling a comment or a heading from any other row that has no such cell
+- spikes near the end of a run where the bed slopes or curves
+- measuring the distance to a line, which decides what's nearest and what's near enough
+- the times and sentences in the files, and writing their rows out as CSV text
 - finding the crossings, scoring them, and fitting the clock offset
 - all that the page shows, saves and downloads, and that its controls reach the right settings
 
-The page tests compare with a small survey that was worked by hand. Another test recovers the
-example's known seabed to 0.1 m, and another opens 50,000 soundings.
+The claims from end to end are on `exported`, in end_to_end.stet. The page takes the same steps as
+live values, and it's only tested that it downloads the same rows. The page tests also compare with
+a small survey that was worked by hand. Another test recovers the example's known seabed to 0.1 m,
+and another opens 50,000 soundings.
 
 ## What else you'd notice
 
@@ -71,16 +96,16 @@ example's known seabed to 0.1 m, and another opens 50,000 soundings.
   over, and nothing else is.
 - A row that starts with `#` is never used. It's a comment if a space follows the `#`, or if it has
   no digit and no spreadsheet error. Otherwise it's listed as unreadable, as `#VALUE!,12,0,5` is.
-- A heading has no number, `NaN` or spreadsheet error in it, and names every column. At the top, it's
-  enough to name one. One that names none is listed as unreadable, and the columns are taken in the
-  usual order, unless it says feet.
+- A heading has no number, `NaN` or spreadsheet error in it, and names every column. Failing that,
+  it takes two of these: it's the top row, it names a column, it says feet.
 - Tide rows that disagree about one time are all left out, as is a height beyond 50 m. So are a
   line under 1 m long, a second line with the same name, and rows whose heading says feet.
 - A sounding with several faults gets the first of: unreadable, no bottom, spike, no tide, off line.
 - A tie goes to the line that's listed first. Where lines cross, a sounding goes to the nearer,
   whichever the boat was running, so a mismatch there shows as a notch in the profile.
 - A spike is judged on raw depths, so a real obstruction that's only a few soundings wide is taken
-  for one. Spikes are drawn on the profile, pinned to its edge if they're off its scale.
+  for one. So may the neighbor of a spike be, where the bed changes by more than the limit from one
+  sounding to the next. Spikes are drawn on the profile, pinned to its edge if off its scale.
 - At the ends of a run a steady slope is kept, but a sudden step in the last few soundings is taken
   for false echoes. A run of three can only lose its middle sounding, and a shorter one none.
 - Crossings use soundings that are off line too. Two stretches of track, each about 10 m long,
@@ -93,7 +118,8 @@ example's known seabed to 0.1 m, and another opens 50,000 soundings.
 
 In site/src, rules/ is the pipeline and most of its claims, input/ reads the text, output/ writes
 the files, and drawing/ lays out the charts. None of those has a var or a view. survey.stet is the
-state, and app.stet and views/ are the page.
+state, and app.stet and views/ are the page. If you change a step in survey.stet, change it in
+end_to_end.stet too.
 
 It uses Stet's look, data tables, tabs, dialog, toasts, uploads, icons, code view and zoomable.
 It leaves extra/panes, since the sidebar gains nothing from being wider and has to dock on a phone.
