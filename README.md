@@ -80,7 +80,7 @@ The proofs don't rule out a panic. These are only tested:
 - telling a comment or a heading from any other row that has no such cell
 - spikes near the end of a run where the bed slopes or curves
 - measuring the distance to a line, which decides what's nearest and what's near enough
-- the times and sentences in the files, and writing their rows out as CSV text
+- the times and sentences in the files, the order of their rows, and writing those out as CSV text
 - finding the crossings, scoring them, and fitting the clock offset
 - all that the page shows, saves and downloads, and that its controls reach the right settings
 
