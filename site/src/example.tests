@@ -40,3 +40,13 @@ test "the crossings give away the boat's clock error, to within a minute" {
   trials = try_offsets(crossings, tide_record(read_tide(pasted.tide)), 20, OffsetRange {})
   expect best_offset(trials) is some(-1440..=-1320)
 }
+
+test "a position that the receiver lost doesn't move the best fit" {
+  pasted = survey()
+  var track =
+    good_soundings(screen(read_soundings(pasted.soundings).items, Settings {}.spike_filter()))
+  track[each(500, 1700, 2300)].position = Point { east: 0.0, north: 0.0 }
+  trials =
+    try_offsets(find_crossings(track, 30), tide_record(read_tide(pasted.tide)), 20, OffsetRange {})
+  expect best_offset(trials) is some(-1440..=-1320)
+}
