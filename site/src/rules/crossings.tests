@@ -64,3 +64,49 @@ test "the sweep finds what trying every pair of steps would" (seed: u16) {
 
   expect find_crossings(track, 30).size == expected
 }
+
+// A boat that wanders at 2.5 m/s, with a sounding every ten seconds.
+fn wander(edit rng: random.Rng) -> List<(F64, F64)> {
+  var east = 412_000.0, north = 5_621_000.0
+  List.filled_by(60, _ => {
+    heading = rng.float() * 6.28
+    east += 25.0 * heading.sin()
+    north += 25.0 * heading.cos()
+    (east, north)
+  })
+}
+
+// The boat was within a few millimeters of the crossing at the time of each pass.
+fn is_real(crossing: Crossing, voyage: [(F64, F64)]) -> Bool {
+  [crossing.first, crossing.second].all(pass => {
+    step = min(pass.time / 10_000, voyage.size - 2)
+    (from, to, share) = (voyage[step], voyage[step + 1], F64(pass.time) / 10_000.0 - F64(step))
+    east = from.0 + (to.0 - from.0) * share - crossing.position.east
+    north = from.1 + (to.1 - from.1) * share - crossing.position.north
+    east.hypot(north) < 0.005
+  })
+}
+
+test "wild positions make no crossing, and lose only those right beside them" (
+  seed: u16,
+  faults: List<(u8, Bool)>,
+) {
+  var rng = random.new(seed)
+  voyage = wander(edit rng)
+  var logged = copy voyage
+  for (pick, is_zero) in faults.first_items(8) {
+    at = Int(pick) % voyage.size
+    (heading, error) = (rng.float() * 6.28, 250.0 * F64(at + 1))
+    thrown = (voyage[at].0 + error * heading.sin(), voyage[at].1 + error * heading.cos())
+    logged[at] = if is_zero { (0.0, 0.0) } else { thrown }
+  }
+
+  found = find_crossings(track_through(logged), 30)
+  expect found.all(crossing => is_real(crossing, voyage))
+  for crossing in find_crossings(track_through(voyage), 30) {
+    steps = [crossing.first.time / 10_000, crossing.second.time / 10_000]
+    if steps.all(i => logged.get(i) == voyage.get(i) and logged.get(i + 1) == voyage.get(i + 1)) {
+      expect found.any(other => other.position.distance_to(crossing.position) < 0.001)
+    }
+  }
+}
