@@ -13,12 +13,18 @@ pub data Crossing { position: Point, first: Pass, second: Pass }
 // times, and always agree.
 const stretch_length = 10.0
 
+// In meters a second, which is about 30 knots.
+const top_speed = 15.0
+
 type Stretch { soundings: [Sounding], bounds: Bounds }
 
 // The track has to be in order of time. The crossings come back in the order that they were made.
 pub fn find_crossings(track: [Sounding], longest_pause: PauseSeconds) -> List<Crossing> {
   var stretches = List<Stretch>()
-  for run in runs(track, longest_pause) { stretches.append(stretches_of(run)) }
+  for run in runs(track, longest_pause) {
+    for leg in legs_of(run) { stretches.append(stretches_of(leg)) }
+  }
+
   stretches.sort_by(stretch => stretch.bounds.west)
 
   var found = List<Crossing>()
@@ -32,12 +38,32 @@ pub fn find_crossings(track: [Sounding], longest_pause: PauseSeconds) -> List<Cr
   found.sorted_by(crossing => (crossing.second.time, crossing.first.time))
 }
 
+// A receiver that loses its fix may log 0,0 or anywhere else. The boat never went there and back,
+// so the path breaks at each step that it couldn't have sailed.
+fn legs_of(run: [Sounding]) -> List<[Sounding]> {
+  var legs = List<[Sounding]>(), start = 0
+  for end in 1..run.size + 1 {
+    if end == run.size or not could_sail(run[end - 1], run[end]) {
+      legs.push(run[start..end])
+      start = end
+    }
+  }
+
+  legs
+}
+
+// The extra second allows for times that are only logged to the second.
+fn could_sail(from: Sounding, to: Sounding) -> Bool {
+  seconds = F64(to.time - from.time) / 1000.0 + 1.0
+  from.position.distance_to(to.position) <= top_speed * seconds
+}
+
 // Each stretch begins with the sounding that ended the one before.
-fn stretches_of(run: [Sounding]) -> List<Stretch> {
+fn stretches_of(leg: [Sounding]) -> List<Stretch> {
   var stretches = List<Stretch>(), start = 0
-  for end in 1..run.size {
-    if end == run.size - 1 or run[start].position.distance_to(run[end].position) >= stretch_length {
-      part = run[start..end + 1]
+  for end in 1..leg.size {
+    if end == leg.size - 1 or leg[start].position.distance_to(leg[end].position) >= stretch_length {
+      part = leg[start..end + 1]
       bounds =
         Bounds.around(part.map(sounding => sounding.position)) else panic("a stretch has two ends")
       stretches.push(Stretch { soundings: part, bounds })

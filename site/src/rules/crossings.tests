@@ -26,6 +26,13 @@ test "a crossing has each pass's time and depth at that very spot" {
 
 test "no path is assumed across a pause" { expect find_crossings(one_loop(), 9).is_empty() }
 
+test "no path is assumed over a step that's too fast for a boat" {
+  // Ten seconds, and one more for a coarse clock, allow 165 m.
+  end = each(165.0, 165.1)
+  track = track_through([(0.0, 0.0), (end, 0.0), (25.0, 40.0), (25.0, -10.0)])
+  expect find_crossings(track, 30).size == if end == 165.0 { 1 } else { 0 }
+}
+
 test "a crossing right on a sounding of each pass counts once" {
   track =
     track_through([(0.0, 0.0), (50.0, 0.0), (100.0, 0.0), (50.0, 50.0), (50.0, 0.0), (50.0, -50.0)])
