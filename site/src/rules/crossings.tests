@@ -117,3 +117,17 @@ test "wild positions make no crossing, and lose only those right beside them" (
     }
   }
 }
+
+test "running back down the very same line doesn't compare one place with another" {
+  // The bed falls by 0.1 m with each step out, and the way back is logged between those steps.
+  track = List.filled_by(400, i => {
+    steps = if i < 200 { F64(i) } else { F64(399 - i) + 0.5 }
+    position = Point { east: (steps * 1.2).round_to(2), north: (steps * 1.9).round_to(2) }
+    Sounding { row: i + 1, time: i * 1000, position, depth: to_meters(2.0 + steps * 0.1) }
+  })
+
+  expect find_crossings(track, 30)
+      .filter(found => (found.first.depth - found.second.depth).abs() > 0.001)
+      .map(found => found.second.depth - found.first.depth)
+    == []
+}
