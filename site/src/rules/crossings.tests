@@ -131,3 +131,21 @@ test "running back down the very same line doesn't compare one place with anothe
       .map(found => found.second.depth - found.first.depth)
     == []
 }
+
+// This keeps to survey speeds, where a time to the millisecond is as exact as `is_real` needs.
+type Decimeters = Int where -30 <= it <= 30
+
+test "a boat that goes to and fro along one line was at each crossing both times" (
+  east: Decimeters,
+  north: Decimeters,
+  seed: u16,
+) {
+  var rng = random.new(seed)
+  origin = each(0.0, 1000.0, 5_621_000.0)
+  voyage = List.filled_by(40, _ => {
+    along = rng.below(12)
+    (origin + F64(along * east) / 10.0, origin + F64(along * north) / 10.0)
+  })
+
+  expect find_crossings(track_through(voyage), 30).all(crossing => is_real(crossing, voyage))
+}
