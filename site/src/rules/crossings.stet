@@ -98,10 +98,10 @@ fn Stretch.leads_into(self, next: Stretch) -> Bool {
 fn intersect(a: Sounding, b: Sounding, c: Sounding, d: Sounding) -> Crossing? {
   along_ab = try share_before_line(a.position, b.position, c.position, d.position)
   along_cd = try share_before_line(c.position, d.position, a.position, b.position)
-  position = Point {
-    east: mix(a.position.east, b.position.east, along_ab),
-    north: mix(a.position.north, b.position.north, along_ab),
-  }
+  position = point_between(a.position, b.position, along_ab)
+
+  // For two steps in line the shares are only rounding error, and may lead to different places.
+  if position.distance_to(point_between(c.position, d.position, along_cd)) > 0.001 { return none }
 
   (one, other) = (pass_between(a, b, along_ab), pass_between(c, d, along_cd))
   (first, second) = if one.time <= other.time { (one, other) } else { (other, one) }
@@ -113,6 +113,10 @@ fn intersect(a: Sounding, b: Sounding, c: Sounding, d: Sounding) -> Crossing? {
 fn share_before_line(from: Point, to: Point, p: Point, q: Point) -> F64? {
   (before, after) = (p.to(q).cross(p.to(from)), p.to(q).cross(p.to(to)))
   if (before > 0.0) == (after > 0.0) { none } else { before / (before - after) }
+}
+
+fn point_between(from: Point, to: Point, share: F64) -> Point {
+  Point { east: mix(from.east, to.east, share), north: mix(from.north, to.north, share) }
 }
 
 fn pass_between(from: Sounding, to: Sounding, share: F64) -> Pass {
