@@ -149,3 +149,23 @@ test "a boat that goes to and fro along one line was at each crossing both times
 
   expect find_crossings(track_through(voyage), 30).all(crossing => is_real(crossing, voyage))
 }
+
+// The boat lies at a quay, goes out and back, and lies there again two meters along. It logs ten
+// soundings a second, and its position jitters by up to `jitter` meters.
+fn day_with_quay(count: Int, jitter: F64) -> List<Sounding> {
+  var rng = random.new(1)
+  points = List.filled_by(count, _ => (rng.float() * jitter, rng.float() * jitter))
+    + List.filled_by(100, i => (F64(i + 1), F64(i + 1)))
+    + List.filled_by(100, i => (F64(102 - i), F64(100 - i)))
+    + List.filled_by(count, _ => (2.0 + rng.float() * jitter, rng.float() * jitter))
+  List.filled_by(points.size, i => Sounding {
+    row: i + 1,
+    time: i * 100,
+    position: Point { east: points[i].0, north: points[i].1 },
+    depth: 5.0,
+  })
+}
+
+test "hours at the quay before and after a survey take no time to search" {
+  expect find_crossings(day_with_quay(100_000, each(0.05, 0.0)), 30).is_empty()
+}
