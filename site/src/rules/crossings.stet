@@ -75,6 +75,9 @@ fn stretches_of(leg: [Sounding]) -> List<Stretch> {
 }
 
 fn Stretch.crossing_with(self, other: Stretch) -> Crossing? {
+  // However long the boat lingered, two stretches are quick to compare.
+  claim intersect.calls.size <= 1_000_000
+
   if not @bounds.overlaps(other.bounds) or @leads_into(other) or other.leads_into(self) {
     return none
   }
