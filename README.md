@@ -108,9 +108,10 @@ and another opens 50,000 soundings.
   sounding to the next. Spikes are drawn on the profile, pinned to its edge if off its scale.
 - At the ends of a run a steady slope is kept, but a sudden step in the last few soundings is taken
   for false echoes. A run of three can only lose its middle sounding, and a shorter one none.
-- Crossings use soundings that are off line too. Two stretches of track, each about 10 m long,
-  cross at most once, so that a boat lying still doesn't flatter the score. The path breaks at a
-  step that's faster than 15 m/s, so a position that jumps to 0,0 makes no crossings.
+- Crossings use soundings that are off line too. The path breaks at a step that's faster than
+  15 m/s, so a position that jumps to 0,0 makes no crossings.
+- Two stretches of track, each about 10 m long, cross at most once, so that a boat lying still
+  doesn't flatter the score. Only a stretch's first and last 500 steps are searched.
 - A best fit is offered to the nearest 30 s, and only where three or more crossings show a clear dip.
 - An export that's pasted back as soundings is read by its raw columns, and isn't corrected twice.
 - The survey outlasts a reload if it fits the browser's 5 MB or so. If not, the page says so.

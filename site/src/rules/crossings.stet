@@ -16,6 +16,9 @@ const stretch_length = 10.0
 // In meters a second, which is about 30 knots.
 const top_speed = 15.0
 
+// A boat that takes more steps than this over one stretch is lying still.
+const most_steps = 1000
+
 type Stretch { soundings: [Sounding], bounds: Bounds }
 
 // The track has to be in order of time. The crossings come back in the order that they were made.
@@ -82,8 +85,13 @@ fn Stretch.crossing_with(self, other: Stretch) -> Crossing? {
     return none
   }
 
-  for i in 1..@soundings.size {
-    for j in 1..other.soundings.size {
+  (steps, other_steps) = (@steps_under_way(), other.steps_under_way())
+  for done, i in steps {
+    invariant intersect.calls.size <= done * most_steps
+
+    for tried, j in other_steps {
+      invariant intersect.calls.size <= done * most_steps + tried
+
       crossing =
         intersect(@soundings[i - 1], @soundings[i], other.soundings[j - 1], other.soundings[j])
       if crossing is not none { return crossing }
@@ -91,6 +99,14 @@ fn Stretch.crossing_with(self, other: Stretch) -> Crossing? {
   }
 
   none
+}
+
+// Each step is given by the sounding that ends it. If the boat lay still, only those by which it
+// came and went count.
+fn Stretch.steps_under_way(self) -> List<Int> {
+  all = @soundings.size - 1
+  left_out = max(all - most_steps, 0)
+  List.filled_by(all - left_out, i => if i < most_steps / 2 { i + 1 } else { i + 1 + left_out })
 }
 
 fn Stretch.leads_into(self, next: Stretch) -> Bool {

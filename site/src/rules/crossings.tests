@@ -169,3 +169,20 @@ fn day_with_quay(count: Int, jitter: F64) -> List<Sounding> {
 test "hours at the quay before and after a survey take no time to search" {
   expect find_crossings(day_with_quay(100_000, each(0.05, 0.0)), 30).is_empty()
 }
+
+test "a boat that lay still is still crossed where it came and where it went" {
+  // It comes from the west, lies at 5,0, and goes on east. Later it passes on either side.
+  points = List.filled_by(5, i => (F64(i), 0.0))
+    + List.filled(5000, (5.0, 0.0))
+    + List.filled_by(30, i => (F64(6 + i), 0.0))
+  east = each(2.5, 7.5)
+  voyage = points + [(east, 20.0), (east, -20.0)]
+  track = List.filled_by(voyage.size, i => Sounding {
+    row: i + 1,
+    time: i * 10_000,
+    position: Point { east: voyage[i].0, north: voyage[i].1 },
+    depth: 5.0,
+  })
+
+  expect find_crossings(track, 30).map(found => found.position) == [Point { east, north: 0.0 }]
+}
