@@ -131,3 +131,10 @@ test "a sounding reads back as it was written, whatever the separator and the or
   expect read_soundings("{heading}\n{row}").items
     == [Sounding { row: 2, time, position, depth: Meters.units(depth) }]
 }
+
+test "a length that's headed with another unit isn't read as meters" {
+  expect read_tide("time,Height (cm)\n2026-09-14 08:30,45").items == []
+  expect read_tide("time,height\nUTC,ft\n2026-09-14 08:30,4.5").items == []
+  name = each("Depth (fathoms)", "DepthFt", "Depth (ftUS)", "200kHz (ft)")
+  expect read_soundings("time,easting,northing,{name}\n2026-09-14 08:30,10,20,6").items.is_empty()
+}
