@@ -138,3 +138,67 @@ test "a length that's headed with another unit isn't read as meters" {
   name = each("Depth (fathoms)", "DepthFt", "Depth (ftUS)", "200kHz (ft)")
   expect read_soundings("time,easting,northing,{name}\n2026-09-14 08:30,10,20,6").items.is_empty()
 }
+
+// The ways that a file can say what unit its tide is in, above a reading of 4.5.
+fn tides_in(unit: Str) -> List<Text> {
+  capital = "{unit[..1].upper_ascii()}{unit[1..]}"
+  names = [
+    "Height ({unit})", "height_{unit}", "Height{capital}", "height{unit}", "HEIGHT:{capital}",
+    "Pegel NHN [{unit}]", "Pegel{capital}", "1-minute level ({unit})",
+  ]
+
+  headings: List<Text> = names.flat_map(name => [
+    "time,{name}",
+    "Harbor gauge\ntime,{name}",
+    "Harbor gauge\nZeit,{name}",
+    "time,height (m)\n2026-09-14 08:00,1\ntime,{name}",
+  ])
+
+  unit_rows = ["time,height\nUTC,{unit}", "Date,Time,Height\nyyyy-mm-dd,hh:mm,{unit}"]
+  (headings + unit_rows).map(heading => "{heading}\n2026-09-14,08:30,4.5")
+}
+
+fn has_the_reading(text: Str) -> Bool {
+  read_tide(text).items.any(reading => reading.height == 4.5)
+}
+
+test "however a unit is given, a length is read just if it's meters" {
+  unit = each("m", "meters", "metres")
+  expect tides_in(unit).filter(text => not has_the_reading(text)) == []
+
+  other = each(
+    "ft",
+    "feet",
+    "foot",
+    "ftUS",
+    "usft",
+    "in",
+    "inches",
+    "yd",
+    "yards",
+    "fm",
+    "fathoms",
+    "mm",
+    "millimetres",
+    "cm",
+    "centimeters",
+    "dm",
+    "km",
+  )
+  expect tides_in(other).filter(text => has_the_reading(text)) == []
+  expect not has_the_reading("time,Pegel [cm NHN]\n2026-09-14 08:30,4.5")
+}
+
+test "a unit only matters in a length that's used" {
+  heading = each(
+    "Time (yyyy-mm-dd hh:mm),Height",
+    "Time (mm),Height in m",
+    "Time,Height (left staff)",
+    "Date,Time,Height",
+    "Time,Height in Newlyn datum",
+  )
+  expect has_the_reading("{heading}\n2026-09-14 08:30,4.5")
+  expect has_the_reading("time,rain (mm),height\nUTC,mm,m\n2026-09-14 08:30,0,4.5")
+  expect has_the_reading("2026-09-14 08:00,3 ft\n2026-09-14 08:30,4.5")
+  expect read_lines("FM,0,0,9,9\nA,0,0,9,1").items.size == 2
+}
