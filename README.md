@@ -97,9 +97,11 @@ and another opens 50,000 soundings.
 - A row that starts with `#` is never used. It's a comment if a space follows the `#`, or if it has
   no digit and no spreadsheet error. Otherwise it's listed as unreadable, as `#VALUE!,12,0,5` is.
 - A heading has no number, `NaN` or spreadsheet error in it, and names every column. Failing that,
-  it takes two of these: it's the top row, it names a column, it says feet.
+  it takes two of these: it's the top row, it names a column, it gives another unit.
 - Tide rows that disagree about one time are all left out, as is a height beyond 50 m. So are a
-  line under 1 m long, a second line with the same name, and rows whose heading says feet.
+  line under 1 m long, and a second line with the same name.
+- Units aren't converted. If a heading or a row of units gives a length in feet, inches, yards,
+  fathoms, mm, cm, dm or km, the rows from there to the next heading are left out.
 - A sounding with several faults gets the first of: unreadable, no bottom, spike, no tide, off line.
 - A tie goes to the line that's listed first. Where lines cross, a sounding goes to the nearer,
   whichever the boat was running, so a mismatch there shows as a notch in the profile.

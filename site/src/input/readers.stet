@@ -7,7 +7,11 @@ import ../rules/units { Time, to_meters }
 import ./cells { read_number, read_time }
 import ./sheet { Column, Problem, Row, Sheet, is_entry, read_sheet }
 
-const time_column = Column { label: "time", names: ["time", "datetime", "timestamp", "boattime"] }
+const time_column = Column {
+  label: "time",
+  names: ["time", "datetime", "timestamp", "boattime"],
+  is_length: false,
+}
 
 const sounding_columns: List<Column> = [
   time_column,
@@ -22,7 +26,7 @@ const tide_columns: List<Column> = [
 ]
 
 const line_columns: List<Column> = [
-  Column { label: "name", names: ["name", "line", "id"] },
+  Column { label: "name", names: ["name", "line", "id"], is_length: false },
   Column { label: "start easting", names: ["starteasting", "startx", "e1", "x1"] },
   Column { label: "start northing", names: ["startnorthing", "starty", "n1", "y1"] },
   Column { label: "end easting", names: ["endeasting", "endx", "e2", "x2"] },

@@ -1,15 +1,14 @@
 // Pasted text as a table. Each row that isn't blank, a comment or a heading is either read, or
 // listed with its problem.
 import ../rules/soundings { BadRow }
-import ./cells { read_number, split_cells }
-
-const word_breaks = ascii_set(" _-/.()[]")
+import ./cells { read_number, read_time, split_cells }
+import ./other_units { OtherUnit, other_unit_in }
 
 const not_a_comment =
   "It starts with #, but looks like data. For a comment, put a space after the #."
 
 // `names` is what a heading may call the column, in lower case with no spaces or punctuation.
-pub data Column { label: Text, names: List<Text> }
+pub data Column { label: Text, names: List<Text>, is_length: Bool = true }
 pub data Problem { sentence: Text }
 
 // The notes tell of rows that were passed over, and of anything that had to be assumed.
@@ -19,7 +18,7 @@ pub data Sheet<T> { items: List<T> = [], bad_rows: List<BadRow> = [], notes: Lis
 pub data Row { number: Size, text: Text, cells: List<Text> }
 
 // How many cells a row has, and where each wanted column is among them.
-type Layout { width: Int, positions: List<Int?>, is_in_feet: Bool = false }
+type Layout { width: Int, positions: List<Int?>, other_unit: OtherUnit? = none }
 
 pub fn read_sheet(text: Str, columns: [Column]) -> Sheet<Row> {
   spec pasted = text.lines()
@@ -58,6 +57,7 @@ pub fn read_sheet(text: Str, columns: [Column]) -> Sheet<Row> {
       layout = layout_of(cells, columns)
       sheet.notes.append(assumptions(cells, columns, layout))
     } else {
+      layout.heed_units(cells, columns)
       sheet.items.push(Row {
         number: index + 1,
         text: row,
@@ -128,8 +128,8 @@ fn is_heading(cells: [Text], columns: [Column], is_at_top: Bool) -> Bool {
   if cells.size < columns.size or cells.any(is_data) { return false }
   named = columns.count(column => column.find_in(cells) is not none)
   names_some = named > 0 and cells.any(cell => cell != cells[0])
-  says_feet = cells.any(cell => mentions_feet(cell))
-  named == columns.size or [is_at_top, names_some, says_feet].count(sign => sign) >= 2
+  gives_unit = cells.any(cell => columns.any(column => column.other_unit_in(cell) is not none))
+  named == columns.size or [is_at_top, names_some, gives_unit].count(sign => sign) >= 2
 }
 
 fn is_data(cell: Text) -> Bool {
@@ -162,13 +162,26 @@ fn layout_of(heading: [Text], columns: [Column]) -> Layout {
     }
   }
 
-  is_in_feet = positions.any(position => position is some(at) and mentions_feet(heading[at]))
-  Layout { width: heading.size, positions, is_in_feet }
+  var layout = Layout { width: heading.size, positions }
+  layout.heed_units(heading, columns)
+  layout
 }
 
-fn mentions_feet(name: Str) -> Bool {
-  lower = name.lower_ascii()
-  lower.split_in(word_breaks).any(word => word == "ft" or word == "feet")
+// Units may be in a heading, in a row of their own below it, or in one that wasn't recognized. So
+// any row without a number or a time can give them, and they hold until the next heading.
+fn Layout.heed_units(edit self, cells: [Text], columns: [Column]) {
+  // A row of units has one cell more than its heading if the date and the time have one each.
+  extra = cells.size - @width
+  if not 0 <= extra <= 1 { return }
+  if cells.any(cell => read_number(cell) is not none or read_time(cell) is not none) { return }
+  for i, column in columns {
+    position = @positions[i] else continue
+    if column.other_unit_in(cells[position + extra]) is some(unit) { @other_unit = unit }
+  }
+}
+
+fn Column.other_unit_in(self, cell: Str) -> OtherUnit? {
+  if @is_length { other_unit_in(cell, @names) } else { none }
 }
 
 fn assumptions(heading: [Text], columns: [Column], layout: Layout) -> List<Text> {
@@ -188,8 +201,8 @@ fn Layout.pick(self, cells: [Text], columns: [Column]) -> List<Text> {
     result.size == columns.size and every cell in result { cells.has(cell) }
   }
 
-  if @is_in_feet {
-    fail Problem { sentence: "The heading says feet, but lengths have to be in meters." }
+  if @other_unit is some(unit) {
+    fail Problem { sentence: "The heading says {unit.name}, but lengths have to be in meters." }
   }
 
   if cells.size < @width or cells[@width..].any(cell => not cell.is_empty()) {

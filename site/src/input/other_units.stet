@@ -1,0 +1,40 @@
+// The units besides meters that a heading may give. They're refused, and never converted.
+
+pub table OtherUnit | spellings: Str {
+  feet         | "ft feet foot usft ftus sft ift"
+  inches       | "in inch inches"
+  yards        | "yd yds yard yards"
+  fathoms      | "fm fms fath fathom fathoms"
+  millimeters  | "mm millimeter millimeters millimetre millimetres"
+  centimeters  | "cm centimeter centimeters centimetre centimetres"
+  decimeters   | "dm decimeter decimeters decimetre decimetres"
+  kilometers   | "km kilometer kilometers kilometre kilometres"
+}
+
+// The unit may be a word of its own, or run on from one of the `names`, as in "depthft".
+pub fn other_unit_in(heading: Str, names: [Text]) -> OtherUnit? {
+  words = words_of(heading)
+  is_time_format = words.has("hh") or words.has("dd")
+  for i, word in words {
+    for name in names + [""] {
+      spelling = word.strip_prefix(name) else continue
+      if spelling == "mm" and is_time_format { continue }
+      if spelling == "in" and i < words.size - 1 { continue }  // As in "depth in m".
+      unit = OtherUnit.all.first_where(each => each.spellings.words().list().has(spelling))
+      if unit is not none { return unit }
+    }
+  }
+
+  none
+}
+
+// Gives "depth" and "ft" for both "Depth (ft)" and "DepthFt".
+fn words_of(heading: Str) -> List<Text> {
+  var spaced = ""
+  for i, c in heading.bytes {
+    if i > 0 and c is 'A'..='Z' and heading[i - 1] is 'a'..='z' { spaced.push(' ') }
+    spaced.push(if c is 'a'..='z' | 'A'..='Z' { c } else { ' ' })
+  }
+
+  spaced.lower_ascii().words().list().map(word => Text(word))
+}
