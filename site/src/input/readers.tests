@@ -202,3 +202,20 @@ test "a unit only matters in a length that's used" {
   expect has_the_reading("2026-09-14 08:00,3 ft\n2026-09-14 08:30,4.5")
   expect read_lines("FM,0,0,9,9\nA,0,0,9,1").items.size == 2
 }
+
+test "of two columns that could be the same thing, the first isn't just taken" {
+  row = "2026-09-14 08:30,10,20"
+  corrected = read_soundings("time,easting,northing,depth,raw depth\n{row},4.1,6.25")
+  expect corrected.items.map(sounding => sounding.depth) == [6.25]
+
+  numbered = read_soundings("N,time,easting,northing,depth\n1,{row},6.25")
+  expect numbered.items.map(sounding => sounding.position) == [Point { east: 10.0, north: 20.0 }]
+
+  expect problems(read_tide("time,tide,water level\n2026-09-14 08:30,4.0,4.6").bad_rows)
+    == ["2: Both “tide” and “water level” could be the height. Rename the one that isn't."]
+}
+
+test "a letter from another alphabet is part of a column's name" {
+  sheet = read_soundings("\u{feff}time,ΔE,ΔN,x,y,depth\u{a0}(m)\n2026-09-14 08:30,0.1,0.2,10,20,6")
+  expect sheet.items.map(sounding => sounding.position) == [Point { east: 10.0, north: 20.0 }]
+}
