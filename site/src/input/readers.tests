@@ -219,3 +219,27 @@ test "a letter from another alphabet is part of a column's name" {
   sheet = read_soundings("\u{feff}time,ΔE,ΔN,x,y,depth\u{a0}(m)\n2026-09-14 08:30,0.1,0.2,10,20,6")
   expect sheet.items.map(sounding => sounding.position) == [Point { east: 10.0, north: 20.0 }]
 }
+
+test "what's read never depends on the order of the columns" (picks: List<u8>, seed: u16) {
+  rivals = [
+    "Time", "timestamp", "boat_time", "Easting", "East", "E", "x", "ΔE", "Northing", "N", "y",
+    "Depth", "Depth (m)", "Raw depth", "Speed",
+  ]
+
+  // Each column has its own value, so it shows which one was used.
+  names = ["time", "x", "y", "depth"] + picks.first_items(3).map(pick => rivals[pick % rivals.size])
+  var columns = List.filled_by(names.size, i => {
+    is_time = names[i].lower_ascii().contains("time")
+    (Text(names[i]), if is_time { "2026-09-14 08:0{i}" } else { "{i}" })
+  })
+
+  as_listed = soundings_under(columns)
+  var rng = random.new(seed)
+  rng.shuffle(edit columns)
+  expect soundings_under(columns) == as_listed
+}
+
+fn soundings_under(columns: [(Text, Text)]) -> List<Sounding> {
+  heading = columns.map(column => column.0).join(",")
+  read_soundings("{heading}\n{columns.map(column => column.1).join(",")}").items
+}
