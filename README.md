@@ -98,6 +98,9 @@ and another opens 50,000 soundings.
   no digit and no spreadsheet error. Otherwise it's listed as unreadable, as `#VALUE!,12,0,5` is.
 - A heading has no number, `NaN` or spreadsheet error in it, and names every column. Failing that,
   it takes two of these: it's the top row, it names a column, it gives another unit.
+- Where a heading has rivals for one column, `raw depth` beats `depth`, `easting` beats `E` or `x`,
+  and `name` beats `id`. Between equals, such as `tide` and `water level`, the rows are left out
+  until you rename one.
 - Tide rows that disagree about one time are all left out, as is a height beyond 50 m. So are a
   line under 1 m long, and a second line with the same name.
 - Units aren't converted. If a heading or a row of units gives a length in feet, inches, yards,

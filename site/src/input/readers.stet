@@ -9,28 +9,28 @@ import ./sheet { Column, Problem, Row, Sheet, is_entry, read_sheet }
 
 const time_column = Column {
   label: "time",
-  names: ["time", "datetime", "timestamp", "boattime"],
+  names: [["time", "datetime", "timestamp", "boattime"]],
   is_length: false,
 }
 
 const sounding_columns: List<Column> = [
   time_column,
-  Column { label: "easting", names: ["easting", "east", "e", "x"] },
-  Column { label: "northing", names: ["northing", "north", "n", "y"] },
-  Column { label: "depth", names: ["depth", "rawdepth"] },
+  Column { label: "easting", names: [["easting", "east"], ["e", "x"]] },
+  Column { label: "northing", names: [["northing", "north"], ["n", "y"]] },
+  Column { label: "depth", names: [["rawdepth"], ["depth"]] },
 ]
 
 const tide_columns: List<Column> = [
   time_column,
-  Column { label: "height", names: ["height", "tide", "level", "waterlevel"] },
+  Column { label: "height", names: [["height", "tide", "level", "waterlevel"]] },
 ]
 
 const line_columns: List<Column> = [
-  Column { label: "name", names: ["name", "line", "id"], is_length: false },
-  Column { label: "start easting", names: ["starteasting", "startx", "e1", "x1"] },
-  Column { label: "start northing", names: ["startnorthing", "starty", "n1", "y1"] },
-  Column { label: "end easting", names: ["endeasting", "endx", "e2", "x2"] },
-  Column { label: "end northing", names: ["endnorthing", "endy", "n2", "y2"] },
+  Column { label: "name", names: [["name"], ["line"], ["id"]], is_length: false },
+  Column { label: "start easting", names: [["starteasting", "startx", "e1", "x1"]] },
+  Column { label: "start northing", names: [["startnorthing", "starty", "n1", "y1"]] },
+  Column { label: "end easting", names: [["endeasting", "endx", "e2", "x2"]] },
+  Column { label: "end northing", names: [["endnorthing", "endy", "n2", "y2"]] },
 ]
 
 pub fn read_soundings(text: Str) -> Sheet<Sounding> {

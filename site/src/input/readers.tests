@@ -215,9 +215,12 @@ test "of two columns that could be the same thing, the first isn't just taken" {
     == ["2: Both “tide” and “water level” could be the height. Rename the one that isn't."]
 }
 
-test "a letter from another alphabet is part of a column's name" {
-  sheet = read_soundings("\u{feff}time,ΔE,ΔN,x,y,depth\u{a0}(m)\n2026-09-14 08:30,0.1,0.2,10,20,6")
+test "a column of errors isn't taken for a coordinate" {
+  row = "2026-09-14 08:30,0.1,0.2,10,20,6"
+  sheet = read_soundings("\u{feff}time,ΔE,ΔN,east,north,depth\u{a0}(m)\n{row}")
   expect sheet.items.map(sounding => sounding.position) == [Point { east: 10.0, north: 20.0 }]
+  expect problems(read_soundings("time,ΔE,ΔN,x,y,depth\n{row}").bad_rows)
+    == ["2: Both “ΔN” and “y” could be the northing. Rename the one that isn't."]
 }
 
 test "what's read never depends on the order of the columns" (picks: List<u8>, seed: u16) {

@@ -7,8 +7,9 @@ import ./other_units { OtherUnit, other_unit_in }
 const not_a_comment =
   "It starts with #, but looks like data. For a comment, put a space after the #."
 
-// `names` is what a heading may call the column, in lower case with no spaces or punctuation.
-pub data Column { label: Text, names: List<Text>, is_length: Bool = true }
+// `names` is what a heading may call the column, in lower case with no spaces or punctuation. A
+// later group of them only counts if the heading has none from an earlier one.
+pub data Column { label: Text, names: List<List<Text>>, is_length: Bool = true }
 pub data Problem { sentence: Text }
 
 // The notes tell of rows that were passed over, and of anything that had to be assumed.
@@ -17,8 +18,9 @@ pub data Sheet<T> { items: List<T> = [], bad_rows: List<BadRow> = [], notes: Lis
 // A row that has a cell for each wanted column, in their order. Rows are numbered from 1.
 pub data Row { number: Size, text: Text, cells: List<Text> }
 
-// How many cells a row has, and where each wanted column is among them.
-type Layout { width: Int, positions: List<Int?>, other_unit: OtherUnit? = none }
+// How many cells a row has, and where each wanted column is among them. With a `refusal`, no row
+// can be trusted.
+type Layout { width: Int, positions: List<Int?>, refusal: Text? = none }
 
 pub fn read_sheet(text: Str, columns: [Column]) -> Sheet<Row> {
   spec pasted = text.lines()
@@ -126,7 +128,7 @@ fn is_comment(row: Str, cells: [Text], columns: [Column]) -> Bool {
 // A heading has no data in it, and names every column. Failing that, it takes two lesser signs.
 fn is_heading(cells: [Text], columns: [Column], is_at_top: Bool) -> Bool {
   if cells.size < columns.size or cells.any(is_data) { return false }
-  named = columns.count(column => column.find_in(cells) is not none)
+  named = columns.count(column => not column.find_in(cells).is_empty())
   names_some = named > 0 and cells.any(cell => cell != cells[0])
   gives_unit = cells.any(cell => columns.any(column => column.other_unit_in(cell) is not none))
   named == columns.size or [is_at_top, names_some, gives_unit].count(sign => sign) >= 2
@@ -144,16 +146,22 @@ fn is_failed_value(cell: Str) -> Bool {
 }
 
 // "Depth (m)" and "depth_m" both name the column "depth".
-fn Column.find_in(self, heading: [Text]) -> Int? {
-  heading.find_where(cell => {
-    name = cell.lower_ascii().bytes.filter(c => c is 'a'..='z' | '0'..='9').utf8_lossy()
-    @names.any(known => name == known or name == "{known}m" or name == "{known}utc")
-  })
+fn Column.find_in(self, heading: [Text]) -> List<Int> {
+  for group in @names {
+    found = List.filled_by(heading.size, i => i).filter(i => {
+      name = heading[i].lower_ascii().bytes.filter(c => c is 'a'..='z' | '0'..='9').utf8_lossy()
+      group.any(known => name == known or name == "{known}m" or name == "{known}utc")
+    })
+
+    if not found.is_empty() { return found }
+  }
+
+  []
 }
 
 // If there are no columns to spare, those with unknown names are taken to be in the usual order.
 fn layout_of(heading: [Text], columns: [Column]) -> Layout {
-  var positions = columns.map(column => column.find_in(heading))
+  var positions = columns.map(column => column.find_in(heading).first())
   if heading.size == columns.size {
     for spare in 0..heading.size {
       if not positions.has(some(spare)) and positions.find(none) is some(unnamed) {
@@ -163,6 +171,11 @@ fn layout_of(heading: [Text], columns: [Column]) -> Layout {
   }
 
   var layout = Layout { width: heading.size, positions }
+  for column in columns {
+    [one, other, ..] = column.find_in(heading) else continue
+    layout.refusal = "Both “{heading[one]}” and “{heading[other]}” could be the {column.label}. Rename the one that isn't."
+  }
+
   layout.heed_units(heading, columns)
   layout
 }
@@ -176,18 +189,19 @@ fn Layout.heed_units(edit self, cells: [Text], columns: [Column]) {
   if cells.any(cell => read_number(cell) is not none or read_time(cell) is not none) { return }
   for i, column in columns {
     position = @positions[i] else continue
-    if column.other_unit_in(cells[position + extra]) is some(unit) { @other_unit = unit }
+    unit = column.other_unit_in(cells[position + extra]) else continue
+    @refusal = "The heading says {unit.name}, but lengths have to be in meters."
   }
 }
 
 fn Column.other_unit_in(self, cell: Str) -> OtherUnit? {
-  if @is_length { other_unit_in(cell, @names) } else { none }
+  if @is_length { other_unit_in(cell, @names.flat_map(group => group)) } else { none }
 }
 
 fn assumptions(heading: [Text], columns: [Column], layout: Layout) -> List<Text> {
   var notes = List<Text>()
   for i, column in columns {
-    if column.find_in(heading) is none and layout.positions[i] is some(position) {
+    if column.find_in(heading).is_empty() and layout.positions[i] is some(position) {
       notes.push("The column “{heading[position]}” is taken to be the {column.label}.")
     }
   }
@@ -201,10 +215,7 @@ fn Layout.pick(self, cells: [Text], columns: [Column]) -> List<Text> {
     result.size == columns.size and every cell in result { cells.has(cell) }
   }
 
-  if @other_unit is some(unit) {
-    fail Problem { sentence: "The heading says {unit.name}, but lengths have to be in meters." }
-  }
-
+  if @refusal is some(sentence) { fail Problem { sentence } }
   if cells.size < @width or cells[@width..].any(cell => not cell.is_empty()) {
     fail Problem { sentence: "Expected {@width} columns, but found {cells.size}." }
   }

@@ -1,6 +1,6 @@
 const columns: List<Column> = [
-  Column { label: "easting", names: ["easting", "x"] },
-  Column { label: "depth", names: ["depth"] },
+  Column { label: "easting", names: [["easting", "x"]] },
+  Column { label: "depth", names: [["depth"]] },
 ]
 
 fn read(text: Str) -> Sheet<Text> {
