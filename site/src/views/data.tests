@@ -83,3 +83,13 @@ test "two tabs keep each other's changes" {
   second.type("Tide gauge text", "")
   expect second.value("Planned lines text") == "C,0,0,9,9" and first.value("Tide gauge text") == ""
 }
+
+test "a file whose rows end in a bare CR has all of its soundings read, and shown a row each" {
+  tab = open_small_survey()
+  tab.click("Data")
+  tab.add_file("mac.csv", "text/csv", soundings.replace("\n", "\r").bytes)
+  tab.drop_files(css(".source-soundings"), ["mac.csv"])
+  expect tab.texts(css(".source-soundings .findings li"))
+    == ["12 soundings read, 1 row not used", "Row 11: The depth “deep” isn't a number."]
+  expect tab.value("Soundings text") == soundings
+}
