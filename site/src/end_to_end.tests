@@ -117,3 +117,20 @@ test "the page downloads the very rows that the claims are about" with test_tabs
     expect download(tab, button).lines().filter(row => not row.starts_with("#")) == expected.lines()
   }
 }
+
+type Ending = lf | cr_lf | cr
+
+table spelling(ending: Ending) -> Str {
+  :lf    => "\n"
+  :cr_lf => "\r\n"
+  :cr    => "\r"
+}
+
+test "every sounding has the same fate, however each row ends" (rows: List<(Kind, Ending)>) {
+  kinds = rows.map(row => row.0)
+  soundings = rows.map(((kind, ending)) => "{kind.text}{spelling(ending)}").join("")
+  ending = spelling(rows.first()?.1 else :cr)
+  (tide, lines) = (gauge_text.replace("\n", ending), plan_text.replace("\n", ending))
+  files = exported(Pasted { soundings, tide, lines }, adjusted)
+  expect fates_in(csv_file([], files.levels), csv_file([], files.rejects)) == expected_fates(kinds)
+}
