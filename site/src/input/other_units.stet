@@ -1,14 +1,14 @@
 // The units besides meters that a heading may give. They're refused, and never converted.
 
 pub table OtherUnit | spellings: Str {
-  feet         | "ft feet foot usft ftus sft ift"
-  inches       | "in inch inches"
-  yards        | "yd yds yard yards"
-  fathoms      | "fm fms fath fathom fathoms"
-  millimeters  | "mm millimeter millimeters millimetre millimetres"
-  centimeters  | "cm centimeter centimeters centimetre centimetres"
-  decimeters   | "dm decimeter decimeters decimetre decimetres"
-  kilometers   | "km kilometer kilometers kilometre kilometres"
+  feet              | "ft feet foot usft ftus sft ift"
+  inches            | "in inch inches"
+  yards             | "yd yds yard yards"
+  fathoms           | "fm fms fath fathom fathoms"
+  millimeters       | "mm millimeter millimeters millimetre millimetres"
+  centimeters       | "cm centimeter centimeters centimetre centimetres"
+  decimeters        | "dm decimeter decimeters decimetre decimetres"
+  kilometers        | "km kilometer kilometers kilometre kilometres"
 }
 
 // The unit may be a word of its own, or run on from one of the `names`, as in "depthft".

@@ -5,7 +5,7 @@ import ../rules/soundings { BadRow, Depth, Sounding }
 import ../rules/tide { Height, Reading, TideRecord, undisputed }
 import ../rules/units { Time, to_meters }
 import ./cells { read_number, read_time }
-import ./sheet { Column, Problem, Row, Sheet, is_entry, read_sheet }
+import ./sheet { Column, Problem, Row, Sheet, is_entry, read_sheet, with_line_feeds }
 
 const time_column = Column {
   label: "time",
@@ -77,7 +77,7 @@ pub fn read_soundings(text: Str) -> Sheet<Sounding> {
 
 // The text has a row with this number, which isn't blank, a comment or a heading.
 pub spec fn is_pasted_sounding(text: Str, number: Int) -> Bool {
-  is_entry(text.lines(), number, sounding_columns)
+  is_entry(with_line_feeds(text).lines(), number, sounding_columns)
 }
 
 // The readings come back in order, with one for each time.

@@ -23,7 +23,7 @@ pub data Row { number: Size, text: Text, cells: List<Text> }
 type Layout { width: Int, positions: List<Int?>, refusal: Text? = none }
 
 pub fn read_sheet(text: Str, columns: [Column]) -> Sheet<Row> {
-  spec pasted = text.lines()
+  spec pasted = with_line_feeds(text).lines()
   claim every number: Size {
     result.items.count(row => row.number == number)
         + result.bad_rows.count(bad => bad.row == number)
@@ -38,7 +38,8 @@ pub fn read_sheet(text: Str, columns: [Column]) -> Sheet<Row> {
       and every cell in row.cells { split_cells(row.text).has(cell) }
   }
 
-  rows = text.lines()
+  plain = with_line_feeds(text)
+  rows = plain.lines()
   top = top_row(rows)
   var sheet = Sheet<Row> {}, comments = 0
   var layout = Layout { width: columns.size, positions: List.filled_by(columns.size, i => some(i)) }
@@ -75,6 +76,13 @@ pub fn read_sheet(text: Str, columns: [Column]) -> Sheet<Row> {
   }
 
   sheet
+}
+
+// A row may end in LF, CR LF or a bare CR, and `lines` only knows the first two.
+pub fn with_line_feeds(text: Str) -> Text {
+  claim not result.bytes.has('\r')
+
+  text.replace("\r\n", "\n").replace("\r", "\n")
 }
 
 pub fn Row.refused(self, problem: Str) -> BadRow { BadRow { row: @number, text: @text, problem } }
@@ -116,8 +124,7 @@ fn starts_with_hash(row: Str) -> Bool { opening(row).starts_with("#") }
 // A spreadsheet writes #VALUE! or ##### for a cell that it can't show. So unless a space follows
 // the #, a row is only a comment if nothing in it could be data.
 fn is_comment(row: Str, cells: [Text], columns: [Column]) -> Bool {
-  // In a file whose rows end in a bare CR, the first row would otherwise take the rest with it.
-  if not starts_with_hash(row) or row.trim().has('\r') { return false }
+  if not starts_with_hash(row) { return false }
   if opening(row).starts_with("# ") { return true }
   if row.bytes.any(c => c.is_digit()) { return false }
   is_hashed_out =

@@ -74,7 +74,6 @@ test "a spreadsheet's error isn't a comment, and a row that starts with # is nev
     "#,5",
     "#1,5",
     `#VALUE!,5"`,
-    "# Tuesday\r1,5",
   )
 
   expect problems("{row}\n1,2\n{row}") == ["1: {not_a_comment}", "3: {not_a_comment}"]
@@ -85,6 +84,10 @@ test "a comment is passed over, and leaves room for a heading" {
   comment = each("#", "#Tuesday", "#Calm, then windy", "########", "# 1,5", `"# Zero: 2 m, ODN"`)
   sheet = read("{comment}\ndpt,x\n5,7")
   expect sheet.items == ["3: 7|5"] and sheet.bad_rows.is_empty()
+}
+
+test "a comment doesn't take the row after a bare CR with it" {
+  expect read("# Tuesday\r1,5").items == ["2: 1|5"]
 }
 
 test "a first row that names no column isn't a heading" {

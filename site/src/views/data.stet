@@ -5,7 +5,7 @@ import extra/code_view { CodeField, Mark }
 import widgets/dialog
 import widgets/toasts
 import ../input/pasted { Pasted, Source }
-import ../input/sheet { Sheet }
+import ../input/sheet { Sheet, with_line_feeds }
 import ../survey
 
 const most_problems_listed = 5
@@ -59,7 +59,9 @@ action open_file(source: Source, files: List<File>) {
   [file] = files else return toasts.show("Open one file at a time.", kind: :error)
   text =
     await Files.read_text(file) else return toasts.show("That file isn't UTF-8 text.", kind: :error)
-  replace_text(source, text, "Opened the file.")
+
+  // The field's lines then have the same numbers as the rows.
+  replace_text(source, with_line_feeds(text), "Opened the file.")
 }
 
 action replace_text(source: Source, text: Text, notice: Text) {
