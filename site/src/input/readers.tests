@@ -246,3 +246,10 @@ fn soundings_under(columns: [(Text, Text)]) -> List<Sounding> {
   heading = columns.map(column => column.0).join(",")
   read_soundings("{heading}\n{columns.map(column => column.1).join(",")}").items
 }
+
+test "a semicolon or a tab in a remark or a name doesn't cost the row" {
+  remark = each(`"calm; clear"`, "calm; clear", "\t")
+  sheet = read_soundings("time,x,y,depth,remark\n2026-09-14 08:30,10,20,6.25,{remark}")
+  expect problems(sheet.bad_rows) == [] and sheet.items.size == 1
+  expect read_lines("North; outer,0,0,9,9").items.map(line => line.name) == ["North; outer"]
+}
