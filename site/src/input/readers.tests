@@ -253,3 +253,32 @@ test "a semicolon or a tab in a remark or a name doesn't cost the row" {
   expect problems(sheet.bad_rows) == [] and sheet.items.size == 1
   expect read_lines("North; outer,0,0,9,9").items.map(line => line.name) == ["North; outer"]
 }
+
+// Writes a row as a spreadsheet would. Beside tabs and semicolons, numbers have decimal commas.
+fn row_with(cells: [Text], separator: Str) -> Text {
+  cells
+    .map(cell => if separator == "," { Text(cell) } else { cell.replace(".", ",") })
+    .map(cell => if cell.contains(separator) { "\"{cell}\"" } else { cell })
+    .join(separator)
+}
+
+test "a remark never changes what's read from its row" (picks: List<u8>, place: u8) {
+  pieces = [",", ";", "\t", " ", "calm", "5", "1,5"]
+  remark = picks.map(pick => pieces[pick % pieces.size]).join("")
+  separator = each(",", ";", "\t")
+  var heading: List<Text> = ["time", "height"], row: List<Text> = ["2026-09-14 08:30", "4.5"]
+  heading.insert(place % 3, "remark")
+  row.insert(place % 3, remark)
+  expect has_the_reading("{row_with(heading, separator)}\n{row_with(row, separator)}")
+}
+
+test "a line's name may have any separator in it" {
+  (separator, name) = (each(",", ";", "\t"), each("A, 1", "A; 1", "A\t1", "1;2,3"))
+  expect read_lines(row_with([name, "0.5", "1", "2.5", "9"], separator)).items
+      .map(line => line.name)
+    == [name]
+}
+
+test "a stray tab at the end of each row is ignored" {
+  expect has_the_reading("height,time\t\n4.5,2026-09-14 08:30\t")
+}
