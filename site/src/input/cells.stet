@@ -3,21 +3,30 @@ import csv
 import time
 import ../rules/units { Time }
 
-// Splits a row from a spreadsheet, a CSV file or a logger. Tabs and semicolons come before commas,
-// which beside them are decimal marks.
+// Tabs and semicolons come before commas, which beside them are decimal marks.
+const separators: List<csv.Separator> = ['\t', ';', ',']
+
+// Splits a row from a spreadsheet, a CSV file or a logger. A remark or a name may hold another
+// separator, so the right one is the first that lays bare a time, or else the most numbers.
 pub fn split_cells(row: Str) -> List<Text> {
-  var cells = if row.has('\t') {
-    split_by(row, '\t')
-  } else if row.has(';') {
-    split_by(row, ';')
-  } else if row.has(',') {
-    split_by(row, ',')
-  } else {
-    row.words().list().map(word => Text(word))
+  found = separators.filter(separator => row.has(separator))
+  if found.is_empty() {
+    return with_date_joined(row.words().list().map(word => Text(word)))
   }
 
-  join_date_to_time(edit cells)
-  cells
+  var splits = List<List<Text>>()
+  for separator in found {
+    cells = with_date_joined(split_by(row, separator))
+    if found.size == 1 or cells.any(cell => read_time(cell) is not none) { return cells }
+    splits.push(cells)
+  }
+
+  splits.max_by(
+    cells => (
+      cells.count(cell => read_number(cell) is not none),
+      cells.count(cell => not cell.is_empty()) > 1,
+    )
+  ) else panic("there's a split for each separator")
 }
 
 fn split_by(row: Str, separator: csv.Separator) -> List<Text> {
@@ -27,16 +36,18 @@ fn split_by(row: Str, separator: csv.Separator) -> List<Text> {
 }
 
 // Many loggers give the date and the time a column each.
-fn join_date_to_time(edit cells: List<Text>) {
+fn with_date_joined(take cells: List<Text>) -> List<Text> {
   for i in 1..cells.size {
     is_heading =
       cells[i - 1].equals_no_case_ascii("date") and cells[i].lower_ascii().starts_with("time")
     if is_heading or (cells[i].has(':') and read_date(cells[i - 1]) is not none) {
       clock = cells.remove(i)
       cells[i - 1].add(" {clock}")
-      return
+      break
     }
   }
+
+  cells
 }
 
 // The year has to come first, since nobody can tell whether 03/04/2026 is in March or April.
