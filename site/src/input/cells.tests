@@ -29,3 +29,7 @@ test "a number may have a decimal comma, but has to be finite" {
   expect read_number("−2.25") == -2.25
   expect read_number(each("NaN", "inf", "1e999", "1,234.5", "5 m", "")) is none
 }
+
+test "a time with a UTC offset needs no seconds, and may have a space before the offset" {
+  expect read_time(each("1970-01-01T01:05+01:00", "1970-01-01 01:05:00 +01:00")) == 300_000
+}
