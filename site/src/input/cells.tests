@@ -33,3 +33,16 @@ test "a number may have a decimal comma, but has to be finite" {
 test "a time with a UTC offset needs no seconds, and may have a space before the offset" {
   expect read_time(each("1970-01-01T01:05+01:00", "1970-01-01 01:05:00 +01:00")) == 300_000
 }
+
+type QuarterHours = Int where -48 <= it <= 56
+
+test "any time that's read by itself is read with any offset, and moves by just that" (
+  quarters: QuarterHours,
+) {
+  plain = "{each("2026-09-14T", "2026/09/14 ")}{each("08:30", "08:30:15", "23:59:59.25")}"
+  (hours, minutes) = ((quarters.abs() / 4).zero_pad(2), (quarters.abs() % 4 * 15).zero_pad(2))
+  offset = "{each("", " ")}{if quarters < 0 { "-" } else { "+" }}{hours}{each(":", "")}{minutes}"
+  local = read_time(plain) else panic("a plain time is read")
+  expect read_time("{plain}{offset}") == local - quarters * 900_000
+  expect read_time("{plain}Z") == local
+}
