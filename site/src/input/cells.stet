@@ -6,6 +6,8 @@ import ../rules/units { Time }
 // Tabs and semicolons come before commas, which beside them are decimal marks.
 const separators: List<csv.Separator> = ['\t', ';', ',']
 
+const offset_starts = ascii_set("+-Zz")
+
 // Splits a row from a spreadsheet, a CSV file or a logger. A remark or a name may hold another
 // separator, so the right one is the first that lays bare a time, or else the most numbers.
 pub fn split_cells(row: Str) -> List<Text> {
@@ -57,9 +59,12 @@ fn read_date(text: Str) -> time.Date? { time.Date.parse(text.replace("/", "-")) 
 pub fn read_time(text: Str) -> Time? {
   (day, rest) = if text.has('T') { text.cut('T') } else { text.cut(' ') }
   date = try read_date(day)
-  clock = (try rest).trim()
-  if time.TimeOfDay.parse(clock.trim_suffix("Z")) is some(plain) { return date.at(plain).ms() }
-  (try time.parse("{date}T{clock}")).ms()
+  written = (try rest).trim()
+  offset_at = written.bytes.find_in(offset_starts) else written.size
+  (clock, offset) = (written[..offset_at].trim(), written[offset_at..])
+  if offset.is_empty() { return date.at(try time.TimeOfDay.parse(clock)).ms() }
+  seconds = if clock.size == "08:30".size { ":00" } else { "" }
+  (try time.parse("{date}T{clock}{seconds}{offset}")).ms()
 }
 
 pub fn read_number(text: Str) -> F64? {
