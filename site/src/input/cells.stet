@@ -63,6 +63,9 @@ pub fn read_time(text: Str) -> Time? {
   offset_at = written.bytes.find_in(offset_starts) else written.size
   (clock, offset) = (written[..offset_at].trim(), written[offset_at..])
   if offset.is_empty() { return date.at(try time.TimeOfDay.parse(clock)).ms() }
+
+  // In "08:30 +04,25", what follows the space is half of a height.
+  if clock.size < offset_at and offset.size < "+0400".size { return none }
   seconds = if clock.size == "08:30".size { ":00" } else { "" }
   (try time.parse("{date}T{clock}{seconds}{offset}")).ms()
 }

@@ -282,3 +282,7 @@ test "a line's name may have any separator in it" {
 test "a stray tab at the end of each row is ignored" {
   expect has_the_reading("height,time\t\n4.5,2026-09-14 08:30\t")
 }
+
+test "a signed height with a decimal comma isn't taken for a time's offset" {
+  expect read_tide(each("2026-09-14 08:30 +04,25", "2026-09-14 08:30:00 -01,25")).items == []
+}
