@@ -11,17 +11,20 @@ pub table OtherUnit | spellings: Str {
   kilometers        | "km kilometer kilometers kilometre kilometres"
 }
 
-// The unit may be a word of its own, or run on from one of the `names`, as in "depthft".
-pub fn other_unit_in(heading: Str, names: [Text]) -> OtherUnit? {
+const by_spelling: List<(Text, OtherUnit)> = OtherUnit.all.flat_map(unit => {
+  unit.spellings.words().list().map(word => (Text(word), unit))
+})
+
+// The unit may be a word of its own, or run on from a name that `is_name` knows, as in "depthft".
+pub fn other_unit_in(heading: Str, is_name: fn(Str) -> Bool) -> OtherUnit? {
   words = words_of(heading)
   is_time_format = words.has("hh") or words.has("dd")
   for i, word in words {
-    for name in names + [""] {
-      spelling = word.strip_prefix(name) else continue
+    for (spelling, unit) in by_spelling {
+      before = word.strip_suffix(spelling) else continue
       if spelling == "mm" and is_time_format { continue }
       if spelling == "in" and i < words.size - 1 { continue }  // As in "depth in m".
-      unit = OtherUnit.all.first_where(each => each.spellings.words().list().has(spelling))
-      if unit is not none { return unit }
+      if before.is_empty() or is_name(before) { return unit }
     }
   }
 

@@ -154,10 +154,13 @@ fn is_failed_value(cell: Str) -> Bool {
 
 // "Depth (m)" and "depth_m" both name the column "depth".
 fn Column.find_in(self, heading: [Text]) -> List<Int> {
+  given = heading.map(cell => {
+    cell.lower_ascii().bytes.filter(c => c is 'a'..='z' | '0'..='9').utf8_lossy()
+  })
+
   for group in @names {
     found = List.filled_by(heading.size, i => i).filter(i => {
-      name = heading[i].lower_ascii().bytes.filter(c => c is 'a'..='z' | '0'..='9').utf8_lossy()
-      group.any(known => name == known or name == "{known}m" or name == "{known}utc")
+      group.any(known => given[i].strip_prefix(known) is some("" | "m" | "utc"))
     })
 
     if not found.is_empty() { return found }
@@ -202,7 +205,8 @@ fn Layout.heed_units(edit self, cells: [Text], columns: [Column]) {
 }
 
 fn Column.other_unit_in(self, cell: Str) -> OtherUnit? {
-  if @is_length { other_unit_in(cell, @names.flat_map(group => group)) } else { none }
+  if not @is_length { return none }
+  other_unit_in(cell, word => @names.any(group => group.has(word)))
 }
 
 fn assumptions(heading: [Text], columns: [Column], layout: Layout) -> List<Text> {
