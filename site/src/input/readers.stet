@@ -165,13 +165,29 @@ pub fn read_lines(text: Str) -> Sheet<Line> {
     every earlier in 0..later { result.items[earlier].name != result.items[later].name }
   }
 
+  // A good line is only left out for another of the same name.
+  claim every row in rows {
+    if line_in(row.cells) returns spelled {
+      any line in result.items { line.name == spelled.name }
+    }
+  }
+
   claim result.items.size + result.bad_rows.size
     == rows.size + read_sheet(text, line_columns).bad_rows.size
 
   table = read_sheet(text, line_columns)
-  var sheet = Sheet<Line> { bad_rows: table.bad_rows, notes: table.notes }, names = Set<Text>()
-  for row in table.items {
+  var sheet = Sheet<Line> { bad_rows: copy table.bad_rows, notes: copy table.notes }
+  var names = Set<Text>()
+  for done, row in table.items {
     invariant every earlier in sheet.items { names.has(earlier.name) }
+    invariant every name in names {
+      any earlier in sheet.items { earlier.name == name }
+    }
+
+    invariant every earlier in table.items[..done] {
+      if line_in(earlier.cells) returns spelled { names.has(spelled.name) }
+    }
+
     invariant every later in 0..sheet.items.size {
       every earlier in 0..later { sheet.items[earlier].name != sheet.items[later].name }
     }
