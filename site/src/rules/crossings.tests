@@ -111,7 +111,11 @@ test "wild positions make no crossing, and lose only those right beside them" (
   found = find_crossings(track_through(logged), 30)
   expect found.all(crossing => is_real(crossing, voyage))
   for crossing in find_crossings(track_through(voyage), 30) {
-    steps = [crossing.first.time / 10_000, crossing.second.time / 10_000]
+    // A time that's right on a sounding may have been rounded up from the step before.
+    steps = [crossing.first.time, crossing.second.time].flat_map(time => [
+      (time - 1) / 10_000,
+      time / 10_000,
+    ])
     if steps.all(i => logged.get(i) == voyage.get(i) and logged.get(i + 1) == voyage.get(i + 1)) {
       expect found.any(other => other.position.distance_to(crossing.position) < 0.001)
     }
