@@ -16,19 +16,26 @@ pub fn split_cells(row: Str) -> List<Text> {
     return with_date_joined(row.words().list().map(word => Text(word)))
   }
 
-  var splits = List<List<Text>>()
   for separator in found {
     cells = with_date_joined(split_by(row, separator))
     if found.size == 1 or cells.any(cell => read_time(cell) is not none) { return cells }
-    splits.push(cells)
   }
 
-  splits.max_by(
-    cells => (
-      cells.count(cell => read_number(cell) is not none),
-      cells.count(cell => not cell.is_empty()) > 1,
-    )
-  ) else panic("there's a split for each separator")
+  best = found.max_by(separator => fit_of(row, separator)) else panic("there's a separator")
+  with_date_joined(split_by(row, best))
+}
+
+// How many numbers the separator sets apart, and whether it divides the row at all. Those in a row
+// with a stray quote count too, or another separator could make a heading of that row.
+fn fit_of(row: Str, separator: csv.Separator) -> (Int, Bool) {
+  cells = split_by(row, separator)
+  numbers = if cells.size > 1 {
+    cells.count(cell => read_number(cell) is not none)
+  } else {
+    row.split(separator).list().count(part => read_number(part.trim()) is not none)
+  }
+
+  (numbers, cells.count(cell => not cell.is_empty()) > 1)
 }
 
 fn split_by(row: Str, separator: csv.Separator) -> List<Text> {

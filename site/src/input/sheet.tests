@@ -53,6 +53,10 @@ test "a row with a figure in it never goes missing, however it starts" (rest: Te
   expect sheet.items.size + sheet.bad_rows.size == if is_marked_as_comment { 0 } else { 1 }
 }
 
+test "a stray quote doesn't let another separator make a heading of a row with a figure" {
+  expect problems("x,depth,\"\",\ta\t5") == ["1: Expected 2 columns, but found 1."]
+}
+
 test "feet are never taken for meters" {
   expect problems("x,Depth (ft)\n1,2")
     == ["2: The heading says feet, but lengths have to be in meters."]
