@@ -17,9 +17,21 @@ It's written in Stet, whose pages are experimental, and has only been tried in C
 - **Which clock is offset?** The boat's, against the gauge's. A lag between the sounder and the
   positions isn't corrected, and nor are heave, squat or the speed of sound.
 - **Is a step at the very end of a run real?** Depths of 1, 1, 5, 5, 5 could be a quay wall or two
-  fish. They're taken for fish, since a reject is seen and a wrong bed level isn't.
+  fish. They're taken for fish, since a reject is seen and a wrong bed level isn't. That reaches as
+  many soundings from the end as there are neighbors, which may be 25.
 - **Is a first row of unknown words a heading?** It could be a logger's error, so it's listed among
-  the rejects. The rows below it are still read, in the usual order of columns.
+  the rejects. The rows below it are still read, in the usual order of columns. So are those below
+  a heading that's under a title and doesn't name every column.
+- **Should a comment be able to give the columns or units?** It can't, so under
+  `# time,y,x,depth_ft` the rows are read in the usual order, as meters. A column that gives each
+  row's unit is ignored too.
+- **Should the best fit ignore the worst crossings?** It uses them all, so one false crossing can
+  put it out by many minutes. A position that jumps by 20 to 60 m can still make one.
+- **Should the tide be screened too?** Any height within 50 m is believed, even a gauge's code for
+  "no reading" such as -9.99 or 0.
+- **Is a repeated row a second sounding?** It's taken for one, so a log that's pasted twice is
+  exported twice.
+- **Is `1,250` a thousand or one and a quarter?** Between tabs or semicolons it's 1.25.
 
 ## Using it
 
@@ -44,7 +56,8 @@ Every bed level is `gauge zero + tide - sensor depth - raw depth`, in meters abo
 
 ## The rules that it keeps
 
-These are proved for any pasted text and any settings, as far as the rows of the two files:
+These are proved for any pasted text and any settings, as far as the rows of the two files. They
+take each row's time and numbers as they were read, and that reading is only tested.
 
 - **Every sounding ends up on one line or in the rejects.** Each pasted row that isn't blank, a
   comment or a heading is in the two files exactly once, and nothing else is. Unless it starts with
@@ -58,8 +71,10 @@ These are proved for any pasted text and any settings, as far as the rows of the
 - **A level is where it says it is.** Walk its chainage along the line that it names, and its offset
   to the right, and you're within 2 mm of its pasted easting and northing.
 
-These are proved of the steps on the way:
+Those would still hold if every sounding were rejected. The next rules say which are kept. Each is
+proved of one step, and it's only tested that the right settings reach that step:
 
+- A planned line that can be read is only left out if another has its name.
 - A sounding is placed just if it wasn't judged a false echo, has a tide, and is near enough to a
   line. It then goes to the nearest line, whose levels are in order along it. A reject gets the
   first reason that applies, with the right gap or the right nearest line.
@@ -76,11 +91,12 @@ These are proved of the steps on the way:
 
 The proofs don't rule out a panic. These are only tested:
 
-- splitting a row into cells, choosing its columns, and reading a time or a number from a cell
+- splitting a row into cells, choosing its columns, noticing their units, and reading a time or a
+  number from a cell
 - telling a comment or a heading from any other row that has no such cell
 - spikes near the end of a run where the bed slopes or curves
 - measuring the distance to a line, which decides what's nearest and what's near enough
-- the times and sentences in the files, the order of their rows, and writing those out as CSV text
+- the times, reasons' names and sentences in the files, their order, and writing them as CSV text
 - finding the crossings, scoring them, and fitting the clock offset
 - all that the page shows, saves and downloads, and that its controls reach the right settings
 
@@ -94,6 +110,8 @@ and another opens 50,000 soundings.
 - Lengths are meters on a flat grid, and dates put the year first. A time with a UTC offset is
   converted to UTC, and any other is taken as written. Blank rows, comments and headings are passed
   over, and nothing else is.
+- Months, days and hours need two digits. A date and a time can have a column each, in that order,
+  if any heading calls them `Date` and `Time`.
 - A row that starts with `#` is never used. It's a comment if a space follows the `#`, or if it has
   no digit and no spreadsheet error. Otherwise it's listed as unreadable, as `#VALUE!,12,0,5` is.
 - A heading has no number, `NaN` or spreadsheet error in it, and names every column. Failing that,
@@ -109,17 +127,20 @@ and another opens 50,000 soundings.
 - A tie goes to the line that's listed first. Where lines cross, a sounding goes to the nearer,
   whichever the boat was running, so a mismatch there shows as a notch in the profile.
 - A spike is judged on raw depths, so a real obstruction that's only a few soundings wide is taken
-  for one. So may the neighbor of a spike be, where the bed changes by more than the limit from one
-  sounding to the next. Spikes are drawn on the profile, pinned to its edge if off its scale.
+  for one, as may the tip of a sharp ridge or trough. Where the bed changes by more than the limit
+  from one sounding to the next, a spike can take its neighbors with it, and near the end of a run
+  all of those beyond it. Spikes are drawn on the profile, pinned to its edge if off its scale.
 - At the ends of a run a steady slope is kept, but a sudden step in the last few soundings is taken
-  for false echoes. A run of three can only lose its middle sounding, and a shorter one none.
+  for false echoes. A run of three can only lose its middle sounding, and a shorter one none. So if
+  soundings are further apart than the longest pause, no spike is found.
 - Crossings use soundings that are off line too. The path breaks at a step that's faster than
   15 m/s, so a position that jumps to 0,0 makes no crossings.
 - Two stretches of track, each about 10 m long, cross at most once, so that a boat lying still
   doesn't flatter the score. Only a stretch's first and last 500 steps are searched.
 - A best fit is offered to the nearest 30 s, and only where three or more crossings show a clear dip.
 - An export that's pasted back as soundings is read by its raw columns, and isn't corrected twice.
-- The survey outlasts a reload if it fits the browser's 5 MB or so. If not, the page says so.
+- The survey outlasts a reload if it fits the browser's 5 MB or so. If not, the page says so,
+  and a reload brings back the last text that did fit, with the latest settings.
 
 ## The code
 
