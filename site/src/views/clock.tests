@@ -1,5 +1,6 @@
 import test_tabs { css, open_tab }
-import ../small_survey { enter, open_small_survey }
+import ../example
+import ../small_survey { download, enter, open_small_survey, open_with }
 
 with test_tabs
 
@@ -44,4 +45,19 @@ test "the slider follows a typed time zone, and then holds still while it's drag
 test "one crossing isn't enough for a fit" {
   expect open_small_survey()
     .is_visible("The crossings don't single out an offset in this slider's range.")
+}
+
+test "a position that jumped 40 m doesn't move the best fit, but its crossings count in full" {
+  set_time_limit(120s)
+  var pasted = example.survey()
+  expect pasted.soundings.lines()[313] == "2026-09-14 08:33:24,412073.01,5621094.11,7.04"
+  pasted.soundings = pasted.soundings.replace("412073.01,5621094.11", "412073.01,5621134.11")
+  tab = open_with(pasted)
+  expect tab.texts(css("aside button.primary")) == ["Use the best fit, -1380 s"]
+
+  tab.click(css("aside button.primary"))
+  expect tab.texts(css(".score p"))
+    == ["0.540 m RMS", "28 of 30 agree within 0.1 m. Worst: 2.183 m."]
+  expect download(tab, "Download bed levels")
+    .contains("# Crossings: 28 of 30 agree within 0.1 m (RMS 0.540 m)")
 }
