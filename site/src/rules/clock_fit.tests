@@ -1,7 +1,7 @@
 import ./crossings { Pass }
 import ./geometry { Point }
 import ./tide { Reading }
-import ./units { minute, to_meters }
+import ./units { Meters, minute, to_meters }
 
 fn gauge_of(height_at: fn(Int) -> F64, from: Int = -400, to: Int = 400) -> TideRecord {
   var gauge = TideRecord()
@@ -56,4 +56,22 @@ test "the range follows an offset that leaves it" {
   expect OffsetRange {}.holding(7200) == OffsetRange {}
   expect OffsetRange {}.holding(-18_010) == OffsetRange { low: -25_200, high: -10_800 }
   expect OffsetRange {}.holding(86_400) == OffsetRange { low: 72_000, high: 86_400 }
+}
+
+type SlowMinutes = Int where -40 <= it <= 40
+type FalseMismatch = Meters where 1 <= it <= 1000
+type FalseCount = Int where 1 <= it <= 3
+
+test "a few false crossings, however far out, move the best fit by no more than a minute" (
+  slow: SlowMinutes,
+  mismatch: FalseMismatch,
+  count: FalseCount,
+  place: u8,
+) {
+  var crossings = List.filled(4, crossings_under(turning, slow)).flat_map(some_of => some_of)
+  for i in 0..count {
+    crossings[(place + i) % crossings.size].second.depth += mismatch
+  }
+
+  expect best(crossings, gauge_of(turning)) is some(offset) and (offset - slow * 60).abs() <= 60
 }
