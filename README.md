@@ -25,8 +25,6 @@ It's written in Stet, whose pages are experimental, and has only been tried in C
 - **Should a comment be able to give the columns or units?** It can't, so under
   `# time,y,x,depth_ft` the rows are read in the usual order, as meters. A column that gives each
   row's unit is ignored too.
-- **Should the best fit ignore the worst crossings?** It uses them all, so one false crossing can
-  put it out by many minutes. A position that jumps by 20 to 60 m can still make one.
 - **Should the tide be screened too?** Any height within 50 m is believed, even a gauge's code for
   "no reading" such as -9.99 or 0.
 - **Is a repeated row a second sounding?** It's taken for one, so a log that's pasted twice is
@@ -138,6 +136,10 @@ and another opens 50,000 soundings.
 - Two stretches of track, each about 10 m long, cross at most once, so that a boat lying still
   doesn't flatter the score. Only a stretch's first and last 500 steps are searched.
 - A best fit is offered to the nearest 30 s, and only where three or more crossings show a clear dip.
+- A smaller jump in position can still make false crossings. So in the best fit and its curve, a
+  crossing's mismatch counts for no more than the larger of 0.1 m and five times the median size of
+  the mismatches at that offset. Of two middle sizes, the median is the larger. The mismatch figure,
+  the table of crossings and the export count every crossing in full.
 - An export that's pasted back as soundings is read by its raw columns, and isn't corrected twice.
 - The survey outlasts a reload if it fits the browser's 5 MB or so. If not, the page says so,
   and a reload brings back the last text that did fit, with the latest settings.

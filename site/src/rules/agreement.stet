@@ -54,11 +54,21 @@ pub fn Check.standing(self, tolerance: Meters) -> Standing {
 
 // This is none if no crossing has a tide for both of its passes.
 pub fn summarize(checks: [Check], tolerance: Meters) -> Agreement? {
-  sizes = checks.filter_map(check => check.difference()?.abs())
+  sizes = mismatch_sizes(checks)
   worst = try sizes.max()
-  mean_square = sizes.sum(size => to_float(size) * to_float(size)) / F64(sizes.size)
   agreeing = checks.count(check => check.standing(tolerance) is :agrees)
-  Agreement { compared: sizes.size, agreeing, typical: to_meters(mean_square.sqrt()), worst }
+  Agreement { compared: sizes.size, agreeing, typical: root_mean_square(sizes), worst }
+}
+
+// There's one for each crossing that has a tide for both of its passes.
+pub fn mismatch_sizes(checks: [Check]) -> List<Meters> {
+  checks.filter_map(check => check.difference()?.abs())
+}
+
+pub fn root_mean_square(sizes: [Meters]) -> Meters {
+  require not sizes.is_empty()
+
+  to_meters((sizes.sum(size => to_float(size) * to_float(size)) / F64(sizes.size)).sqrt())
 }
 
 // The page tells the engineer that crossings can't reveal a wrong sensor depth. This is why.

@@ -1,8 +1,10 @@
 // Tries many clock offsets, to find the one at which the crossings agree best.
-import ./agreement { Agreement, check_all, summarize }
+import ./agreement { check_all, mismatch_sizes, root_mean_square }
 import ./crossings { Crossing }
+import ./running_median { median }
 import ./settings { ClockOffset, Settings, longest_clock_offset }
 import ./tide { GapMinutes, TideRecord }
+import ./units { Meters }
 
 const hour = 3600
 const reach = 2 * hour
@@ -13,7 +15,7 @@ const fewest_crossings = 3
 
 // The four hours of offsets that the slider covers and that are tried.
 pub data OffsetRange { low: ClockOffset = -reach, high: ClockOffset = reach }
-pub data Trial { offset: ClockOffset, agreement: Agreement? }
+pub data Trial { offset: ClockOffset, compared: Int, mismatch: Meters? }
 
 // The range moves only for an offset outside it, so it never shifts under a dragged slider.
 pub fn OffsetRange.holding(self, offset: ClockOffset) -> OffsetRange {
@@ -25,7 +27,7 @@ pub fn OffsetRange.holding(self, offset: ClockOffset) -> OffsetRange {
 }
 
 // An offset could look good just by pushing most crossings out of the tide record. So a trial has
-// no agreement unless it compares at least half as many as the fullest trial does.
+// no mismatch unless it compares at least half as many as the fullest trial does.
 pub fn try_offsets(
   crossings: [Crossing],
   gauge: TideRecord,
@@ -35,27 +37,30 @@ pub fn try_offsets(
   var trials = List<Trial>()
   for offset in range.low..=range.high by trial_step {
     settings = Settings { clock_offset: offset, longest_gap }
-    trials.push(Trial {
-      offset,
-      agreement: summarize(check_all(crossings, gauge, settings), settings.tolerance),
-    })
+    sizes = mismatch_sizes(check_all(crossings, gauge, settings))
+    trials.push(Trial { offset, compared: sizes.size, mismatch: capped_mismatch(sizes) })
   }
 
-  most = trials.map(trial => trial.compared()).max() else 0
+  most = trials.map(trial => trial.compared).max() else 0
   for edit trial in trials {
-    if trial.compared() < max(fewest_crossings, most.ceil_div(2)) { trial.agreement = none }
+    if trial.compared < max(fewest_crossings, most.ceil_div(2)) { trial.mismatch = none }
   }
 
   trials
 }
 
-fn Trial.compared(self) -> Int { @agreement?.compared else 0 }
+// A position that jumps makes false crossings, whose mismatches would outweigh all the true ones.
+fn capped_mismatch(sizes: [Meters]) -> Meters? {
+  if sizes.is_empty() { return none }
+  cap = max(median(sizes) * 5, 0.1)
+  root_mean_square(sizes.map(size => min(size, cap)))
+}
 
 // Only the bottom of a clear dip is offered. If the tide rose steadily throughout, every offset
 // fits equally well, and if the curve is still falling where it ends, the answer may lie beyond.
 pub fn best_offset(trials: [Trial]) -> ClockOffset? {
-  curve = trials.filter_map(trial => trial.agreement.map(found => (trial.offset, found.typical)))
-  bottom = try curve.find_min_by(((offset, typical)) => (typical, offset.abs()))
+  curve = trials.filter_map(trial => trial.mismatch.map(mismatch => (trial.offset, mismatch)))
+  bottom = try curve.find_min_by(((offset, mismatch)) => (mismatch, offset.abs()))
   lowest = curve[bottom].1
   rim = lowest + lowest.div(4, :up) + 0.005
   if not curve[..bottom].any(point => point.1 > rim)

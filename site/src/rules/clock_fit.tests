@@ -48,7 +48,7 @@ test "an offset that loses too many crossings isn't scored" {
     20,
     OffsetRange {},
   )
-  scored = trials.filter(trial => trial.agreement is not none).map(trial => Int(trial.offset))
+  scored = trials.filter(trial => trial.mismatch is not none).map(trial => Int(trial.offset))
   expect (scored.min(), scored.max()) == (some(-1200), some(600))
 }
 
@@ -74,4 +74,22 @@ test "a few false crossings, however far out, move the best fit by no more than 
   }
 
   expect best(crossings, gauge_of(turning)) is some(offset) and (offset - slow * 60).abs() <= 60
+}
+
+// The point on the curve at an offset of 0, for crossings that are out by this much.
+fn curve_for(differences: [Meters]) -> Meters? {
+  crossings = differences.map(difference => Crossing {
+    position: Point { east: 0.0, north: 0.0 },
+    first: Pass { time: 0, depth: 50.0 },
+    second: Pass { time: minute, depth: difference + 50.0 },
+  })
+
+  try_offsets(crossings, gauge_of(_ => 1.0), 20, OffsetRange { low: 0, high: 0 })[0].mismatch
+}
+
+test "in the curve, a mismatch counts for at most five times the median, or else 0.1 m" {
+  expect curve_for([0.1, -0.2, 0.9]) == 0.535       // All count in full.
+  expect curve_for([0.1, -0.2, -9.0]) == 0.592      // The last counts as 1.
+  expect curve_for([9.0, 0.1, -0.2, 0.0]) == 0.512  // So does the first, as the median is 0.2.
+  expect curve_for([0.0, 0.0, 0.0, 9.0]) == 0.05    // The last counts as 0.1.
 }

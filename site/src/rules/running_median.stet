@@ -86,7 +86,8 @@ fn carried_on(depth: Meters, next: Meters, next_but_one: Meters) -> Meters {
   median([depth, next, next * 2 - next_but_one])
 }
 
-fn median(depths: [Meters]) -> Meters {
+// Of two in the middle, this is the larger.
+pub fn median(depths: [Meters]) -> Meters {
   claim is_median_of(depths, result)
   claim depths.has(result)
 

@@ -46,10 +46,10 @@ pub view ClockSlider() {
 
 view MismatchCurve() {
   live across = Axis { low: F64(@range.low), high: F64(@range.high), ticks: [] }
-  live worst = @trials.filter_map(trial => trial.agreement?.typical).max()
+  live worst = @trials.filter_map(trial => trial.mismatch).max()
   live up = Axis { low: 0.0, high: max(to_float(@worst else 0), 0.1), ticks: [] }
   live pieces = @trials
-    .split_where(trial => trial.agreement is none)
+    .split_where(trial => trial.mismatch is none)
     .map(piece => piece.filter_map(trial => spot_of(trial, @across, @up)))
 
   if @worst is not none {
@@ -65,5 +65,5 @@ view MismatchCurve() {
 }
 
 fn spot_of(trial: Trial, across: Axis, up: Axis) -> Spot? {
-  Spot { x: across.x(F64(trial.offset)), y: up.y(to_float(try trial.agreement?.typical)) }
+  Spot { x: across.x(F64(trial.offset)), y: up.y(to_float(try trial.mismatch)) }
 }
