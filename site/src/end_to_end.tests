@@ -134,3 +134,26 @@ test "every sounding has the same fate, however each row ends" (rows: List<(Kind
   files = exported(Pasted { soundings, tide, lines }, adjusted)
   expect fates_in(csv_file([], files.levels), csv_file([], files.rejects)) == expected_fates(kinds)
 }
+
+// What becomes of each row of a log, with one line that runs east from 0,0.
+fn fates_of(
+  soundings: Str,
+  tide: Str = "2026-09-14 10:00,1.0\n2026-09-14 10:20,1.0",
+  settings: Settings = Settings {},
+) -> List<Text> {
+  files = exported(Pasted { soundings, tide, lines: "A,0,0,100,0" }, settings)
+  levels = files.levels.map(row => "{row.source_row}: {row.bed_level_m} at {row.chainage_m}")
+  levels + files.rejects.map(reject => "{reject.row}: {reject.reason}. {reject.detail}")
+}
+
+fn gauge_with(height: Str) -> Text {
+  "2026-09-14 10:00,1.0\n2026-09-14 10:10,{height}\n2026-09-14 10:20,1.2"
+}
+
+test "a gauge's code for no reading isn't a tide, and leaves a gap" {
+  (sounding, tide) = ("2026-09-14 10:08,10,0,5", gauge_with(each("-9.99", "-9")))
+  expect fates_of(sounding, tide: tide) == ["1: -3.920 at 10.000"]
+  expect fates_of(sounding, tide: tide, settings: Settings { longest_gap: 15 })
+    == ["1: Tide gap. The gauge was silent for 20 min from 2026-09-14 10:00:00."]
+  expect fates_of(sounding, tide: gauge_with("-8.9")) == ["1: -11.920 at 10.000"]
+}
