@@ -286,3 +286,22 @@ test "a stray tab at the end of each row is ignored" {
 test "a signed height with a decimal comma isn't taken for a time's offset" {
   expect read_tide(each("2026-09-14 08:30 +04,25", "2026-09-14 08:30:00 -01,25")).items == []
 }
+
+type Code = Meters where -100 <= it <= -9
+
+test "a code for no reading is listed, and the rest are read as if it weren't there" (
+  rows: List<(Few, Few, Code?)>,
+) {
+  var with_codes = "", without = ""
+  for (minutes, height, code) in rows {
+    row = "1970-01-01 00:0{minutes},{code else Meters.units(height * 3000 - 8999)}\n"
+    with_codes.add(row)
+    without.add(if code is none { row } else { "\n" })
+  }
+
+  (sheet, plain) = (read_tide(with_codes), read_tide(without))
+  coded = List.filled_by(rows.size, i => i + 1).filter(row => rows[row - 1].2 is not none)
+  expect sheet.items == plain.items
+  expect sheet.bad_rows.map(bad => Int(bad.row))
+    == (coded + plain.bad_rows.map(bad => Int(bad.row))).sorted()
+}
