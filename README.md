@@ -25,8 +25,6 @@ It's written in Stet, whose pages are experimental, and has only been tried in C
 - **Should a comment be able to give the columns or units?** It can't, so under
   `# time,y,x,depth_ft` the rows are read in the usual order, as meters. A column that gives each
   row's unit is ignored too.
-- **Should the tide be screened too?** Any height within 50 m is believed, even a gauge's code for
-  "no reading" such as -9.99 or 0.
 - **Is a repeated row a second sounding?** It's taken for one, so a log that's pasted twice is
   exported twice.
 - **Is `1,250` a thousand or one and a quarter?** Between tabs or semicolons it's 1.25.
@@ -61,9 +59,9 @@ take each row's time and numbers as they were read, and that reading is only tes
   comment or a heading is in the two files exactly once, and nothing else is. Unless it starts with
   `# `, a row is never passed over if one of its cells is a number, `NaN`, `#VALUE!` or `#N/A`.
 - **No tide is guessed.** The tide record holds just the pasted readings that can be read and that
-  no other row disputes. A sounding only gets a bed level if the gauge was read at its corrected
-  time, or on both sides of it no further apart than the limit. The tide is then within a
-  millimeter of the straight line between the two readings.
+  no other row disputes, and none of -9 m or lower. A sounding only gets a bed level if the record
+  has a reading at its corrected time, or on both sides of it no further apart than the limit. The
+  tide is then within a millimeter of the straight line between the two readings.
 - **Each correction applies exactly once.** A bed level is the sum above, from the untouched raw
   depth, with the tide at the boat's time plus one clock offset.
 - **A level is where it says it is.** Walk its chainage along the line that it names, and its offset
@@ -117,8 +115,11 @@ and another opens 50,000 soundings.
 - Where a heading has rivals for one column, `raw depth` beats `depth`, `easting` beats `E` or `x`,
   and `name` beats `id`. Between equals, such as `tide` and `water level`, the rows are left out
   until you rename one.
-- Tide rows that disagree about one time are all left out, as is a height beyond 50 m. So are a
-  line under 1 m long, and a second line with the same name.
+- A gauge's height of -9 m or lower is taken for a code for "no reading". It's left out and listed
+  under Data, as is one over 50 m. Neither disputes another row, and the gap limit applies to the
+  readings that remain. A false 0 can't be told from a real one, so it's believed.
+- Tide rows that disagree about one time are all left out. So are a line under 1 m long, and a
+  second line with the same name.
 - Units aren't converted. If a heading or a row of units gives a length in feet, inches, yards,
   fathoms, mm, cm, dm or km, the rows from there to the next heading are left out.
 - A sounding with several faults gets the first of: unreadable, no bottom, spike, no tide, off line.

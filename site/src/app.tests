@@ -71,7 +71,7 @@ test "the extremes of time and place are drawn and listed like anything else" {
   (first, last) = ("0000-01-01 00:00", "9999-12-31 23:59:59.999")
   tab = open_with(Pasted {
     soundings: "{last},1e9,1e9,12000\n{first},-1e9,-1e9,0.001\n{first},-1e9,-1e9,0.001",
-    tide: each("{first},50\n{last},-50", "{first},0", "{last},0"),
+    tide: each("{first},50\n{last},-8.999", "{first},50\n{last},-50", "{first},0", "{last},0"),
     lines: each("A,-1e9,-1e9,1e9,1e9", "A,0,0,1,0", ""),
   })
 

@@ -241,11 +241,16 @@ fn line_in(cells: [Text]) -> Line {
 
 fn reading_in(cells: [Text]) -> Reading {
   time = time_in(cells[0])
-  height = Height.of(to_meters(number_in(cells[1], "height"))) else fail Problem {
-    sentence: "A height of {cells[1]} m is more than 50 m from the gauge's zero.",
+  given = to_meters(number_in(cells[1], "height"))
+  if Height.of(given) is some(height) { return Reading { time, height } }
+
+  fault = if -50 <= given < 0 {
+    "is taken for a code for “no reading”, as is any of -9 m or lower"
+  } else {
+    "is more than 50 m from the gauge's zero"
   }
 
-  Reading { time, height }
+  fail Problem { sentence: "A height of {cells[1]} m {fault}." }
 }
 
 fn time_in(cell: Str) -> Time {

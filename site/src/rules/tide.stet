@@ -1,9 +1,8 @@
 // The tide gauge's record, and the height of the water between its readings.
 import ./units { Meters, Time, minute }
 
-// No tide comes near this limit, but the codes that gauges log for "no reading", such as -99, pass
-// it.
-pub type Height = Meters where -50 <= it <= 50
+// The codes that gauges log for "no reading", such as -9.99 and 999, are outside these limits.
+pub type Height = Meters where -9 < it <= 50
 pub type GapMinutes = Int where 1 <= it <= 360, "Give a whole number of minutes from 1 to 360."
 
 // The water's height above the gauge's zero, at a time on the gauge's clock.
