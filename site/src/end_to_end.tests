@@ -157,3 +157,24 @@ test "a gauge's code for no reading isn't a tide, and leaves a gap" {
     == ["1: Tide gap. The gauge was silent for 20 min from 2026-09-14 10:00:00."]
   expect fates_of(sounding, tide: gauge_with("-8.9")) == ["1: -11.920 at 10.000"]
 }
+
+const in_feet = "Unreadable. The heading says feet, but lengths have to be in meters."
+
+test "a heading in a comment gives the columns and their units" {
+  row = "2026-09-14 10:00:00,0,10,5"
+  expect fates_of("# time,y,x,depth\n{row}") == ["2: -4.000 at 10.000"]
+  expect fates_of("# time,y,x,depth_ft\n{row}") == ["2: {in_feet}"]
+}
+
+test "a remark that happens to name the gauge's columns is still a comment" {
+  tide = "# tide level at time of survey\n2026-09-14 10:00,1.0\n2026-09-14 10:20,1.0"
+  expect fates_of("2026-09-14 10:00:00,10,0,5", tide: tide) == ["1: -4.000 at 10.000"]
+}
+
+test "a row that gives its own unit as feet is left out, and the next is read" {
+  log = "time,x,y,depth,unit\n2026-09-14 10:00:00,10,0,15,ft\n2026-09-14 10:00:01,12,0,5,m"
+  expect fates_of(log) == [
+    "3: -4.000 at 12.000",
+    "2: Unreadable. The row says feet, but lengths have to be in meters.",
+  ]
+}
