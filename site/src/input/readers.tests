@@ -154,8 +154,19 @@ fn tides_in(unit: Str) -> List<Text> {
     "time,height (m)\n2026-09-14 08:00,1\ntime,{name}",
   ])
 
+  comments = [
+    "# time,Height ({unit})",
+    "#time,height_{unit}",
+    "## Date,Time,Level{capital}",
+    "# time height{unit}",
+    "Harbor gauge\n# time;Water level [{unit} NHN]\n\n# Calm",
+    "time,height (m)\n2026-09-14 08:00,1\n# time,tide in {unit}",
+  ]
+
   unit_rows = ["time,height\nUTC,{unit}", "Date,Time,Height\nyyyy-mm-dd,hh:mm,{unit}"]
-  (headings + unit_rows).map(heading => "{heading}\n2026-09-14,08:30,4.5")
+  unit_columns = ["time,height,unit", "# time,height,Units"]
+  (headings + comments + unit_rows).map(heading => "{heading}\n2026-09-14,08:30,4.5")
+    + unit_columns.map(heading => "{heading}\n2026-09-14,08:30,4.5,{unit}")
 }
 
 fn has_the_reading(text: Str) -> Bool {
@@ -304,4 +315,55 @@ test "a code for no reading is listed, and the rest are read as if it weren't th
   expect sheet.items == plain.items
   expect sheet.bad_rows.map(bad => Int(bad.row))
     == (coded + plain.bad_rows.map(bad => Int(bad.row))).sorted()
+}
+
+test "a heading in a comment puts each column in its place" (seed: u16, has_spare: Bool) {
+  unit = each("", "_m", "(meters)")
+  var columns: List<(Text, Text)> = [
+    ("time", "1970-01-01T00:00"),
+    ("x{unit}", "10"),
+    ("y{unit}", "20"),
+    ("depth{unit}", "5"),
+  ]
+
+  if has_spare { columns.push(("200kHz", "4.5")) }
+  var rng = random.new(seed)
+  rng.shuffle(edit columns)
+  separator = each(",", "\t", ";", " ")
+  heading = columns.map(column => column.0).join(separator)
+  row = columns.map(column => column.1).join(separator)
+  mark = if has_spare { "# " } else { each("# ", "#", "#\t") }
+  sheet = read_soundings("{mark}{heading}{each("", separator)}\n{row}{each("", separator)}")
+  expect sheet.items
+    == [Sounding { row: 2, time: 0, position: Point { east: 10.0, north: 20.0 }, depth: 5.0 }]
+  expect sheet.bad_rows == [] and sheet.notes == []
+}
+
+test "a comment changes nothing unless it names every column and is as wide as the data" (
+  picks: List<u8>,
+) {
+  words = ["time", "tide", "height_ft", "at", "survey"]
+  cells = picks.first_items(4).map(pick => words[pick % words.size])
+  if cells.size == 2 and cells.has("time") and (cells.has("tide") or cells.has("height_ft")) {
+    return
+  }
+
+  comment = "# {cells.join(each(",", " "))}"
+  (above, row) = each(("", "2026-09-14 08:30,4.5"), ("height,time", "4.5,2026-09-14 08:30"))
+  expect has_the_reading("{above}\n{comment}\n{row}")
+}
+
+test "a row in another unit is listed, and the rest are read as if it weren't there" (
+  rows: List<(Few, Few, Bool)>,
+) {
+  var mixed = "unit,time,height\n", without = "unit,time,height\n"
+  for (minutes, height, is_in_feet) in rows {
+    row = "1970-01-01 00:0{minutes},{height}\n"
+    mixed.add("{if is_in_feet { "ft" } else { "m" }},{row}")
+    without.add(if is_in_feet { "\n" } else { ",{row}" })
+  }
+
+  (sheet, plain) = (read_tide(mixed), read_tide(without))
+  expect sheet.items == plain.items
+  expect sheet.bad_rows.size == plain.bad_rows.size + rows.count(row => row.2)
 }
