@@ -22,9 +22,6 @@ It's written in Stet, whose pages are experimental, and has only been tried in C
 - **Is a first row of unknown words a heading?** It could be a logger's error, so it's listed among
   the rejects. The rows below it are still read, in the usual order of columns. So are those below
   a heading that's under a title and doesn't name every column.
-- **Should a comment be able to give the columns or units?** It can't, so under
-  `# time,y,x,depth_ft` the rows are read in the usual order, as meters. A column that gives each
-  row's unit is ignored too.
 - **Is a repeated row a second sounding?** It's taken for one, so a log that's pasted twice is
   exported twice.
 - **Is `1,250` a thousand or one and a quarter?** Between tabs or semicolons it's 1.25.
@@ -112,6 +109,9 @@ and another opens 50,000 soundings.
   no digit and no spreadsheet error. Otherwise it's listed as unreadable, as `#VALUE!,12,0,5` is.
 - A heading has no number, `NaN` or spreadsheet error in it, and names every column. Failing that,
   it takes two of these: it's the top row, it names a column, it gives another unit.
+- A comment counts as a heading if, without its `#`, it would name every column, in any unit, and
+  has as many columns as the next row of data. So `# time,y,x,depth_ft` is one, unless that row is
+  cut short. Other comments stay comments, even one that gives only units.
 - Where a heading has rivals for one column, `raw depth` beats `depth`, `easting` beats `E` or `x`,
   and `name` beats `id`. Between equals, such as `tide` and `water level`, the rows are left out
   until you rename one.
@@ -121,7 +121,8 @@ and another opens 50,000 soundings.
 - Tide rows that disagree about one time are all left out. So are a line under 1 m long, and a
   second line with the same name.
 - Units aren't converted. If a heading or a row of units gives a length in feet, inches, yards,
-  fathoms, mm, cm, dm or km, the rows from there to the next heading are left out.
+  fathoms, mm, cm, dm or km, the rows from there to the next heading are left out. Under a column
+  headed `unit` or `units`, a row that gives one of those is left out by itself.
 - A sounding with several faults gets the first of: unreadable, no bottom, spike, no tide, off line.
 - A tie goes to the line that's listed first. Where lines cross, a sounding goes to the nearer,
   whichever the boat was running, so a mismatch there shows as a notch in the profile.

@@ -31,6 +31,12 @@ pub fn other_unit_in(heading: Str, is_name: fn(Str) -> Bool) -> OtherUnit? {
   none
 }
 
+// This is true of what follows the name in "depth_ft", "Depth (meters)" and "Level (US ft MLLW)".
+pub fn starts_with_unit(text: Str) -> Bool {
+  word = words_of(text).first_where(each => each != "us" and each != "survey") else return false
+  word is "m" | "meter" | "meters" | "metre" | "metres" or by_spelling.any(known => known.0 == word)
+}
+
 // Gives "depth" and "ft" for both "Depth (ft)" and "DepthFt".
 fn words_of(heading: Str) -> List<Text> {
   var spaced = ""

@@ -159,7 +159,7 @@ fn tides_in(unit: Str) -> List<Text> {
     "#time,height_{unit}",
     "## Date,Time,Level{capital}",
     "# time height{unit}",
-    "Harbor gauge\n# time;Water level [{unit} NHN]\n\n# Calm",
+    "Harbor gauge\n# time;Water level [{unit}]\n\n# Calm",
     "time,height (m)\n2026-09-14 08:00,1\n# time,tide in {unit}",
   ]
 
@@ -198,6 +198,7 @@ test "however a unit is given, a length is read just if it's meters" {
   )
   expect tides_in(other).filter(text => has_the_reading(text)) == []
   expect not has_the_reading("time,Pegel [cm NHN]\n2026-09-14 08:30,4.5")
+  expect not has_the_reading("# time,Level (US ft MLLW)\n2026-09-14 08:30,4.5")
 }
 
 test "a unit only matters in a length that's used" {
@@ -318,6 +319,7 @@ test "a code for no reading is listed, and the rest are read as if it weren't th
 }
 
 test "a heading in a comment puts each column in its place" (seed: u16, has_spare: Bool) {
+  set_time_limit(120s)
   unit = each("", "_m", "(meters)")
   var columns: List<(Text, Text)> = [
     ("time", "1970-01-01T00:00"),

@@ -2,10 +2,12 @@
 // listed with its problem.
 import ../rules/soundings { BadRow }
 import ./cells { read_number, read_time, split_cells }
-import ./other_units { OtherUnit, other_unit_in }
+import ./other_units { OtherUnit, other_unit_in, starts_with_unit }
 
 const not_a_comment =
   "It starts with #, but looks like data. For a comment, put a space after the #."
+
+const unit_column = Column { label: "unit", names: [["unit", "units"]] }
 
 // `names` is what a heading may call the column, in lower case with no spaces or punctuation. A
 // later group of them only counts if the heading has none from an earlier one.
@@ -19,8 +21,13 @@ pub data Sheet<T> { items: List<T> = [], bad_rows: List<BadRow> = [], notes: Lis
 pub data Row { number: Size, text: Text, cells: List<Text> }
 
 // How many cells a row has, and where each wanted column is among them. With a `refusal`, no row
-// can be trusted.
-type Layout { width: Int, positions: List<Int?>, refusal: Text? = none }
+// can be trusted. Each row gives its own unit in the cells at `unit_positions`.
+type Layout {
+  width: Int,
+  positions: List<Int?>,
+  unit_positions: List<Int> = [],
+  refusal: Text? = none,
+}
 
 pub fn read_sheet(text: Str, columns: [Column]) -> Sheet<Row> {
   spec pasted = with_line_feeds(text).lines()
@@ -40,7 +47,8 @@ pub fn read_sheet(text: Str, columns: [Column]) -> Sheet<Row> {
 
   plain = with_line_feeds(text)
   rows = plain.lines()
-  top = top_row(rows)
+  commented = commented_headings(rows, columns)
+  top = top_row(rows, commented)
   var sheet = Sheet<Row> {}, comments = 0
   var layout = Layout { width: columns.size, positions: List.filled_by(columns.size, i => some(i)) }
   for index, row in rows {
@@ -53,14 +61,14 @@ pub fn read_sheet(text: Str, columns: [Column]) -> Sheet<Row> {
     if row.is_blank() { continue }
     cells = split_cells(row)
     if is_comment(row, cells, columns) {
-      comments += 1
+      if commented.get(index) is some(given) { layout = copy given } else { comments += 1 }
     } else if starts_with_hash(row) {
       sheet.bad_rows.push(BadRow { row: index + 1, text: row, problem: not_a_comment })
     } else if is_heading(cells, columns, top == index) {
-      layout = layout_of(cells, columns)
+      layout = layout_of(cells, columns, columns.map(column => column.find_in(cells)))
       sheet.notes.append(assumptions(cells, columns, layout))
     } else {
-      layout.heed_units(cells, columns)
+      if could_be_units(cells) { layout.heed_units(cells, columns) }
       sheet.items.push(Row {
         number: index + 1,
         text: row,
@@ -93,7 +101,8 @@ pub spec fn is_entry(rows: [Str], number: Int, columns: [Column]) -> Bool {
   row = rows[number - 1]
   if row.is_blank() { return false }
   if starts_with_hash(row) { return not is_comment(row, split_cells(row), columns) }
-  not is_heading(split_cells(row), columns, top_row(rows) == number - 1)
+  top = top_row(rows, commented_headings(rows, columns))
+  not is_heading(split_cells(row), columns, top == number - 1)
 }
 
 // This is worded from the engineer's side, and doesn't ask what a comment or a heading is. Unless
@@ -112,9 +121,46 @@ pub proof fn data_is_never_passed_over(rows: [Str], number: Int, columns: [Colum
   claim is_entry(rows, number, columns)
 }
 
-// Where a heading would be expected.
-fn top_row(rows: [Str]) -> Int? {
-  rows.find_where(row => not row.is_blank() and not starts_with_hash(row))
+// Where a heading would be expected, unless a comment above it was one.
+fn top_row(rows: [Str], commented: Map<Int, Layout>) -> Int? {
+  top = try rows.find_where(row => not row.is_blank() and not starts_with_hash(row))
+  if commented.any((index, _) => index < top) { none } else { top }
+}
+
+// The comments that name every column and have as many as the next row of data, by their index.
+// Going up from the bottom, no row is searched twice.
+fn commented_headings(rows: [Str], columns: [Column]) -> Map<Int, Layout> {
+  var found = Map<Int, Layout>(), next_data = List<Text>(), searched = rows.size
+  for index, row in reverse rows {
+    if not starts_with_hash(row) { continue }
+    text = row.replace("#", "")
+
+    // A tab after the # may only be a space, or may end a column that's headed "#".
+    headings = [split_cells(text.trim_start()), split_cells(text)].filter(
+      cells => columns.all(column => not column.find_in_any_unit(cells).is_empty())
+    )
+    if headings.is_empty() or not is_comment(row, split_cells(row), columns) { continue }
+
+    if rows[index..searched].first_where(is_row_of_data) is some(below) {
+      next_data = split_cells(below)
+    }
+
+    searched = index
+    heading = headings.filter_map(cells => fitted(cells, next_data)).first() else continue
+    found[index] =
+      layout_of(heading, columns, columns.map(column => column.find_in_any_unit(heading)))
+  }
+
+  found
+}
+
+fn is_row_of_data(row: Str) -> Bool { not starts_with_hash(row) and split_cells(row).any(is_data) }
+
+// The heading, if it has as many columns as the row. Either may end in spare separators.
+fn fitted(heading: [Text], row: [Text]) -> List<Text>? {
+  width = min(heading.size, row.size)
+  if (heading[width..] + row[width..]).any(cell => not cell.is_empty()) { return none }
+  heading[..width]
 }
 
 fn opening(row: Str) -> Str { row.trim_start().trim_prefix("\"") }
@@ -169,9 +215,30 @@ fn Column.find_in(self, heading: [Text]) -> List<Int> {
   []
 }
 
-// If there are no columns to spare, those with unknown names are taken to be in the usual order.
-fn layout_of(heading: [Text], columns: [Column]) -> Layout {
-  var positions = columns.map(column => column.find_in(heading).first())
+// Failing a plain name, this takes one that a unit follows, as in "depth_ft".
+fn Column.find_in_any_unit(self, heading: [Text]) -> List<Int> {
+  found = @find_in(heading)
+  if not found.is_empty() or not @is_length { return found }
+  names = @names.flat_map(group => group)
+  @find_in(heading.map(cell => names.first_where(name => is_name_and_unit(cell, name)) else cell))
+}
+
+fn is_name_and_unit(cell: Str, name: Str) -> Bool {
+  var matched = 0
+  for at, c in cell.lower_ascii().bytes {
+    if matched == name.size { return starts_with_unit(cell[at..]) }
+    if c is not 'a'..='z' | '0'..='9' { continue }
+    if c != name[matched] { return false }
+    matched += 1
+  }
+
+  false
+}
+
+// `named_at` has the cells that name each column. If there are no columns to spare, those with
+// unknown names are taken to be in the usual order.
+fn layout_of(heading: [Text], columns: [Column], named_at: [List<Int>]) -> Layout {
+  var positions = named_at.map(places => places.first())
   if heading.size == columns.size {
     for spare in 0..heading.size {
       if not positions.has(some(spare)) and positions.find(none) is some(unnamed) {
@@ -180,9 +247,14 @@ fn layout_of(heading: [Text], columns: [Column]) -> Layout {
     }
   }
 
-  var layout = Layout { width: heading.size, positions }
-  for column in columns {
-    [one, other, ..] = column.find_in(heading) else continue
+  var layout = Layout {
+    width: heading.size,
+    positions,
+    unit_positions: unit_column.find_in(heading),
+  }
+
+  for i, column in columns {
+    [one, other, ..] = named_at[i] else continue
     layout.refusal = "Both “{heading[one]}” and “{heading[other]}” could be the {column.label}. Rename the one that isn't."
   }
 
@@ -192,11 +264,14 @@ fn layout_of(heading: [Text], columns: [Column]) -> Layout {
 
 // Units may be in a heading, in a row of their own below it, or in one that wasn't recognized. So
 // any row without a number or a time can give them, and they hold until the next heading.
+fn could_be_units(cells: [Text]) -> Bool {
+  cells.all(cell => read_number(cell) is none and read_time(cell) is none)
+}
+
 fn Layout.heed_units(edit self, cells: [Text], columns: [Column]) {
   // A row of units has one cell more than its heading if the date and the time have one each.
   extra = cells.size - @width
   if not 0 <= extra <= 1 { return }
-  if cells.any(cell => read_number(cell) is not none or read_time(cell) is not none) { return }
   for i, column in columns {
     position = @positions[i] else continue
     unit = column.other_unit_in(cells[position + extra]) else continue
@@ -229,6 +304,11 @@ fn Layout.pick(self, cells: [Text], columns: [Column]) -> List<Text> {
   if @refusal is some(sentence) { fail Problem { sentence } }
   if cells.size < @width or cells[@width..].any(cell => not cell.is_empty()) {
     fail Problem { sentence: "Expected {@width} columns, but found {cells.size}." }
+  }
+
+  for position in @unit_positions {
+    unit = other_unit_in(cells[position], _ => false) else continue
+    fail Problem { sentence: "The row says {unit.name}, but lengths have to be in meters." }
   }
 
   var picked = List<Text>()

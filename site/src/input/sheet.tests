@@ -138,3 +138,15 @@ test "no row goes missing, whichever of its cells have failed" (
   expect numbers.sorted()
     == List.filled_by(rows.size, i => i + 1).filter(row => not is_blank[row - 1])
 }
+
+test "a comment is measured against the next row of data, past any row of words" {
+  expect read("# depth,x\n\n# Calm\nno fix yet\n5,7").items == ["5: 7|5"]
+  expect read("# depth,x\n# x,depth,speed\n5,7").items == ["3: 7|5"]
+  expect read("# depth,x\n5,7,1\n5,7").items == ["3: 5|7"]
+  expect read("5,7\n# depth,x").notes == ["Passed over 1 row starting with #."]
+  expect read("#\tdepth\tx\n1\t5\t7").items == ["2: 7|5"]
+}
+
+test "the row under a commented heading is no more a heading than under any other" {
+  expect read("{each("", "# ")}depth,x,rain\nm,m,mm\n5,7,0").items == ["2: m|m", "3: 7|5"]
+}
