@@ -134,3 +134,26 @@ test "a run of three can only lose its middle, and a shorter one nothing" {
   expect spikes_among([5.0, 1.0, 5.0]) == [1]
   expect spikes_among([1.0, 5.0, 5.0]).is_empty() and spikes_among([1.0, 5.0]).is_empty()
 }
+
+// Running the line the other way has to reject the same soundings.
+fn spikes_either_way(depths: [Meters], neighbors: Neighbors) -> List<Int> {
+  settings = Settings { spike_neighbors: neighbors }
+  forward = spikes_among(depths, settings)
+  expect spikes_among(depths.reversed(), settings).map(i => depths.size - 1 - i).sorted() == forward
+  forward
+}
+
+fn slope_to(last: Int) -> List<Meters> {
+  List.filled_by(last - 1, i => Meters.units(2000 + i * 1000))
+}
+
+test "a false echo near the end of a steep slope is rejected, and the bed beyond it is kept" {
+  // A good sounding that has all its neighbors is still outvoted, as the 5 is here.
+  var short = slope_to(13)
+  short[1] = 6.0
+  expect spikes_either_way(short, 3) == [1, 3]
+
+  var long = slope_to(25)
+  long[7] = 3.6
+  expect spikes_either_way(long, 8) == [7]
+}
