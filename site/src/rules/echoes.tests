@@ -157,3 +157,26 @@ test "a false echo near the end of a steep slope is rejected, and the bed beyond
   long[7] = 3.6
   expect spikes_either_way(long, 8) == [7]
 }
+
+type RunSize = Int where 4 <= it <= 56
+type StepMm = Int where -3000 <= it <= 3000
+
+// The echo is just clear of both its neighbors, or is at the depth of the bed further along.
+test "a lone false echo is found anywhere on a steady slope, and costs nothing at either end" (
+  size: RunSize,
+  step: StepMm,
+  neighbors: Neighbors,
+  seed: u16,
+) {
+  var rng = random.new(seed)
+  roughness = min(step.abs() / 10, 80)
+  bed = List.filled_by(size, i => Meters.units(400_000 + i * step + rng.below(roughness + 1)))
+  reach = min(neighbors, (size - 1) / 2)
+  for place in 1..size - 1 {
+    error = step.abs() * (1 + rng.below(reach + 1)) + roughness + 501
+    var depths = copy bed
+    depths[place] += Meters.units(if rng.below(2) == 0 { error } else { -error })
+    spikes = spikes_among(depths, Settings { spike_neighbors: neighbors })
+    expect spikes.filter(i => i == place or i < reach or i >= size - reach) == [place]
+  }
+}
