@@ -128,8 +128,15 @@ and another opens 50,000 soundings.
   whichever the boat was running, so a mismatch there shows as a notch in the profile.
 - A spike is judged on raw depths, so a real obstruction that's only a few soundings wide is taken
   for one, as may the tip of a sharp ridge or trough. Where the bed changes by more than the limit
-  from one sounding to the next, a spike can take its neighbors with it, and near the end of a run
-  all of those beyond it. Spikes are drawn on the profile, pinned to its edge if off its scale.
+  from one sounding to the next, a spike can take its neighbors with it. Spikes are drawn on the
+  profile, pinned to its edge if off its scale.
+- Near a run's end, where soundings lack some of their neighbors, a lone false echo on a steady
+  slope is rejected, and the slope's own soundings are kept. The echo has to be deeper than both
+  soundings beside it, or shallower than both, by more than the limit, and can't be the first or
+  last. The slope has to be steady for a window and one sounding more, which is 8 with 3 neighbors.
+  That means that no step goes the other way, or is further from the median step than the limit or
+  that step's own size. On any other steep bed, or with two false echoes side by side, one near an
+  end may still be kept, and the good soundings beyond it may be lost.
 - At the ends of a run a steady slope is kept, but a sudden step in the last few soundings is taken
   for false echoes. A run of three can only lose its middle sounding, and a shorter one none. So if
   soundings are further apart than the longest pause, no spike is found.

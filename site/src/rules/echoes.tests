@@ -180,3 +180,15 @@ test "a lone false echo is found anywhere on a steady slope, and costs nothing a
     expect spikes.filter(i => i == place or i < reach or i >= size - reach) == [place]
   }
 }
+
+test "a false echo at each end of a slope is found, even if one window holds both" {
+  var depths = slope_to(11)
+  depths[1] = 6.0
+  depths[7] = 0.5
+  expect spikes_either_way(depths, 4).filter(i => i < 4 or i >= 6) == [1, 7]
+}
+
+test "a terrace on a slope is kept, but not a step at its very end" {
+  expect spikes_either_way([2.0, 3.0, 5.0, 5.0, 6.0, 7.0, 8.0, 9.0], 1) == []
+  expect spikes_either_way([2.0, 3.0, 4.0, 5.0, 6.0, 7.0, 8.0, 20.0], 3) == [7]
+}

@@ -29,9 +29,67 @@ pub fn expected_depths(depths: [Meters], filter: SpikeFilter) -> List<Meters> {
     }
   }
 
-  start = expected_near_start(depths, middle, reach, filter.limit)
-  end = expected_near_start(depths.reversed(), middle.reversed(), reach, filter.limit).reversed()
-  start + middle + end
+  var start = expected_near_start(depths, middle, reach, filter.limit)
+  if not is_level(depths[..2 * reach + 1], filter.limit) {
+    start = slope_past_lone_echoes(depths, reach, filter.limit) else start
+  }
+
+  var end = expected_near_start(depths.reversed(), middle.reversed(), reach, filter.limit)
+  if not is_level(depths[depths.size - 2 * reach - 1..], filter.limit) {
+    end = slope_past_lone_echoes(depths.reversed(), reach, filter.limit) else end
+  }
+
+  start + middle + end.reversed()
+}
+
+// Most of the window varies by no more than the limit, and the rest is well clear of that.
+fn is_level(window: [Meters], limit: Limit) -> Bool {
+  claim every bed: LevelBed {
+    if bed.stands_out_in(window, limit) and window.count(depth => bed.has(depth)) > window.size / 2 {
+      result
+    }
+  }
+
+  middle = median(window)
+  prove every bed: LevelBed {
+    if window.count(depth => bed.has(depth)) > window.size / 2 { bed.has(middle) }
+  } by {
+    majority_holds_the_median(bed, window, middle)
+  }
+
+  near = window.filter(depth => (depth - middle).abs() <= limit)
+  (some(low), some(high)) = (near.min(), near.max()) else panic("the median is near itself")
+  spread = high - low
+  near.size > window.size / 2
+    and spread <= limit
+    and not window.any(depth => limit < (depth - middle).abs() <= limit + spread)
+}
+
+// On a slope, one false echo moves every median around it by a step, and following those out to the
+// end loses the bed. So if the start is a steady slope but for lone false echoes, this gives that
+// slope. It looks as far as the two windows that the bed would be followed out from.
+fn slope_past_lone_echoes(depths: [Meters], reach: Size, limit: Limit) -> List<Meters>? {
+  require 2 * reach < depths.size, reach > 0
+  claim if result is some(bed) { bed.size == reach }
+
+  steps = List.filled_by(min(2 * reach + 1, depths.size - 1), i => depths[i + 1] - depths[i])
+  step = median(steps)
+  leeway = min(step.abs(), limit)
+  var bed: List<Meters> = [depths[0]]
+  for i in 1..steps.size + 1 {
+    ahead = bed[i - 1] + step
+    if (depths[i] - ahead).abs() <= leeway {
+      bed.push(depths[i])
+      continue
+    }
+
+    next = try depths.get(i + 1)
+    stands_clear = (depths[i] - median([bed[i - 1], depths[i], next])).abs() > limit
+    if not stands_clear or (next - ahead - step).abs() > leeway { return none }
+    bed.push(ahead)
+  }
+
+  if bed == depths[..bed.size] { none } else { bed[..reach] }
 }
 
 // Near an end the window shrinks to stay centered, since a lopsided one takes a slope for a spike.
