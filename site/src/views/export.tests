@@ -1,4 +1,4 @@
-import test_tabs { css }
+import test_tabs { BrowserTab, css }
 import ../input/pasted { Pasted }
 import ../small_survey {
   download, enter, lines, open_small_survey, open_with, soundings, table_rows, tide,
@@ -91,4 +91,37 @@ test "with no tide, there are only rejects to download" {
   tab = open_with(Pasted { soundings, lines })
   tab.click("Export")
   expect tab.is_disabled("Download bed levels") and not tab.is_disabled("Download rejects")
+}
+
+// Seven soundings a minute apart, and one with no echo so that there are rejects to download.
+fn sparse_survey() -> Pasted {
+  depths = [5, 5, 5, 1, 5, 5, 5, 0]
+  rows = List.filled_by(depths.size, i => "2026-09-14 10:0{i}:00,{i * 10},0,{depths[i]}")
+  Pasted { soundings: rows.join("\n"), tide, lines: "A,0,0,100,0" }
+}
+
+fn remarks_on_short_runs(tab: BrowserTab) -> List<Text> {
+  files = [download(tab, "Download bed levels"), download(tab, "Download rejects")]
+  said = tab.texts(css(".alert")) + files.flat_map(file => file.lines().map(row => Text(row)))
+  said.filter(each => each.contains("too short"))
+}
+
+test "the page and both files say how many soundings were too sparse to check for spikes" {
+  tab = open_with(sparse_survey())
+  remark = "7 soundings were in runs too short to check for spikes"
+  expect remarks_on_short_runs(tab) == [
+    "The sensor depth is still 0. {remark}. No crossing has checked these levels.",
+    "# Unchecked: {remark}",
+    "# Unchecked: {remark}",
+  ]
+  expect table_rows(tab).size == 7
+
+  tab.click("Remove spikes")
+  expect remarks_on_short_runs(tab) == []
+
+  tab.click("Remove spikes")
+  tab.click("Limits")
+  enter(tab, "Longest pause", "60")
+  expect remarks_on_short_runs(tab) == []
+  expect download(tab, "Download rejects").contains("\n4,2026-09-14 10:03:00,1.000,Spike,")
 }
