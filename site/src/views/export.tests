@@ -125,3 +125,30 @@ test "the page and both files say how many soundings were too sparse to check fo
   expect remarks_on_short_runs(tab) == []
   expect download(tab, "Download rejects").contains("\n4,2026-09-14 10:03:00,1.000,Spike,")
 }
+
+// Runs are made of the soundings with an echo, whether or not those end up on a line.
+type Ping = on_line | off_line | no_echo | after_pause
+type Pings = List<Ping> where it.size <= 14
+
+test "the count of unchecked soundings is of just those on a line in runs under four" (
+  pings: Pings,
+) {
+  set_time_limit(120s)
+  var rows = "", minutes = 0, runs: List<List<Ping>> = [[]]
+  for i, ping in pings {
+    if ping is :after_pause {
+      minutes += 1
+      runs.push([])
+    }
+
+    (north, depth) = (if ping is :off_line { 50 } else { 0 }, if ping is :no_echo { 0 } else { 5 })
+    rows.add("2026-09-14 10:{minutes.zero_pad(2)}:{i.zero_pad(2)},{i},{north},{depth}\n")
+    if ping is not :no_echo { runs[runs.size - 1].push(ping) }
+  }
+
+  count = runs.filter(run => run.size < 4).sum(run => run.count(ping => ping is not :off_line))
+  tab = open_with(Pasted { soundings: rows, tide, lines: "A,0,0,100,0" })
+  tab.click("Export")
+  said = tab.texts(css(".corrections dd")).filter(text => text.contains("too short"))
+  expect said.map(text => text.cut(' ').0.to_int()) == if count > 0 { [some(count)] } else { [] }
+}
