@@ -88,6 +88,7 @@ The proofs don't rule out a panic. These are only tested:
   number from a cell
 - telling a comment or a heading from any other row that has no such cell
 - spikes near the end of a run where the bed slopes or curves
+- counting the soundings in runs that are too short to check
 - measuring the distance to a line, which decides what's nearest and what's near enough
 - the times, reasons' names and sentences in the files, their order, and writing them as CSV text
 - finding the crossings, scoring them, and fitting the clock offset
@@ -140,6 +141,8 @@ and another opens 50,000 soundings.
 - At the ends of a run a steady slope is kept, but a sudden step in the last few soundings is taken
   for false echoes. A run of three can only lose its middle sounding, and a shorter one none. So if
   soundings are further apart than the longest pause, no spike is found.
+- While spike removal is on, Export warns how many of the soundings on a line were in runs of fewer
+  than four, and a `#` row in both files says so too. If there are none, nothing is said.
 - Crossings use soundings that are off line too. The path breaks at a step that's faster than
   15 m/s, so a position that jumps to 0,0 makes no crossings.
 - Two stretches of track, each about 10 m long, cross at most once, so that a boat lying still

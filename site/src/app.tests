@@ -83,6 +83,9 @@ test "the extremes of time and place are drawn and listed like anything else" {
     tab.click(css("[role=tab]:nth-child(4)"))
     expect tab.has_text(css(".tally h2"), "3 soundings")
     tab.click("Export")
-    expect tab.count(css(".corrections dt")) == 11
+
+    // Any level here is from a short run, which takes one more entry.
+    expect tab.count(css(".corrections dt"))
+      == if tab.is_disabled("Download bed levels") { 11 } else { 12 }
   }
 }

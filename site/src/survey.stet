@@ -10,6 +10,7 @@ import ./rules/echoes { good_soundings, screen }
 import ./rules/omissions { omitted_from }
 import ./rules/reduction { Profile, reduce }
 import ./rules/settings { Settings }
+import ./rules/short_runs { count_unchecked }
 
 pub live example_texts = example.survey()
 
@@ -30,6 +31,7 @@ pub live gauge = tide_record(@tide_sheet)
 live spike_filter = @settings.spike_filter()
 live echoes = screen(@log.items, @spike_filter)
 pub live reduction = reduce(@echoes, @log.bad_rows, @gauge, @plan.items, @settings)
+pub live unchecked = count_unchecked(@log.items, @reduction, @spike_filter)
 
 pub live crossings = find_crossings(good_soundings(@echoes), @spike_filter.longest_pause)
 pub live checks = check_all(@crossings, @gauge, @settings)

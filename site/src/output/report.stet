@@ -11,8 +11,9 @@ pub fn corrections_made(
   settings: Settings,
   reduction: Reduction,
   agreement: Agreement?,
+  unchecked: Int,
 ) -> List<Entry> {
-  [
+  var entries: List<Entry> = [
     Entry { label: "Bed level", text: "gauge zero + tide - sensor depth - raw depth" },
     Entry { label: "Reference", text: "meters above {settings.reference_name()}" },
     Entry { label: "Gauge zero", text: "{brief(settings.gauge_zero)} m above the reference" },
@@ -31,7 +32,19 @@ pub fn corrections_made(
       text: "{reduction.placed_count()} on a line and {reduction.rejects.size} rejected",
     },
   ]
+
+  if unchecked > 0 { entries.push(Entry { label: "Unchecked", text: short_run_caution(unchecked) }) }
+  entries
 }
+
+// The count has no commas, which would put its row of the file in quotes.
+pub fn short_run_caution(count: Int) -> Text {
+  subject = if count == 1 { "1 sounding was in a run" } else { "{count} soundings were in runs" }
+  "{subject} too short to check for spikes"
+}
+
+expect short_run_caution(1) == "1 sounding was in a run too short to check for spikes"
+expect short_run_caution(1200).starts_with("1200 soundings were ")
 
 fn spike_rule(settings: Settings) -> Text {
   if not settings.removes_spikes { return "not removed" }

@@ -4,11 +4,12 @@ import icons { Icon }
 import extra/data_table { DataTable, column }
 import ../output/level_rows { LevelRow, level_rows }
 import ../output/reject_rows { reject_rows }
-import ../output/report { corrections_made, csv_file }
+import ../output/report { corrections_made, csv_file, short_run_caution }
 import ../survey
 
 pub view ExportScreen() {
-  live corrections = corrections_made(survey.settings, survey.reduction, survey.agreement)
+  live corrections =
+    corrections_made(survey.settings, survey.reduction, survey.agreement, survey.unchecked)
   live rows = level_rows(survey.reduction, survey.settings)
 
   fn download_levels() {
@@ -45,6 +46,7 @@ fn cautions() -> List<Text> {
   if survey.reduction.placed_count() == 0 { return found }
   if survey.settings.sensor_depth == 0 { found.push("The sensor depth is still 0.") }
   if not survey.settings.removes_spikes { found.push("Spikes aren't being removed.") }
+  if survey.unchecked > 0 { found.push("{short_run_caution(survey.unchecked)}.") }
   match survey.agreement {
     none => found.push("No crossing has checked these levels.")
     some(checked) if checked.agreeing < checked.compared => found.push("Not all crossings agree.")

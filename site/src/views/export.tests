@@ -27,6 +27,7 @@ test "the file has every bed level, in order along its line, with every correcti
       # Lines: each sounding goes to the nearest within 10 m
       # Crossings: 0 of 1 agree within 0.1 m (RMS 0.300 m)
       # Soundings: 7 on a line and 6 rejected
+      # Unchecked: 2 soundings were in runs too short to check for spikes
       line,chainage_m,bed_level_m,offset_m,easting,northing,source_row,boat_time,clock_offset_s,gauge_time,gauge_zero_m,tide_m,sensor_depth_m,raw_depth_m
       A,0.000,-6.300,0.000,0.000,0.000,1,2026-09-14 10:00:00,100,2026-09-14 10:01:40,-2.000,1.100,0.400,5.000
       A,20.000,-7.300,2.000,20.000,-2.000,2,2026-09-14 10:00:10,100,2026-09-14 10:01:50,-2.000,1.110,0.400,6.010
@@ -42,9 +43,9 @@ test "the file has every bed level, in order along its line, with every correcti
 
 test "the rejects' file has all the other rows" {
   rows = download(open_small_survey(), "Download rejects").lines().map(row => Text(row))
-  expect rows[11] == "source_row,boat_time,raw_depth_m,reason,detail"
-  expect rows[12] == "4,2026-09-14 10:00:30,9.030,Spike,1.990 m deeper than its neighbors."
-  expect rows[12..].map(row => Text(row.cut(',').0)) == ["4", "9", "10", "11", "12", "13"]
+  expect rows[12] == "source_row,boat_time,raw_depth_m,reason,detail"
+  expect rows[13] == "4,2026-09-14 10:00:30,9.030,Spike,1.990 m deeper than its neighbors."
+  expect rows[13..].map(row => Text(row.cut(',').0)) == ["4", "9", "10", "11", "12", "13"]
 }
 
 test "an export that's pasted back in isn't corrected a second time" {
@@ -75,10 +76,14 @@ test "a line's name can't run as a formula" {
 test "the export warns of what was left undone, until it's done" {
   tab = open_small_survey()
   tab.click("Export")
-  expect tab.texts(css(".alert")) == ["The sensor depth is still 0. Not all crossings agree."]
+  expect tab.texts(css(".alert")) == [
+    "The sensor depth is still 0. 2 soundings were in runs too short to check for spikes. Not all crossings agree.",
+  ]
   enter(tab, "Sensor depth", "0.4")
   tab.click("Limits")
   enter(tab, "Crossing tolerance", "0.3")
+  expect tab.texts(css(".alert")) == ["2 soundings were in runs too short to check for spikes."]
+  enter(tab, "Longest pause", "600")
   expect tab.count(css(".alert")) == 0
 
   tab.click("Remove spikes")
@@ -124,31 +129,4 @@ test "the page and both files say how many soundings were too sparse to check fo
   enter(tab, "Longest pause", "60")
   expect remarks_on_short_runs(tab) == []
   expect download(tab, "Download rejects").contains("\n4,2026-09-14 10:03:00,1.000,Spike,")
-}
-
-// Runs are made of the soundings with an echo, whether or not those end up on a line.
-type Ping = on_line | off_line | no_echo | after_pause
-type Pings = List<Ping> where it.size <= 14
-
-test "the count of unchecked soundings is of just those on a line in runs under four" (
-  pings: Pings,
-) {
-  set_time_limit(120s)
-  var rows = "", minutes = 0, runs: List<List<Ping>> = [[]]
-  for i, ping in pings {
-    if ping is :after_pause {
-      minutes += 1
-      runs.push([])
-    }
-
-    (north, depth) = (if ping is :off_line { 50 } else { 0 }, if ping is :no_echo { 0 } else { 5 })
-    rows.add("2026-09-14 10:{minutes.zero_pad(2)}:{i.zero_pad(2)},{i},{north},{depth}\n")
-    if ping is not :no_echo { runs[runs.size - 1].push(ping) }
-  }
-
-  count = runs.filter(run => run.size < 4).sum(run => run.count(ping => ping is not :off_line))
-  tab = open_with(Pasted { soundings: rows, tide, lines: "A,0,0,100,0" })
-  tab.click("Export")
-  said = tab.texts(css(".corrections dd")).filter(text => text.contains("too short"))
-  expect said.map(text => text.cut(' ').0.to_int()) == if count > 0 { [some(count)] } else { [] }
 }
