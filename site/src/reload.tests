@@ -1,6 +1,6 @@
 // What a reload brings back when the browser had no room to save.
 import test_tabs { BrowserTab, css }
-import ./input/pasted { Pasted }
+import ./input/pasted { Pasted, Source }
 import ./small_survey { enter, lines, open_with, tide }
 
 with test_tabs
@@ -33,4 +33,74 @@ test "after a log that's too big to save, a reload says that it was lost, and ke
 
   tab.click("Export")
   expect tab.is_disabled("Download bed levels") and tab.value("Sensor depth") == "2.000"
+}
+
+type Step = retype(Source) | clear_everything | fill_storage | free_storage | reload
+type Steps = List<Step> where it.size <= 8
+
+fn noun(source: Source) -> Str {
+  match source {
+    :soundings => "soundings"
+    :tide => "tide readings"
+    :lines => "planned lines"
+  }
+}
+
+fn check_steps(steps: [Step]) {
+  var left = Pasted { soundings: one_sounding, tide, lines }
+  var is_full = false, at_risk = Set<Source>()
+  tab = open_with(left)
+  tab.click("Data")
+  for i, step in steps + [Step.reload] {
+    var changed = List<Source>()
+    match step {
+      :retype(source) => {
+        left.set(source, "# Version {i}")
+        tab.type("{source.title} text", left.text_of(source))
+        changed = [source]
+      }
+      :clear_everything => {
+        tab.click("Clear everything")
+        if left != Pasted {} { tab.click("Discard") }
+        left = Pasted {}
+        changed = Source.all
+      }
+      :fill_storage | :free_storage => {
+        is_full = step is :fill_storage
+        tab.set_storage_full(is_full)
+      }
+      :reload => {
+        tab.reload()
+        tab.click("Data")
+        for source in Source.all {
+          if not losses(tab).any(notice => notice.contains(noun(source))) { continue }
+          expect at_risk.has(source)
+          left.set(source, "")
+        }
+      }
+    }
+
+    for source in changed {
+      if is_full { at_risk.add(source) } else { _ = at_risk.swap_remove(source) }
+    }
+
+    for source in Source.all {
+      expect tab.value("{source.title} text") == left.text_of(source)
+    }
+  }
+}
+
+test "each text comes back as it was left, or if there was no room, empty and said to be lost" (
+  steps: Steps,
+) {
+  set_time_limit(300s)
+  check_steps(steps)
+}
+
+test "a text stays lost until it's replaced, even once there's room again" {
+  set_time_limit(300s)
+  check_steps([
+    :fill_storage, :retype(:soundings), :reload, :free_storage, :retype(:tide), :reload,
+    :retype(:soundings), :reload, :fill_storage, :clear_everything,
+  ])
 }
