@@ -153,15 +153,16 @@ and another opens 50,000 soundings.
   the mismatches at that offset. Of two middle sizes, the median is the larger. The mismatch figure,
   the table of crossings and the export count every crossing in full.
 - An export that's pasted back as soundings is read by its raw columns, and isn't corrected twice.
-- The survey outlasts a reload if it fits the browser's 5 MB or so. If not, the page says so,
-  and a reload brings back the last text that did fit, with the latest settings.
+- The survey outlasts a reload if it fits the browser's 5 MB or so. If not, the page says so. Each
+  text then comes back as you last left it, or empty, with a notice that it was lost until you
+  replace it. A browser that has never had room to save anything opens on the example.
 
 ## The code
 
 In site/src, rules/ is the pipeline and most of its claims, input/ reads the text, output/ writes
 the files, and drawing/ lays out the charts. None of those has a var or a view. survey.stet is the
-state, and app.stet and views/ are the page. If you change a step in survey.stet, change it in
-end_to_end.stet too.
+state, saved_texts.stet keeps its texts across a reload, and app.stet and views/ are the page. If
+you change a step in survey.stet, change it in end_to_end.stet too.
 
 It uses Stet's look, data tables, tabs, dialog, toasts, uploads, icons, code view and zoomable.
 It leaves extra/panes, since the sidebar gains nothing from being wider and has to dock on a phone.

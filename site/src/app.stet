@@ -4,7 +4,8 @@ import widgets/dialog
 import widgets/tabs
 import widgets/toasts
 import ./example
-import ./input/pasted { Pasted }
+import ./input/pasted { Pasted, Source }
+import ./saved_texts
 import ./survey
 import ./views/agreement { AgreementScore, CrossingsPanel }
 import ./views/corrections { Corrections }
@@ -47,6 +48,7 @@ view Page() {
             "This browser has no room to keep the survey. You can work and export, but a reload will lose it."
           </p>
         }
+        for source in saved_texts.lost { <LossNotice source={source}/> }
         if survey.is_example { <ExampleNotice/> }
         match @screen {
           :sources => <DataScreen/>
@@ -89,6 +91,18 @@ view TabLabel(choice: Screen) {
   if choice is :sources and unused_rows > 0 {
     " " <span class="pill urgent">{unused_rows.with_noun("problem")}</span>
   }
+}
+
+table contents(source: Source) -> Str {
+  :soundings => "soundings"
+  :tide      => "tide readings"
+  :lines     => "planned lines"
+}
+
+view LossNotice(source: Source) {
+  <p class="alert warning lost" role="alert">
+    "The {contents(source)} were lost, since this browser had no room to keep them. Paste them again under Data."
+  </p>
 }
 
 view ExampleNotice() {

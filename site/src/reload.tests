@@ -1,5 +1,6 @@
 // What a reload brings back when the browser had no room to save.
-import test_tabs { BrowserTab, css }
+import random
+import test_tabs { BrowserTab, css, open_tab }
 import ./input/pasted { Pasted, Source }
 import ./small_survey { enter, lines, open_with, tide }
 
@@ -36,7 +37,6 @@ test "after a log that's too big to save, a reload says that it was lost, and ke
 }
 
 type Step = retype(Source) | clear_everything | fill_storage | free_storage | reload
-type Steps = List<Step> where it.size <= 8
 
 fn noun(source: Source) -> Str {
   match source {
@@ -90,11 +90,14 @@ fn check_steps(steps: [Step]) {
   }
 }
 
-test "each text comes back as it was left, or if there was no room, empty and said to be lost" (
-  steps: Steps,
-) {
+test "each text comes back as it was left, or if there was no room, empty and said to be lost" {
   set_time_limit(300s)
-  check_steps(steps)
+
+  // Each session has to start a browser, so a few long ones cost less than many short ones.
+  kinds = Source.all.map(source => Step.retype(source))
+    + [Step.clear_everything, :fill_storage, :free_storage, :reload]
+  var rng = random.new(each(1, 2, 3))
+  check_steps(List.filled_by(30, _ => kinds[rng.below(kinds.size)]))
 }
 
 test "a text stays lost until it's replaced, even once there's room again" {
@@ -103,4 +106,23 @@ test "a text stays lost until it's replaced, even once there's room again" {
     :fill_storage, :retype(:soundings), :reload, :free_storage, :retype(:tide), :reload,
     :retype(:soundings), :reload, :fill_storage, :clear_everything,
   ])
+}
+
+test "another tab never shows the older text, and what it pastes in its place wins" {
+  set_time_limit(120s)
+  (first, second) = (open_with(Pasted { soundings: one_sounding, tide, lines }), open_tab("/"))
+  first.click("Data")
+  second.click("Data")
+  first.set_storage_full(true)
+  first.type("Soundings text", "# Too big")
+  expect second.value("Soundings text") == "" and losses(second).size == 1
+
+  first.set_storage_full(false)
+  second.type("Planned lines text", "C,0,0,9,9")
+  expect first.value("Soundings text") == "# Too big"
+  expect first.value("Planned lines text") == "C,0,0,9,9"
+
+  second.type("Soundings text", "# Smaller")
+  expect first.value("Soundings text") == "# Smaller"
+  expect first.count(css(".alert")) == 0 and second.count(css(".alert")) == 0
 }

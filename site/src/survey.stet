@@ -1,7 +1,6 @@
 // The page's state. Only the pasted text and the settings are stored. All else is worked out afresh
 // from them, so moving a slider twice can't correct anything twice.
 import storage
-import ./example
 import ./input/pasted { Pasted, Source }
 import ./input/readers { read_lines, read_soundings, read_tide, tide_record }
 import ./rules/agreement { check_all, summarize }
@@ -11,16 +10,14 @@ import ./rules/omissions { omitted_from }
 import ./rules/reduction { Profile, reduce }
 import ./rules/settings { Settings }
 import ./rules/short_runs { count_unchecked }
+import ./saved_texts
 
-pub live example_texts = example.survey()
-
-live saved_text = storage.slot("pasted", @example_texts, shows_notice: false)
 live saved_settings = storage.slot("settings", Settings {}, shows_notice: false)
 
-pub live pasted = @saved_text.value
+pub live pasted = saved_texts.texts
 pub live settings = @saved_settings.value
-pub live is_example = @pasted == @example_texts
-pub live is_unsaved = @saved_text.has_failed or @saved_settings.has_failed
+pub live is_example = @pasted == saved_texts.example_texts
+pub live is_unsaved = saved_texts.has_unsaved or @saved_settings.has_failed
 
 pub live log = read_soundings(@pasted.soundings)
 pub live tide_sheet = read_tide(@pasted.tide)
@@ -48,10 +45,10 @@ pub fn choose_line(name: Str) { @chosen_name = name }
 
 pub fn adjust(change: pure fn(edit Settings)) { @saved_settings.change(change) }
 
-pub fn paste(source: Source, text: Str) { @saved_text.change(it => it.set(source, text)) }
+pub fn paste(source: Source, text: Str) { saved_texts.set(source, text) }
 
 // The settings go too, so that one survey's corrections are never carried into the next.
 pub fn start_over(texts: Pasted) {
-  @saved_text.set(texts)
+  saved_texts.set_all(texts)
   @saved_settings.set(Settings {})
 }

@@ -6,6 +6,7 @@ import widgets/dialog
 import widgets/toasts
 import ../input/pasted { Pasted, Source }
 import ../input/sheet { Sheet, with_line_feeds }
+import ../saved_texts
 import ../survey
 
 const most_problems_listed = 5
@@ -18,7 +19,7 @@ pub view DataScreen() {
     <header>
       <h2>"Paste your survey"</h2>
       <div class="row">
-        <button class="small" on.click={replace_survey(survey.example_texts)}>
+        <button class="small" on.click={replace_survey(saved_texts.example_texts)}>
           "Load the example"
         </button>
         <button class="small" on.click={replace_survey(Pasted {})}>"Clear everything"</button>
