@@ -178,3 +178,17 @@ test "a row that gives its own unit as feet is left out, and the next is read" {
     "2: Unreadable. The row says feet, but lengths have to be in meters.",
   ]
 }
+
+test "an hour may have one digit, and the date and the time may both be headed as UTC" {
+  files = exported(
+    Pasted {
+      soundings: "Date (UTC),Time (UTC),x,y,depth\n2026-09-14,8:30:00,10,0,5",
+      tide: "2026-09-14 8:20,1\n2026-09-14 8:40,2",
+      lines: "A,0,0,100,0",
+    },
+    Settings {},
+  )
+  expect files.levels.map(row => "{row.boat_time}: {row.bed_level_m}")
+    == ["2026-09-14 08:30:00: -3.500"]
+  expect files.rejects == []
+}
