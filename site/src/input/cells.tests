@@ -46,3 +46,10 @@ test "any time that's read by itself is read with any offset, and moves by just 
   expect read_time("{plain}{offset}") == local - quarters * 900_000
   expect read_time("{plain}Z") == local
 }
+
+test "a time is the same with or without its hour's leading zero, but a minute needs its own" {
+  (day, hour) = (each("2026-09-14T", "2026/09/14 "), each(0..=9))
+  rest = "{each(":30", ":30:15", ":59:59.25")}{each("", "Z", "+01:00", " -0430")}"
+  expect read_time("{day}0{hour}{rest}") is some(time) and read_time("{day}{hour}{rest}") == time
+  expect read_time("{day}{hour}{each(":3", ":30:5", ":30 PM", ":30 +04", "")}") is none
+}

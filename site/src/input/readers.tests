@@ -369,3 +369,11 @@ test "a row in another unit is listed, and the rest are read as if it weren't th
   expect sheet.items == plain.items
   expect sheet.bad_rows.size == plain.bad_rows.size + rows.count(row => row.2)
 }
+
+test "a date's column may be headed in any way that a time's may" {
+  (date_zone, time_zone) = (each("", " (UTC)", "_utc", "UTC"), each("", " (UTC)", "_utc", "UTC"))
+  heading = "{each("", "# ")}Height,Date{date_zone},Time{time_zone},Flag"
+  sheet = read_tide("{heading}\n4.5,1970-01-01,00:01,good".replace(",", each(",", ";", "\t")))
+  expect sheet.items == [Reading { time: 60_000, height: 4.5 }]
+  expect sheet.bad_rows == [] and sheet.notes == []
+}
