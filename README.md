@@ -104,8 +104,9 @@ and another opens 50,000 soundings.
 - Lengths are meters on a flat grid, and dates put the year first. A time with a UTC offset is
   converted to UTC, and any other is taken as written. Blank rows, comments and headings are passed
   over, and nothing else is.
-- Months, days and hours need two digits. A date and a time can have a column each, in that order,
-  if any heading calls them `Date` and `Time`.
+- Months, days, minutes and seconds need two digits, and an hour may have one. A date and a time can
+  have a column each, in that order, if any heading calls them `Date` and `Time`, with or without
+  `(UTC)`.
 - A row that starts with `#` is never used. It's a comment if a space follows the `#`, or if it has
   no digit and no spreadsheet error. Otherwise it's listed as unreadable, as `#VALUE!,12,0,5` is.
 - A heading has no number, `NaN` or spreadsheet error in it, and names every column. Failing that,

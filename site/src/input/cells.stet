@@ -47,8 +47,8 @@ fn split_by(row: Str, separator: csv.Separator) -> List<Text> {
 // Many loggers give the date and the time a column each.
 fn with_date_joined(take cells: List<Text>) -> List<Text> {
   for i in 1..cells.size {
-    is_heading =
-      cells[i - 1].equals_no_case_ascii("date") and cells[i].lower_ascii().starts_with("time")
+    is_heading = cells[i].first_bytes(4).equals_no_case_ascii("time")
+      and plain_name(cells[i - 1]) is "date" | "dateutc"
     if is_heading or (cells[i].has(':') and read_date(cells[i - 1]) is not none) {
       clock = cells.remove(i)
       cells[i - 1].add(" {clock}")
@@ -59,6 +59,11 @@ fn with_date_joined(take cells: List<Text>) -> List<Text> {
   cells
 }
 
+// Gives "dateutc" for both "Date (UTC)" and "date_utc".
+pub fn plain_name(cell: Str) -> Text {
+  cell.lower_ascii().bytes.filter(c => c is 'a'..='z' | '0'..='9').utf8_lossy()
+}
+
 // The year has to come first, since nobody can tell whether 03/04/2026 is in March or April.
 fn read_date(text: Str) -> time.Date? { time.Date.parse(text.replace("/", "-")) }
 
@@ -66,7 +71,8 @@ fn read_date(text: Str) -> time.Date? { time.Date.parse(text.replace("/", "-")) 
 pub fn read_time(text: Str) -> Time? {
   (day, rest) = if text.has('T') { text.cut('T') } else { text.cut(' ') }
   date = try read_date(day)
-  written = (try rest).trim()
+  given = (try rest).trim()
+  written = if given.get(1) is some(':') { "0{given}" } else { Text(given) }
   offset_at = written.bytes.find_in(offset_starts) else written.size
   (clock, offset) = (written[..offset_at].trim(), written[offset_at..])
   if offset.is_empty() { return date.at(try time.TimeOfDay.parse(clock)).ms() }

@@ -9,7 +9,7 @@ import ./sheet { Column, Problem, Row, Sheet, is_entry, read_sheet, with_line_fe
 
 const time_column = Column {
   label: "time",
-  names: [["time", "datetime", "timestamp", "boattime"]],
+  names: [["time", "datetime", "dateutctime", "timestamp", "boattime"]],
   is_length: false,
 }
 

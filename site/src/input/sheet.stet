@@ -1,7 +1,7 @@
 // Pasted text as a table. Each row that isn't blank, a comment or a heading is either read, or
 // listed with its problem.
 import ../rules/soundings { BadRow }
-import ./cells { read_number, read_time, split_cells }
+import ./cells { plain_name, read_number, read_time, split_cells }
 import ./other_units { OtherUnit, other_unit_in, starts_with_unit }
 
 const not_a_comment =
@@ -200,10 +200,7 @@ fn is_failed_value(cell: Str) -> Bool {
 
 // "Depth (m)" and "depth_m" both name the column "depth".
 fn Column.find_in(self, heading: [Text]) -> List<Int> {
-  given = heading.map(cell => {
-    cell.lower_ascii().bytes.filter(c => c is 'a'..='z' | '0'..='9').utf8_lossy()
-  })
-
+  given = heading.map(cell => plain_name(cell))
   for group in @names {
     found = List.filled_by(heading.size, i => i).filter(i => {
       group.any(known => given[i].strip_prefix(known) is some("" | "m" | "utc"))
