@@ -35,3 +35,15 @@ test "a value that's blank, out of range or not a number changes nothing" {
   tab.reload()
   expect tab.value("Sensor depth") == "7.400"
 }
+
+// The notice is the browser runtime's own, which takes the field's name from its label.
+fn notice_for(field: Str) -> Text? {
+  tab = open_small_survey()
+  for section in ["Reference height", "Limits"] { tab.click(section) }
+  enter(tab, field, "-99999")
+  Text(try tab.screen().lines().first_where(line => line.contains("isn't valid")))
+}
+
+test "the notice for a bad entry names its field without the unit" {
+  expect notice_for("Sensor depth") is some(notice) and notice.starts_with("Sensor depth: ")
+}
