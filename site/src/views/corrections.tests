@@ -47,3 +47,16 @@ fn notice_for(field: Str) -> Text? {
 test "the notice for a bad entry names its field without the unit" {
   expect notice_for("Sensor depth") is some(notice) and notice.starts_with("Sensor depth: ")
 }
+
+test "every field that takes a number is named in its notice just as it's labeled" {
+  fields = [
+    "Clock offset", "Sensor depth", "Spike limit", "Neighbors each side", "Gauge zero above it",
+    "Longest tide gap", "Furthest off line", "Crossing tolerance", "Longest pause",
+  ]
+
+  tab = open_small_survey()
+  for section in ["Reference height", "Limits"] { tab.click(section) }
+  expect tab.count(css("aside .input input")) == fields.size
+  expect fields.map(field => notice_for(field).map(notice => Text(notice.cut(':').0)))
+    == fields.map(field => some(Text(field)))
+}
