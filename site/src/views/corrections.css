@@ -7,5 +7,6 @@ summary { padding: 0; font-weight: 600 }
 section > .field:first-child > span:first-child { font-weight: 600 }
 .input { flex: 0 0 104px; width: 104px }
 .input input { min-width: 0; text-align: right; font-variant-numeric: tabular-nums }
+.unit::after { content: attr(data-unit) }
 .name { width: 170px }
 input[type="range"] { width: 100%; margin: 0 }

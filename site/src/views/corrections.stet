@@ -11,10 +11,13 @@ pub view Corrections() {
   <Limits/>
 }
 
+// The notice for a bad entry quotes all of the label's text, so the style sheet draws the unit.
 view Field(label: Str, unit: Str, children: view()) {
   <label class="field">
     <span>{label}</span>
-    <span class="input">children()<span aria-hidden="true">{unit}</span></span>
+    <span class="input">
+      children()<span class="unit" aria-hidden="true" data-unit={unit}></span>
+    </span>
   </label>
 }
 
