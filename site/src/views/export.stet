@@ -44,9 +44,9 @@ pub view ExportScreen() {
 fn cautions() -> List<Text> {
   var found = List<Text>()
   if survey.reduction.placed_count() == 0 { return found }
+  if survey.unchecked > 0 { found.push("{short_run_caution(survey.unchecked)}.") }
   if survey.settings.sensor_depth == 0 { found.push("The sensor depth is still 0.") }
   if not survey.settings.removes_spikes { found.push("Spikes aren't being removed.") }
-  if survey.unchecked > 0 { found.push("{short_run_caution(survey.unchecked)}.") }
   match survey.agreement {
     none => found.push("No crossing has checked these levels.")
     some(checked) if checked.agreeing < checked.compared => found.push("Not all crossings agree.")

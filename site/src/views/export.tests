@@ -77,7 +77,7 @@ test "the export warns of what was left undone, until it's done" {
   tab = open_small_survey()
   tab.click("Export")
   expect tab.texts(css(".alert")) == [
-    "The sensor depth is still 0. 2 soundings were in runs too short to check for spikes. Not all crossings agree.",
+    "2 soundings were in runs too short to check for spikes. The sensor depth is still 0. Not all crossings agree.",
   ]
   enter(tab, "Sensor depth", "0.4")
   tab.click("Limits")
@@ -115,7 +115,7 @@ test "the page and both files say how many soundings were too sparse to check fo
   tab = open_with(sparse_survey())
   remark = "7 soundings were in runs too short to check for spikes"
   expect remarks_on_short_runs(tab) == [
-    "The sensor depth is still 0. {remark}. No crossing has checked these levels.",
+    "{remark}. The sensor depth is still 0. No crossing has checked these levels.",
     "# Unchecked: {remark}",
     "# Unchecked: {remark}",
   ]
