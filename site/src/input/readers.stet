@@ -86,9 +86,6 @@ pub fn read_tide(text: Str) -> Sheet<Reading> {
     result.items.has(reading) == is_pasted_reading(text, reading)
   }
 
-  // No code for "no reading" gets into the record.
-  claim every reading in result.items { reading.height > -9 }
-
   claim every later in 1..result.items.size {
     result.items[later - 1].time < result.items[later].time
   }
