@@ -134,19 +134,18 @@ fn commented_headings(rows: [Str], columns: [Column]) -> Map<Int, Layout> {
   for index, row in reverse rows {
     if not starts_with_hash(row) { continue }
     text = row.replace("#", "")
-
-    // A tab after the # may only be a space, or may end a column that's headed "#".
-    headings = [split_cells(text.trim_start()), split_cells(text)].filter(
-      cells => columns.all(column => not column.find_in_any_unit(cells).is_empty())
-    )
-    if headings.is_empty() or not is_comment(row, split_cells(row), columns) { continue }
+    cells = split_cells(text.trim_start())
+    if columns.any(column => column.find_in_any_unit(cells).is_empty()) { continue }
+    if not is_comment(row, split_cells(row), columns) { continue }
 
     if rows[index..searched].first_where(is_row_of_data) is some(below) {
       next_data = split_cells(below)
     }
 
     searched = index
-    heading = headings.filter_map(cells => fitted(cells, next_data)).first() else continue
+
+    // A tab after the # may only be a space, or may end a column that's headed "#".
+    heading = fitted(cells, next_data) else fitted(split_cells(text), next_data) else continue
     found[index] =
       layout_of(heading, columns, columns.map(column => column.find_in_any_unit(heading)))
   }
