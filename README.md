@@ -8,24 +8,6 @@ It's written in Stet, whose pages are experimental, and has only been tried in C
     stet test           # some tests need Chromium
     stet prove
 
-## Open questions about the brief
-
-- **Crossings can't check the sensor depth.** It moves both passes alike, so it has to be measured
-  on the boat. The page says so, and Export warns while it's still 0.
-- **How long is a long gap?** Over 20 minutes between gauge readings, unless you change that under
-  Limits. It can be from 1 minute to 6 hours, and is listed in the export.
-- **Which clock is offset?** The boat's, against the gauge's. A lag between the sounder and the
-  positions isn't corrected, and nor are heave, squat or the speed of sound.
-- **Is a step at the very end of a run real?** Depths of 1, 1, 5, 5, 5 could be a quay wall or two
-  fish. They're taken for fish, since a reject is seen and a wrong bed level isn't. That reaches as
-  many soundings from the end as there are neighbors, which may be 25.
-- **Is a first row of unknown words a heading?** It could be a logger's error, so it's listed among
-  the rejects. The rows below it are still read, in the usual order of columns. So are those below
-  a heading that's under a title and doesn't name every column.
-- **Is a repeated row a second sounding?** It's taken for one, so a log that's pasted twice is
-  exported twice.
-- **Is `1,250` a thousand or one and a quarter?** Between tabs or semicolons it's 1.25.
-
 ## Using it
 
 The page opens on a made-up survey whose clock is wrong. For your own, choose *Use my own data*.
@@ -86,20 +68,24 @@ The proofs don't rule out a panic. These are only tested:
 
 - splitting a row into cells, choosing its columns, noticing their units, and reading a time or a
   number from a cell
-- telling a comment or a heading from any other row that has no such cell
+- telling a comment or a heading from any other row that has no such cell, and taking a comment for
+  a heading
 - spikes near the end of a run where the bed slopes or curves
 - counting the soundings in runs that are too short to check
 - measuring the distance to a line, which decides what's nearest and what's near enough
 - the times, reasons' names and sentences in the files, their order, and writing them as CSV text
 - finding the crossings, scoring them, and fitting the clock offset
-- all that the page shows, saves and downloads, and that its controls reach the right settings
+- all that the page shows, saves, brings back after a reload and downloads, and that its controls
+  reach the right settings
 
 The claims from end to end are on `exported`, in end_to_end.stet. The page takes the same steps as
 live values, and it's only tested that it downloads the same rows. The page tests also compare with
 a small survey that was worked by hand. Another test recovers the example's known seabed to 0.1 m,
 and another opens 50,000 soundings.
 
-## What else you'd notice
+## Other rules and limits
+
+### Reading the texts
 
 - Lengths are meters on a flat grid, and dates put the year first. A time with a UTC offset is
   converted to UTC, and any other is taken as written. Blank rows, comments and headings are passed
@@ -107,10 +93,15 @@ and another opens 50,000 soundings.
 - Months, days, minutes and seconds need two digits, and an hour may have one. A date and a time can
   have a column each, in that order, if any heading calls them `Date` and `Time`, with or without
   `(UTC)`.
-- A row that starts with `#` is never used. It's a comment if a space follows the `#`, or if it has
+- A row that starts with `#` is never data. It's a comment if a space follows the `#`, or if it has
   no digit and no spreadsheet error. Otherwise it's listed as unreadable, as `#VALUE!,12,0,5` is.
 - A heading has no number, `NaN` or spreadsheet error in it, and names every column. Failing that,
   it takes two of these: it's the top row, it names a column, it gives another unit.
+- A first row of unknown words could be a logger's error, so it's listed among the rejects. The rows
+  below it are still read, in the usual order of columns. So are those below a heading that's under
+  a title and doesn't name every column.
+- If a heading has no columns to spare, those with unknown names are taken in the usual order, and
+  Data says so. Outside a comment, `y (m)` is a known name but `y (meters)` isn't.
 - A comment counts as a heading if, without its `#`, it would name every column, in any unit, and
   has as many columns as the next row of data. So `# time,y,x,depth_ft` is one, unless that row is
   cut short. Other comments stay comments, even one that gives only units.
@@ -125,9 +116,22 @@ and another opens 50,000 soundings.
 - Units aren't converted. If a heading or a row of units gives a length in feet, inches, yards,
   fathoms, mm, cm, dm or km, the rows from there to the next heading are left out. Under a column
   headed `unit` or `units`, a row that gives one of those is left out by itself.
+- Between tabs or semicolons, `1,250` is 1.25.
+- A repeated row is a second sounding, so a log that's pasted twice is exported twice.
+- An export that's pasted back as soundings is read by its raw columns, and isn't corrected twice.
+
+### Correcting and placing
+
+- A long gap is over 20 minutes between gauge readings, unless you change that under Limits. It can
+  be from 1 minute to 6 hours, and is listed in the export.
+- The clock offset is the boat's, against the gauge's. A lag between the sounder and the positions
+  isn't corrected, and nor are heave, squat or the speed of sound.
 - A sounding with several faults gets the first of: unreadable, no bottom, spike, no tide, off line.
 - A tie goes to the line that's listed first. Where lines cross, a sounding goes to the nearer,
   whichever the boat was running, so a mismatch there shows as a notch in the profile.
+
+### Spikes
+
 - A spike is judged on raw depths, so a real obstruction that's only a few soundings wide is taken
   for one, as may the tip of a sharp ridge or trough. Where the bed changes by more than the limit
   from one sounding to the next, a spike can take its neighbors with it. Spikes are drawn on the
@@ -136,14 +140,22 @@ and another opens 50,000 soundings.
   slope is rejected, and the slope's own soundings are kept. The echo has to be deeper than both
   soundings beside it, or shallower than both, by more than the limit, and can't be the first or
   last. The slope has to be steady for a window and one sounding more, which is 8 with 3 neighbors.
-  That means that no step goes the other way, or is further from the median step than the limit or
-  that step's own size. On any other steep bed, or with two false echoes side by side, one near an
-  end may still be kept, and the good soundings beyond it may be lost.
-- At the ends of a run a steady slope is kept, but a sudden step in the last few soundings is taken
-  for false echoes. A run of three can only lose its middle sounding, and a shorter one none. So if
-  soundings are further apart than the longest pause, no spike is found.
+  That means that each step is within the limit of the median step, and between none and twice it.
+  On any other steep bed, or with two false echoes side by side, one near an end may still be kept,
+  and the good soundings beyond it may be lost. The middle one or two of a run that's shorter than a
+  window are judged as if they had all their neighbors.
+- At the ends of a run a steady slope is kept, but a sudden step is taken for false echoes. Depths
+  of 1, 1, 5, 5, 5 could be a quay wall or two fish, and a reject is seen where a wrong bed level
+  isn't. That reaches as many soundings from the end as there are neighbors, which may be 25.
+- A run of three can only lose its middle sounding, and a shorter one none. So if soundings are
+  further apart than the longest pause, no spike is found.
 - While spike removal is on, Export warns how many of the soundings on a line were in runs of fewer
   than four, and a `#` row in both files says so too. If there are none, nothing is said.
+
+### Crossings and the best fit
+
+- Crossings can't check the sensor depth. It moves both passes alike, so it has to be measured on
+  the boat. The page says so, and Export warns while it's still 0.
 - Crossings use soundings that are off line too. The path breaks at a step that's faster than
   15 m/s, so a position that jumps to 0,0 makes no crossings.
 - Two stretches of track, each about 10 m long, cross at most once, so that a boat lying still
@@ -153,7 +165,9 @@ and another opens 50,000 soundings.
   crossing's mismatch counts for no more than the larger of 0.1 m and five times the median size of
   the mismatches at that offset. Of two middle sizes, the median is the larger. The mismatch figure,
   the table of crossings and the export count every crossing in full.
-- An export that's pasted back as soundings is read by its raw columns, and isn't corrected twice.
+
+### Saving
+
 - The survey outlasts a reload if it fits the browser's 5 MB or so. If not, the page says so. Each
   text then comes back as you last left it, or empty, with a notice that it was lost until you
   replace it. A browser that has never had room to save anything opens on the example.
