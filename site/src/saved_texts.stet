@@ -23,6 +23,7 @@ var without_receipt = missing_receipts()
 
 pub live has_unsaved = not @unsaved.is_empty()
 pub live lost = @without_receipt.filter(source => not @unsaved.has(source))
+
 pub live texts = Pasted {
   soundings: text_of(:soundings),
   tide: text_of(:tide),

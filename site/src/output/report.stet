@@ -33,7 +33,10 @@ pub fn corrections_made(
     },
   ]
 
-  if unchecked > 0 { entries.push(Entry { label: "Unchecked", text: short_run_caution(unchecked) }) }
+  if unchecked > 0 {
+    entries.push(Entry { label: "Unchecked", text: short_run_caution(unchecked) })
+  }
+
   entries
 }
 

@@ -45,7 +45,8 @@ pub fn expected_depths(depths: [Meters], filter: SpikeFilter) -> List<Meters> {
 // Most of the window varies by no more than the limit, and the rest is well clear of that.
 fn is_level(window: [Meters], limit: Limit) -> Bool {
   claim every bed: LevelBed {
-    if bed.stands_out_in(window, limit) and window.count(depth => bed.has(depth)) > window.size / 2 {
+    if bed.stands_out_in(window, limit)
+        and window.count(depth => bed.has(depth)) > window.size / 2 {
       result
     }
   }
