@@ -24,8 +24,11 @@ The page opens on a made-up survey whose clock is wrong. For your own, choose *U
 2. Under **Survey**, adjust the clock offset, the sensor depth and spike removal, and watch the
    mismatch at the crossings. The curve over the clock's slider shows what each offset would give.
    Point at a profile to see one sounding's working.
-3. **Crossings** and **Rejects** have the figures, and **Export** downloads the bed levels and the
-   rejects as CSV. Each file begins with `#` rows that list the corrections.
+3. Where the page is wrong, overrule it. Click or drag on a profile to keep or reject soundings,
+   click the tide chart to strike out a reading, or keep a spike from Rejects. **Edits** lists what
+   you did, and takes any edit as typed rows, such as `12` or `40-43`.
+4. **Crossings** and **Rejects** have the figures, and **Export** downloads the bed levels and the
+   rejects as CSV. Each file begins with `#` rows that list the corrections and the edits.
 
 Every bed level is `gauge zero + tide - sensor depth - raw depth`, in meters above the reference.
 
@@ -110,7 +113,8 @@ and another opens 50,000 soundings.
   until you rename one.
 - A gauge's height of -9 m or lower is taken for a code for "no reading". It's left out and listed
   under Data, as is one over 50 m. Neither disputes another row, and the gap limit applies to the
-  readings that remain. A false 0 can't be told from a real one, so it's believed.
+  readings that remain. A false 0 can't be told from a real one, so it's believed until you strike
+  it out.
 - Tide rows that disagree about one time are all left out. So are a line under 1 m long, and a
   second line with the same name.
 - Units aren't converted. If a heading or a row of units gives a length in feet, inches, yards,
@@ -126,7 +130,8 @@ and another opens 50,000 soundings.
   be from 1 minute to 6 hours, and is listed in the export.
 - The clock offset is the boat's, against the gauge's. A lag between the sounder and the positions
   isn't corrected, and nor are heave, squat or the speed of sound.
-- A sounding with several faults gets the first of: unreadable, no bottom, spike, no tide, off line.
+- A sounding with several faults gets the first of: unreadable, no bottom, by hand, spike, no tide,
+  off line.
 - A tie goes to the line that's listed first. Where lines cross, a sounding goes to the nearer,
   whichever the boat was running, so a mismatch there shows as a notch in the profile.
 
@@ -166,11 +171,44 @@ and another opens 50,000 soundings.
   the mismatches at that offset. Of two middle sizes, the median is the larger. The mismatch figure,
   the table of crossings and the export count every crossing in full.
 
+### Edits
+
+- A kept sounding is never a spike, but every other reason for rejection still applies. A rejected
+  one has the reason `By hand`, and its detail is the note. A struck reading is listed under Data,
+  gives no tide and disputes no other row. The gap limit applies to the readings that remain.
+- Where edits overlap, the later wins. Spikes are still judged on the whole raw log, so an edit
+  changes no neighbor's verdict. A sounding that's rejected by hand leaves the boat's path as a
+  spike does, and a kept spike rejoins it.
+- A typed range covers its readable rows, which include those with no bottom and disputed readings.
+  One that's backward, or has none, is refused.
+- An edit knows its soundings by time, position and depth, and its readings by time and height, with
+  lengths to the millimeter. It follows them if their rows move, and identical rows are edited
+  together. If some are no longer in the text, Edits says how many and Export warns, until they
+  return. Identical rows count as one there.
+- Both files get a row such as `# Edit: rejected soundings 12 40-43 (Weed)` for each edit that
+  covers anything, even if a later one overrules it. They follow the other `#` rows, in the order
+  made, with the rows as they're numbered now.
+- A note with a comma or a quote puts its `#` row in quotes. In a reject's detail, one that could
+  run as a spreadsheet's formula gets a `'` before it.
+- A drag picks all that the profile draws along that stretch, from every pass. A sounding that's off
+  line or has no bottom isn't drawn, and nor is a spike with no tide or a disputed reading, so type
+  its row. A mark that's off its chart's scale is pinned to the edge.
+- A kept sounding in a run of fewer than four still counts as unchecked. A struck reading counts as
+  a row that isn't used, but not as a problem.
+
+### The map
+
+- A line's name is left out while it would overlap another, and shows once you zoom in far enough.
+  The chosen line's name always shows.
+
 ### Saving
 
 - The survey outlasts a reload if it fits the browser's 5 MB or so. If not, the page says so. Each
   text then comes back as you last left it, or empty, with a notice that it was lost until you
   replace it. A browser that has never had room to save anything opens on the example.
+- The edits all come back, or else none does, with a notice that they were lost until you dismiss it
+  or make another. A browser that has refused every write since before there were edits gives no
+  such notice. Starting a new survey clears them, and asks first.
 
 ## The code
 
