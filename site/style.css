@@ -15,6 +15,7 @@
   --agrees: light-dark(#13795b, #52d1a4);
   --attention: light-dark(#c2187a, #ff79c0);
   --tideless: light-dark(#dd7014, #f59e4b);
+  --by-hand: light-dark(#2b3fd1, #9aa8ff);
   --faint: light-dark(#76858e, #80919b);
 }
 

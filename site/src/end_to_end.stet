@@ -6,6 +6,7 @@ import ./input/readers { is_pasted_sounding, read_lines, read_soundings, read_ti
 import ./output/level_rows { LevelRow, level_rows }
 import ./output/reject_rows { RejectRow, reject_rows }
 import ./rules/echoes { screen }
+import ./rules/edits { Edit, overrule, rulings_of }
 import ./rules/lines { Line, leads_to }
 import ./rules/reduction { reduce }
 import ./rules/settings { Settings }
@@ -14,7 +15,7 @@ import ./rules/tide { TideRecord, is_covered }
 
 pub data Exported { levels: List<LevelRow>, rejects: List<RejectRow> }
 
-pub fn exported(pasted: Pasted, settings: Settings) -> Exported {
+pub fn exported(pasted: Pasted, settings: Settings, edits: [Edit] = []) -> Exported {
   // The two files together hold each pasted sounding exactly once, and nothing else.
   claim every number: Size {
     result.levels.count(level => level.source_row == number)
@@ -32,7 +33,7 @@ pub fn exported(pasted: Pasted, settings: Settings) -> Exported {
   }
 
   log = read_soundings(pasted.soundings)
-  echoes = screen(log.items, settings.spike_filter())
+  echoes = overrule(screen(log.items, settings.spike_filter()), rulings_of(edits))
   gauge = tide_record(read_tide(pasted.tide))
   reduction = reduce(echoes, log.bad_rows, gauge, read_lines(pasted.lines).items, settings)
   Exported { levels: level_rows(reduction, settings), rejects: reject_rows(reduction) }

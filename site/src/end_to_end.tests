@@ -4,7 +4,8 @@ import random
 import test_tabs
 import ./example
 import ./output/report { Entry, csv_file }
-import ./small_survey { download, open_with }
+import ./rules/edits { SoundingKey, key_of }
+import ./small_survey { along_a, download, open_with, over_a_pipe, over_weed }
 
 // The tide rises a millimeter a second until 10:10, and then the gauge is silent for an hour.
 const gauge_text =
@@ -191,4 +192,83 @@ test "an hour may have one digit, and the date and the time may both be headed a
   expect files.levels.map(row => "{row.boat_time}: {row.bed_level_m}")
     == ["2026-09-14 08:30:00: -3.500"]
   expect files.rejects == []
+}
+
+fn keys_in(pasted: Pasted, first: Int, last: Int) -> List<SoundingKey> {
+  log = read_soundings(pasted.soundings)
+  log.items.filter(sounding => first <= sounding.row <= last).map(key_of)
+}
+
+// Each row's bed level or its reason, in the order of the rows.
+fn edited_fates(pasted: Pasted, edits: [Edit], settings: Settings = Settings {}) -> List<Text> {
+  files = exported(pasted, settings, edits)
+  fates = files.levels.map(level => (level.source_row, "{level.bed_level_m}"))
+    + files.rejects.map(reject => (reject.row, reject.reason))
+  fates.sorted().map(fate => fate.1)
+}
+
+test "kept soundings aren't spikes, whatever the settings" {
+  pipe = over_a_pipe()
+  kept = [Edit { change: :keep(keys_in(pipe, 5, 6)) }]
+  expect edited_fates(pipe, [])[3..7] == ["-4.000", "Spike", "Spike", "-4.000"]
+  expect edited_fates(pipe, kept)[3..7] == ["-4.000", "-3.000", "-3.000", "-4.000"]
+  expect edited_fates(pipe, kept, Settings { spike_limit: 0.1, sensor_depth: 0.5 })[3..7]
+    == ["-4.500", "-3.500", "-3.500", "-4.500"]
+}
+
+test "rejecting weed leaves its neighbor alone, and the later edit wins" {
+  weed = over_weed()
+  rejected = Edit { change: :reject(keys_in(weed, 5, 7)), note: "Weed" }
+  kept = Edit { change: :keep(keys_in(weed, 6, 6)) }
+  expect edited_fates(weed, [rejected])[4..8] == ["By hand", "By hand", "By hand", "-1.000"]
+  expect edited_fates(weed, [rejected, kept])[4..8] == ["By hand", "-1.000", "By hand", "-1.000"]
+  expect edited_fates(weed, [kept, rejected]) == edited_fates(weed, [rejected])
+}
+
+test "a kept sounding can be rejected for any other reason, and by hand ranks after no bottom" {
+  var pasted = along_a([5, 5, 5, 5, 4, 0, 5, 5, 5, 5])
+  pasted.soundings = pasted.soundings.replace(",8,0,", ",8,12,")
+  kept = Edit { change: :keep(keys_in(pasted, 1, 10)) }
+  expect edited_fates(pasted, [])[4..6] == ["Spike", "No bottom"]
+  expect edited_fates(pasted, [kept])[4..6] == ["Off line", "No bottom"]
+
+  pasted.tide = pasted.tide.replace("10:20", "10:30")
+  expect edited_fates(pasted, [kept]).join(",")
+    == "-4.000,{"Tide gap,".repeat(4)}No bottom{",Tide gap".repeat(4)}"
+  expect edited_fates(pasted, [kept, Edit { change: :reject(keys_in(pasted, 5, 6)) }])[4..6]
+    == ["By hand", "No bottom"]
+}
+
+test "a reject's detail is its note, which can't run as a formula" {
+  weed = over_weed()
+  edits = [
+    Edit { change: :reject(keys_in(weed, 5, 7)), note: "Weed" },
+    Edit { change: :reject(keys_in(weed, 6, 6)), note: "=A1()" },
+    Edit { change: :reject(keys_in(weed, 7, 7)) },
+  ]
+
+  expect exported(weed, Settings {}, edits).rejects.map(row => row.detail) == ["Weed", "'=A1()", ""]
+}
+
+type Fathom = Int where 0 <= it <= 3
+type Fathoms = List<Fathom> where it.size <= 12
+type RowNumber = Int where 1 <= it <= 12
+
+test "edits change only the rows that they cover, and the last to cover a row decides it" (
+  depths: Fathoms,
+  ranges: List<(RowNumber, RowNumber, Bool)>,
+) {
+  pasted = along_a(depths.map(depth => Int(depth)))
+  var edits = List<Edit>(), model = edited_fates(pasted, [])
+  for (first, last, keeps) in ranges {
+    keys = keys_in(pasted, first, last)
+    edits.push(Edit { change: if keeps { :keep(keys) } else { :reject(keys) } })
+    for i, depth in depths {
+      if first <= i + 1 <= last and depth > 0 {
+        model[i] = if keeps { "{1 - depth}.000" } else { "By hand" }
+      }
+    }
+  }
+
+  expect edited_fates(pasted, edits) == model
 }

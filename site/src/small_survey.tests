@@ -36,6 +36,22 @@ pub const soundings = """
   2026-09-14 11:30:00,30,45,7.50
   """
 
+// The soundings are a second and 2 m apart along one line, under a steady tide of 1 m.
+pub fn along_a(depths: [Int]) -> Pasted {
+  rows = List.filled_by(depths.size, i => "2026-09-14 10:00:{i.zero_pad(2)},{i * 2},0,{depths[i]}")
+  Pasted {
+    soundings: rows.join("\n"),
+    tide: "2026-09-14 10:00,1.0\n2026-09-14 10:20,1.0",
+    lines: "A,0,0,100,0",
+  }
+}
+
+// Rows 5 and 6 are taken for spikes.
+pub fn over_a_pipe() -> Pasted { along_a([5, 5, 5, 5, 4, 4, 5, 5, 5, 5]) }
+
+// Rows 5 to 8 are taken for the seabed.
+pub fn over_weed() -> Pasted { along_a([5, 5, 5, 5, 2, 2, 2, 2, 5, 5, 5, 5]) }
+
 pub fn open_with(pasted: Pasted, settings: Settings? = none) -> BrowserTab {
   tab = open_blank_tab()
   tab.store(:local, "pasted", json.encode(pasted))

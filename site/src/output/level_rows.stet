@@ -6,7 +6,7 @@ import ../rules/reduction { Profile, Reduction, times_placed }
 import ../rules/settings { Settings }
 import ../rules/tide { TideRecord }
 import ../rules/units { Meters, to_meters }
-import ./wording { full_time }
+import ./wording { full_time, inert }
 
 // These names are the file's headings.
 pub data LevelRow {
@@ -98,12 +98,3 @@ fn level_row(line: Str, level: Level, settings: Settings) -> LevelRow {
     raw_depth_m: raw.depth,
   }
 }
-
-// A line's name begins its row, where it mustn't pass for a spreadsheet's formula or for a comment.
-fn inert(name: Str) -> Text {
-  is_risky = name.get(0) is some('=' | '+' | '-' | '@' | '#') and name.to_float() is none
-  if is_risky { "'{name}" } else { name }
-}
-
-expect [inert("=A1()"), inert("#3"), inert("-50"), inert("0+100")]
-  == ["'=A1()", "'#3", "-50", "0+100"]

@@ -5,11 +5,12 @@ import ../rules/outcome { Reason }
 import ../rules/reduction { Reduction, Reject }
 import ../rules/soundings { Sounding }
 import ../rules/units { Meters, second }
-import ./wording { duration, full_time }
+import ./wording { duration, full_time, inert }
 
 pub table Cause | label: Str {
   unreadable    | "Unreadable"
   no_bottom     | "No bottom"
+  by_hand       | "By hand"
   spike         | "Spike"
   tide_gap      | "Tide gap"
   outside_tide  | "Outside tide record"
@@ -27,6 +28,7 @@ pub fn cause_of(reject: Reject) -> Cause {
   match reject {
     :unreadable(_) => :unreadable
     :refused(_, :no_bottom) => :no_bottom
+    :refused(_, :by_hand(_)) => :by_hand
     :refused(_, :spike(_)) => :spike
     :refused(_, :tide_gap(_)) => :tide_gap
     :refused(_, :outside_tide_record) => :outside_tide
@@ -64,6 +66,7 @@ fn reject_row(reject: Reject) -> RejectRow {
 fn explain(sounding: Sounding, reason: Reason) -> Text {
   match reason {
     :no_bottom => "A depth has to be more than zero."
+    :by_hand(note) => inert(note)
     :spike(expected) if sounding.depth < expected =>
       "{expected - sounding.depth} m shallower than its neighbors."
     :spike(expected) => "{sounding.depth - expected} m deeper than its neighbors."

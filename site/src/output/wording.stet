@@ -45,6 +45,12 @@ pub fn clock_error(offset: Int) -> Text {
   "Boat's clock taken as {duration(offset.abs())} {if offset > 0 { "slow" } else { "fast" }}."
 }
 
+// A line's name or a note begins a cell, where it mustn't pass for a formula or for a comment.
+pub fn inert(text: Str) -> Text {
+  is_risky = text.get(0) is some('=' | '+' | '-' | '@' | '#') and text.to_float() is none
+  if is_risky { "'{text}" } else { text }
+}
+
 expect full_time(86_461_250) == "1970-01-02 00:01:01.250"
 expect full_time(-1000) == "1969-12-31 23:59:59"
 expect duration(3605) == "1 h 5 s"
@@ -53,3 +59,6 @@ expect [signed(0.5), signed(0), signed(-0.5), brief(10), brief(0.25)]
   == ["+0.500", "0.000", "-0.500", "10", "0.25"]
 
 expect clock_error(-90) == "Boat's clock taken as 1 min 30 s fast."
+
+expect [inert("=A1()"), inert("#3"), inert("-50"), inert("0+100")]
+  == ["'=A1()", "'#3", "-50", "0+100"]

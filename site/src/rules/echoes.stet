@@ -4,8 +4,8 @@ import ./settings { SpikeFilter }
 import ./soundings { Sounding, runs }
 import ./units { Meters }
 
-// A spike has the depth that its neighbors led us to expect.
-pub type Verdict = good | no_bottom | spike(expected: Meters)
+// A spike has the depth that its neighbors led us to expect. Only an edit rejects one by hand.
+pub type Verdict = good | no_bottom | by_hand(note: Text) | spike(expected: Meters)
 pub data Echo { sounding: Sounding, verdict: Verdict }
 
 // Judges soundings that are in order of time. It goes by their raw depths, so no correction can
@@ -13,6 +13,7 @@ pub data Echo { sounding: Sounding, verdict: Verdict }
 pub fn screen(track: [Sounding], filter: SpikeFilter) -> List<Echo> {
   claim identical(result.map(echo => echo.sounding), track)
   claim every echo in result { (echo.verdict is :no_bottom) == (echo.sounding.depth <= 0) }
+  claim every echo in result { echo.verdict is not :by_hand(_) }
   claim every echo in result {
     if echo.verdict is :spike(depth) {
       filter.is_on and (echo.sounding.depth.units - depth.units).abs() > filter.limit.units
@@ -95,7 +96,7 @@ fn screen_run(run: [Sounding], filter: SpikeFilter) -> List<Echo> {
 spec fn is_fair(echo: Echo, filter: SpikeFilter) -> Bool {
   match echo.verdict {
     :good => true
-    :no_bottom => false
+    :no_bottom | :by_hand(_) => false
     :spike(expected) =>
       filter.is_on and (echo.sounding.depth.units - expected.units).abs() > filter.limit.units
   }

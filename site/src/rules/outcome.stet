@@ -19,6 +19,7 @@ pub type Level {
 
 pub type Reason =
   | no_bottom
+  | by_hand(note: Text)
   | spike(expected: Meters)
   | tide_gap(Gap)
   | outside_tide_record
@@ -46,6 +47,7 @@ pub fn outcome_of(echo: Echo, gauge: TideRecord, plan: [Line], settings: Setting
 
   sounding = echo.sounding
   if echo.verdict is :no_bottom { return :rejected(:no_bottom) }
+  if echo.verdict is :by_hand(note) { return :rejected(:by_hand(note)) }
   if echo.verdict is :spike(expected) { return :rejected(:spike(expected)) }
 
   height = match gauge.at(settings.gauge_time(sounding.time), settings.longest_gap) {
@@ -110,6 +112,7 @@ pub spec fn is_true_of(
   has_tide = is_covered(gauge, time, settings.longest_gap)
   match reason {
     :no_bottom => echo.verdict is :no_bottom
+    :by_hand(note) => echo.verdict == :by_hand(note)
     :spike(expected) => echo.verdict == :spike(expected)
     :tide_gap(gap) => echo.verdict is :good
       and not has_tide

@@ -8,6 +8,7 @@ dd { margin: 0; font-size: 20px; font-weight: 600; font-variant-numeric: tabular
 
 .cause-unreadable { --key: var(--foreground) }
 .cause-no_bottom { --key: #2fa37c }
+.cause-by_hand { --key: var(--by-hand) }
 .cause-spike { --key: var(--attention) }
 .cause-tide_gap { --key: var(--tideless) }
 .cause-outside_tide { --key: #8a63d2 }

@@ -21,13 +21,13 @@ test "every sounding is counted, and each reject has its reason" {
 test "the tally follows the settings" {
   tab = open_small_survey()
   tab.click(role(:tab, "Rejects 6"))
-  expect tab.texts(css(".tally dd")) == ["7", "1", "1", "1", "1", "1", "1"]
+  expect tab.texts(css(".tally dd")) == ["7", "1", "1", "0", "1", "1", "1", "1"]
   tab.click("Limits")
   enter(tab, "Longest tide gap", "40")
-  expect tab.texts(css(".tally dd")) == ["8", "1", "1", "1", "0", "1", "1"]
+  expect tab.texts(css(".tally dd")) == ["8", "1", "1", "0", "1", "0", "1", "1"]
   enter(tab, "Furthest off line", "25")
   enter(tab, "Clock offset", "-15")
-  expect tab.texts(css(".tally dd")) == ["7", "1", "1", "1", "0", "3", "0"]
+  expect tab.texts(css(".tally dd")) == ["7", "1", "1", "0", "1", "0", "3", "0"]
 }
 
 test "a shallow spike says how much shallower it is" {

@@ -1,0 +1,76 @@
+// What the engineer has overruled by hand. An edit holds what it covered and not their rows, so it
+// follows them when a text changes.
+import ./echoes { Echo, Verdict }
+import ./soundings { Depth, Sounding }
+import ./units { Meters, Time, to_meters }
+
+// A sounding's time, easting, northing and depth. An edit may have thousands to save, so they go
+// without names.
+pub type SoundingKey = (Time, Meters, Meters, Depth)
+
+// A note has to fit in one row of a file.
+pub type Note = Text where not it.has('\n') and not it.has('\r')
+
+pub type Change = keep(List<SoundingKey>) | reject(List<SoundingKey>)
+pub data Edit { change: Change, note: Note = "" }
+
+// What the edits come to for one sounding.
+pub type Ruling = kept | rejected(note: Text)
+pub type Rulings = Map<SoundingKey, Ruling>
+
+pub fn key_of(sounding: Sounding) -> SoundingKey {
+  position = sounding.position
+  (sounding.time, to_meters(position.east), to_meters(position.north), sounding.depth)
+}
+
+pub fn Edit.soundings(self) -> [SoundingKey] {
+  match @change {
+    :keep(keys) | :reject(keys) => keys
+  }
+}
+
+pub fn rulings_of(edits: [Edit]) -> Rulings {
+  claim every key: SoundingKey { result.get(key) == last_word(edits, key) }
+
+  var rulings = Rulings()
+  for made in edits {
+    ruling = if made.change is :keep(_) { Ruling.kept } else { :rejected(made.note) }
+    for key in made.soundings() { rulings[key] = ruling }
+  }
+
+  rulings
+}
+
+// Where edits overlap, the later wins.
+pub spec fn last_word(edits: [Edit], key: SoundingKey) -> Ruling? {
+  latest = try edits.last()
+  match latest.change {
+    :keep(keys) if keys.has(key) => :kept
+    :reject(keys) if keys.has(key) => :rejected(latest.note)
+    else => last_word(edits[..edits.size - 1], key)
+  }
+}
+
+// This comes after the screening, so an edit changes no neighbor's verdict.
+pub fn overrule(echoes: [Echo], rulings: Rulings) -> List<Echo> {
+  claim identical(result.map(echo => echo.sounding), echoes.map(echo => echo.sounding))
+  claim every i, echo in echoes {
+    match rulings.get(key_of(echo.sounding)) {
+      none => identical(result[i], echo)
+      some(_) if echo.verdict is :no_bottom => result[i].verdict is :no_bottom
+      some(:kept) => result[i].verdict is :good
+      some(:rejected(note)) => result[i].verdict == :by_hand(note)
+    }
+  }
+
+  echoes.map(echo => Echo { sounding: echo.sounding, verdict: final_verdict(echo, rulings) })
+}
+
+fn final_verdict(echo: Echo, rulings: Rulings) -> Verdict {
+  if echo.verdict is :no_bottom { return :no_bottom }
+  match rulings.get(key_of(echo.sounding)) {
+    none => echo.verdict
+    some(:kept) => :good
+    some(:rejected(note)) => :by_hand(note)
+  }
+}
