@@ -6,7 +6,7 @@ import ./input/readers { is_pasted_sounding, read_lines, read_soundings, read_ti
 import ./output/level_rows { LevelRow, level_rows }
 import ./output/reject_rows { RejectRow, reject_rows }
 import ./rules/echoes { screen }
-import ./rules/edits { Edit, overrule, rulings_of }
+import ./rules/edits { Edit, overrule, rulings_of, struck_readings }
 import ./rules/lines { Line, leads_to }
 import ./rules/reduction { reduce }
 import ./rules/settings { Settings }
@@ -24,17 +24,18 @@ pub fn exported(pasted: Pasted, settings: Settings, edits: [Edit] = []) -> Expor
   }
 
   spec soundings = read_soundings(pasted.soundings).items
+  spec record = tide_record(read_tide(pasted.tide, struck_readings(edits)))
   claim every level in result.levels {
     any raw in soundings {
       raw.row == level.source_row
-        and is_worked_from(level, raw, tide_record(read_tide(pasted.tide)), settings)
+        and is_worked_from(level, raw, record, settings)
         and is_measured_from(level, raw, read_lines(pasted.lines).items)
     }
   }
 
   log = read_soundings(pasted.soundings)
   echoes = overrule(screen(log.items, settings.spike_filter()), rulings_of(edits))
-  gauge = tide_record(read_tide(pasted.tide))
+  gauge = tide_record(read_tide(pasted.tide, struck_readings(edits)))
   reduction = reduce(echoes, log.bad_rows, gauge, read_lines(pasted.lines).items, settings)
   Exported { levels: level_rows(reduction, settings), rejects: reject_rows(reduction) }
 }

@@ -250,6 +250,24 @@ test "a reject's detail is its note, which can't run as a formula" {
   expect exported(weed, Settings {}, edits).rejects.map(row => row.detail) == ["Weed", "'=A1()", ""]
 }
 
+test "a struck reading gives no tide, leaves a gap and disputes nothing" {
+  var pasted = Pasted {
+    soundings: "2026-09-14 10:08,10,0,5",
+    tide: gauge_with("0"),
+    lines: "A,0,0,100,0",
+  }
+
+  struck = [Edit { change: :strike_out([read_tide(pasted.tide).items[1]]) }]
+  strict = Settings { longest_gap: 15 }
+  expect edited_fates(pasted, []) == ["-4.800"]
+  expect edited_fates(pasted, struck) == ["-3.920"]
+  expect edited_fates(pasted, struck, strict) == ["Tide gap"]
+
+  pasted.tide.add("\n2026-09-14 10:10,1.5")
+  expect edited_fates(pasted, struck, strict) == ["-3.600"]
+  expect edited_fates(pasted, []) == ["-3.920"]
+}
+
 type Fathom = Int where 0 <= it <= 3
 type Fathoms = List<Fathom> where it.size <= 12
 type RowNumber = Int where 1 <= it <= 12

@@ -7,6 +7,8 @@ import ../rules/units { Time, to_meters }
 import ./cells { read_number, read_time }
 import ./sheet { Column, Problem, Row, Sheet, is_entry, read_sheet, with_line_feeds }
 
+pub const struck_out = "Struck out by hand."
+
 const time_column = Column {
   label: "time",
   names: [["time", "datetime", "dateutctime", "timestamp", "boattime"]],
@@ -81,9 +83,9 @@ pub spec fn is_pasted_sounding(text: Str, number: Int) -> Bool {
 }
 
 // The readings come back in order, with one for each time.
-pub fn read_tide(text: Str) -> Sheet<Reading> {
+pub fn read_tide(text: Str, struck: Set<Reading> = Set()) -> Sheet<Reading> {
   claim every reading: Reading {
-    result.items.has(reading) == is_pasted_reading(text, reading)
+    result.items.has(reading) == is_pasted_reading(text, struck, reading)
   }
 
   claim every later in 1..result.items.size {
@@ -98,7 +100,7 @@ pub fn read_tide(text: Str) -> Sheet<Reading> {
   }
 
   table = read_sheet(text, tide_columns)
-  readings = readings_in(table.items)
+  readings = readings_in(table.items, struck)
   items = undisputed(readings)
   kept = Set.of(items)
   var bad_rows = copy table.bad_rows
@@ -113,7 +115,9 @@ pub fn read_tide(text: Str) -> Sheet<Reading> {
       continue
     }
 
-    if not kept.has(reading) {
+    if struck.has(reading) {
+      bad_rows.push(row.refused(struck_out))
+    } else if not kept.has(reading) {
       bad_rows.push(row.refused("Another row has a different height for this time."))
     }
   }
@@ -122,22 +126,28 @@ pub fn read_tide(text: Str) -> Sheet<Reading> {
   Sheet { items, bad_rows, notes: table.notes }
 }
 
-fn readings_in(rows: [Row]) -> List<Reading> {
-  claim every reading: Reading { result.has(reading) == spells(rows, reading) }
+fn readings_in(rows: [Row], struck: Set<Reading>) -> List<Reading> {
+  claim every reading: Reading {
+    result.has(reading) == (spells(rows, reading) and not struck.has(reading))
+  }
 
   var readings = List<Reading>()
   for row in rows {
-    readings.push(reading_in(row.cells)) catch _ { continue }
+    reading = reading_in(row.cells) catch _ { continue }
+    if not struck.has(reading) { readings.push(reading) }
   }
 
   readings
 }
 
-// Some row spells this reading, and none gives another height for its time.
-pub spec fn is_pasted_reading(text: Str, reading: Reading) -> Bool {
+// Some row spells this reading, and none gives another height for its time. A row that's struck out
+// counts for neither.
+pub spec fn is_pasted_reading(text: Str, struck: Set<Reading>, reading: Reading) -> Bool {
   rows = read_sheet(text, tide_columns).items
-  spells(rows, reading) and every rival: Reading {
-    if spells(rows, rival) and rival.time == reading.time { rival.height == reading.height }
+  spells(rows, reading) and not struck.has(reading) and every rival: Reading {
+    if spells(rows, rival) and not struck.has(rival) and rival.time == reading.time {
+      rival.height == reading.height
+    }
   }
 }
 

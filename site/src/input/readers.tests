@@ -377,3 +377,26 @@ test "a date's column may be headed in any way that a time's may" {
   expect sheet.items == [Reading { time: 60_000, height: 4.5 }]
   expect sheet.bad_rows == [] and sheet.notes == []
 }
+
+test "a struck row is listed, and the rest are read as if it weren't there" (
+  rows: List<(Few, Few)>,
+  chosen: List<(Few, Few)>,
+) {
+  var whole = "", without = ""
+  for (minutes, height) in rows {
+    row = "1970-01-01 00:0{minutes},{height}\n"
+    whole.add(row)
+    without.add(if chosen.has((minutes, height)) { "\n" } else { row })
+  }
+
+  struck = chosen.map(((minutes, height)) => Reading {
+    time: minutes * 60_000,
+    height: Meters.units(height * 1000),
+  })
+
+  (sheet, plain) = (read_tide(whole, Set.of(struck)), read_tide(without))
+  expect sheet.items == plain.items
+  expect sheet.bad_rows.filter(bad => bad.problem != struck_out) == plain.bad_rows
+  expect sheet.bad_rows.filter(bad => bad.problem == struck_out).map(bad => Int(bad.row))
+    == List.filled_by(rows.size, i => i + 1).filter(row => chosen.has(rows[row - 1]))
+}

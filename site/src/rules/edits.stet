@@ -2,6 +2,7 @@
 // follows them when a text changes.
 import ./echoes { Echo, Verdict }
 import ./soundings { Depth, Sounding }
+import ./tide { Reading }
 import ./units { Meters, Time, to_meters }
 
 // A sounding's time, easting, northing and depth. An edit may have thousands to save, so they go
@@ -11,7 +12,7 @@ pub type SoundingKey = (Time, Meters, Meters, Depth)
 // A note has to fit in one row of a file.
 pub type Note = Text where not it.has('\n') and not it.has('\r')
 
-pub type Change = keep(List<SoundingKey>) | reject(List<SoundingKey>)
+pub type Change = keep(List<SoundingKey>) | reject(List<SoundingKey>) | strike_out(List<Reading>)
 pub data Edit { change: Change, note: Note = "" }
 
 // What the edits come to for one sounding.
@@ -26,7 +27,22 @@ pub fn key_of(sounding: Sounding) -> SoundingKey {
 pub fn Edit.soundings(self) -> [SoundingKey] {
   match @change {
     :keep(keys) | :reject(keys) => keys
+    :strike_out(_) => []
   }
+}
+
+pub fn struck_readings(edits: [Edit]) -> Set<Reading> {
+  claim every reading: Reading {
+    result.has(reading)
+      == any made in edits { made.change is :strike_out(readings) and readings.has(reading) }
+  }
+
+  var struck = Set<Reading>()
+  for made in edits {
+    if made.change is :strike_out(readings) { struck.extend(readings) }
+  }
+
+  struck
 }
 
 pub fn rulings_of(edits: [Edit]) -> Rulings {
