@@ -1,11 +1,13 @@
-// The page's state. Only the pasted text and the settings are stored. All else is worked out afresh
-// from them, so moving a slider twice can't correct anything twice.
+// The page's state. Only the pasted text, the settings and the edits are stored. All else is worked
+// out afresh from them, so moving a slider twice can't correct anything twice.
 import storage
 import ./input/pasted { Pasted, Source }
-import ./input/readers { read_lines, read_soundings, read_tide, tide_record }
+import ./input/readers { read_gauge_rows, read_lines, read_soundings, read_tide, tide_record }
 import ./rules/agreement { check_all, summarize }
+import ./rules/coverage { coverage_of }
 import ./rules/crossings { find_crossings }
 import ./rules/echoes { good_soundings, screen }
+import ./rules/edits { Edit, overrule, rulings_of, struck_readings }
 import ./rules/omissions { omitted_from }
 import ./rules/reduction { Profile, reduce }
 import ./rules/settings { Settings }
@@ -19,14 +21,21 @@ pub live settings = @saved_settings.value
 pub live is_example = @pasted == saved_texts.example_texts
 pub live is_unsaved = saved_texts.has_unsaved or @saved_settings.has_failed
 
+pub var edits = List<Edit>()
+pub live rulings = rulings_of(@edits)
+live struck = struck_readings(@edits)
+
 pub live log = read_soundings(@pasted.soundings)
-pub live tide_sheet = read_tide(@pasted.tide)
+pub live tide_sheet = read_tide(@pasted.tide, @struck)
+pub live gauge_rows = read_gauge_rows(@pasted.tide)
 pub live plan = read_lines(@pasted.lines)
 pub live gauge = tide_record(@tide_sheet)
+pub live coverage = if @edits.is_empty() { [] } else { coverage_of(@edits, @log.items, @gauge_rows) }
 
 // The echoes and the crossings read only this, so they aren't found again when a correction moves.
 live spike_filter = @settings.spike_filter()
-live echoes = screen(@log.items, @spike_filter)
+live screened = screen(@log.items, @spike_filter)
+live echoes = overrule(@screened, @rulings)
 pub live reduction = reduce(@echoes, @log.bad_rows, @gauge, @plan.items, @settings)
 pub live unchecked = count_unchecked(@log.items, @reduction, @spike_filter)
 

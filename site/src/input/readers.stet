@@ -2,7 +2,7 @@
 import ../rules/geometry { Coordinate, Point }
 import ../rules/lines { Line }
 import ../rules/soundings { BadRow, Depth, Sounding }
-import ../rules/tide { Height, Reading, TideRecord, undisputed }
+import ../rules/tide { GaugeRow, Height, Reading, TideRecord, undisputed }
 import ../rules/units { Time, to_meters }
 import ./cells { read_number, read_time }
 import ./sheet { Column, Problem, Row, Sheet, is_entry, read_sheet, with_line_feeds }
@@ -124,6 +124,17 @@ pub fn read_tide(text: Str, struck: Set<Reading> = Set()) -> Sheet<Reading> {
 
   bad_rows.sort_by(bad => bad.row)
   Sheet { items, bad_rows, notes: table.notes }
+}
+
+// These are what an edit can strike out, so they include the disputed and the struck.
+pub fn read_gauge_rows(text: Str) -> List<GaugeRow> {
+  var found = List<GaugeRow>()
+  for row in read_sheet(text, tide_columns).items {
+    reading = reading_in(row.cells) catch _ { continue }
+    found.push(GaugeRow { row: row.number, reading })
+  }
+
+  found
 }
 
 fn readings_in(rows: [Row], struck: Set<Reading>) -> List<Reading> {

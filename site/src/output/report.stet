@@ -1,17 +1,19 @@
 // The exported files. Each begins with every correction that was made, so that it stands by itself.
 import csv
 import ../rules/agreement { Agreement }
+import ../rules/coverage { Coverage }
 import ../rules/reduction { Reduction }
 import ../rules/settings { Settings }
-import ./wording { brief }
+import ./wording { brief, row_ranges }
 
-pub data Entry { key label: Text, text: Text }
+pub data Entry { label: Text, text: Text }
 
 pub fn corrections_made(
   settings: Settings,
   reduction: Reduction,
   agreement: Agreement?,
   unchecked: Int,
+  edits: [Coverage],
 ) -> List<Entry> {
   var entries: List<Entry> = [
     Entry { label: "Bed level", text: "gauge zero + tide - sensor depth - raw depth" },
@@ -37,7 +39,18 @@ pub fn corrections_made(
     entries.push(Entry { label: "Unchecked", text: short_run_caution(unchecked) })
   }
 
+  for covered in edits {
+    if covered.rows.is_empty() { continue }
+    entries.push(Entry { label: "Edit", text: describe_edit(covered) })
+  }
+
   entries
+}
+
+// Gives "kept soundings 5-6 (Outfall pipe)".
+pub fn describe_edit(covered: Coverage) -> Text {
+  remark = if covered.note.is_empty() { "" } else { " ({covered.note})" }
+  "{covered.action.done} {covered.action.noun}s {row_ranges(covered.rows)}{remark}"
 }
 
 // The count has no commas, which would put its row of the file in quotes.

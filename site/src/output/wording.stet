@@ -40,6 +40,18 @@ pub fn signed(length: Meters) -> Text {
 // Gives "0.5" for a setting that would otherwise print as "0.500".
 pub fn brief(length: Meters) -> Text { "{length}".without_trailing_zeros() }
 
+// Gives "12 40-43" for rows that are in rising order.
+pub fn row_ranges(rows: [Size]) -> Text {
+  var ranges = List<Text>(), start = 0
+  for i, row in rows {
+    if rows.get(i + 1) == row + 1 { continue }
+    ranges.push(if start == i { "{row}" } else { "{rows[start]}-{row}" })
+    start = i + 1
+  }
+
+  ranges.join(" ")
+}
+
 pub fn clock_error(offset: Int) -> Text {
   if offset == 0 { return "Boat's clock taken as right." }
   "Boat's clock taken as {duration(offset.abs())} {if offset > 0 { "slow" } else { "fast" }}."
@@ -53,6 +65,7 @@ pub fn inert(text: Str) -> Text {
 
 expect full_time(86_461_250) == "1970-01-02 00:01:01.250"
 expect full_time(-1000) == "1969-12-31 23:59:59"
+expect row_ranges([1, 3, 4, 12, 40, 41, 42, 43]) == "1 3-4 12 40-43"
 expect duration(3605) == "1 h 5 s"
 
 expect [signed(0.5), signed(0), signed(-0.5), brief(10), brief(0.25)]

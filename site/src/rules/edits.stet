@@ -15,6 +15,12 @@ pub type Note = Text where not it.has('\n') and not it.has('\r')
 pub type Change = keep(List<SoundingKey>) | reject(List<SoundingKey>) | strike_out(List<Reading>)
 pub data Edit { change: Change, note: Note = "" }
 
+pub table Action | label: Str | done: Str | noun: Str {
+  keep | "Keep" | "kept" | "sounding"
+  reject | "Reject" | "rejected" | "sounding"
+  strike_out | "Strike out" | "struck out" | "gauge reading"
+}
+
 // What the edits come to for one sounding.
 pub type Ruling = kept | rejected(note: Text)
 pub type Rulings = Map<SoundingKey, Ruling>
@@ -22,6 +28,14 @@ pub type Rulings = Map<SoundingKey, Ruling>
 pub fn key_of(sounding: Sounding) -> SoundingKey {
   position = sounding.position
   (sounding.time, to_meters(position.east), to_meters(position.north), sounding.depth)
+}
+
+pub fn Edit.action(self) -> Action {
+  match @change {
+    :keep(_) => :keep
+    :reject(_) => :reject
+    :strike_out(_) => :strike_out
+  }
 }
 
 pub fn Edit.soundings(self) -> [SoundingKey] {

@@ -8,6 +8,9 @@ pub type GapMinutes = Int where 1 <= it <= 360, "Give a whole number of minutes 
 // The water's height above the gauge's zero, at a time on the gauge's clock.
 pub data Reading { time: Time, height: Height }
 
+// A readable row of the gauge's text, whether or not its reading is used.
+pub data GaugeRow { row: Size, reading: Reading }
+
 pub data Gap { from: Time, to: Time }
 pub type Tide = known(Height) | in_gap(Gap) | outside_record
 

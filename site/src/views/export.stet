@@ -8,8 +8,9 @@ import ../output/report { corrections_made, csv_file, short_run_caution }
 import ../survey
 
 pub view ExportScreen() {
-  live corrections =
-    corrections_made(survey.settings, survey.reduction, survey.agreement, survey.unchecked)
+  live corrections = corrections_made(
+    survey.settings, survey.reduction, survey.agreement, survey.unchecked, survey.coverage,
+  )
   live rows = level_rows(survey.reduction, survey.settings)
 
   fn download_levels() {
@@ -33,7 +34,7 @@ pub view ExportScreen() {
       </div>
     </header>
     <dl class="corrections">
-      for entry in @corrections { <div><dt>{entry.label}</dt><dd>{entry.text}</dd></div> }
+      for i, entry in @corrections key i { <div><dt>{entry.label}</dt><dd>{entry.text}</dd></div> }
     </dl>
     if not cautions().is_empty() { <p class="alert warning">{cautions().join(" ")}</p> }
   </section>
