@@ -11,6 +11,7 @@ import ./views/agreement { AgreementScore, CrossingsPanel }
 import ./views/corrections { Corrections }
 import ./views/crossing_table { CrossingTable }
 import ./views/data { DataScreen }
+import ./views/edits { EditsScreen }
 import ./views/export { ExportScreen }
 import ./views/overview { Overview }
 import ./views/rejects { RejectsScreen }
@@ -20,6 +21,7 @@ table Screen | title: Str {
   overview   | "Survey"
   crossings  | "Crossings"
   rejects    | "Rejects"
+  edits      | "Edits"
   results    | "Export"
 }
 
@@ -55,6 +57,7 @@ view Page() {
           :overview => <Overview/>
           :crossings => { <CrossingsPanel/> <CrossingTable/> }
           :rejects => <RejectsScreen/>
+          :edits => <EditsScreen/>
           :results => <ExportScreen/>
         }
       </tabs.Panel>
@@ -87,6 +90,9 @@ view TabLabel(choice: Screen) {
   {choice.title}
   if choice is :rejects {
     " " <span class="pill">{survey.reduction.rejects.size.with_commas()}</span>
+  }
+  if choice is :edits and not survey.edits.is_empty() {
+    " " <span class="pill">{survey.edits.size.with_commas()}</span>
   }
   if choice is :sources and unused_rows > 0 {
     " " <span class="pill urgent">{unused_rows.with_noun("problem")}</span>

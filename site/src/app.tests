@@ -16,7 +16,7 @@ test "every screen fits a phone, where the corrections unfold" {
   set_time_limit(120s)
   tab = open_small_survey()
   tab.resize(390, 800)
-  for title in ["Data", "Survey", "Crossings", "Rejects 6", "Export"] {
+  for title in ["Data", "Survey", "Crossings", "Rejects 6", "Edits", "Export"] {
     tab.click(role(:tab, title))
     expect not tab.overflows_horizontally(css("html"))
   }

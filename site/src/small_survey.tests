@@ -1,7 +1,8 @@
 // A survey that's small enough to work out by hand, for the page tests.
 import json
-import test_tabs { BrowserTab, css, open_blank_tab }
+import test_tabs { BrowserTab, css, open_blank_tab, role }
 import ./input/pasted { Pasted }
+import ./rules/edits { Action }
 import ./rules/settings { Settings }
 
 // The tide rises a millimeter a second until 10:20, and then the gauge is silent for 40 minutes.
@@ -72,6 +73,38 @@ pub fn download(tab: BrowserTab, button: Str) -> Text {
   tab.click(button)
   file = tab.downloads().last() else panic("nothing was downloaded")
   file.body.utf8_lossy().trim_prefix("\u{feff}")
+}
+
+// A tab's label may end in a count.
+pub fn open_screen(tab: BrowserTab, title: Str) {
+  label = tab.texts(role(:tab)).first_where(text => text.starts_with(title)) else panic("no such tab")
+  tab.click(role(:tab, label))
+}
+
+pub fn type_edit(tab: BrowserTab, action: Action, rows: Str, note: Str = "") {
+  open_screen(tab, "Edits")
+  tab.type("Kind of edit", "{action.label} {action.noun}s")
+  tab.type("Note", note)
+  enter(tab, "Rows", rows)
+}
+
+// Each edit's rows, and then any note and any count of what's missing.
+pub fn listed_edits(tab: BrowserTab) -> List<Text> {
+  open_screen(tab, "Edits")
+  tab.texts(css(".edits p"))
+}
+
+// The rows that list the edits, which have to be the same in each file that can be downloaded.
+pub fn edit_rows(tab: BrowserTab) -> List<Text> {
+  tab.click("Export")
+  buttons = ["Download bed levels", "Download rejects"].filter(button => not tab.is_disabled(button))
+  found = buttons.map(button => {
+    file = download(tab, button)
+    file.lines().filter(row => row.contains("# Edit:")).map(row => Text(row))
+  })
+
+  expect found.all(rows => rows == found[0])
+  found[0]
 }
 
 // Each row of the table on the screen, with bars between its cells.

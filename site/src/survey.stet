@@ -7,7 +7,7 @@ import ./rules/agreement { check_all, summarize }
 import ./rules/coverage { coverage_of }
 import ./rules/crossings { find_crossings }
 import ./rules/echoes { good_soundings, screen }
-import ./rules/edits { Edit, overrule, rulings_of, struck_readings }
+import ./rules/edits { Change, Edit, note_from, overrule, rulings_of, struck_readings }
 import ./rules/omissions { omitted_from }
 import ./rules/reduction { Profile, reduce }
 import ./rules/settings { Settings }
@@ -55,6 +55,10 @@ pub fn choose_line(name: Str) { @chosen_name = name }
 pub fn adjust(change: pure fn(edit Settings)) { @saved_settings.change(change) }
 
 pub fn paste(source: Source, text: Str) { saved_texts.set(source, text) }
+
+pub fn add_edit(change: Change, note: Str) { @edits.push(Edit { change, note: note_from(note) }) }
+
+pub fn remove_edit(index: Int) { _ = @edits.remove(index) }
 
 // The settings go too, so that one survey's corrections are never carried into the next.
 pub fn start_over(texts: Pasted) {

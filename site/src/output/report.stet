@@ -48,7 +48,7 @@ pub fn corrections_made(
 }
 
 // Gives "kept soundings 5-6 (Outfall pipe)".
-pub fn describe_edit(covered: Coverage) -> Text {
+fn describe_edit(covered: Coverage) -> Text {
   remark = if covered.note.is_empty() { "" } else { " ({covered.note})" }
   "{covered.action.done} {covered.action.noun}s {row_ranges(covered.rows)}{remark}"
 }

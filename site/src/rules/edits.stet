@@ -25,6 +25,10 @@ pub table Action | label: Str | done: Str | noun: Str {
 pub type Ruling = kept | rejected(note: Text)
 pub type Rulings = Map<SoundingKey, Ruling>
 
+pub fn note_from(typed: Str) -> Note { typed.trim().replace("\r", " ").replace("\n", " ") }
+
+expect note_from(" Wake\nand chop\r\n") == "Wake and chop"
+
 pub fn key_of(sounding: Sounding) -> SoundingKey {
   position = sounding.position
   (sounding.time, to_meters(position.east), to_meters(position.north), sounding.depth)

@@ -1,0 +1,10 @@
+form { display: flex; flex-flow: row wrap; align-items: end; gap: 8px 12px; max-width: none; margin: 0 }
+label { flex: 1 1 130px; margin: 0 }
+label:first-child { flex-basis: 210px }
+.note { flex: 3 1 200px }
+
+.edits { margin: 0 }
+.edits div { flex: 1; min-width: 0; overflow-wrap: anywhere }
+.covered { font-weight: 600 }
+.covered::first-letter { text-transform: uppercase }
+.missing { color: var(--attention) }
