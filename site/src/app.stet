@@ -5,6 +5,7 @@ import widgets/tabs
 import widgets/toasts
 import ./example
 import ./input/pasted { Pasted, Source }
+import ./input/readers { is_problem }
 import ./saved_texts
 import ./survey
 import ./views/agreement { AgreementScore, CrossingsPanel }
@@ -85,7 +86,7 @@ view Sidebar() {
 
 // A tide reading or a line that wasn't used is in no list of rejects, so its tab points it out.
 view TabLabel(choice: Screen) {
-  unused_rows = survey.tide_sheet.bad_rows.size + survey.plan.bad_rows.size
+  unused_rows = survey.tide_sheet.bad_rows.count(is_problem) + survey.plan.bad_rows.size
 
   {choice.title}
   if choice is :rejects {

@@ -7,7 +7,7 @@ import ../rules/units { Time, to_meters }
 import ./cells { read_number, read_time }
 import ./sheet { Column, Problem, Row, Sheet, is_entry, read_sheet, with_line_feeds }
 
-pub const struck_out = "Struck out by hand."
+const struck_out = "Struck out by hand."
 
 const time_column = Column {
   label: "time",
@@ -125,6 +125,9 @@ pub fn read_tide(text: Str, struck: Set<Reading> = Set()) -> Sheet<Reading> {
   bad_rows.sort_by(bad => bad.row)
   Sheet { items, bad_rows, notes: table.notes }
 }
+
+// A struck row isn't used, but there's nothing in it to mend.
+pub fn is_problem(bad: BadRow) -> Bool { bad.problem != struck_out }
 
 // These are what an edit can strike out, so they include the disputed and the struck.
 pub fn read_gauge_rows(text: Str) -> List<GaugeRow> {

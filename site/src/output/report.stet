@@ -50,7 +50,12 @@ pub fn corrections_made(
 // Gives "kept soundings 5-6 (Outfall pipe)".
 fn describe_edit(covered: Coverage) -> Text {
   remark = if covered.note.is_empty() { "" } else { " ({covered.note})" }
-  "{covered.action.done} {covered.action.noun}s {row_ranges(covered.rows)}{remark}"
+  "{covered.action.done.lower_ascii()} {covered.action.noun}s {row_ranges(covered.rows)}{remark}"
+}
+
+pub fn missing_caution(covered: Coverage) -> Text {
+  verb = if covered.missing == 1 { "is" } else { "are" }
+  "{covered.missing.with_commas()} of its {covered.action.noun}s {verb} missing from the text."
 }
 
 // The count has no commas, which would put its row of the file in quotes.

@@ -16,9 +16,9 @@ pub type Change = keep(List<SoundingKey>) | reject(List<SoundingKey>) | strike_o
 pub data Edit { change: Change, note: Note = "" }
 
 pub table Action | label: Str | done: Str | noun: Str {
-  keep | "Keep" | "kept" | "sounding"
-  reject | "Reject" | "rejected" | "sounding"
-  strike_out | "Strike out" | "struck out" | "gauge reading"
+  keep | "Keep" | "Kept" | "sounding"
+  reject | "Reject" | "Rejected" | "sounding"
+  strike_out | "Strike out" | "Struck out" | "gauge reading"
 }
 
 // What the edits come to for one sounding.

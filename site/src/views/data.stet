@@ -5,7 +5,9 @@ import extra/code_view { CodeField, Mark }
 import widgets/dialog
 import widgets/toasts
 import ../input/pasted { Pasted, Source }
+import ../input/readers { is_problem }
 import ../input/sheet { Sheet, with_line_feeds }
+import ../output/wording { row_ranges }
 import ../saved_texts
 import ../survey
 
@@ -80,6 +82,8 @@ action replace_text(source: Source, text: Text, notice: Text) {
 
 view SourcePanel<T: Owned + Copy>(source: Source, sheet: Sheet<T>, noun: Str) {
   var edits_anyway = false
+  live problems = sheet.bad_rows.filter(is_problem)
+  live struck = sheet.bad_rows.filter(bad => not is_problem(bad)).map(bad => bad.row)
   live marks = sheet.bad_rows.map(bad => Mark { line: bad.row, start: 0, end: bad.text.size })
 
   <uploads.DropZone class="panel source source-{source.name}" on.files={open_file(source, value)}>
@@ -105,13 +109,16 @@ view SourcePanel<T: Owned + Copy>(source: Source, sheet: Sheet<T>, noun: Str) {
         if not sheet.bad_rows.is_empty() { ", {sheet.bad_rows.size.with_noun("row")} not used" }
       </li>
       for i, note in sheet.notes key i { <li class="muted">{note}</li> }
-      for bad in sheet.bad_rows.first_items(most_problems_listed) key bad.row {
+      if not @struck.is_empty() {
+        <li>
+          "{if @struck.size == 1 { "Row" } else { "Rows" }} {row_ranges(@struck)}: Struck out by hand."
+        </li>
+      }
+      for bad in @problems.first_items(most_problems_listed) key bad.row {
         <li class="problem">"Row {bad.row}: {bad.problem}"</li>
       }
-      if sheet.bad_rows.size > most_problems_listed {
-        <li class="muted">
-          "And {(sheet.bad_rows.size - most_problems_listed).with_commas()} more."
-        </li>
+      if @problems.size > most_problems_listed {
+        <li class="muted">"And {(@problems.size - most_problems_listed).with_commas()} more."</li>
       }
     </ul>
   </uploads.DropZone>

@@ -6,5 +6,4 @@ label:first-child { flex-basis: 210px }
 .edits { margin: 0 }
 .edits div { flex: 1; min-width: 0; overflow-wrap: anywhere }
 .covered { font-weight: 600 }
-.covered::first-letter { text-transform: uppercase }
 .missing { color: var(--attention) }

@@ -1,6 +1,7 @@
 // The list of edits, and the form that makes one from typed rows.
 import icons { Icon }
 import ../input/typed_edit { read_change }
+import ../output/report { missing_caution }
 import ../output/wording { row_ranges }
 import ../rules/coverage { Coverage }
 import ../rules/edits { Action }
@@ -74,9 +75,7 @@ view EditRow(index: Int, covered: Coverage) {
       <p class="covered">"{covered.action.done} {covered.action.noun}s {rows}"</p>
       if not covered.note.is_empty() { <p class="muted">{covered.note}</p> }
       if covered.missing > 0 {
-        <p class="missing">
-          "{covered.missing.with_commas()} of its {covered.action.noun}s {if covered.missing == 1 { "is" } else { "are" }} missing from the text."
-        </p>
+        <p class="missing">{missing_caution(covered)}</p>
       }
     </div>
     <button class="small" aria-label="Remove edit {index + 1}" on.click={survey.remove_edit(index)}>

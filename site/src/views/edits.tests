@@ -1,5 +1,6 @@
 import test_tabs { BrowserTab, css, role }
 import ../example
+import ../input/pasted { Pasted }
 import ../rules/settings { Settings }
 import ../small_survey {
   download, edit_rows, enter, listed_edits, open_screen, open_with, over_a_pipe, over_weed,
@@ -31,7 +32,7 @@ test "edits are listed in the order made, on the page and in both files, until t
   expect levels(tab)[3..6] == ["-4.000", "-1.000", "-4.000"]
 
   type_edit(tab, :keep, "6")
-  expect listed_edits(tab) == ["rejected soundings 5-7", "Weed", "kept soundings 6"]
+  expect listed_edits(tab) == ["Rejected soundings 5-7", "Weed", "Kept soundings 6"]
   expect levels(tab)[3..7] == ["-4.000", "-1.000", "-1.000", "-4.000"]
   expect edit_rows(tab) == ["# Edit: rejected soundings 5-7 (Weed)", "# Edit: kept soundings 6"]
 
@@ -60,7 +61,7 @@ test "a range that's backward or has no readable row is refused" {
   }
 
   type_edit(tab, :reject, "9-50")
-  expect tab.texts(role(:alert)) == [] and listed_edits(tab) == ["rejected soundings 9-10"]
+  expect tab.texts(role(:alert)) == [] and listed_edits(tab) == ["Rejected soundings 9-10"]
 }
 
 test "a note with a comma and a quote takes one row, and the levels can be pasted back" {
@@ -107,4 +108,63 @@ test "a kept spike rejoins the boat's path" {
   expect tab.has_text(css(".score"), "1 of 1 agree within 0.1 m. Worst: 0.000 m.")
   type_edit(tab, :keep, "5")
   expect tab.has_text(css(".score"), "0 of 1 agree within 0.1 m. Worst: 0.750 m.")
+}
+
+fn retype(tab: BrowserTab, field: Str, text: Str) {
+  open_screen(tab, "Data")
+  tab.type(field, "")
+  tab.paste(field, text)
+}
+
+fn missing_on_export(tab: BrowserTab) -> List<Text> {
+  tab.click("Export")
+  tab.texts(css(".alert"))
+    .filter(text => text.contains("missing"))
+    .map(text => Text(text.cut('.').0))
+}
+
+test "a struck reading is listed under Data, and its rival is used in its place" {
+  set_time_limit(120s)
+  tide = "2026-09-14 10:00,1.0\n2026-09-14 10:10,0\n2026-09-14 10:20,1.2"
+  tab = open_with(Pasted { soundings: "2026-09-14 10:08,10,0,5", tide, lines: "A,0,0,100,0" })
+  type_edit(tab, :strike_out, "2")
+  expect levels(tab) == ["-3.920"] and edit_rows(tab) == ["# Edit: struck out gauge readings 2"]
+
+  retype(tab, "Tide gauge text", "{tide}\n2026-09-14 10:10,1.5")
+  expect tab.texts(css(".source-tide .findings li"))
+    == ["3 readings read, 1 row not used", "Row 2: Struck out by hand."]
+  expect tab.is_visible(role(:tab, "Data")) and levels(tab) == ["-3.600"]
+
+  open_screen(tab, "Edits")
+  tab.click("Remove edit 1")
+  expect tab.is_visible(role(:tab, "Data 2 problems")) and levels(tab) == ["-3.920"]
+
+  // A disputed row can be read, so it can be struck out.
+  type_edit(tab, :strike_out, "4")
+  expect levels(tab) == ["-4.800"]
+
+  // Export warns even when there's no bed level.
+  retype(tab, "Tide gauge text", "")
+  expect missing_on_export(tab) == ["Edit 1: 1 of its gauge readings is missing from the text"]
+  expect edit_rows(tab) == [] and listed_edits(tab)[0] == "Struck out gauge readings (no rows)"
+}
+
+test "an edit follows its soundings when the text changes, and says if some are missing" {
+  set_time_limit(120s)
+  tab = open_with(over_a_pipe())
+  type_edit(tab, :keep, "5-6", note: "Outfall pipe")
+  headed = "time,x,y,depth\n{over_a_pipe().soundings}"
+  retype(tab, "Soundings text", headed)
+  expect edit_rows(tab) == ["# Edit: kept soundings 6-7 (Outfall pipe)"]
+
+  retype(tab, "Soundings text", headed.replace(",8,0,4", ",8,0,3.9"))
+  expect rejects(tab) == ["6|Spike|1.100 m shallower than its neighbors."]
+  expect edit_rows(tab) == ["# Edit: kept soundings 7 (Outfall pipe)"]
+  expect missing_on_export(tab) == ["Edit 1: 1 of its soundings is missing from the text"]
+  expect listed_edits(tab)
+    == ["Kept soundings 7", "Outfall pipe", "1 of its soundings is missing from the text."]
+
+  retype(tab, "Soundings text", headed)
+  expect levels(tab)[4..6] == ["-3.000", "-3.000"] and missing_on_export(tab) == []
+  expect listed_edits(tab) == ["Kept soundings 6-7", "Outfall pipe"]
 }

@@ -4,7 +4,7 @@ import icons { Icon }
 import extra/data_table { DataTable, column }
 import ../output/level_rows { LevelRow, level_rows }
 import ../output/reject_rows { reject_rows }
-import ../output/report { corrections_made, csv_file, short_run_caution }
+import ../output/report { corrections_made, csv_file, missing_caution, short_run_caution }
 import ../survey
 
 pub view ExportScreen() {
@@ -44,6 +44,10 @@ pub view ExportScreen() {
 // These are the things that she'd be sorry to have overlooked.
 fn cautions() -> List<Text> {
   var found = List<Text>()
+  for index, covered in survey.coverage {
+    if covered.missing > 0 { found.push("Edit {index + 1}: {missing_caution(covered)}") }
+  }
+
   if survey.reduction.placed_count() == 0 { return found }
   if survey.unchecked > 0 { found.push("{short_run_caution(survey.unchecked)}.") }
   if survey.settings.sensor_depth == 0 { found.push("The sensor depth is still 0.") }
