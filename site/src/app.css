@@ -24,6 +24,8 @@ aside {
 .pill { padding: 0 7px; border-radius: 9px; background: #ffffff26; font-size: 11px }
 .urgent { background: #c2187a; color: #fff }
 
+.lost:has(button) { display: flex; align-items: center; justify-content: space-between; gap: 12px }
+
 .example { display: flex; flex-wrap: wrap; align-items: center; gap: 6px 16px; padding: 8px 16px; border-radius: 12px; background: var(--sand) }
 .example p { flex: 1 1 300px; margin: 0 }
 

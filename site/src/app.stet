@@ -6,6 +6,7 @@ import widgets/toasts
 import ./example
 import ./input/pasted { Pasted, Source }
 import ./input/readers { is_problem }
+import ./saved_edits
 import ./saved_texts
 import ./survey
 import ./views/agreement { AgreementScore, CrossingsPanel }
@@ -52,6 +53,7 @@ view Page() {
           </p>
         }
         for source in saved_texts.lost { <LossNotice source={source}/> }
+        <EditsNotice/>
         if survey.is_example { <ExampleNotice/> }
         match @screen {
           :sources => <DataScreen/>
@@ -110,6 +112,20 @@ view LossNotice(source: Source) {
   <p class="alert warning lost" role="alert">
     "The {contents(source)} were lost, since this browser had no room to keep them. Paste them again under Data."
   </p>
+}
+
+view EditsNotice() {
+  if saved_edits.has_unsaved {
+    <p class="alert warning" role="alert">
+      "This browser has no room to keep the edits. You can work and export, but a reload will lose them."
+    </p>
+  }
+  if saved_edits.are_lost {
+    <p class="alert warning lost" role="alert">
+      <span>"The edits were lost, since this browser had no room to keep them. Make them again before you export."</span>
+      <button class="small" on.click={saved_edits.set([])}>"Dismiss"</button>
+    </p>
+  }
 }
 
 view ExampleNotice() {

@@ -2,7 +2,9 @@
 import random
 import test_tabs { BrowserTab, css, open_tab }
 import ./input/pasted { Pasted, Source }
-import ./small_survey { enter, lines, open_with, tide }
+import ./small_survey {
+  edit_rows, enter, lines, listed_edits, open_screen, open_with, over_a_pipe, tide, type_edit,
+}
 
 with test_tabs
 
@@ -125,4 +127,100 @@ test "another tab never shows the older text, and what it pastes in its place wi
   second.type("Soundings text", "# Smaller")
   expect first.value("Soundings text") == "# Smaller"
   expect first.count(css(".alert")) == 0 and second.count(css(".alert")) == 0
+}
+
+const no_room_for_edits = "This browser has no room to keep the edits"
+
+fn says_edits_were_lost(tab: BrowserTab) -> Bool {
+  losses(tab).any(text => text.starts_with("The edits were lost"))
+}
+
+test "every kind of edit outlasts a reload, with its note" {
+  var pasted = over_a_pipe()
+  pasted.soundings = pasted.soundings.replace(",0,", ",-0.12345,")
+  tab = open_with(pasted)
+  type_edit(tab, :keep, "5-6", note: "Ø 600 pipe")
+  type_edit(tab, :reject, "9")
+  type_edit(tab, :strike_out, "2")
+  tab.reload()
+  expect edit_rows(tab) == [
+    "# Edit: kept soundings 5-6 (Ø 600 pipe)",
+    "# Edit: rejected soundings 9",
+    "# Edit: struck out gauge readings 2",
+  ]
+  expect losses(tab) == []
+}
+
+type EditStep = make | remove | fill | free | reopen | dismiss
+
+test "the edits come back as they were left, or if there was no room, are said to be lost" {
+  set_time_limit(300s)
+  var rng = random.new(each(1, 2, 3))
+  var left = List<Text>(), is_full = false, is_unsaved = false, is_lost = false
+  tab = open_with(over_a_pipe())
+  for i in 0..40 {
+    var has_changed = false
+    match EditStep.all[rng.below(EditStep.all.size)] {
+      :make => {
+        type_edit(tab, :reject, "{i % 10 + 1}")
+        left.push("Rejected soundings {i % 10 + 1}")
+        has_changed = true
+      }
+      :remove => if not left.is_empty() {
+        tab.click("Remove edit 1")
+        _ = left.remove(0)
+        has_changed = true
+      }
+      :dismiss => if is_lost {
+        tab.click("Dismiss")
+        has_changed = true
+      }
+      :fill => is_full = true
+      :free => is_full = false
+      :reopen => {
+        tab.reload()
+        if is_unsaved { (left, is_unsaved, is_lost) = ([], false, true) }
+      }
+    }
+
+    if has_changed { (is_unsaved, is_lost) = (is_full, false) }
+    tab.set_storage_full(is_full)
+    expect listed_edits(tab) == left and says_edits_were_lost(tab) == is_lost
+    expect tab.screen().contains(no_room_for_edits) == is_unsaved
+  }
+}
+
+test "a failed save doesn't bring back older edits, and is tried again when a text changes" {
+  set_time_limit(120s)
+  tab = open_with(over_a_pipe())
+  type_edit(tab, :keep, "5")
+  tab.set_storage_full(true)
+  type_edit(tab, :reject, "5")
+  expect tab.screen().contains(no_room_for_edits)
+  tab.reload()
+  expect says_edits_were_lost(tab) and listed_edits(tab) == []
+
+  type_edit(tab, :keep, "6")
+  tab.set_storage_full(false)
+  open_screen(tab, "Data")
+  tab.type("Planned lines text", "C,0,0,50,0")
+  tab.reload()
+  expect losses(tab) == [] and listed_edits(tab) == ["Kept soundings 6"]
+}
+
+test "two tabs keep each other's edits, even if one had no room" {
+  (first, second) = (open_with(over_a_pipe()), open_tab("/"))
+  type_edit(first, :keep, "5")
+  type_edit(second, :keep, "6")
+  both: List<Text> = ["Kept soundings 5", "Kept soundings 6"]
+  expect listed_edits(first) == both and listed_edits(second) == both
+
+  first.set_storage_full(true)
+  type_edit(first, :reject, "1")
+  expect says_edits_were_lost(second) and listed_edits(second) == []
+
+  first.set_storage_full(false)
+  type_edit(second, :reject, "2")
+  type_edit(first, :reject, "3")
+  expect listed_edits(second) == both + [1, 2, 3].map(row => "Rejected soundings {row}")
 }

@@ -12,6 +12,7 @@ import ./rules/omissions { omitted_from }
 import ./rules/reduction { Profile, reduce }
 import ./rules/settings { Settings }
 import ./rules/short_runs { count_unchecked }
+import ./saved_edits
 import ./saved_texts
 
 live saved_settings = storage.slot("settings", Settings {}, shows_notice: false)
@@ -21,7 +22,7 @@ pub live settings = @saved_settings.value
 pub live is_example = @pasted == saved_texts.example_texts
 pub live is_unsaved = saved_texts.has_unsaved or @saved_settings.has_failed
 
-pub var edits = List<Edit>()
+pub live edits = saved_edits.all
 pub live rulings = rulings_of(@edits)
 live struck = struck_readings(@edits)
 
@@ -54,11 +55,14 @@ pub fn choose_line(name: Str) { @chosen_name = name }
 
 pub fn adjust(change: pure fn(edit Settings)) { @saved_settings.change(change) }
 
-pub fn paste(source: Source, text: Str) { saved_texts.set(source, text) }
+pub fn paste(source: Source, text: Str) {
+  saved_texts.set(source, text)
+  saved_edits.save_if_room()
+}
 
-pub fn add_edit(change: Change, note: Str) { @edits.push(Edit { change, note: note_from(note) }) }
+pub fn add_edit(change: Change, note: Str) { saved_edits.set(@edits + [Edit { change, note: note_from(note) }]) }
 
-pub fn remove_edit(index: Int) { _ = @edits.remove(index) }
+pub fn remove_edit(index: Int) { saved_edits.set(@edits[..index] + @edits[index + 1..]) }
 
 // The settings go too, so that one survey's corrections are never carried into the next.
 pub fn start_over(texts: Pasted) {

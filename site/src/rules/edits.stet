@@ -1,5 +1,6 @@
 // What the engineer has overruled by hand. An edit holds what it covered and not their rows, so it
 // follows them when a text changes.
+import json { Json }
 import ./echoes { Echo, Verdict }
 import ./soundings { Depth, Sounding }
 import ./tide { Reading }
@@ -14,6 +15,9 @@ pub type Note = Text where not it.has('\n') and not it.has('\r')
 
 pub type Change = keep(List<SoundingKey>) | reject(List<SoundingKey>) | strike_out(List<Reading>)
 pub data Edit { change: Change, note: Note = "" }
+
+pub Change is Json
+pub Edit is Json { is_saved = true }
 
 pub table Action | label: Str | done: Str | noun: Str {
   keep | "Keep" | "Kept" | "sounding"

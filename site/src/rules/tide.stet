@@ -1,4 +1,5 @@
 // The tide gauge's record, and the height of the water between its readings.
+import json { Json }
 import ./units { Meters, Time, minute }
 
 // The codes that gauges log for "no reading", such as -9.99 and 999, are outside these limits.
@@ -7,6 +8,7 @@ pub type GapMinutes = Int where 1 <= it <= 360, "Give a whole number of minutes 
 
 // The water's height above the gauge's zero, at a time on the gauge's clock.
 pub data Reading { time: Time, height: Height }
+pub Reading is Json
 
 // A readable row of the gauge's text, whether or not its reading is used.
 pub data GaugeRow { row: Size, reading: Reading }

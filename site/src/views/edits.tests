@@ -158,6 +158,7 @@ test "an edit follows its soundings when the text changes, and says if some are 
   expect edit_rows(tab) == ["# Edit: kept soundings 6-7 (Outfall pipe)"]
 
   retype(tab, "Soundings text", headed.replace(",8,0,4", ",8,0,3.9"))
+  tab.reload()
   expect rejects(tab) == ["6|Spike|1.100 m shallower than its neighbors."]
   expect edit_rows(tab) == ["# Edit: kept soundings 7 (Outfall pipe)"]
   expect missing_on_export(tab) == ["Edit 1: 1 of its soundings is missing from the text"]
