@@ -12,7 +12,7 @@ import ./survey
 import ./views/agreement { AgreementScore, CrossingsPanel }
 import ./views/corrections { Corrections }
 import ./views/crossing_table { CrossingTable }
-import ./views/data { DataScreen }
+import ./views/data { DataScreen, may_discard_survey }
 import ./views/edits { EditsScreen }
 import ./views/export { ExportScreen }
 import ./views/overview { Overview }
@@ -130,6 +130,7 @@ view EditsNotice() {
 
 view ExampleNotice() {
   fn begin_own_survey() {
+    if not await may_discard_survey() { return }
     survey.start_over(Pasted {})
     @screen = :sources
   }
@@ -139,6 +140,6 @@ view ExampleNotice() {
       <strong>"This is an example. "</strong>
       "Its sensor hung {example.sensor_depth} m under water, and its clock was wrong. Slide the clock offset until the crossings agree."
     </p>
-    <button class="small" on.click={begin_own_survey()}>"Use my own data"</button>
+    <button class="small" on.click={await begin_own_survey()}>"Use my own data"</button>
   </div>
 }

@@ -64,8 +64,9 @@ pub fn add_edit(change: Change, note: Str) { saved_edits.set(@edits + [Edit { ch
 
 pub fn remove_edit(index: Int) { saved_edits.set(@edits[..index] + @edits[index + 1..]) }
 
-// The settings go too, so that one survey's corrections are never carried into the next.
+// The settings and the edits go too, so that one survey's are never carried into the next.
 pub fn start_over(texts: Pasted) {
+  if not @edits.is_empty() or saved_edits.are_lost { saved_edits.set([]) }
   saved_texts.set_all(texts)
   @saved_settings.set(Settings {})
 }

@@ -42,18 +42,21 @@ pub view DataScreen() {
 action replace_survey(texts: Pasted) {
   skip if running
 
-  has_own_work = not survey.is_example and survey.pasted != Pasted {}
-  if has_own_work {
-    is_sure = await dialog.confirm(
-      "Discard this survey?",
-      detail: "The pasted text goes, and the corrections are reset.",
-      accept: "Discard",
-      is_destructive: true,
-    )
-    if not is_sure { return }
-  }
+  if await may_discard_survey() { survey.start_over(texts) }
+}
 
-  survey.start_over(texts)
+// This asks first, if any work of her own would go.
+pub fn may_discard_survey() -> Bool {
+  has_own_text = not survey.is_example and survey.pasted != Pasted {}
+  if not has_own_text and survey.edits.is_empty() { return true }
+
+  edits = if survey.edits.is_empty() { "" } else { " Your edits are cleared too." }
+  await dialog.confirm(
+    "Discard this survey?",
+    detail: "The pasted text goes, and the corrections are reset.{edits}",
+    accept: "Discard",
+    is_destructive: true,
+  )
 }
 
 action open_file(source: Source, files: List<File>) {

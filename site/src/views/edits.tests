@@ -1,6 +1,6 @@
-import test_tabs { BrowserTab, css, role }
+import test_tabs { BrowserTab, css, open_tab, role }
 import ../example
-import ../input/pasted { Pasted }
+import ../input/pasted { Pasted, Source }
 import ../rules/settings { Settings }
 import ../small_survey {
   download, edit_rows, enter, listed_edits, open_screen, open_with, over_a_pipe, over_weed,
@@ -168,4 +168,35 @@ test "an edit follows its soundings when the text changes, and says if some are 
   retype(tab, "Soundings text", headed)
   expect levels(tab)[4..6] == ["-3.000", "-3.000"] and missing_on_export(tab) == []
   expect listed_edits(tab) == ["Kept soundings 6-7", "Outfall pipe"]
+}
+
+test "after clearing everything, the same texts have no edits" {
+  set_time_limit(120s)
+  pasted = over_a_pipe()
+  tab = open_with(pasted)
+  type_edit(tab, :keep, "5-6")
+  tab.click("Data")
+  tab.click("Clear everything")
+  tab.click("Discard")
+  for source in Source.all { tab.paste("{source.title} text", pasted.text_of(source)) }
+  expect listed_edits(tab) == [] and rejects(tab).size == 2
+  tab.reload()
+  expect listed_edits(tab) == [] and tab.count(css(".lost")) == 0
+}
+
+test "edits to the example are only cleared after a question" {
+  set_time_limit(120s)
+  button = each("Use my own data", "Load the example", "Clear everything")
+  tab = open_tab("/")
+  type_edit(tab, :reject, "20")
+  tab.click("Data")
+  tab.click(button)
+  expect tab.has_text(css("dialog"), "Your edits are cleared too.")
+  tab.click("Cancel")
+  expect listed_edits(tab) == ["Rejected soundings 20"]
+
+  tab.click("Data")
+  tab.click(button)
+  tab.click("Discard")
+  expect tab.is_visible("Paste your survey") and listed_edits(tab) == []
 }
