@@ -41,6 +41,9 @@ h2 { font-size: 1rem; margin: 0 }
 .legend { display: flex; flex-wrap: wrap; align-items: center; gap: 2px 14px; font-size: 12px; color: var(--muted-foreground) }
 .key::before { content: ""; display: inline-block; width: 9px; height: 9px; margin-right: 5px; border-radius: 50%; background: var(--key) }
 .key.stroke::before { width: 14px; height: 2px; border-radius: 0; vertical-align: middle }
+.key.square::before { border-radius: 0 }
+.key.hollow::before { border: 3px solid var(--key); background: none }
+.tone-by-hand { --key: var(--by-hand) }
 .tone-seabed { --key: var(--seabed) }
 .tone-sea { --key: var(--sea) }
 .tone-faint { --key: var(--faint) }

@@ -1,11 +1,15 @@
 // The drawing of one line's cross section.
-import ../rules/omissions { Omissions }
+import ../rules/edits { Rulings, SoundingKey, key_of }
+import ../rules/omissions { Omissions, Omitted }
 import ../rules/outcome { Level }
 import ../rules/reduction { Profile }
 import ../rules/settings { PauseSeconds }
 import ../rules/units { Meters, second, to_float }
 import ./axis { Axis, extent }
 import ./paths { Spot, area_path, dots_path, line_path }
+
+// Where one sounding is drawn, whether as a bed level or as something that was left out.
+pub data Dot { key: SoundingKey, spot: Spot }
 
 pub data Section {
   along: Axis,
@@ -15,11 +19,16 @@ pub data Section {
   raw: Text = "",
   spikes: Text = "",
   tideless: Text = "",
+  by_hand: Text = "",
+  kept: Text = "",
+  kept_count: Int = 0,
+  dots: List<Dot> = [],
 }
 
 pub fn draw_section(
   profile: Profile,
   omissions: Omissions,
+  rulings: Rulings,
   longest_pause: PauseSeconds,
   shows_raw: Bool,
 ) -> Section {
@@ -29,6 +38,10 @@ pub fn draw_section(
   var heights = profile.levels.map(level => to_float(level.bed))
   if shows_raw {
     heights.append(profile.levels.map(level => -to_float(level.sounding.depth)))
+  }
+
+  if heights.is_empty() {
+    heights = (omissions.spikes + omissions.by_hand).filter_map(each => each.bed.map(to_float))
   }
 
   height = Axis.around(heights, 7)
@@ -42,13 +55,27 @@ pub fn draw_section(
     if shows_raw { section.raw.add(line_path(raw)) }
   }
 
-  section.spikes = dots_path(omissions.spikes.map(level => section.spot(level.chainage, level.bed)))
-  section.tideless = dots_path(omissions.tideless.map(at => Spot {
-    x: along.x(at).clamp(0.0, extent),
-    y: 0.98 * extent,
-  }))
+  section.dots = profile.levels.map(level => Dot { key: key_of(level.sounding), spot: section.spot(level.chainage, level.bed) })
+  section.spikes = section.add_dots(omissions.spikes)
+  section.tideless = section.add_dots(omissions.tideless)
+  section.by_hand = section.add_dots(omissions.by_hand)
 
+  kept = section.dots.filter(dot => rulings.get(dot.key) is some(:kept))
+  section.kept = dots_path(kept.map(dot => dot.spot))
+  section.kept_count = kept.size
   section
+}
+
+// Gives the path that draws them. Those with no bed level lie along the bottom.
+fn Section.add_dots(edit self, omitted: [Omitted]) -> Text {
+  added = omitted.map(each => {
+    var spot = @spot(each.chainage, each.bed else 0)
+    if each.bed is none { spot.y = 0.98 * extent }
+    Dot { key: key_of(each.sounding), spot }
+  })
+
+  @dots.extend(added)
+  dots_path(added.map(dot => dot.spot))
 }
 
 // A wild spike is pinned to the chart's edge, so that it doesn't flatten the seabed.

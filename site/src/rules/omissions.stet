@@ -1,14 +1,20 @@
 // What was left out of one line's profile, so that its drawing can explain the holes.
 import ./echoes { Echo }
 import ./lines { Line, nearest }
-import ./outcome { Level, outcome_of }
+import ./outcome { outcome_of }
 import ./reduction { Reject }
 import ./settings { Settings }
+import ./soundings { Sounding }
 import ./tide { TideRecord }
+import ./units { Meters, to_meters }
+
+// Where a sounding would have put the bed, had it been kept. With no tide, there's no bed level.
+pub data Omitted { sounding: Sounding, chainage: Meters, bed: Meters? = none }
 
 pub data Omissions {
-  spikes: List<Level> = [],  // Where each would have put the bed, had it been kept.
-  tideless: List<F64> = [],  // These have no bed level, so this is only how far along each was.
+  spikes: List<Omitted> = [],
+  tideless: List<Omitted> = [],
+  by_hand: List<Omitted> = [],
 }
 
 pub fn omitted_from(
@@ -20,18 +26,18 @@ pub fn omitted_from(
 ) -> Omissions {
   var omissions = Omissions {}
   for reject in rejects {
-    match reject {
-      :refused(sounding, :spike(_)) => {
-        kept = outcome_of(Echo { sounding, verdict: :good }, gauge, plan, settings)
-        if kept is :placed(level) and level.line == line { omissions.spikes.push(level) }
-      }
-      :refused(sounding, :tide_gap(_) | :outside_tide_record) => {
-        found = nearest(plan, sounding.position) else continue
-        if found.line == line and found.distance <= settings.corridor {
-          omissions.tideless.push(plan[line].chainage(sounding.position))
-        }
-      }
-      else => continue
+    :refused(sounding, reason) = reject else continue
+    if reason is :no_bottom | :off_line(_, _) | :no_lines { continue }
+    found = nearest(plan, sounding.position) else continue
+    if found.line != line or found.distance > settings.corridor { continue }
+
+    kept = outcome_of(Echo { sounding, verdict: :good }, gauge, plan, settings)
+    bed = if kept is :placed(level) { some(level.bed) } else { none }
+    omitted = Omitted { sounding, chainage: to_meters(plan[line].chainage(sounding.position)), bed }
+    match reason {
+      :spike(_) => if bed is not none { omissions.spikes.push(omitted) }
+      :by_hand(_) => omissions.by_hand.push(omitted)
+      else => omissions.tideless.push(omitted)
     }
   }
 

@@ -11,6 +11,9 @@
 .raw { fill: none; stroke: var(--faint); stroke-width: 1 }
 .spikes { stroke: var(--attention); stroke-width: 7 }
 .tideless { stroke: var(--tideless); stroke-width: 6 }
+.section .by-hand { stroke: var(--by-hand); stroke-width: 7; stroke-linecap: square }
+.kept { stroke: var(--agrees); stroke-width: 10 }
+.kept-middle { stroke: var(--card); stroke-width: 4 }
 .lead-line { stroke: var(--foreground); stroke-dasharray: 2 4 }
 .picked { stroke: var(--foreground); stroke-width: 8 }
 

@@ -13,7 +13,9 @@ pub view ProfilePanel() {
         <h2>"Seabed along {profile.line.name}"</h2>
         <LinePicker/>
       </header>
-      if profile.levels.is_empty() {
+      if profile.levels.is_empty()
+          and survey.omissions.spikes.is_empty()
+          and survey.omissions.by_hand.is_empty() {
         <p class="empty">
           "No sounding was placed on this line. If the boat ran it, Rejects says why."
         </p>
@@ -44,7 +46,9 @@ view LinePicker() {
 view CrossSection(profile: Profile) {
   var shows_raw = true
   var picked_row: Size? = none
-  live section = draw_section(profile, survey.omissions, survey.settings.longest_pause, @shows_raw)
+  live section = draw_section(
+    profile, survey.omissions, survey.rulings, survey.settings.longest_pause, @shows_raw,
+  )
 
   // Until a sounding on this line is picked, the deepest one stands in.
   live picked = profile.levels.find_where(level => level.sounding.row == @picked_row)
@@ -60,8 +64,8 @@ view CrossSection(profile: Profile) {
     if profile.levels.get(index) is some(level) { @picked_row = level.sounding.row }
   }
 
-  level = profile.levels.get(@picked) else return
-  marker = @section.spot(level.chainage, level.bed)
+  // There's none if all of the line's soundings were left out.
+  inspected = profile.levels.get(@picked)
 
   <div class="beside">
     <div class="drawing">
@@ -74,9 +78,12 @@ view CrossSection(profile: Profile) {
         tabindex="0"
         aria-label="Sounding to inspect"
         aria-valuemin="1"
-        aria-valuemax={profile.levels.size}
+        aria-valuemax={max(profile.levels.size, 1)}
         aria-valuenow={@picked + 1}
-        aria-valuetext="Bed level {level.bed} m, {level.chainage} m along"
+        aria-valuetext={
+          inspected.map(level => "Bed level {level.bed} m, {level.chainage} m along")
+            else "No bed levels"
+        }
         on.point={pick_near(value)}
         on.keydown.left.prevent={pick_at(@picked - 1)}
         on.keydown.right.prevent={pick_at(@picked + 1)}
@@ -86,16 +93,22 @@ view CrossSection(profile: Profile) {
         <path class="bed" d={@section.bed}/>
         <path class="spikes" d={@section.spikes}/>
         <path class="tideless" d={@section.tideless}/>
-        <path class="lead-line" d="M{marker.x},0V{marker.y}"/>
-        <path class="picked" d="M{marker.x},{marker.y}h0"/>
+        <path class="by-hand" d={@section.by_hand}/>
+        <path class="kept" d={@section.kept}/>
+        <path class="kept-middle" d={@section.kept}/>
+        if inspected is some(level) {
+          marker = @section.spot(level.chainage, level.bed)
+          <path class="lead-line" d="M{marker.x},0V{marker.y}"/>
+          <path class="picked" d="M{marker.x},{marker.y}h0"/>
+        }
       </Chart>
-      <Legend count={profile.levels.size} shows_raw={edit @shows_raw}/>
+      <Legend count={profile.levels.size} kept={@section.kept_count} shows_raw={edit @shows_raw}/>
     </div>
-    <Working level={level} settings={survey.settings}/>
+    if inspected is some(level) { <Working level={level} settings={survey.settings}/> }
   </div>
 }
 
-view Legend(count: Int, edit shows_raw: Bool) {
+view Legend(count: Int, kept: Int, edit shows_raw: Bool) {
   <div class="legend">
     <span class="key stroke tone-seabed">{count.with_noun("bed level")}</span>
     <span class="key tone-attention">
@@ -104,6 +117,14 @@ view Legend(count: Int, edit shows_raw: Bool) {
     if not survey.omissions.tideless.is_empty() {
       <span class="key tone-tideless">
         "{survey.omissions.tideless.size.with_commas()} with no tide"
+      </span>
+    }
+    if kept > 0 {
+      <span class="key hollow tone-agrees">"{kept.with_commas()} kept by hand"</span>
+    }
+    if not survey.omissions.by_hand.is_empty() {
+      <span class="key square tone-by-hand">
+        "{survey.omissions.by_hand.size.with_commas()} rejected by hand"
       </span>
     }
     <label>

@@ -1,6 +1,6 @@
 import test_tabs { css, role }
 import ../input/pasted { Pasted }
-import ../small_survey { enter, lines, open_small_survey, open_with, soundings, tide }
+import ../small_survey { enter, lines, open_small_survey, open_with, soundings, tide, type_edit }
 
 with test_tabs
 
@@ -70,4 +70,24 @@ test "if the picked sounding is rejected, the deepest takes its place" {
   tab.click("Limits")
   enter(tab, "Furthest off line", "1.5")
   expect tab.is_visible("Row 5, 80.0 m along")
+}
+
+test "soundings that were kept or rejected by hand have their own marks and counts" {
+  tab = open_small_survey()
+  type_edit(tab, :reject, "2-12")
+  type_edit(tab, :keep, "3-6")
+  type_edit(tab, :reject, "4")
+  tab.click("Survey")
+  expect tab.attribute(css(".section .kept"), "d") == "M400.0,625.0h0M800.0,625.0h0M1000.0,625.0h0"
+  expect tab.attribute(css(".section .by-hand"), "d") == "M200.0,375.0h0M600.0,1000.0h0"
+  expect tab.attribute(css(".section .spikes"), "d") == ""
+  expect tab.texts(css(".profile .legend > .key"))
+    == ["4 bed levels", "0 spikes removed", "3 kept by hand", "2 rejected by hand"]
+
+  // All of B's levels are rejected, and so is row 12, which has no tide.
+  tab.click(role(:button, "B"))
+  expect tab.attribute(css(".section .by-hand"), "d")?.count("M") == 3
+  expect tab.attribute(css(".section .by-hand"), "d")?.ends_with("M900.0,980.0h0") == true
+  expect tab.texts(css(".profile .legend > .key"))
+    == ["0 bed levels", "0 spikes removed", "1 with no tide", "3 rejected by hand"]
 }
