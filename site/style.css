@@ -16,6 +16,7 @@
   --attention: light-dark(#c2187a, #ff79c0);
   --tideless: light-dark(#dd7014, #f59e4b);
   --by-hand: light-dark(#2b3fd1, #9aa8ff);
+  --picked: light-dark(#ffc933, #a37b00);
   --faint: light-dark(#76858e, #80919b);
 }
 

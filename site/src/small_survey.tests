@@ -75,6 +75,13 @@ pub fn download(tab: BrowserTab, button: Str) -> Text {
   file.body.utf8_lossy().trim_prefix("\u{feff}")
 }
 
+// A chart is 1000 units each way.
+pub fn click_in(tab: BrowserTab, chart: Str, x: F64, y: F64) {
+  tab.point_at(css("{chart} svg"), x, y)
+  tab.pointer_down()
+  tab.pointer_up()
+}
+
 // A tab's label may end in a count.
 pub fn open_screen(tab: BrowserTab, title: Str) {
   label = tab.texts(role(:tab)).first_where(text => text.starts_with(title)) else panic("no such tab")

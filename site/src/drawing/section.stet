@@ -9,7 +9,7 @@ import ./axis { Axis, extent }
 import ./paths { Spot, area_path, dots_path, line_path }
 
 // Where one sounding is drawn, whether as a bed level or as something that was left out.
-pub data Dot { key: SoundingKey, spot: Spot }
+pub data Dot { row: Size, key: SoundingKey, spot: Spot }
 
 pub data Section {
   along: Axis,
@@ -55,7 +55,7 @@ pub fn draw_section(
     if shows_raw { section.raw.add(line_path(raw)) }
   }
 
-  section.dots = profile.levels.map(level => Dot { key: key_of(level.sounding), spot: section.spot(level.chainage, level.bed) })
+  section.dots = profile.levels.map(level => Dot { row: level.sounding.row, key: key_of(level.sounding), spot: section.spot(level.chainage, level.bed) })
   section.spikes = section.add_dots(omissions.spikes)
   section.tideless = section.add_dots(omissions.tideless)
   section.by_hand = section.add_dots(omissions.by_hand)
@@ -71,7 +71,7 @@ fn Section.add_dots(edit self, omitted: [Omitted]) -> Text {
   added = omitted.map(each => {
     var spot = @spot(each.chainage, each.bed else 0)
     if each.bed is none { spot.y = 0.98 * extent }
-    Dot { key: key_of(each.sounding), spot }
+    Dot { row: each.sounding.row, key: key_of(each.sounding), spot }
   })
 
   @dots.extend(added)

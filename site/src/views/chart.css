@@ -7,8 +7,9 @@
   color: var(--muted-foreground);
 }
 
-svg { position: absolute; width: 100%; height: 100%; overflow: visible; touch-action: pan-y }
+svg { position: absolute; width: 100%; height: 100%; overflow: visible; touch-action: pan-y; user-select: none }
 svg :global(path) { vector-effect: non-scaling-stroke; stroke-linecap: round; stroke-linejoin: round }
+.stretch { fill: var(--sea); opacity: 0.18 }
 .rule { stroke: var(--faint); stroke-opacity: 0.2 }
 
 span { position: absolute; white-space: nowrap }

@@ -15,7 +15,11 @@
 .kept { stroke: var(--agrees); stroke-width: 10 }
 .kept-middle { stroke: var(--card); stroke-width: 4 }
 .lead-line { stroke: var(--foreground); stroke-dasharray: 2 4 }
-.picked { stroke: var(--foreground); stroke-width: 8 }
+.inspected { stroke: var(--foreground); stroke-width: 8 }
+.picked { stroke: var(--picked); stroke-width: 16 }
+
+/* This is as tall as the bar that replaces it, so the chart doesn't move under a drag. */
+.how-to-pick { display: flex; align-items: center; min-height: 36px }
 
 .legend label { font: inherit; color: inherit }
 .units { margin-left: auto }

@@ -1,6 +1,9 @@
 import test_tabs { css, role }
 import ../input/pasted { Pasted }
-import ../small_survey { enter, lines, open_small_survey, open_with, soundings, tide, type_edit }
+import ../small_survey {
+  click_in, download, edit_rows, listed_edits, open_screen, over_a_pipe, over_weed, table_rows,
+  enter, lines, open_small_survey, open_with, soundings, tide, type_edit,
+}
 
 with test_tabs
 
@@ -90,4 +93,56 @@ test "soundings that were kept or rejected by hand have their own marks and coun
   expect tab.attribute(css(".section .by-hand"), "d")?.ends_with("M900.0,980.0h0") == true
   expect tab.texts(css(".profile .legend > .key"))
     == ["0 bed levels", "0 spikes removed", "1 with no tide", "3 rejected by hand"]
+}
+
+test "a drag picks the spikes on a pipe, which are kept until the edit is removed" {
+  set_time_limit(120s)
+  tab = open_with(over_a_pipe())
+  untouched = [download(tab, "Download bed levels"), download(tab, "Download rejects")]
+  tab.click("Survey")
+  tab.point_at(css(".section svg"), 80, 500)
+  tab.pointer_down()
+  tab.point_at(css(".section svg"), 100, 500)
+  tab.pointer_up()
+  expect tab.texts(css(".pick-bar p")) == ["2 soundings picked: rows 5-6"]
+  tab.type("Note on the soundings", "Outfall pipe")
+  tab.click("Keep")
+  expect tab.is_visible("10 bed levels") and tab.count(css(".pick-bar")) == 0
+  expect edit_rows(tab) == ["# Edit: kept soundings 5-6 (Outfall pipe)"]
+  expect table_rows(tab)[4].starts_with("A|8.000|-3.000|")
+    and table_rows(tab)[5].starts_with("A|10.000|-3.000|")
+
+  enter(tab, "Spike limit", "0.1")
+  enter(tab, "Sensor depth", "0.5")
+  expect tab.texts(css("td.answer"))[3..7] == ["-4.500", "-3.500", "-3.500", "-4.500"]
+
+  open_screen(tab, "Edits")
+  tab.click("Remove edit 1")
+  enter(tab, "Spike limit", "0.5")
+  enter(tab, "Sensor depth", "0")
+  expect [download(tab, "Download bed levels"), download(tab, "Download rejects")] == untouched
+}
+
+test "a click picks one sounding, and picks it again once it's been edited" {
+  set_time_limit(120s)
+  tab = open_with(over_weed())
+  for button in ["Cancel", "Reject", "Keep", "Reject"] {
+    click_in(tab, ".section", 102, 500)
+    tab.point_at(css(".section svg"), 200, 500)
+    expect tab.texts(css(".pick-bar p")) == ["1 sounding picked: row 6"]
+    tab.click(button)
+  }
+
+  expect listed_edits(tab) == ["Rejected soundings 6", "Kept soundings 6", "Rejected soundings 6"]
+}
+
+test "a finger can drag along a profile, and what it picks stays with that line" {
+  set_time_limit(120s)
+  tab = open_small_survey()
+  tab.finger_down(css(".section svg"), 700, 500)
+  tab.finger_move(css(".section svg"), 300, 500)
+  tab.finger_up()
+  expect tab.texts(css(".pick-bar p")) == ["2 soundings picked: rows 3-4"]
+  tab.click(role(:button, "B"))
+  expect tab.count(css(".pick-bar")) == 0
 }
