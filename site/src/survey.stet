@@ -29,6 +29,7 @@ live struck = struck_readings(@edits)
 pub live log = read_soundings(@pasted.soundings)
 pub live tide_sheet = read_tide(@pasted.tide, @struck)
 pub live gauge_rows = read_gauge_rows(@pasted.tide)
+pub live struck_in_text = if @struck.is_empty() { [] } else { @gauge_rows.map(each => each.reading).filter(reading => @struck.has(reading)) }
 pub live plan = read_lines(@pasted.lines)
 pub live gauge = tide_record(@tide_sheet)
 pub live coverage = if @edits.is_empty() { [] } else { coverage_of(@edits, @log.items, @gauge_rows) }

@@ -17,9 +17,13 @@ pub data TideCurve {
   gaps: Text = "",
   corrected: Text = "",
   tideless: Text = "",
+  struck: Text = "",
+  dots: List<(Reading, Spot)> = [],  // The readings that can be picked.
 }
 
 pub fn Period.overlaps(self, other: Period) -> Bool { @from <= other.to and other.from <= @to }
+
+fn Period.has(self, reading: Reading) -> Bool { @from <= reading.time <= @to }
 
 // A record may run for months, so the chart keeps to the hours around the survey.
 pub fn period_to_show(record: Period, survey: Period?) -> Period {
@@ -34,14 +38,17 @@ pub fn period_to_show(record: Period, survey: Period?) -> Period {
 
 pub fn draw_tide(
   gauge: TideRecord,
+  struck: [Reading],
   shown: Period,
   reduction: Reduction,
   settings: Settings,
 ) -> TideCurve {
   readings = readings_around(gauge, shown)
+  marked = struck.filter(reading => shown.has(reading))
+  scaled_to = if readings.is_empty() { marked[..] } else { readings }
   var curve = TideCurve {
     time: Axis.of_times(shown.from, shown.to),
-    height: Axis.around(readings.map(reading => to_float(reading.height)), 4),
+    height: Axis.around(scaled_to.map(reading => to_float(reading.height)), 4),
   }
 
   gap_starts = Set.of(gauge.long_gaps(settings.longest_gap).map(gap => gap.from))
@@ -58,6 +65,7 @@ pub fn draw_tide(
 
   curve.water.add(line_path(spots[start..]))
   curve.add_soundings(reduction, settings)
+  curve.add_readings(readings.filter(reading => shown.has(reading)), marked)
   curve
 }
 
@@ -78,6 +86,17 @@ fn TideCurve.add_soundings(edit self, reduction: Reduction, settings: Settings) 
     :refused(sounding, :tide_gap(_) | :outside_tide_record) = reject else return none
     some(Spot { x: @time.x(F64(settings.gauge_time(sounding.time))), y: 0.95 * extent })
   }))
+}
+
+// A struck reading is pinned inside the chart's edge, so that it doesn't flatten the tide.
+fn TideCurve.add_readings(edit self, used: [Reading], struck: [Reading]) {
+  pinned = struck.map(reading => {
+    spot = @spot(reading.time, reading.height)
+    (reading, Spot { x: spot.x, y: spot.y.clamp(0.05 * extent, 0.95 * extent) })
+  })
+
+  @struck = dots_path(pinned.map(dot => dot.1))
+  @dots = used.map(reading => (reading, @spot(reading.time, reading.height))) + pinned
 }
 
 fn TideCurve.spot(self, time: Int, height: Meters) -> Spot {

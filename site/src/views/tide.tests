@@ -1,5 +1,6 @@
 import test_tabs { css }
-import ../small_survey { enter, open_small_survey }
+import ../input/pasted { Pasted }
+import ../small_survey { click_in, edit_rows, enter, open_small_survey, open_with, type_edit }
 
 with test_tabs
 
@@ -26,4 +27,29 @@ test "the clock offset slides the soundings along the record" {
   expect tab.texts(css(".tide .alert")) == [
     "The record misses the survey. It starts at 2026-09-14 10:00:00, and the soundings at 2026-09-15 10:00:00.",
   ]
+}
+
+test "a reading that's clicked can be struck out, and is then marked" {
+  set_time_limit(120s)
+  tide = "2026-09-14 10:00,1.0\n2026-09-14 10:10,0\n2026-09-14 10:20,1.2"
+  tab = open_with(Pasted { soundings: "2026-09-14 10:08,10,0,5", tide, lines: "A,0,0,100,0" })
+  expect tab.texts(css(".total dd")) == ["-4.800"] and not tab.is_visible("Struck out")
+  click_in(tab, ".tide .chart", 520, 700)
+  expect tab.texts(css(".pick-bar p")) == ["1 gauge reading picked: row 2"]
+  enter(tab, "Note on the gauge readings", "False zero")
+  expect tab.texts(css(".total dd")) == ["-3.920"] and tab.is_visible("Struck out")
+  expect tab.attribute(css(".tide .struck"), "d") == "M500.0,950.0h0"
+  expect edit_rows(tab) == ["# Edit: struck out gauge readings 2 (False zero)"]
+}
+
+test "struck readings are marked beyond the end of the record, and when none of it is left" {
+  tab = open_small_survey()
+  type_edit(tab, :strike_out, "3")
+  tab.click("Survey")
+  expect tab.attribute(css(".tide .struck"), "d") == "M875.0,50.0h0"
+
+  type_edit(tab, :strike_out, "1-2")
+  tab.click("Survey")
+  expect tab.attribute(css(".tide .struck"), "d") == "M125.0,750.0h0M375.0,450.0h0M875.0,150.0h0"
+  expect tab.texts(css(".tide .alert")) == ["No reading is left to give a tide."]
 }
