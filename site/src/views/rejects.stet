@@ -1,11 +1,16 @@
 // The account of where every sounding went, and the list of those that were rejected.
 import extra/data_table { DataTable, column }
+import widgets/dialog
 import ../output/reject_rows { Cause, cause_of, reject_rows }
+import ../rules/edits { Action, key_of }
+import ../rules/soundings { Sounding }
 import ../survey
+import ./pick_bar { PickBar }
 
 live total = survey.log.items.size + survey.log.bad_rows.size
 
 pub view RejectsScreen() {
+  var to_keep: Sounding? = none
   live rows = reject_rows(survey.reduction)
   live columns = [
     column("row", "Row"),
@@ -13,14 +18,48 @@ pub view RejectsScreen() {
     column("depth", "Raw depth, m"),
     column("reason", "Reason", filter: true),
     column("detail", "Detail", cell_class: "wrap"),
+    data_table.actions_column("Edit", width: 80),
   ]
 
   live table = data_table.table(@rows, reject => "{reject.row}", @columns)
 
   <Tally/>
-  <section class="panel">
-    <DataTable table={@table} label="Rejected soundings" empty="No sounding was rejected."/>
+  <section class="panel" tabindex="-1">
+    <DataTable table={@table} label="Rejected soundings" empty="No sounding was rejected.">
+      view cell(reject, field) {
+        if field != "actions" {
+          {@table.cell_text(reject, field)}
+        } else if reject.reason == Cause.spike.label {
+          <button
+            class="small"
+            aria-label="Keep row {reject.row}"
+            on.click={
+              @to_keep = survey.log.items.first_where(sounding => sounding.row == reject.row)
+            }
+          >
+            "Keep"
+          </button>
+        }
+      }
+    </DataTable>
   </section>
+  if @to_keep is some(spike) { <KeepDialog spike={spike} on.close={@to_keep = none}/> }
+}
+
+view KeepDialog(spike: Sounding, on.close) {
+  key = key_of(spike)
+
+  <dialog.Dialog aria-label="Keep a spike" on.close={on.close()}>
+    <PickBar
+      rows={survey.log.items.filter(each => key_of(each) == key).map(each => each.row)}
+      actions={[Action.keep]}
+      on.choose={
+        survey.add_edit(:keep([key]), value.1)
+        on.close()
+      }
+      on.dismiss={on.close()}
+    />
+  </dialog.Dialog>
 }
 
 view Tally() {
