@@ -1,5 +1,6 @@
 // The drawing of the survey from above, with north at the top.
 import ../rules/geometry { Bounds, Point }
+import ../rules/lines { Line }
 import ../rules/reduction { Reduction }
 import ../rules/units { to_float }
 import ./axis { Axis }
@@ -33,6 +34,13 @@ pub fn Projection.spot(self, point: Point) -> Spot {
     x: width / 2.0 + (point.east - @middle_east) * @scale,
     y: height / 2.0 - (point.north - @middle_north) * @scale,
   }
+}
+
+// The name stands a little before the start, which shows which way the profile runs.
+pub fn Projection.name_spot(self, line: Line) -> Spot {
+  (start, end) = (@spot(line.start), @spot(line.end))
+  lead = 15.0 / (line.length() * @scale)
+  Spot { x: start.x - (end.x - start.x) * lead, y: start.y - (end.y - start.y) * lead }
 }
 
 pub fn Projection.bands(self, reduction: Reduction) -> List<Band> {

@@ -28,7 +28,13 @@ text { font-size: 11px; fill: var(--muted-foreground); dominant-baseline: centra
 .ramp span span { display: inline-block; transform: translateX(-50%) }
 .ramp:has(> :nth-child(9)) > :nth-child(even) span { visibility: hidden }
 
+@media not all and (max-width: 480px) {
+  .planned:not(.named) text { display: none }
+}
+
 @media (max-width: 480px) {
+  .planned:not(.named-on-phone) text { display: none }
   text { font-size: 16px }
+  .sea :global(.zoomable-frame) { height: auto }
   .sea :global(.zoomable-buttons) { position: static; flex-direction: row; justify-content: end; padding: 4px }
 }

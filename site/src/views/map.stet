@@ -1,6 +1,7 @@
 // The map of the planned lines, the boat's soundings and its crossings.
 import extra/zoomable { Zoom, Zoomable }
 import ../drawing/axis { round_step }
+import ../drawing/names { Name, legible }
 import ../drawing/paths { line_path }
 import ../drawing/plan_view { Projection, height, width }
 import ../output/wording { signed }
@@ -8,6 +9,10 @@ import ../rules/agreement { Check }
 import ../rules/lines { Line }
 import ../rules/units { to_float }
 import ../survey
+
+// These are the sizes that map.css gives to text.
+const font_size = 11.0
+const phone_font_size = 16.0
 
 // The map fits the plan, so that one wild position can't shrink it to a dot. If nothing was placed,
 // it takes in the soundings too, which shows up a plan that's on another grid.
@@ -37,6 +42,12 @@ view SurveyMap(projection: Projection) {
   var zoom = Zoom.new()
   live bands = projection.bands(survey.reduction)
 
+  // Names keep their size on the screen, so zooming in makes room for more of them.
+  live scale = @zoom.scale
+  live names = survey.plan.items.map(line => Name(line.name, projection.name_spot(line)))
+  live named = Set.of(legible(@names, survey.chosen_line, font_size / @scale))
+  live named_on_phone = Set.of(legible(@names, survey.chosen_line, phone_font_size / @scale))
+
   <header>
     <h2>"Boat's track"</h2>
     <div class="legend">
@@ -56,7 +67,14 @@ view SurveyMap(projection: Projection) {
       style.--zoom={@zoom.scale.sqrt()}
     >
       for index, line in survey.plan.items key line.name {
-        <PlannedLine line={line} projection={projection} is_chosen={index == survey.chosen_line}/>
+        <PlannedLine
+          line={line}
+          projection={projection}
+          scale={@scale}
+          class.chosen={index == survey.chosen_line}
+          class.named={@named.has(index)}
+          class.named-on-phone={@named_on_phone.has(index)}
+        />
       }
       <path class="dots rejected" d={projection.rejected_dots(survey.reduction)}/>
       for band in @bands key band.lowest {
@@ -76,24 +94,15 @@ view SurveyMap(projection: Projection) {
   </p>
 }
 
-view PlannedLine(line: Line, projection: Projection, is_chosen: Bool) {
+view PlannedLine(line: Line, projection: Projection, scale: F64, ...g) {
   (start, end) = (projection.spot(line.start), projection.spot(line.end))
-
-  // The name stands a little before the start, which shows which way the profile runs.
-  lead = 15.0 / (line.length() * projection.scale)
+  name = projection.name_spot(line)
 
   // The keyboard chooses a line by the buttons over the profile.
-  <g
-    role="presentation"
-    class="planned"
-    class.chosen={is_chosen}
-    on.click={survey.choose_line(line.name)}
-  >
+  <g role="presentation" class="planned" on.click={survey.choose_line(line.name)} ...>
     <path class="halo" d={line_path([start, end])}/>
     <path class="course" d={line_path([start, end])}/>
-    <text x={start.x - (end.x - start.x) * lead} y={start.y - (end.y - start.y) * lead}>
-      {line.name}
-    </text>
+    <text transform="translate({name.x} {name.y}) scale({1.0 / scale})">{line.name}</text>
   </g>
 }
 

@@ -1,4 +1,4 @@
-import test_tabs { css }
+import test_tabs { BrowserTab, css, role }
 import ../input/pasted { Pasted }
 import ../small_survey { lines, open_small_survey, open_with, soundings, tide }
 
@@ -26,4 +26,32 @@ test "clicking a line on the map shows its profile" {
   tab = open_small_survey()
   tab.click(css(".planned text", text: "B"))
   expect tab.is_visible("Seabed along B")
+}
+
+// Gives the names that show, and checks that none of them overlaps another.
+fn names_shown(tab: BrowserTab) -> List<Text> {
+  boxes = tab.bounding_boxes(css(".planned text"))
+  for i, box in boxes { expect not boxes[..i].any(other => other.overlaps(box)) }
+  tab.texts(css(".planned text"))
+}
+
+test "no line's name overlaps another, the chosen one shows, and zooming in shows the rest" {
+  set_time_limit(120s)
+  prefix = each("S", "WMW-", "断面")
+  plan = List.filled_by(20, i => "{prefix}{i + 1},{i * 20},0,{i * 20},400").join("\n")
+  tab = open_with(Pasted { lines: plan })
+  for window in [1280, 390] {
+    tab.resize(window, 800)
+    expect 3 <= names_shown(tab).size < 20
+    tab.click(role(:button, "{prefix}11"))
+    expect names_shown(tab).has("{prefix}11")
+    for _ in 0..3 {
+      before = names_shown(tab).size
+      tab.click("Zoom in")
+      expect names_shown(tab).size >= before
+    }
+
+    expect names_shown(tab).size == 20
+    tab.click("Show all")
+  }
 }
