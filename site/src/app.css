@@ -31,6 +31,9 @@ aside {
 
 @media (max-width: 760px) {
   h1 { padding-bottom: 2px }
+  .screens { flex-wrap: wrap; gap: 0 12px; font-size: 13px }
+  .screens :global([role="tab"]) { gap: 3px; font-size: inherit }
+  .pill { padding: 0 5px }
   .workbench { grid-template-columns: minmax(0, 1fr); padding-bottom: 130px }
   .workbench:has(.unfolded) { padding-bottom: 57dvh }
   aside { position: fixed; inset: auto 0 0; z-index: 5; max-height: 55dvh; border-radius: 16px 16px 0 0; box-shadow: 0 -4px 18px #0003 }

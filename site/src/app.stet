@@ -122,7 +122,9 @@ view EditsNotice() {
   }
   if saved_edits.are_lost {
     <p class="alert warning lost" role="alert">
-      <span>"The edits were lost, since this browser had no room to keep them. Make them again before you export."</span>
+      <span>
+        "The edits were lost, since this browser had no room to keep them. Make them again before you export."
+      </span>
       <button class="small" on.click={saved_edits.set([])}>"Dismiss"</button>
     </p>
   }

@@ -1,7 +1,7 @@
 import test_tabs { css, open_tab, role }
 import ./input/pasted { Pasted }
 import ./output/wording { full_time }
-import ./small_survey { enter, open_small_survey, open_with }
+import ./small_survey { enter, listed_edits, open_screen, open_small_survey, open_with, type_edit }
 
 with test_tabs
 
@@ -24,6 +24,21 @@ test "every screen fits a phone, where the corrections unfold" {
   expect not tab.is_visible("Clock offset slider")
   tab.click("Adjust")
   expect tab.is_visible("Clock offset slider")
+}
+
+test "edits can be made and read on a phone, where every tab stays in sight" {
+  set_time_limit(120s)
+  tab = open_small_survey()
+  tab.resize(390, 800)
+  type_edit(tab, :reject, "1-2", note: "Weed".repeat(40))
+  open_screen(tab, "Rejects")
+  tab.click("Keep row 4")
+  enter(tab, "Note on the soundings", "Hole")
+  expect listed_edits(tab)[2..] == ["Kept soundings 4", "Hole"]
+  for title in ["Survey", "Rejects", "Edits", "Export"] {
+    open_screen(tab, title)
+    expect not tab.overflows_horizontally(css("html, [role=tablist]"))
+  }
 }
 
 // Forty lines and ten ties, each a kilometer long with a sounding every meter, over a bed at -5 m.

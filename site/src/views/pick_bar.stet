@@ -13,15 +13,17 @@ pub view PickBar(rows: [Size], actions: [Action], on.choose: (Action, Text), on.
       <strong>"{rows.size.with_noun(noun)} picked"</strong>
       ": {if rows.size == 1 { "row" } else { "rows" }} {row_ranges(rows.sorted())}"
     </p>
-    <input
-      aria-label="Note on the {noun}s"
-      placeholder="Note (optional)"
-      value={edit @note}
-      on.keydown.enter.prevent={if actions is [only] { on.choose((only, @note)) }}
-    />
-    for action in actions {
-      <button class="small" on.click={on.choose((action, @note))}>{action.label}</button>
-    }
-    <button class="small ghost" on.click={on.dismiss()}>"Cancel"</button>
+    <div>
+      <input
+        aria-label="Note on the {noun}s"
+        placeholder="Note (optional)"
+        value={edit @note}
+        on.keydown.enter.prevent={if actions is [only] { on.choose((only, @note)) }}
+      />
+      for action in actions {
+        <button class="small" on.click={on.choose((action, @note))}>{action.label}</button>
+      }
+      <button class="small ghost" on.click={on.dismiss()}>"Cancel"</button>
+    </div>
   </div>
 }

@@ -101,8 +101,7 @@ view TideChart(drawn: Period) {
       "The record misses the survey. It starts at {full_time(record.from)}, and the soundings at {full_time(afloat.from)}."
     </p>
   } else {
-    <p class="hint">{describe_gaps(@shown)}</p>
-    <p class="hint">"To strike out a reading, click it."</p>
+    <p class="hint"><span>{describe_gaps(@shown)}</span>" Click a reading to strike it out."</p>
   }
 }
 
