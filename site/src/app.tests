@@ -76,6 +76,17 @@ test "a long day's survey of 50,000 soundings is all accounted for" {
   expect tab.texts(css(".total dd")) == ["-5.500"]
 }
 
+test "an edit can cover all of a long day's survey, and outlast a reload" {
+  set_time_limit(300s)
+  tab = open_with(long_day())
+  type_edit(tab, :reject, "1-50000")
+  type_edit(tab, :keep, "1001-2000")
+  tab.reload()
+  expect listed_edits(tab) == ["Rejected soundings 1-50000", "Kept soundings 1001-2000"]
+  tab.click("Export")
+  expect tab.is_visible("1000 on a line and 49000 rejected")
+}
+
 test "no sequence of clicks and keys breaks the page" {
   set_time_limit(300s)
   open_small_survey().run_random_steps(80)
