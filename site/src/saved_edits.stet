@@ -39,10 +39,14 @@ pub fn set(edits: List<Edit>) {
   @saved = read_saved()
 }
 
-pub fn save_if_room() { if @has_unsaved { set(@all) } }
+pub fn save_if_room() {
+  if @has_unsaved { set(@all) }
+}
 
 fn begin() {
-  if Storage.get(:local, edits_key) is none and not @are_lost and Storage.set(:local, edits_key, "[]") {
+  if Storage.get(:local, edits_key) is none
+      and not @are_lost
+      and Storage.set(:local, edits_key, "[]") {
     _ = Storage.set(:local, edits_begun, "")
   }
 }

@@ -84,7 +84,8 @@ pub fn click_in(tab: BrowserTab, chart: Str, x: F64, y: F64) {
 
 // A tab's label may end in a count.
 pub fn open_screen(tab: BrowserTab, title: Str) {
-  label = tab.texts(role(:tab)).first_where(text => text.starts_with(title)) else panic("no such tab")
+  label =
+    tab.texts(role(:tab)).first_where(text => text.starts_with(title)) else panic("no such tab")
   tab.click(role(:tab, label))
 }
 
@@ -104,7 +105,8 @@ pub fn listed_edits(tab: BrowserTab) -> List<Text> {
 // The rows that list the edits, which have to be the same in each file that can be downloaded.
 pub fn edit_rows(tab: BrowserTab) -> List<Text> {
   tab.click("Export")
-  buttons = ["Download bed levels", "Download rejects"].filter(button => not tab.is_disabled(button))
+  buttons =
+    ["Download bed levels", "Download rejects"].filter(button => not tab.is_disabled(button))
   found = buttons.map(button => {
     file = download(tab, button)
     file.lines().filter(row => row.contains("# Edit:")).map(row => Text(row))

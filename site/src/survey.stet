@@ -29,10 +29,21 @@ live struck = struck_readings(@edits)
 pub live log = read_soundings(@pasted.soundings)
 pub live tide_sheet = read_tide(@pasted.tide, @struck)
 pub live gauge_rows = read_gauge_rows(@pasted.tide)
-pub live struck_in_text = if @struck.is_empty() { [] } else { @gauge_rows.map(each => each.reading).filter(reading => @struck.has(reading)) }
+
+pub live struck_in_text = if @struck.is_empty() {
+  []
+} else {
+  @gauge_rows.map(each => each.reading).filter(reading => @struck.has(reading))
+}
+
 pub live plan = read_lines(@pasted.lines)
 pub live gauge = tide_record(@tide_sheet)
-pub live coverage = if @edits.is_empty() { [] } else { coverage_of(@edits, @log.items, @gauge_rows) }
+
+pub live coverage = if @edits.is_empty() {
+  []
+} else {
+  coverage_of(@edits, @log.items, @gauge_rows)
+}
 
 // The echoes and the crossings read only this, so they aren't found again when a correction moves.
 live spike_filter = @settings.spike_filter()
@@ -61,7 +72,9 @@ pub fn paste(source: Source, text: Str) {
   saved_edits.save_if_room()
 }
 
-pub fn add_edit(change: Change, note: Str) { saved_edits.set(@edits + [Edit { change, note: note_from(note) }]) }
+pub fn add_edit(change: Change, note: Str) {
+  saved_edits.set(@edits + [Edit { change, note: note_from(note) }])
+}
 
 pub fn remove_edit(index: Int) { saved_edits.set(@edits[..index] + @edits[index + 1..]) }
 

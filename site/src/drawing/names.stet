@@ -26,12 +26,16 @@ pub fn Name.new(text: Str, middle: Spot) -> Name {
 pub fn legible(names: [Name], chosen: Size, em: F64) -> List<Int> {
   claim if chosen < names.size { result.has(chosen) }
   claim every later in 0..result.size {
-    every earlier in 0..later { not overlap(names[result[earlier]], names[result[later]], em) }
+    every earlier in 0..later {
+      not overlap(names[result[earlier]], names[result[later]], em)
+    }
   }
 
   var shown: List<Int> = if chosen < names.size { [chosen] } else { [] }
   for index, name in names {
-    if index != chosen and not shown.any(other => overlap(names[other], name, em)) { shown.push(index) }
+    if index != chosen and not shown.any(other => overlap(names[other], name, em)) {
+      shown.push(index)
+    }
   }
 
   shown

@@ -55,7 +55,12 @@ pub fn draw_section(
     if shows_raw { section.raw.add(line_path(raw)) }
   }
 
-  section.dots = profile.levels.map(level => Dot { row: level.sounding.row, key: key_of(level.sounding), spot: section.spot(level.chainage, level.bed) })
+  section.dots = profile.levels.map(level => Dot {
+    row: level.sounding.row,
+    key: key_of(level.sounding),
+    spot: section.spot(level.chainage, level.bed),
+  })
+
   section.spikes = section.add_dots(omissions.spikes)
   section.tideless = section.add_dots(omissions.tideless)
   section.by_hand = section.add_dots(omissions.by_hand)

@@ -6,7 +6,16 @@ import ../drawing/picking { Gesture }
 
 // `on.point` gets the value along `across` that's under the pointer. If the chart `is_pickable`,
 // `on.pick` gets each click, and a drag as it goes.
-pub view Chart(label: Str, across: Axis, up: Axis, children: view(), is_pickable: Bool = false, on.point: F64, on.pick: Gesture, ...div) {
+pub view Chart(
+  label: Str,
+  across: Axis,
+  up: Axis,
+  children: view(),
+  is_pickable: Bool = false,
+  on.point: F64,
+  on.pick: Gesture,
+  ...div,
+) {
   var held: Gesture? = none
 
   fn point(event: PointerEvent) {
