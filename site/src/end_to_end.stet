@@ -6,7 +6,7 @@ import ./input/readers { is_pasted_sounding, read_lines, read_soundings, read_ti
 import ./output/level_rows { LevelRow, level_rows }
 import ./output/reject_rows { RejectRow, reject_rows }
 import ./rules/echoes { screen }
-import ./rules/edits { Edit, overrule, rulings_of, struck_readings }
+import ./rules/edits { Edit, key_of, last_word, overrule, rulings_of, struck_readings }
 import ./rules/lines { Line, leads_to }
 import ./rules/reduction { reduce }
 import ./rules/settings { Settings }
@@ -28,6 +28,7 @@ pub fn exported(pasted: Pasted, settings: Settings, edits: [Edit] = []) -> Expor
   claim every level in result.levels {
     any raw in soundings {
       raw.row == level.source_row
+        and last_word(edits, key_of(raw)) is not some(:rejected(_))
         and is_worked_from(level, raw, record, settings)
         and is_measured_from(level, raw, read_lines(pasted.lines).items)
     }

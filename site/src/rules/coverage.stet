@@ -36,17 +36,41 @@ pub spec fn covers(made: Edit, row: Size, soundings: [Sounding], gauge: [GaugeRo
 }
 
 fn rows_by_key<K: Key + Copy + Owned>(pairs: [(K, Size)]) -> Map<K, List<Size>> {
+  claim every key: K {
+    every row: Size { lists(result, key, row) == pairs.has((key, row)) }
+  }
+
   var index = Map<K, List<Size>>()
-  for (key, row) in pairs { index.get_or_insert(key, []).push(row) }
+  for done, pair in pairs {
+    invariant every key: K {
+      every row: Size { lists(index, key, row) == pairs[..done].has((key, row)) }
+    }
+
+    index.get_or_insert(pair.0, []).push(pair.1)
+  }
+
   index
 }
 
 // Gives the rows that have these keys, and how many of the keys have none.
 fn look_up<K: Key + Copy + Owned>(keys: [K], index: Map<K, List<Size>>) -> (List<Size>, Int) {
+  claim every row: Size {
+    result.0.has(row) == any key in keys { lists(index, key, row) }
+  }
+
+  distinct = Set.of(keys).keys()
   var rows = List<Size>(), missing = 0
-  for key in Set.of(keys) {
+  for done, key in distinct {
+    invariant every row: Size {
+      rows.has(row) == any each in distinct[..done] { lists(index, each, row) }
+    }
+
     if index.get(key) is some(found) { rows.extend(found) } else { missing += 1 }
   }
 
   (rows.sorted(), missing)
+}
+
+spec fn lists<K: Key + Copy + Owned>(index: Map<K, List<Size>>, key: K, row: Size) -> Bool {
+  index.get(key) is some(rows) and rows.has(row)
 }

@@ -19,10 +19,10 @@ pub data Edit { change: Change, note: Note = "" }
 pub Change is Json
 pub Edit is Json { is_saved = true }
 
-pub table Action | label: Str | done: Str | noun: Str {
-  keep | "Keep" | "Kept" | "sounding"
-  reject | "Reject" | "Rejected" | "sounding"
-  strike_out | "Strike out" | "Struck out" | "gauge reading"
+pub table Action | label: Str   | done: Str    | noun: Str {
+  keep           | "Keep"       | "Kept"       | "sounding"
+  reject         | "Reject"     | "Rejected"   | "sounding"
+  strike_out     | "Strike out" | "Struck out" | "gauge reading"
 }
 
 // What the edits come to for one sounding.
@@ -55,8 +55,9 @@ pub fn Edit.soundings(self) -> [SoundingKey] {
 
 pub fn struck_readings(edits: [Edit]) -> Set<Reading> {
   claim every reading: Reading {
-    result.has(reading)
-      == any made in edits { made.change is :strike_out(readings) and readings.has(reading) }
+    result.has(reading) == any made in edits {
+      made.change is :strike_out(readings) and readings.has(reading)
+    }
   }
 
   var struck = Set<Reading>()
@@ -71,9 +72,19 @@ pub fn rulings_of(edits: [Edit]) -> Rulings {
   claim every key: SoundingKey { result.get(key) == last_word(edits, key) }
 
   var rulings = Rulings()
-  for made in edits {
+  for done, made in edits {
+    invariant every key: SoundingKey { rulings.get(key) == last_word(edits[..done], key) }
+
     ruling = if made.change is :keep(_) { Ruling.kept } else { :rejected(made.note) }
-    for key in made.soundings() { rulings[key] = ruling }
+    keys = made.soundings()
+    for at, covered in keys {
+      invariant every key: SoundingKey {
+        rulings.get(key)
+          == if keys[..at].has(key) { some(ruling) } else { last_word(edits[..done], key) }
+      }
+
+      rulings[covered] = ruling
+    }
   }
 
   rulings
@@ -81,6 +92,8 @@ pub fn rulings_of(edits: [Edit]) -> Rulings {
 
 // Where edits overlap, the later wins.
 pub spec fn last_word(edits: [Edit], key: SoundingKey) -> Ruling? {
+  claim (result is none) == every made in edits { not made.soundings().has(key) }
+
   latest = try edits.last()
   match latest.change {
     :keep(keys) if keys.has(key) => :kept
@@ -111,4 +124,13 @@ fn final_verdict(echo: Echo, rulings: Rulings) -> Verdict {
     some(:kept) => :good
     some(:rejected(note)) => :by_hand(note)
   }
+}
+
+// This is worded from the engineer's side. Whatever she does to other soundings, this one keeps the
+// verdict that the raw log gave it.
+pub proof fn leaves_the_others_alone(echoes: [Echo], edits: [Edit], index: Size) {
+  require index < echoes.size
+  require every made in edits { not made.soundings().has(key_of(echoes[index].sounding)) }
+
+  claim identical(overrule(echoes, rulings_of(edits))[index], echoes[index])
 }

@@ -43,7 +43,9 @@ pub fn reduce(
   // A level's raw sounding is just as it came in, so nothing was corrected along the way.
   claim every profile in result.profiles {
     every level in profile.levels {
-      any echo in echoes { identical(level.sounding, echo.sounding) }
+      any echo in echoes {
+        identical(level.sounding, echo.sounding) and echo.verdict is :good
+      }
     }
   }
 
