@@ -1,11 +1,11 @@
 // The claims stop at the rows. These tests read the files' text, and download it from the page.
 import csv
 import random
-import test_tabs
+import test_tabs { BrowserTab }
 import ./example
 import ./output/report { Entry, csv_file }
 import ./rules/edits { SoundingKey, key_of }
-import ./small_survey { along_a, download, open_with, over_a_pipe, over_weed }
+import ./small_survey { along_a, download, open_with, over_a_pipe, over_weed, type_edit }
 
 // The tide rises a millimeter a second until 10:10, and then the gauge is silent for an hour.
 const gauge_text =
@@ -110,7 +110,10 @@ test "the page downloads the very rows that the claims are about" with test_tabs
   }
 
   tab = open_with(example.survey(), settings: chosen)
-  rows = exported(example.survey(), chosen)
+  expect_downloads(tab, exported(example.survey(), chosen))
+}
+
+fn expect_downloads(tab: BrowserTab, rows: Exported) {
   for (button, expected) in [
     ("Download bed levels", csv_file([], rows.levels)),
     ("Download rejects", csv_file([], rows.rejects)),
@@ -266,6 +269,25 @@ test "a struck reading gives no tide, leaves a gap and disputes nothing" {
   pasted.tide.add("\n2026-09-14 10:10,1.5")
   expect edited_fates(pasted, struck, strict) == ["-3.600"]
   expect edited_fates(pasted, []) == ["-3.920"]
+}
+
+test "the page downloads the very rows that the claims are about, after edits" with test_tabs {
+  set_time_limit(120s)
+  pasted = example.survey()
+  tab = open_with(pasted)
+  type_edit(tab, :keep, "1-900")
+  type_edit(tab, :reject, "800-1200", note: "Weed")
+  type_edit(tab, :strike_out, "39-40")
+
+  // The gauge's text has a heading, so its rows 39 and 40 are the 38th and 39th readings.
+  edits = [
+    Edit { change: :keep(keys_in(pasted, 1, 900)) },
+    Edit { change: :reject(keys_in(pasted, 800, 1200)), note: "Weed" },
+    Edit { change: :strike_out(read_tide(pasted.tide).items[37..39]) },
+  ]
+
+  expect exported(pasted, Settings {}, edits) != exported(pasted, Settings {}, edits[..2])
+  expect_downloads(tab, exported(pasted, Settings {}, edits))
 }
 
 type Fathom = Int where 0 <= it <= 3

@@ -1,7 +1,7 @@
 import test_tabs { BrowserTab, css }
 import ../input/pasted { Pasted }
 import ../small_survey {
-  download, enter, lines, open_small_survey, open_with, soundings, table_rows, tide,
+  download, enter, lines, open_small_survey, open_with, soundings, table_rows, tide, type_edit,
 }
 
 with test_tabs
@@ -129,4 +129,12 @@ test "the page and both files say how many soundings were too sparse to check fo
   enter(tab, "Longest pause", "60")
   expect remarks_on_short_runs(tab) == []
   expect download(tab, "Download rejects").contains("\n4,2026-09-14 10:03:00,1.000,Spike,")
+}
+
+test "the count of unchecked soundings follows the edits" {
+  tab = open_with(sparse_survey())
+  type_edit(tab, :reject, "3-4")
+  type_edit(tab, :keep, "1")
+  expect remarks_on_short_runs(tab)[1]
+    == "# Unchecked: 5 soundings were in runs too short to check for spikes"
 }
