@@ -66,6 +66,7 @@ view TypedEdit() {
   </section>
 }
 
+// The next row takes a removed one's place, so a double click mustn't count twice.
 view EditRow(index: Int, covered: Coverage) {
   rows = if covered.rows.is_empty() { "(no rows)" } else { row_ranges(covered.rows) }
 
@@ -78,7 +79,11 @@ view EditRow(index: Int, covered: Coverage) {
         <p class="missing">{missing_caution(covered)}</p>
       }
     </div>
-    <button class="small" aria-label="Remove edit {index + 1}" on.click={survey.remove_edit(index)}>
+    <button
+      class="small"
+      aria-label="Remove edit {index + 1}"
+      on.click={if event.click_count < 2 { survey.remove_edit(index) }}
+    >
       <Icon name={icons.x}/>"Remove"
     </button>
   </li>

@@ -200,3 +200,11 @@ test "edits to the example are only cleared after a question" {
   tab.click("Discard")
   expect tab.is_visible("Paste your survey") and listed_edits(tab) == []
 }
+
+test "a double click removes just one edit" {
+  tab = open_with(over_a_pipe())
+  type_edit(tab, :keep, "5")
+  type_edit(tab, :keep, "6")
+  tab.double_click("Remove edit 1")
+  expect listed_edits(tab) == ["Kept soundings 6"]
+}
