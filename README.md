@@ -34,28 +34,34 @@ Every bed level is `gauge zero + tide - sensor depth - raw depth`, in meters abo
 
 ## The rules that it keeps
 
-These are proved for any pasted text and any settings, as far as the rows of the two files. They
+These are proved for any pasted text, settings and edits, as far as the rows of the two files. They
 take each row's time and numbers as they were read, and that reading is only tested.
 
 - **Every sounding ends up on one line or in the rejects.** Each pasted row that isn't blank, a
   comment or a heading is in the two files exactly once, and nothing else is. Unless it starts with
   `# `, a row is never passed over if one of its cells is a number, `NaN`, `#VALUE!` or `#N/A`.
-- **No tide is guessed.** The tide record holds just the pasted readings that can be read and that
-  no other row disputes, and none of -9 m or lower. A sounding only gets a bed level if the record
-  has a reading at its corrected time, or on both sides of it no further apart than the limit. The
-  tide is then within a millimeter of the straight line between the two readings.
+- **No tide is guessed.** The tide record holds just the pasted readings that can be read, aren't
+  struck out and aren't disputed by a row that remains, and none of -9 m or lower. A sounding only
+  gets a bed level if the record has a reading at its corrected time, or on both sides of it no
+  further apart than the limit. The tide is then within a millimeter of the straight line between
+  the two readings.
 - **Each correction applies exactly once.** A bed level is the sum above, from the untouched raw
   depth, with the tide at the boat's time plus one clock offset.
 - **A level is where it says it is.** Walk its chainage along the line that it names, and its offset
   to the right, and you're within 2 mm of its pasted easting and northing.
+- **What you reject stays out.** A sounding has no bed level if the last edit to cover it rejected
+  it.
 
 Those would still hold if every sounding were rejected. The next rules say which are kept. Each is
 proved of one step, and it's only tested that the right settings reach that step:
 
 - A planned line that can be read is only left out if another has its name.
-- A sounding is placed just if it wasn't judged a false echo, has a tide, and is near enough to a
-  line. It then goes to the nearest line, whose levels are in order along it. A reject gets the
-  first reason that applies, with the right gap or the right nearest line.
+- A sounding is placed just if it's a true echo once the edits are applied, has a tide, and is near
+  enough to a line. It then goes to the nearest line, whose levels are in order along it. A reject
+  gets the first reason that applies, with the right gap or the right nearest line.
+- A sounding that no edit covers keeps the verdict that the raw log gave it. Any other is a true
+  echo or is rejected by hand, as the last edit to cover it says, unless it has no bottom.
+- The rows that are found for an edit are just those that now give one of its soundings or readings.
 - A depth of zero or less is always rejected, and nothing is a spike while spike removal is off. The
   other soundings are judged in runs, which break just where the logging paused for too long.
 - With spike removal on, a sounding that has all its neighbors is a spike just when most of that
@@ -74,6 +80,11 @@ The proofs don't rule out a panic. These are only tested:
 - telling a comment or a heading from any other row that has no such cell, and taking a comment for
   a heading
 - spikes near the end of a run where the bed slopes or curves
+- knowing a sounding by its time, position and depth, and turning a click, a drag or typed rows into
+  an edit
+- finding the gauge's readable rows for an edit, counting what an edit is missing, and listing each
+  one in both files
+- that names on the map don't overlap, which is proved only of their estimated sizes
 - counting the soundings in runs that are too short to check
 - measuring the distance to a line, which decides what's nearest and what's near enough
 - the times, reasons' names and sentences in the files, their order, and writing them as CSV text
@@ -113,8 +124,8 @@ and another opens 50,000 soundings.
   until you rename one.
 - A gauge's height of -9 m or lower is taken for a code for "no reading". It's left out and listed
   under Data, as is one over 50 m. Neither disputes another row, and the gap limit applies to the
-  readings that remain. A false 0 can't be told from a real one, so it's believed until you strike
-  it out.
+  readings that remain. A false 0 can't be told from a real one, so it's believed until you
+  strike it out.
 - Tide rows that disagree about one time are all left out. So are a line under 1 m long, and a
   second line with the same name.
 - Units aren't converted. If a heading or a row of units gives a length in feet, inches, yards,
@@ -190,16 +201,17 @@ and another opens 50,000 soundings.
   made, with the rows as they're numbered now.
 - A note with a comma or a quote puts its `#` row in quotes. In a reject's detail, one that could
   run as a spreadsheet's formula gets a `'` before it.
-- A drag picks all that the profile draws along that stretch, from every pass. A sounding that's off
-  line or has no bottom isn't drawn, and nor is a spike with no tide or a disputed reading, so type
-  its row. A mark that's off its chart's scale is pinned to the edge.
+- A click picks the mark that it's on, or else the nearest across. A drag picks all that the chart
+  draws along that stretch, from every pass. A sounding that's off line or has no bottom isn't
+  drawn, and nor is a spike with no tide or a disputed reading, so type its row. A mark that's above
+  or below its chart's scale is pinned to the edge.
 - A kept sounding in a run of fewer than four still counts as unchecked. A struck reading counts as
   a row that isn't used, but not as a problem.
 
 ### The map
 
-- A line's name is left out while it would overlap another, and shows once you zoom in far enough.
-  The chosen line's name always shows.
+- A line's name is left out while it would overlap another. Names keep their size, so zooming in, by
+  up to 8 times, makes room for more. The chosen line's name always shows.
 
 ### Saving
 
@@ -214,10 +226,12 @@ and another opens 50,000 soundings.
 
 In site/src, rules/ is the pipeline and most of its claims, input/ reads the text, output/ writes
 the files, and drawing/ lays out the charts. None of those has a var or a view. survey.stet is the
-state, saved_texts.stet keeps its texts across a reload, and app.stet and views/ are the page. If
-you change a step in survey.stet, change it in end_to_end.stet too.
+state, saved_texts.stet and saved_edits.stet keep it across a reload, and app.stet and views/ are
+the page. If you change a step in survey.stet, change it in end_to_end.stet too.
 
 It uses Stet's look, data tables, tabs, dialog, toasts, uploads, icons, code view and zoomable.
 It leaves extra/panes, since the sidebar gains nothing from being wider and has to dock on a phone.
 That dock isn't a dialog's sheet, which is modal and would block the charts. It leaves tooltips,
-since the hints should stay in sight. Stet has no charts here, so those are plain SVG.
+since the hints should stay in sight. Stet has no charts here, so those are plain SVG. The edits
+are a plain list and not a data table, since their order decides which wins and mustn't be sorted
+away. A stretch is dragged on the chart itself, so it leaves the range slider.
