@@ -144,7 +144,25 @@ and another opens 50,000 soundings.
 - A sounding with several faults gets the first of: unreadable, no bottom, by hand, spike, no tide,
   off line.
 - A tie goes to the line that's listed first. Where lines cross, a sounding goes to the nearer,
-  whichever the boat was running, so a mismatch there shows as a notch in the profile.
+  whichever the boat was running, so a mismatch there shows as a notch in the profile. That's unless
+  *Follow the boat's heading* is on.
+
+### Following the boat's heading
+
+- The switch is under Limits. It's off in a new survey and in one that was saved before there was a
+  switch. While it's off, both files are as they were without it.
+- While it's on, a sounding goes to a line within *Furthest off line* that the boat was heading
+  along, either way, to within 30 degrees. Of several, it goes to the nearest. Its chainage, its
+  offset and any mark are on that line, and the `# Lines:` row of both files gives the rule.
+- The heading runs from the earliest to the latest position logged within 5 seconds of the sounding,
+  inclusive. Rows with one time are taken as they were pasted. Every readable row counts, whatever
+  its verdict, its edits or the longest pause. So a position that jumps to 0,0 spoils the heading of
+  the soundings 5 seconds to either side, and a boat lying still heads wherever its position drifts.
+- A sounding that's near a line, but none that the boat was heading along, is `Off line`, and its
+  detail says why. It never falls back on the nearest line, which the boat may have been crossing.
+- So is one with no heading, because those two positions are the same. If soundings are over 5
+  seconds apart, that's all of them. One that's near no line at all has its usual detail.
+- The switch changes no bed level, spike verdict, crossing or best fit.
 
 ### Spikes
 
@@ -202,7 +220,7 @@ and another opens 50,000 soundings.
 - A note with a comma or a quote puts its `#` row in quotes. In a reject's detail, one that could
   run as a spreadsheet's formula gets a `'` before it.
 - A click picks the mark that it's on, or else the nearest across. A drag picks all that the chart
-  draws along that stretch, from every pass. A sounding that's off line or has no bottom isn't
+  draws along that stretch, from every pass. A sounding that has no line to go to or no bottom isn't
   drawn, and nor is a spike with no tide or a disputed reading, so type its row. A mark that's above
   or below its chart's scale is pinned to the edge.
 - A kept sounding in a run of fewer than four still counts as unchecked. A struck reading counts as
