@@ -2,6 +2,11 @@
 import ./geometry { Point, Vector }
 import ./units { Meters, to_float, to_meters }
 
+// How far from a line's direction, in degrees, the boat may head and still be running it.
+pub const widest_angle = 30
+
+const widest_tangent = F64(widest_angle).to_radians().tan()
+
 pub data Line { name: Text, start: Point, end: Point }
 
 // The line's place in the plan, and how far a position is from it.
@@ -25,6 +30,13 @@ pub fn Line.distance_to(self, position: Point) -> Meters {
   if heading.dot(@start.to(position)) <= 0.0 { return to_meters(@start.distance_to(position)) }
   if heading.dot(@end.to(position)) >= 0.0 { return to_meters(@end.distance_to(position)) }
   to_meters(@offset(position).abs())
+}
+
+// Whether a boat with this heading is going along the line, in either direction.
+pub fn Line.is_along(self, heading: Vector) -> Bool {
+  course = @start.to(@end)
+  (along, across) = (course.dot(heading).abs(), course.cross(heading).abs())
+  along > 0.0 and across <= along * widest_tangent
 }
 
 pub fn nearest(lines: [Line], position: Point) -> Nearest? {

@@ -27,6 +27,26 @@ test "a position belongs to the nearest line, or the first of two that tie" {
   expect nearest([], at(0.0, 0.0)) is none
 }
 
+fn toward(degrees: F64, length: F64) -> Vector {
+  Vector { east: degrees.to_radians().sin() * length, north: degrees.to_radians().cos() * length }
+}
+
+test "a heading is along a line to within 30 degrees, on either side and either way" (
+  bearing: u16,
+) {
+  end = toward(F64(bearing), 100.0)
+  line = Line { name: "A", start: at(0.0, 0.0), end: at(end.east, end.north) }
+  for turn in [0.0, 29.99, -29.99, 150.01, 180.0, 209.99] {
+    expect line.is_along(toward(F64(bearing) + turn, 7.0))
+  }
+
+  for turn in [30.01, -30.01, 90.0, -90.0, 149.99, 210.01] {
+    expect not line.is_along(toward(F64(bearing) + turn, 7.0))
+  }
+
+  expect not line.is_along(Vector { east: 0.0, north: 0.0 })
+}
+
 test "a point that was set out from a line is measured as it was set out" (
   degrees: u16,
   length: u8,
