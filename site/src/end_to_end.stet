@@ -37,7 +37,8 @@ pub fn exported(pasted: Pasted, settings: Settings, edits: [Edit] = []) -> Expor
   log = read_soundings(pasted.soundings)
   echoes = overrule(screen(log.items, settings.spike_filter()), rulings_of(edits))
   gauge = tide_record(read_tide(pasted.tide, struck_readings(edits)))
-  reduction = reduce(echoes, log.bad_rows, gauge, read_lines(pasted.lines).items, settings)
+  reduction =
+    reduce(echoes, log.bad_rows, log.items, gauge, read_lines(pasted.lines).items, settings)
   Exported { levels: level_rows(reduction, settings), rejects: reject_rows(reduction) }
 }
 

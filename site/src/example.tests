@@ -15,6 +15,7 @@ test "the right corrections recover the true seabed, and nearly all of its sound
   reduction = reduce(
     screen(log.items, settings.spike_filter()),
     log.bad_rows,
+    log.items,
     gauge,
     read_lines(pasted.lines).items,
     settings,

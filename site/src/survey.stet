@@ -49,7 +49,7 @@ pub live coverage = if @edits.is_empty() {
 live spike_filter = @settings.spike_filter()
 live screened = screen(@log.items, @spike_filter)
 live echoes = overrule(@screened, @rulings)
-pub live reduction = reduce(@echoes, @log.bad_rows, @gauge, @plan.items, @settings)
+pub live reduction = reduce(@echoes, @log.bad_rows, @log.items, @gauge, @plan.items, @settings)
 pub live unchecked = count_unchecked(@log.items, @reduction, @spike_filter)
 
 pub live crossings = find_crossings(good_soundings(@echoes), @spike_filter.longest_pause)
@@ -61,7 +61,9 @@ var chosen_name = ""
 
 pub live chosen_line = @plan.items.find_where(line => line.name == @chosen_name) else 0
 pub live chosen_profile: Profile? = @reduction.profiles.get(@chosen_line)
-pub live omissions = omitted_from(@chosen_line, @reduction.rejects, @gauge, @plan.items, @settings)
+
+pub live omissions =
+  omitted_from(@chosen_line, @reduction.rejects, @log.items, @gauge, @plan.items, @settings)
 
 pub fn choose_line(name: Str) { @chosen_name = name }
 

@@ -1,11 +1,12 @@
 // The rejects in words, for their table and their file.
 import csv
 import fields
+import ../rules/heading { heading_seconds }
 import ../rules/outcome { Reason }
 import ../rules/reduction { Reduction, Reject }
 import ../rules/soundings { Sounding }
 import ../rules/units { Meters, second }
-import ./wording { duration, full_time, inert }
+import ./wording { brief, duration, full_time, inert }
 
 pub table Cause | label: Str {
   unreadable    | "Unreadable"
@@ -32,7 +33,7 @@ pub fn cause_of(reject: Reject) -> Cause {
     :refused(_, :spike(_)) => :spike
     :refused(_, :tide_gap(_)) => :tide_gap
     :refused(_, :outside_tide_record) => :outside_tide
-    :refused(_, :off_line(_, _) | :no_lines) => :off_line
+    :refused(_, :off_line(_, _) | :no_lines | :no_heading | :off_heading(_)) => :off_line
   }
 }
 
@@ -74,5 +75,7 @@ fn explain(sounding: Sounding, reason: Reason) -> Text {
     :outside_tide_record => "The gauge wasn't read both before and after it."
     :off_line(nearest, distance) => "{distance} m from the nearest line, {nearest}."
     :no_lines => "There are no planned lines."
+    :no_heading => "The positions within {heading_seconds} s of it give no heading."
+    :off_heading(corridor) => "The boat wasn't heading along any line within {brief(corridor)} m."
   }
 }

@@ -39,15 +39,17 @@ pub fn Line.is_along(self, heading: Vector) -> Bool {
   along > 0.0 and across <= along * widest_tangent
 }
 
-pub fn nearest(lines: [Line], position: Point) -> Nearest? {
-  claim (result is none) == lines.is_empty()
+// Given a heading, this passes over the lines that aren't along it.
+pub fn nearest(lines: [Line], position: Point, heading: Vector? = none) -> Nearest? {
+  claim (result is none) == every line in lines { not suits(line, heading) }
   claim if result is some(found) {
-    is_nearest(lines, found.line, position)
+    is_nearest(lines, found.line, position, heading)
       and found.distance == lines[found.line].distance_to(position)
   }
 
   var best: Nearest? = none
   for index, line in lines {
+    if heading is some(step) and not line.is_along(step) { continue }
     distance = line.distance_to(position)
     if best is some(so_far) and so_far.distance <= distance { continue }
     best = Nearest { line: index, distance }
@@ -56,10 +58,16 @@ pub fn nearest(lines: [Line], position: Point) -> Nearest? {
   best
 }
 
-// No line is nearer than the chosen one, and a tie goes to the one that's listed first.
-pub spec fn is_nearest(lines: [Line], chosen: Size, position: Point) -> Bool {
-  chosen < lines.size and every other in 0..lines.size {
-    (lines[chosen].distance_to(position), chosen) <= (lines[other].distance_to(position), other)
+spec fn suits(line: Line, heading: Vector?) -> Bool {
+  if heading is some(step) { line.is_along(step) } else { true }
+}
+
+// No line that suits is nearer than the chosen one, and a tie goes to the one that's listed first.
+spec fn is_nearest(lines: [Line], chosen: Size, position: Point, heading: Vector?) -> Bool {
+  chosen < lines.size and suits(lines[chosen], heading) and every other in 0..lines.size {
+    if suits(lines[other], heading) {
+      (lines[chosen].distance_to(position), chosen) <= (lines[other].distance_to(position), other)
+    }
   }
 }
 

@@ -1,7 +1,7 @@
 // What was left out of one line's profile, so that its drawing can explain the holes.
 import ./echoes { Echo }
-import ./lines { Line, nearest }
-import ./outcome { outcome_of }
+import ./lines { Line }
+import ./outcome { destination_of, outcome_of }
 import ./reduction { Reject }
 import ./settings { Settings }
 import ./soundings { Sounding }
@@ -20,6 +20,7 @@ pub data Omissions {
 pub fn omitted_from(
   line: Size,
   rejects: [Reject],
+  track: [Sounding],
   gauge: TideRecord,
   plan: [Line],
   settings: Settings,
@@ -27,11 +28,13 @@ pub fn omitted_from(
   var omissions = Omissions {}
   for reject in rejects {
     :refused(sounding, reason) = reject else continue
-    if reason is :no_bottom | :off_line(_, _) | :no_lines { continue }
-    found = nearest(plan, sounding.position) else continue
-    if found.line != line or found.distance > settings.corridor { continue }
+    if reason is :no_bottom | :off_line(_, _) | :no_lines | :no_heading | :off_heading(_) {
+      continue
+    }
 
-    kept = outcome_of(Echo { sounding, verdict: :good }, gauge, plan, settings)
+    if destination_of(sounding, track, plan, settings) != :on_line(line) { continue }
+
+    kept = outcome_of(Echo { sounding, verdict: :good }, track, gauge, plan, settings)
     bed = if kept is :placed(level) { some(level.bed) } else { none }
     omitted = Omitted { sounding, chainage: to_meters(plan[line].chainage(sounding.position)), bed }
     match reason {

@@ -1,6 +1,7 @@
 // What becomes of one sounding: a bed level on a line, or a reason for having none.
 import ./echoes { Echo }
-import ./lines { Line, can_be_set_out, is_nearest, leads_to, nearest }
+import ./heading { heading_at }
+import ./lines { Line, can_be_set_out, leads_to, nearest }
 import ./settings { Settings }
 import ./soundings { Depth, Sounding }
 import ./tide { Gap, Height, TideRecord, is_covered, is_gap_around, is_outside }
@@ -25,8 +26,13 @@ pub type Reason =
   | outside_tide_record
   | off_line(nearest: Text, distance: Meters)
   | no_lines
+  | no_heading
+  | off_heading(corridor: Meters)
 
 pub type Outcome = placed(Level) | rejected(Reason)
+
+// A line's place in the plan, or why no line takes the sounding.
+pub type Destination = on_line(Size) | nowhere(Reason)
 
 // The bed's height above the reference. All three vertical corrections are made here alone.
 pub fn bed_level(depth: Depth, tide: Height, settings: Settings) -> Meters {
@@ -35,15 +41,22 @@ pub fn bed_level(depth: Depth, tide: Height, settings: Settings) -> Meters {
   sensor - depth
 }
 
-pub fn outcome_of(echo: Echo, gauge: TideRecord, plan: [Line], settings: Settings) -> Outcome {
-  claim (result is :placed(_)) == is_usable(echo, gauge, plan, settings)
+// `track` is every readable sounding in order of time, which gives the boat's heading.
+pub fn outcome_of(
+  echo: Echo,
+  track: [Sounding],
+  gauge: TideRecord,
+  plan: [Line],
+  settings: Settings,
+) -> Outcome {
+  claim (result is :placed(_)) == is_usable(echo, track, gauge, plan, settings)
   claim if result is :placed(level) {
     identical(level.sounding, echo.sounding)
       and is_corrected_once(level, gauge, settings)
-      and is_on_its_line(level, plan, settings)
+      and is_on_its_line(level, track, plan, settings)
   }
 
-  claim if result is :rejected(reason) { is_true_of(reason, echo, gauge, plan, settings) }
+  claim if result is :rejected(reason) { is_true_of(reason, echo, track, gauge, plan, settings) }
 
   sounding = echo.sounding
   if echo.verdict is :no_bottom { return :rejected(:no_bottom) }
@@ -56,14 +69,16 @@ pub fn outcome_of(echo: Echo, gauge: TideRecord, plan: [Line], settings: Setting
     :outside_record => return :rejected(:outside_tide_record)
   }
 
-  found = nearest(plan, sounding.position) else return :rejected(:no_lines)
-  line = plan[found.line]
-  if found.distance > settings.corridor { return :rejected(:off_line(line.name, found.distance)) }
+  index = match destination_of(sounding, track, plan, settings) {
+    :on_line(index) => index
+    :nowhere(reason) => return :rejected(reason)
+  }
 
+  line = plan[index]
   proof can_be_set_out(line, sounding.position)
   :placed(Level {
     sounding,
-    line: found.line,
+    line: index,
     chainage: to_meters(line.chainage(sounding.position)),
     offset: to_meters(line.offset(sounding.position)),
     tide: height,
@@ -71,13 +86,65 @@ pub fn outcome_of(echo: Echo, gauge: TideRecord, plan: [Line], settings: Setting
   })
 }
 
-// It's a true echo, the gauge was being read when it was taken, and some line is near enough.
-pub spec fn is_usable(echo: Echo, gauge: TideRecord, plan: [Line], settings: Settings) -> Bool {
+// This takes no notice of the depth or the tide, so it also says where a reject's mark is drawn.
+pub fn destination_of(
+  sounding: Sounding,
+  track: [Sounding],
+  plan: [Line],
+  settings: Settings,
+) -> Destination {
+  closest = nearest(plan, sounding.position) else return :nowhere(:no_lines)
+  if closest.distance > settings.corridor {
+    return :nowhere(:off_line(plan[closest.line].name, closest.distance))
+  }
+
+  if not settings.follows_heading { return :on_line(closest.line) }
+
+  // The closest line is never a fallback, since the boat may have been crossing it.
+  heading = heading_at(track, sounding.time) else return :nowhere(:no_heading)
+  match nearest(plan, sounding.position, heading: heading) {
+    some(found) if found.distance <= settings.corridor => :on_line(found.line)
+    else => :nowhere(:off_heading(settings.corridor))
+  }
+}
+
+// The line is near enough, and the boat was heading along it if that's asked for.
+spec fn may_take(line: Line, sounding: Sounding, track: [Sounding], settings: Settings) -> Bool {
+  line.distance_to(sounding.position) <= settings.corridor
+    and if settings.follows_heading {
+      heading_at(track, sounding.time) is some(heading) and line.is_along(heading)
+    }
+}
+
+// It's the nearest line that may take the sounding, or the first listed of those that tie.
+spec fn is_line_for(
+  chosen: Size,
+  sounding: Sounding,
+  track: [Sounding],
+  plan: [Line],
+  settings: Settings,
+) -> Bool {
+  position = sounding.position
+  chosen < plan.size
+    and may_take(plan[chosen], sounding, track, settings)
+    and every other in 0..plan.size {
+      if may_take(plan[other], sounding, track, settings) {
+        (plan[chosen].distance_to(position), chosen) <= (plan[other].distance_to(position), other)
+      }
+    }
+}
+
+// It's a true echo, the gauge was being read when it was taken, and some line may take it.
+pub spec fn is_usable(
+  echo: Echo,
+  track: [Sounding],
+  gauge: TideRecord,
+  plan: [Line],
+  settings: Settings,
+) -> Bool {
   echo.verdict is :good
     and is_covered(gauge, echo.sounding.time + settings.clock_offset * 1000, settings.longest_gap)
-    and any line in plan {
-      line.distance_to(echo.sounding.position) <= settings.corridor
-    }
+    and any line in plan { may_take(line, echo.sounding, track, settings) }
 }
 
 // The clock offset, the tide, the gauge's zero and the sensor's depth each count exactly once.
@@ -88,10 +155,14 @@ pub spec fn is_corrected_once(level: Level, gauge: TideRecord, settings: Setting
     and level.bed == height + settings.gauge_zero - settings.sensor_depth - raw.depth
 }
 
-pub spec fn is_on_its_line(level: Level, plan: [Line], settings: Settings) -> Bool {
+pub spec fn is_on_its_line(
+  level: Level,
+  track: [Sounding],
+  plan: [Line],
+  settings: Settings,
+) -> Bool {
   position = level.sounding.position
-  is_nearest(plan, level.line, position)
-    and plan[level.line].distance_to(position) <= settings.corridor
+  is_line_for(level.line, level.sounding, track, plan, settings)
     and level.chainage == to_meters(plan[level.line].chainage(position))
     and level.offset == to_meters(plan[level.line].offset(position))
     and if plan[level.line].length() >= 1.0 {
@@ -103,6 +174,7 @@ pub spec fn is_on_its_line(level: Level, plan: [Line], settings: Settings) -> Bo
 pub spec fn is_true_of(
   reason: Reason,
   echo: Echo,
+  track: [Sounding],
   gauge: TideRecord,
   plan: [Line],
   settings: Settings,
@@ -110,6 +182,11 @@ pub spec fn is_true_of(
   raw = echo.sounding
   time = raw.time + settings.clock_offset * 1000
   has_tide = is_covered(gauge, time, settings.longest_gap)
+  is_down_to_heading = echo.verdict is :good
+    and has_tide
+    and settings.follows_heading
+    and any line in plan { line.distance_to(raw.position) <= settings.corridor }
+
   match reason {
     :no_bottom => echo.verdict is :no_bottom
     :by_hand(note) => echo.verdict == :by_hand(note)
@@ -126,6 +203,11 @@ pub spec fn is_true_of(
         line.name == name and line.distance_to(raw.position) == distance
       }
     :no_lines => echo.verdict is :good and has_tide and plan.is_empty()
+    :no_heading => is_down_to_heading and heading_at(track, raw.time) is none
+    :off_heading(corridor) => is_down_to_heading
+      and heading_at(track, raw.time) is not none
+      and corridor == settings.corridor
+      and every line in plan { not may_take(line, raw, track, settings) }
   }
 }
 

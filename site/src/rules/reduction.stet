@@ -24,6 +24,7 @@ pub fn Reduction.placed_count(self) -> Int { @profiles.sum(profile => profile.le
 pub fn reduce(
   echoes: [Echo],
   unreadable: [BadRow],
+  track: [Sounding],
   gauge: TideRecord,
   plan: [Line],
   settings: Settings,
@@ -36,8 +37,9 @@ pub fn reduce(
 
   // The rows that are placed are exactly the usable ones.
   claim every row: Size {
-    times_placed(result.profiles, row)
-      == echoes.count(echo => echo.sounding.row == row and is_usable(echo, gauge, plan, settings))
+    times_placed(result.profiles, row) == echoes.count(
+      echo => echo.sounding.row == row and is_usable(echo, track, gauge, plan, settings)
+    )
   }
 
   // A level's raw sounding is just as it came in, so nothing was corrected along the way.
@@ -52,7 +54,8 @@ pub fn reduce(
   claim every reject in result.rejects {
     if reject is :refused(sounding, reason) {
       any echo in echoes {
-        identical(sounding, echo.sounding) and is_true_of(reason, echo, gauge, plan, settings)
+        identical(sounding, echo.sounding)
+          and is_true_of(reason, echo, track, gauge, plan, settings)
       }
     }
   }
@@ -61,7 +64,7 @@ pub fn reduce(
   claim result.profiles.size == plan.size
   claim every index, profile in result.profiles {
     identical(profile.line, plan[index]) and every level in profile.levels {
-      level.line == index and is_sound(level, gauge, plan, settings)
+      level.line == index and is_sound(level, track, gauge, plan, settings)
     }
   }
 
@@ -76,11 +79,11 @@ pub fn reduce(
 
     invariant every row: Size {
       times_placed(profiles, row) == echoes[..done].count(
-        each => each.sounding.row == row and is_usable(each, gauge, plan, settings)
+        each => each.sounding.row == row and is_usable(each, track, gauge, plan, settings)
       )
     }
 
-    match outcome_of(echo, gauge, plan, settings) {
+    match outcome_of(echo, track, gauge, plan, settings) {
       :placed(level) => profiles[level.line].levels.push(level)
       :rejected(reason) => rejects.push(:refused(echo.sounding, reason))
     }
@@ -109,8 +112,14 @@ pub spec fn times_placed(profiles: [Profile], row: Size) -> Int {
   profiles.sum(profile => profile.levels.count(level => level.sounding.row == row))
 }
 
-pub spec fn is_sound(level: Level, gauge: TideRecord, plan: [Line], settings: Settings) -> Bool {
+pub spec fn is_sound(
+  level: Level,
+  track: [Sounding],
+  gauge: TideRecord,
+  plan: [Line],
+  settings: Settings,
+) -> Bool {
   is_covered(gauge, level.sounding.time + settings.clock_offset * 1000, settings.longest_gap)
     and is_corrected_once(level, gauge, settings)
-    and is_on_its_line(level, plan, settings)
+    and is_on_its_line(level, track, plan, settings)
 }

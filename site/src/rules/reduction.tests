@@ -33,14 +33,15 @@ fn reasons(reduction: Reduction) -> List<Reason> {
 
 test "each correction is made once, and in the right direction" {
   settings = Settings { clock_offset: 120, sensor_depth: 0.45, gauge_zero: -2.0 }
-  level = reduce([echo(1, 3, at(20.0, -3.0))], [], gauge(), plan, settings).profiles[0].levels[0]
+  level =
+    reduce([echo(1, 3, at(20.0, -3.0))], [], [], gauge(), plan, settings).profiles[0].levels[0]
   expect (level.tide, level.bed) == (1.5, -6.95)
   expect (level.chainage, level.offset) == (20.0, 3.0)
 }
 
 test "a profile runs along its line, whichever way the boat went" {
   echoes = [echo(1, 1, at(80.0, 0.0)), echo(2, 2, at(50.0, 0.0)), echo(3, 3, at(10.0, 0.0))]
-  reduction = reduce(echoes, [], gauge(), plan, Settings {})
+  reduction = reduce(echoes, [], [], gauge(), plan, Settings {})
   expect reduction.profiles[0].levels.map(level => level.sounding.row) == [3, 2, 1]
   expect reduction.profiles[1].levels.is_empty()
 }
@@ -56,7 +57,7 @@ test "each reject has the first reason that applies, and they're listed by row" 
   ]
 
   reduction =
-    reduce(echoes, [BadRow { row: 4, text: "?", problem: "" }], gauge(), plan, Settings {})
+    reduce(echoes, [BadRow { row: 4, text: "?", problem: "" }], [], gauge(), plan, Settings {})
   gap = Gap { from: 10 * minute, to: 60 * minute }
   expect reasons(reduction)
     == [:no_bottom, :spike(9.0), :tide_gap(gap), :outside_tide_record, :off_line("A", 10.001)]
@@ -66,12 +67,12 @@ test "each reject has the first reason that applies, and they're listed by row" 
 
 test "it's the corrected time that has to be clear of a gap" {
   echoes = [echo(1, 11, at(10.0, 0.0))]
-  expect reduce(echoes, [], gauge(), plan, Settings { clock_offset: -60 }).placed_count() == 1
-  expect reduce(echoes, [], gauge(), plan, Settings { clock_offset: -59 }).placed_count() == 0
+  expect reduce(echoes, [], [], gauge(), plan, Settings { clock_offset: -60 }).placed_count() == 1
+  expect reduce(echoes, [], [], gauge(), plan, Settings { clock_offset: -59 }).placed_count() == 0
 }
 
 test "with no lines or no tide, everything is rejected" {
   echoes = [echo(1, 5, at(10.0, 0.0))]
-  expect reasons(reduce(echoes, [], gauge(), [], Settings {})) == [:no_lines]
-  expect reasons(reduce(echoes, [], TideRecord(), plan, Settings {})) == [:outside_tide_record]
+  expect reasons(reduce(echoes, [], [], gauge(), [], Settings {})) == [:no_lines]
+  expect reasons(reduce(echoes, [], [], TideRecord(), plan, Settings {})) == [:outside_tide_record]
 }

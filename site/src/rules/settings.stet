@@ -27,6 +27,7 @@ pub data Settings {
   longest_pause: PauseSeconds = 30,
   corridor: Limit = 10,    // How far a sounding may be from its line.
   tolerance: Limit = 0.1,  // How far two passes may differ at a crossing and still agree.
+  follows_heading: Bool = false,
 }
 
 pub Settings is Json

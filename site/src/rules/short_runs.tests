@@ -34,7 +34,7 @@ test "the count of unchecked soundings is of just those on a line in runs under 
   }
 
   filter = Settings {}.spike_filter()
-  reduction = reduce(screen(track, filter), [], gauge, [line], Settings {})
+  reduction = reduce(screen(track, filter), [], track, gauge, [line], Settings {})
   expect count_unchecked(track, reduction, filter)
     == model.filter(run => run.size < 4).sum(run => run.count(ping => ping is not :off_line))
 }

@@ -1,0 +1,153 @@
+// Which line a sounding goes to while the boat's heading is followed.
+import ./end_to_end { exported }
+import ./input/pasted { Pasted }
+import ./input/readers { read_soundings }
+import ./rules/edits { Edit, key_of }
+import ./rules/settings { Settings }
+
+const off = Settings {}
+const on = Settings { follows_heading: true }
+
+// The soundings are a second apart, from this many minutes past ten.
+fn pass(minute: Int, positions: [(Int, Int)], depth: Str = "5") -> List<Text> {
+  List.filled_by(positions.size, i => {
+    (east, north) = positions[i]
+    "2026-09-14 10:{minute.zero_pad(2)}:{i.zero_pad(2)},{east},{north},{depth}"
+  })
+}
+
+// Unless others are given, A runs east and B runs north across its middle.
+fn survey_of(rows: [Text], lines: Str = "A,0,0,100,0\nB,50,-50,50,50") -> Pasted {
+  Pasted { soundings: rows.join("\n"), tide: "2026-09-14 10:00,1.0\n2026-09-14 10:20,1.0", lines }
+}
+
+const eastward: List<(Int, Int)> = [(46, 3), (48, 3), (50, 3), (52, 3), (54, 3)]
+const northward: List<(Int, Int)> = [(53, -4), (53, -2), (53, 0), (53, 2), (53, 4)]
+
+fn two_passes() -> List<Text> { pass(0, eastward) + pass(5, northward, depth: "5.2") }
+
+// The letter of each row's line, in the order of the rows, with a dash for a reject.
+fn lines_of(pasted: Pasted, settings: Settings, edits: [Edit] = []) -> Text {
+  files = exported(pasted, settings, edits)
+  fates = files.levels.map(level => (level.source_row, copy level.line))
+    + files.rejects.map(reject => (reject.row, Text("-")))
+  fates.sorted().map(fate => fate.1).join("")
+}
+
+fn levels_of(pasted: Pasted) -> List<Text> {
+  exported(pasted, on).levels
+    .map(row => "{row.source_row}: {row.line} {row.chainage_m} {row.offset_m} {row.bed_level_m}")
+}
+
+fn rejects_of(pasted: Pasted, settings: Settings) -> List<Text> {
+  exported(pasted, settings).rejects.map(reject => "{reject.reason}: {reject.detail}")
+}
+
+test "where lines cross, each keeps the soundings of its own pass" {
+  crossed = survey_of(two_passes())
+  expect lines_of(crossed, off) == "ABBBABAAAB"
+  expect levels_of(crossed) == [
+    "1: A 46.000 -3.000 -4.000",
+    "2: A 48.000 -3.000 -4.000",
+    "3: A 50.000 -3.000 -4.000",
+    "4: A 52.000 -3.000 -4.000",
+    "5: A 54.000 -3.000 -4.000",
+    "6: B 46.000 3.000 -4.200",
+    "7: B 48.000 3.000 -4.200",
+    "8: B 50.000 3.000 -4.200",
+    "9: B 52.000 3.000 -4.200",
+    "10: B 54.000 3.000 -4.200",
+  ]
+}
+
+test "a line can be run in either direction" {
+  back = survey_of(pass(0, eastward.reversed()) + pass(5, northward.reversed(), depth: "5.2"))
+  expect exported(back, on).levels.map(level => "{level.line}{level.source_row}").join(" ")
+    == "A5 A4 A3 A2 A1 B10 B9 B8 B7 B6"
+}
+
+test "a pass that's 26.6 degrees off a line is running it" {
+  slanted = survey_of(pass(0, [(46, -1), (48, 0), (50, 1), (52, 2), (54, 3)]))
+  expect lines_of(slanted, off) == "AABAA"
+  expect lines_of(slanted, on) == "AAAAA"
+  expect levels_of(slanted)[2] == "3: A 50.000 -1.000 -4.000"
+}
+
+test "a zigzag is running a line, though no single step is" {
+  zigzag = survey_of(pass(0, List.filled_by(11, i => (45 + i, 3 + i % 2))))
+  expect lines_of(zigzag, off) == "AAABBBBBAAA"
+  expect lines_of(zigzag, on) == "AAAAAAAAAAA"
+}
+
+test "a pass that's near no line is off line as it always was" {
+  far = survey_of(two_passes() + pass(10, List.filled_by(5, i => (10 + 2 * i, 20))))
+  expect rejects_of(far, each(on, off))
+    == List.filled(5, Text("Off line: 20.000 m from the nearest line, A."))
+}
+
+test "a sounding is rejected sooner than put on a line that the boat was crossing" {
+  // The first pass crosses B where A is too far off, and the second is 45 degrees off both.
+  crossing = survey_of(pass(0, [(49, 11), (51, 11)]) + pass(5, [(49, -1), (51, 1)]))
+  expect lines_of(crossing, off) == "BBAA"
+  expect rejects_of(crossing, on)
+    == List.filled(4, Text("Off line: The boat wasn't heading along any line within 10 m."))
+  expect lines_of(crossing, Settings { ..on, corridor: 11 }) == "AA--"
+}
+
+test "a sounding that's alone, or from a boat lying still, has no heading and so no line" {
+  still = survey_of(pass(0, [(10, 0)]) + pass(5, [(20, 0), (20, 0)]))
+  expect lines_of(still, off) == "AAA"
+  expect rejects_of(still, on)
+    == List.filled(3, Text("Off line: The positions within 5 s of it give no heading."))
+}
+
+test "of several lines along the heading, the nearest takes it, or the first of two that tie" {
+  lines = "A,0,0,100,0\nB,50,-50,50,50\nC,100,6,0,6"
+  expect lines_of(survey_of(pass(0, [(40, 2), (50, 3), (60, 4)]), lines: lines), on) == "AAC"
+}
+
+test "rows with no bottom, rejected by hand or past the longest pause still give the heading" {
+  first = "2026-09-14 10:00:00,46,3,5"
+  expect lines_of(survey_of([first, "2026-09-14 10:00:05,56,3,0"]), on) == "A-"
+  expect lines_of(survey_of([first, "2026-09-14 10:00:05,56,3,deep"]), on) == "--"
+
+  pair = survey_of([first, "2026-09-14 10:00:05,56,3,5"])
+  rejected = Edit { change: :reject([key_of(read_soundings(pair.soundings).items[1])]) }
+  expect lines_of(pair, on, edits: [rejected]) == "A-"
+  expect lines_of(pair, Settings { ..on, longest_pause: 1 }) == "AA"
+}
+
+test "rows are taken in order of time, and those with one time as they were pasted" {
+  (west, east, north) = ("46,3,5", "54,3,5", "46,9,5")
+  (early, late) = ("2026-09-14 10:00:00", "2026-09-14 10:00:01")
+  expect lines_of(survey_of(["{late},{north}", "{late},{east}", "{early},{west}"]), on) == "AAA"
+  expect lines_of(survey_of(["{late},{east}", "{late},{north}", "{early},{west}"]), on) == "BBB"
+}
+
+type Second = Int where 0 <= it <= 25
+type Across = Int where -14 <= it <= 14
+type Fixes = List<(Second, Across, Across)> where it.size <= 12
+
+// The plain way, for a log that's in any order. Positions are measured from where A and B cross.
+fn modeled_line(fixes: [(Second, Across, Across)], index: Size) -> Str {
+  (time, east, north) = fixes[index]
+  var first = index, last = index
+  for i, (other, _, _) in fixes {
+    if (other - time).abs() > 5 { continue }
+    if (other, i) < (fixes[first].0, first) { first = i }
+    if (other, i) > (fixes[last].0, last) { last = i }
+  }
+
+  (run, rise) = (fixes[last].1 - fixes[first].1, fixes[last].2 - fixes[first].2)
+  if run == 0 and rise == 0 { return "-" }
+  degrees = F64(rise.abs()).atan2(F64(run.abs())).to_degrees()
+  if degrees <= 30.0 and north.abs() <= 10 { return "A" }
+  if degrees >= 60.0 and east.abs() <= 10 { "B" } else { "-" }
+}
+
+test "any log near a crossing is placed as a plain model places it" (fixes: Fixes) {
+  rows =
+    fixes.map(((time, east, north)) => "2026-09-14 10:00:{time.zero_pad(2)},{50 + east},{north},5")
+  expect lines_of(survey_of(rows), on)
+    == List.filled_by(fixes.size, i => Text(modeled_line(fixes, i))).join("")
+}
