@@ -1,7 +1,9 @@
 import test_tabs { css, open_tab, role }
 import ./input/pasted { Pasted }
 import ./output/wording { full_time }
-import ./small_survey { enter, listed_edits, open_screen, open_small_survey, open_with, type_edit }
+import ./small_survey {
+  download, enter, listed_edits, open_screen, open_small_survey, open_with, type_edit,
+}
 
 with test_tabs
 
@@ -74,6 +76,19 @@ test "a long day's survey of 50,000 soundings is all accounted for" {
   tab.click("Survey")
   tab.type("Sensor depth slider", "0.5")
   expect tab.texts(css(".total dd")) == ["-5.500"]
+}
+
+test "by its heading, each of a long day's lines has just its own soundings" {
+  set_time_limit(300s)
+  tab = open_with(long_day())
+  tab.click("Limits")
+  tab.click("Follow the boat's heading")
+  expect tab.is_visible("400 of 400 agree within 0.1 m. Worst: 0.000 m.")
+  levels = download(tab, "Download bed levels").lines().filter(row => row.starts_with("L"))
+  expect levels.size == 50_000
+  for i, level in levels {
+    expect level.starts_with("L{i / 1000},{i % 1000}.000,-5.000,0.000,")
+  }
 }
 
 test "an edit can cover all of a long day's survey, and outlast a reload" {

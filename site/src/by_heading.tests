@@ -1,9 +1,12 @@
 // Which line a sounding goes to while the boat's heading is followed.
+import json
+import test_tabs { BrowserTab, css, open_blank_tab, role }
 import ./end_to_end { exported }
 import ./input/pasted { Pasted }
 import ./input/readers { read_soundings }
 import ./rules/edits { Edit, key_of }
 import ./rules/settings { Settings }
+import ./small_survey { download, enter, open_screen, open_with, table_rows, type_edit }
 
 const off = Settings {}
 const on = Settings { follows_heading: true }
@@ -23,6 +26,7 @@ fn survey_of(rows: [Text], lines: Str = "A,0,0,100,0\nB,50,-50,50,50") -> Pasted
 
 const eastward: List<(Int, Int)> = [(46, 3), (48, 3), (50, 3), (52, 3), (54, 3)]
 const northward: List<(Int, Int)> = [(53, -4), (53, -2), (53, 0), (53, 2), (53, 4)]
+const slanting: List<(Int, Int)> = [(46, -1), (48, 0), (50, 1), (52, 2), (54, 3)]
 
 fn two_passes() -> List<Text> { pass(0, eastward) + pass(5, northward, depth: "5.2") }
 
@@ -67,7 +71,7 @@ test "a line can be run in either direction" {
 }
 
 test "a pass that's 26.6 degrees off a line is running it" {
-  slanted = survey_of(pass(0, [(46, -1), (48, 0), (50, 1), (52, 2), (54, 3)]))
+  slanted = survey_of(pass(0, slanting))
   expect lines_of(slanted, off) == "AABAA"
   expect lines_of(slanted, on) == "AAAAA"
   expect levels_of(slanted)[2] == "3: A 50.000 -1.000 -4.000"
@@ -150,4 +154,123 @@ test "any log near a crossing is placed as a plain model places it" (fixes: Fixe
     fixes.map(((time, east, north)) => "2026-09-14 10:00:{time.zero_pad(2)},{50 + east},{north},5")
   expect lines_of(survey_of(rows), on)
     == List.filled_by(fixes.size, i => Text(modeled_line(fixes, i))).join("")
+}
+
+const switch = "Follow the boat's heading"
+
+fn open_limits(pasted: Pasted) -> BrowserTab {
+  tab = open_with(pasted)
+  tab.click("Limits")
+  tab
+}
+
+fn rows_starting(file: Str, start: Str) -> List<Text> {
+  file.lines().filter(row => row.starts_with(start)).map(row => Text(row))
+}
+
+test "the switch changes the lines and their row in the file, and no other # row" with test_tabs {
+  tab = open_limits(survey_of(two_passes()))
+  before = rows_starting(download(tab, "Download bed levels"), "#")
+  tab.click(switch)
+  file = download(tab, "Download bed levels")
+  after = rows_starting(file, "#")
+  expect before[8] == "# Lines: each sounding goes to the nearest within 10 m"
+  expect after[8] == "# Lines: by the boat's heading (within 30 degrees and 10 m)"
+  expect after[9] == "# Crossings: 0 of 1 agree within 0.1 m (RMS 0.200 m)"
+  expect after[..8] == before[..8] and after[9..] == before[9..]
+  expect rows_starting(file, "A,50") == [
+    "A,50.000,-4.000,-3.000,50.000,3.000,3,2026-09-14 10:00:02,0,2026-09-14 10:00:02,0.000,1.000,0.000,5.000",
+  ]
+
+  expect tab.texts(css("td.answer"))
+    == List.filled(5, Text("-4.000")) + List.filled(5, Text("-4.200"))
+}
+
+test "both files give the distance that's set, and Rejects says why" with test_tabs {
+  far = pass(10, List.filled_by(5, i => (10 + 2 * i, 20)))
+  tab = open_limits(survey_of(two_passes() + far + pass(15, [(20, 0), (20, 1)])))
+  tab.click(switch)
+  enter(tab, "Furthest off line", "5")
+  for button in ["Download bed levels", "Download rejects"] {
+    expect rows_starting(download(tab, button), "# Lines")
+      == ["# Lines: by the boat's heading (within 30 degrees and 5 m)"]
+  }
+
+  open_screen(tab, "Rejects")
+  expect table_rows(tab)[4..6] == [
+    "15|2026-09-14 10:10:04|5.000|Off line|20.000 m from the nearest line, A.|",
+    "16|2026-09-14 10:15:00|5.000|Off line|The boat wasn't heading along any line within 5 m.|",
+  ]
+}
+
+// How many marks of one kind are drawn on A's profile, and on B's.
+fn marks(tab: BrowserTab, kind: Str) -> List<Int> {
+  tab.click("Survey")
+  ["A", "B"].map(name => {
+    tab.click(role(:button, name))
+    path = tab.attribute(css(".section .{kind}"), "d") else panic("there's no profile")
+    path.count("M")
+  })
+}
+
+fn with_a_spike() -> List<Text> {
+  var rows = two_passes()
+  rows[2] = "2026-09-14 10:00:02,50,3,2"
+  rows
+}
+
+test "a spike is drawn on the line that the boat was running, and is kept there" with test_tabs {
+  tab = open_limits(survey_of(with_a_spike()))
+  expect marks(tab, "spikes") == [0, 1]
+  tab.click(switch)
+  expect marks(tab, "spikes") == [1, 0]
+
+  type_edit(tab, :keep, "3")
+  expect marks(tab, "spikes") == [0, 0] and marks(tab, "kept") == [1, 0]
+  expect download(tab, "Download bed levels").contains("\nA,50.000,-1.000,-3.000,50.000,3.000,3,")
+}
+
+test "the other marks follow the heading too, and one from a boat that ran no line isn't drawn"
+    with test_tabs {
+  // The last two passes are after the tide record, and the last of all is 45 degrees off both
+  // lines.
+  late = pass(30, slanting) + pass(35, [(49, -1), (51, 1)])
+  tab = open_limits(survey_of(two_passes() + late))
+  type_edit(tab, :reject, "8")
+  expect marks(tab, "by-hand") == [1, 0] and marks(tab, "tideless") == [6, 1]
+  tab.click(switch)
+  expect marks(tab, "by-hand") == [0, 1] and marks(tab, "tideless") == [5, 0]
+}
+
+test "the switch outlasts a reload, leaves no trace, and is off in a new survey" with test_tabs {
+  tab = open_limits(survey_of(two_passes()))
+  at_first = download(tab, "Download bed levels")
+  tab.click(switch)
+  followed = download(tab, "Download bed levels")
+  expect followed != at_first
+
+  tab.reload()
+  tab.click("Limits")
+  expect tab.is_checked(switch) and download(tab, "Download bed levels") == followed
+  tab.click(switch)
+  expect download(tab, "Download bed levels") == at_first
+
+  tab.click(switch)
+  tab.click("Data")
+  tab.click("Clear everything")
+  tab.click("Discard")
+  expect not tab.is_checked(switch)
+}
+
+const earlier_settings = `{"clock_offset":0,"sensor_depth":0.400,"gauge_zero":0.000,`
+  + `"reference":"Chart Datum","longest_gap":20,"removes_spikes":true,"spike_limit":0.500,`
+  + `"spike_neighbors":3,"longest_pause":30,"corridor":10.000,"tolerance":0.100}`
+
+test "the switch is off in a survey that was saved before there was one" with test_tabs {
+  tab = open_blank_tab()
+  tab.store(:local, "pasted", json.encode(survey_of(two_passes())))
+  tab.store(:local, "settings", earlier_settings)
+  tab.visit("/")
+  tab.click("Limits")
+  expect not tab.is_checked(switch) and tab.value("Sensor depth") == "0.400"
 }

@@ -107,6 +107,7 @@ test "the page downloads the very rows that the claims are about" with test_tabs
     spike_neighbors: 5,
     longest_pause: 3600,
     corridor: 3.5,
+    follows_heading: each(false, true),
   }
 
   tab = open_with(example.survey(), settings: chosen)

@@ -2,6 +2,7 @@
 import csv
 import ../rules/agreement { Agreement }
 import ../rules/coverage { Coverage }
+import ../rules/lines { widest_angle }
 import ../rules/reduction { Reduction }
 import ../rules/settings { Settings }
 import ./wording { brief, row_ranges }
@@ -24,10 +25,7 @@ pub fn corrections_made(
     Entry { label: "Sensor depth", text: "{brief(settings.sensor_depth)} m below the waterline" },
     Entry { label: "Spikes", text: spike_rule(settings) },
     Entry { label: "Track", text: "broken at pauses of over {settings.longest_pause} s" },
-    Entry {
-      label: "Lines",
-      text: "each sounding goes to the nearest within {brief(settings.corridor)} m",
-    },
+    Entry { label: "Lines", text: line_rule(settings) },
     Entry { label: "Crossings", text: crossing_result(agreement, settings) },
     Entry {
       label: "Soundings",
@@ -70,6 +68,12 @@ expect short_run_caution(1200).starts_with("1200 soundings were ")
 fn spike_rule(settings: Settings) -> Text {
   if not settings.removes_spikes { return "not removed" }
   "rejected if over {brief(settings.spike_limit)} m from a running median of {2 * settings.spike_neighbors + 1}"
+}
+
+fn line_rule(settings: Settings) -> Text {
+  reach = brief(settings.corridor)
+  if not settings.follows_heading { return "each sounding goes to the nearest within {reach} m" }
+  "by the boat's heading (within {widest_angle} degrees and {reach} m)"
 }
 
 fn crossing_result(agreement: Agreement?, settings: Settings) -> Text {

@@ -1,5 +1,6 @@
 // The controls for every setting. A slider acts as it moves, and a typed value when it's entered.
 import ../output/wording { clock_error }
+import ../rules/lines { widest_angle }
 import ../survey { adjust }
 import ./clock { ClockSlider }
 
@@ -138,6 +139,18 @@ view Limits() {
           on.change={adjust(it => it.corridor = value)}
         />
       </Field>
+      <label class="field">
+        <span>"Follow the boat's heading"</span>
+        <input
+          type="checkbox"
+          role="switch"
+          checked={survey.settings.follows_heading}
+          on.change={adjust(it => it.follows_heading = checked)}
+        />
+      </label>
+      <p class="hint">
+        "A line then only takes soundings from a boat that was heading along it, to within {widest_angle} degrees."
+      </p>
       <Field label="Crossing tolerance" unit="m">
         <input
           inputmode="decimal"
