@@ -31,8 +31,10 @@ aside {
 
 @media (max-width: 760px) {
   h1 { padding-bottom: 2px }
-  .screens { flex-wrap: wrap; gap: 0 12px; font-size: 13px }
-  .screens :global([role="tab"]) { gap: 3px; font-size: inherit }
+  .screens { flex: 1 1 100%; justify-content: space-between; max-width: 480px; gap: 6px; font-size: 13px }
+
+  /* The tabs keep to one row. If that's too tight, each count drops under its title. */
+  .screens :global([role="tab"]) { flex: 0 1 auto; flex-wrap: wrap; place-content: start center; gap: 0 3px; min-width: min-content; padding-block: 13px 4px; font-size: inherit }
   .pill { padding: 0 5px }
   .workbench { grid-template-columns: minmax(0, 1fr); padding-bottom: 130px }
   .workbench:has(.unfolded) { padding-bottom: 57dvh }

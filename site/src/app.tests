@@ -43,6 +43,23 @@ test "edits can be made and read on a phone, where every tab stays in sight" {
   }
 }
 
+test "the six tabs keep to one row on a phone, whatever their counts" {
+  set_time_limit(120s)
+  (rejects, problems) = each((6, 0), (12_000, 0), (12_000, 1200))
+  tab = open_with(Pasted {
+    soundings: "2026-09-14 10:00,0,0,5\n".repeat(rejects),
+    tide: "2026-09-14 10:00,-99\n".repeat(problems),
+  })
+
+  type_edit(tab, :keep, "1")
+  expect tab.is_visible(role(:tab, "Rejects {rejects.with_commas()}"))
+    and tab.is_visible(role(:tab, "Edits 1"))
+  tab.resize(375, 700)
+  boxes = tab.bounding_boxes(role(:tab))
+  expect boxes.size == 6 and boxes.all(box => box.y == boxes[0].y)
+  expect not tab.overflows_horizontally(css("html, [role=tablist], [role=tab]"))
+}
+
 // Forty lines and ten ties, each a kilometer long with a sounding every meter, over a bed at -5 m.
 fn long_day() -> Pasted {
   var day = Pasted {}
