@@ -7,7 +7,8 @@ import ./output/level_rows { LevelRow, level_rows }
 import ./output/reject_rows { RejectRow, reject_rows }
 import ./rules/echoes { screen }
 import ./rules/edits { Edit, key_of, last_word, overrule, rulings_of, struck_readings }
-import ./rules/lines { Line, leads_to }
+import ./rules/heading { heading_at, is_heading }
+import ./rules/lines { Line, is_across, leads_to }
 import ./rules/reduction { reduce }
 import ./rules/settings { Settings }
 import ./rules/soundings { Sounding }
@@ -30,7 +31,10 @@ pub fn exported(pasted: Pasted, settings: Settings, edits: [Edit] = []) -> Expor
       raw.row == level.source_row
         and last_word(edits, key_of(raw)) is not some(:rejected(_))
         and is_worked_from(level, raw, record, settings)
-        and is_measured_from(level, raw, read_lines(pasted.lines).items)
+        and any line in read_lines(pasted.lines).items {
+          is_measured_from(level, raw, line)
+            and if settings.follows_heading { was_being_run(line, raw, soundings) }
+        }
     }
   }
 
@@ -56,9 +60,27 @@ spec fn is_worked_from(
 }
 
 // The chainage and the offset lead from the line that the row names to the pasted position.
-spec fn is_measured_from(level: LevelRow, raw: Sounding, plan: [Line]) -> Bool {
-  any line in plan {
-    (level.line == line.name or level.line == "'{line.name}")
-      and leads_to(line, level.chainage_m, level.offset_m, raw.position)
+spec fn is_measured_from(level: LevelRow, raw: Sounding, line: Line) -> Bool {
+  (level.line == line.name or level.line == "'{line.name}")
+    and leads_to(line, level.chainage_m, level.offset_m, raw.position)
+}
+
+// The boat had a heading when it took the sounding, which was along the line and not across it.
+spec fn was_being_run(line: Line, raw: Sounding, log: [Sounding]) -> Bool {
+  heading_at(log, raw.time) is some(step)
+    and is_heading(step, log, raw.time)
+    and line.is_along(step)
+    and not is_across(line, step)
+}
+
+// Following the heading may move a sounding to another line, but never changes its bed level.
+pub proof fn the_heading_changes_no_level(pasted: Pasted, settings: Settings, edits: [Edit]) {
+  claim if exported(pasted, Settings { ..settings, follows_heading: true }, edits) returns followed
+      and exported(pasted, Settings { ..settings, follows_heading: false }, edits) returns plain {
+    every on in followed.levels {
+      every off in plain.levels {
+        if on.source_row == off.source_row { on.bed_level_m == off.bed_level_m }
+      }
+    }
   }
 }

@@ -1,7 +1,7 @@
 // Reads the three things that the engineer pastes.
 import ../rules/geometry { Coordinate, Point }
 import ../rules/lines { Line }
-import ../rules/soundings { BadRow, Depth, Sounding }
+import ../rules/soundings { BadRow, Depth, Sounding, is_in_order }
 import ../rules/tide { GaugeRow, Height, Reading, TideRecord, undisputed }
 import ../rules/units { Time, to_meters }
 import ./cells { read_number, read_time }
@@ -56,6 +56,12 @@ pub fn read_soundings(text: Str) -> Sheet<Sounding> {
   }
 
   claim every i in 1..result.items.size { result.items[i - 1].time <= result.items[i].time }
+  claim is_in_order(result.items)
+  claim every one in result.items {
+    every other in result.items {
+      if one.row == other.row { identical(one, other) }
+    }
+  }
 
   table = read_sheet(text, sounding_columns)
   var sheet = Sheet<Sounding> { bad_rows: copy table.bad_rows, notes: copy table.notes }
@@ -67,12 +73,16 @@ pub fn read_soundings(text: Str) -> Sheet<Sounding> {
         == Int(is_pasted_sounding(text, number))
     }
 
+    invariant every each in sheet.items {
+      every later in table.items[done..] { each.row < later.number }
+    }
+
     sheet.items.push(sounding_in(row)) catch problem {
       sheet.bad_rows.push(row.refused(problem.sentence))
     }
   }
 
-  sheet.items.sort_by(sounding => sounding.time)
+  sheet.items.sort_by(sounding => (sounding.time, sounding.row))
   sheet.bad_rows.sort_by(bad => bad.row)
   sheet
 }

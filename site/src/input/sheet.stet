@@ -45,6 +45,10 @@ pub fn read_sheet(text: Str, columns: [Column]) -> Sheet<Row> {
       and every cell in row.cells { split_cells(row.text).has(cell) }
   }
 
+  claim every later in 0..result.items.size {
+    every earlier in 0..later { result.items[earlier].number < result.items[later].number }
+  }
+
   plain = with_line_feeds(text)
   rows = plain.lines()
   commented = commented_headings(rows, columns)
@@ -57,6 +61,8 @@ pub fn read_sheet(text: Str, columns: [Column]) -> Sheet<Row> {
           + sheet.bad_rows.count(bad => bad.row == number)
         == Int(number <= index and is_entry(pasted, number, columns))
     }
+
+    invariant every each in sheet.items { each.number <= index }
 
     if row.is_blank() { continue }
     cells = split_cells(row)

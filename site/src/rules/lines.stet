@@ -34,9 +34,17 @@ pub fn Line.distance_to(self, position: Point) -> Meters {
 
 // Whether a boat with this heading is going along the line, in either direction.
 pub fn Line.is_along(self, heading: Vector) -> Bool {
+  claim if result { not is_across(self, heading) }
+
   course = @start.to(@end)
   (along, across) = (course.dot(heading).abs(), course.cross(heading).abs())
   along > 0.0 and across <= along * widest_tangent
+}
+
+// The boat makes more way across the line than along it.
+pub spec fn is_across(line: Line, heading: Vector) -> Bool {
+  course = line.start.to(line.end)
+  course.cross(heading).abs() > course.dot(heading).abs()
 }
 
 // Given a heading, this passes over the lines that aren't along it.

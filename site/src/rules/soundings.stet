@@ -13,6 +13,15 @@ pub data Sounding { row: Size, time: Time, position: Point, depth: Depth }
 // A row of pasted text that couldn't be used, and a sentence that says why.
 pub data BadRow { row: Size, text: Text, problem: Text }
 
+// They're in order of time, and those with one time are as they were pasted.
+pub spec fn is_in_order(track: [Sounding]) -> Bool {
+  every later in 0..track.size {
+    every earlier in 0..later {
+      (track[earlier].time, track[earlier].row) <= (track[later].time, track[later].row)
+    }
+  }
+}
+
 // Splits soundings that are in order of time wherever the logging paused for too long. The boat
 // could have gone anywhere meanwhile, so the soundings on either side aren't neighbors.
 pub fn runs(track: [Sounding], longest_pause: PauseSeconds) -> List<[Sounding]> {
