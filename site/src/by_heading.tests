@@ -2,6 +2,7 @@
 import json
 import test_tabs { BrowserTab, css, open_blank_tab, role }
 import ./end_to_end { exported }
+import ./example
 import ./input/pasted { Pasted }
 import ./input/readers { read_soundings }
 import ./rules/edits { Edit, key_of }
@@ -201,6 +202,25 @@ test "both files give the distance that's set, and Rejects says why" with test_t
     "15|2026-09-14 10:10:04|5.000|Off line|20.000 m from the nearest line, A.|",
     "16|2026-09-14 10:15:00|5.000|Off line|The boat wasn't heading along any line within 5 m.|",
   ]
+}
+
+test "the switch leaves the example's spikes, crossings and best fit alone" with test_tabs {
+  set_time_limit(120s)
+  tab = open_limits(example.survey())
+  tab.click("Crossings")
+  crossings = table_rows(tab)
+  rejects = download(tab, "Download rejects")
+  expect crossings.size > 0 and rejects.contains(",Spike,")
+  expect tab.is_visible("Use the best fit, -1380 s")
+
+  tab.click(switch)
+  tab.click("Crossings")
+  expect table_rows(tab) == crossings and tab.is_visible("Use the best fit, -1380 s")
+  expect spike_rows(download(tab, "Download rejects")) == spike_rows(rejects)
+}
+
+fn spike_rows(file: Str) -> List<Text> {
+  file.lines().filter(row => row.contains(",Spike,")).map(row => Text(row))
 }
 
 // How many marks of one kind are drawn on A's profile, and on B's.
