@@ -23,7 +23,8 @@ The page opens on a made-up survey whose clock is wrong. For your own, choose *U
 
 2. Under **Survey**, adjust the clock offset, the sensor depth and spike removal, and watch the
    mismatch at the crossings. The curve over the clock's slider shows what each offset would give.
-   Point at a profile to see one sounding's working.
+   Point at a profile to see one sounding's working. If tie lines put notches in the profiles, turn
+   on *Follow the boat's heading*, under Limits.
 3. Where the page is wrong, overrule it. Click or drag on a profile to keep or reject soundings,
    click the tide chart to strike out a reading, or keep a spike from Rejects. **Edits** lists what
    you did, and takes any edit as typed rows, such as `12` or `40-43`.
@@ -51,14 +52,20 @@ take each row's time and numbers as they were read, and that reading is only tes
   to the right, and you're within 2 mm of its pasted easting and northing.
 - **What you reject stays out.** A sounding has no bed level if the last edit to cover it rejected
   it.
+- **No line has a sounding from a boat that was crossing it,** while *Follow the boat's heading* is
+  on. Each level's sounding has a heading, taken as below, that made no more way across its line
+  than along it.
+- **That switch changes no bed level.** A row that has one with it on and off has the same one.
 
 Those would still hold if every sounding were rejected. The next rules say which are kept. Each is
 proved of one step, and it's only tested that the right settings reach that step:
 
 - A planned line that can be read is only left out if another has its name.
 - A sounding is placed just if it's a true echo once the edits are applied, has a tide, and is near
-  enough to a line. It then goes to the nearest line, whose levels are in order along it. A reject
-  gets the first reason that applies, with the right gap or the right nearest line.
+  enough to a line, which has to be along its heading if that's followed. It then goes to the
+  nearest such line, whose levels are in order along it. A reject gets the first reason that
+  applies, with the right gap or the right nearest line.
+- A sounding only lacks a heading if the earliest and the latest positions around it are the same.
 - A sounding that no edit covers keeps the verdict that the raw log gave it. Any other is a true
   echo or is rejected by hand, as the last edit to cover it says, unless it has no bottom.
 - The rows that are found for an edit are just those that now give one of its soundings or readings.
@@ -87,6 +94,8 @@ The proofs don't rule out a panic. These are only tested:
 - that names on the map don't overlap, which is proved only of their estimated sizes
 - counting the soundings in runs that are too short to check
 - measuring the distance to a line, which decides what's nearest and what's near enough
+- that "along a line" ends at just 30 degrees, and which line a reject's mark is drawn on
+- that the heading's switch leaves the spikes, the crossings and the best fit alone
 - the times, reasons' names and sentences in the files, their order, and writing them as CSV text
 - finding the crossings, scoring them, and fitting the clock offset
 - all that the page shows, saves, brings back after a reload and downloads, and that its controls
@@ -220,14 +229,15 @@ and another opens 50,000 soundings.
 - A note with a comma or a quote puts its `#` row in quotes. In a reject's detail, one that could
   run as a spreadsheet's formula gets a `'` before it.
 - A click picks the mark that it's on, or else the nearest across. A drag picks all that the chart
-  draws along that stretch, from every pass. A sounding that has no line to go to or no bottom isn't
+  draws along that stretch, from every pass. A sounding with no line to go to or no bottom isn't
   drawn, and nor is a spike with no tide or a disputed reading, so type its row. A mark that's above
   or below its chart's scale is pinned to the edge.
 - A kept sounding in a run of fewer than four still counts as unchecked. A struck reading counts as
   a row that isn't used, but not as a problem.
 
-### The map
+### The map and the tabs
 
+- On a phone the six tabs keep to one row. If that's too tight, each count drops under its title.
 - A line's name is left out while it would overlap another. Names keep their size, so zooming in, by
   up to 8 times, makes room for more. The chosen line's name always shows.
 
