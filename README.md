@@ -35,17 +35,22 @@ Every bed level is `gauge zero + tide - sensor depth - raw depth`, in meters abo
 
 ## The rules that it keeps
 
-These are proved for any pasted text, settings and edits, as far as the rows of the two files. They
-take each row's time and numbers as they were read, and that reading is only tested.
+The rules below are proved for any pasted text, settings and edits. They share two gaps:
+
+- Reading the text is only tested. No proof says that a good row is read, or that its numbers come
+  from the right columns and are in meters.
+- The proofs are of a function that works out the rows of the two files. The page takes the same
+  steps by itself, and it's only tested that it downloads the same rows.
+
+These hold from the pasted text to those rows:
 
 - **Every sounding ends up on one line or in the rejects.** Each pasted row that isn't blank, a
   comment or a heading is in the two files exactly once, and nothing else is. Unless it starts with
   `# `, a row is never passed over if one of its cells is a number, `NaN`, `#VALUE!` or `#N/A`.
-- **No tide is guessed.** The tide record holds just the pasted readings that can be read, aren't
-  struck out and aren't disputed by a row that remains, and none of -9 m or lower. A sounding only
-  gets a bed level if the record has a reading at its corrected time, or on both sides of it no
-  further apart than the limit. The tide is then within a millimeter of the straight line between
-  the two readings.
+- **No tide is guessed.** A sounding only gets a bed level if the gauge has a reading at its
+  corrected time, or one on each side that are no further apart than *Longest tide gap*. The tide is
+  then within a millimeter of the straight line between them. Every reading counts, unless it's
+  unreadable, struck out, -9 m or lower, over 50 m, or contradicted by another for the same time.
 - **Each correction applies exactly once.** A bed level is the sum above, from the untouched raw
   depth, with the tide at the boat's time plus one clock offset.
 - **A level is where it says it is.** Walk its chainage along the line that it names, and its offset
@@ -53,39 +58,42 @@ take each row's time and numbers as they were read, and that reading is only tes
 - **What you reject stays out.** A sounding has no bed level if the last edit to cover it rejected
   it.
 - **No line has a sounding from a boat that was crossing it,** while *Follow the boat's heading* is
-  on. Each level's sounding has a heading, taken as below, that made no more way across its line
-  than along it.
+  on. It's proved that the heading was within 45 degrees of the line, and only tested that the limit
+  is 30. The heading comes from the logged positions, so one false position can still put a sounding
+  on a line that the boat was really crossing.
 - **That switch changes no bed level.** A row that has one with it on and off has the same one.
 
 Those would still hold if every sounding were rejected. The next rules say which are kept. Each is
-proved of one step, and it's only tested that the right settings reach that step:
+proved of one step, and it's only tested that the right data and settings reach that step:
 
-- A planned line that can be read is only left out if another has its name.
-- A sounding is placed just if it's a true echo once the edits are applied, has a tide, and is near
-  enough to a line, which has to be along its heading if that's followed. It then goes to the
-  nearest such line, whose levels are in order along it. A reject gets the first reason that
-  applies, with the right gap or the right nearest line.
+- A readable planned line of 1 m or more is only left out if another has its name.
+- A readable sounding gets a bed level exactly when it has a bottom, isn't rejected as a spike or by
+  hand, has a tide, and is near enough to a line. With the heading's switch on, only lines along its
+  heading count. It goes to the nearest, and each line's levels are in order along it.
+- A reject gets the first reason that applies, with the right tide gap or the right nearest line.
 - A sounding only lacks a heading if the earliest and the latest positions around it are the same.
-- A sounding that no edit covers keeps the verdict that the raw log gave it. Any other is a true
-  echo or is rejected by hand, as the last edit to cover it says, unless it has no bottom.
-- The rows that are found for an edit are just those that now give one of its soundings or readings.
+- An edit never changes whether another sounding is a spike. Where edits overlap, the last wins, but
+  none can keep a sounding that has no bottom.
+- An edit's rows are exactly those that now hold one of its soundings or readings.
 - A depth of zero or less is always rejected, and nothing is a spike while spike removal is off. The
   other soundings are judged in runs, which break just where the logging paused for too long.
-- With spike removal on, a sounding that has all its neighbors is a spike just when most of that
-  window is deeper than it by more than the limit, or most of it is shallower.
-- Over a level bed, every false echo is found and every true one is kept, right to the ends of a run
-  of four or more. That's if the bed varies by no more than the limit, the false echoes are under
-  half of each window and well clear of the bed, and those at an end don't line up like a slope.
-  `LevelBed` in rules/running_median.stet has the exact terms.
+- A sounding's window is itself and its neighbors on each side. With spike removal on, one that has
+  a full window is a spike exactly when most of the window is deeper than it by more than the spike
+  limit, or most is shallower by that much.
+- Over a level bed, in a run of four or more, every false echo is found and every true one is kept.
+  That's if the bed varies by no more than the spike limit, and the false echoes fill under half of
+  each window and miss the bed by more than the limit plus that variation. At a run's end, the
+  proof doesn't cover false echoes side by side that line up like a slope, or that are within about
+  twice the limit of the bed. So if a run begins 4, 4, 5, 5, 5, the 4s may be kept, and today they
+  are. `LevelBed` in rules/running_median.stet has the exact terms.
 - The passes at a crossing keep to the same gap limit, and are corrected once in the same way. The
   sensor depth makes no difference between them.
 
-The proofs don't rule out a panic. These are only tested:
+The proofs don't rule out a panic. These are only tested, and REVIEWS.md lists the known bugs:
 
 - splitting a row into cells, choosing its columns, noticing their units, and reading a time or a
   number from a cell
-- telling a comment or a heading from any other row that has no such cell, and taking a comment for
-  a heading
+- telling a comment or a heading from any other row of words, and taking a comment for a heading
 - spikes near the end of a run where the bed slopes or curves
 - knowing a sounding by its time, position and depth, and turning a click, a drag or typed rows into
   an edit
@@ -94,17 +102,17 @@ The proofs don't rule out a panic. These are only tested:
 - that names on the map don't overlap, which is proved only of their estimated sizes
 - counting the soundings in runs that are too short to check
 - measuring the distance to a line, which decides what's nearest and what's near enough
-- that "along a line" ends at just 30 degrees, and which line a reject's mark is drawn on
+- which line a reject's mark is drawn on
 - that the heading's switch leaves the spikes, the crossings and the best fit alone
+- the `#` rows that list the corrections
 - the times, reasons' names and sentences in the files, their order, and writing them as CSV text
 - finding the crossings, scoring them, and fitting the clock offset
 - all that the page shows, saves, brings back after a reload and downloads, and that its controls
   reach the right settings
 
-The claims from end to end are on `exported`, in end_to_end.stet. The page takes the same steps as
-live values, and it's only tested that it downloads the same rows. The page tests also compare with
-a small survey that was worked by hand. Another test recovers the example's known seabed to 0.1 m,
-and another opens 50,000 soundings.
+The claims from end to end are on `exported`, in end_to_end.stet. The page tests also compare with a
+small survey that was worked by hand. Another test recovers the example's known seabed to 0.1 m, and
+another opens 50,000 soundings.
 
 ## Other rules and limits
 
