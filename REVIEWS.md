@@ -88,3 +88,89 @@ README.md names each of these gaps, or its rules allow them. I saw each one, and
 - **Soundings 6 s apart are all rejected** while the switch is on.
 - **Running one line many times is slow.** Forty passes over 1 km, with half a meter of jitter, make
   about 75,000 crossings. Each change to the spike limit then takes 14 s, and a reload 18 s.
+
+## 2027-01-08, second review, at 79f3b54
+
+I drove the built page in Chromium, and looked where the review above hadn't. Five more bugs are
+below. The code hasn't changed, so that review's four still stand. Cases use its defaults.
+
+- **The best fit.** 420 made-up surveys with a known clock error, at random states of the tide. Some
+  had a short or broken gauge record.
+- **Crossings.** 70 grids at random angles, with positions rounded or jittering, and a moored boat.
+- **Edits.** 15 runs of random overlapping edits matched a separate model, through shuffled rows and
+  reloads. I also tried two tabs, a drag by touch, and a double click on Keep.
+- **The page.** I tried what one survey leaves to the next, Undo after two files, blocked storage,
+  sorting the crossings, years 0 and 9999, ragged rows, and a paste of 50,000 rows, which took 5 s.
+
+### Bugs, worst first
+
+1. **The best fit picks one of two equal dips, and moves a right clock by up to hours.** The gauge
+   reads 1.0, 1.1, 1.3, 1.6, 2.0, 2.3, 2.5 and 2.6, every 20 minutes from 09:20. The clock is right,
+   the bed is flat at -3.7, and the second pass reads 1 cm deep.
+
+       2026-09-14 10:00:00,0,0,5
+       2026-09-14 10:00:20,100,0,5
+       2026-09-14 10:20:00,10,-10,5.31
+       2026-09-14 10:20:10,30,10,5.31
+       2026-09-14 10:20:20,50,-10,5.31
+       2026-09-14 10:20:30,70,10,5.31
+
+   The mismatch is 2 mm at 90 s and 1 mm at 2280 s, so the page should say that the crossings don't
+   single out an offset. README.md offers a fit only for "a clear dip". It offers "Use the best fit,
+   2280 s", which exports row 1 at -3.040, with 3 of 3 agreeing. With depths of 5.30 it offers -30 s.
+   Larger surveys do it too. I made 200 with a right clock, 24 crossings, a 4 m tide and 2 cm of
+   noise, and 5 were offered a fit that moves levels by 0.4 to 1.7 m. The worst was 6090 s, which
+   turns -5.480 into -7.134, with 24 of 24 agreeing and no warning under Export.
+
+2. **Feet are used as meters if the row of units has a cell more or fewer than the heading.** Here
+   the gauge ends each row of values with a comma, which the page otherwise allows.
+
+       time,height
+       UTC,ft,
+       2026-09-14 10:00,3.0,
+       2026-09-14 10:20,3.0,
+
+   README.md says that the rows below a row of units in feet are left out, and they are without the
+   comma after `ft`. Both readings are used as 3 m, so a depth of 5 is exported at -2.000, where the
+   bed is at -4.086. Data says only that “UTC” isn't a time. The soundings do the same under
+   `Time,x,y,depth,remark` and `UTC,m,m,ft`, where a depth of 15 is exported at -14.000. Unlike the
+   first review's bug 1, these have the columns in the usual order, and no column for the date.
+
+3. **A crossing can be missed where the two passes share a logged position.** One pass, from
+   10:00:00 with depths of 5, goes through 46,0 and 48,0 and 50,0 and 52,2 and 54,0. The other, from
+   10:05:00 with depths of 5.3, goes through 50,4 and 52,2 and 50,0 and 50,-2 and 50,-4. That's from
+   the north of the first to its south, so there should be one crossing that's 0.300 m out. There is
+   if the second is run backward, or moved 1 cm east. The page says "The boat never crossed its own
+   path", and the export has `# Crossings: none could be compared`. Grids logged at 5 Hz in whole
+   meters lost 13 of 120 crossings, and at 10 Hz in tenths, 1 of 120. Those in centimeters lost none.
+
+4. **The clock's slider keeps the last survey's range, which can hide the next one's best fit.**
+   Type a clock offset of 9000, and click the slider. Under Data, choose *Clear everything* and then
+   *Load the example*. It should offer -1380 s, as it does at first and after a reload. The slider
+   runs from 0 to 14400, so it can't reach that, and the page says "The crossings don't single out
+   an offset in this slider's range".
+
+5. **The crossings' table sorts negative eastings backward.** Sort crossings at eastings of -110,
+   -20, -9, 5, 20 and 100 by Easting. They should come in that order, but come as -9, -20, -110, 5,
+   20, 100.
+
+### For the owner to decide
+
+README.md's rules allow these, or say nothing of them. I saw each one, and each could hurt.
+
+- **A clock that's over two hours out can be given a false best fit.** One that was 9600 s slow was
+  offered -2580 s. Then 24 of 24 crossings agreed, levels were up to 1.8 m out, and Export gave no
+  warning. Should the fit look beyond the slider, or say that another offset may do as well?
+- **A boat on a mooring flatters the score.** An hour of swinging through 20 m, logged before a
+  survey whose three crossings are all 0.5 m out, turns "0.500 m RMS, 0 of 3 agree" into "0.027 m
+  RMS, 3118 of 3121 agree". Should crossings that are far from every line count?
+- **The title `Tide gauge` loses every reading below it,** unless a heading follows. It's taken for
+  a heading with the height first, so Data says that “1.0” isn't a time. `Portland tide readings`
+  loses them too, and `Depth survey of Portland harbour` loses the soundings.
+- **Feet are read as meters** if the row of units is above the heading, or if a `unit` column gives
+  `ft` on its first row and is blank below.
+- **The example's clock offset stays with your own data,** if you open your files over it in place
+  of choosing *Use my own data*. So does its made-up tide until you replace that, and the notice
+  that it's an example goes.
+- **In a full browser, a reload drops a changed setting with no notice.** The page warns beforehand,
+  but afterward the texts are back and a sensor depth of 0.6 is 0 again.
