@@ -1,5 +1,6 @@
 import test_tabs { css, open_tab }
 import ../example
+import ../input/pasted { Pasted }
 import ../small_survey { download, enter, open_small_survey, open_with }
 
 with test_tabs
@@ -60,4 +61,35 @@ test "a position that jumped 40 m doesn't move the best fit, but its crossings c
     == ["0.540 m RMS", "28 of 30 agree within 0.1 m. Worst: 2.183 m."]
   expect download(tab, "Download bed levels")
     .contains("# Crossings: 28 of 30 agree within 0.1 m (RMS 0.540 m)")
+}
+
+// The clock is right and the bed is at -3.7. The tide rises by 0.3 m both from 10:00 to 10:20 and
+// from 10:40 to 11:00, so the second pass fits either.
+fn survey_with_two_dips(second_depth: Str) -> Pasted {
+  tide = """
+    2026-09-14 09:20,1.0
+    2026-09-14 09:40,1.1
+    2026-09-14 10:00,1.3
+    2026-09-14 10:20,1.6
+    2026-09-14 10:40,2.0
+    2026-09-14 11:00,2.3
+    2026-09-14 11:20,2.5
+    2026-09-14 11:40,2.6
+    """
+  soundings = """
+    2026-09-14 10:00:00,0,0,5
+    2026-09-14 10:00:20,100,0,5
+    2026-09-14 10:20:00,10,-10,{second_depth}
+    2026-09-14 10:20:10,30,10,{second_depth}
+    2026-09-14 10:20:20,50,-10,{second_depth}
+    2026-09-14 10:20:30,70,10,{second_depth}
+    """
+  Pasted { soundings, tide, lines: "A,0,0,100,0" }
+}
+
+test "neither of two equal dips is offered" {
+  tab = open_with(survey_with_two_dips(each("5.31", "5.30")))
+  expect tab.texts(css("aside button.primary")) == []
+  expect tab.is_visible("The crossings don't single out an offset in this slider's range.")
+  expect download(tab, "Download bed levels").contains("\nA,0.000,-3.700,0.000,0.000,0.000,1,")
 }
