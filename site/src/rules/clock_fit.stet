@@ -59,6 +59,10 @@ fn capped_mismatch(sizes: [Meters]) -> Meters? {
 // Only the bottom of a clear dip is offered. If the tide rose steadily throughout, every offset
 // fits equally well, and if the curve is still falling where it ends, the answer may lie beyond.
 pub fn best_offset(trials: [Trial]) -> ClockOffset? {
+  claim if result is some(best) {
+    any trial in trials { trial.offset == best and is_singled_out(trial, trials) }
+  }
+
   curve = trials.filter_map(trial => trial.mismatch.map(mismatch => (trial.offset, mismatch)))
   bottom = try curve.find_min_by(((offset, mismatch)) => (mismatch, offset.abs()))
   lowest = curve[bottom].1
@@ -69,4 +73,16 @@ pub fn best_offset(trials: [Trial]) -> ClockOffset? {
   }
 
   curve[bottom].0
+}
+
+// No offset does better, and any that's over 15 minutes off does worse by over a quarter plus 5 mm.
+spec fn is_singled_out(best: Trial, trials: [Trial]) -> Bool {
+  best.mismatch is some(lowest) and every other in trials {
+    if other.mismatch is some(mismatch) {
+      mismatch >= lowest
+        and if (other.offset - best.offset).abs() > 900 {
+          4 * mismatch.units > 5 * lowest.units + 20
+        }
+    }
+  }
 }
