@@ -212,6 +212,11 @@ another opens 50,000 soundings.
 - Two stretches of track, each about 10 m long, cross at most once, so that a boat lying still
   doesn't flatter the score. Only a stretch's first and last 500 steps are searched.
 - A best fit is offered to the nearest 30 s, and only where three or more crossings show a clear dip.
+- None is offered if another of the slider's offsets, over 15 minutes from the best, has a mismatch
+  no larger than the best's plus a quarter plus 5 mm. An offset has no mismatch if it compares under
+  three crossings, or under half as many as the fullest does.
+- Only the slider's four hours are tried, so a clock that's further out can still get a false fit.
+  The page says so beside any fit.
 - A smaller jump in position can still make false crossings. So in the best fit and its curve, a
   crossing's mismatch counts for no more than the larger of 0.1 m and five times the median size of
   the mismatches at that offset. Of two middle sizes, the median is the larger. The mismatch figure,

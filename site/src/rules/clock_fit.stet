@@ -13,6 +13,9 @@ pub const trial_step = 30
 // With fewer crossings than this, some offset would fit them by chance.
 const fewest_crossings = 3
 
+// An offset that's more than this many seconds from the best is a rival answer.
+const dip_reach = 15 * 60
+
 // The four hours of offsets that the slider covers and that are tried.
 pub data OffsetRange { low: ClockOffset = -reach, high: ClockOffset = reach }
 pub data Trial { offset: ClockOffset, compared: Int, mismatch: Meters? }
@@ -58,6 +61,7 @@ fn capped_mismatch(sizes: [Meters]) -> Meters? {
 
 // Only the bottom of a clear dip is offered. If the tide rose steadily throughout, every offset
 // fits equally well, and if the curve is still falling where it ends, the answer may lie beyond.
+// The tide can also rise alike at two times, which gives a second dip that's as good as the first.
 pub fn best_offset(trials: [Trial]) -> ClockOffset? {
   claim if result is some(best) {
     any trial in trials { trial.offset == best and is_singled_out(trial, trials) }
@@ -65,14 +69,15 @@ pub fn best_offset(trials: [Trial]) -> ClockOffset? {
 
   curve = trials.filter_map(trial => trial.mismatch.map(mismatch => (trial.offset, mismatch)))
   bottom = try curve.find_min_by(((offset, mismatch)) => (mismatch, offset.abs()))
-  lowest = curve[bottom].1
+  (best, lowest) = curve[bottom]
   rim = lowest + lowest.div(4, :up) + 0.005
   if not curve[..bottom].any(point => point.1 > rim)
       or not curve[bottom..].any(point => point.1 > rim) {
     return none
   }
 
-  curve[bottom].0
+  rivals = curve.filter(point => (point.0 - best).abs() > dip_reach)
+  if rivals.any(point => point.1 * 4 <= lowest * 5 + 0.02) { none } else { best }
 }
 
 // No offset does better, and any that's over 15 minutes off does worse by over a quarter plus 5 mm.

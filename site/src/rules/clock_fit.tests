@@ -41,6 +41,31 @@ test "nothing is offered where the crossings can't tell" {
   expect best([], TideRecord()) is none
 }
 
+// The curve is at 1 m, but for a dip at 0 and another at this offset.
+fn best_of_two(lowest: Meters, offset: ClockOffset, mismatch: Meters?) -> ClockOffset? {
+  points: List<(ClockOffset, Meters?)> = [
+    (-7200, 1.0),
+    (0, lowest),
+    (offset, mismatch),
+    (7200, 1.0),
+  ]
+  best_offset(points
+    .sorted_by(point => point.0)
+    .map(point => Trial { offset: point.0, compared: 3, mismatch: point.1 }))
+}
+
+test "a second dip rules out the first if it's over 15 minutes off, and within a quarter and 5 mm" {
+  side = each(-1, 1)
+  expect best_of_two(0.1, side * 930, 0.13) is none
+  expect best_of_two(0.1, side * 930, 0.131) == 0
+  expect best_of_two(0.1, side * 900, 0.1) == 0
+  expect best_of_two(0.1, side * 930, none) == 0
+
+  // A quarter of 1 mm isn't rounded up.
+  expect best_of_two(0.001, side * 930, 0.006) is none
+  expect best_of_two(0.001, side * 930, 0.007) == 0
+}
+
 test "an offset that loses too many crossings isn't scored" {
   trials = try_offsets(
     crossings_under(turning, 0),

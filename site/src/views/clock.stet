@@ -39,6 +39,9 @@ pub view ClockSlider() {
       <Icon name={icons.crosshair}/>
       if best == @offset { "At the best fit" } else { "Use the best fit, {best} s" }
     </button>
+    <p class="hint">
+      "Only this slider's offsets were tried. A clock that's further out can still get a false fit."
+    </p>
   } else if not survey.crossings.is_empty() {
     <p class="hint">"The crossings don't single out an offset in this slider's range."</p>
   }

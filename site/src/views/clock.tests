@@ -22,6 +22,16 @@ test "the best fit makes the example's crossings agree, and using it twice chang
   expect tab.is_visible("Boat's clock taken as 1 h slow.")
 }
 
+test "a fit comes with a word on which offsets were tried, before and after it's used" {
+  set_time_limit(120s)
+  caveat =
+    "Only this slider's offsets were tried. A clock that's further out can still get a false fit."
+  tab = open_tab("/")
+  expect tab.is_visible(caveat)
+  tab.click("Use the best fit, -1380 s")
+  expect tab.is_visible("At the best fit") and tab.is_visible(caveat)
+}
+
 test "the curve dips at the example's true offset" {
   set_time_limit(120s)
   path = open_tab("/").attribute(css(".curve"), "d") else ""
