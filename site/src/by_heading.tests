@@ -129,6 +129,18 @@ test "rows are taken in order of time, and those with one time as they were past
   expect lines_of(survey_of(["{late},{east}", "{late},{north}", "{early},{west}"]), on) == "BBB"
 }
 
+test "a lost fix doesn't turn the heading of the soundings around it" {
+  var positions = List.filled_by(21, i => (412_030 + 2 * i, 5_621_000))
+  positions[15] = (0, 0)
+  lines = "T,412000,5621000,412100,5621000\nS,412050,5620950,412050,5621050"
+  lost = survey_of(pass(0, positions), lines: lines)
+  expect lines_of(lost, on) == "TTTTTTTTTTTTTTT-TTTTT"
+  expect levels_of(lost)[10] == "11: T 50.000 0.000 -4.000"
+  expect levels_of(lost)[19] == "21: T 70.000 0.000 -4.000"
+  expect exported(lost, on).levels.all(level => level.bed_level_m == -4.0)
+  expect rejects_of(lost, on) == rejects_of(lost, off)
+}
+
 type Second = Int where 0 <= it <= 25
 type Across = Int where -14 <= it <= 14
 type Fixes = List<(Second, Across, Across)> where it.size <= 12
