@@ -67,8 +67,8 @@ spec fn is_measured_from(level: LevelRow, raw: Sounding, line: Line) -> Bool {
 
 // The boat had a heading when it took the sounding, which was along the line and not across it.
 spec fn was_being_run(line: Line, raw: Sounding, log: [Sounding]) -> Bool {
-  heading_at(log, raw.time) is some(step)
-    and is_heading(step, log, raw.time)
+  heading_at(log, raw) is some(step)
+    and is_heading(step, log, raw)
     and line.is_along(step)
     and not is_across(line, step)
 }

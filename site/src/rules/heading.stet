@@ -1,48 +1,57 @@
 // Which way the boat was going when it took a sounding.
 import ./geometry { Vector }
 import ./soundings { Sounding, is_in_order }
-import ./units { Time, second }
+import ./units { second, to_meters }
 
 // Long enough that a position's jitter doesn't turn the heading.
 pub const heading_seconds = 5
 
-// The step from the earliest to the latest position that was logged around this time. There's none
-// if they're the same. The track has to be in order of time.
-pub fn heading_at(track: [Sounding], time: Time) -> Vector? {
-  claim if is_in_order(track) and result is some(step) { is_heading(step, track, time) }
+// The step from the earliest to the latest position that was logged around this sounding. There's
+// none if they're the same. The track has to be in order of time.
+pub fn heading_at(track: [Sounding], sounding: Sounding) -> Vector? {
+  claim if is_in_order(track) and result is some(step) { is_heading(step, track, sounding) }
   claim if is_in_order(track) and result is none {
-    (every each in track { (each.time - time).abs() > 5000 }) or any first in track {
+    (every each in track { not is_around(each, sounding) }) or any first in track {
       any last in track {
-        are_the_ends(first, last, track, time) and first.position == last.position
+        are_the_ends(first, last, track, sounding) and first.position == last.position
       }
     }
   }
 
-  start = track.partition_point(each => each.time < time - heading_seconds * second)
-  end = track.partition_point(each => each.time <= time + heading_seconds * second)
+  start = track.partition_point(each => each.time < sounding.time - heading_seconds * second)
+  end = track.partition_point(each => each.time <= sounding.time + heading_seconds * second)
   if start >= end { return none }
 
   (from, to) = (track[start].position, track[end - 1].position)
   if from == to { none } else { from.to(to) }
 }
 
-pub spec fn is_heading(step: Vector, track: [Sounding], time: Time) -> Bool {
+pub spec fn is_heading(step: Vector, track: [Sounding], sounding: Sounding) -> Bool {
   any first in track {
     any last in track {
-      are_the_ends(first, last, track, time)
+      are_the_ends(first, last, track, sounding)
         and first.position != last.position
         and identical(step, first.position.to(last.position))
     }
   }
 }
 
-// These are the earliest and the latest within 5 seconds. Of two at one time, the upper row is
-// earlier.
-spec fn are_the_ends(first: Sounding, last: Sounding, track: [Sounding], time: Time) -> Bool {
-  (first.time - time).abs() <= 5000 and (last.time - time).abs() <= 5000 and every other in track {
-    if (other.time - time).abs() <= 5000 {
+// These are the earliest and the latest around it. Of two at one time, the upper row is earlier.
+spec fn are_the_ends(
+  first: Sounding,
+  last: Sounding,
+  track: [Sounding],
+  sounding: Sounding,
+) -> Bool {
+  is_around(first, sounding) and is_around(last, sounding) and every other in track {
+    if is_around(other, sounding) {
       (first.time, first.row) <= (other.time, other.row)
         and (other.time, other.row) <= (last.time, last.row)
     }
   }
+}
+
+spec fn is_around(other: Sounding, sounding: Sounding) -> Bool {
+  (other.time - sounding.time).abs() <= 5000
+    and to_meters(sounding.position.distance_to(other.position)) <= 100
 }

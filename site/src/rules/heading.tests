@@ -17,22 +17,25 @@ test "the heading takes in positions just 5 seconds away, and none further" {
     (15_001, 0.0, -90.0),
   ])
 
-  expect heading_at(track, 10_000) == Vector { east: 3.0, north: 7.0 }
+  expect heading_at(track, track[2]) == Vector { east: 3.0, north: 7.0 }
 }
 
 test "at the ends of a pass, the heading starts or ends at the sounding itself" {
   track = track_of([(0, 0.0, 0.0), (4000, 8.0, 0.0), (8000, 8.0, 6.0), (60_000, 90.0, 90.0)])
-  expect heading_at(track, 0) == Vector { east: 8.0, north: 0.0 }
-  expect heading_at(track, 8000) == Vector { east: 0.0, north: 6.0 }
+  expect heading_at(track, track[0]) == Vector { east: 8.0, north: 0.0 }
+  expect heading_at(track, track[2]) == Vector { east: 0.0, north: 6.0 }
 }
 
 test "positions that share a time give a heading from the first to the last" {
   track = track_of([(0, 1.0, 1.0), (0, 9.0, 9.0), (0, 3.0, 0.0)])
-  expect heading_at(track, 0) == Vector { east: 2.0, north: -1.0 }
+  expect heading_at(track, track[0]) == Vector { east: 2.0, north: -1.0 }
 }
 
 test "there's no heading for a lone sounding, or for a boat that's back where it was" {
-  expect heading_at([], 0) is none
-  expect heading_at(track_of([(0, 0.0, 0.0), (6000, 9.0, 0.0)]), 6000) is none
-  expect heading_at(track_of([(0, 1.0, 1.0), (1000, 3.0, 1.0), (2000, 1.0, 1.0)]), 1000) is none
+  sparse = track_of([(0, 0.0, 0.0), (6000, 9.0, 0.0)])
+  expect heading_at([], sparse[0]) is none
+  expect heading_at(sparse, sparse[1]) is none
+
+  there_and_back = track_of([(0, 1.0, 1.0), (1000, 3.0, 1.0), (2000, 1.0, 1.0)])
+  expect heading_at(there_and_back, there_and_back[1]) is none
 }

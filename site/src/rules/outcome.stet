@@ -101,7 +101,7 @@ pub fn destination_of(
   if not settings.follows_heading { return :on_line(closest.line) }
 
   // The closest line is never a fallback, since the boat may have been crossing it.
-  heading = heading_at(track, sounding.time) else return :nowhere(:no_heading)
+  heading = heading_at(track, sounding) else return :nowhere(:no_heading)
   match nearest(plan, sounding.position, heading: heading) {
     some(found) if found.distance <= settings.corridor => :on_line(found.line)
     else => :nowhere(:off_heading(settings.corridor))
@@ -112,7 +112,7 @@ pub fn destination_of(
 spec fn may_take(line: Line, sounding: Sounding, track: [Sounding], settings: Settings) -> Bool {
   line.distance_to(sounding.position) <= settings.corridor
     and if settings.follows_heading {
-      heading_at(track, sounding.time) is some(heading) and line.is_along(heading)
+      heading_at(track, sounding) is some(heading) and line.is_along(heading)
     }
 }
 
@@ -203,9 +203,9 @@ pub spec fn is_true_of(
         line.name == name and line.distance_to(raw.position) == distance
       }
     :no_lines => echo.verdict is :good and has_tide and plan.is_empty()
-    :no_heading => is_down_to_heading and heading_at(track, raw.time) is none
+    :no_heading => is_down_to_heading and heading_at(track, raw) is none
     :off_heading(corridor) => is_down_to_heading
-      and heading_at(track, raw.time) is not none
+      and heading_at(track, raw) is not none
       and corridor == settings.corridor
       and every line in plan { not may_take(line, raw, track, settings) }
   }
