@@ -59,8 +59,8 @@ These hold from the pasted text to those rows:
   it.
 - **No line has a sounding from a boat that was crossing it,** while *Follow the boat's heading* is
   on. It's proved that the heading was within 45 degrees of the line, and only tested that the limit
-  is 30. The heading comes from the logged positions, so one false position can still put a sounding
-  on a line that the boat was really crossing.
+  is 30. The heading comes from the positions logged within 5 seconds and 100 m, so a false one
+  that near can still put a sounding on a line that the boat was really crossing.
 - **That switch changes no bed level.** A row that has one with it on and off has the same one.
 
 Those would still hold if every sounding were rejected. The next rules say which are kept. Each is
@@ -171,10 +171,11 @@ another opens 50,000 soundings.
 - While it's on, a sounding goes to a line within *Furthest off line* that the boat was heading
   along, either way, to within 30 degrees. Of several, it goes to the nearest. Its chainage, its
   offset and any mark are on that line, and the `# Lines:` row of both files gives the rule.
-- The heading runs from the earliest to the latest position logged within 5 seconds of the sounding,
-  inclusive. Rows with one time are taken as they were pasted. Every readable row counts, whatever
-  its verdict, its edits or the longest pause. So a position that jumps to 0,0 spoils the heading of
-  the soundings 5 seconds to either side, and a boat lying still heads wherever its position drifts.
+- The heading runs from the earliest to the latest position logged within 5 seconds and 100 m of the
+  sounding, both inclusive, with the distance to the millimeter. Rows with one time are taken as
+  they were pasted. Every readable row counts, whatever its verdict, its edits or the longest pause.
+  So a fix that's lost to 0,0 is passed over, but a jump of 100 m or less can still turn the heading
+  of the soundings 5 seconds to either side. A boat lying still heads wherever its position drifts.
 - A sounding that's near a line, but none that the boat was heading along, is `Off line`, and its
   detail says why. It never falls back on the nearest line, which the boat may have been crossing.
 - So is one with no heading, because those two positions are the same. If soundings are over 5

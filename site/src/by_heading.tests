@@ -169,6 +169,19 @@ test "any log near a crossing is placed as a plain model places it" (fixes: Fixe
     == List.filled_by(fixes.size, i => Text(modeled_line(fixes, i))).join("")
 }
 
+type Far = Int where 150 <= it <= 1_000_000
+
+test "lost fixes, wherever they fall, leave every other sounding on its line" (
+  fixes: Fixes,
+  lost: List<(Second, Far)>,
+) {
+  rows =
+    fixes.map(((time, east, north)) => "2026-09-14 10:00:{time.zero_pad(2)},{50 + east},{north},5")
+  strays = lost.map(((time, north)) => "2026-09-14 10:00:{time.zero_pad(2)},50,{north},5")
+  expect lines_of(survey_of(rows + strays), on)
+    == lines_of(survey_of(rows), on) + "-".repeat(lost.size)
+}
+
 const switch = "Follow the boat's heading"
 
 fn open_limits(pasted: Pasted) -> BrowserTab {

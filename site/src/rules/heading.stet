@@ -1,10 +1,13 @@
 // Which way the boat was going when it took a sounding.
 import ./geometry { Vector }
 import ./soundings { Sounding, is_in_order }
-import ./units { second, to_meters }
+import ./units { Meters, second, to_meters }
 
 // Long enough that a position's jitter doesn't turn the heading.
 pub const heading_seconds = 5
+
+// A position that's further than this from a sounding is taken for a lost fix.
+const heading_reach: Meters = 100
 
 // The step from the earliest to the latest position that was logged around this sounding. There's
 // none if they're the same. The track has to be in order of time.
@@ -22,8 +25,13 @@ pub fn heading_at(track: [Sounding], sounding: Sounding) -> Vector? {
   end = track.partition_point(each => each.time <= sounding.time + heading_seconds * second)
   if start >= end { return none }
 
-  (from, to) = (track[start].position, track[end - 1].position)
+  from = (try track[start..end].first_where(each => is_in_reach(each, sounding))).position
+  to = (try track[start..end].last_where(each => is_in_reach(each, sounding))).position
   if from == to { none } else { from.to(to) }
+}
+
+fn is_in_reach(fix: Sounding, sounding: Sounding) -> Bool {
+  to_meters(sounding.position.distance_to(fix.position)) <= heading_reach
 }
 
 pub spec fn is_heading(step: Vector, track: [Sounding], sounding: Sounding) -> Bool {

@@ -20,6 +20,19 @@ test "the heading takes in positions just 5 seconds away, and none further" {
   expect heading_at(track, track[2]) == Vector { east: 3.0, north: 7.0 }
 }
 
+test "the heading takes in positions just 100 m away, and none further" {
+  // In floating point, the second position is a hair over 100 m from the third.
+  track = track_of([
+    (0, 28.299, 0.0),
+    (1000, 28.3, 0.0),
+    (2000, 128.3, 0.0),
+    (3000, 188.3, 80.0),
+    (4000, 188.3, 80.001),
+  ])
+
+  expect heading_at(track, track[2]) == track[1].position.to(track[3].position)
+}
+
 test "at the ends of a pass, the heading starts or ends at the sounding itself" {
   track = track_of([(0, 0.0, 0.0), (4000, 8.0, 0.0), (8000, 8.0, 6.0), (60_000, 90.0, 90.0)])
   expect heading_at(track, track[0]) == Vector { east: 8.0, north: 0.0 }
