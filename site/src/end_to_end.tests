@@ -171,6 +171,11 @@ test "a heading in a comment gives the columns and their units" {
   expect fates_of("# time,y,x,depth_ft\n{row}") == ["2: {in_feet}"]
 }
 
+test "a heading under a title puts the northing first" {
+  expect fates_of("Harbour\nTime,Northing,Easting,Z\n2026-09-14 10:00:00,0,10,5")
+    == ["3: -4.000 at 10.000", "1: Unreadable. Expected 4 columns, but found 1."]
+}
+
 test "a remark that happens to name the gauge's columns is still a comment" {
   tide = "# tide level at time of survey\n2026-09-14 10:00,1.0\n2026-09-14 10:20,1.0"
   expect fates_of("2026-09-14 10:00:00,10,0,5", tide: tide) == ["1: -4.000 at 10.000"]
