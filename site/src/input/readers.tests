@@ -400,3 +400,30 @@ test "a struck row is listed, and the rest are read as if it weren't there" (
   expect sheet.bad_rows.filter(bad => bad.problem == struck_out).map(bad => Int(bad.row))
     == List.filled_by(rows.size, i => i + 1).filter(row => chosen.has(rows[row - 1]))
 }
+
+// The soundings without their rows' numbers, which move when a row is put in above them.
+fn figures_in(text: Str) -> List<Sounding> {
+  read_soundings(text).items.map(sounding => Sounding { ..sounding, row: 0 })
+}
+
+test "any heading is read under titles just as it is on top" (seed: u16, picks: List<u8>) {
+  var rng = random.new(seed)
+  var columns: List<(Text, Text)> = [
+    (["Time", "Zeit"][rng.below(2)], "2026-09-14T10:00"),
+    (["Easting", "Rechts"][rng.below(2)], "10"),
+    (["Northing", "Hoch"][rng.below(2)], "20"),
+    (["Depth", "Z", "Z(ft)"][rng.below(3)], "5"),
+  ]
+
+  rng.shuffle(edit columns)
+  separator = [",", "\t", ";", " "][rng.below(4)]
+  heading = columns.map(column => column.0).join(separator)
+  text = "{heading}\n{columns.map(column => column.1).join(separator)}"
+
+  known = ["Harbour", "Harbour,,,", "Portland, Dorset", "Survey of 14 September 2026", "2026-09-14"]
+  titles = picks.first_items(3).map(pick => "{known[pick % known.size]}\n")
+  titled = "{titles.join("")}{text}"
+  expect figures_in(titled) == figures_in(text)
+  expect read_soundings(titled).notes == read_soundings(text).notes
+  expect read_soundings(titled).bad_rows.size == read_soundings(text).bad_rows.size + titles.size
+}
