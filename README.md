@@ -127,10 +127,10 @@ another opens 50,000 soundings.
 - A row that starts with `#` is never data. It's a comment if a space follows the `#`, or if it has
   no digit and no spreadsheet error. Otherwise it's listed as unreadable, as `#VALUE!,12,0,5` is.
 - A heading has no number, `NaN` or spreadsheet error in it, and names every column. Failing that,
-  it takes two of these: it's the top row, it names a column, it gives another unit.
+  it takes two of these: it's on top, it names a column, it gives another unit. Titles don't count,
+  so it's on top unless there's a heading above it, or a row with all the figures for a reading.
 - A first row of unknown words could be a logger's error, so it's listed among the rejects. The rows
-  below it are still read, in the usual order of columns. So are those below a heading that's under
-  a title and doesn't name every column.
+  below it are still read, in the usual order of columns.
 - If a heading has no columns to spare, those with unknown names are taken in the usual order, and
   Data says so. Outside a comment, `y (m)` is a known name but `y (meters)` isn't.
 - A comment counts as a heading if, without its `#`, it would name every column, in any unit, and

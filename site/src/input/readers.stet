@@ -12,7 +12,7 @@ const struck_out = "Struck out by hand."
 const time_column = Column {
   label: "time",
   names: [["time", "datetime", "dateutctime", "timestamp", "boattime"]],
-  is_length: false,
+  content: :time,
 }
 
 const sounding_columns: List<Column> = [
@@ -28,7 +28,7 @@ const tide_columns: List<Column> = [
 ]
 
 const line_columns: List<Column> = [
-  Column { label: "name", names: [["name"], ["line"], ["id"]], is_length: false },
+  Column { label: "name", names: [["name"], ["line"], ["id"]], content: :name },
   Column { label: "start easting", names: [["starteasting", "startx", "e1", "x1"]] },
   Column { label: "start northing", names: [["startnorthing", "starty", "n1", "y1"]] },
   Column { label: "end easting", names: [["endeasting", "endx", "e2", "x2"]] },

@@ -9,9 +9,11 @@ const not_a_comment =
 
 const unit_column = Column { label: "unit", names: [["unit", "units"]] }
 
+pub type Content = length | time | name
+
 // `names` is what a heading may call the column, in lower case with no spaces or punctuation. A
 // later group of them only counts if the heading has none from an earlier one.
-pub data Column { label: Text, names: List<List<Text>>, is_length: Bool = true }
+pub data Column { label: Text, names: List<List<Text>>, content: Content = :length }
 pub data Problem { sentence: Text }
 
 // The notes tell of rows that were passed over, and of anything that had to be assumed.
@@ -52,7 +54,7 @@ pub fn read_sheet(text: Str, columns: [Column]) -> Sheet<Row> {
   plain = with_line_feeds(text)
   rows = plain.lines()
   commented = commented_headings(rows, columns)
-  top = top_row(rows, commented)
+  top = top_row(rows, commented, columns)
   var sheet = Sheet<Row> {}, comments = 0
   var layout = Layout { width: columns.size, positions: List.filled_by(columns.size, i => some(i)) }
   for index, row in rows {
@@ -107,7 +109,7 @@ pub spec fn is_entry(rows: [Str], number: Int, columns: [Column]) -> Bool {
   row = rows[number - 1]
   if row.is_blank() { return false }
   if starts_with_hash(row) { return not is_comment(row, split_cells(row), columns) }
-  top = top_row(rows, commented_headings(rows, columns))
+  top = top_row(rows, commented_headings(rows, columns), columns)
   not is_heading(split_cells(row), columns, top == number - 1)
 }
 
@@ -127,10 +129,24 @@ pub proof fn data_is_never_passed_over(rows: [Str], number: Int, columns: [Colum
   claim is_entry(rows, number, columns)
 }
 
-// Where a heading would be expected, unless a comment above it was one.
-fn top_row(rows: [Str], commented: Map<Int, Layout>) -> Int? {
-  top = try rows.find_where(row => not row.is_blank() and not starts_with_hash(row))
+// Where a heading would be expected, past any titles, unless a comment above it was one.
+fn top_row(rows: [Str], commented: Map<Int, Layout>, columns: [Column]) -> Int? {
+  top = try rows.find_where(row => {
+    cells = split_cells(row)
+    not starts_with_hash(row)
+      and (could_be_read(cells, columns) or is_heading(cells, columns, true))
+  })
+
   if commented.any((index, _) => index < top) { none } else { top }
+}
+
+// The row has a number for each length, and a time if one is wanted. No heading could make a
+// reading of any other.
+fn could_be_read(cells: [Text], columns: [Column]) -> Bool {
+  numbers = cells.count(cell => read_number(cell) is not none)
+  times = cells.count(cell => read_time(cell) is not none)
+  numbers >= columns.count(column => column.content is :length)
+    and times >= columns.count(column => column.content is :time)
 }
 
 // The comments that name every column and have as many as the next row of data, by their index.
@@ -220,7 +236,7 @@ fn Column.find_in(self, heading: [Text]) -> List<Int> {
 // Failing a plain name, this takes one that a unit follows, as in "depth_ft".
 fn Column.find_in_any_unit(self, heading: [Text]) -> List<Int> {
   found = @find_in(heading)
-  if not found.is_empty() or not @is_length { return found }
+  if not found.is_empty() or @content is not :length { return found }
   names = @names.flat_map(group => group)
   @find_in(heading.map(cell => names.first_where(name => is_name_and_unit(cell, name)) else cell))
 }
@@ -282,7 +298,7 @@ fn Layout.heed_units(edit self, cells: [Text], columns: [Column]) {
 }
 
 fn Column.other_unit_in(self, cell: Str) -> OtherUnit? {
-  if not @is_length { return none }
+  if @content is not :length { return none }
   other_unit_in(cell, word => @names.any(group => group.has(word)))
 }
 
