@@ -171,6 +171,18 @@ test "a heading in a comment gives the columns and their units" {
   expect fates_of("# time,y,x,depth_ft\n{row}") == ["2: {in_feet}"]
 }
 
+test "a name that's followed by meters is known" {
+  expect fates_of("Time,Easting,Northing,Raw depth (meters),Depth\n2026-09-14 10:00:00,10,0,5,4")
+    == ["2: -4.000 at 10.000"]
+  expect fates_of("time,y (meters),x (meters),depth\n2026-09-14 10:00:00,0,10,5")
+    == ["2: -4.000 at 10.000"]
+
+  rivals = read_tide("Time,Tide,Water level (metres)\n2026-09-14 10:00,1.0,1.2")
+  expect rivals.items == []
+    and rivals.bad_rows.map(bad => bad.problem)
+      == ["Both “Tide” and “Water level (metres)” could be the height. Rename the one that isn't."]
+}
+
 test "a heading under a title puts the northing first" {
   expect fates_of("Harbour\nTime,Northing,Easting,Z\n2026-09-14 10:00:00,0,10,5")
     == ["3: -4.000 at 10.000", "1: Unreadable. Expected 4 columns, but found 1."]
