@@ -427,3 +427,17 @@ test "any heading is read under titles just as it is on top" (seed: u16, picks: 
   expect read_soundings(titled).notes == read_soundings(text).notes
   expect read_soundings(titled).bad_rows.size == read_soundings(text).bad_rows.size + titles.size
 }
+
+test "any heading reads the same however it spells meters" (picks: List<u8>, seed: u16) {
+  rivals = ["East", "E", "Northing", "N", "Raw depth", "Depth", "Heave"]
+  var names = ["x", "y", "depth"] + picks.first_items(3).map(pick => rivals[pick % rivals.size])
+  var rng = random.new(seed)
+  rng.shuffle(edit names)
+  row = "2026-09-14 08:30,{List.filled_by(names.size, i => "{i + 1}").join(",")}"
+  plain = read_soundings("time,{names.join(",")}\n{row}")
+
+  units = ["", " (m)", " (meters)", "_metres", "Meters", " [METRES]"]
+  heading = names.map(name => "{name}{units[rng.below(units.size)]}").join(",")
+  spelled = read_soundings("{each("", "# ")}time,{heading}\n{row}")
+  expect spelled.items == plain.items and spelled.notes == plain.notes
+}
