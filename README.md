@@ -132,7 +132,8 @@ another opens 50,000 soundings.
 - A first row of unknown words could be a logger's error, so it's listed among the rejects. The rows
   below it are still read, in the usual order of columns.
 - If a heading has no columns to spare, those with unknown names are taken in the usual order, and
-  Data says so. Outside a comment, `y (m)` is a known name but `y (meters)` isn't.
+  Data says so. A name is still known with `m`, `meters` or `metres` after it, but outside a comment
+  not with more, as in `y (meters OSGB)`.
 - A comment counts as a heading if, without its `#`, it would name every column, in any unit, and
   has as many columns as the next row of data. So `# time,y,x,depth_ft` is one, unless that row is
   cut short. Other comments stay comments, even one that gives only units.

@@ -219,12 +219,14 @@ fn is_failed_value(cell: Str) -> Bool {
     or (cell.starts_with("#") and (cell.ends_with("!") or cell.ends_with("?")))
 }
 
-// "Depth (m)" and "depth_m" both name the column "depth".
+// "Depth (meters)" and "depth_m" both name the column "depth".
 fn Column.find_in(self, heading: [Text]) -> List<Int> {
   given = heading.map(cell => plain_name(cell))
   for group in @names {
     found = List.filled_by(heading.size, i => i).filter(i => {
-      group.any(known => given[i].strip_prefix(known) is some("" | "m" | "utc"))
+      group.any(
+        known => given[i].strip_prefix(known) is some("" | "m" | "meters" | "metres" | "utc")
+      )
     })
 
     if not found.is_empty() { return found }
