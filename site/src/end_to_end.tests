@@ -183,6 +183,14 @@ test "a name that's followed by meters is known" {
       == ["Both “Tide” and “Water level (metres)” could be the height. Rename the one that isn't."]
 }
 
+test "a column that starts with north isn't taken for the easting" {
+  expect fates_of("time,north_osgb,east_osgb,depth\n2026-09-14 10:00:00,0,10,5") == [
+    "2: Unreadable. “east_osgb” can't be taken for the northing. Rename that column to say what it is.",
+  ]
+  expect fates_of("time,east_osgb,north_osgb,depth\n2026-09-14 10:00:00,10,0,5")
+    == ["2: -4.000 at 10.000"]
+}
+
 test "a heading under a title puts the northing first" {
   expect fates_of("Harbour\nTime,Northing,Easting,Z\n2026-09-14 10:00:00,0,10,5")
     == ["3: -4.000 at 10.000", "1: Unreadable. Expected 4 columns, but found 1."]
