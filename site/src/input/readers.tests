@@ -441,3 +441,31 @@ test "any heading reads the same however it spells meters" (picks: List<u8>, see
   spelled = read_soundings("{each("", "# ")}time,{heading}\n{row}")
   expect spelled.items == plain.items and spelled.notes == plain.notes
 }
+
+test "wherever its heading is, no column of northings is read as eastings" (seed: u16) {
+  var rng = random.new(seed)
+  ending = ["_osgb", "ings", "(UTM30)"][rng.below(3)]
+  var columns: List<(Text, Text)> = [
+    (["Time", "Zeit"][rng.below(2)], "2026-09-14T10:00"),
+    ("east{ending}", "10"),
+    ("NORTH{ending}", "20"),
+    (["Depth", "Tiefe"][rng.below(2)], "5"),
+  ]
+
+  rng.shuffle(edit columns[1..3])
+  separator = [",", "\t", ";", " "][rng.below(4)]
+  above = each("", "Harbour", "time,x,y,depth\n2026-09-14 09:00,10,20,5")
+  heading = columns.map(column => column.0).join(separator)
+  sheet = read_soundings("{above}\n{heading}\n{columns.map(column => column.1).join(separator)}")
+  expect sheet.items.all(sounding => sounding.position == Point { east: 10.0, north: 20.0 })
+  expect sheet.items.any(sounding => sounding.time == read_time("2026-09-14 10:00"))
+    == columns[1].0.starts_with("east")
+}
+
+test "one name for the wrong axis is enough, in a line too, and Data doesn't say that it's taken" {
+  sheet = read_soundings("time,{each("north_osgb,y", "x,east_osgb")},depth\n2026-09-14 10:00,1,2,5")
+  expect sheet.items == [] and sheet.notes == []
+  expect read_lines("name,north_a,east_a,north_b,east_b\nA,0,0,0,100").items == []
+  expect read_lines("name,east_a,north_a,east_b,north_b\nA,0,0,100,0").items.size == 1
+  expect read_soundings("Heading northwards along quay\n2026-09-14 10:00 1 2 5").items.size == 1
+}
