@@ -134,6 +134,9 @@ another opens 50,000 soundings.
 - If a heading has no columns to spare, those with unknown names are taken in the usual order, and
   Data says so. A name is still known with `m`, `meters` or `metres` after it, but outside a comment
   not with more, as in `y (meters OSGB)`.
+- An unknown name that starts with `north` is never taken for an easting, nor one with `east` for a
+  northing. The rows are left out until you rename it. That goes for a row of words that isn't taken
+  for a heading too, though between spaces it needs two such names. It doesn't go for a comment.
 - A comment counts as a heading if, without its `#`, it would name every column, in any unit, and
   has as many columns as the next row of data. So `# time,y,x,depth_ft` is one, unless that row is
   cut short. Other comments stay comments, even one that gives only units.

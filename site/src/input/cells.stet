@@ -25,6 +25,9 @@ pub fn split_cells(row: Str) -> List<Text> {
   with_date_joined(split_by(row, best))
 }
 
+// Only spaces divide a row that has none.
+pub fn has_separator(row: Str) -> Bool { separators.any(separator => row.has(separator)) }
+
 // How many numbers the separator sets apart, and whether it divides the row at all. Those in a row
 // with a stray quote count too, or another separator could make a heading of that row.
 fn fit_of(row: Str, separator: csv.Separator) -> (Int, Bool) {

@@ -17,8 +17,8 @@ const time_column = Column {
 
 const sounding_columns: List<Column> = [
   time_column,
-  Column { label: "easting", names: [["easting", "east"], ["e", "x"]] },
-  Column { label: "northing", names: [["northing", "north"], ["n", "y"]] },
+  Column { label: "easting", names: [["easting", "east"], ["e", "x"]], other_axis: "north" },
+  Column { label: "northing", names: [["northing", "north"], ["n", "y"]], other_axis: "east" },
   Column { label: "depth", names: [["rawdepth"], ["depth"]] },
 ]
 
@@ -29,10 +29,22 @@ const tide_columns: List<Column> = [
 
 const line_columns: List<Column> = [
   Column { label: "name", names: [["name"], ["line"], ["id"]], content: :name },
-  Column { label: "start easting", names: [["starteasting", "startx", "e1", "x1"]] },
-  Column { label: "start northing", names: [["startnorthing", "starty", "n1", "y1"]] },
-  Column { label: "end easting", names: [["endeasting", "endx", "e2", "x2"]] },
-  Column { label: "end northing", names: [["endnorthing", "endy", "n2", "y2"]] },
+  Column {
+    label: "start easting",
+    names: [["starteasting", "startx", "e1", "x1"]],
+    other_axis: "north",
+  },
+  Column {
+    label: "start northing",
+    names: [["startnorthing", "starty", "n1", "y1"]],
+    other_axis: "east",
+  },
+  Column { label: "end easting", names: [["endeasting", "endx", "e2", "x2"]], other_axis: "north" },
+  Column {
+    label: "end northing",
+    names: [["endnorthing", "endy", "n2", "y2"]],
+    other_axis: "east",
+  },
 ]
 
 pub fn read_soundings(text: Str) -> Sheet<Sounding> {

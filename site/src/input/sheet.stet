@@ -1,7 +1,7 @@
 // Pasted text as a table. Each row that isn't blank, a comment or a heading is either read, or
 // listed with its problem.
 import ../rules/soundings { BadRow }
-import ./cells { plain_name, read_number, read_time, split_cells }
+import ./cells { has_separator, plain_name, read_number, read_time, split_cells }
 import ./other_units { OtherUnit, other_unit_in, starts_with_unit }
 
 const not_a_comment =
@@ -12,8 +12,15 @@ const unit_column = Column { label: "unit", names: [["unit", "units"]] }
 pub type Content = length | time | name
 
 // `names` is what a heading may call the column, in lower case with no spaces or punctuation. A
-// later group of them only counts if the heading has none from an earlier one.
-pub data Column { label: Text, names: List<List<Text>>, content: Content = :length }
+// later group of them only counts if the heading has none from an earlier one. An unknown name that
+// starts with `other_axis` is never taken for it.
+pub data Column {
+  label: Text,
+  names: List<List<Text>>,
+  content: Content = :length,
+  other_axis: Text? = none,
+}
+
 pub data Problem { sentence: Text }
 
 // The notes tell of rows that were passed over, and of anything that had to be assumed.
@@ -76,7 +83,7 @@ pub fn read_sheet(text: Str, columns: [Column]) -> Sheet<Row> {
       layout = layout_of(cells, columns, columns.map(column => column.find_in(cells)))
       sheet.notes.append(assumptions(cells, columns, layout))
     } else {
-      if could_be_units(cells) { layout.heed_units(cells, columns) }
+      if could_be_units(cells) { layout.heed_words(row, cells, columns) }
       sheet.items.push(Row {
         number: index + 1,
         text: row,
@@ -278,6 +285,7 @@ fn layout_of(heading: [Text], columns: [Column], named_at: [List<Int>]) -> Layou
     layout.refusal = "Both “{heading[one]}” and “{heading[other]}” could be the {column.label}. Rename the one that isn't."
   }
 
+  if layout.crossed_axes(heading, columns).last() is some(sentence) { layout.refusal = sentence }
   layout.heed_units(heading, columns)
   layout
 }
@@ -288,13 +296,43 @@ fn could_be_units(cells: [Text]) -> Bool {
   cells.all(cell => read_number(cell) is none and read_time(cell) is none)
 }
 
-fn Layout.heed_units(edit self, cells: [Text], columns: [Column]) {
-  // A row of units has one cell more than its heading if the date and the time have one each.
+fn Layout.heed_words(edit self, row: Str, cells: [Text], columns: [Column]) {
+  // Between spaces, one such name may be a word of a note, as in "Heading northwards along quay".
+  crossed = @crossed_axes(cells, columns)
+  if crossed.size > (if has_separator(row) { 0 } else { 1 }) { @refusal = crossed.last() }
+  @heed_units(cells, columns)
+}
+
+// What a row of words has in a wanted column. It has one cell more than its heading if the date and
+// the time have one each.
+fn Layout.word_in(self, cells: [Text], column: Size) -> Text? {
   extra = cells.size - @width
-  if not 0 <= extra <= 1 { return }
+  if 0 <= extra <= 1 { cells[(try @positions[column]) + extra] } else { none }
+}
+
+// There's a sentence for each column that has an unknown name for the other axis.
+fn Layout.crossed_axes(self, cells: [Text], columns: [Column]) -> List<Text> {
+  var sentences = List<Text>()
   for i, column in columns {
-    position = @positions[i] else continue
-    unit = column.other_unit_in(cells[position + extra]) else continue
+    name = @word_in(cells, i) else continue
+    if column.is_crossed_by(name) and columns.all(each => each.find_in([name]).is_empty()) {
+      sentences.push(
+        "“{name}” can't be taken for the {column.label}. Rename that column to say what it is."
+      )
+    }
+  }
+
+  sentences
+}
+
+fn Column.is_crossed_by(self, name: Str) -> Bool {
+  @other_axis is some(axis) and plain_name(name).starts_with(axis)
+}
+
+fn Layout.heed_units(edit self, cells: [Text], columns: [Column]) {
+  for i, column in columns {
+    word = @word_in(cells, i) else continue
+    unit = column.other_unit_in(word) else continue
     @refusal = "The heading says {unit.name}, but lengths have to be in meters."
   }
 }
@@ -307,8 +345,9 @@ fn Column.other_unit_in(self, cell: Str) -> OtherUnit? {
 fn assumptions(heading: [Text], columns: [Column], layout: Layout) -> List<Text> {
   var notes = List<Text>()
   for i, column in columns {
-    if column.find_in(heading).is_empty() and layout.positions[i] is some(position) {
-      notes.push("The column “{heading[position]}” is taken to be the {column.label}.")
+    name = layout.word_in(heading, i) else continue
+    if column.find_in(heading).is_empty() and not column.is_crossed_by(name) {
+      notes.push("The column “{name}” is taken to be the {column.label}.")
     }
   }
 
