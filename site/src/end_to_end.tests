@@ -196,6 +196,37 @@ test "a heading under a title puts the northing first" {
     == ["3: -4.000 at 10.000", "1: Unreadable. Expected 4 columns, but found 1."]
 }
 
+// As fates_of does, but without the rejects' details.
+fn brief_fates_of(soundings: Str) -> List<Text> {
+  fates_of(soundings).map(fate => Text(fate.cut_text(". ").0))
+}
+
+test "a note in the log is the only row that's lost" {
+  log = "2026-09-14 10:00:03,6,0,5\nWeed in the channel\n2026-09-14 10:00:04,8,0,5"
+  expect brief_fates_of(log.replace(",", each(",", " ")))
+    == ["1: -4.000 at 6.000", "3: -4.000 at 8.000", "2: Unreadable"]
+}
+
+test "a title over the log is the only row that's lost" {
+  title =
+    each("Survey in Portland Harbour", "All depths in metres", "Depth survey of Portland harbour")
+  expect brief_fates_of("{title}\n2026-09-14 10:00:00,10,0,5")
+    == ["2: -4.000 at 10.000", "1: Unreadable"]
+}
+
+test "a title or a note costs the gauge no reading" {
+  (first, second) = ("2026-09-14 10:00,1.0", "2026-09-14 10:20,1.0")
+  sheet = read_tide(
+    each(
+      "Tide gauge\n{first}\n{second}",
+      "Portland tide readings\n{first}\n{second}",
+      "{first}\nGauge back in\n{second}",
+    )
+  )
+
+  expect sheet.items.size == 2 and sheet.bad_rows.size == 1
+}
+
 test "a remark that happens to name the gauge's columns is still a comment" {
   tide = "# tide level at time of survey\n2026-09-14 10:00,1.0\n2026-09-14 10:20,1.0"
   expect fates_of("2026-09-14 10:00:00,10,0,5", tide: tide) == ["1: -4.000 at 10.000"]
