@@ -469,3 +469,107 @@ test "one name for the wrong axis is enough, in a line too, and Data doesn't say
   expect read_lines("name,east_a,north_a,east_b,north_b\nA,0,0,100,0").items.size == 1
   expect read_soundings("Heading northwards along quay\n2026-09-14 10:00 1 2 5").items.size == 1
 }
+
+// It starts with an ordinary word, and names no more than one column of any text.
+fn drawn_note(edit rng: random.Rng) -> Text {
+  var words = [
+    "in",
+    "the",
+    "channel",
+    "back",
+    "metres",
+    "at",
+    "2nd",
+    "14",
+    "plug-in",
+    ["Tide", "depth", "time", "north", "line"][rng.below(5)],
+  ]
+
+  rng.shuffle(edit words)
+  start = ["Weed", "GAUGE", "Survey"][rng.below(3)]
+  ([start] + words[..rng.below(6)]).join(" ") + ["", "."][rng.below(2)]
+}
+
+// Any run of these rows, first as it is and then with a note put in at the row that's given.
+fn with_a_note(kinds: [Str], picks: [u8], seed: u16) -> (Text, Text, Int) {
+  var rng = random.new(seed)
+  separator = [",", "\t", ";"][rng.below(3)]
+  var rows = (picks.first_items(6).map(pick => kinds[pick % kinds.size]) + [kinds[0]]).map(
+    row => row.replace(",", separator)
+  )
+  plain = rows.join("\n")
+  place = rng.below(rows.size + 1)
+  rows.insert(place, drawn_note(edit rng))
+  (plain, rows.join("\n"), place + 1)
+}
+
+fn expect_only_the_note<T>(noted: Sheet<T>, plain: Sheet<T>, note: Int) {
+  expect noted.notes == plain.notes and noted.bad_rows.any(bad => bad.row == note)
+  expect noted.bad_rows.filter(bad => bad.row != note).map(bad => (bad.text, bad.problem))
+    == plain.bad_rows.map(bad => (bad.text, bad.problem))
+}
+
+test "a note anywhere among the soundings changes no other row" (picks: List<u8>, seed: u16) {
+  kinds = [
+    "2026-09-14 10:00,10,20,5", "2026-09-14 10:01,10,20,5,3", "Time,Northing,Easting,Z",
+    "time,x,y,depth,heave", "# time,y,x,depth", "UTC,m,m,ft", "UTC,m,m,m,cm", "m m ft", "",
+  ]
+
+  (plain, noted, note) = with_a_note(kinds, picks, seed)
+  expect figures_in(noted) == figures_in(plain)
+  expect_only_the_note(read_soundings(noted), read_soundings(plain), note)
+}
+
+test "a note anywhere in the gauge's text changes no other row" (picks: List<u8>, seed: u16) {
+  kinds = [
+    "2026-09-14 10:00,1", "2,2026-09-14 10:20", "time,height", "Level,Zeit", "# height,time",
+    "UTC,ft,", "UTC,m", "# Calm",
+  ]
+
+  (plain, noted, note) = with_a_note(kinds, picks, seed)
+  expect read_tide(noted).items == read_tide(plain).items
+  expect_only_the_note(read_tide(noted), read_tide(plain), note)
+}
+
+test "a note anywhere in the plan changes no other row" (picks: List<u8>, seed: u16) {
+  kinds = ["A,0,1,50,2", "B,5,6,7,80", "name,y1,x1,y2,x2", "# name,x2,y2,x1,y1", "-,ft,ft"]
+  (plain, noted, note) = with_a_note(kinds, picks, seed)
+  expect read_lines(noted).items == read_lines(plain).items
+  expect_only_the_note(read_lines(noted), read_lines(plain), note)
+}
+
+test "among ordinary words, in isn't inches, whatever separates the data" {
+  note = each(
+    "Gauge back in",
+    "Gauge back in.",
+    "Tide in",
+    "Time in UTC",
+    "Heights in m",
+    "GPS in error",
+    "BOAT IN",
+    "Plug-in failed",
+    "Calm, gauge back in",
+  )
+
+  separator = each(",", " ")
+  expect has_the_reading("time{separator}height\n{note}\n2026-09-14 08:30{separator}4.5")
+  expect has_the_reading("2026-09-14 08:00{separator}1\n{note}\n2026-09-14 08:30{separator}4.5")
+}
+
+test "among units, in brackets or in a cell of its own, in is inches" {
+  units = each(
+    "UTC in",
+    "AEST in",
+    "local in",
+    "time in",
+    "yyyy-mm-dd hh:mm in",
+    "Zeit Pegel (in)",
+    "clock,in",
+    "time,Pegel in",
+    "Zeit,Height in",
+  )
+
+  sheet = read_tide("time height\n2026-09-14 08:00 1\n{units}\n2026-09-14 08:30 4.5")
+  expect problems(sheet.bad_rows).last()
+    == "4: The heading says inches, but lengths have to be in meters."
+}
