@@ -152,6 +152,10 @@ another opens 50,000 soundings.
 - Units aren't converted. If a heading or a row of units gives a length in feet, inches, yards,
   fathoms, mm, cm, dm or km, the rows from there to the next heading are left out. Under a column
   headed `unit` or `units`, a row that gives one of those is left out by itself.
+- Among ordinary words, `in` isn't inches. A row is ordinary if it has at least one word that isn't
+  a unit, a time's format or a zone, and no fewer of those than of units. It isn't if it starts with
+  a format or a zone, or is like `time in`. So `Gauge in` is a note, but so is `clock in`. It's
+  always inches in `(in)` or `depth_in`, in a cell of its own, or at the end of a heading's cell.
 - Between tabs or semicolons, `1,250` is 1.25.
 - A repeated row is a second sounding, so a log that's pasted twice is exported twice.
 - An export that's pasted back as soundings is read by its raw columns, and isn't corrected twice.

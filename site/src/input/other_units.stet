@@ -18,11 +18,10 @@ const by_spelling: List<(Text, OtherUnit)> = OtherUnit.all.flat_map(unit => {
 // The unit may be a word of its own, or run on from a name that `is_name` knows, as in "depthft".
 pub fn other_unit_in(heading: Str, is_name: fn(Str) -> Bool) -> OtherUnit? {
   words = words_of(heading)
-  is_time_format = words.has("hh") or words.has("dd")
   for i, word in words {
     for (spelling, unit) in by_spelling {
       before = word.strip_suffix(spelling) else continue
-      if spelling == "mm" and is_time_format { continue }
+      if spelling == "mm" and is_time_format(heading) { continue }
       if spelling == "in" and i < words.size - 1 { continue }  // As in "depth in m".
       if before.is_empty() or is_name(before) { return unit }
     }
@@ -35,6 +34,49 @@ pub fn other_unit_in(heading: Str, is_name: fn(Str) -> Bool) -> OtherUnit? {
 pub fn starts_with_unit(text: Str) -> Bool {
   word = words_of(text).first_where(each => each != "us" and each != "survey") else return false
   word is "m" | "meter" | "meters" | "metre" | "metres" or by_spelling.any(known => known.0 == word)
+}
+
+fn is_time_format(text: Str) -> Bool { words_of(text).any(word => word is "hh" | "dd") }
+
+// Tells "Gauge back in" and "Time in UTC" from rows of units, such as "UTC m m in" and "time in".
+pub fn is_prose(cells: [Text]) -> Bool {
+  row = cells.join(" ")
+  words = row.words().list()
+  first = words.first() else return false
+  heads_a_time = ["date", "time", "local"].any(start => first.lower_ascii().starts_with(start))
+  if names_a_clock(first, row) or (heads_a_time and words.last() == "in") { return false }
+
+  var units = 0, ordinary = 0
+  for word in words {
+    if words_of(word) == ["in"] { continue }
+    if names_a_clock(word, row) or starts_with_unit(word) {
+      units += 1
+    } else if words_of(word).any(part => part.size > 1) {
+      ordinary += 1
+    }
+  }
+
+  ordinary >= max(1, units)
+}
+
+// A zone such as BST only stands out if the rest of the row isn't in capitals too.
+fn names_a_clock(word: Str, row: Str) -> Bool {
+  is_zone = word.size is 3 | 4
+    and word.ends_with("T")
+    and word == word.upper_ascii()
+    and row != row.upper_ascii()
+  is_zone or is_time_format(word) or words_of(word).any(part => part is "utc" | "gmt")
+}
+
+// Drops "in" and "plug-in", but not "(in)" or "depth_in", which are units even in a sentence.
+pub fn without_the_word_in(cell: Str) -> Text {
+  cell.words().list().filter(word => not is_the_word_in(word)).map(word => Text(word)).join(" ")
+}
+
+fn is_the_word_in(word: Str) -> Bool {
+  (parts, lower) = (words_of(word), word.lower_ascii())
+  if parts.last() != "in" or lower.contains("(in)") or lower.contains("[in]") { return false }
+  parts.size == 1 or lower.contains("-in")
 }
 
 // Gives "depth" and "ft" for both "Depth (ft)" and "DepthFt".

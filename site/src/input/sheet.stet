@@ -2,7 +2,7 @@
 // listed with its problem.
 import ../rules/soundings { BadRow }
 import ./cells { has_separator, plain_name, read_number, read_time, split_cells }
-import ./other_units { OtherUnit, other_unit_in, starts_with_unit }
+import ./other_units { OtherUnit, is_prose, other_unit_in, starts_with_unit, without_the_word_in }
 
 const not_a_comment =
   "It starts with #, but looks like data. For a comment, put a space after the #."
@@ -79,8 +79,8 @@ pub fn read_sheet(text: Str, columns: [Column]) -> Sheet<Row> {
       if commented.get(index) is some(given) { layout = copy given } else { comments += 1 }
     } else if starts_with_hash(row) {
       sheet.bad_rows.push(BadRow { row: index + 1, text: row, problem: not_a_comment })
-    } else if is_heading(cells, columns, top == index) {
-      layout = layout_of(cells, columns, columns.map(column => column.find_in(cells)))
+    } else if is_heading(row, cells, columns, top == index) {
+      layout = layout_of(row, cells, columns, columns.map(column => column.find_in(cells)))
       sheet.notes.append(assumptions(cells, columns, layout))
     } else {
       if could_be_units(cells) { layout.heed_words(row, cells, columns) }
@@ -117,7 +117,7 @@ pub spec fn is_entry(rows: [Str], number: Int, columns: [Column]) -> Bool {
   if row.is_blank() { return false }
   if starts_with_hash(row) { return not is_comment(row, split_cells(row), columns) }
   top = top_row(rows, commented_headings(rows, columns), columns)
-  not is_heading(split_cells(row), columns, top == number - 1)
+  not is_heading(row, split_cells(row), columns, top == number - 1)
 }
 
 // This is worded from the engineer's side, and doesn't ask what a comment or a heading is. Unless
@@ -141,7 +141,7 @@ fn top_row(rows: [Str], commented: Map<Int, Layout>, columns: [Column]) -> Int? 
   top = try rows.find_where(row => {
     cells = split_cells(row)
     not starts_with_hash(row)
-      and (could_be_read(cells, columns) or is_heading(cells, columns, true))
+      and (could_be_read(cells, columns) or is_heading(row, cells, columns, true))
   })
 
   if commented.any((index, _) => index < top) { none } else { top }
@@ -176,7 +176,7 @@ fn commented_headings(rows: [Str], columns: [Column]) -> Map<Int, Layout> {
     // A tab after the # may only be a space, or may end a column that's headed "#".
     heading = fitted(cells, next_data) else fitted(split_cells(text), next_data) else continue
     found[index] =
-      layout_of(heading, columns, columns.map(column => column.find_in_any_unit(heading)))
+      layout_of(text, heading, columns, columns.map(column => column.find_in_any_unit(heading)))
   }
 
   found
@@ -207,11 +207,11 @@ fn is_comment(row: Str, cells: [Text], columns: [Column]) -> Bool {
 }
 
 // A heading has no data in it, and names every column. Failing that, it takes two lesser signs.
-fn is_heading(cells: [Text], columns: [Column], is_at_top: Bool) -> Bool {
+fn is_heading(row: Str, cells: [Text], columns: [Column], is_at_top: Bool) -> Bool {
   if cells.size < columns.size or cells.any(is_data) { return false }
   named = columns.count(column => not column.find_in(cells).is_empty())
   names_some = named > 0 and cells.any(cell => cell != cells[0])
-  gives_unit = cells.any(cell => columns.any(column => column.other_unit_in(cell) is not none))
+  gives_unit = units_in(row, cells, columns).any(unit => unit is not none)
   named == columns.size or [is_at_top, names_some, gives_unit].count(sign => sign) >= 2
 }
 
@@ -264,7 +264,7 @@ fn is_name_and_unit(cell: Str, name: Str) -> Bool {
 
 // `named_at` has the cells that name each column. If there are no columns to spare, those with
 // unknown names are taken to be in the usual order.
-fn layout_of(heading: [Text], columns: [Column], named_at: [List<Int>]) -> Layout {
+fn layout_of(row: Str, heading: [Text], columns: [Column], named_at: [List<Int>]) -> Layout {
   var positions = named_at.map(places => places.first())
   if heading.size == columns.size {
     for spare in 0..heading.size {
@@ -286,7 +286,7 @@ fn layout_of(heading: [Text], columns: [Column], named_at: [List<Int>]) -> Layou
   }
 
   if layout.crossed_axes(heading, columns).last() is some(sentence) { layout.refusal = sentence }
-  layout.heed_units(heading, columns)
+  layout.heed_units(unit_words(row, heading, columns), columns)
   layout
 }
 
@@ -300,7 +300,7 @@ fn Layout.heed_words(edit self, row: Str, cells: [Text], columns: [Column]) {
   // Between spaces, one such name may be a word of a note, as in "Heading northwards along quay".
   crossed = @crossed_axes(cells, columns)
   if crossed.size > (if has_separator(row) { 0 } else { 1 }) { @refusal = crossed.last() }
-  @heed_units(cells, columns)
+  @heed_units(unit_words(row, cells, columns), columns)
 }
 
 // What a row of words has in a wanted column. It has one cell more than its heading if the date and
@@ -335,6 +335,23 @@ fn Layout.heed_units(edit self, cells: [Text], columns: [Column]) {
     unit = column.other_unit_in(word) else continue
     @refusal = "The heading says {unit.name}, but lengths have to be in meters."
   }
+}
+
+// The cells as they're searched for units. Among ordinary words "in" isn't inches, but it is in a
+// cell of its own, or where the row's cells name a column, as in "time,Tiefe in".
+fn unit_words(row: Str, cells: [Text], columns: [Column]) -> List<Text> {
+  is_tabular = has_separator(row)
+    and (
+      cells.any(cell => plain_name(cell) == "in")
+        or columns.any(column => not column.find_in_any_unit(cells).is_empty())
+    )
+  if is_tabular or not is_prose(cells) { cells } else { cells.map(without_the_word_in) }
+}
+
+// The other unit that each cell gives, whichever column it's in.
+fn units_in(row: Str, cells: [Text], columns: [Column]) -> List<OtherUnit?> {
+  unit_words(row, cells, columns)
+    .map(cell => columns.filter_map(column => column.other_unit_in(cell)).first())
 }
 
 fn Column.other_unit_in(self, cell: Str) -> OtherUnit? {
