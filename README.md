@@ -129,6 +129,10 @@ another opens 50,000 soundings.
 - A heading has no number, `NaN` or spreadsheet error in it, and names every column. Failing that,
   it takes two of these: it's on top, it names a column, it gives another unit. Titles don't count,
   so it's on top unless there's a heading above it, or a row with all the figures for a reading.
+- If the next row of data has commas, tabs or semicolons, a row with none of them is a title or a
+  note, unless it names two columns, gives another unit, or has all the figures for a reading. It's
+  listed as unreadable, and changes how no other row is read. Where only spaces divide the data, a
+  title such as `Tide gauge` can still be taken for a heading, so put `# ` before it.
 - A first row of unknown words could be a logger's error, so it's listed among the rejects. The rows
   below it are still read, in the usual order of columns.
 - If a heading has no columns to spare, those with unknown names are taken in the usual order, and

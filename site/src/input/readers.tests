@@ -538,6 +538,11 @@ test "a note anywhere in the plan changes no other row" (picks: List<u8>, seed: 
   expect_only_the_note(read_lines(noted), read_lines(plain), note)
 }
 
+test "a heading with spaces isn't a note if its own rows have them too" {
+  log = "2026-09-14 09:00,10,20,5\nZeit north_osgb east_osgb Tiefe\n2026-09-14 10:00 20 10 5"
+  expect read_soundings(log).items.map(sounding => sounding.row) == [1]
+}
+
 test "among ordinary words, in isn't inches, whatever separates the data" {
   note = each(
     "Gauge back in",

@@ -60,8 +60,9 @@ pub fn read_sheet(text: Str, columns: [Column]) -> Sheet<Row> {
 
   plain = with_line_feeds(text)
   rows = plain.lines()
-  commented = commented_headings(rows, columns)
-  top = top_row(rows, commented, columns)
+  heeded = without_notes(rows, columns)
+  commented = commented_headings(heeded, columns)
+  top = top_row(heeded, commented, columns)
   var sheet = Sheet<Row> {}, comments = 0
   var layout = Layout { width: columns.size, positions: List.filled_by(columns.size, i => some(i)) }
   for index, row in rows {
@@ -75,15 +76,16 @@ pub fn read_sheet(text: Str, columns: [Column]) -> Sheet<Row> {
 
     if row.is_blank() { continue }
     cells = split_cells(row)
+    is_note = heeded[index].is_empty()
     if is_comment(row, cells, columns) {
       if commented.get(index) is some(given) { layout = copy given } else { comments += 1 }
     } else if starts_with_hash(row) {
       sheet.bad_rows.push(BadRow { row: index + 1, text: row, problem: not_a_comment })
-    } else if is_heading(row, cells, columns, top == index) {
+    } else if not is_note and is_heading(row, cells, columns, top == index) {
       layout = layout_of(row, cells, columns, columns.map(column => column.find_in(cells)))
       sheet.notes.append(assumptions(cells, columns, layout))
     } else {
-      if could_be_units(cells) { layout.heed_words(row, cells, columns) }
+      if not is_note and could_be_units(cells) { layout.heed_words(row, cells, columns) }
       sheet.items.push(Row {
         number: index + 1,
         text: row,
@@ -116,8 +118,9 @@ pub spec fn is_entry(rows: [Str], number: Int, columns: [Column]) -> Bool {
   row = rows[number - 1]
   if row.is_blank() { return false }
   if starts_with_hash(row) { return not is_comment(row, split_cells(row), columns) }
-  top = top_row(rows, commented_headings(rows, columns), columns)
-  not is_heading(row, split_cells(row), columns, top == number - 1)
+  heeded = without_notes(rows, columns)
+  top = top_row(heeded, commented_headings(heeded, columns), columns)
+  heeded[number - 1].is_empty() or not is_heading(row, split_cells(row), columns, top == number - 1)
 }
 
 // This is worded from the engineer's side, and doesn't ask what a comment or a heading is. Unless
@@ -136,12 +139,42 @@ pub proof fn data_is_never_passed_over(rows: [Str], number: Int, columns: [Colum
   claim is_entry(rows, number, columns)
 }
 
+// The rows with each title or note left empty, so that it can't change how another is read. One can
+// only be told from a heading if the next row of data has separators. Going up from the bottom, no
+// row is searched twice.
+fn without_notes(rows: [Str], columns: [Column]) -> List<Str> {
+  var heeded = rows.list(), searched = rows.size
+  var is_separated = rows.any(row => has_separator(row) and could_be_read(row, columns))
+  if not is_separated { return heeded }
+
+  for index, row in reverse rows {
+    if not could_be_note(row, columns) { continue }
+    if rows[index..searched].first_where(each => could_be_read(each, columns)) is some(below) {
+      is_separated = has_separator(below)
+    }
+
+    searched = index
+    if is_separated { heeded[index] = "" }
+  }
+
+  heeded
+}
+
+fn could_be_note(row: Str, columns: [Column]) -> Bool {
+  if has_separator(row) or starts_with_hash(row) or could_be_read(row, columns) { return false }
+  cells = split_cells(row)
+  count_named(cells, columns) < 2 and units_in(row, cells, columns).all(unit => unit is none)
+}
+
+fn count_named(cells: [Text], columns: [Column]) -> Int {
+  columns.count(column => not column.find_in(cells).is_empty())
+}
+
 // Where a heading would be expected, past any titles, unless a comment above it was one.
 fn top_row(rows: [Str], commented: Map<Int, Layout>, columns: [Column]) -> Int? {
   top = try rows.find_where(row => {
-    cells = split_cells(row)
-    not starts_with_hash(row)
-      and (could_be_read(cells, columns) or is_heading(row, cells, columns, true))
+    could_be_read(row, columns)
+      or (not starts_with_hash(row) and is_heading(row, split_cells(row), columns, true))
   })
 
   if commented.any((index, _) => index < top) { none } else { top }
@@ -149,7 +182,9 @@ fn top_row(rows: [Str], commented: Map<Int, Layout>, columns: [Column]) -> Int? 
 
 // The row has a number for each length, and a time if one is wanted. No heading could make a
 // reading of any other.
-fn could_be_read(cells: [Text], columns: [Column]) -> Bool {
+fn could_be_read(row: Str, columns: [Column]) -> Bool {
+  if starts_with_hash(row) { return false }
+  cells = split_cells(row)
   numbers = cells.count(cell => read_number(cell) is not none)
   times = cells.count(cell => read_time(cell) is not none)
   numbers >= columns.count(column => column.content is :length)
@@ -209,7 +244,7 @@ fn is_comment(row: Str, cells: [Text], columns: [Column]) -> Bool {
 // A heading has no data in it, and names every column. Failing that, it takes two lesser signs.
 fn is_heading(row: Str, cells: [Text], columns: [Column], is_at_top: Bool) -> Bool {
   if cells.size < columns.size or cells.any(is_data) { return false }
-  named = columns.count(column => not column.find_in(cells).is_empty())
+  named = count_named(cells, columns)
   names_some = named > 0 and cells.any(cell => cell != cells[0])
   gives_unit = units_in(row, cells, columns).any(unit => unit is not none)
   named == columns.size or [is_at_top, names_some, gives_unit].count(sign => sign) >= 2
@@ -341,10 +376,8 @@ fn Layout.heed_units(edit self, cells: [Text], columns: [Column]) {
 // cell of its own, or where the row's cells name a column, as in "time,Tiefe in".
 fn unit_words(row: Str, cells: [Text], columns: [Column]) -> List<Text> {
   is_tabular = has_separator(row)
-    and (
-      cells.any(cell => plain_name(cell) == "in")
-        or columns.any(column => not column.find_in_any_unit(cells).is_empty())
-    )
+    and (cells.any(cell => plain_name(cell) == "in")
+      or columns.any(column => not column.find_in_any_unit(cells).is_empty()))
   if is_tabular or not is_prose(cells) { cells } else { cells.map(without_the_word_in) }
 }
 
