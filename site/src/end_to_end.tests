@@ -196,6 +196,39 @@ test "a heading under a title puts the northing first" {
     == ["3: -4.000 at 10.000", "1: Unreadable. Expected 4 columns, but found 1."]
 }
 
+test "no reading is used under a row of units in feet" {
+  sheet = read_tide(
+    each(
+      "time,height\nUTC,ft,\n2026-09-14 10:00,3.0,\n2026-09-14 10:20,3.0,",
+      "Height,Date,Time\nft,yyyy-mm-dd,hh:mm\n3.0,2026-09-14,10:00\n3.0,2026-09-14,10:20",
+    )
+  )
+
+  expect sheet.items == []
+  expect sheet.bad_rows.map(bad => "Unreadable. {bad.problem}") == [in_feet, in_feet, in_feet]
+}
+
+test "no sounding is used under a row of units in feet" {
+  log = each(
+    "Depth,Easting,Northing,Date,Time\nft,m,m,yyyy-mm-dd,hh:mm:ss\n15,10,0,2026-09-14,10:00:00",
+    "Time,x,y,depth,remark\nUTC,m,m,ft\n2026-09-14 10:00:00,10,0,15,ok",
+    "Date Time Easting Northing Depth\nm m ft\n2026-09-14 10:00:00 10 0 15",
+  )
+
+  expect fates_of(log) == ["2: {in_feet}", "3: {in_feet}"]
+}
+
+test "a row of units may give centimeters for the heave, but not inches for the depth" {
+  heave = """
+    Easting,Northing,Depth,Heave,Date,Time
+    m,m,m,cm,yyyy-mm-dd,hh:mm:ss
+    10,0,5,3,2026-09-14,10:00:00
+    """
+  expect brief_fates_of(heave) == ["3: -4.000 at 10.000", "2: Unreadable"]
+  expect fates_of("time x y depth\nUTC m m in\n2026-09-14 10:00:00 10 0 150").last()
+    == "3: Unreadable. The heading says inches, but lengths have to be in meters."
+}
+
 // As fates_of does, but without the rejects' details.
 fn brief_fates_of(soundings: Str) -> List<Text> {
   fates_of(soundings).map(fate => Text(fate.cut_text(". ").0))
