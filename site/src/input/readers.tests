@@ -578,3 +578,76 @@ test "among units, in brackets or in a cell of its own, in is inches" {
   expect problems(sheet.bad_rows).last()
     == "4: The heading says inches, but lengths have to be in meters."
 }
+
+// Each column is a name, a unit and a value. One of them, which is `in_cm`, is in centimeters.
+fn drawn_columns(edit rng: random.Rng, in_cm: Str) -> List<(Text, Text, Text)> {
+  var columns: List<(Text, Text, Text)> = [
+    ("x", "10"), ("y", "20"), ("depth", "5"), ("heave", "3"),
+  ].map(((name, value)) => (Text(name), Text(if name == in_cm { "cm" } else { "m" }), Text(value)))
+  times: List<(Text, Text, Text)> = [
+    ("Time", "UTC", "2026-09-14T10:00"),
+    ("Time", "yyyy-mm-dd,hh:mm", "2026-09-14,10:00"),
+    ("Date,Time", "yyyy-mm-dd,h:mm", "2026-09-14,10:00"),
+    ("Date,Time", "UTC,UTC", "2026-09-14,10:00"),
+    ("Date,Time", "date,time", "2026-09-14,10:00"),
+  ]
+
+  columns.push(times[rng.below(times.size)])
+  rng.shuffle(edit columns)
+  columns
+}
+
+test "under a row of units, a sounding is read just if the row lines up and its lengths are meters" (
+  seed: u32,
+) {
+  var rng = random.new(seed)
+  in_cm = each("x", "y", "depth", "heave")
+  columns = drawn_columns(edit rng, in_cm)
+  var units = columns.map(column => column.1)
+  fault = each("none", "one short", "one over")
+  if fault == "one short" {
+    units.remove(units.find("m") else panic("three are in meters"))
+  } else if fault == "one over" {
+    units.insert(rng.below(units.size + 1), "m")
+  }
+
+  (mark, between) = (["", "# "][rng.below(2)], ["", "\n", "\n# Calm"][rng.below(3)])
+  separator = [",", "\t", ";", " "][rng.below(4)]
+  rows = [
+    mark + columns.map(column => column.0).join(",") + between,
+    units.join(",") + if fault == "one short" { "" } else { ["", ","][rng.below(2)] },
+    columns.map(column => column.2).join(","),
+  ]
+
+  sheet = read_soundings(rows.join("\n").replace(",", separator))
+  if in_cm == "heave" and fault == "none" {
+    expect sheet.items.map(sounding => sounding.depth) == [5]
+  } else {
+    expect sheet.items == []
+      and sheet.bad_rows.last()?.problem
+        == "The heading says centimeters, but lengths have to be in meters."
+  }
+}
+
+test "a sentence just under a heading refuses the rows to the next heading, if it gives a unit" {
+  words = each("Tide in feet", "in feet", "feet", "Readings in feet", "Heights in feet,,")
+  sheet = read_tide(
+    "time,height,flag\nCalm\n{words}\n2026-09-14 08:00,1,ok\ntime,height\n2026-09-14 08:30,4.5"
+  )
+
+  expect sheet.items.map(reading => reading.height) == [4.5]
+  expect problems(sheet.bad_rows).last()
+    == "4: The heading says feet, but lengths have to be in meters."
+}
+
+test "a row of units that's further down only counts for the lengths that it's over" {
+  (top, row) = ("Rain,Height,Date,Time\n0,1,2026-09-14,08:00", "0,4.5,2026-09-14,08:30")
+  expect has_the_reading(
+    "{top}\n{each("mm,m,yyyy-mm-dd,hh:mm", "Lost my footing, foot wet")}\n{row}"
+  )
+  expect not has_the_reading("{top}\nm,ft,yyyy-mm-dd,hh:mm\n{row}")
+}
+
+test "a time's format isn't millimeters" {
+  expect has_the_reading("time,height\n{each("h:mm", "mm:ss", "yyyy-mm")},m\n2026-09-14 08:30,4.5")
+}
