@@ -156,6 +156,11 @@ another opens 50,000 soundings.
 - Units aren't converted. If a heading or a row of units gives a length in feet, inches, yards,
   fathoms, mm, cm, dm or km, the rows from there to the next heading are left out. Under a column
   headed `unit` or `units`, a row that gives one of those is left out by itself.
+- If the row of words just under a heading gives another unit anywhere, the rows are only read if
+  its cells line up with the heading's and the unit is under a column that isn't read. To line up,
+  it needs a cell for each of the heading's, with `Date` and `Time` as two, and can't have only
+  spaces where the heading has separators, or the reverse. Spare separators at the end don't count.
+  Blank rows, comments and notes may come between. Further down, a unit has to be over a length.
 - Among ordinary words, `in` isn't inches. A row is ordinary if it has at least one word that isn't
   a unit, a time's format or a zone, and no fewer of those than of units. It isn't if it starts with
   a format or a zone, or is like `time in`. So `Gauge in` is a note, but so is `clock in`. It's

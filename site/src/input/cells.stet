@@ -8,21 +8,24 @@ const separators: List<csv.Separator> = ['\t', ';', ',']
 
 const offset_starts = ascii_set("+-Zz")
 
-// Splits a row from a spreadsheet, a CSV file or a logger. A remark or a name may hold another
-// separator, so the right one is the first that lays bare a time, or else the most numbers.
-pub fn split_cells(row: Str) -> List<Text> {
+// Splits a row from a spreadsheet, a CSV file or a logger. A date and its time make one cell.
+pub fn split_cells(row: Str) -> List<Text> { with_date_joined(cells_as_written(row)) }
+
+// A remark or a name may hold another separator, so the right one is the first that lays bare a
+// time, or else the most numbers.
+pub fn cells_as_written(row: Str) -> List<Text> {
   found = separators.filter(separator => row.has(separator))
-  if found.is_empty() {
-    return with_date_joined(row.words().list().map(word => Text(word)))
-  }
+  if found.is_empty() { return row.words().list().map(word => Text(word)) }
 
   for separator in found {
-    cells = with_date_joined(split_by(row, separator))
-    if found.size == 1 or cells.any(cell => read_time(cell) is not none) { return cells }
+    cells = split_by(row, separator)
+    if found.size == 1 or with_date_joined(cells).any(cell => read_time(cell) is not none) {
+      return cells
+    }
   }
 
   best = found.max_by(separator => fit_of(row, separator)) else panic("there's a separator")
-  with_date_joined(split_by(row, best))
+  split_by(row, best)
 }
 
 // Only spaces divide a row that has none.
@@ -47,19 +50,25 @@ fn split_by(row: Str, separator: csv.Separator) -> List<Text> {
   rows.flat_map(cells => cells.map(cell => Text(cell.trim())))
 }
 
-// Many loggers give the date and the time a column each.
 fn with_date_joined(take cells: List<Text>) -> List<Text> {
+  if find_date(cells) is some(at) { join_to_next(edit cells, at) }
+  cells
+}
+
+// Many loggers give the date and the time a column each. This finds such a date, or its heading.
+pub fn find_date(cells: [Text]) -> Size? {
   for i in 1..cells.size {
     is_heading = cells[i].first_bytes(4).equals_no_case_ascii("time")
       and plain_name(cells[i - 1]) is "date" | "dateutc"
-    if is_heading or (cells[i].has(':') and read_date(cells[i - 1]) is not none) {
-      clock = cells.remove(i)
-      cells[i - 1].add(" {clock}")
-      break
-    }
+    if is_heading or (cells[i].has(':') and read_date(cells[i - 1]) is not none) { return i - 1 }
   }
 
-  cells
+  none
+}
+
+pub fn join_to_next(edit cells: List<Text>, at: Size) {
+  next = cells.remove(at + 1)
+  cells[at].add(" {next}")
 }
 
 // Gives "dateutc" for both "Date (UTC)" and "date_utc".

@@ -36,7 +36,9 @@ pub fn starts_with_unit(text: Str) -> Bool {
   word is "m" | "meter" | "meters" | "metre" | "metres" or by_spelling.any(known => known.0 == word)
 }
 
-fn is_time_format(text: Str) -> Bool { words_of(text).any(word => word is "hh" | "dd") }
+pub fn is_time_format(text: Str) -> Bool {
+  text.starts_with("h:mm") or words_of(text).any(word => word is "yyyy" | "dd" | "hh" | "ss")
+}
 
 // Tells "Gauge back in" and "Time in UTC" from rows of units, such as "UTC m m in" and "time in".
 pub fn is_prose(cells: [Text]) -> Bool {

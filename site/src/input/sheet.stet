@@ -1,8 +1,13 @@
 // Pasted text as a table. Each row that isn't blank, a comment or a heading is either read, or
 // listed with its problem.
 import ../rules/soundings { BadRow }
-import ./cells { has_separator, plain_name, read_number, read_time, split_cells }
-import ./other_units { OtherUnit, is_prose, other_unit_in, starts_with_unit, without_the_word_in }
+import ./cells {
+  cells_as_written, find_date, has_separator, join_to_next, plain_name, read_number, read_time,
+  split_cells,
+}
+import ./other_units {
+  OtherUnit, is_prose, is_time_format, other_unit_in, starts_with_unit, without_the_word_in,
+}
 
 const not_a_comment =
   "It starts with #, but looks like data. For a comment, put a space after the #."
@@ -29,13 +34,16 @@ pub data Sheet<T> { items: List<T> = [], bad_rows: List<BadRow> = [], notes: Lis
 // A row that has a cell for each wanted column, in their order. Rows are numbered from 1.
 pub data Row { number: Size, text: Text, cells: List<Text> }
 
-// How many cells a row has, and where each wanted column is among them. With a `refusal`, no row
-// can be trusted. Each row gives its own unit in the cells at `unit_positions`.
+// A row has as many cells as the heading, and `positions` says where each wanted column is among
+// them. With a `refusal`, no row can be trusted. Each row gives its own unit in the cells at
+// `unit_positions`. The heading's cell at `date_at` was written as two.
 type Layout {
-  width: Int,
+  heading: List<Text>,
   positions: List<Int?>,
   unit_positions: List<Int> = [],
   refusal: Text? = none,
+  date_at: Size? = none,
+  has_separator: Bool = true,
 }
 
 pub fn read_sheet(text: Str, columns: [Column]) -> Sheet<Row> {
@@ -63,8 +71,12 @@ pub fn read_sheet(text: Str, columns: [Column]) -> Sheet<Row> {
   heeded = without_notes(rows, columns)
   commented = commented_headings(heeded, columns)
   top = top_row(heeded, commented, columns)
-  var sheet = Sheet<Row> {}, comments = 0
-  var layout = Layout { width: columns.size, positions: List.filled_by(columns.size, i => some(i)) }
+  var sheet = Sheet<Row> {}, comments = 0, is_under_heading = false
+  var layout = Layout {
+    heading: columns.map(column => column.label),
+    positions: List.filled_by(columns.size, i => some(i)),
+  }
+
   for index, row in rows {
     invariant every number: Size {
       sheet.items.count(each => each.number == number)
@@ -78,14 +90,30 @@ pub fn read_sheet(text: Str, columns: [Column]) -> Sheet<Row> {
     cells = split_cells(row)
     is_note = heeded[index].is_empty()
     if is_comment(row, cells, columns) {
-      if commented.get(index) is some(given) { layout = copy given } else { comments += 1 }
+      if commented.get(index) is some(given) {
+        layout = copy given
+        is_under_heading = true
+      } else {
+        comments += 1
+      }
     } else if starts_with_hash(row) {
       sheet.bad_rows.push(BadRow { row: index + 1, text: row, problem: not_a_comment })
     } else if not is_note and is_heading(row, cells, columns, top == index) {
-      layout = layout_of(row, cells, columns, columns.map(column => column.find_in(cells)))
-      sheet.notes.append(assumptions(cells, columns, layout))
+      // A row of units can look like a heading, as "date,time,ft" does.
+      if is_under_heading and count_named(cells, columns) < columns.size {
+        layout.heed_words(row, columns, is_under_heading)
+        is_under_heading = false
+      } else {
+        layout = layout_of(row, cells, columns, columns.map(column => column.find_in(cells)))
+        sheet.notes.append(assumptions(cells, columns, layout))
+        is_under_heading = true
+      }
     } else {
-      if not is_note and could_be_units(cells) { layout.heed_words(row, cells, columns) }
+      if not is_note {
+        if could_be_units(cells) { layout.heed_words(row, columns, is_under_heading) }
+        is_under_heading = false
+      }
+
       sheet.items.push(Row {
         number: index + 1,
         text: row,
@@ -209,9 +237,10 @@ fn commented_headings(rows: [Str], columns: [Column]) -> Map<Int, Layout> {
     searched = index
 
     // A tab after the # may only be a space, or may end a column that's headed "#".
-    heading = fitted(cells, next_data) else fitted(split_cells(text), next_data) else continue
+    written = if fitted(cells, next_data) is none { text[..] } else { text.trim_start() }
+    heading = fitted(split_cells(written), next_data) else continue
     found[index] =
-      layout_of(text, heading, columns, columns.map(column => column.find_in_any_unit(heading)))
+      layout_of(written, heading, columns, columns.map(column => column.find_in_any_unit(heading)))
   }
 
   found
@@ -310,9 +339,11 @@ fn layout_of(row: Str, heading: [Text], columns: [Column], named_at: [List<Int>]
   }
 
   var layout = Layout {
-    width: heading.size,
+    heading,
     positions,
     unit_positions: unit_column.find_in(heading),
+    date_at: find_date(cells_as_written(row)),
+    has_separator: has_separator(row),
   }
 
   for i, column in columns {
@@ -331,17 +362,45 @@ fn could_be_units(cells: [Text]) -> Bool {
   cells.all(cell => read_number(cell) is none and read_time(cell) is none)
 }
 
-fn Layout.heed_words(edit self, row: Str, cells: [Text], columns: [Column]) {
+fn Layout.heed_words(edit self, row: Str, columns: [Column], is_under_heading: Bool) {
+  lined_up = @lined_up(row)
+  cells = lined_up else split_cells(row)
+
   // Between spaces, one such name may be a word of a note, as in "Heading northwards along quay".
   crossed = @crossed_axes(cells, columns)
   if crossed.size > (if has_separator(row) { 0 } else { 1 }) { @refusal = crossed.last() }
-  @heed_units(unit_words(row, cells, columns), columns)
+  if not is_under_heading { return @heed_units(unit_words(row, cells, columns), columns) }
+
+  // Just under a heading, a unit has to be shown to be harmless.
+  is_placed = lined_up is not none and has_separator(row) == @has_separator
+  for position, unit in units_in(row, cells, columns) {
+    is_read = @positions.has(some(position)) or @unit_positions.has(position)
+    if unit is some(other) and (is_read or not is_placed) { @refuse_unit(other) }
+  }
+}
+
+// A row of words as one cell for each of the heading's, if it has just that many.
+fn Layout.lined_up(self, row: Str) -> List<Text>? {
+  var cells = cells_as_written(row)
+  if (@date_at else find_date(cells) else find_date_format(cells)) is some(at) {
+    if at + 1 >= cells.size { return none }
+    join_to_next(edit cells, at)
+  }
+
+  if fitted(@heading, cells) is none { return none }
+  List.filled_by(@heading.size, i => cells.get(i) else "")
+}
+
+// The rows may give a date and a time under one heading, and then so may "yyyy-mm-dd,hh:mm".
+fn find_date_format(cells: [Text]) -> Size? {
+  at = try cells.find_where(cell => is_time_format(cell))
+  if is_time_format(try cells.get(at + 1)) { at } else { none }
 }
 
 // What a row of words has in a wanted column. It has one cell more than its heading if the date and
 // the time have one each.
 fn Layout.word_in(self, cells: [Text], column: Size) -> Text? {
-  extra = cells.size - @width
+  extra = cells.size - @heading.size
   if 0 <= extra <= 1 { cells[(try @positions[column]) + extra] } else { none }
 }
 
@@ -368,8 +427,12 @@ fn Layout.heed_units(edit self, cells: [Text], columns: [Column]) {
   for i, column in columns {
     word = @word_in(cells, i) else continue
     unit = column.other_unit_in(word) else continue
-    @refusal = "The heading says {unit.name}, but lengths have to be in meters."
+    @refuse_unit(unit)
   }
+}
+
+fn Layout.refuse_unit(edit self, unit: OtherUnit) {
+  @refusal = "The heading says {unit.name}, but lengths have to be in meters."
 }
 
 // The cells as they're searched for units. Among ordinary words "in" isn't inches, but it is in a
@@ -411,8 +474,8 @@ fn Layout.pick(self, cells: [Text], columns: [Column]) -> List<Text> {
   }
 
   if @refusal is some(sentence) { fail Problem { sentence } }
-  if cells.size < @width or cells[@width..].any(cell => not cell.is_empty()) {
-    fail Problem { sentence: "Expected {@width} columns, but found {cells.size}." }
+  if cells.size < @heading.size or cells[@heading.size..].any(cell => not cell.is_empty()) {
+    fail Problem { sentence: "Expected {@heading.size} columns, but found {cells.size}." }
   }
 
   for position in @unit_positions {
