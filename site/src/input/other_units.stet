@@ -30,6 +30,14 @@ pub fn other_unit_in(heading: Str, is_name: fn(Str) -> Bool) -> OtherUnit? {
   none
 }
 
+// The word may be part of a name, as in "depth_ft" or "DepthFt", but not of a word such as "draft".
+pub fn mentions_feet(row: Str) -> Bool {
+  lower = row.lower_ascii()
+  ["ft", "feet", "fathoms"].any(word => {
+    lower.contains(word) and (words_of(row) + words_of(lower)).has(word)
+  })
+}
+
 // This is true of what follows the name in "depth_ft", "Depth (meters)" and "Level (US ft MLLW)".
 pub fn starts_with_unit(text: Str) -> Bool {
   word = words_of(text).first_where(each => each != "us" and each != "survey") else return false

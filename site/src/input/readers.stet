@@ -5,7 +5,7 @@ import ../rules/soundings { BadRow, Depth, Sounding, is_in_order }
 import ../rules/tide { GaugeRow, Height, Reading, TideRecord, undisputed }
 import ../rules/units { Time, to_meters }
 import ./cells { read_number, read_time }
-import ./sheet { Column, Problem, Row, Sheet, is_entry, read_sheet, with_line_feeds }
+import ./sheet { Column, Problem, Row, Sheet, is_entry, is_warned_of, read_sheet, with_line_feeds }
 
 const struck_out = "Struck out by hand."
 
@@ -75,6 +75,8 @@ pub fn read_soundings(text: Str) -> Sheet<Sounding> {
     }
   }
 
+  claim every sounding in result.items { is_warned_of(text, sounding.row, result.feet_row) }
+
   table = read_sheet(text, sounding_columns)
   var sheet = Sheet<Sounding> { bad_rows: copy table.bad_rows, notes: copy table.notes }
   for done, row in table.items {
@@ -119,6 +121,12 @@ pub fn read_tide(text: Str, struck: Set<Reading> = Set()) -> Sheet<Reading> {
   claim every row in read_sheet(text, tide_columns).items {
     (reading_in(row.cells) returns reading and result.items.has(reading))
       or any bad in result.bad_rows { bad.row == row.number }
+  }
+
+  claim every row in read_sheet(text, tide_columns).items {
+    if reading_in(row.cells) returns reading and result.items.has(reading) {
+      is_warned_of(text, row.number, result.feet_row)
+    }
   }
 
   table = read_sheet(text, tide_columns)
@@ -203,7 +211,9 @@ pub fn read_lines(text: Str) -> Sheet<Line> {
   spec rows = read_sheet(text, line_columns).items
   claim every line in result.items {
     line.length() >= 1.0 and any row in rows {
-      line_in(row.cells) returns spelled and identical(spelled, line)
+      line_in(row.cells) returns spelled
+        and identical(spelled, line)
+        and is_warned_of(text, row.number, result.feet_row)
     }
   }
 

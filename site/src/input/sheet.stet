@@ -6,7 +6,8 @@ import ./cells {
   split_cells,
 }
 import ./other_units {
-  OtherUnit, is_prose, is_time_format, other_unit_in, starts_with_unit, without_the_word_in,
+  OtherUnit, is_prose, is_time_format, mentions_feet, other_unit_in, starts_with_unit,
+  without_the_word_in,
 }
 
 const not_a_comment =
@@ -28,8 +29,14 @@ pub data Column {
 
 pub data Problem { sentence: Text }
 
-// The notes tell of rows that were passed over, and of anything that had to be assumed.
-pub data Sheet<T> { items: List<T> = [], bad_rows: List<BadRow> = [], notes: List<Text> = [] }
+// The notes tell of rows that were passed over, and of anything that had to be assumed. The
+// page warns of `feet_row`, which mentions feet or fathoms.
+pub data Sheet<T> {
+  items: List<T> = [],
+  bad_rows: List<BadRow> = [],
+  notes: List<Text> = [],
+  feet_row: Size? = none,
+}
 
 // A row that has a cell for each wanted column, in their order. Rows are numbered from 1.
 pub data Row { number: Size, text: Text, cells: List<Text> }
@@ -136,6 +143,13 @@ pub fn with_line_feeds(text: Str) -> Text {
   claim not result.bytes.has('\r')
 
   text.replace("\r\n", "\n").replace("\r", "\n")
+}
+
+// If the row that's used, or any above it, mentions feet, the warning names that one or a higher.
+pub spec fn is_warned_of(text: Str, used: Int, feet_row: Size?) -> Bool {
+  every index, row in with_line_feeds(text).lines() {
+    if index < used and mentions_feet(row) { feet_row is some(warned) and warned <= index + 1 }
+  }
 }
 
 pub fn Row.refused(self, problem: Str) -> BadRow { BadRow { row: @number, text: @text, problem } }
