@@ -165,6 +165,9 @@ another opens 50,000 soundings.
   a unit, a time's format or a zone, and no fewer of those than of units. It isn't if it starts with
   a format or a zone, or is like `time in`. So `Gauge in` is a note, but so is `clock in`. It's
   always inches in `(in)` or `depth_in`, in a cell of its own, or at the end of a heading's cell.
+- If any row of a text has the word `ft`, `feet` or `fathoms`, in any case and even in `depth_ft`,
+  and that row or a later one is read and not left out, Data and Export warn that the text may not be
+  in meters. They name the first such row. No other unit brings a warning, and the files don't change.
 - Between tabs or semicolons, `1,250` is 1.25.
 - A repeated row is a second sounding, so a log that's pasted twice is exported twice.
 - An export that's pasted back as soundings is read by its raw columns, and isn't corrected twice.

@@ -43,6 +43,12 @@ pub fn exported(pasted: Pasted, settings: Settings, edits: [Edit] = []) -> Expor
   gauge = tide_record(read_tide(pasted.tide, struck_readings(edits)))
   reduction =
     reduce(echoes, log.bad_rows, log.items, gauge, read_lines(pasted.lines).items, settings)
+  prove every profile in reduction.profiles {
+    every level in profile.levels {
+      if settings.follows_heading { was_being_run(profile.line, level.sounding, soundings) }
+    }
+  }
+
   Exported { levels: level_rows(reduction, settings), rejects: reject_rows(reduction) }
 }
 
@@ -67,6 +73,7 @@ spec fn is_measured_from(level: LevelRow, raw: Sounding, line: Line) -> Bool {
 
 // The boat had a heading when it took the sounding, which was along the line and not across it.
 spec fn was_being_run(line: Line, raw: Sounding, log: [Sounding]) -> Bool {
+  opaque
   heading_at(log, raw) is some(step)
     and is_heading(step, log, raw)
     and line.is_along(step)

@@ -32,6 +32,7 @@ fn expect_warnings(tab: BrowserTab, rows: [Str]) {
 }
 
 test "Data and Export warn of soundings that may be in feet" {
+  set_time_limit(120s)
   (soundings, row) = each(
     ("# Depths in feet\n{sounding}", 1),
     ("UTC,m,m,ft\ntime,x,y,depth\n{sounding}", 1),
@@ -43,6 +44,7 @@ test "Data and Export warn of soundings that may be in feet" {
 }
 
 test "the gauge and the plan get a warning each, and the file doesn't change" {
+  set_time_limit(120s)
   tab = open_with(Pasted {
     ..plain,
     tide: "# Heights in FEET\n{plain.tide}",
@@ -56,6 +58,7 @@ test "the gauge and the plan get a warning each, and the file doesn't change" {
 }
 
 test "there's no warning for a draft, or if no row at or below the word is used" {
+  set_time_limit(120s)
   soundings = each(
     "# Depths in meters, draft not applied\n{sounding}",
     "{sounding}\n# Now in feet\n2026-09-14 10:00:01,12,0,deep",

@@ -5,7 +5,9 @@ import ../rules/soundings { BadRow, Depth, Sounding, is_in_order }
 import ../rules/tide { GaugeRow, Height, Reading, TideRecord, undisputed }
 import ../rules/units { Time, to_meters }
 import ./cells { read_number, read_time }
-import ./sheet { Column, Problem, Row, Sheet, is_entry, is_warned_of, read_sheet, with_line_feeds }
+import ./sheet {
+  Column, Problem, Row, Sheet, find_feet, is_entry, is_warned_of, read_sheet, with_line_feeds,
+}
 
 const struck_out = "Struck out by hand."
 
@@ -98,6 +100,7 @@ pub fn read_soundings(text: Str) -> Sheet<Sounding> {
 
   sheet.items.sort_by(sounding => (sounding.time, sounding.row))
   sheet.bad_rows.sort_by(bad => bad.row)
+  sheet.feet_row = find_feet(text, sheet.items.map(sounding => sounding.row).max() else 0)
   sheet
 }
 
@@ -133,11 +136,17 @@ pub fn read_tide(text: Str, struck: Set<Reading> = Set()) -> Sheet<Reading> {
   readings = readings_in(table.items, struck)
   items = undisputed(readings)
   kept = Set.of(items)
-  var bad_rows = copy table.bad_rows
+  var bad_rows = copy table.bad_rows, last_used: Size = 0
   for done, row in table.items {
     invariant every earlier in table.items[..done] {
       (reading_in(earlier.cells) returns reading and items.has(reading))
         or any bad in bad_rows { bad.row == earlier.number }
+    }
+
+    invariant every earlier in table.items[..done] {
+      if reading_in(earlier.cells) returns reading and items.has(reading) {
+        earlier.number <= last_used
+      }
     }
 
     reading = reading_in(row.cells) catch problem {
@@ -149,11 +158,13 @@ pub fn read_tide(text: Str, struck: Set<Reading> = Set()) -> Sheet<Reading> {
       bad_rows.push(row.refused(struck_out))
     } else if not kept.has(reading) {
       bad_rows.push(row.refused("Another row has a different height for this time."))
+    } else {
+      last_used = max(last_used, row.number)
     }
   }
 
   bad_rows.sort_by(bad => bad.row)
-  Sheet { items, bad_rows, notes: table.notes }
+  Sheet { items, bad_rows, notes: table.notes, feet_row: find_feet(text, last_used) }
 }
 
 // A struck row isn't used, but there's nothing in it to mend.
@@ -233,7 +244,7 @@ pub fn read_lines(text: Str) -> Sheet<Line> {
 
   table = read_sheet(text, line_columns)
   var sheet = Sheet<Line> { bad_rows: copy table.bad_rows, notes: copy table.notes }
-  var names = Set<Text>()
+  var names = Set<Text>(), last_used: Size = 0
   for done, row in table.items {
     invariant every earlier in sheet.items { names.has(earlier.name) }
     invariant every name in names {
@@ -248,6 +259,14 @@ pub fn read_lines(text: Str) -> Sheet<Line> {
       every earlier in 0..later { sheet.items[earlier].name != sheet.items[later].name }
     }
 
+    invariant every earlier in sheet.items {
+      earlier.length() >= 1.0 and any source in rows {
+        line_in(source.cells) returns spelled
+          and identical(spelled, earlier)
+          and source.number <= last_used
+      }
+    }
+
     line = line_in(row.cells) catch problem {
       sheet.bad_rows.push(row.refused(problem.sentence))
       continue
@@ -260,9 +279,11 @@ pub fn read_lines(text: Str) -> Sheet<Line> {
 
     names.add(line.name)
     sheet.items.push(line)
+    last_used = max(last_used, row.number)
   }
 
   sheet.bad_rows.sort_by(bad => bad.row)
+  sheet.feet_row = find_feet(text, last_used)
   sheet
 }
 

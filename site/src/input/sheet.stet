@@ -145,8 +145,22 @@ pub fn with_line_feeds(text: Str) -> Text {
   text.replace("\r\n", "\n").replace("\r", "\n")
 }
 
+// The first row that mentions feet, unless it's below the last row that's used.
+pub fn find_feet(text: Str, last_used: Size) -> Size? {
+  spec rows = with_line_feeds(text).lines()
+  claim every used in 1..=last_used { is_warned_of(text, used, result) }
+  claim if result is some(row) {
+    1 <= row <= min(last_used, rows.size) and mentions_feet(rows[row - 1])
+  }
+
+  plain = with_line_feeds(text)
+  index = try plain.lines().find_where(row => mentions_feet(row))
+  if index < last_used { index + 1 } else { none }
+}
+
 // If the row that's used, or any above it, mentions feet, the warning names that one or a higher.
 pub spec fn is_warned_of(text: Str, used: Int, feet_row: Size?) -> Bool {
+  opaque
   every index, row in with_line_feeds(text).lines() {
     if index < used and mentions_feet(row) { feet_row is some(warned) and warned <= index + 1 }
   }

@@ -1,5 +1,6 @@
 // The exported files. Each begins with every correction that was made, so that it stands by itself.
 import csv
+import ../input/pasted { Source }
 import ../rules/agreement { Agreement }
 import ../rules/coverage { Coverage }
 import ../rules/lines { widest_angle }
@@ -54,6 +55,10 @@ fn describe_edit(covered: Coverage) -> Text {
 pub fn missing_caution(covered: Coverage) -> Text {
   verb = if covered.missing == 1 { "is" } else { "are" }
   "{covered.missing.with_commas()} of its {covered.action.noun}s {verb} missing from the text."
+}
+
+pub fn feet_caution(source: Source, row: Int) -> Text {
+  "Row {row} of the {source.title.lower_ascii()} mentions feet or fathoms, so that text may not be in meters."
 }
 
 // The count has no commas, which would put its row of the file in quotes.

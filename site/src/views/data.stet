@@ -7,6 +7,7 @@ import widgets/toasts
 import ../input/pasted { Pasted, Source }
 import ../input/readers { is_problem }
 import ../input/sheet { Sheet, with_line_feeds }
+import ../output/report { feet_caution }
 import ../output/wording { row_ranges }
 import ../saved_texts
 import ../survey
@@ -111,6 +112,7 @@ view SourcePanel<T: Owned + Copy>(source: Source, sheet: Sheet<T>, noun: Str) {
         "{sheet.items.size.with_noun(noun)} read"
         if not sheet.bad_rows.is_empty() { ", {sheet.bad_rows.size.with_noun("row")} not used" }
       </li>
+      if sheet.feet_row is some(row) { <li class="problem">{feet_caution(source, row)}</li> }
       for i, note in sheet.notes key i { <li class="muted">{note}</li> }
       if not @struck.is_empty() {
         <li>

@@ -2,9 +2,12 @@
 import browser
 import icons { Icon }
 import extra/data_table { DataTable, column }
+import ../input/pasted { Source }
 import ../output/level_rows { LevelRow, level_rows }
 import ../output/reject_rows { reject_rows }
-import ../output/report { corrections_made, csv_file, missing_caution, short_run_caution }
+import ../output/report {
+  corrections_made, csv_file, feet_caution, missing_caution, short_run_caution,
+}
 import ../survey
 
 pub view ExportScreen() {
@@ -44,6 +47,14 @@ pub view ExportScreen() {
 // These are the things that she'd be sorry to have overlooked.
 fn cautions() -> List<Text> {
   var found = List<Text>()
+  for (source, feet_row) in [
+    (Source.soundings, survey.log.feet_row),
+    (Source.tide, survey.tide_sheet.feet_row),
+    (Source.lines, survey.plan.feet_row),
+  ] {
+    if feet_row is some(row) { found.push(feet_caution(source, row)) }
+  }
+
   for index, covered in survey.coverage {
     if covered.missing > 0 { found.push("Edit {index + 1}: {missing_caution(covered)}") }
   }
