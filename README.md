@@ -161,10 +161,11 @@ another opens 50,000 soundings.
   it needs a cell for each of the heading's, with `Date` and `Time` as two, and can't have only
   spaces where the heading has separators, or the reverse. Spare separators at the end don't count.
   Blank rows, comments and notes may come between. Further down, a unit has to be over a length.
-- Among ordinary words, `in` isn't inches. A row is ordinary if it has at least one word that isn't
-  a unit, a time's format or a zone, and no fewer of those than of units. It isn't if it starts with
-  a format or a zone, or is like `time in`. So `Gauge in` is a note, but so is `clock in`. It's
-  always inches in `(in)` or `depth_in`, in a cell of its own, or at the end of a heading's cell.
+- Among ordinary words, `in` isn't inches. That takes at least one such word, and no fewer than
+  there are units, zones and time formats, of which one that starts the row counts twice. So
+  `Time in UTC` is a note, and `UTC m m in` and `time in` are units. It can be wrong either way:
+  `BST in force` is taken for inches, and `clock in` isn't. It's always inches in `(in)` or
+  `depth_in`, alone between separators, or at the end of a heading's cell.
 - If any row of a text has the word `ft`, `feet` or `fathoms`, in any case and even in `depth_ft`,
   and that row or a later one is read and not left out, Data and Export warn that the text may not be
   in meters. They name the first such row. No other unit brings a warning, and the files don't change.

@@ -54,19 +54,26 @@ pub fn is_prose(cells: [Text]) -> Bool {
   words = row.words().list()
   first = words.first() else return false
   heads_a_time = ["date", "time", "local"].any(start => first.lower_ascii().starts_with(start))
-  if names_a_clock(first, row) or (heads_a_time and words.last() == "in") { return false }
+  if heads_a_time and words.last() == "in" { return false }
 
-  var units = 0, ordinary = 0
+  // A row of units usually starts with its time's, so that one counts twice.
+  var units = Int(names_a_clock(first, row)), ordinary = 0
   for word in words {
     if words_of(word) == ["in"] { continue }
     if names_a_clock(word, row) or starts_with_unit(word) {
       units += 1
-    } else if words_of(word).any(part => part.size > 1) {
+    } else if is_ordinary(word) {
       ordinary += 1
     }
   }
 
   ordinary >= max(1, units)
+}
+
+// Neither "x" nor "degC" is.
+fn is_ordinary(word: Str) -> Bool {
+  parts = words_of(word)
+  parts.any(part => part.size > 1) and parts == words_of(word.lower_ascii())
 }
 
 // A zone such as BST only stands out if the rest of the row isn't in capitals too.

@@ -552,6 +552,8 @@ test "among ordinary words, in isn't inches, whatever separates the data" {
     "Heights in m",
     "GPS in error",
     "BOAT IN",
+    "LOST fix in channel",
+    "UTC times in use",
     "Plug-in failed",
     "Calm, gauge back in",
   )
@@ -559,6 +561,11 @@ test "among ordinary words, in isn't inches, whatever separates the data" {
   separator = each(",", " ")
   expect has_the_reading("time{separator}height\n{note}\n2026-09-14 08:30{separator}4.5")
   expect has_the_reading("2026-09-14 08:00{separator}1\n{note}\n2026-09-14 08:30{separator}4.5")
+}
+
+test "in is inches beside the units of other columns" {
+  units = each("UTC in knots m", "UTC in degC hPa", "GMT in - knots")
+  expect not has_the_reading("time height wind swell\n{units}\n2026-09-14 08:30 4.5 1 1")
 }
 
 test "among units, in brackets or in a cell of its own, in is inches" {
