@@ -197,6 +197,8 @@ another opens 50,000 soundings.
   they were pasted. Every readable row counts, whatever its verdict, its edits or the longest pause.
   So a fix that's lost to 0,0 is passed over, but a jump of 100 m or less can still turn the heading
   of the soundings 5 seconds to either side. A boat lying still heads wherever its position drifts.
+- Passing over far positions is slow if tens of thousands of rows share one time. With 50,000 spread
+  over a kilometer, the switch takes most of a minute. A thousand to each time make no difference.
 - A sounding that's near a line, but none that the boat was heading along, is `Off line`, and its
   detail says why. It never falls back on the nearest line, which the boat may have been crossing.
 - So is one with no heading, because those two positions are the same. If soundings are over 5

@@ -1,13 +1,14 @@
 // Which way the boat was going when it took a sounding.
 import ./geometry { Vector }
 import ./soundings { Sounding, is_in_order }
-import ./units { Meters, second, to_meters }
+import ./units { second }
 
 // Long enough that a position's jitter doesn't turn the heading.
 pub const heading_seconds = 5
 
-// A position that's further than this from a sounding is taken for a lost fix.
-const heading_reach: Meters = 100
+// A position that's further than this from a sounding is taken for a lost fix. It's 100 m, to the
+// nearest millimeter.
+const heading_reach = 100.0005
 
 // The step from the earliest to the latest position that was logged around this sounding. There's
 // none if they're the same. The track has to be in order of time.
@@ -30,8 +31,11 @@ pub fn heading_at(track: [Sounding], sounding: Sounding) -> Vector? {
   if from == to { none } else { from.to(to) }
 }
 
+// This has to be quick, since many rows may share one time.
 fn is_in_reach(fix: Sounding, sounding: Sounding) -> Bool {
-  to_meters(sounding.position.distance_to(fix.position)) <= heading_reach
+  east = fix.position.east - sounding.position.east
+  north = fix.position.north - sounding.position.north
+  east * east + north * north <= heading_reach * heading_reach
 }
 
 pub spec fn is_heading(step: Vector, track: [Sounding], sounding: Sounding) -> Bool {
@@ -60,6 +64,6 @@ spec fn are_the_ends(
 }
 
 spec fn is_around(other: Sounding, sounding: Sounding) -> Bool {
-  (other.time - sounding.time).abs() <= 5000
-    and to_meters(sounding.position.distance_to(other.position)) <= 100
+  step = sounding.position.to(other.position)
+  (other.time - sounding.time).abs() <= 5000 and step.dot(step) <= 100.0005 * 100.0005
 }
