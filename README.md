@@ -158,9 +158,9 @@ another opens 50,000 soundings.
   headed `unit` or `units`, a row that gives one of those is left out by itself.
 - If the row of words just under a heading gives another unit anywhere, the rows are only read if
   its cells line up with the heading's and the unit is under a column that isn't read. To line up,
-  it needs a cell for each of the heading's, with `Date` and `Time` as two, and can't have only
-  spaces where the heading has separators, or the reverse. Spare separators at the end don't count.
-  Blank rows, comments and notes may come between. Further down, a unit has to be over a length.
+  it needs a cell for each of the heading's, with `Date` and `Time` as two, and can't be a sentence.
+  Spare separators at the end don't count. Blank rows, comments and notes may come between.
+  Further down, a row of words only counts if it fits the columns and its unit is over a length.
 - Among ordinary words, `in` isn't inches. That takes at least one such word, and no fewer than
   there are units, zones and time formats, of which one that starts the row counts twice. So
   `Time in UTC` is a note, and `UTC m m in` and `time in` are units. It can be wrong either way:

@@ -647,6 +647,11 @@ test "a sentence just under a heading refuses the rows to the next heading, if i
     == "4: The heading says feet, but lengths have to be in meters."
 }
 
+test "a sentence doesn't line up with a heading just by having as many words" {
+  text = "time,height,flag\nHeights in feet\n2026-09-14 08:30,4.5,ok"
+  expect not has_the_reading(text.replace(",", each(",", " ")))
+}
+
 test "a row of units that's further down only counts for the lengths that it's over" {
   (top, row) = ("Rain,Height,Date,Time\n0,1,2026-09-14,08:00", "0,4.5,2026-09-14,08:30")
   expect has_the_reading(

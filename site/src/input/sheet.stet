@@ -50,7 +50,6 @@ type Layout {
   unit_positions: List<Int> = [],
   refusal: Text? = none,
   date_at: Size? = none,
-  has_separator: Bool = true,
 }
 
 pub fn read_sheet(text: Str, columns: [Column]) -> Sheet<Row> {
@@ -371,7 +370,6 @@ fn layout_of(row: Str, heading: [Text], columns: [Column], named_at: [List<Int>]
     positions,
     unit_positions: unit_column.find_in(heading),
     date_at: find_date(cells_as_written(row)),
-    has_separator: has_separator(row),
   }
 
   for i, column in columns {
@@ -399,8 +397,9 @@ fn Layout.heed_words(edit self, row: Str, columns: [Column], is_under_heading: B
   if crossed.size > (if has_separator(row) { 0 } else { 1 }) { @refusal = crossed.last() }
   if not is_under_heading { return @heed_units(unit_words(row, cells, columns), columns) }
 
-  // Just under a heading, a unit has to be shown to be harmless.
-  is_placed = lined_up is not none and has_separator(row) == @has_separator
+  // Just under a heading, a unit has to be shown to be harmless. A sentence only has the right
+  // number of words by chance.
+  is_placed = lined_up is not none and (has_separator(row) or not is_prose(cells))
   for position, unit in units_in(row, cells, columns) {
     is_read = @positions.has(some(position)) or @unit_positions.has(position)
     if unit is some(other) and (is_read or not is_placed) { @refuse_unit(other) }
