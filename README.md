@@ -71,7 +71,8 @@ proved of one step, and it's only tested that the right data and settings reach 
   hand, has a tide, and is near enough to a line. With the heading's switch on, only lines along its
   heading count. It goes to the nearest, and each line's levels are in order along it.
 - A reject gets the first reason that applies, with the right tide gap or the right nearest line.
-- A sounding only lacks a heading if the earliest and the latest positions around it are the same.
+- A sounding only lacks a heading if the earliest and the latest positions within 5 seconds and
+  100 m of it are the same.
 - An edit never changes whether another sounding is a spike. Where edits overlap, the last wins, but
   none can keep a sounding that has no bottom.
 - An edit's rows are exactly those that now hold one of its soundings or readings.
@@ -86,6 +87,11 @@ proved of one step, and it's only tested that the right data and settings reach 
   proof doesn't cover false echoes side by side that line up like a slope, or that are within about
   twice the limit of the bed. So if a run begins 4, 4, 5, 5, 5, the 4s may be kept, and today they
   are. `LevelBed` in rules/running_median.stet has the exact terms.
+- No fit is offered while an offset that's over 15 minutes from it has a mismatch within a quarter
+  plus 5 mm of its own, and none that was tried does better. Working out each offset's mismatch, and
+  that a clear dip is offered, are only tested.
+- No sounding, reading or line is read at or below a row that mentions feet, unless that row or one
+  above it is marked for a warning. Spotting the word and showing the warning are only tested.
 - The passes at a crossing keep to the same gap limit, and are corrected once in the same way. The
   sensor depth makes no difference between them.
 
@@ -94,6 +100,7 @@ The proofs don't rule out a panic. These are only tested, and REVIEWS.md lists t
 - splitting a row into cells, choosing its columns, noticing their units, and reading a time or a
   number from a cell
 - telling a comment or a heading from any other row of words, and taking a comment for a heading
+- that adding a title or a note changes how no other row is read, and so no bed level
 - spikes near the end of a run where the bed slopes or curves
 - knowing a sounding by its time, position and depth, and turning a click, a drag or typed rows into
   an edit
@@ -106,7 +113,7 @@ The proofs don't rule out a panic. These are only tested, and REVIEWS.md lists t
 - that the heading's switch leaves the spikes, the crossings and the best fit alone
 - the `#` rows that list the corrections
 - the times, reasons' names and sentences in the files, their order, and writing them as CSV text
-- finding the crossings, scoring them, and fitting the clock offset
+- finding the crossings, scoring them, and the rest of fitting the clock offset
 - all that the page shows, saves, brings back after a reload and downloads, and that its controls
   reach the right settings
 
@@ -133,6 +140,9 @@ another opens 50,000 soundings.
   note, unless it names two columns, gives another unit, or has all the figures for a reading. It's
   listed as unreadable, and changes how no other row is read. Where only spaces divide the data, a
   title such as `Tide gauge` can still be taken for a heading, so put `# ` before it.
+- Below the data's start, a heading that doesn't name every column or give a unit is only listed as
+  unreadable. So if a second log begins `Time,Northing,Easting,Z`, rename its `Z`, or it's read in
+  the first log's order.
 - A first row of unknown words could be a logger's error, so it's listed among the rejects. The rows
   below it are still read, in the usual order of columns.
 - If a heading has no columns to spare, those with unknown names are taken in the usual order, and
@@ -167,8 +177,9 @@ another opens 50,000 soundings.
   `BST in force` is taken for inches, and `clock in` isn't. It's always inches in `(in)` or
   `depth_in`, alone between separators, or at the end of a heading's cell.
 - If any row of a text has the word `ft`, `feet` or `fathoms`, in any case and even in `depth_ft`,
-  and that row or a later one is read and not left out, Data and Export warn that the text may not be
-  in meters. They name the first such row. No other unit brings a warning, and the files don't change.
+  and that row or a later one is read and not left out, Data and Export warn that the text may not
+  be in meters. They name the first such row. No other unit brings a warning, and the files don't
+  change.
 - Between tabs or semicolons, `1,250` is 1.25.
 - A repeated row is a second sounding, so a log that's pasted twice is exported twice.
 - An export that's pasted back as soundings is read by its raw columns, and isn't corrected twice.
@@ -197,12 +208,12 @@ another opens 50,000 soundings.
   they were pasted. Every readable row counts, whatever its verdict, its edits or the longest pause.
   So a fix that's lost to 0,0 is passed over, but a jump of 100 m or less can still turn the heading
   of the soundings 5 seconds to either side. A boat lying still heads wherever its position drifts.
-- Passing over far positions is slow if tens of thousands of rows share one time. With 50,000 spread
-  over a kilometer, the switch takes most of a minute. A thousand to each time make no difference.
 - A sounding that's near a line, but none that the boat was heading along, is `Off line`, and its
   detail says why. It never falls back on the nearest line, which the boat may have been crossing.
 - So is one with no heading, because those two positions are the same. If soundings are over 5
   seconds apart, that's all of them. One that's near no line at all has its usual detail.
+- Passing over far positions is slow if tens of thousands of rows share one time. With 50,000 spread
+  over a kilometer, the switch takes most of a minute. A thousand to each time are no trouble.
 - The switch changes no bed level, spike verdict, crossing or best fit.
 
 ### Spikes

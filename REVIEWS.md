@@ -1,5 +1,9 @@
 # Reviews
 
+Each review is as it was written. These of its bugs are still open: 2 and 4 of the first, and 3, 4
+and 5 of the second. The rest are mended. README.md has today's rules for the owner's gaps on a lost
+fix, on feet, on columns that were swapped or corrected twice, on titles, and on a far-out clock.
+
 ## 2027-01-08, at 3cb22cf
 
 I drove the built page in Chromium and read its downloads. Four bugs are below, and none is in the
