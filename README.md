@@ -95,7 +95,7 @@ proved of one step, and it's only tested that the right data and settings reach 
 - The passes at a crossing keep to the same gap limit, and are corrected once in the same way. The
   sensor depth makes no difference between them.
 
-The proofs don't rule out a panic. These are only tested, and REVIEWS.md lists the known bugs:
+The proofs don't rule out a panic. These are only tested:
 
 - splitting a row into cells, choosing its columns, noticing their units, and reading a time or a
   number from a cell
@@ -222,15 +222,16 @@ another opens 50,000 soundings.
   for one, as may the tip of a sharp ridge or trough. Where the bed changes by more than the limit
   from one sounding to the next, a spike can take its neighbors with it. Spikes are drawn on the
   profile, pinned to its edge if off its scale.
-- Near a run's end, where soundings lack some of their neighbors, a lone false echo on a steady
+- Near a run's end, where soundings lack some of their neighbors, a lone false echo on an even
   slope is rejected, and the slope's own soundings are kept. The echo has to be deeper than both
   soundings beside it, or shallower than both, by more than the limit, and can't be the first or
-  last. The slope has to be steady for a window and one sounding more, which is 8 with 3 neighbors.
-  That means that each step is within the limit of the median step, and between none and twice it.
+  last. The slope has to hold for a window and one sounding more, which is 8 with 3 neighbors.
+  Each step has to be within the limit of the median step, and between none and twice it, though on
+  an uneven slope that isn't always enough.
   On any other steep bed, or with two false echoes side by side, one near an end may still be kept,
   and the good soundings beyond it may be lost. The middle one or two of a run that's shorter than a
   window are judged as if they had all their neighbors.
-- At the ends of a run a steady slope is kept, but a sudden step is taken for false echoes. Depths
+- At the ends of a run an even slope is kept, but a large step is taken for false echoes. Depths
   of 1, 1, 5, 5, 5 could be a quay wall or two fish, and a reject is seen where a wrong bed level
   isn't. That reaches as many soundings from the end as there are neighbors, which may be 25.
 - A run of three can only lose its middle sounding, and a shorter one none. So if soundings are
@@ -244,8 +245,8 @@ another opens 50,000 soundings.
   the boat. The page says so, and Export warns while it's still 0.
 - Crossings use soundings that are off line too. The path breaks at a step that's faster than
   15 m/s, so a position that jumps to 0,0 makes no crossings.
-- Two stretches of track, each about 10 m long, cross at most once, so that a boat lying still
-  doesn't flatter the score. Only a stretch's first and last 500 steps are searched.
+- Two stretches of track, each about 10 m long, cross at most once, so that the jitter of a boat
+  lying still adds few crossings. Only a stretch's first and last 500 steps are searched.
 - A best fit is offered to the nearest 30 s, and only where three or more crossings show a clear dip.
 - None is offered if another of the slider's offsets, over 15 minutes from the best, has a mismatch
   no larger than the best's plus a quarter plus 5 mm. An offset has no mismatch if it compares under
@@ -291,12 +292,28 @@ another opens 50,000 soundings.
 
 ### Saving
 
-- The survey outlasts a reload if it fits the browser's 5 MB or so. If not, the page says so. Each
+- The survey outlasts a reload if it fits the browser's 5 MB or so. If not, the page warns you. Each
   text then comes back as you last left it, or empty, with a notice that it was lost until you
   replace it. A browser that has never had room to save anything opens on the example.
 - The edits all come back, or else none does, with a notice that they were lost until you dismiss it
   or make another. A browser that has refused every write since before there were edits gives no
   such notice. Starting a new survey clears them, and asks first.
+
+## Known limits
+
+- A title with separators, such as `Level,Chart Datum`, can be taken for a heading.
+- A gauge's code of 9.99 is believed.
+- Near a run's end, a lone false echo on a slightly uneven slope can be kept, and so can a step
+  within twice the limit.
+- A burst of false echoes that's longer than the neighbors is kept, and pasting a log twice doubles
+  each burst.
+- A boat that swings on a mooring flatters the crossings' score.
+- A crossing can be missed where two passes share a position.
+- The crossings' table sorts negative eastings backward.
+- Dozens of passes over one line make changes to the spike settings slow.
+- The clock's slider keeps the last survey's range until a reload.
+- Files that are opened over the example keep its settings and its other texts.
+- In a full browser, a reload brings back older settings with no notice.
 
 ## The code
 
