@@ -1,7 +1,7 @@
 import test_tabs { css, open_tab, role }
 import ./input/pasted { Pasted }
 import ./output/wording { full_time }
-import ./small_survey {
+import ./page_steps {
   download, enter, listed_edits, open_screen, open_small_survey, open_with, type_edit,
 }
 

@@ -5,9 +5,9 @@ import ./end_to_end { exported }
 import ./example
 import ./input/pasted { Pasted }
 import ./input/readers { read_soundings }
+import ./page_steps { download, enter, open_screen, open_with, table_rows, type_edit }
 import ./rules/edits { Edit, key_of }
 import ./rules/settings { Settings }
-import ./small_survey { download, enter, open_screen, open_with, table_rows, type_edit }
 
 const off = Settings {}
 const on = Settings { follows_heading: true }

@@ -4,8 +4,9 @@ import random
 import test_tabs { BrowserTab }
 import ./example
 import ./output/report { Entry, csv_file }
+import ./page_steps { download, open_with, type_edit }
 import ./rules/edits { SoundingKey, key_of }
-import ./small_survey { along_a, download, open_with, over_a_pipe, over_weed, type_edit }
+import ./small_survey { along_a, over_a_pipe, over_weed }
 
 // The tide rises a millimeter a second until 10:10, and then the gauge is silent for an hour.
 const gauge_text =

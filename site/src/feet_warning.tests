@@ -1,7 +1,7 @@
 // The warning that a text may not be in meters.
 import test_tabs { BrowserTab, css }
 import ./input/pasted { Pasted }
-import ./small_survey { download, open_with }
+import ./page_steps { download, open_with }
 
 with test_tabs
 

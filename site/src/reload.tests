@@ -2,9 +2,8 @@
 import random
 import test_tabs { BrowserTab, css, open_tab }
 import ./input/pasted { Pasted, Source }
-import ./small_survey {
-  edit_rows, enter, lines, listed_edits, open_screen, open_with, over_a_pipe, tide, type_edit,
-}
+import ./page_steps { edit_rows, enter, listed_edits, open_screen, open_with, type_edit }
+import ./small_survey { lines, over_a_pipe, tide }
 
 with test_tabs
 

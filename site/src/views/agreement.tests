@@ -1,6 +1,7 @@
 import test_tabs { css }
 import ../input/pasted { Pasted }
-import ../small_survey { enter, lines, open_small_survey, open_with, soundings, tide }
+import ../page_steps { enter, open_small_survey, open_with }
+import ../small_survey { lines, soundings, tide }
 
 with test_tabs
 

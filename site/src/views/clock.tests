@@ -1,7 +1,7 @@
 import test_tabs { css, open_tab }
 import ../example
 import ../input/pasted { Pasted }
-import ../small_survey { download, enter, open_small_survey, open_with }
+import ../page_steps { download, enter, open_small_survey, open_with }
 
 with test_tabs
 

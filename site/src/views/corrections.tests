@@ -1,5 +1,5 @@
 import test_tabs { css }
-import ../small_survey { enter, open_small_survey }
+import ../page_steps { enter, open_small_survey }
 
 with test_tabs
 

@@ -1,5 +1,5 @@
 import test_tabs { role }
-import ../small_survey { enter, open_small_survey, table_rows }
+import ../page_steps { enter, open_small_survey, table_rows }
 
 with test_tabs
 

@@ -1,5 +1,6 @@
 import test_tabs { css, open_tab }
-import ../small_survey { enter, lines, open_small_survey, soundings, tide }
+import ../page_steps { enter, open_small_survey }
+import ../small_survey { lines, soundings, tide }
 
 with test_tabs
 

@@ -1,11 +1,11 @@
 import test_tabs { BrowserTab, css, open_tab, role }
 import ../example
 import ../input/pasted { Pasted, Source }
-import ../rules/settings { Settings }
-import ../small_survey {
-  download, edit_rows, enter, listed_edits, open_screen, open_with, over_a_pipe, over_weed,
-  table_rows, type_edit,
+import ../page_steps {
+  download, edit_rows, enter, listed_edits, open_screen, open_with, table_rows, type_edit,
 }
+import ../rules/settings { Settings }
+import ../small_survey { over_a_pipe, over_weed }
 
 with test_tabs
 

@@ -1,8 +1,7 @@
 import test_tabs { BrowserTab, css }
 import ../input/pasted { Pasted }
-import ../small_survey {
-  download, enter, lines, open_small_survey, open_with, soundings, table_rows, tide, type_edit,
-}
+import ../page_steps { download, enter, open_small_survey, open_with, table_rows, type_edit }
+import ../small_survey { lines, soundings, tide }
 
 with test_tabs
 

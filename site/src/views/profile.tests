@@ -1,9 +1,10 @@
 import test_tabs { css, role }
 import ../input/pasted { Pasted }
-import ../small_survey {
-  click_in, download, edit_rows, listed_edits, open_screen, over_a_pipe, over_weed, table_rows,
-  enter, lines, open_small_survey, open_with, soundings, tide, type_edit,
+import ../page_steps {
+  click_in, download, edit_rows, enter, listed_edits, open_screen, open_small_survey, open_with,
+  table_rows, type_edit,
 }
+import ../small_survey { lines, over_a_pipe, over_weed, soundings, tide }
 
 with test_tabs
 

@@ -1,6 +1,6 @@
 import test_tabs { css, role }
 import ../input/pasted { Pasted }
-import ../small_survey { edit_rows, enter, open_small_survey, open_with, table_rows }
+import ../page_steps { edit_rows, enter, open_small_survey, open_with, table_rows }
 
 with test_tabs
 

@@ -1,6 +1,6 @@
 import test_tabs { css }
 import ../input/pasted { Pasted }
-import ../small_survey { click_in, edit_rows, enter, open_small_survey, open_with, type_edit }
+import ../page_steps { click_in, edit_rows, enter, open_small_survey, open_with, type_edit }
 
 with test_tabs
 
