@@ -3,11 +3,13 @@ import json
 import test_tabs { BrowserTab, css, open_blank_tab, role }
 import ./end_to_end { exported }
 import ./example
+import ./fates { fates_of }
 import ./input/pasted { Pasted }
 import ./input/readers { read_soundings }
 import ./page_steps { download, enter, open_screen, open_with, table_rows, type_edit }
 import ./rules/edits { Edit, key_of }
 import ./rules/settings { Settings }
+import ./small_survey { steady_tide }
 
 const off = Settings {}
 const on = Settings { follows_heading: true }
@@ -22,7 +24,7 @@ fn pass(minute: Int, positions: [(Int, Int)], depth: Str = "5") -> List<Text> {
 
 // Unless others are given, A runs east and B runs north across its middle.
 fn survey_of(rows: [Text], lines: Str = "A,0,0,100,0\nB,50,-50,50,50") -> Pasted {
-  Pasted { soundings: rows.join("\n"), tide: "2026-09-14 10:00,1.0\n2026-09-14 10:20,1.0", lines }
+  Pasted { soundings: rows.join("\n"), tide: steady_tide, lines }
 }
 
 const eastward: List<(Int, Int)> = [(46, 3), (48, 3), (50, 3), (52, 3), (54, 3)]
@@ -33,10 +35,7 @@ fn two_passes() -> List<Text> { pass(0, eastward) + pass(5, northward, depth: "5
 
 // The letter of each row's line, in the order of the rows, with a dash for a reject.
 fn lines_of(pasted: Pasted, settings: Settings, edits: [Edit] = []) -> Text {
-  files = exported(pasted, settings, edits)
-  fates = files.levels.map(level => (level.source_row, copy level.line))
-    + files.rejects.map(reject => (reject.row, Text("-")))
-  fates.sorted().map(fate => fate.1).join("")
+  fates_of(pasted, :line_only, settings, edits).join("")
 }
 
 fn levels_of(pasted: Pasted) -> List<Text> {

@@ -3,10 +3,13 @@ import csv
 import random
 import test_tabs { BrowserTab }
 import ./example
+import ./fates { fates_of }
 import ./output/report { Entry, csv_file }
 import ./page_steps { download, open_with, type_edit }
 import ./rules/edits { SoundingKey, key_of }
-import ./small_survey { along_a, over_a_pipe, over_weed }
+import ./small_survey {
+  along_a, gauge_with, on_line_a, one_sounding, over_a_pipe, over_weed, steady_tide,
+}
 
 // The tide rises a millimeter a second until 10:10, and then the gauge is silent for an hour.
 const gauge_text =
@@ -141,41 +144,27 @@ test "every sounding has the same fate, however each row ends" (rows: List<(Kind
   expect fates_in(csv_file([], files.levels), csv_file([], files.rejects)) == expected_fates(kinds)
 }
 
-// What becomes of each row of a log, with one line that runs east from 0,0.
-fn fates_of(
-  soundings: Str,
-  tide: Str = "2026-09-14 10:00,1.0\n2026-09-14 10:20,1.0",
-  settings: Settings = Settings {},
-) -> List<Text> {
-  files = exported(Pasted { soundings, tide, lines: "A,0,0,100,0" }, settings)
-  levels = files.levels.map(row => "{row.source_row}: {row.bed_level_m} at {row.chainage_m}")
-  levels + files.rejects.map(reject => "{reject.row}: {reject.reason}. {reject.detail}")
-}
-
-fn gauge_with(height: Str) -> Text {
-  "2026-09-14 10:00,1.0\n2026-09-14 10:10,{height}\n2026-09-14 10:20,1.2"
-}
-
 test "a gauge's code for no reading isn't a tide, and leaves a gap" {
   (sounding, tide) = ("2026-09-14 10:08,10,0,5", gauge_with(each("-9.99", "-9")))
-  expect fates_of(sounding, tide: tide) == ["1: -3.920 at 10.000"]
-  expect fates_of(sounding, tide: tide, settings: Settings { longest_gap: 15 })
+  expect fates_of(on_line_a(sounding, gauge: tide)) == ["1: -3.920 at 10.000"]
+  expect fates_of(on_line_a(sounding, gauge: tide), settings: Settings { longest_gap: 15 })
     == ["1: Tide gap. The gauge was silent for 20 min from 2026-09-14 10:00:00."]
-  expect fates_of(sounding, tide: gauge_with("-8.9")) == ["1: -11.920 at 10.000"]
+  expect fates_of(on_line_a(sounding, gauge: gauge_with("-8.9"))) == ["1: -11.920 at 10.000"]
 }
 
 const in_feet = "Unreadable. The heading says feet, but lengths have to be in meters."
 
 test "a heading in a comment gives the columns and their units" {
   row = "2026-09-14 10:00:00,0,10,5"
-  expect fates_of("# time,y,x,depth\n{row}") == ["2: -4.000 at 10.000"]
-  expect fates_of("# time,y,x,depth_ft\n{row}") == ["2: {in_feet}"]
+  expect fates_of(on_line_a("# time,y,x,depth\n{row}")) == ["2: -4.000 at 10.000"]
+  expect fates_of(on_line_a("# time,y,x,depth_ft\n{row}")) == ["2: {in_feet}"]
 }
 
 test "a name that's followed by meters is known" {
-  expect fates_of("Time,Easting,Northing,Raw depth (meters),Depth\n2026-09-14 10:00:00,10,0,5,4")
-    == ["2: -4.000 at 10.000"]
-  expect fates_of("time,y (meters),x (meters),depth\n2026-09-14 10:00:00,0,10,5")
+  expect fates_of(
+    on_line_a("Time,Easting,Northing,Raw depth (meters),Depth\n2026-09-14 10:00:00,10,0,5,4")
+  ) == ["2: -4.000 at 10.000"]
+  expect fates_of(on_line_a("time,y (meters),x (meters),depth\n2026-09-14 10:00:00,0,10,5"))
     == ["2: -4.000 at 10.000"]
 
   rivals = read_tide("Time,Tide,Water level (metres)\n2026-09-14 10:00,1.0,1.2")
@@ -185,16 +174,16 @@ test "a name that's followed by meters is known" {
 }
 
 test "a column that starts with north isn't taken for the easting" {
-  expect fates_of("time,north_osgb,east_osgb,depth\n2026-09-14 10:00:00,0,10,5") == [
+  expect fates_of(on_line_a("time,north_osgb,east_osgb,depth\n2026-09-14 10:00:00,0,10,5")) == [
     "2: Unreadable. “east_osgb” can't be taken for the northing. Rename that column to say what it is.",
   ]
-  expect fates_of("time,east_osgb,north_osgb,depth\n2026-09-14 10:00:00,10,0,5")
+  expect fates_of(on_line_a("time,east_osgb,north_osgb,depth\n{one_sounding}"))
     == ["2: -4.000 at 10.000"]
 }
 
 test "a heading under a title puts the northing first" {
-  expect fates_of("Harbour\nTime,Northing,Easting,Z\n2026-09-14 10:00:00,0,10,5")
-    == ["3: -4.000 at 10.000", "1: Unreadable. Expected 4 columns, but found 1."]
+  expect fates_of(on_line_a("Harbour\nTime,Northing,Easting,Z\n2026-09-14 10:00:00,0,10,5"))
+    == ["1: Unreadable. Expected 4 columns, but found 1.", "3: -4.000 at 10.000"]
 }
 
 test "no reading is used under a row of units in feet" {
@@ -216,7 +205,7 @@ test "no sounding is used under a row of units in feet" {
     "Date Time Easting Northing Depth\nm m ft\n2026-09-14 10:00:00 10 0 15",
   )
 
-  expect fates_of(log) == ["2: {in_feet}", "3: {in_feet}"]
+  expect fates_of(on_line_a(log)) == ["2: {in_feet}", "3: {in_feet}"]
 }
 
 test "a row of units may give centimeters for the heave, but not inches for the depth" {
@@ -225,36 +214,30 @@ test "a row of units may give centimeters for the heave, but not inches for the 
     m,m,m,cm,yyyy-mm-dd,hh:mm:ss
     10,0,5,3,2026-09-14,10:00:00
     """
-  expect brief_fates_of(heave) == ["3: -4.000 at 10.000", "2: Unreadable"]
-  expect fates_of("time x y depth\nUTC m m in\n2026-09-14 10:00:00 10 0 150").last()
+  expect fates_of(on_line_a(heave), :in_brief) == ["2: Unreadable", "3: -4.000 at 10.000"]
+  expect fates_of(on_line_a("time x y depth\nUTC m m in\n2026-09-14 10:00:00 10 0 150")).last()
     == "3: Unreadable. The heading says inches, but lengths have to be in meters."
-}
-
-// As fates_of does, but without the rejects' details.
-fn brief_fates_of(soundings: Str) -> List<Text> {
-  fates_of(soundings).map(fate => Text(fate.cut_text(". ").0))
 }
 
 test "a note in the log is the only row that's lost" {
   log = "2026-09-14 10:00:03,6,0,5\nWeed in the channel\n2026-09-14 10:00:04,8,0,5"
-  expect brief_fates_of(log.replace(",", each(",", " ")))
-    == ["1: -4.000 at 6.000", "3: -4.000 at 8.000", "2: Unreadable"]
+  expect fates_of(on_line_a(log.replace(",", each(",", " "))), :in_brief)
+    == ["1: -4.000 at 6.000", "2: Unreadable", "3: -4.000 at 8.000"]
 }
 
 test "a title over the log is the only row that's lost" {
   title =
     each("Survey in Portland Harbour", "All depths in metres", "Depth survey of Portland harbour")
-  expect brief_fates_of("{title}\n2026-09-14 10:00:00,10,0,5")
-    == ["2: -4.000 at 10.000", "1: Unreadable"]
+  expect fates_of(on_line_a("{title}\n{one_sounding}"), :in_brief)
+    == ["1: Unreadable", "2: -4.000 at 10.000"]
 }
 
 test "a title or a note costs the gauge no reading" {
-  (first, second) = ("2026-09-14 10:00,1.0", "2026-09-14 10:20,1.0")
   sheet = read_tide(
     each(
-      "Tide gauge\n{first}\n{second}",
-      "Portland tide readings\n{first}\n{second}",
-      "{first}\nGauge back in\n{second}",
+      "Tide gauge\n{steady_tide}",
+      "Portland tide readings\n{steady_tide}",
+      steady_tide.replace("\n", "\nGauge back in\n"),
     )
   )
 
@@ -262,15 +245,15 @@ test "a title or a note costs the gauge no reading" {
 }
 
 test "a remark that happens to name the gauge's columns is still a comment" {
-  tide = "# tide level at time of survey\n2026-09-14 10:00,1.0\n2026-09-14 10:20,1.0"
-  expect fates_of("2026-09-14 10:00:00,10,0,5", tide: tide) == ["1: -4.000 at 10.000"]
+  tide = "# tide level at time of survey\n{steady_tide}"
+  expect fates_of(on_line_a(one_sounding, gauge: tide)) == ["1: -4.000 at 10.000"]
 }
 
 test "a row that gives its own unit as feet is left out, and the next is read" {
   log = "time,x,y,depth,unit\n2026-09-14 10:00:00,10,0,15,ft\n2026-09-14 10:00:01,12,0,5,m"
-  expect fates_of(log) == [
-    "3: -4.000 at 12.000",
+  expect fates_of(on_line_a(log)) == [
     "2: Unreadable. The row says feet, but lengths have to be in meters.",
+    "3: -4.000 at 12.000",
   ]
 }
 
@@ -293,44 +276,45 @@ fn keys_in(pasted: Pasted, first: Int, last: Int) -> List<SoundingKey> {
   log.items.filter(sounding => first <= sounding.row <= last).map(key_of)
 }
 
-// Each row's bed level or its reason, in the order of the rows.
-fn edited_fates(pasted: Pasted, edits: [Edit], settings: Settings = Settings {}) -> List<Text> {
-  files = exported(pasted, settings, edits)
-  fates = files.levels.map(level => (level.source_row, "{level.bed_level_m}"))
-    + files.rejects.map(reject => (reject.row, reject.reason))
-  fates.sorted().map(fate => fate.1)
-}
-
 test "kept soundings aren't spikes, whatever the settings" {
   pipe = over_a_pipe()
   kept = [Edit { change: :keep(keys_in(pipe, 5, 6)) }]
-  expect edited_fates(pipe, [])[3..7] == ["-4.000", "Spike", "Spike", "-4.000"]
-  expect edited_fates(pipe, kept)[3..7] == ["-4.000", "-3.000", "-3.000", "-4.000"]
-  expect edited_fates(pipe, kept, Settings { spike_limit: 0.1, sensor_depth: 0.5 })[3..7]
-    == ["-4.500", "-3.500", "-3.500", "-4.500"]
+  expect fates_of(pipe, :level_only)[3..7] == ["-4.000", "Spike", "Spike", "-4.000"]
+  expect fates_of(pipe, :level_only, edits: kept)[3..7] == ["-4.000", "-3.000", "-3.000", "-4.000"]
+  expect fates_of(
+    pipe,
+    :level_only,
+    settings: Settings { spike_limit: 0.1, sensor_depth: 0.5 },
+    edits: kept,
+  )[3..7] == ["-4.500", "-3.500", "-3.500", "-4.500"]
 }
 
 test "rejecting weed leaves its neighbor alone, and the later edit wins" {
   weed = over_weed()
   rejected = Edit { change: :reject(keys_in(weed, 5, 7)), note: "Weed" }
   kept = Edit { change: :keep(keys_in(weed, 6, 6)) }
-  expect edited_fates(weed, [rejected])[4..8] == ["By hand", "By hand", "By hand", "-1.000"]
-  expect edited_fates(weed, [rejected, kept])[4..8] == ["By hand", "-1.000", "By hand", "-1.000"]
-  expect edited_fates(weed, [kept, rejected]) == edited_fates(weed, [rejected])
+  expect fates_of(weed, :level_only, edits: [rejected])[4..8]
+    == ["By hand", "By hand", "By hand", "-1.000"]
+  expect fates_of(weed, :level_only, edits: [rejected, kept])[4..8]
+    == ["By hand", "-1.000", "By hand", "-1.000"]
+  expect fates_of(weed, :level_only, edits: [kept, rejected])
+    == fates_of(weed, :level_only, edits: [rejected])
 }
 
 test "a kept sounding can be rejected for any other reason, and by hand ranks after no bottom" {
   var pasted = along_a([5, 5, 5, 5, 4, 0, 5, 5, 5, 5])
   pasted.soundings = pasted.soundings.replace(",8,0,", ",8,12,")
   kept = Edit { change: :keep(keys_in(pasted, 1, 10)) }
-  expect edited_fates(pasted, [])[4..6] == ["Spike", "No bottom"]
-  expect edited_fates(pasted, [kept])[4..6] == ["Off line", "No bottom"]
+  expect fates_of(pasted, :level_only)[4..6] == ["Spike", "No bottom"]
+  expect fates_of(pasted, :level_only, edits: [kept])[4..6] == ["Off line", "No bottom"]
 
   pasted.tide = pasted.tide.replace("10:20", "10:30")
-  expect edited_fates(pasted, [kept]).join(",")
+  expect fates_of(pasted, :level_only, edits: [kept]).join(",")
     == "-4.000,{"Tide gap,".repeat(4)}No bottom{",Tide gap".repeat(4)}"
-  expect edited_fates(pasted, [kept, Edit { change: :reject(keys_in(pasted, 5, 6)) }])[4..6]
-    == ["By hand", "No bottom"]
+  expect fates_of(pasted, :level_only, edits: [
+    kept,
+    Edit { change: :reject(keys_in(pasted, 5, 6)) },
+  ])[4..6] == ["By hand", "No bottom"]
 }
 
 test "a reject's detail is its note, which can't run as a formula" {
@@ -345,21 +329,16 @@ test "a reject's detail is its note, which can't run as a formula" {
 }
 
 test "a struck reading gives no tide, leaves a gap and disputes nothing" {
-  var pasted = Pasted {
-    soundings: "2026-09-14 10:08,10,0,5",
-    tide: gauge_with("0"),
-    lines: "A,0,0,100,0",
-  }
-
+  var pasted = on_line_a("2026-09-14 10:08,10,0,5", gauge: gauge_with("0"))
   struck = [Edit { change: :strike_out([read_tide(pasted.tide).items[1]]) }]
   strict = Settings { longest_gap: 15 }
-  expect edited_fates(pasted, []) == ["-4.800"]
-  expect edited_fates(pasted, struck) == ["-3.920"]
-  expect edited_fates(pasted, struck, strict) == ["Tide gap"]
+  expect fates_of(pasted, :level_only) == ["-4.800"]
+  expect fates_of(pasted, :level_only, edits: struck) == ["-3.920"]
+  expect fates_of(pasted, :level_only, settings: strict, edits: struck) == ["Tide gap"]
 
   pasted.tide.add("\n2026-09-14 10:10,1.5")
-  expect edited_fates(pasted, struck, strict) == ["-3.600"]
-  expect edited_fates(pasted, []) == ["-3.920"]
+  expect fates_of(pasted, :level_only, settings: strict, edits: struck) == ["-3.600"]
+  expect fates_of(pasted, :level_only) == ["-3.920"]
 }
 
 test "the page downloads the very rows that the claims are about, after edits" with test_tabs {
@@ -390,7 +369,7 @@ test "edits change only the rows that they cover, and the last to cover a row de
   ranges: List<(RowNumber, RowNumber, Bool)>,
 ) {
   pasted = along_a(depths.map(depth => Int(depth)))
-  var edits = List<Edit>(), model = edited_fates(pasted, [])
+  var edits = List<Edit>(), model = fates_of(pasted, :level_only)
   for (first, last, keeps) in ranges {
     keys = keys_in(pasted, first, last)
     edits.push(Edit { change: if keeps { :keep(keys) } else { :reject(keys) } })
@@ -401,5 +380,5 @@ test "edits change only the rows that they cover, and the last to cover a row de
     }
   }
 
-  expect edited_fates(pasted, edits) == model
+  expect fates_of(pasted, :level_only, edits: edits) == model
 }

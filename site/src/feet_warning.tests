@@ -2,16 +2,9 @@
 import test_tabs { BrowserTab, css }
 import ./input/pasted { Pasted }
 import ./page_steps { download, open_with }
+import ./small_survey { on_line_a, one_sounding }
 
 with test_tabs
-
-const sounding = "2026-09-14 10:00:00,10,0,5"
-
-const plain = Pasted {
-  soundings: sounding,
-  tide: "2026-09-14 10:00,1.0\n2026-09-14 10:20,1.0",
-  lines: "A,0,0,100,0",
-}
 
 // Data and Export each warn of just these rows, and the one level is as it would be without them.
 fn expect_warnings(tab: BrowserTab, rows: [Str]) {
@@ -34,17 +27,18 @@ fn expect_warnings(tab: BrowserTab, rows: [Str]) {
 test "Data and Export warn of soundings that may be in feet" {
   set_time_limit(120s)
   (soundings, row) = each(
-    ("# Depths in feet\n{sounding}", 1),
-    ("UTC,m,m,ft\ntime,x,y,depth\n{sounding}", 1),
-    ("time,x,y,depth,depth_unit\n{sounding},ft", 2),
-    ("Harbour\nDepths in fathoms\n# Or feet\n{sounding}", 2),
+    ("# Depths in feet\n{one_sounding}", 1),
+    ("UTC,m,m,ft\ntime,x,y,depth\n{one_sounding}", 1),
+    ("time,x,y,depth,depth_unit\n{one_sounding},ft", 2),
+    ("Harbour\nDepths in fathoms\n# Or feet\n{one_sounding}", 2),
   )
 
-  expect_warnings(open_with(Pasted { ..plain, soundings }), ["{row} of the soundings"])
+  expect_warnings(open_with(on_line_a(soundings)), ["{row} of the soundings"])
 }
 
 test "the gauge and the plan get a warning each, and the file doesn't change" {
   set_time_limit(120s)
+  plain = on_line_a(one_sounding)
   tab = open_with(Pasted {
     ..plain,
     tide: "# Heights in FEET\n{plain.tide}",
@@ -60,9 +54,9 @@ test "the gauge and the plan get a warning each, and the file doesn't change" {
 test "there's no warning for a draft, or if no row at or below the word is used" {
   set_time_limit(120s)
   soundings = each(
-    "# Depths in meters, draft not applied\n{sounding}",
-    "{sounding}\n# Now in feet\n2026-09-14 10:00:01,12,0,deep",
+    "# Depths in meters, draft not applied\n{one_sounding}",
+    "{one_sounding}\n# Now in feet\n2026-09-14 10:00:01,12,0,deep",
   )
 
-  expect_warnings(open_with(Pasted { ..plain, soundings }), [])
+  expect_warnings(open_with(on_line_a(soundings)), [])
 }

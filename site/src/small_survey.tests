@@ -33,14 +33,26 @@ pub const soundings = """
   2026-09-14 11:30:00,30,45,7.50
   """
 
-// The soundings are a second and 2 m apart along one line, under a steady tide of 1 m.
+// The gauge stands at 1 m from 10:00 to 10:20.
+pub const steady_tide = "2026-09-14 10:00,1.0\n2026-09-14 10:20,1.0"
+
+// The gauge reads 1.0 at 10:00, this height at 10:10, and 1.2 at 10:20.
+pub fn gauge_with(height: Str) -> Text {
+  "2026-09-14 10:00,1.0\n2026-09-14 10:10,{height}\n2026-09-14 10:20,1.2"
+}
+
+// On line A under the steady tide, this is 10 m along with a bed level of -4.
+pub const one_sounding = "2026-09-14 10:00:00,10,0,5"
+
+// The only line is A, which runs east from 0,0.
+pub fn on_line_a(log: Str, gauge: Str = steady_tide) -> Pasted {
+  Pasted { soundings: log, tide: gauge, lines: "A,0,0,100,0" }
+}
+
+// The soundings are a second and 2 m apart.
 pub fn along_a(depths: [Int]) -> Pasted {
   rows = List.filled_by(depths.size, i => "2026-09-14 10:00:{i.zero_pad(2)},{i * 2},0,{depths[i]}")
-  Pasted {
-    soundings: rows.join("\n"),
-    tide: "2026-09-14 10:00,1.0\n2026-09-14 10:20,1.0",
-    lines: "A,0,0,100,0",
-  }
+  on_line_a(rows.join("\n"))
 }
 
 // Rows 5 and 6 are taken for spikes.

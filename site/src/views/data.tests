@@ -1,6 +1,6 @@
 import test_tabs { css, open_tab }
 import ../page_steps { enter, open_small_survey }
-import ../small_survey { lines, soundings, tide }
+import ../small_survey { gauge_with, lines, soundings, tide }
 
 with test_tabs
 
@@ -98,7 +98,7 @@ test "a file whose rows end in a bare CR has all of its soundings read, and show
 test "a gauge's code for no reading is listed with its reason" {
   tab = open_small_survey()
   tab.click("Data")
-  tab.type("Tide gauge text", "2026-09-14 10:00,1.0\n2026-09-14 10:10,-9.99\n2026-09-14 10:20,1.2")
+  tab.type("Tide gauge text", gauge_with("-9.99"))
   expect tab.texts(css(".source-tide .findings li")) == [
     "2 readings read, 1 row not used",
     "Row 2: A height of -9.99 m is taken for a code for “no reading”, as is any of -9 m or lower.",

@@ -5,7 +5,7 @@ import ../page_steps {
   download, edit_rows, enter, listed_edits, open_screen, open_with, table_rows, type_edit,
 }
 import ../rules/settings { Settings }
-import ../small_survey { over_a_pipe, over_weed }
+import ../small_survey { gauge_with, on_line_a, over_a_pipe, over_weed }
 
 with test_tabs
 
@@ -125,8 +125,8 @@ fn missing_on_export(tab: BrowserTab) -> List<Text> {
 
 test "a struck reading is listed under Data, and its rival is used in its place" {
   set_time_limit(120s)
-  tide = "2026-09-14 10:00,1.0\n2026-09-14 10:10,0\n2026-09-14 10:20,1.2"
-  tab = open_with(Pasted { soundings: "2026-09-14 10:08,10,0,5", tide, lines: "A,0,0,100,0" })
+  tide = gauge_with("0")
+  tab = open_with(on_line_a("2026-09-14 10:08,10,0,5", gauge: tide))
   type_edit(tab, :strike_out, "2")
   expect levels(tab) == ["-3.920"] and edit_rows(tab) == ["# Edit: struck out gauge readings 2"]
 

@@ -1,6 +1,6 @@
 import test_tabs { css }
-import ../input/pasted { Pasted }
 import ../page_steps { click_in, edit_rows, enter, open_small_survey, open_with, type_edit }
+import ../small_survey { gauge_with, on_line_a }
 
 with test_tabs
 
@@ -31,8 +31,7 @@ test "the clock offset slides the soundings along the record" {
 
 test "a reading that's clicked can be struck out, and is then marked" {
   set_time_limit(120s)
-  tide = "2026-09-14 10:00,1.0\n2026-09-14 10:10,0\n2026-09-14 10:20,1.2"
-  tab = open_with(Pasted { soundings: "2026-09-14 10:08,10,0,5", tide, lines: "A,0,0,100,0" })
+  tab = open_with(on_line_a("2026-09-14 10:08,10,0,5", gauge: gauge_with("0")))
   expect tab.texts(css(".total dd")) == ["-4.800"] and not tab.is_visible("Struck out")
   click_in(tab, ".tide .chart", 520, 700)
   expect tab.texts(css(".pick-bar p")) == ["1 gauge reading picked: row 2"]
