@@ -4,9 +4,10 @@ import random
 import test_tabs { BrowserTab }
 import ./example
 import ./fates { fates_of }
+import ./input/helpers { says_feet }
 import ./output/report { Entry, csv_file }
 import ./page_steps { download, open_with, type_edit }
-import ./rules/edits { SoundingKey, key_of }
+import ./rules/edits { SoundingKey }
 import ./small_survey {
   along_a, gauge_with, on_line_a, one_sounding, over_a_pipe, over_weed, steady_tide,
 }
@@ -152,12 +153,10 @@ test "a gauge's code for no reading isn't a tide, and leaves a gap" {
   expect fates_of(on_line_a(sounding, gauge: gauge_with("-8.9"))) == ["1: -11.920 at 10.000"]
 }
 
-const in_feet = "Unreadable. The heading says feet, but lengths have to be in meters."
-
 test "a heading in a comment gives the columns and their units" {
   row = "2026-09-14 10:00:00,0,10,5"
   expect fates_of(on_line_a("# time,y,x,depth\n{row}")) == ["2: -4.000 at 10.000"]
-  expect fates_of(on_line_a("# time,y,x,depth_ft\n{row}")) == ["2: {in_feet}"]
+  expect fates_of(on_line_a("# time,y,x,depth_ft\n{row}")) == ["2: Unreadable. {says_feet}"]
 }
 
 test "a name that's followed by meters is known" {
@@ -184,39 +183,6 @@ test "a column that starts with north isn't taken for the easting" {
 test "a heading under a title puts the northing first" {
   expect fates_of(on_line_a("Harbour\nTime,Northing,Easting,Z\n2026-09-14 10:00:00,0,10,5"))
     == ["1: Unreadable. Expected 4 columns, but found 1.", "3: -4.000 at 10.000"]
-}
-
-test "no reading is used under a row of units in feet" {
-  sheet = read_tide(
-    each(
-      "time,height\nUTC,ft,\n2026-09-14 10:00,3.0,\n2026-09-14 10:20,3.0,",
-      "Height,Date,Time\nft,yyyy-mm-dd,hh:mm\n3.0,2026-09-14,10:00\n3.0,2026-09-14,10:20",
-    )
-  )
-
-  expect sheet.items == []
-  expect sheet.bad_rows.map(bad => "Unreadable. {bad.problem}") == [in_feet, in_feet, in_feet]
-}
-
-test "no sounding is used under a row of units in feet" {
-  log = each(
-    "Depth,Easting,Northing,Date,Time\nft,m,m,yyyy-mm-dd,hh:mm:ss\n15,10,0,2026-09-14,10:00:00",
-    "Time,x,y,depth,remark\nUTC,m,m,ft\n2026-09-14 10:00:00,10,0,15,ok",
-    "Date Time Easting Northing Depth\nm m ft\n2026-09-14 10:00:00 10 0 15",
-  )
-
-  expect fates_of(on_line_a(log)) == ["2: {in_feet}", "3: {in_feet}"]
-}
-
-test "a row of units may give centimeters for the heave, but not inches for the depth" {
-  heave = """
-    Easting,Northing,Depth,Heave,Date,Time
-    m,m,m,cm,yyyy-mm-dd,hh:mm:ss
-    10,0,5,3,2026-09-14,10:00:00
-    """
-  expect fates_of(on_line_a(heave), :in_brief) == ["2: Unreadable", "3: -4.000 at 10.000"]
-  expect fates_of(on_line_a("time x y depth\nUTC m m in\n2026-09-14 10:00:00 10 0 150")).last()
-    == "3: Unreadable. The heading says inches, but lengths have to be in meters."
 }
 
 test "a note in the log is the only row that's lost" {
@@ -247,14 +213,6 @@ test "a title or a note costs the gauge no reading" {
 test "a remark that happens to name the gauge's columns is still a comment" {
   tide = "# tide level at time of survey\n{steady_tide}"
   expect fates_of(on_line_a(one_sounding, gauge: tide)) == ["1: -4.000 at 10.000"]
-}
-
-test "a row that gives its own unit as feet is left out, and the next is read" {
-  log = "time,x,y,depth,unit\n2026-09-14 10:00:00,10,0,15,ft\n2026-09-14 10:00:01,12,0,5,m"
-  expect fates_of(on_line_a(log)) == [
-    "2: Unreadable. The row says feet, but lengths have to be in meters.",
-    "3: -4.000 at 12.000",
-  ]
 }
 
 test "an hour may have one digit, and the date and the time may both be headed as UTC" {

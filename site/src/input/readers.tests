@@ -1,8 +1,7 @@
 import random
 import ../output/wording { full_time }
 import ../rules/units { Meters }
-
-fn problems(bad_rows: [BadRow]) -> List<Text> { bad_rows.map(bad => "{bad.row}: {bad.problem}") }
+import ./helpers { Few, figures_in, has_the_reading, problems }
 
 test "soundings are put in order of time, and keep their rows" {
   sheet = read_soundings("1970-01-01 00:00:02,10,20,5.0006\n1970-01-01 00:00:01,11,21,6")
@@ -20,7 +19,7 @@ test "a sounding that can't be read says why" {
     2026-09-14 08:30,1,2,
     2026-09-14 08:30,1,2,1e300
     """
-  expect problems(read_soundings(text).bad_rows) == [
+  expect problems(read_soundings(text)) == [
     "1: “08:30” isn't a time like 2026-09-14 08:30:00.",
     "2: The easting “east” isn't a number.",
     "3: The northing 1e30 is off any grid.",
@@ -41,7 +40,7 @@ test "tide readings may be unsorted or repeated, but not at odds" {
   sheet = read_tide(text)
   expect tide_record(sheet).readings
     == [Reading { time: 0, height: 1.0 }, Reading { time: 120_000, height: 3.0 }]
-  expect problems(sheet.bad_rows) == [
+  expect problems(sheet) == [
     "2: Another row has a different height for this time.",
     "4: A height of -99 m is more than 50 m from the gauge's zero.",
     "5: Another row has a different height for this time.",
@@ -57,7 +56,7 @@ test "a line needs a length and a name of its own" {
       end: Point { east: 3.0, north: 4.0 },
     },
   ]
-  expect problems(sheet.bad_rows) == [
+  expect problems(sheet) == [
     "2: There's already a line called “A”.",
     "3: The line has no name.",
     "4: The line is under 1 m long. Are its ends in degrees?",
@@ -72,7 +71,7 @@ test "a first line with only negative numbers isn't taken for a heading" {
 test "a sounding that looks like a comment or a heading is still listed" {
   sheet = read_soundings("NaN,NaN,NaN,NaN\n2026-09-14 08:30,1,2,3\n#VALUE!,12,0,5")
   expect sheet.items.map(sounding => sounding.row) == [2]
-  expect problems(sheet.bad_rows) == [
+  expect problems(sheet) == [
     "1: “NaN” isn't a time like 2026-09-14 08:30:00.",
     "3: It starts with #, but looks like data. For a comment, put a space after the #.",
   ]
@@ -81,8 +80,6 @@ test "a sounding that looks like a comment or a heading is still listed" {
 test "a line that was struck out with a # stays out of the plan" {
   expect read_lines("#A,0,0,9,9\n# B,0,0,9,9").items.is_empty()
 }
-
-type Few = Int where 0 <= it <= 3
 
 test "the record holds just the readings that no row disputes, and the rest are listed" (
   rows: List<(Few, Few)>,
@@ -132,89 +129,6 @@ test "a sounding reads back as it was written, whatever the separator and the or
     == [Sounding { row: 2, time, position, depth: Meters.units(depth) }]
 }
 
-test "a length that's headed with another unit isn't read as meters" {
-  expect read_tide("time,Height (cm)\n2026-09-14 08:30,45").items == []
-  expect read_tide("time,height\nUTC,ft\n2026-09-14 08:30,4.5").items == []
-  name = each("Depth (fathoms)", "DepthFt", "Depth (ftUS)", "200kHz (ft)")
-  expect read_soundings("time,easting,northing,{name}\n2026-09-14 08:30,10,20,6").items.is_empty()
-}
-
-// The ways that a file can say what unit its tide is in, above a reading of 4.5.
-fn tides_in(unit: Str) -> List<Text> {
-  capital = "{unit[..1].upper_ascii()}{unit[1..]}"
-  names = [
-    "Height ({unit})", "height_{unit}", "Height{capital}", "height{unit}", "HEIGHT:{capital}",
-    "Pegel NHN [{unit}]", "Pegel{capital}", "1-minute level ({unit})",
-  ]
-
-  headings: List<Text> = names.flat_map(name => [
-    "time,{name}",
-    "Harbor gauge\ntime,{name}",
-    "Harbor gauge\nZeit,{name}",
-    "time,height (m)\n2026-09-14 08:00,1\ntime,{name}",
-  ])
-
-  comments = [
-    "# time,Height ({unit})",
-    "#time,height_{unit}",
-    "## Date,Time,Level{capital}",
-    "# time height{unit}",
-    "Harbor gauge\n# time;Water level [{unit}]\n\n# Calm",
-    "time,height (m)\n2026-09-14 08:00,1\n# time,tide in {unit}",
-  ]
-
-  unit_rows = ["time,height\nUTC,{unit}", "Date,Time,Height\nyyyy-mm-dd,hh:mm,{unit}"]
-  unit_columns = ["time,height,unit", "# time,height,Units"]
-  (headings + comments + unit_rows).map(heading => "{heading}\n2026-09-14,08:30,4.5")
-    + unit_columns.map(heading => "{heading}\n2026-09-14,08:30,4.5,{unit}")
-}
-
-fn has_the_reading(text: Str) -> Bool {
-  read_tide(text).items.any(reading => reading.height == 4.5)
-}
-
-test "however a unit is given, a length is read just if it's meters" {
-  unit = each("m", "meters", "metres")
-  expect tides_in(unit).filter(text => not has_the_reading(text)) == []
-
-  other = each(
-    "ft",
-    "feet",
-    "foot",
-    "ftUS",
-    "usft",
-    "in",
-    "inches",
-    "yd",
-    "yards",
-    "fm",
-    "fathoms",
-    "mm",
-    "millimetres",
-    "cm",
-    "centimeters",
-    "dm",
-    "km",
-  )
-  expect tides_in(other).filter(text => has_the_reading(text)) == []
-  expect not has_the_reading("time,Pegel [cm NHN]\n2026-09-14 08:30,4.5")
-  expect not has_the_reading("# time,Level (US ft MLLW)\n2026-09-14 08:30,4.5")
-}
-
-test "a unit only matters in a length that's used" {
-  heading = each(
-    "Time (yyyy-mm-dd hh:mm),Height",
-    "Time (mm),Height in m",
-    "Time,Height (left staff)",
-    "Date,Time,Height",
-    "Time,Height in Newlyn datum",
-  )
-  expect has_the_reading("{heading}\n2026-09-14 08:30,4.5")
-  expect has_the_reading("time,rain (mm),height\nUTC,mm,m\n2026-09-14 08:30,0,4.5")
-  expect has_the_reading("2026-09-14 08:00,3 ft\n2026-09-14 08:30,4.5")
-  expect read_lines("FM,0,0,9,9\nA,0,0,9,1").items.size == 2
-}
-
 test "of two columns that could be the same thing, the first isn't just taken" {
   row = "2026-09-14 08:30,10,20"
   corrected = read_soundings("time,easting,northing,depth,raw depth\n{row},4.1,6.25")
@@ -223,7 +137,7 @@ test "of two columns that could be the same thing, the first isn't just taken" {
   numbered = read_soundings("N,time,easting,northing,depth\n1,{row},6.25")
   expect numbered.items.map(sounding => sounding.position) == [Point { east: 10.0, north: 20.0 }]
 
-  expect problems(read_tide("time,tide,water level\n2026-09-14 08:30,4.0,4.6").bad_rows)
+  expect problems(read_tide("time,tide,water level\n2026-09-14 08:30,4.0,4.6"))
     == ["2: Both “tide” and “water level” could be the height. Rename the one that isn't."]
 }
 
@@ -231,7 +145,7 @@ test "a column of errors isn't taken for a coordinate" {
   row = "2026-09-14 08:30,0.1,0.2,10,20,6"
   sheet = read_soundings("\u{feff}time,ΔE,ΔN,east,north,depth\u{a0}(m)\n{row}")
   expect sheet.items.map(sounding => sounding.position) == [Point { east: 10.0, north: 20.0 }]
-  expect problems(read_soundings("time,ΔE,ΔN,x,y,depth\n{row}").bad_rows)
+  expect problems(read_soundings("time,ΔE,ΔN,x,y,depth\n{row}"))
     == ["2: Both “ΔN” and “y” could be the northing. Rename the one that isn't."]
 }
 
@@ -262,7 +176,7 @@ fn soundings_under(columns: [(Text, Text)]) -> List<Sounding> {
 test "a semicolon or a tab in a remark or a name doesn't cost the row" {
   remark = each(`"calm; clear"`, "calm; clear", "\t")
   sheet = read_soundings("time,x,y,depth,remark\n2026-09-14 08:30,10,20,6.25,{remark}")
-  expect problems(sheet.bad_rows) == [] and sheet.items.size == 1
+  expect problems(sheet) == [] and sheet.items.size == 1
   expect read_lines("North; outer,0,0,9,9").items.map(line => line.name) == ["North; outer"]
 }
 
@@ -355,21 +269,6 @@ test "a comment changes nothing unless it names every column and is as wide as t
   expect has_the_reading("{above}\n{comment}\n{row}")
 }
 
-test "a row in another unit is listed, and the rest are read as if it weren't there" (
-  rows: List<(Few, Few, Bool)>,
-) {
-  var mixed = "unit,time,height\n", without = "unit,time,height\n"
-  for (minutes, height, is_in_feet) in rows {
-    row = "1970-01-01 00:0{minutes},{height}\n"
-    mixed.add("{if is_in_feet { "ft" } else { "m" }},{row}")
-    without.add(if is_in_feet { "\n" } else { ",{row}" })
-  }
-
-  (sheet, plain) = (read_tide(mixed), read_tide(without))
-  expect sheet.items == plain.items
-  expect sheet.bad_rows.size == plain.bad_rows.size + rows.count(row => row.2)
-}
-
 test "a date's column may be headed in any way that a time's may" {
   (date_zone, time_zone) = (each("", " (UTC)", "_utc", "UTC"), each("", " (UTC)", "_utc", "UTC"))
   heading = "{each("", "# ")}Height,Date{date_zone},Time{time_zone},Flag"
@@ -399,11 +298,6 @@ test "a struck row is listed, and the rest are read as if it weren't there" (
   expect sheet.bad_rows.filter(bad => bad.problem != struck_out) == plain.bad_rows
   expect sheet.bad_rows.filter(bad => bad.problem == struck_out).map(bad => Int(bad.row))
     == List.filled_by(rows.size, i => i + 1).filter(row => chosen.has(rows[row - 1]))
-}
-
-// The soundings without their rows' numbers, which move when a row is put in above them.
-fn figures_in(text: Str) -> List<Sounding> {
-  read_soundings(text).items.map(sounding => Sounding { ..sounding, row: 0 })
 }
 
 test "any heading is read under titles just as it is on top" (seed: u16, picks: List<u8>) {
@@ -541,140 +435,4 @@ test "a note anywhere in the plan changes no other row" (picks: List<u8>, seed: 
 test "a heading with spaces isn't a note if its own rows have them too" {
   log = "2026-09-14 09:00,10,20,5\nZeit north_osgb east_osgb Tiefe\n2026-09-14 10:00 20 10 5"
   expect read_soundings(log).items.map(sounding => sounding.row) == [1]
-}
-
-test "among ordinary words, in isn't inches, whatever separates the data" {
-  note = each(
-    "Gauge back in",
-    "Gauge back in.",
-    "Tide in",
-    "Time in UTC",
-    "Heights in m",
-    "GPS in error",
-    "BOAT IN",
-    "LOST fix in channel",
-    "UTC times in use",
-    "Plug-in failed",
-    "Calm, gauge back in",
-  )
-
-  separator = each(",", " ")
-  expect has_the_reading("time{separator}height\n{note}\n2026-09-14 08:30{separator}4.5")
-  expect has_the_reading("2026-09-14 08:00{separator}1\n{note}\n2026-09-14 08:30{separator}4.5")
-}
-
-test "in is inches beside the units of other columns" {
-  units = each("UTC in knots m", "UTC in degC hPa", "GMT in - knots")
-  expect not has_the_reading("time height wind swell\n{units}\n2026-09-14 08:30 4.5 1 1")
-}
-
-test "among units, in brackets or in a cell of its own, in is inches" {
-  units = each(
-    "UTC in",
-    "AEST in",
-    "local in",
-    "time in",
-    "yyyy-mm-dd hh:mm in",
-    "Zeit Pegel (in)",
-    "clock,in",
-    "time,Pegel in",
-    "Zeit,Height in",
-  )
-
-  sheet = read_tide("time height\n2026-09-14 08:00 1\n{units}\n2026-09-14 08:30 4.5")
-  expect problems(sheet.bad_rows).last()
-    == "4: The heading says inches, but lengths have to be in meters."
-}
-
-// Each column is a name, a unit and a value. One of them, which is `in_cm`, is in centimeters.
-fn drawn_columns(edit rng: random.Rng, in_cm: Str) -> List<(Text, Text, Text)> {
-  var columns: List<(Text, Text, Text)> = [
-    ("x", "10"), ("y", "20"), ("depth", "5"), ("heave", "3"),
-  ].map(((name, value)) => (Text(name), Text(if name == in_cm { "cm" } else { "m" }), Text(value)))
-  times: List<(Text, Text, Text)> = [
-    ("Time", "UTC", "2026-09-14T10:00"),
-    ("Time", "yyyy-mm-dd,hh:mm", "2026-09-14,10:00"),
-    ("Date,Time", "yyyy-mm-dd,h:mm", "2026-09-14,10:00"),
-    ("Date,Time", "UTC,UTC", "2026-09-14,10:00"),
-    ("Date,Time", "date,time", "2026-09-14,10:00"),
-  ]
-
-  columns.push(times[rng.below(times.size)])
-  rng.shuffle(edit columns)
-  columns
-}
-
-test "under a row of units, a sounding is read just if the row lines up and its lengths are meters" (
-  seed: u32,
-) {
-  var rng = random.new(seed)
-  in_cm = each("x", "y", "depth", "heave")
-  columns = drawn_columns(edit rng, in_cm)
-  var units = columns.map(column => column.1)
-  fault = each("none", "one short", "one over")
-  if fault == "one short" {
-    units.remove(units.find("m") else panic("three are in meters"))
-  } else if fault == "one over" {
-    units.insert(rng.below(units.size + 1), "m")
-  }
-
-  (mark, between) = (["", "# "][rng.below(2)], ["", "\n", "\n# Calm"][rng.below(3)])
-  separator = [",", "\t", ";", " "][rng.below(4)]
-  rows = [
-    mark + columns.map(column => column.0).join(",") + between,
-    units.join(",") + if fault == "one short" { "" } else { ["", ","][rng.below(2)] },
-    columns.map(column => column.2).join(","),
-  ]
-
-  sheet = read_soundings(rows.join("\n").replace(",", separator))
-  if in_cm == "heave" and fault == "none" {
-    expect sheet.items.map(sounding => sounding.depth) == [5]
-  } else {
-    expect sheet.items == []
-      and sheet.bad_rows.last()?.problem
-        == "The heading says centimeters, but lengths have to be in meters."
-  }
-}
-
-test "a sentence just under a heading refuses the rows to the next heading, if it gives a unit" {
-  words = each("Tide in feet", "in feet", "feet", "Readings in feet", "Heights in feet,,")
-  sheet = read_tide(
-    "time,height,flag\nCalm\n{words}\n2026-09-14 08:00,1,ok\ntime,height\n2026-09-14 08:30,4.5"
-  )
-
-  expect sheet.items.map(reading => reading.height) == [4.5]
-  expect problems(sheet.bad_rows).last()
-    == "4: The heading says feet, but lengths have to be in meters."
-}
-
-test "a sentence doesn't line up with a heading just by having as many words" {
-  text = "time,height,flag\nHeights in feet\n2026-09-14 08:30,4.5,ok"
-  expect not has_the_reading(text.replace(",", each(",", " ")))
-}
-
-test "a row of units that's further down only counts for the lengths that it's over" {
-  (top, row) = ("Rain,Height,Date,Time\n0,1,2026-09-14,08:00", "0,4.5,2026-09-14,08:30")
-  expect has_the_reading(
-    "{top}\n{each("mm,m,yyyy-mm-dd,hh:mm", "Lost my footing, foot wet")}\n{row}"
-  )
-  expect not has_the_reading("{top}\nm,ft,yyyy-mm-dd,hh:mm\n{row}")
-}
-
-test "a time's format isn't millimeters" {
-  expect has_the_reading("time,height\n{each("h:mm", "mm:ss", "yyyy-mm")},m\n2026-09-14 08:30,4.5")
-}
-
-test "feet and fathoms are noticed as words or in names, in any case, but not inside other words" {
-  mention = each("ft", "FEET", "fEet", "Fathoms", "depth_ft", "DepthFt", "(ftUS)", "15ft", "“ft”")
-  expect read_tide("# {mention}\n2026-09-14 08:30,4.5").feet_row == 1
-  expect read_tide("# Draft, left, aft, feeted\n2026-09-14 08:30,4.5").feet_row is none
-}
-
-test "a reading or a line that's left out brings no warning of feet" {
-  (tide, reading) =
-    ("2026-09-14 08:30,4.5\n# feet\n1970-01-01 00:00,3", Reading { time: 0, height: 3 })
-  expect read_tide(tide).feet_row == 2
-  expect read_tide(tide, Set.of([reading])).feet_row is none
-  expect read_tide("{tide}\n1970-01-01 00:00,4").feet_row is none
-  expect read_lines("A,0,0,9,9\n# feet\nA,0,0,9,1").feet_row is none
 }
