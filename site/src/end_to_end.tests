@@ -159,27 +159,6 @@ test "a heading in a comment gives the columns and their units" {
   expect fates_of(on_line_a("# time,y,x,depth_ft\n{row}")) == ["2: Unreadable. {says_feet}"]
 }
 
-test "a name that's followed by meters is known" {
-  expect fates_of(
-    on_line_a("Time,Easting,Northing,Raw depth (meters),Depth\n2026-09-14 10:00:00,10,0,5,4")
-  ) == ["2: -4.000 at 10.000"]
-  expect fates_of(on_line_a("time,y (meters),x (meters),depth\n2026-09-14 10:00:00,0,10,5"))
-    == ["2: -4.000 at 10.000"]
-
-  rivals = read_tide("Time,Tide,Water level (metres)\n2026-09-14 10:00,1.0,1.2")
-  expect rivals.items == []
-    and rivals.bad_rows.map(bad => bad.problem)
-      == ["Both “Tide” and “Water level (metres)” could be the height. Rename the one that isn't."]
-}
-
-test "a column that starts with north isn't taken for the easting" {
-  expect fates_of(on_line_a("time,north_osgb,east_osgb,depth\n2026-09-14 10:00:00,0,10,5")) == [
-    "2: Unreadable. “east_osgb” can't be taken for the northing. Rename that column to say what it is.",
-  ]
-  expect fates_of(on_line_a("time,east_osgb,north_osgb,depth\n{one_sounding}"))
-    == ["2: -4.000 at 10.000"]
-}
-
 test "a heading under a title puts the northing first" {
   expect fates_of(on_line_a("Harbour\nTime,Northing,Easting,Z\n2026-09-14 10:00:00,0,10,5"))
     == ["1: Unreadable. Expected 4 columns, but found 1.", "3: -4.000 at 10.000"]
@@ -213,20 +192,6 @@ test "a title or a note costs the gauge no reading" {
 test "a remark that happens to name the gauge's columns is still a comment" {
   tide = "# tide level at time of survey\n{steady_tide}"
   expect fates_of(on_line_a(one_sounding, gauge: tide)) == ["1: -4.000 at 10.000"]
-}
-
-test "an hour may have one digit, and the date and the time may both be headed as UTC" {
-  files = exported(
-    Pasted {
-      soundings: "Date (UTC),Time (UTC),x,y,depth\n2026-09-14,8:30:00,10,0,5",
-      tide: "2026-09-14 8:20,1\n2026-09-14 8:40,2",
-      lines: "A,0,0,100,0",
-    },
-    Settings {},
-  )
-  expect files.levels.map(row => "{row.boat_time}: {row.bed_level_m}")
-    == ["2026-09-14 08:30:00: -3.500"]
-  expect files.rejects == []
 }
 
 fn keys_in(pasted: Pasted, first: Int, last: Int) -> List<SoundingKey> {

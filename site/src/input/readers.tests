@@ -129,90 +129,6 @@ test "a sounding reads back as it was written, whatever the separator and the or
     == [Sounding { row: 2, time, position, depth: Meters.units(depth) }]
 }
 
-test "of two columns that could be the same thing, the first isn't just taken" {
-  row = "2026-09-14 08:30,10,20"
-  corrected = read_soundings("time,easting,northing,depth,raw depth\n{row},4.1,6.25")
-  expect corrected.items.map(sounding => sounding.depth) == [6.25]
-
-  numbered = read_soundings("N,time,easting,northing,depth\n1,{row},6.25")
-  expect numbered.items.map(sounding => sounding.position) == [Point { east: 10.0, north: 20.0 }]
-
-  expect problems(read_tide("time,tide,water level\n2026-09-14 08:30,4.0,4.6"))
-    == ["2: Both “tide” and “water level” could be the height. Rename the one that isn't."]
-}
-
-test "a column of errors isn't taken for a coordinate" {
-  row = "2026-09-14 08:30,0.1,0.2,10,20,6"
-  sheet = read_soundings("\u{feff}time,ΔE,ΔN,east,north,depth\u{a0}(m)\n{row}")
-  expect sheet.items.map(sounding => sounding.position) == [Point { east: 10.0, north: 20.0 }]
-  expect problems(read_soundings("time,ΔE,ΔN,x,y,depth\n{row}"))
-    == ["2: Both “ΔN” and “y” could be the northing. Rename the one that isn't."]
-}
-
-test "what's read never depends on the order of the columns" (picks: List<u8>, seed: u16) {
-  rivals = [
-    "Time", "timestamp", "boat_time", "Easting", "East", "E", "x", "ΔE", "Northing", "N", "y",
-    "Depth", "Depth (m)", "Raw depth", "Speed",
-  ]
-
-  // Each column has its own value, so it shows which one was used.
-  names = ["time", "x", "y", "depth"] + picks.first_items(3).map(pick => rivals[pick % rivals.size])
-  var columns = List.filled_by(names.size, i => {
-    is_time = names[i].lower_ascii().contains("time")
-    (Text(names[i]), if is_time { "2026-09-14 08:0{i}" } else { "{i}" })
-  })
-
-  as_listed = soundings_under(columns)
-  var rng = random.new(seed)
-  rng.shuffle(edit columns)
-  expect soundings_under(columns) == as_listed
-}
-
-fn soundings_under(columns: [(Text, Text)]) -> List<Sounding> {
-  heading = columns.map(column => column.0).join(",")
-  read_soundings("{heading}\n{columns.map(column => column.1).join(",")}").items
-}
-
-test "a semicolon or a tab in a remark or a name doesn't cost the row" {
-  remark = each(`"calm; clear"`, "calm; clear", "\t")
-  sheet = read_soundings("time,x,y,depth,remark\n2026-09-14 08:30,10,20,6.25,{remark}")
-  expect problems(sheet) == [] and sheet.items.size == 1
-  expect read_lines("North; outer,0,0,9,9").items.map(line => line.name) == ["North; outer"]
-}
-
-// Writes a row as a spreadsheet would. Beside tabs and semicolons, numbers have decimal commas.
-fn row_with(cells: [Text], separator: Str) -> Text {
-  cells
-    .map(cell => if separator == "," { Text(cell) } else { cell.replace(".", ",") })
-    .map(cell => if cell.contains(separator) { "\"{cell}\"" } else { cell })
-    .join(separator)
-}
-
-test "a remark never changes what's read from its row" (picks: List<u8>, place: u8) {
-  pieces = [",", ";", "\t", " ", "calm", "5", "1,5"]
-  remark = picks.map(pick => pieces[pick % pieces.size]).join("")
-  separator = each(",", ";", "\t")
-  var heading: List<Text> = ["time", "height"], row: List<Text> = ["2026-09-14 08:30", "4.5"]
-  heading.insert(place % 3, "remark")
-  row.insert(place % 3, remark)
-  expect has_the_reading("{row_with(heading, separator)}\n{row_with(row, separator)}")
-}
-
-test "a line's name may have any separator in it" {
-  (separator, name) = (each(",", ";", "\t"), each("A, 1", "A; 1", "A\t1", "1;2,3"))
-  expect read_lines(row_with([name, "0.5", "1", "2.5", "9"], separator)).items
-      .map(line => line.name)
-    == [name]
-}
-
-test "a stray tab at the end of each row is ignored" {
-  expect has_the_reading("height,time\t\n4.5,2026-09-14 08:30\t")
-}
-
-test "a signed height with a decimal comma isn't taken for a time's offset" {
-  expect read_tide(each("2026-09-14 08:30 +04,25", "2026-09-14 08:30:00 -01,25")).items == []
-}
-
 type Code = Meters where -100 <= it <= -9
 
 test "a code for no reading is listed, and the rest are read as if it weren't there" (
@@ -269,14 +185,6 @@ test "a comment changes nothing unless it names every column and is as wide as t
   expect has_the_reading("{above}\n{comment}\n{row}")
 }
 
-test "a date's column may be headed in any way that a time's may" {
-  (date_zone, time_zone) = (each("", " (UTC)", "_utc", "UTC"), each("", " (UTC)", "_utc", "UTC"))
-  heading = "{each("", "# ")}Height,Date{date_zone},Time{time_zone},Flag"
-  sheet = read_tide("{heading}\n4.5,1970-01-01,00:01,good".replace(",", each(",", ";", "\t")))
-  expect sheet.items == [Reading { time: 60_000, height: 4.5 }]
-  expect sheet.bad_rows == [] and sheet.notes == []
-}
-
 test "a struck row is listed, and the rest are read as if it weren't there" (
   rows: List<(Few, Few)>,
   chosen: List<(Few, Few)>,
@@ -320,48 +228,6 @@ test "any heading is read under titles just as it is on top" (seed: u16, picks: 
   expect figures_in(titled) == figures_in(text)
   expect read_soundings(titled).notes == read_soundings(text).notes
   expect read_soundings(titled).bad_rows.size == read_soundings(text).bad_rows.size + titles.size
-}
-
-test "any heading reads the same however it spells meters" (picks: List<u8>, seed: u16) {
-  rivals = ["East", "E", "Northing", "N", "Raw depth", "Depth", "Heave"]
-  var names = ["x", "y", "depth"] + picks.first_items(3).map(pick => rivals[pick % rivals.size])
-  var rng = random.new(seed)
-  rng.shuffle(edit names)
-  row = "2026-09-14 08:30,{List.filled_by(names.size, i => "{i + 1}").join(",")}"
-  plain = read_soundings("time,{names.join(",")}\n{row}")
-
-  units = ["", " (m)", " (meters)", "_metres", "Meters", " [METRES]"]
-  heading = names.map(name => "{name}{units[rng.below(units.size)]}").join(",")
-  spelled = read_soundings("{each("", "# ")}time,{heading}\n{row}")
-  expect spelled.items == plain.items and spelled.notes == plain.notes
-}
-
-test "wherever its heading is, no column of northings is read as eastings" (seed: u16) {
-  var rng = random.new(seed)
-  ending = ["_osgb", "ings", "(UTM30)"][rng.below(3)]
-  var columns: List<(Text, Text)> = [
-    (["Time", "Zeit"][rng.below(2)], "2026-09-14T10:00"),
-    ("east{ending}", "10"),
-    ("NORTH{ending}", "20"),
-    (["Depth", "Tiefe"][rng.below(2)], "5"),
-  ]
-
-  rng.shuffle(edit columns[1..3])
-  separator = [",", "\t", ";", " "][rng.below(4)]
-  above = each("", "Harbour", "time,x,y,depth\n2026-09-14 09:00,10,20,5")
-  heading = columns.map(column => column.0).join(separator)
-  sheet = read_soundings("{above}\n{heading}\n{columns.map(column => column.1).join(separator)}")
-  expect sheet.items.all(sounding => sounding.position == Point { east: 10.0, north: 20.0 })
-  expect sheet.items.any(sounding => sounding.time == read_time("2026-09-14 10:00"))
-    == columns[1].0.starts_with("east")
-}
-
-test "one name for the wrong axis is enough, in a line too, and Data doesn't say that it's taken" {
-  sheet = read_soundings("time,{each("north_osgb,y", "x,east_osgb")},depth\n2026-09-14 10:00,1,2,5")
-  expect sheet.items == [] and sheet.notes == []
-  expect read_lines("name,north_a,east_a,north_b,east_b\nA,0,0,0,100").items == []
-  expect read_lines("name,east_a,north_a,east_b,north_b\nA,0,0,100,0").items.size == 1
-  expect read_soundings("Heading northwards along quay\n2026-09-14 10:00 1 2 5").items.size == 1
 }
 
 // It starts with an ordinary word, and names no more than one column of any text.

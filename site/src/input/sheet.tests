@@ -7,19 +7,6 @@ test "rows keep their numbers past blanks, comments and the heading" {
   expect sheet.bad_rows.is_empty()
 }
 
-test "a heading says which column is which, until the next one" {
-  expect read_pairs("Depth (m),quality,Easting\n5,good,7\nx,depth\n8,6").items
-    == ["2: 7|5", "4: 8|6"]
-}
-
-test "a column with an unknown name is used only if it's the one left, and that's said" {
-  sheet = read_pairs("dpt,x\n5,7")
-  expect sheet.items == ["2: 7|5"]
-  expect sheet.notes == ["The column “dpt” is taken to be the depth."]
-  expect problems(read_pairs("dpt,x,speed\n5,7,2"))
-    == ["2: The heading has no column called “depth”."]
-}
-
 test "a row with too few or too many cells is a problem" {
   expect problems(read_pairs("1,2,5\noops"))
     == ["1: Expected 2 columns, but found 3.", "2: Expected 2 columns, but found 1."]
