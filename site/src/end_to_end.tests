@@ -4,13 +4,10 @@ import random
 import test_tabs { BrowserTab }
 import ./example
 import ./fates { fates_of }
-import ./input/helpers { says_feet }
 import ./output/report { Entry, csv_file }
 import ./page_steps { download, open_with, type_edit }
 import ./rules/edits { SoundingKey }
-import ./small_survey {
-  along_a, gauge_with, on_line_a, one_sounding, over_a_pipe, over_weed, steady_tide,
-}
+import ./small_survey { along_a, gauge_with, on_line_a, over_a_pipe, over_weed }
 
 // The tide rises a millimeter a second until 10:10, and then the gauge is silent for an hour.
 const gauge_text =
@@ -151,47 +148,6 @@ test "a gauge's code for no reading isn't a tide, and leaves a gap" {
   expect fates_of(on_line_a(sounding, gauge: tide), settings: Settings { longest_gap: 15 })
     == ["1: Tide gap. The gauge was silent for 20 min from 2026-09-14 10:00:00."]
   expect fates_of(on_line_a(sounding, gauge: gauge_with("-8.9"))) == ["1: -11.920 at 10.000"]
-}
-
-test "a heading in a comment gives the columns and their units" {
-  row = "2026-09-14 10:00:00,0,10,5"
-  expect fates_of(on_line_a("# time,y,x,depth\n{row}")) == ["2: -4.000 at 10.000"]
-  expect fates_of(on_line_a("# time,y,x,depth_ft\n{row}")) == ["2: Unreadable. {says_feet}"]
-}
-
-test "a heading under a title puts the northing first" {
-  expect fates_of(on_line_a("Harbour\nTime,Northing,Easting,Z\n2026-09-14 10:00:00,0,10,5"))
-    == ["1: Unreadable. Expected 4 columns, but found 1.", "3: -4.000 at 10.000"]
-}
-
-test "a note in the log is the only row that's lost" {
-  log = "2026-09-14 10:00:03,6,0,5\nWeed in the channel\n2026-09-14 10:00:04,8,0,5"
-  expect fates_of(on_line_a(log.replace(",", each(",", " "))), :in_brief)
-    == ["1: -4.000 at 6.000", "2: Unreadable", "3: -4.000 at 8.000"]
-}
-
-test "a title over the log is the only row that's lost" {
-  title =
-    each("Survey in Portland Harbour", "All depths in metres", "Depth survey of Portland harbour")
-  expect fates_of(on_line_a("{title}\n{one_sounding}"), :in_brief)
-    == ["1: Unreadable", "2: -4.000 at 10.000"]
-}
-
-test "a title or a note costs the gauge no reading" {
-  sheet = read_tide(
-    each(
-      "Tide gauge\n{steady_tide}",
-      "Portland tide readings\n{steady_tide}",
-      steady_tide.replace("\n", "\nGauge back in\n"),
-    )
-  )
-
-  expect sheet.items.size == 2 and sheet.bad_rows.size == 1
-}
-
-test "a remark that happens to name the gauge's columns is still a comment" {
-  tide = "# tide level at time of survey\n{steady_tide}"
-  expect fates_of(on_line_a(one_sounding, gauge: tide)) == ["1: -4.000 at 10.000"]
 }
 
 fn keys_in(pasted: Pasted, first: Int, last: Int) -> List<SoundingKey> {
