@@ -153,3 +153,9 @@ test "one name for the wrong axis is enough, in a line too, and Data doesn't say
   expect read_lines("name,east_a,north_a,east_b,north_b\nA,0,0,100,0").items.size == 1
   expect read_soundings("Heading northwards along quay\n2026-09-14 10:00 1 2 5").items.size == 1
 }
+
+test "a name that's followed by meter, in the singular, is only known in a comment" {
+  log = "time,x,y,Depth (meter),speed\n{one_sounding},2"
+  expect fates_of(on_line_a(log)) == ["2: Unreadable. The heading has no column called “depth”."]
+  expect fates_of(on_line_a("# {log}")) == ["2: -4.000 at 10.000"]
+}

@@ -120,3 +120,14 @@ test "a comment is measured against the next row of data, past any row of words"
 test "the row under a commented heading is no more a heading than under any other" {
   expect read_pairs("{each("", "# ")}depth,x,rain\nm,m,mm\n5,7,0").items == ["2: m|m", "3: 7|5"]
 }
+
+test "a second log is read in the first one's order, unless its heading names every column" {
+  log = "time,x,y,depth\n{one_sounding}\nTime,Northing,Easting,Z\n2026-09-14 10:05:00,0,20,5"
+  expect fates_of(on_line_a(log)) == [
+    "2: -4.000 at 10.000",
+    "3: Unreadable. “Time” isn't a time like 2026-09-14 08:30:00.",
+    "4: Off line. 20.000 m from the nearest line, A.",
+  ]
+  expect fates_of(on_line_a(log.replace(",Z", ",Depth")))
+    == ["2: -4.000 at 10.000", "4: -4.000 at 20.000"]
+}

@@ -192,3 +192,12 @@ test "a terrace on a slope is kept, but not a step at its very end" {
   expect spikes_either_way([2.0, 3.0, 5.0, 5.0, 6.0, 7.0, 8.0, 9.0], 1) == []
   expect spikes_either_way([2.0, 3.0, 4.0, 5.0, 6.0, 7.0, 8.0, 20.0], 3) == [7]
 }
+
+test "each end of a run is judged by the bed at that end, whether it slopes or is level" {
+  depths: List<Meters> = [2, 3, 8, 5, 6, 7, 8, 9, 10, 10, 10, 10, 10, 6, 6]
+  expected: List<Verdict> = [:good, :good, :spike(4), :spike(6), :spike(7), :spike(8)]
+    + List.filled(7, Verdict.good)
+    + [:spike(10), :spike(10)]
+  expect verdicts(depths) == expected
+  expect verdicts(depths.reversed()) == expected.reversed()
+}
