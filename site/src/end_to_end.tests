@@ -39,7 +39,7 @@ table Kind     | text: Str                      | fate: Str? {
   quoted_comma | `"a, ""b""",20,0,5`            | "Unreadable"
   blank        | " "                            | none
   comment      | "# Tuesday, 14 September"      | none
-  heading      | "time,easting,northing,depth"  | none
+  header       | "time,easting,northing,depth"  | none
 }
 
 fn survey_of(kinds: [Kind]) -> Pasted {
@@ -59,7 +59,7 @@ fn expected_fates(kinds: [Kind]) -> List<(Int, Text)> {
   fates
 }
 
-// What someone finds who opens both files, and looks under their headings.
+// What someone finds who opens both files, and looks under their headers.
 fn fates_in(levels_file: Str, rejects_file: Str) -> List<(Int, Text)> {
   levels = rows_under(levels_file, ["line", "chainage_m", "bed_level_m", "offset_m"])
   (levels + rows_under(rejects_file, ["reason"])).sorted()

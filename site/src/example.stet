@@ -90,14 +90,14 @@ fn voyage() -> List<(Int, Point)> {
 
 // No helm holds a line exactly, so the path weaves a few meters to each side.
 fn steer(start: Point, end: Point) -> List<Point> {
-  heading = start.to(end)
-  pings = (heading.length() / meters_per_ping).to_int_clamped()
+  course = start.to(end)
+  pings = (course.length() / meters_per_ping).to_int_clamped()
   List.filled_by(pings, i => {
     share = F64(i) / F64(pings)
-    weave = 4.0 * (share * 3.14).sin() * (F64(i) / 11.0 + start.east).sin() / heading.length()
+    weave = 4.0 * (share * 3.14).sin() * (F64(i) / 11.0 + start.east).sin() / course.length()
     Point {
-      east: start.east + heading.east * share + heading.north * weave,
-      north: start.north + heading.north * share - heading.east * weave,
+      east: start.east + course.east * share + course.north * weave,
+      north: start.north + course.north * share - course.east * weave,
     }
   })
 }

@@ -32,7 +32,7 @@ pub fn cells_as_written(row: Str) -> List<Text> {
 pub fn has_separator(row: Str) -> Bool { separators.any(separator => row.has(separator)) }
 
 // How many numbers the separator sets apart, and whether it divides the row at all. Those in a row
-// with a stray quote count too, or another separator could make a heading of that row.
+// with a stray quote count too, or another separator could make a header of that row.
 fn fit_of(row: Str, separator: csv.Separator) -> (Int, Bool) {
   cells = split_by(row, separator)
   numbers = if cells.size > 1 {
@@ -55,12 +55,12 @@ fn with_date_joined(take cells: List<Text>) -> List<Text> {
   cells
 }
 
-// Many loggers give the date and the time a column each. This finds such a date, or its heading.
+// Many loggers give the date and the time a column each. This finds such a date, or its name.
 pub fn find_date(cells: [Text]) -> Size? {
   for i in 1..cells.size {
-    is_heading = cells[i].first_bytes(4).equals_no_case_ascii("time")
+    is_named = cells[i].first_bytes(4).equals_no_case_ascii("time")
       and plain_name(cells[i - 1]) is "date" | "dateutc"
-    if is_heading or (cells[i].has(':') and read_date(cells[i - 1]) is not none) { return i - 1 }
+    if is_named or (cells[i].has(':') and read_date(cells[i - 1]) is not none) { return i - 1 }
   }
 
   none

@@ -76,10 +76,10 @@ test "a remark never changes what's read from its row" (picks: List<u8>, place: 
   pieces = [",", ";", "\t", " ", "calm", "5", "1,5"]
   remark = picks.map(pick => pieces[pick % pieces.size]).join("")
   separator = each(",", ";", "\t")
-  var heading: List<Text> = ["time", "height"], row: List<Text> = ["2026-09-14 08:30", "4.5"]
-  heading.insert(place % 3, "remark")
+  var header: List<Text> = ["time", "height"], row: List<Text> = ["2026-09-14 08:30", "4.5"]
+  header.insert(place % 3, "remark")
   row.insert(place % 3, remark)
-  expect has_the_reading("{row_with(heading, separator)}\n{row_with(row, separator)}")
+  expect has_the_reading("{row_with(header, separator)}\n{row_with(row, separator)}")
 }
 
 test "a line's name may have any separator in it" {

@@ -1,4 +1,4 @@
-// Which column a name in a heading stands for.
+// Which column a name in a header stands for.
 import random
 import ../end_to_end { exported }
 import ../fates { fates_of }
@@ -12,7 +12,7 @@ import ./helpers { problems, read_pairs }
 import ./pasted { Pasted }
 import ./readers { read_lines, read_soundings, read_tide }
 
-test "a heading says which column is which, until the next one" {
+test "a header says which column is which, until the next one" {
   expect read_pairs("Depth (m),quality,Easting\n5,good,7\nx,depth\n8,6").items
     == ["2: 7|5", "4: 8|6"]
 }
@@ -46,8 +46,8 @@ test "a column of errors isn't taken for a coordinate" {
 }
 
 fn soundings_under(columns: [(Text, Text)]) -> List<Sounding> {
-  heading = columns.map(column => column.0).join(",")
-  read_soundings("{heading}\n{columns.map(column => column.1).join(",")}").items
+  header = columns.map(column => column.0).join(",")
+  read_soundings("{header}\n{columns.map(column => column.1).join(",")}").items
 }
 
 test "what's read never depends on the order of the columns" (picks: List<u8>, seed: u16) {
@@ -82,7 +82,7 @@ test "a name that's followed by meters is known" {
       == ["Both “Tide” and “Water level (metres)” could be the height. Rename the one that isn't."]
 }
 
-test "any heading reads the same however it spells meters" (picks: List<u8>, seed: u16) {
+test "any header reads the same however it spells meters" (picks: List<u8>, seed: u16) {
   rivals = ["East", "E", "Northing", "N", "Raw depth", "Depth", "Heave"]
   var names = ["x", "y", "depth"] + picks.first_items(3).map(pick => rivals[pick % rivals.size])
   var rng = random.new(seed)
@@ -91,15 +91,15 @@ test "any heading reads the same however it spells meters" (picks: List<u8>, see
   plain = read_soundings("time,{names.join(",")}\n{row}")
 
   units = ["", " (m)", " (meters)", "_metres", "Meters", " [METRES]"]
-  heading = names.map(name => "{name}{units[rng.below(units.size)]}").join(",")
-  spelled = read_soundings("{each("", "# ")}time,{heading}\n{row}")
+  header = names.map(name => "{name}{units[rng.below(units.size)]}").join(",")
+  spelled = read_soundings("{each("", "# ")}time,{header}\n{row}")
   expect spelled.items == plain.items and spelled.notes == plain.notes
 }
 
 test "a date's column may be headed in any way that a time's may" {
   (date_zone, time_zone) = (each("", " (UTC)", "_utc", "UTC"), each("", " (UTC)", "_utc", "UTC"))
-  heading = "{each("", "# ")}Height,Date{date_zone},Time{time_zone},Flag"
-  sheet = read_tide("{heading}\n4.5,1970-01-01,00:01,good".replace(",", each(",", ";", "\t")))
+  header = "{each("", "# ")}Height,Date{date_zone},Time{time_zone},Flag"
+  sheet = read_tide("{header}\n4.5,1970-01-01,00:01,good".replace(",", each(",", ";", "\t")))
   expect sheet.items == [Reading { time: 60_000, height: 4.5 }]
   expect sheet.bad_rows == [] and sheet.notes == []
 }
@@ -126,7 +126,7 @@ test "a column that starts with north isn't taken for the easting" {
     == ["2: -4.000 at 10.000"]
 }
 
-test "wherever its heading is, no column of northings is read as eastings" (seed: u16) {
+test "wherever its header is, no column of northings is read as eastings" (seed: u16) {
   var rng = random.new(seed)
   ending = ["_osgb", "ings", "(UTM30)"][rng.below(3)]
   var columns: List<(Text, Text)> = [
@@ -139,8 +139,8 @@ test "wherever its heading is, no column of northings is read as eastings" (seed
   rng.shuffle(edit columns[1..3])
   separator = [",", "\t", ";", " "][rng.below(4)]
   above = each("", "Harbour", "time,x,y,depth\n2026-09-14 09:00,10,20,5")
-  heading = columns.map(column => column.0).join(separator)
-  sheet = read_soundings("{above}\n{heading}\n{columns.map(column => column.1).join(separator)}")
+  header = columns.map(column => column.0).join(separator)
+  sheet = read_soundings("{above}\n{header}\n{columns.map(column => column.1).join(separator)}")
   expect sheet.items.all(sounding => sounding.position == Point { east: 10.0, north: 20.0 })
   expect sheet.items.any(sounding => sounding.time == read_time("2026-09-14 10:00"))
     == columns[1].0.starts_with("east")

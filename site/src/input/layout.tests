@@ -1,4 +1,4 @@
-// Which fault is given for the rows under a heading that has several.
+// Which fault is given for the rows under a header that has several.
 import ../fates { fates_of }
 import ../small_survey { on_line_a, one_sounding }
 import ./helpers { problems, says_feet }

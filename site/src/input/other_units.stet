@@ -1,4 +1,4 @@
-// The units besides meters that a heading may give. They're refused, and never converted.
+// The units besides meters that a header may give. They're refused, and never converted.
 
 pub table OtherUnit | spellings: Str {
   feet              | "ft feet foot usft ftus sft ift"
@@ -16,12 +16,12 @@ const by_spelling: List<(Text, OtherUnit)> = OtherUnit.all.flat_map(unit => {
 })
 
 // The unit may be a word of its own, or run on from a name that `is_name` knows, as in "depthft".
-pub fn other_unit_in(heading: Str, is_name: fn(Str) -> Bool) -> OtherUnit? {
-  words = words_of(heading)
+pub fn other_unit_in(cell: Str, is_name: fn(Str) -> Bool) -> OtherUnit? {
+  words = words_of(cell)
   for i, word in words {
     for (spelling, unit) in by_spelling {
       before = word.strip_suffix(spelling) else continue
-      if spelling == "mm" and is_time_format(heading) { continue }
+      if spelling == "mm" and is_time_format(cell) { continue }
       if spelling == "in" and i < words.size - 1 { continue }  // As in "depth in m".
       if before.is_empty() or is_name(before) { return unit }
     }
@@ -97,10 +97,10 @@ fn is_the_word_in(word: Str) -> Bool {
 }
 
 // Gives "depth" and "ft" for both "Depth (ft)" and "DepthFt".
-fn words_of(heading: Str) -> List<Text> {
+fn words_of(text: Str) -> List<Text> {
   var spaced = ""
-  for i, c in heading.bytes {
-    if i > 0 and c is 'A'..='Z' and heading[i - 1] is 'a'..='z' { spaced.push(' ') }
+  for i, c in text.bytes {
+    if i > 0 and c is 'A'..='Z' and text[i - 1] is 'a'..='z' { spaced.push(' ') }
     spaced.push(if c is 'a'..='z' | 'A'..='Z' { c } else { ' ' })
   }
 

@@ -1,4 +1,4 @@
-// Which words give another unit than meters, in a heading or in a column of units.
+// Which words give another unit than meters, in a header or in a column of units.
 import ../fates { fates_of }
 import ../small_survey { on_line_a }
 import ./helpers { Few, has_the_reading, problems, read_pairs, says_feet }
@@ -9,7 +9,7 @@ test "feet are never taken for meters" {
   expect read_pairs("x,depth,draft_ft\n1,2,3").items == ["2: 1|2"]
 }
 
-test "a heading that says feet counts even if its names aren't known" {
+test "a header that says feet counts even if its names aren't known" {
   expect problems(read_pairs("Ost,Tiefe (ft)\n1,2")) == ["2: {says_feet}"]
   expect problems(read_pairs("1,2\nx,dpt_ft\n3,4")) == ["3: {says_feet}"]
 }
@@ -29,7 +29,7 @@ fn tides_in(unit: Str) -> List<Text> {
     "Pegel NHN [{unit}]", "Pegel{capital}", "1-minute level ({unit})",
   ]
 
-  headings: List<Text> = names.flat_map(name => [
+  headers: List<Text> = names.flat_map(name => [
     "time,{name}",
     "Harbor gauge\ntime,{name}",
     "Harbor gauge\nZeit,{name}",
@@ -47,8 +47,8 @@ fn tides_in(unit: Str) -> List<Text> {
 
   unit_rows = ["time,height\nUTC,{unit}", "Date,Time,Height\nyyyy-mm-dd,hh:mm,{unit}"]
   unit_columns = ["time,height,unit", "# time,height,Units"]
-  (headings + comments + unit_rows).map(heading => "{heading}\n2026-09-14,08:30,4.5")
-    + unit_columns.map(heading => "{heading}\n2026-09-14,08:30,4.5,{unit}")
+  (headers + comments + unit_rows).map(header => "{header}\n2026-09-14,08:30,4.5")
+    + unit_columns.map(header => "{header}\n2026-09-14,08:30,4.5,{unit}")
 }
 
 test "however a unit is given, a length is read just if it's meters" {
@@ -80,14 +80,14 @@ test "however a unit is given, a length is read just if it's meters" {
 }
 
 test "a unit only matters in a length that's used" {
-  heading = each(
+  header = each(
     "Time (yyyy-mm-dd hh:mm),Height",
     "Time (mm),Height in m",
     "Time,Height (left staff)",
     "Date,Time,Height",
     "Time,Height in Newlyn datum",
   )
-  expect has_the_reading("{heading}\n2026-09-14 08:30,4.5")
+  expect has_the_reading("{header}\n2026-09-14 08:30,4.5")
   expect has_the_reading("time,rain (mm),height\nUTC,mm,m\n2026-09-14 08:30,0,4.5")
   expect has_the_reading("2026-09-14 08:00,3 ft\n2026-09-14 08:30,4.5")
   expect read_lines("FM,0,0,9,9\nA,0,0,9,1").items.size == 2

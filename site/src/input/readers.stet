@@ -104,7 +104,7 @@ pub fn read_soundings(text: Str) -> Sheet<Sounding> {
   sheet
 }
 
-// The text has a row with this number, which isn't blank, a comment or a heading.
+// The text has a row with this number, which isn't blank, a comment or a header.
 pub spec fn is_pasted_sounding(text: Str, number: Int) -> Bool {
   is_entry(with_line_feeds(text).lines(), number, sounding_columns)
 }

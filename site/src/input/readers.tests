@@ -105,10 +105,10 @@ test "a sounding reads back as it was written, whatever the separator and the or
   var rng = random.new(seed)
   rng.shuffle(edit columns)
   separator = each(",", "\t", ";", " ")
-  heading = columns.map(column => column.0).join(separator)
+  header = columns.map(column => column.0).join(separator)
   row = columns.map(column => column.1).join(separator)
   position = Point { east: F64(east) / 1000.0, north: F64(north) / 1000.0 }
-  expect read_soundings("{heading}\n{row}").items
+  expect read_soundings("{header}\n{row}").items
     == [Sounding { row: 2, time, position, depth: Meters.units(depth) }]
 }
 

@@ -1,4 +1,4 @@
-// Telling comments and headings from data, and from each other.
+// Telling comments and headers from data, and from each other.
 import random
 import ../fates { fates_of }
 import ../rules/geometry { Point }
@@ -7,7 +7,7 @@ import ../small_survey { on_line_a, one_sounding, steady_tide }
 import ./helpers { has_the_reading, problems, read_pairs, says_feet }
 import ./readers { read_lines, read_soundings }
 
-test "a comment is passed over, and leaves room for a heading" {
+test "a comment is passed over, and leaves room for a header" {
   comment = each("#", "#Tuesday", "#Calm, then windy", "########", "# 1,5", `"# Zero: 2 m, ODN"`)
   sheet = read_pairs("{comment}\ndpt,x\n5,7")
   expect sheet.items == ["3: 7|5"] and sheet.bad_rows.is_empty()
@@ -39,7 +39,7 @@ test "a line that was struck out with a # stays out of the plan" {
   expect read_lines("#A,0,0,9,9\n# B,0,0,9,9").items.is_empty()
 }
 
-test "a sounding that looks like a comment or a heading is still listed" {
+test "a sounding that looks like a comment or a header is still listed" {
   sheet = read_soundings("NaN,NaN,NaN,NaN\n2026-09-14 08:30,1,2,3\n#VALUE!,12,0,5")
   expect sheet.items.map(sounding => sounding.row) == [2]
   expect problems(sheet) == [
@@ -48,26 +48,26 @@ test "a sounding that looks like a comment or a heading is still listed" {
   ]
 }
 
-test "a first line with only negative numbers isn't taken for a heading" {
+test "a first line with only negative numbers isn't taken for a header" {
   expect read_lines("A,-1,-2,-3,-4").items.size == 1
 }
 
-test "a first row that names no column isn't a heading" {
+test "a first row that names no column isn't a header" {
   row = each("NaN,NaN", "nan,x", "x,#N/A", "x,x", "null,null", "no fix,no echo", "-,-", ",")
   expect read_pairs("{row}\n1,2").items == ["1: {row.replace(",", "|")}", "2: 1|2"]
 }
 
-test "further down, a heading has to name every column" {
+test "further down, a header has to name every column" {
   expect read_pairs("1,2\ndpt,x\n3,4").items == ["1: 1|2", "2: dpt|x", "3: 3|4"]
 }
 
-test "a heading in a comment gives the columns and their units" {
+test "a header in a comment gives the columns and their units" {
   row = "2026-09-14 10:00:00,0,10,5"
   expect fates_of(on_line_a("# time,y,x,depth\n{row}")) == ["2: -4.000 at 10.000"]
   expect fates_of(on_line_a("# time,y,x,depth_ft\n{row}")) == ["2: Unreadable. {says_feet}"]
 }
 
-test "a heading in a comment puts each column in its place" (seed: u16, has_spare: Bool) {
+test "a header in a comment puts each column in its place" (seed: u16, has_spare: Bool) {
   set_time_limit(120s)
   unit = each("", "_m", "(meters)")
   var columns: List<(Text, Text)> = [
@@ -81,10 +81,10 @@ test "a heading in a comment puts each column in its place" (seed: u16, has_spar
   var rng = random.new(seed)
   rng.shuffle(edit columns)
   separator = each(",", "\t", ";", " ")
-  heading = columns.map(column => column.0).join(separator)
+  header = columns.map(column => column.0).join(separator)
   row = columns.map(column => column.1).join(separator)
   mark = if has_spare { "# " } else { each("# ", "#", "#\t") }
-  sheet = read_soundings("{mark}{heading}{each("", separator)}\n{row}{each("", separator)}")
+  sheet = read_soundings("{mark}{header}{each("", separator)}\n{row}{each("", separator)}")
   expect sheet.items
     == [Sounding { row: 2, time: 0, position: Point { east: 10.0, north: 20.0 }, depth: 5.0 }]
   expect sheet.bad_rows == [] and sheet.notes == []
@@ -117,11 +117,11 @@ test "a comment is measured against the next row of data, past any row of words"
   expect read_pairs("#\tdepth\tx\n1\t5\t7").items == ["2: 7|5"]
 }
 
-test "the row under a commented heading is no more a heading than under any other" {
+test "the row under a commented header is no more a header than under any other" {
   expect read_pairs("{each("", "# ")}depth,x,rain\nm,m,mm\n5,7,0").items == ["2: m|m", "3: 7|5"]
 }
 
-test "a second log is read in the first one's order, unless its heading names every column" {
+test "a second log is read in the first one's order, unless its header names every column" {
   log = "time,x,y,depth\n{one_sounding}\nTime,Northing,Easting,Z\n2026-09-14 10:05:00,0,20,5"
   expect fates_of(on_line_a(log)) == [
     "2: -4.000 at 10.000",

@@ -1,5 +1,6 @@
-// Pasted text as a table. Each row that isn't blank, a comment or a heading is either read, or
-// listed with its problem.
+// Pasted text as a table. Each row that isn't blank, a comment or a header is either read, or
+// listed with its problem. A header is a row of column names. The page's messages call it a
+// heading, but in the code that word is kept for the boat's direction.
 import ../rules/soundings { BadRow }
 import ./cells {
   cells_as_written, find_date, has_separator, join_to_next, plain_name, read_number, read_time,
@@ -17,8 +18,8 @@ const unit_column = Column { label: "unit", names: [["unit", "units"]] }
 
 pub type Content = length | time | name
 
-// `names` is what a heading may call the column, in lower case with no spaces or punctuation. A
-// later group of them only counts if the heading has none from an earlier one. An unknown name that
+// `names` is what a header may call the column, in lower case with no spaces or punctuation. A
+// later group of them only counts if the header has none from an earlier one. An unknown name that
 // starts with `other_axis` is never taken for it.
 pub data Column {
   label: Text,
@@ -41,11 +42,11 @@ pub data Sheet<T> {
 // A row that has a cell for each wanted column, in their order. Rows are numbered from 1.
 pub data Row { number: Size, text: Text, cells: List<Text> }
 
-// A row has as many cells as the heading, and `positions` says where each wanted column is among
+// A row has as many cells as the header, and `positions` says where each wanted column is among
 // them. With a `refusal`, no row can be trusted. Each row gives its own unit in the cells at
-// `unit_positions`. The heading's cell at `date_at` was written as two.
+// `unit_positions`. The header's cell at `date_at` was written as two.
 type Layout {
-  heading: List<Text>,
+  header: List<Text>,
   positions: List<Int?>,
   unit_positions: List<Int> = [],
   refusal: Text? = none,
@@ -75,11 +76,11 @@ pub fn read_sheet(text: Str, columns: [Column]) -> Sheet<Row> {
   plain = with_line_feeds(text)
   rows = plain.lines()
   heeded = without_notes(rows, columns)
-  commented = commented_headings(heeded, columns)
+  commented = commented_headers(heeded, columns)
   top = top_row(heeded, commented, columns)
-  var sheet = Sheet<Row> {}, comments = 0, is_under_heading = false
+  var sheet = Sheet<Row> {}, comments = 0, is_under_header = false
   var layout = Layout {
-    heading: columns.map(column => column.label),
+    header: columns.map(column => column.label),
     positions: List.filled_by(columns.size, i => some(i)),
   }
 
@@ -98,26 +99,26 @@ pub fn read_sheet(text: Str, columns: [Column]) -> Sheet<Row> {
     if is_comment(row, cells, columns) {
       if commented.get(index) is some(given) {
         layout = copy given
-        is_under_heading = true
+        is_under_header = true
       } else {
         comments += 1
       }
     } else if starts_with_hash(row) {
       sheet.bad_rows.push(BadRow { row: index + 1, text: row, problem: not_a_comment })
-    } else if not is_note and is_heading(row, cells, columns, top == index) {
-      // A row of units can look like a heading, as "date,time,ft" does.
-      if is_under_heading and count_named(cells, columns) < columns.size {
-        layout.heed_words(row, columns, is_under_heading)
-        is_under_heading = false
+    } else if not is_note and is_header(row, cells, columns, top == index) {
+      // A row of units can look like a header, as "date,time,ft" does.
+      if is_under_header and count_named(cells, columns) < columns.size {
+        layout.heed_words(row, columns, is_under_header)
+        is_under_header = false
       } else {
         layout = layout_of(row, cells, columns, columns.map(column => column.find_in(cells)))
         sheet.notes.append(assumptions(cells, columns, layout))
-        is_under_heading = true
+        is_under_header = true
       }
     } else {
       if not is_note {
-        if could_be_units(cells) { layout.heed_words(row, columns, is_under_heading) }
-        is_under_heading = false
+        if could_be_units(cells) { layout.heed_words(row, columns, is_under_header) }
+        is_under_header = false
       }
 
       sheet.items.push(Row {
@@ -167,18 +168,18 @@ pub spec fn is_warned_of(text: Str, used: Int, feet_row: Size?) -> Bool {
 
 pub fn Row.refused(self, problem: Str) -> BadRow { BadRow { row: @number, text: @text, problem } }
 
-// There's a row with this number, and it isn't blank, a comment or a heading.
+// There's a row with this number, and it isn't blank, a comment or a header.
 pub spec fn is_entry(rows: [Str], number: Int, columns: [Column]) -> Bool {
   if not 1 <= number <= rows.size { return false }
   row = rows[number - 1]
   if row.is_blank() { return false }
   if starts_with_hash(row) { return not is_comment(row, split_cells(row), columns) }
   heeded = without_notes(rows, columns)
-  top = top_row(heeded, commented_headings(heeded, columns), columns)
-  heeded[number - 1].is_empty() or not is_heading(row, split_cells(row), columns, top == number - 1)
+  top = top_row(heeded, commented_headers(heeded, columns), columns)
+  heeded[number - 1].is_empty() or not is_header(row, split_cells(row), columns, top == number - 1)
 }
 
-// This is worded from the engineer's side, and doesn't ask what a comment or a heading is. Unless
+// This is worded from the engineer's side, and doesn't ask what a comment or a header is. Unless
 // she put "# " before it, a row is never passed over if one of its cells is a number, starts with a
 // digit, or is NaN, #VALUE! or #N/A.
 pub proof fn data_is_never_passed_over(rows: [Str], number: Int, columns: [Column], cell: Text) {
@@ -195,7 +196,7 @@ pub proof fn data_is_never_passed_over(rows: [Str], number: Int, columns: [Colum
 }
 
 // The rows with each title or note left empty, so that it can't change how another is read. One can
-// only be told from a heading if the next row of data has separators. Going up from the bottom, no
+// only be told from a header if the next row of data has separators. Going up from the bottom, no
 // row is searched twice.
 fn without_notes(rows: [Str], columns: [Column]) -> List<Str> {
   var heeded = rows.list(), searched = rows.size
@@ -225,17 +226,17 @@ fn count_named(cells: [Text], columns: [Column]) -> Int {
   columns.count(column => not column.find_in(cells).is_empty())
 }
 
-// Where a heading would be expected, past any titles, unless a comment above it was one.
+// Where a header would be expected, past any titles, unless a comment above it was one.
 fn top_row(rows: [Str], commented: Map<Int, Layout>, columns: [Column]) -> Int? {
   top = try rows.find_where(row => {
     could_be_read(row, columns)
-      or (not starts_with_hash(row) and is_heading(row, split_cells(row), columns, true))
+      or (not starts_with_hash(row) and is_header(row, split_cells(row), columns, true))
   })
 
   if commented.any((index, _) => index < top) { none } else { top }
 }
 
-// The row has a number for each length, and a time if one is wanted. No heading could make a
+// The row has a number for each length, and a time if one is wanted. No header could make a
 // reading of any other.
 fn could_be_read(row: Str, columns: [Column]) -> Bool {
   if starts_with_hash(row) { return false }
@@ -248,7 +249,7 @@ fn could_be_read(row: Str, columns: [Column]) -> Bool {
 
 // The comments that name every column and have as many as the next row of data, by their index.
 // Going up from the bottom, no row is searched twice.
-fn commented_headings(rows: [Str], columns: [Column]) -> Map<Int, Layout> {
+fn commented_headers(rows: [Str], columns: [Column]) -> Map<Int, Layout> {
   var found = Map<Int, Layout>(), next_data = List<Text>(), searched = rows.size
   for index, row in reverse rows {
     if not starts_with_hash(row) { continue }
@@ -265,9 +266,9 @@ fn commented_headings(rows: [Str], columns: [Column]) -> Map<Int, Layout> {
 
     // A tab after the # may only be a space, or may end a column that's headed "#".
     written = if fitted(cells, next_data) is none { text[..] } else { text.trim_start() }
-    heading = fitted(split_cells(written), next_data) else continue
+    header = fitted(split_cells(written), next_data) else continue
     found[index] =
-      layout_of(written, heading, columns, columns.map(column => column.find_in_any_unit(heading)))
+      layout_of(written, header, columns, columns.map(column => column.find_in_any_unit(header)))
   }
 
   found
@@ -275,11 +276,11 @@ fn commented_headings(rows: [Str], columns: [Column]) -> Map<Int, Layout> {
 
 fn is_row_of_data(row: Str) -> Bool { not starts_with_hash(row) and split_cells(row).any(is_data) }
 
-// The heading, if it has as many columns as the row. Either may end in spare separators.
-fn fitted(heading: [Text], row: [Text]) -> List<Text>? {
-  width = min(heading.size, row.size)
-  if (heading[width..] + row[width..]).any(cell => not cell.is_empty()) { return none }
-  heading[..width]
+// The header, if it has as many columns as the row. Either may end in spare separators.
+fn fitted(header: [Text], row: [Text]) -> List<Text>? {
+  width = min(header.size, row.size)
+  if (header[width..] + row[width..]).any(cell => not cell.is_empty()) { return none }
+  header[..width]
 }
 
 fn opening(row: Str) -> Str { row.trim_start().trim_prefix("\"") }
@@ -297,8 +298,8 @@ fn is_comment(row: Str, cells: [Text], columns: [Column]) -> Bool {
   not cells.any(is_data) and not (is_hashed_out and cells.size >= columns.size)
 }
 
-// A heading has no data in it, and names every column. Failing that, it takes two lesser signs.
-fn is_heading(row: Str, cells: [Text], columns: [Column], is_at_top: Bool) -> Bool {
+// A header has no data in it, and names every column. Failing that, it takes two lesser signs.
+fn is_header(row: Str, cells: [Text], columns: [Column], is_at_top: Bool) -> Bool {
   if cells.size < columns.size or cells.any(is_data) { return false }
   named = count_named(cells, columns)
   names_some = named > 0 and cells.any(cell => cell != cells[0])
@@ -318,10 +319,10 @@ fn is_failed_value(cell: Str) -> Bool {
 }
 
 // "Depth (meters)" and "depth_m" both name the column "depth".
-fn Column.find_in(self, heading: [Text]) -> List<Int> {
-  given = heading.map(cell => plain_name(cell))
+fn Column.find_in(self, header: [Text]) -> List<Int> {
+  given = header.map(cell => plain_name(cell))
   for group in @names {
-    found = List.filled_by(heading.size, i => i).filter(i => {
+    found = List.filled_by(header.size, i => i).filter(i => {
       group.any(
         known => given[i].strip_prefix(known) is some("" | "m" | "meters" | "metres" | "utc")
       )
@@ -334,11 +335,11 @@ fn Column.find_in(self, heading: [Text]) -> List<Int> {
 }
 
 // Failing a plain name, this takes one that a unit follows, as in "depth_ft".
-fn Column.find_in_any_unit(self, heading: [Text]) -> List<Int> {
-  found = @find_in(heading)
+fn Column.find_in_any_unit(self, header: [Text]) -> List<Int> {
+  found = @find_in(header)
   if not found.is_empty() or @content is not :length { return found }
   names = @names.flat_map(group => group)
-  @find_in(heading.map(cell => names.first_where(name => is_name_and_unit(cell, name)) else cell))
+  @find_in(header.map(cell => names.first_where(name => is_name_and_unit(cell, name)) else cell))
 }
 
 fn is_name_and_unit(cell: Str, name: Str) -> Bool {
@@ -355,10 +356,10 @@ fn is_name_and_unit(cell: Str, name: Str) -> Bool {
 
 // `named_at` has the cells that name each column. If there are no columns to spare, those with
 // unknown names are taken to be in the usual order.
-fn layout_of(row: Str, heading: [Text], columns: [Column], named_at: [List<Int>]) -> Layout {
+fn layout_of(row: Str, header: [Text], columns: [Column], named_at: [List<Int>]) -> Layout {
   var positions = named_at.map(places => places.first())
-  if heading.size == columns.size {
-    for spare in 0..heading.size {
+  if header.size == columns.size {
+    for spare in 0..header.size {
       if not positions.has(some(spare)) and positions.find(none) is some(unnamed) {
         positions[unnamed] = spare
       }
@@ -366,38 +367,38 @@ fn layout_of(row: Str, heading: [Text], columns: [Column], named_at: [List<Int>]
   }
 
   var layout = Layout {
-    heading,
+    header,
     positions,
-    unit_positions: unit_column.find_in(heading),
+    unit_positions: unit_column.find_in(header),
     date_at: find_date(cells_as_written(row)),
   }
 
   for i, column in columns {
     [one, other, ..] = named_at[i] else continue
-    layout.refusal = "Both “{heading[one]}” and “{heading[other]}” could be the {column.label}. Rename the one that isn't."
+    layout.refusal = "Both “{header[one]}” and “{header[other]}” could be the {column.label}. Rename the one that isn't."
   }
 
-  if layout.crossed_axes(heading, columns).last() is some(sentence) { layout.refusal = sentence }
-  layout.heed_units(unit_words(row, heading, columns), columns)
+  if layout.crossed_axes(header, columns).last() is some(sentence) { layout.refusal = sentence }
+  layout.heed_units(unit_words(row, header, columns), columns)
   layout
 }
 
-// Units may be in a heading, in a row of their own below it, or in one that wasn't recognized. So
-// any row without a number or a time can give them, and they hold until the next heading.
+// Units may be in a header, in a row of their own below it, or in one that wasn't recognized. So
+// any row without a number or a time can give them, and they hold until the next header.
 fn could_be_units(cells: [Text]) -> Bool {
   cells.all(cell => read_number(cell) is none and read_time(cell) is none)
 }
 
-fn Layout.heed_words(edit self, row: Str, columns: [Column], is_under_heading: Bool) {
+fn Layout.heed_words(edit self, row: Str, columns: [Column], is_under_header: Bool) {
   lined_up = @lined_up(row)
   cells = lined_up else split_cells(row)
 
   // Between spaces, one such name may be a word of a note, as in "Heading northwards along quay".
   crossed = @crossed_axes(cells, columns)
   if crossed.size > (if has_separator(row) { 0 } else { 1 }) { @refusal = crossed.last() }
-  if not is_under_heading { return @heed_units(unit_words(row, cells, columns), columns) }
+  if not is_under_header { return @heed_units(unit_words(row, cells, columns), columns) }
 
-  // Just under a heading, a unit has to be shown to be harmless. A sentence only has the right
+  // Just under a header, a unit has to be shown to be harmless. A sentence only has the right
   // number of words by chance.
   is_placed = lined_up is not none and (has_separator(row) or not is_prose(cells))
   for position, unit in units_in(row, cells, columns) {
@@ -406,7 +407,7 @@ fn Layout.heed_words(edit self, row: Str, columns: [Column], is_under_heading: B
   }
 }
 
-// A row of words as one cell for each of the heading's, if it has just that many.
+// A row of words as one cell for each of the header's, if it has just that many.
 fn Layout.lined_up(self, row: Str) -> List<Text>? {
   var cells = cells_as_written(row)
   if (@date_at else find_date(cells) else find_date_format(cells)) is some(at) {
@@ -414,20 +415,20 @@ fn Layout.lined_up(self, row: Str) -> List<Text>? {
     join_to_next(edit cells, at)
   }
 
-  if fitted(@heading, cells) is none { return none }
-  List.filled_by(@heading.size, i => cells.get(i) else "")
+  if fitted(@header, cells) is none { return none }
+  List.filled_by(@header.size, i => cells.get(i) else "")
 }
 
-// The rows may give a date and a time under one heading, and then so may "yyyy-mm-dd,hh:mm".
+// The rows may give a date and a time under one header, and then so may "yyyy-mm-dd,hh:mm".
 fn find_date_format(cells: [Text]) -> Size? {
   at = try cells.find_where(cell => is_time_format(cell))
   if is_time_format(try cells.get(at + 1)) { at } else { none }
 }
 
-// What a row of words has in a wanted column. It has one cell more than its heading if the date and
+// What a row of words has in a wanted column. It has one cell more than its header if the date and
 // the time have one each.
 fn Layout.word_in(self, cells: [Text], column: Size) -> Text? {
-  extra = cells.size - @heading.size
+  extra = cells.size - @header.size
   if 0 <= extra <= 1 { cells[(try @positions[column]) + extra] } else { none }
 }
 
@@ -482,11 +483,11 @@ fn Column.other_unit_in(self, cell: Str) -> OtherUnit? {
   other_unit_in(cell, word => @names.any(group => group.has(word)))
 }
 
-fn assumptions(heading: [Text], columns: [Column], layout: Layout) -> List<Text> {
+fn assumptions(header: [Text], columns: [Column], layout: Layout) -> List<Text> {
   var notes = List<Text>()
   for i, column in columns {
-    name = layout.word_in(heading, i) else continue
-    if column.find_in(heading).is_empty() and not column.is_crossed_by(name) {
+    name = layout.word_in(header, i) else continue
+    if column.find_in(header).is_empty() and not column.is_crossed_by(name) {
       notes.push("The column “{name}” is taken to be the {column.label}.")
     }
   }
@@ -501,8 +502,8 @@ fn Layout.pick(self, cells: [Text], columns: [Column]) -> List<Text> {
   }
 
   if @refusal is some(sentence) { fail Problem { sentence } }
-  if cells.size < @heading.size or cells[@heading.size..].any(cell => not cell.is_empty()) {
-    fail Problem { sentence: "Expected {@heading.size} columns, but found {cells.size}." }
+  if cells.size < @header.size or cells[@header.size..].any(cell => not cell.is_empty()) {
+    fail Problem { sentence: "Expected {@header.size} columns, but found {cells.size}." }
   }
 
   for position in @unit_positions {

@@ -1,6 +1,6 @@
 import ./helpers { easting_and_depth, problems, read_pairs }
 
-test "rows keep their numbers past blanks, comments and the heading" {
+test "rows keep their numbers past blanks, comments and the header" {
   sheet = read_pairs("\u{feff}# Tuesday\r\nx,depth\r\n\r\n1,2\r\n3,4,\r\n")
   expect sheet.items == ["4: 1|2", "5: 3|4"]
   expect sheet.notes == ["Passed over 1 row starting with #."]
@@ -23,7 +23,7 @@ test "a row with a figure in it never goes missing, however it starts" (rest: Te
   start = each("", "#", "\"#", "#VALUE!,", "NaN,", "x,depth,", "#\t")
   front = "{start}{rest.replace("\n", "").replace("\r", "")}"
 
-  // The figure has to be a cell of its own, since "x;a,5" is a heading with a column called "a,5".
+  // The figure has to be a cell of its own, since "x;a,5" is a header with a column called "a,5".
   separator = ["\t", ";"].first_where(sign => front.contains(sign)) else ","
   row = "{front}{separator}5"
   is_marked_as_comment = row.trim_prefix("\u{feff}").trim().trim_prefix("\"").starts_with("# ")
@@ -31,7 +31,7 @@ test "a row with a figure in it never goes missing, however it starts" (rest: Te
   expect sheet.items.size + sheet.bad_rows.size == if is_marked_as_comment { 0 } else { 1 }
 }
 
-test "a stray quote doesn't let another separator make a heading of a row with a figure" {
+test "a stray quote doesn't let another separator make a header of a row with a figure" {
   expect problems(read_pairs("x,depth,\"\",\ta\t5")) == ["1: Expected 2 columns, but found 1."]
 }
 

@@ -31,12 +31,12 @@ test "a title or a note costs the gauge no reading" {
   expect sheet.items.size == 2 and sheet.bad_rows.size == 1
 }
 
-test "a heading under a title puts the northing first" {
+test "a header under a title puts the northing first" {
   expect fates_of(on_line_a("Harbour\nTime,Northing,Easting,Z\n2026-09-14 10:00:00,0,10,5"))
     == ["1: Unreadable. Expected 4 columns, but found 1.", "3: -4.000 at 10.000"]
 }
 
-test "any heading is read under titles just as it is on top" (seed: u16, picks: List<u8>) {
+test "any header is read under titles just as it is on top" (seed: u16, picks: List<u8>) {
   var rng = random.new(seed)
   var columns: List<(Text, Text)> = [
     (["Time", "Zeit"][rng.below(2)], "2026-09-14T10:00"),
@@ -47,8 +47,8 @@ test "any heading is read under titles just as it is on top" (seed: u16, picks: 
 
   rng.shuffle(edit columns)
   separator = [",", "\t", ";", " "][rng.below(4)]
-  heading = columns.map(column => column.0).join(separator)
-  text = "{heading}\n{columns.map(column => column.1).join(separator)}"
+  header = columns.map(column => column.0).join(separator)
+  text = "{header}\n{columns.map(column => column.1).join(separator)}"
 
   known = ["Harbour", "Harbour,,,", "Portland, Dorset", "Survey of 14 September 2026", "2026-09-14"]
   titles = picks.first_items(3).map(pick => "{known[pick % known.size]}\n")
@@ -58,7 +58,7 @@ test "any heading is read under titles just as it is on top" (seed: u16, picks: 
   expect read_soundings(titled).bad_rows.size == read_soundings(text).bad_rows.size + titles.size
 }
 
-test "a heading with spaces isn't a note if its own rows have them too" {
+test "a header with spaces isn't a note if its own rows have them too" {
   log = "2026-09-14 09:00,10,20,5\nZeit north_osgb east_osgb Tiefe\n2026-09-14 10:00 20 10 5"
   expect read_soundings(log).items.map(sounding => sounding.row) == [1]
 }

@@ -1,4 +1,4 @@
-// Units that are given in a row of their own, below the heading.
+// Units that are given in a row of their own, below the header.
 import random
 import ../fates { fates_of }
 import ../small_survey { on_line_a }
@@ -88,7 +88,7 @@ test "under a row of units, a sounding is read just if the row lines up and its 
   }
 }
 
-test "a sentence just under a heading refuses the rows to the next heading, if it gives a unit" {
+test "a sentence just under a header refuses the rows to the next header, if it gives a unit" {
   words = each("Tide in feet", "in feet", "feet", "Readings in feet", "Heights in feet,,")
   sheet = read_tide(
     "time,height,flag\nCalm\n{words}\n2026-09-14 08:00,1,ok\ntime,height\n2026-09-14 08:30,4.5"
@@ -98,7 +98,7 @@ test "a sentence just under a heading refuses the rows to the next heading, if i
   expect problems(sheet).last() == "4: {says_feet}"
 }
 
-test "a sentence doesn't line up with a heading just by having as many words" {
+test "a sentence doesn't line up with a header just by having as many words" {
   text = "time,height,flag\nHeights in feet\n2026-09-14 08:30,4.5,ok"
   expect not has_the_reading(text.replace(",", each(",", " ")))
 }

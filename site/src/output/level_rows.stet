@@ -8,7 +8,7 @@ import ../rules/tide { TideRecord }
 import ../rules/units { Meters, to_meters }
 import ./wording { full_time, inert }
 
-// These names are the file's headings.
+// These names are the file's header.
 pub data LevelRow {
   line: Text,
   chainage_m: Meters,

@@ -1,4 +1,5 @@
-// The planned survey lines, and which of them a position belongs to.
+// The planned survey lines, and which of them a position belongs to. A line's own direction is its
+// course, and the boat's is its heading.
 import ./geometry { Point, Vector }
 import ./units { Meters, to_float, to_meters }
 
@@ -26,9 +27,9 @@ pub fn Line.offset(self, position: Point) -> F64 {
 
 // The distance to the nearest part of the line, which may be one of its ends.
 pub fn Line.distance_to(self, position: Point) -> Meters {
-  heading = @start.to(@end)
-  if heading.dot(@start.to(position)) <= 0.0 { return to_meters(@start.distance_to(position)) }
-  if heading.dot(@end.to(position)) >= 0.0 { return to_meters(@end.distance_to(position)) }
+  course = @start.to(@end)
+  if course.dot(@start.to(position)) <= 0.0 { return to_meters(@start.distance_to(position)) }
+  if course.dot(@end.to(position)) >= 0.0 { return to_meters(@end.distance_to(position)) }
   to_meters(@offset(position).abs())
 }
 
@@ -101,9 +102,9 @@ pub proof fn can_be_set_out(line: Line, position: Point) {
   }
 
   if line.length() >= 1.0 {
-    (heading, step) = (line.start.to(line.end), line.start.to(position))
-    turns_back(heading, step)
-    unit = Vector { east: heading.east / line.length(), north: heading.north / line.length() }
+    (course, step) = (line.start.to(line.end), line.start.to(position))
+    turns_back(course, step)
+    unit = Vector { east: course.east / line.length(), north: course.north / line.length() }
     survives_rounding(
       unit,
       step,
@@ -116,16 +117,13 @@ pub proof fn can_be_set_out(line: Line, position: Point) {
 }
 
 // Turning a step into the line's frame and back again loses under half a millimeter.
-proof fn turns_back(heading: Vector, step: Vector) {
-  spec unit = Vector {
-    east: heading.east / heading.length(),
-    north: heading.north / heading.length(),
-  }
+proof fn turns_back(course: Vector, step: Vector) {
+  spec unit = Vector { east: course.east / course.length(), north: course.north / course.length() }
 
-  spec along = heading.dot(step) / heading.length()
-  spec across = step.cross(heading) / heading.length()
+  spec along = course.dot(step) / course.length()
+  spec across = step.cross(course) / course.length()
 
-  require is_within(heading, 2.1e9), is_within(step, 2.1e9), heading.length() >= 1.0
+  require is_within(course, 2.1e9), is_within(step, 2.1e9), course.length() >= 1.0
 
   claim is_within(unit, 1.01) and along.abs() <= 5.0e9 and across.abs() <= 5.0e9
   claim is_within(miss(unit, along, across, step), 0.0005)

@@ -150,7 +150,7 @@ test "a log with every kind of row has each accounted for" {
     == ["3: Unreadable", "5: Unreadable", "6: Unreadable", "8: -4.000 at 20.000"]
 }
 
-test "a title with separators is taken for a heading, unless it's made a comment" {
+test "a title with separators is taken for a header, unless it's made a comment" {
   titled = "Station,Portland\nLevel,Chart Datum\n{steady_tide}"
   tab = open_with(on_line_a(one_sounding, gauge: titled))
   expect findings(tab, :tide)[..2]
