@@ -70,14 +70,21 @@ pub fn best_offset(trials: [Trial]) -> ClockOffset? {
   curve = trials.filter_map(trial => trial.mismatch.map(mismatch => (trial.offset, mismatch)))
   bottom = try curve.find_min_by(((offset, mismatch)) => (mismatch, offset.abs()))
   (best, lowest) = curve[bottom]
-  rim = lowest + lowest.div(4, :up) + 0.005
+  rim = nearly_as_good(lowest, :ceiling)
   if not curve[..bottom].any(point => point.1 > rim)
       or not curve[bottom..].any(point => point.1 > rim) {
     return none
   }
 
   rivals = curve.filter(point => (point.0 - best).abs() > dip_reach)
-  if rivals.any(point => point.1 * 4 <= lowest * 5 + 0.02) { none } else { best }
+  if rivals.any(point => point.1 <= nearly_as_good(lowest, :floor)) { none } else { best }
+}
+
+// The largest mismatch that's nearly as good as the lowest, which is a quarter plus 5 mm more.
+// Mismatches are whole millimeters, so rounding the quarter down gives the exact rule, which rivals
+// are held to. A dip's rim rounds it up, and so may be a millimeter higher.
+fn nearly_as_good(lowest: Meters, rounding: Round) -> Meters {
+  lowest + lowest.div(4, rounding) + 0.005
 }
 
 // No offset does better, and any that's over 15 minutes off does worse by over a quarter plus 5 mm.

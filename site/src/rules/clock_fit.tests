@@ -66,6 +66,20 @@ test "a second dip rules out the first if it's over 15 minutes off, and within a
   expect best_of_two(0.001, side * 930, 0.007) == 0
 }
 
+fn best_of_curve(mismatches: [Meters]) -> ClockOffset? {
+  best_offset(List.filled_by(mismatches.size, i => Trial {
+    offset: i * 30,
+    compared: 3,
+    mismatch: mismatches[i],
+  }))
+}
+
+test "a dip is clear if the curve rises on both sides by over a quarter, rounded up, and 5 mm" {
+  expect best_of_curve([0.007, 0.001, 0.008]) is none
+  expect best_of_curve([0.008, 0.001, 0.007]) is none
+  expect best_of_curve([0.008, 0.001, 0.008]) == 30
+}
+
 test "an offset that loses too many crossings isn't scored" {
   trials = try_offsets(
     crossings_under(turning, 0),
