@@ -1,7 +1,7 @@
 // Tries many clock offsets, to find the one at which the crossings agree best.
 import ./agreement { check_all, mismatch_sizes, root_mean_square }
 import ./crossings { Crossing }
-import ./running_median { median }
+import ./median { median }
 import ./settings { ClockOffset, Settings, longest_clock_offset }
 import ./tide { GapMinutes, TideRecord }
 import ./units { Meters }

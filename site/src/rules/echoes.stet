@@ -1,5 +1,6 @@
 // Tells the seabed's echoes from false ones, such as those off fish, weed and bubbles.
-import ./running_median { LevelBed, expected_depths, is_median_of }
+import ./median { is_median_of }
+import ./running_median { LevelBed, expected_depths }
 import ./settings { SpikeFilter }
 import ./soundings { Sounding, runs }
 import ./units { Meters }

@@ -1,4 +1,5 @@
 // The depth that each sounding of a run is expected to have, going by its neighbors.
+import ./median { is_median_of, median }
 import ./settings { Limit, SpikeFilter }
 import ./units { Meters }
 
@@ -29,17 +30,43 @@ pub fn expected_depths(depths: [Meters], filter: SpikeFilter) -> List<Meters> {
     }
   }
 
-  var start = expected_near_start(depths, middle, reach, filter.limit)
-  if not is_level(depths[..2 * reach + 1], filter.limit) {
-    start = slope_past_lone_echoes(depths, reach, filter.limit) else start
-  }
+  // A run's end is the start of the same run taken backward.
+  prove identical(
+    depths.reversed()[..2 * reach + 1],
+    depths[depths.size - 2 * reach - 1..].reversed(),
+  )
 
-  var end = expected_near_start(depths.reversed(), middle.reversed(), reach, filter.limit)
-  if not is_level(depths[depths.size - 2 * reach - 1..], filter.limit) {
-    end = slope_past_lone_echoes(depths.reversed(), reach, filter.limit) else end
-  }
-
+  start = expected_near_start(depths, middle, reach, filter.limit)
+  end = expected_near_start(depths.reversed(), middle.reversed(), reach, filter.limit)
   start + middle + end.reversed()
+}
+
+// The first `reach` soundings lack some of their neighbors, and one of two rules applies to them.
+// If the run starts on a slope with lone false echoes, they're expected on that slope. On a level
+// bed, a clean slope or anything else, the bed is followed out from the middle.
+fn expected_near_start(
+  depths: [Meters],
+  middle: [Meters],
+  reach: Size,
+  limit: Limit,
+) -> List<Meters> {
+  require 2 * reach < depths.size, reach > 0, not middle.is_empty()
+  claim result.size == reach
+  claim every bed: LevelBed {
+    if bed.stands_out_in(depths, limit)
+        and bed.has_no_ramp(depths, reach, limit)
+        and depths[..2 * reach + 1].count(depth => bed.has(depth)) > reach
+        and every depth in middle { bed.has(depth) } {
+      every depth in result { bed.has(depth) }
+    }
+  }
+
+  if not is_level(depths[..2 * reach + 1], limit)
+      and slope_past_lone_echoes(depths, reach, limit) is some(slope) {
+    return slope
+  }
+
+  followed_from_middle(depths, middle, reach, limit)
 }
 
 // Most of the window varies by no more than the limit, and the rest is well clear of that.
@@ -96,7 +123,7 @@ fn slope_past_lone_echoes(depths: [Meters], reach: Size, limit: Limit) -> List<M
 // Near an end the window shrinks to stay centered, since a lopsided one takes a slope for a spike.
 // But a few false echoes can outvote the bed in so small a window, so the bed is followed out from
 // the middle, and only a steady slope may lead away from it.
-fn expected_near_start(
+fn followed_from_middle(
   depths: [Meters],
   middle: [Meters],
   reach: Size,
@@ -143,20 +170,6 @@ fn is_halfway(depth: Meters, one: Meters, other: Meters, limit: Limit) -> Bool {
 // The nearest depth to this one at which the bed levels off, keeps its slope, or is in between.
 fn carried_on(depth: Meters, next: Meters, next_but_one: Meters) -> Meters {
   median([depth, next, next * 2 - next_but_one])
-}
-
-// Of two in the middle, this is the larger.
-pub fn median(depths: [Meters]) -> Meters {
-  claim is_median_of(depths, result)
-  claim depths.has(result)
-
-  depths.sorted()[depths.size / 2]
-}
-
-// No more than half of the depths are shallower, and no more than half are deeper.
-pub spec fn is_median_of(depths: [Meters], middle: Meters) -> Bool {
-  depths.count(depth => depth < middle) <= depths.size / 2
-    and depths.count(depth => depth > middle) <= depths.size / 2
 }
 
 // A seabed that stays within `roughness` of one depth. Both are in millimeters.
