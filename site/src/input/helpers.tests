@@ -1,7 +1,8 @@
 // What the tests of reading share.
 import ../rules/soundings { Sounding }
+import ./columns { Column }
 import ./readers { read_soundings, read_tide }
-import ./sheet { Column, Sheet, read_sheet }
+import ./sheet { Sheet, read_sheet }
 
 pub const says_feet = "The heading says feet, but lengths have to be in meters."
 

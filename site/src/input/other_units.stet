@@ -1,4 +1,13 @@
-// The units besides meters that a header may give. They're refused, and never converted.
+// The units that a header may give. Any but meters is refused, and never converted.
+
+// A name that's followed by a plain one of these is known in any header.
+table MetersSpelling | is_plain: Bool {
+  m                  | true
+  meters             | true
+  metres             | true
+  meter              | false
+  metre              | false
+}
 
 pub table OtherUnit | spellings: Str {
   feet              | "ft feet foot usft ftus sft ift"
@@ -38,10 +47,14 @@ pub fn mentions_feet(row: Str) -> Bool {
   })
 }
 
+pub fn is_plain_meters(word: Str) -> Bool {
+  MetersSpelling.from_name(word) is some(spelling) and spelling.is_plain
+}
+
 // This is true of what follows the name in "depth_ft", "Depth (meters)" and "Level (US ft MLLW)".
 pub fn starts_with_unit(text: Str) -> Bool {
   word = words_of(text).first_where(each => each != "us" and each != "survey") else return false
-  word is "m" | "meter" | "meters" | "metre" | "metres" or by_spelling.any(known => known.0 == word)
+  MetersSpelling.from_name(word) is not none or by_spelling.any(known => known.0 == word)
 }
 
 pub fn is_time_format(text: Str) -> Bool {

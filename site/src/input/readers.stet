@@ -5,8 +5,9 @@ import ../rules/soundings { BadRow, Depth, Sounding, is_in_order }
 import ../rules/tide { GaugeRow, Height, Reading, TideRecord, undisputed }
 import ../rules/units { Time, to_meters }
 import ./cells { read_number, read_time }
+import ./columns { Column }
 import ./sheet {
-  Column, Problem, Row, Sheet, find_feet, is_entry, is_warned_of, read_sheet, with_line_feeds,
+  Problem, Row, Sheet, find_feet, is_entry, is_warned_of, read_sheet, with_line_feeds,
 }
 
 const struck_out = "Struck out by hand."

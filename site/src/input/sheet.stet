@@ -3,30 +3,15 @@
 // heading, but in the code that word is kept for the boat's direction.
 import ../rules/soundings { BadRow }
 import ./cells {
-  cells_as_written, find_date, has_separator, join_to_next, plain_name, read_number, read_time,
-  split_cells,
+  cells_as_written, find_date, has_separator, join_to_next, read_number, read_time, split_cells,
 }
-import ./other_units {
-  OtherUnit, is_prose, is_time_format, mentions_feet, other_unit_in, starts_with_unit,
-  without_the_word_in,
-}
+import ./columns { Column, count_named, unit_words, units_in }
+import ./other_units { OtherUnit, is_prose, is_time_format, mentions_feet, other_unit_in }
 
 const not_a_comment =
   "It starts with #, but looks like data. For a comment, put a space after the #."
 
 const unit_column = Column { label: "unit", names: [["unit", "units"]] }
-
-pub type Content = length | time | name
-
-// `names` is what a header may call the column, in lower case with no spaces or punctuation. A
-// later group of them only counts if the header has none from an earlier one. An unknown name that
-// starts with `other_axis` is never taken for it.
-pub data Column {
-  label: Text,
-  names: List<List<Text>>,
-  content: Content = :length,
-  other_axis: Text? = none,
-}
 
 pub data Problem { sentence: Text }
 
@@ -222,10 +207,6 @@ fn could_be_note(row: Str, columns: [Column]) -> Bool {
   count_named(cells, columns) < 2 and units_in(row, cells, columns).all(unit => unit is none)
 }
 
-fn count_named(cells: [Text], columns: [Column]) -> Int {
-  columns.count(column => not column.find_in(cells).is_empty())
-}
-
 // Where a header would be expected, past any titles, unless a comment above it was one.
 fn top_row(rows: [Str], commented: Map<Int, Layout>, columns: [Column]) -> Int? {
   top = try rows.find_where(row => {
@@ -255,7 +236,7 @@ fn commented_headers(rows: [Str], columns: [Column]) -> Map<Int, Layout> {
     if not starts_with_hash(row) { continue }
     text = row.replace("#", "")
     cells = split_cells(text.trim_start())
-    if columns.any(column => column.find_in_any_unit(cells).is_empty()) { continue }
+    if columns.any(column => column.find_in(cells, :any_unit).is_empty()) { continue }
     if not is_comment(row, split_cells(row), columns) { continue }
 
     if rows[index..searched].first_where(is_row_of_data) is some(below) {
@@ -268,7 +249,7 @@ fn commented_headers(rows: [Str], columns: [Column]) -> Map<Int, Layout> {
     written = if fitted(cells, next_data) is none { text[..] } else { text.trim_start() }
     header = fitted(split_cells(written), next_data) else continue
     found[index] =
-      layout_of(written, header, columns, columns.map(column => column.find_in_any_unit(header)))
+      layout_of(written, header, columns, columns.map(column => column.find_in(header, :any_unit)))
   }
 
   found
@@ -316,42 +297,6 @@ fn is_failed_value(cell: Str) -> Bool {
   cell.equals_no_case_ascii("NaN")
     or cell == "#N/A"
     or (cell.starts_with("#") and (cell.ends_with("!") or cell.ends_with("?")))
-}
-
-// "Depth (meters)" and "depth_m" both name the column "depth".
-fn Column.find_in(self, header: [Text]) -> List<Int> {
-  given = header.map(cell => plain_name(cell))
-  for group in @names {
-    found = List.filled_by(header.size, i => i).filter(i => {
-      group.any(
-        known => given[i].strip_prefix(known) is some("" | "m" | "meters" | "metres" | "utc")
-      )
-    })
-
-    if not found.is_empty() { return found }
-  }
-
-  []
-}
-
-// Failing a plain name, this takes one that a unit follows, as in "depth_ft".
-fn Column.find_in_any_unit(self, header: [Text]) -> List<Int> {
-  found = @find_in(header)
-  if not found.is_empty() or @content is not :length { return found }
-  names = @names.flat_map(group => group)
-  @find_in(header.map(cell => names.first_where(name => is_name_and_unit(cell, name)) else cell))
-}
-
-fn is_name_and_unit(cell: Str, name: Str) -> Bool {
-  var matched = 0
-  for at, c in cell.lower_ascii().bytes {
-    if matched == name.size { return starts_with_unit(cell[at..]) }
-    if c is not 'a'..='z' | '0'..='9' { continue }
-    if c != name[matched] { return false }
-    matched += 1
-  }
-
-  false
 }
 
 // `named_at` has the cells that name each column. If there are no columns to spare, those with
@@ -447,10 +392,6 @@ fn Layout.crossed_axes(self, cells: [Text], columns: [Column]) -> List<Text> {
   sentences
 }
 
-fn Column.is_crossed_by(self, name: Str) -> Bool {
-  @other_axis is some(axis) and plain_name(name).starts_with(axis)
-}
-
 fn Layout.heed_units(edit self, cells: [Text], columns: [Column]) {
   for i, column in columns {
     word = @word_in(cells, i) else continue
@@ -461,26 +402,6 @@ fn Layout.heed_units(edit self, cells: [Text], columns: [Column]) {
 
 fn Layout.refuse_unit(edit self, unit: OtherUnit) {
   @refusal = "The heading says {unit.name}, but lengths have to be in meters."
-}
-
-// The cells as they're searched for units. Among ordinary words "in" isn't inches, but it is in a
-// cell of its own, or where the row's cells name a column, as in "time,Tiefe in".
-fn unit_words(row: Str, cells: [Text], columns: [Column]) -> List<Text> {
-  is_tabular = has_separator(row)
-    and (cells.any(cell => plain_name(cell) == "in")
-      or columns.any(column => not column.find_in_any_unit(cells).is_empty()))
-  if is_tabular or not is_prose(cells) { cells } else { cells.map(without_the_word_in) }
-}
-
-// The other unit that each cell gives, whichever column it's in.
-fn units_in(row: Str, cells: [Text], columns: [Column]) -> List<OtherUnit?> {
-  unit_words(row, cells, columns)
-    .map(cell => columns.filter_map(column => column.other_unit_in(cell)).first())
-}
-
-fn Column.other_unit_in(self, cell: Str) -> OtherUnit? {
-  if @content is not :length { return none }
-  other_unit_in(cell, word => @names.any(group => group.has(word)))
 }
 
 fn assumptions(header: [Text], columns: [Column], layout: Layout) -> List<Text> {
