@@ -99,3 +99,10 @@ pub fn read_number(text: Str) -> F64? {
   number = try text.replace(",", ".").replace("−", "-").to_float()
   if number.is_finite() { number } else { none }
 }
+
+// The header, if it has as many columns as the row. Either may end in spare separators.
+pub fn fitted(header: [Text], row: [Text]) -> List<Text>? {
+  width = min(header.size, row.size)
+  if (header[width..] + row[width..]).any(cell => not cell.is_empty()) { return none }
+  header[..width]
+}

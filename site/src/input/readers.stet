@@ -6,9 +6,8 @@ import ../rules/tide { GaugeRow, Height, Reading, TideRecord, undisputed }
 import ../rules/units { Time, to_meters }
 import ./cells { read_number, read_time }
 import ./columns { Column }
-import ./sheet {
-  Problem, Row, Sheet, find_feet, is_entry, is_warned_of, read_sheet, with_line_feeds,
-}
+import ./problem { Problem }
+import ./sheet { Row, Sheet, find_feet, is_entry, is_warned_of, read_sheet, with_line_feeds }
 
 const struck_out = "Struck out by hand."
 

@@ -2,18 +2,13 @@
 // listed with its problem. A header is a row of column names. The page's messages call it a
 // heading, but in the code that word is kept for the boat's direction.
 import ../rules/soundings { BadRow }
-import ./cells {
-  cells_as_written, find_date, has_separator, join_to_next, read_number, read_time, split_cells,
-}
-import ./columns { Column, count_named, unit_words, units_in }
-import ./other_units { OtherUnit, is_prose, is_time_format, mentions_feet, other_unit_in }
+import ./cells { fitted, has_separator, read_number, read_time, split_cells }
+import ./columns { Column, count_named, units_in }
+import ./layout { Layout, layout_of, usual_layout }
+import ./other_units { mentions_feet }
 
 const not_a_comment =
   "It starts with #, but looks like data. For a comment, put a space after the #."
-
-const unit_column = Column { label: "unit", names: [["unit", "units"]] }
-
-pub data Problem { sentence: Text }
 
 // The notes tell of rows that were passed over, and of anything that had to be assumed. The
 // page warns of `feet_row`, which mentions feet or fathoms.
@@ -26,17 +21,6 @@ pub data Sheet<T> {
 
 // A row that has a cell for each wanted column, in their order. Rows are numbered from 1.
 pub data Row { number: Size, text: Text, cells: List<Text> }
-
-// A row has as many cells as the header, and `positions` says where each wanted column is among
-// them. With a `refusal`, no row can be trusted. Each row gives its own unit in the cells at
-// `unit_positions`. The header's cell at `date_at` was written as two.
-type Layout {
-  header: List<Text>,
-  positions: List<Int?>,
-  unit_positions: List<Int> = [],
-  refusal: Text? = none,
-  date_at: Size? = none,
-}
 
 pub fn read_sheet(text: Str, columns: [Column]) -> Sheet<Row> {
   spec pasted = with_line_feeds(text).lines()
@@ -64,10 +48,7 @@ pub fn read_sheet(text: Str, columns: [Column]) -> Sheet<Row> {
   commented = commented_headers(heeded, columns)
   top = top_row(heeded, commented, columns)
   var sheet = Sheet<Row> {}, comments = 0, is_under_header = false
-  var layout = Layout {
-    header: columns.map(column => column.label),
-    positions: List.filled_by(columns.size, i => some(i)),
-  }
+  var layout = usual_layout(columns)
 
   for index, row in rows {
     invariant every number: Size {
@@ -93,16 +74,19 @@ pub fn read_sheet(text: Str, columns: [Column]) -> Sheet<Row> {
     } else if not is_note and is_header(row, cells, columns, top == index) {
       // A row of units can look like a header, as "date,time,ft" does.
       if is_under_header and count_named(cells, columns) < columns.size {
-        layout.heed_words(row, columns, is_under_header)
+        layout.heed(row, :under_header, columns)
         is_under_header = false
       } else {
-        layout = layout_of(row, cells, columns, columns.map(column => column.find_in(cells)))
-        sheet.notes.append(assumptions(cells, columns, layout))
+        layout = layout_of(row, cells, :plain, columns)
+        sheet.notes.append(layout.assumptions(columns))
         is_under_header = true
       }
     } else {
       if not is_note {
-        if could_be_units(cells) { layout.heed_words(row, columns, is_under_header) }
+        if could_be_units(cells) {
+          layout.heed(row, if is_under_header { :under_header } else { :elsewhere }, columns)
+        }
+
         is_under_header = false
       }
 
@@ -248,21 +232,13 @@ fn commented_headers(rows: [Str], columns: [Column]) -> Map<Int, Layout> {
     // A tab after the # may only be a space, or may end a column that's headed "#".
     written = if fitted(cells, next_data) is none { text[..] } else { text.trim_start() }
     header = fitted(split_cells(written), next_data) else continue
-    found[index] =
-      layout_of(written, header, columns, columns.map(column => column.find_in(header, :any_unit)))
+    found[index] = layout_of(written, header, :any_unit, columns)
   }
 
   found
 }
 
 fn is_row_of_data(row: Str) -> Bool { not starts_with_hash(row) and split_cells(row).any(is_data) }
-
-// The header, if it has as many columns as the row. Either may end in spare separators.
-fn fitted(header: [Text], row: [Text]) -> List<Text>? {
-  width = min(header.size, row.size)
-  if (header[width..] + row[width..]).any(cell => not cell.is_empty()) { return none }
-  header[..width]
-}
 
 fn opening(row: Str) -> Str { row.trim_start().trim_prefix("\"") }
 
@@ -299,145 +275,8 @@ fn is_failed_value(cell: Str) -> Bool {
     or (cell.starts_with("#") and (cell.ends_with("!") or cell.ends_with("?")))
 }
 
-// `named_at` has the cells that name each column. If there are no columns to spare, those with
-// unknown names are taken to be in the usual order.
-fn layout_of(row: Str, header: [Text], columns: [Column], named_at: [List<Int>]) -> Layout {
-  var positions = named_at.map(places => places.first())
-  if header.size == columns.size {
-    for spare in 0..header.size {
-      if not positions.has(some(spare)) and positions.find(none) is some(unnamed) {
-        positions[unnamed] = spare
-      }
-    }
-  }
-
-  var layout = Layout {
-    header,
-    positions,
-    unit_positions: unit_column.find_in(header),
-    date_at: find_date(cells_as_written(row)),
-  }
-
-  for i, column in columns {
-    [one, other, ..] = named_at[i] else continue
-    layout.refusal = "Both “{header[one]}” and “{header[other]}” could be the {column.label}. Rename the one that isn't."
-  }
-
-  if layout.crossed_axes(header, columns).last() is some(sentence) { layout.refusal = sentence }
-  layout.heed_units(unit_words(row, header, columns), columns)
-  layout
-}
-
 // Units may be in a header, in a row of their own below it, or in one that wasn't recognized. So
 // any row without a number or a time can give them, and they hold until the next header.
 fn could_be_units(cells: [Text]) -> Bool {
   cells.all(cell => read_number(cell) is none and read_time(cell) is none)
-}
-
-fn Layout.heed_words(edit self, row: Str, columns: [Column], is_under_header: Bool) {
-  lined_up = @lined_up(row)
-  cells = lined_up else split_cells(row)
-
-  // Between spaces, one such name may be a word of a note, as in "Heading northwards along quay".
-  crossed = @crossed_axes(cells, columns)
-  if crossed.size > (if has_separator(row) { 0 } else { 1 }) { @refusal = crossed.last() }
-  if not is_under_header { return @heed_units(unit_words(row, cells, columns), columns) }
-
-  // Just under a header, a unit has to be shown to be harmless. A sentence only has the right
-  // number of words by chance.
-  is_placed = lined_up is not none and (has_separator(row) or not is_prose(cells))
-  for position, unit in units_in(row, cells, columns) {
-    is_read = @positions.has(some(position)) or @unit_positions.has(position)
-    if unit is some(other) and (is_read or not is_placed) { @refuse_unit(other) }
-  }
-}
-
-// A row of words as one cell for each of the header's, if it has just that many.
-fn Layout.lined_up(self, row: Str) -> List<Text>? {
-  var cells = cells_as_written(row)
-  if (@date_at else find_date(cells) else find_date_format(cells)) is some(at) {
-    if at + 1 >= cells.size { return none }
-    join_to_next(edit cells, at)
-  }
-
-  if fitted(@header, cells) is none { return none }
-  List.filled_by(@header.size, i => cells.get(i) else "")
-}
-
-// The rows may give a date and a time under one header, and then so may "yyyy-mm-dd,hh:mm".
-fn find_date_format(cells: [Text]) -> Size? {
-  at = try cells.find_where(cell => is_time_format(cell))
-  if is_time_format(try cells.get(at + 1)) { at } else { none }
-}
-
-// What a row of words has in a wanted column. It has one cell more than its header if the date and
-// the time have one each.
-fn Layout.word_in(self, cells: [Text], column: Size) -> Text? {
-  extra = cells.size - @header.size
-  if 0 <= extra <= 1 { cells[(try @positions[column]) + extra] } else { none }
-}
-
-// There's a sentence for each column that has an unknown name for the other axis.
-fn Layout.crossed_axes(self, cells: [Text], columns: [Column]) -> List<Text> {
-  var sentences = List<Text>()
-  for i, column in columns {
-    name = @word_in(cells, i) else continue
-    if column.is_crossed_by(name) and columns.all(each => each.find_in([name]).is_empty()) {
-      sentences.push(
-        "“{name}” can't be taken for the {column.label}. Rename that column to say what it is."
-      )
-    }
-  }
-
-  sentences
-}
-
-fn Layout.heed_units(edit self, cells: [Text], columns: [Column]) {
-  for i, column in columns {
-    word = @word_in(cells, i) else continue
-    unit = column.other_unit_in(word) else continue
-    @refuse_unit(unit)
-  }
-}
-
-fn Layout.refuse_unit(edit self, unit: OtherUnit) {
-  @refusal = "The heading says {unit.name}, but lengths have to be in meters."
-}
-
-fn assumptions(header: [Text], columns: [Column], layout: Layout) -> List<Text> {
-  var notes = List<Text>()
-  for i, column in columns {
-    name = layout.word_in(header, i) else continue
-    if column.find_in(header).is_empty() and not column.is_crossed_by(name) {
-      notes.push("The column “{name}” is taken to be the {column.label}.")
-    }
-  }
-
-  notes
-}
-
-// A row with a cell too many is refused, since that's what a decimal comma does to a CSV file.
-fn Layout.pick(self, cells: [Text], columns: [Column]) -> List<Text> {
-  claim if succeeds {
-    result.size == columns.size and every cell in result { cells.has(cell) }
-  }
-
-  if @refusal is some(sentence) { fail Problem { sentence } }
-  if cells.size < @header.size or cells[@header.size..].any(cell => not cell.is_empty()) {
-    fail Problem { sentence: "Expected {@header.size} columns, but found {cells.size}." }
-  }
-
-  for position in @unit_positions {
-    unit = other_unit_in(cells[position], _ => false) else continue
-    fail Problem { sentence: "The row says {unit.name}, but lengths have to be in meters." }
-  }
-
-  var picked = List<Text>()
-  for i, column in columns {
-    position = @positions[i]
-      else fail Problem { sentence: "The heading has no column called “{column.label}”." }
-    picked.push(cells[position])
-  }
-
-  picked
 }

@@ -2,7 +2,7 @@
 import ../rules/edits { Action, Change, key_of }
 import ../rules/soundings { Sounding }
 import ../rules/tide { GaugeRow }
-import ./sheet { Problem }
+import ./problem { Problem }
 
 // The change covers the readable rows in the range, and fails if that would be none.
 pub fn read_change(action: Action, range: Str, soundings: [Sounding], gauge: [GaugeRow]) -> Change {
