@@ -7,7 +7,8 @@ import ../rules/units { Time, to_meters }
 import ./cells { read_number, read_time }
 import ./columns { Column }
 import ./problem { Problem }
-import ./sheet { Row, Sheet, find_feet, is_entry, is_warned_of, read_sheet, with_line_feeds }
+import ./row_kinds { is_entry }
+import ./sheet { Row, Sheet, find_feet, is_warned_of, read_sheet, with_line_feeds }
 
 const struck_out = "Struck out by hand."
 
