@@ -5,7 +5,6 @@ import widgets/tabs
 import widgets/toasts
 import ./example
 import ./input/pasted { Pasted, Source }
-import ./input/readers { is_problem }
 import ./saved_edits
 import ./saved_texts
 import ./survey
@@ -88,7 +87,8 @@ view Sidebar() {
 
 // A tide reading or a line that wasn't used is in no list of rejects, so its tab points it out.
 view TabLabel(choice: Screen) {
-  unused_rows = survey.tide_sheet.bad_rows.count(is_problem) + survey.plan.bad_rows.size
+  unused_rows =
+    survey.tide_sheet.bad_rows.count(bad => not bad.is_struck) + survey.plan.bad_rows.size
 
   {choice.title}
   if choice is :rejects {

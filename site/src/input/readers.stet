@@ -8,9 +8,7 @@ import ./cells { read_number, read_time }
 import ./columns { Column }
 import ./problem { Problem }
 import ./row_kinds { is_entry }
-import ./sheet { Row, Sheet, find_feet, is_warned_of, read_sheet, with_line_feeds }
-
-const struck_out = "Struck out by hand."
+import ./sheet { Row, Sheet, is_warned_of, read_sheet, sheet_of, with_line_feeds }
 
 const time_column = Column {
   label: "time",
@@ -70,7 +68,6 @@ pub fn read_soundings(text: Str) -> Sheet<Sounding> {
       or any row in rows { row.number == bad.row and sounding_in(row) fails _ }
   }
 
-  claim every i in 1..result.items.size { result.items[i - 1].time <= result.items[i].time }
   claim is_in_order(result.items)
   claim every one in result.items {
     every other in result.items {
@@ -81,28 +78,31 @@ pub fn read_soundings(text: Str) -> Sheet<Sounding> {
   claim every sounding in result.items { is_warned_of(text, sounding.row, result.feet_row) }
 
   table = read_sheet(text, sounding_columns)
-  var sheet = Sheet<Sounding> { bad_rows: copy table.bad_rows, notes: copy table.notes }
+  var soundings = List<Sounding>(), refused = List<BadRow>()
   for done, row in table.items {
     invariant every number: Size {
-      sheet.items.count(sounding => sounding.row == number)
-          + sheet.bad_rows.count(bad => bad.row == number)
-          + table.items[done..].count(each => each.number == number)
-        == Int(is_pasted_sounding(text, number))
+      soundings.count(sounding => sounding.row == number) + refused.count(bad => bad.row == number)
+        == table.items[..done].count(each => each.number == number)
     }
 
-    invariant every each in sheet.items {
+    invariant every each in soundings {
       every later in table.items[done..] { each.row < later.number }
     }
 
-    sheet.items.push(sounding_in(row)) catch problem {
-      sheet.bad_rows.push(row.refused(problem.sentence))
+    invariant every bad in refused {
+      every later in table.items[done..] { bad.row < later.number }
     }
+
+    invariant every each in soundings {
+      (any source in table.items { source.number == each.row })
+        and every bad in refused { bad.row != each.row }
+    }
+
+    soundings.push(sounding_in(row)) catch problem { refused.push(row.refused(problem.sentence)) }
   }
 
-  sheet.items.sort_by(sounding => (sounding.time, sounding.row))
-  sheet.bad_rows.sort_by(bad => bad.row)
-  sheet.feet_row = find_feet(text, sheet.items.map(sounding => sounding.row).max() else 0)
-  sheet
+  soundings.sort_by(sounding => (sounding.time, sounding.row))
+  sheet_of(text, table, soundings, refused)
 }
 
 // The text has a row with this number, which isn't blank, a comment or a header.
@@ -134,66 +134,94 @@ pub fn read_tide(text: Str, struck: Set<Reading> = Set()) -> Sheet<Reading> {
   }
 
   table = read_sheet(text, tide_columns)
-  readings = readings_in(table.items, struck)
-  items = undisputed(readings)
-  kept = Set.of(items)
-  var bad_rows = copy table.bad_rows, last_used: Size = 0
-  for done, row in table.items {
-    invariant every earlier in table.items[..done] {
-      (reading_in(earlier.cells) returns reading and items.has(reading))
-        or any bad in bad_rows { bad.row == earlier.number }
-    }
-
-    invariant every earlier in table.items[..done] {
-      if reading_in(earlier.cells) returns reading and items.has(reading) {
-        earlier.number <= last_used
-      }
-    }
-
-    reading = reading_in(row.cells) catch problem {
-      bad_rows.push(row.refused(problem.sentence))
-      continue
-    }
-
-    if struck.has(reading) {
-      bad_rows.push(row.refused(struck_out))
-    } else if not kept.has(reading) {
-      bad_rows.push(row.refused("Another row has a different height for this time."))
-    } else {
-      last_used = max(last_used, row.number)
-    }
+  gauge = gauge_in(table.items)
+  readings = gauge.readings_except(struck)
+  prove every reading: Reading {
+    readings.has(reading) == (spells(table.items, reading) and not struck.has(reading))
   }
 
-  bad_rows.sort_by(bad => bad.row)
-  Sheet { items, bad_rows, notes: table.notes, feet_row: find_feet(text, last_used) }
+  items = undisputed(readings)
+  refused = gauge.refused(struck, Set.of(items))
+  sheet_of(text, table, items, refused)
 }
-
-// A struck row isn't used, but there's nothing in it to mend.
-pub fn is_problem(bad: BadRow) -> Bool { bad.problem != struck_out }
 
 // These are what an edit can strike out, so they include the disputed and the struck.
 pub fn read_gauge_rows(text: Str) -> List<GaugeRow> {
-  var found = List<GaugeRow>()
-  for row in read_sheet(text, tide_columns).items {
-    reading = reading_in(row.cells) catch _ { continue }
-    found.push(GaugeRow { row: row.number, reading })
-  }
-
-  found
+  table = read_sheet(text, tide_columns)
+  gauge_in(table.items).readable
+    .map(each => GaugeRow { row: each.row.number, reading: each.reading })
 }
 
-fn readings_in(rows: [Row], struck: Set<Reading>) -> List<Reading> {
+type ReadableRow { row: read Row, reading: Reading }
+type Gauge { readable: List<ReadableRow> = [], unreadable: List<BadRow> = [] }
+
+fn gauge_in(rows: [Row]) -> Gauge {
+  claim result.is_from(rows)
+
+  var gauge = Gauge {}
+  for done, row in rows {
+    invariant gauge.is_from(rows[..done])
+
+    gauge.readable.push(ReadableRow { row, reading: reading_in(row.cells) }) catch problem {
+      gauge.unreadable.push(row.refused(problem.sentence))
+    }
+  }
+
+  gauge
+}
+
+// Each row is among the readable or the unreadable, as it should be, and nothing else is.
+spec fn Gauge.is_from(self, rows: [Row]) -> Bool {
+  (every row in rows {
+    if reading_in(row.cells) returns reading {
+      any each in @readable { each.row.number == row.number and each.reading == reading }
+    } else {
+      any bad in @unreadable { bad.row == row.number }
+    }
+  })
+    and (every each in @readable {
+      any row in rows {
+        row.number == each.row.number
+          and reading_in(row.cells) returns reading
+          and reading == each.reading
+      }
+    })
+    and every bad in @unreadable {
+      any row in rows { row.number == bad.row and reading_in(row.cells) fails _ }
+    }
+}
+
+fn Gauge.readings_except(self, struck: Set<Reading>) -> List<Reading> {
   claim every reading: Reading {
-    result.has(reading) == (spells(rows, reading) and not struck.has(reading))
+    result.has(reading)
+      == (not struck.has(reading) and any each in @readable { each.reading == reading })
   }
 
-  var readings = List<Reading>()
-  for row in rows {
-    reading = reading_in(row.cells) catch _ { continue }
-    if not struck.has(reading) { readings.push(reading) }
+  @readable.map(each => each.reading).filter(reading => not struck.has(reading))
+}
+
+fn Gauge.refused(self, struck: Set<Reading>, kept: Set<Reading>) -> List<BadRow> {
+  claim every bad in @unreadable { result.has(bad) }
+  claim every each in @readable {
+    kept.has(each.reading) or any bad in result { bad.row == each.row.number }
   }
 
-  readings
+  claim every bad in result {
+    @unreadable.has(bad) or any each in @readable {
+      each.row.number == bad.row and (struck.has(each.reading) or not kept.has(each.reading))
+    }
+  }
+
+  var refused = copy @unreadable
+  for each in @readable {
+    if struck.has(each.reading) {
+      refused.push(BadRow { ..each.row.refused("Struck out by hand."), is_struck: true })
+    } else if not kept.has(each.reading) {
+      refused.push(each.row.refused("Another row has a different height for this time."))
+    }
+  }
+
+  refused
 }
 
 // Some row spells this reading, and none gives another height for its time. A row that's struck out
@@ -244,48 +272,50 @@ pub fn read_lines(text: Str) -> Sheet<Line> {
     == rows.size + read_sheet(text, line_columns).bad_rows.size
 
   table = read_sheet(text, line_columns)
-  var sheet = Sheet<Line> { bad_rows: copy table.bad_rows, notes: copy table.notes }
-  var names = Set<Text>(), last_used: Size = 0
+  var lines = List<Line>(), names = Set<Text>(), refused = List<BadRow>()
   for done, row in table.items {
-    invariant every earlier in sheet.items { names.has(earlier.name) }
+    invariant every earlier in lines { names.has(earlier.name) }
     invariant every name in names {
-      any earlier in sheet.items { earlier.name == name }
+      any earlier in lines { earlier.name == name }
     }
 
     invariant every earlier in table.items[..done] {
       if line_in(earlier.cells) returns spelled { names.has(spelled.name) }
     }
 
-    invariant every later in 0..sheet.items.size {
-      every earlier in 0..later { sheet.items[earlier].name != sheet.items[later].name }
+    invariant every later in 0..lines.size {
+      every earlier in 0..later { lines[earlier].name != lines[later].name }
     }
 
-    invariant every earlier in sheet.items {
-      earlier.length() >= 1.0 and any source in rows {
-        line_in(source.cells) returns spelled
+    invariant lines.size + refused.size == done
+    invariant every bad in refused {
+      every later in table.items[done..] { bad.row < later.number }
+    }
+
+    invariant every earlier in lines { earlier.length() >= 1.0 }
+    invariant every earlier in lines {
+      any at in 0..done {
+        line_in(rows[at].cells) returns spelled
           and identical(spelled, earlier)
-          and source.number <= last_used
+          and every bad in refused { bad.row != rows[at].number }
       }
     }
 
     line = line_in(row.cells) catch problem {
-      sheet.bad_rows.push(row.refused(problem.sentence))
+      refused.push(row.refused(problem.sentence))
       continue
     }
 
     if names.has(line.name) {
-      sheet.bad_rows.push(row.refused("There's already a line called “{line.name}”."))
+      refused.push(row.refused("There's already a line called “{line.name}”."))
       continue
     }
 
     names.add(line.name)
-    sheet.items.push(line)
-    last_used = max(last_used, row.number)
+    lines.push(line)
   }
 
-  sheet.bad_rows.sort_by(bad => bad.row)
-  sheet.feet_row = find_feet(text, last_used)
-  sheet
+  sheet_of(text, table, lines, refused)
 }
 
 fn sounding_in(row: Row) -> Sounding {

@@ -149,7 +149,8 @@ test "a struck row is listed, and the rest are read as if it weren't there" (
 
   (sheet, plain) = (read_tide(whole, Set.of(struck)), read_tide(without))
   expect sheet.items == plain.items
-  expect sheet.bad_rows.filter(bad => bad.problem != struck_out) == plain.bad_rows
-  expect sheet.bad_rows.filter(bad => bad.problem == struck_out).map(bad => Int(bad.row))
+  expect sheet.bad_rows.all(bad => bad.is_struck == (bad.problem == "Struck out by hand."))
+  expect sheet.bad_rows.filter(bad => not bad.is_struck) == plain.bad_rows
+  expect sheet.bad_rows.filter(bad => bad.is_struck).map(bad => Int(bad.row))
     == List.filled_by(rows.size, i => i + 1).filter(row => chosen.has(rows[row - 1]))
 }

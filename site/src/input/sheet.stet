@@ -95,8 +95,35 @@ pub fn with_line_feeds(text: Str) -> Text {
   text.replace("\r\n", "\n").replace("\r", "\n")
 }
 
+// What a reader made of a text's table, given the items that it found and the rows that it refused.
+// Every other row counts as used.
+pub fn sheet_of<T>(
+  text: Str,
+  take table: Sheet<Row>,
+  take items: List<T>,
+  take refused: List<BadRow>,
+) -> Sheet<T> {
+  proved require every later in 0..table.items.size {
+    every earlier in 0..later { table.items[earlier].number < table.items[later].number }
+  }
+
+  claim identical(result.items, items)
+  claim is_permutation(result.bad_rows, table.bad_rows + refused)
+  claim every row in table.items {
+    (any bad in refused { bad.row == row.number })
+      or is_warned_of(text, row.number, result.feet_row)
+  }
+
+  left_out = Set.of(refused.map(bad => bad.row))
+  last_used = table.items.last_where(row => not left_out.has(row.number))?.number else 0
+  var bad_rows = table.bad_rows
+  bad_rows.append(refused)
+  bad_rows.sort_by(bad => bad.row)
+  Sheet { items, bad_rows, notes: table.notes, feet_row: find_feet(text, last_used) }
+}
+
 // The first row that mentions feet, unless it's below the last row that's used.
-pub fn find_feet(text: Str, last_used: Size) -> Size? {
+fn find_feet(text: Str, last_used: Size) -> Size? {
   spec rows = with_line_feeds(text).lines()
   claim every used in 1..=last_used { is_warned_of(text, used, result) }
   claim if result is some(row) {

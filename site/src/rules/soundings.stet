@@ -10,8 +10,9 @@ pub type Depth = Meters where -12_000 <= it <= 12_000
 // measured down from the sensor.
 pub data Sounding { row: Size, time: Time, position: Point, depth: Depth }
 
-// A row of pasted text that couldn't be used, and a sentence that says why.
-pub data BadRow { row: Size, text: Text, problem: Text }
+// A row of pasted text that couldn't be used, and a sentence that says why. One that was struck out
+// by hand has nothing in it to mend.
+pub data BadRow { row: Size, text: Text, problem: Text, is_struck: Bool = false }
 
 // They're in order of time, and those with one time are as they were pasted.
 pub spec fn is_in_order(track: [Sounding]) -> Bool {

@@ -5,7 +5,6 @@ import extra/code_view { CodeField, Mark }
 import widgets/dialog
 import widgets/toasts
 import ../input/pasted { Pasted, Source }
-import ../input/readers { is_problem }
 import ../input/sheet { Sheet, with_line_feeds }
 import ../output/report { feet_caution }
 import ../output/wording { row_ranges }
@@ -86,8 +85,8 @@ action replace_text(source: Source, text: Text, notice: Text) {
 
 view SourcePanel<T: Owned + Copy>(source: Source, sheet: Sheet<T>, noun: Str) {
   var edits_anyway = false
-  live problems = sheet.bad_rows.filter(is_problem)
-  live struck = sheet.bad_rows.filter(bad => not is_problem(bad)).map(bad => bad.row)
+  live problems = sheet.bad_rows.filter(bad => not bad.is_struck)
+  live struck = sheet.bad_rows.filter(bad => bad.is_struck)
   live marks = sheet.bad_rows.map(bad => Mark { line: bad.row, start: 0, end: bad.text.size })
 
   <uploads.DropZone class="panel source source-{source.name}" on.files={open_file(source, value)}>
@@ -114,10 +113,9 @@ view SourcePanel<T: Owned + Copy>(source: Source, sheet: Sheet<T>, noun: Str) {
       </li>
       if sheet.feet_row is some(row) { <li class="problem">{feet_caution(source, row)}</li> }
       for i, note in sheet.notes key i { <li class="muted">{note}</li> }
-      if not @struck.is_empty() {
-        <li>
-          "{if @struck.size == 1 { "Row" } else { "Rows" }} {row_ranges(@struck)}: Struck out by hand."
-        </li>
+      if @struck.first() is some(first) {
+        rows = row_ranges(@struck.map(bad => bad.row))
+        <li>"{if @struck.size == 1 { "Row" } else { "Rows" }} {rows}: {first.problem}"</li>
       }
       for bad in @problems.first_items(most_problems_listed) key bad.row {
         <li class="problem">"Row {bad.row}: {bad.problem}"</li>
