@@ -18,8 +18,6 @@ pub type Kind =
 // A comment's text without its #, and the names in it.
 pub data Header { written: Text, names: List<Text> }
 
-pub data SortedRow { kind: Kind, cells: List<Text> }
-
 // A row is on top until there's been a header or a reading, so titles may come above it.
 type Place = on_top | under_header | further_down
 
@@ -29,47 +27,49 @@ pub table is_passed_over(kind: Kind) -> Bool {
   else => false
 }
 
-pub fn sort_rows(rows: [Str], columns: [Column]) -> List<SortedRow> {
-  claim result.size == rows.size
-  claim every index, sorted in result {
-    sorted.cells == split_cells(rows[index])
-      and is_passed_over(sorted.kind) != is_entry(rows, index + 1, columns)
-  }
+// Goes down the rows of a text, one at a time, so that their cells needn't all be kept. It has
+// looked ahead for the two kinds that depend on the data below them.
+pub type Sorter { notes: Set<Int>, commented: Map<Int, Header>, place: Place }
+
+pub fn Sorter.new(rows: [Str], columns: [Column]) -> Sorter {
+  claim result.is_at(rows, 0, columns)
 
   notes = find_notes(rows, columns)
-  commented = find_commented_headers(rows, notes, columns)
-  var sorted = List<SortedRow>(), place = Place.on_top
-  for index, row in rows {
-    invariant sorted.size == index and (place is :on_top) == is_on_top(rows, index, columns)
-    invariant every above, each in sorted {
-      each.cells == split_cells(rows[above])
-        and is_passed_over(each.kind) != is_entry(rows, above + 1, columns)
-    }
+  Sorter { commented: find_commented_headers(rows, notes, columns), notes, place: :on_top }
+}
 
-    cells = split_cells(row)
-    kind: Kind = if row.is_blank() {
-      :blank
-    } else if is_comment(row, cells, columns) {
-      if commented.get(index) is some(header) { :commented_header(header) } else { :comment }
-    } else if starts_with_hash(row) {
-      :hashed_data
-    } else if notes.has(index) {
-      :note
-    } else if is_header(row, cells, columns, place is :on_top) {
-      lacks_a_name = count_named(cells, columns) < columns.size
-      if place is :under_header and lacks_a_name { :units } else { :header }
-    } else if has_figures(cells) {
-      :figures
-    } else {
-      if place is :under_header { :words_under_header } else { :words }
-    }
+// The kind and the cells of the next row, which has this index.
+pub fn Sorter.next(edit self, rows: [Str], index: Size, columns: [Column]) -> (Kind, List<Text>) {
+  proved require index < rows.size and @is_at(rows, index, columns)
+  claim is_passed_over(result.0) != is_entry(rows, index + 1, columns)
+  claim result.1 == split_cells(rows[index])
+  claim @is_at(rows, index + 1, columns)
 
-    prove is_passed_over(kind) != is_entry(rows, index + 1, columns)
-    place = place.after(kind, row, columns)
-    sorted.push(SortedRow { kind, cells })
+  row = rows[index]
+  cells = split_cells(row)
+  kind = @kind_of(index, row, cells, columns)
+  prove @notes.has(index) == find_notes(rows, columns).has(index)
+  prove (@place is :on_top) == is_on_top(rows, index, columns)
+  prove is_passed_over(kind) != is_entry(rows, index + 1, columns)
+  @place = @place.after(kind, row, columns)
+  (kind, cells)
+}
+
+fn Sorter.kind_of(self, index: Size, row: Str, cells: [Text], columns: [Column]) -> Kind {
+  if row.is_blank() { return :blank }
+  if starts_with_hash(row) {
+    if not is_comment(row, cells, columns) { return :hashed_data }
+    return if @commented.get(index) is some(header) { :commented_header(header) } else { :comment }
   }
 
-  sorted
+  if @notes.has(index) { return :note }
+  if is_header(row, cells, columns, @place is :on_top) {
+    is_units = @place is :under_header and count_named(cells, columns) < columns.size
+    return if is_units { :units } else { :header }
+  }
+
+  if has_figures(cells) { return :figures }
+  if @place is :under_header { :words_under_header } else { :words }
 }
 
 fn Place.after(self, kind: Kind, row: Str, columns: [Column]) -> Place {
@@ -93,6 +93,15 @@ pub spec fn is_entry(rows: [Str], number: Int, columns: [Column]) -> Bool {
   if starts_with_hash(row) { return not is_comment(row, split_cells(row), columns) }
   find_notes(rows, columns).has(number - 1)
     or not is_header(row, split_cells(row), columns, is_on_top(rows, number - 1, columns))
+}
+
+pub spec fn Sorter.is_at(self, rows: [Str], index: Int, columns: [Column]) -> Bool {
+  opaque
+  notes = find_notes(rows, columns)
+  (@place is :on_top) == is_on_top(rows, index, columns) and every each in 0..rows.size {
+    @notes.has(each) == notes.has(each)
+      and @commented.has(each) == find_commented_headers(rows, notes, columns).has(each)
+  }
 }
 
 spec fn is_on_top(rows: [Str], index: Int, columns: [Column]) -> Bool {
@@ -146,7 +155,7 @@ fn find_notes(rows: [Str], columns: [Column]) -> Set<Int> {
 }
 
 fn could_be_note(row: Str, columns: [Column]) -> Bool {
-  if has_separator(row) or row.is_blank() or starts_with_hash(row) { return false }
+  if has_separator(row) or starts_with_hash(row) or row.is_blank() { return false }
   if could_be_read(row, columns) { return false }
   cells = split_cells(row)
   count_named(cells, columns) < 2 and units_in(row, cells, columns).all(unit => unit is none)

@@ -5,7 +5,7 @@ import ./cells { split_cells }
 import ./columns { Column }
 import ./layout { layout_of, usual_layout }
 import ./other_units { mentions_feet }
-import ./row_kinds { is_entry, is_passed_over, sort_rows }
+import ./row_kinds { Sorter, is_entry, is_passed_over }
 
 const not_a_comment =
   "It starts with #, but looks like data. For a comment, put a space after the #."
@@ -45,7 +45,9 @@ pub fn read_sheet(text: Str, columns: [Column]) -> Sheet<Row> {
   plain = with_line_feeds(text)
   rows = plain.lines()
   var sheet = Sheet<Row> {}, layout = usual_layout(columns), comments = 0
-  for index, sorted in sort_rows(rows, columns) {
+  var sorter = Sorter(rows, columns)
+  for index, row in rows {
+    invariant sorter.is_at(rows, index, columns)
     invariant every number: Size {
       sheet.items.count(each => each.number == number)
           + sheet.bad_rows.count(bad => bad.row == number)
@@ -54,13 +56,14 @@ pub fn read_sheet(text: Str, columns: [Column]) -> Sheet<Row> {
 
     invariant every each in sheet.items { each.number <= index }
 
-    (number, row) = (index + 1, rows[index])
-    match sorted.kind {
+    number = index + 1
+    (kind, cells) = sorter.next(rows, index, columns)
+    match kind {
       :comment => comments += 1
       :commented_header(header) =>
         layout = layout_of(header.written, header.names, :any_unit, columns)
       :header => {
-        layout = layout_of(row, sorted.cells, :plain, columns)
+        layout = layout_of(row, cells, :plain, columns)
         sheet.notes.append(layout.assumptions(columns))
       }
       :units | :words_under_header => layout.heed(row, :under_header, columns)
@@ -68,13 +71,13 @@ pub fn read_sheet(text: Str, columns: [Column]) -> Sheet<Row> {
       :blank | :hashed_data | :note | :figures => {}
     }
 
-    if sorted.kind is :hashed_data {
+    if kind is :hashed_data {
       sheet.bad_rows.push(BadRow { row: number, text: row, problem: not_a_comment })
-    } else if not is_passed_over(sorted.kind) {
+    } else if not is_passed_over(kind) {
       sheet.items.push(Row {
         number,
         text: row,
-        cells: layout.pick(sorted.cells, columns),
+        cells: layout.pick(cells, columns),
       }) catch problem {
         sheet.bad_rows.push(BadRow { row: number, text: row, problem: problem.sentence })
       }
