@@ -152,6 +152,7 @@ pub fn read_gauge_rows(text: Str) -> List<GaugeRow> {
     .map(each => GaugeRow { row: each.row.number, reading: each.reading })
 }
 
+// The gauge's rows, before any is struck out or disputed.
 type ReadableRow { row: read Row, reading: Reading }
 type Gauge { readable: List<ReadableRow> = [], unreadable: List<BadRow> = [] }
 
@@ -200,6 +201,7 @@ fn Gauge.readings_except(self, struck: Set<Reading>) -> List<Reading> {
   @readable.map(each => each.reading).filter(reading => not struck.has(reading))
 }
 
+// A readable row that's neither struck nor kept was disputed.
 fn Gauge.refused(self, struck: Set<Reading>, kept: Set<Reading>) -> List<BadRow> {
   claim every bad in @unreadable { result.has(bad) }
   claim every each in @readable {

@@ -76,11 +76,9 @@ fn Place.after(self, kind: Kind, row: Str, columns: [Column]) -> Place {
   match kind {
     :blank | :comment | :hashed_data | :note => self
     :header | :commented_header(_) => :under_header
-    :units | :words_under_header | :words | :figures => if self is :on_top
-        and not could_be_read(row, columns) {
-      :on_top
-    } else {
-      :further_down
+    :units | :words_under_header | :words | :figures => {
+      is_title = self is :on_top and not could_be_read(row, columns)
+      if is_title { :on_top } else { :further_down }
     }
   }
 }
@@ -95,6 +93,7 @@ pub spec fn is_entry(rows: [Str], number: Int, columns: [Column]) -> Bool {
     or not is_header(row, split_cells(row), columns, is_on_top(rows, number - 1, columns))
 }
 
+// The sorter is for these rows, and has been through just those above the index.
 pub spec fn Sorter.is_at(self, rows: [Str], index: Int, columns: [Column]) -> Bool {
   opaque
   notes = find_notes(rows, columns)
