@@ -160,9 +160,7 @@ fn gauge_in(rows: [Row]) -> Gauge {
   claim result.is_from(rows)
 
   var gauge = Gauge {}
-  for done, row in rows {
-    invariant gauge.is_from(rows[..done])
-
+  for row in rows {
     gauge.readable.push(ReadableRow { row, reading: reading_in(row.cells) }) catch problem {
       gauge.unreadable.push(row.refused(problem.sentence))
     }

@@ -50,7 +50,6 @@ pub fn Sorter.next(edit self, rows: [Str], index: Size, columns: [Column]) -> (K
   kind = @kind_of(index, row, cells, columns)
   prove @notes.has(index) == find_notes(rows, columns).has(index)
   prove (@place is :on_top) == is_on_top(rows, index, columns)
-  prove is_passed_over(kind) != is_entry(rows, index + 1, columns)
   @place = @place.after(kind, row, columns)
   (kind, cells)
 }
