@@ -222,10 +222,9 @@ fn opening(row: Str) -> Str { row.trim_start().trim_prefix("\"") }
 
 fn starts_with_hash(row: Str) -> Bool { opening(row).starts_with("#") }
 
-// A spreadsheet writes #VALUE! or ##### for a cell that it can't show. So unless a space follows
-// the #, a row is only a comment if nothing in it could be data.
+// The row starts with #, but so do #VALUE! and #####, which a spreadsheet writes for a cell that it
+// can't show. So unless a space follows the #, it's only a comment if nothing in it could be data.
 fn is_comment(row: Str, cells: [Text], columns: [Column]) -> Bool {
-  if not starts_with_hash(row) { return false }
   if opening(row).starts_with("# ") { return true }
   if row.bytes.any(c => c.is_digit()) { return false }
   is_hashed_out =
@@ -237,9 +236,11 @@ fn is_comment(row: Str, cells: [Text], columns: [Column]) -> Bool {
 fn is_header(row: Str, cells: [Text], columns: [Column], is_on_top: Bool) -> Bool {
   if cells.size < columns.size or cells.any(is_data) { return false }
   named = count_named(cells, columns)
+  if named == columns.size { return true }
+
   names_some = named > 0 and cells.any(cell => cell != cells[0])
   gives_unit = units_in(row, cells, columns).any(unit => unit is not none)
-  named == columns.size or [is_on_top, names_some, gives_unit].count(sign => sign) >= 2
+  [is_on_top, names_some, gives_unit].count(sign => sign) >= 2
 }
 
 // The row has a number for each length, and a time if one is wanted. No header could make a
