@@ -74,3 +74,9 @@ pub fn table_rows(tab: BrowserTab) -> List<Text> {
   cells = tab.texts(css("tbody :is(td, th)"))
   cells.chunks(tab.count(css("thead th"))).list().map(row => row.join("|"))
 }
+
+// The bed levels that Export shows.
+pub fn levels(tab: BrowserTab) -> List<Text> {
+  tab.click("Export")
+  tab.texts(css("td.answer"))
+}

@@ -1,7 +1,7 @@
 import test_tabs { BrowserTab, css, open_tab, role }
 import ../fates { fates_of }
 import ../input/helpers { says_feet }
-import ../page_steps { enter, open_screen, open_small_survey, open_with, type_edit }
+import ../page_steps { enter, levels, open_screen, open_small_survey, open_with, type_edit }
 import ../small_survey { gauge_with, lines, on_line_a, one_sounding, soundings, steady_tide, tide }
 
 with test_tabs
@@ -118,11 +118,6 @@ fn expect_feet_warning(tab: BrowserTab, source: Source, place: Str) {
   expect findings(tab, source)[1] == warning
   tab.click("Export")
   expect tab.has_text(css(".alert"), warning)
-}
-
-fn levels(tab: BrowserTab) -> List<Text> {
-  tab.click("Export")
-  tab.texts(css("td.answer"))
 }
 
 test "a log with every kind of row has each accounted for" {

@@ -1,18 +1,13 @@
 import test_tabs { BrowserTab, css, open_tab, role }
 import ../example
-import ../input/pasted { Pasted, Source }
+import ../input/pasted { Source }
 import ../page_steps {
-  download, edit_rows, enter, listed_edits, open_screen, open_with, table_rows, type_edit,
+  download, edit_rows, levels, listed_edits, open_screen, open_with, table_rows, type_edit,
 }
 import ../rules/settings { Settings }
 import ../small_survey { gauge_with, on_line_a, over_a_pipe, over_weed }
 
 with test_tabs
-
-fn levels(tab: BrowserTab) -> List<Text> {
-  tab.click("Export")
-  tab.texts(css("td.answer"))
-}
 
 fn rejects(tab: BrowserTab) -> List<Text> {
   open_screen(tab, "Rejects")
